@@ -1,0 +1,51 @@
+# Notes
+
+## Open questions
+The brief leaves these open. Each says what the forum does today.
+
+- **Does a reversal reach flags that were raised in the meantime?** No. It corrects each flagger's record, and so the weight of their next flag. A flag keeps the weight that it had when it was raised, so reversing one ruling never hides or shows some other post.
+- **Does a repair bring the post back at once?** Yes, since the moderators may be away for days. The case stays in the queue, and the moderator sees both texts.
+- **How long does the chance to repair last?** Until a moderator rules. A post that's been removed can't be repaired.
+- **May a moderator rule on a post that they flagged?** Yes. That's how they remove abuse on sight, and with only two of them a case could otherwise be stuck. They can never rule on a post that they wrote.
+- **Do moderators see who flagged?** No. They write posts too, so they see each flag's reason, note, weight and record, with no name.
+- **What stops one person with three accounts?** Only that each needs its own email address, and that rejected flags lose weight. The rules below count accounts.
+
+## Rules that always hold
+Who may see and do what:
+
+- **A visitor** can only join, sign in or reset a password.
+- **A member** reads the forum, starts topics and replies. They edit and delete their own posts, flag other people's, and see their own flags and record.
+- **A moderator** also sees cases, rules on them, reverses any moderator's ruling, and invites or disables members. About their own posts, they see just what any author would.
+- **An admin** is a moderator who also gives out roles.
+
+From the brief:
+
+1. One member's flag never hides a post alone, however good their record is.
+2. Authors never learn who flagged them, even if they're moderators.
+3. Text that a moderator has cleared can't be hidden by flags again unless it's edited.
+4. After a reversal, each flagger's record is exactly what it would have been if the ruling had gone that way from the start.
+5. A flag weighs what its flagger's record had earned when they raised it.
+6. Enough weight hides a post until it's reviewed or repaired. Other members can't read it meanwhile.
+7. The author of a hidden post sees why, and can repair it once. No post is repaired twice.
+8. The queue has every case that's waiting, with the heaviest first.
+
+To keep those honest:
+
+9. Nobody posts or flags in someone else's name, and only its author changes a post.
+10. Nobody flags their own post, or has two flags in one case.
+11. Only a moderator rules, and never on their own post.
+12. No flag or ruling is ever changed or erased. A reversal is a new ruling.
+13. An author can't shake off flags by editing or deleting a post.
+
+## Other rules
+- A flag weighs 100 × (upheld + 1) ÷ (upheld + rejected + 2), rounded down. So a newcomer's weighs 50, and nobody's reaches 100. Flags that are still waiting don't count in a record.
+- A post is hidden when the flags in one case weigh 150 or more.
+- A post's flags gather in one case until that's ruled on or the post is repaired. Later flags open a new case. One flag is enough to put a case in the queue, and among equal weights the oldest comes first.
+- A flag can't be taken back, and a member can have at most 20 waiting. A hidden post takes no more flags.
+- An author isn't told of flags until they hide the post or are ruled on. They then see the reasons and the moderator's note, but not the flags' notes, number, weights or times.
+- Rejecting a case clears each text that was flagged in it, for that post. Editing back to a cleared text makes it cleared again.
+- Upholding a case removes the post. If the author has changed it since it was flagged, the moderator may uphold the flags and keep the new text, which can still be flagged.
+- A repair has to change more than spacing. The post then can't be edited until its case is ruled on.
+- A reversal needs a note that says why.
+- A topic's title is part of its first post, and is hidden with it. Such a topic is only listed if it has replies. Once its first post has been removed, it takes no more.
+- Deleting a post can't be undone. Nobody is shown its text again, except that moderators still see any version that was flagged.
