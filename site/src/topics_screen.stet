@@ -1,0 +1,12 @@
+// The forum's front page.
+import ../../src/topics
+import ./layout { Layout }
+
+view TopicsScreen() at "/" in Layout {
+  live listed = await Server.topics.list()
+
+  <button on.click={Server.sign_out("/")}>"Sign out"</button>
+  <ul class="list">
+    for topic in @listed { <li>"{topic.title else ""} ({topic.author})"</li> }
+  </ul>
+}

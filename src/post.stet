@@ -1,0 +1,17 @@
+// A post, as it's saved.
+import unicode
+
+// A form shows the message that follows each `where`.
+pub type Title = Text
+  where not unicode.trim(it).is_empty() and it.char_count() <= 120,
+    "Enter a title of up to 120 characters."
+
+pub type Body = Text
+  where not unicode.trim(it).is_empty() and it.char_count() <= 5_000,
+    "Write something, in up to 5,000 characters."
+
+// All that an author wrote in a post. Only a topic's first post has a title, which is kept here so
+// that it's flagged, hidden and cleared along with the body.
+pub data Wording { title: Title?, body: Body }
+
+pub data Post { author_id: Text, wording: Wording, written_at: Moment }
