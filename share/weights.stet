@@ -1,0 +1,20 @@
+// How much a flag weighs, and how much it takes to hide a post.
+
+pub const hiding_weight = 150
+
+// How many of a member's flags have been upheld and rejected.
+pub data Record { upheld: Size = 0, rejected: Size = 0 }
+
+// This is the percentage of their flags that were upheld, counting one imaginary flag each way.
+// Those start a newcomer in the middle, and keep a single ruling from settling everything.
+pub fn Record.weight(self) -> Int {
+  claim 0 <= result < 100
+
+  100 * (@upheld + 1) / (@upheld + @rejected + 2)
+}
+
+pub proof fn being_right_never_costs_weight(record: Record, better: Record) {
+  claim if better.upheld >= record.upheld and better.rejected <= record.rejected {
+    better.weight() >= record.weight()
+  }
+}

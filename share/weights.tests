@@ -1,0 +1,12 @@
+test "a newcomer starts in the middle, and rulings move them" {
+  expect Record {}.weight() == 50
+  expect Record { upheld: 1 }.weight() == 66
+  expect Record { upheld: 2 }.weight() == 75
+  expect Record { rejected: 1 }.weight() == 33
+  expect Record { upheld: 7, rejected: 1 }.weight() == 80
+}
+
+test "the longest records stay within the scale" {
+  expect Record { upheld: 1 << 56 }.weight() == 99
+  expect Record { rejected: 1 << 56 }.weight() == 0
+}

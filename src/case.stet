@@ -1,0 +1,61 @@
+// A case is a group of flags on one post, which a moderator rules on together.
+import ../share/terms { Reason, Verdict }
+import ../share/weights { Record, hiding_weight }
+import ./post { Wording }
+
+pub type Note = Text where it.char_count() <= 500, "Keep the note to 500 characters."
+
+pub data Flag {
+  flagger_id: Text,
+  reason: Reason,
+  note: Note,
+  wording: Wording,  // what the post said at the time
+  record: Record,    // the flagger's record at the time, which sets the flag's weight
+  raised_at: Moment,
+}
+
+pub data Ruling { moderator_id: Text, verdict: Verdict, note: Note, made_at: Moment }
+
+// Both lists only grow. The last ruling is the one that stands, and any before it were reversed.
+pub data Case { flags: List<Flag> = [], rulings: List<Ruling> = [] }
+
+pub fn Case.verdict(self) -> Verdict? { @rulings.last()?.verdict }
+
+pub fn Case.is_waiting(self) -> Bool { @rulings.is_empty() }
+
+pub fn Case.has_flag_by(self, member_id: Str) -> Bool {
+  @flags.any(flag => flag.flagger_id == member_id)
+}
+
+pub fn Case.weight(self) -> Int { @flags.sum(flag => flag.record.weight()) }
+
+pub fn Case.is_heavy(self) -> Bool { @weight() >= hiding_weight }
+
+// These are in a fixed order, so that they say nothing of who flagged first.
+pub fn Case.reasons(self) -> List<Reason> {
+  Reason.all.filter(reason => @flags.any(flag => flag.reason == reason))
+}
+
+pub fn Case.clears(self, wording: Wording) -> Bool {
+  @verdict() == :clear and @flags.any(flag => flag.wording == wording)
+}
+
+// Works out a member's record from the cases that they flagged in. No tally is saved, so a reversal
+// has none to put right.
+pub fn record_from(cases: [Case]) -> Record {
+  Record {
+    upheld: cases.count(case => case.verdict()?.upholds == true),
+    rejected: cases.count(case => case.verdict()?.upholds == false),
+  }
+}
+
+// Take two histories of a member's cases. In one, any number of rulings were made and reversed, and
+// in the other, each case went its final way from the start. The member's record is the same.
+pub proof fn reversals_leave_no_trace(reversed: [Case], direct: [Case]) {
+  require reversed.size == direct.size
+  require every i in 0..direct.size {
+    direct[i].rulings.size <= 1 and direct[i].rulings.first() == reversed[i].rulings.last()
+  }
+
+  claim record_from(reversed) == record_from(direct)
+}
