@@ -17,7 +17,14 @@ pub data Flag {
 pub data Ruling { moderator_id: Text, verdict: Verdict, note: Note, made_at: Moment }
 
 // Both lists only grow. The last ruling is the one that stands, and any before it were reversed.
-pub data Case { flags: List<Flag> = [], rulings: List<Ruling> = [] }
+pub data Case {
+  number: Int = 1,  // Each post's cases are numbered from 1.
+  flags: List<Flag> = [],
+  rulings: List<Ruling> = [],
+}
+  where every i in 0..flags.size {
+    every j in 0..i { flags[i].flagger_id != flags[j].flagger_id }
+  }
 
 pub fn Case.verdict(self) -> Verdict? { @rulings.last()?.verdict }
 
@@ -29,7 +36,11 @@ pub fn Case.has_flag_by(self, member_id: Str) -> Bool {
 
 pub fn Case.weight(self) -> Int { @flags.sum(flag => flag.record.weight()) }
 
-pub fn Case.is_heavy(self) -> Bool { @weight() >= hiding_weight }
+pub fn Case.is_heavy(self) -> Bool {
+  claim if result { @flags.size >= 2 }
+
+  @weight() >= hiding_weight
+}
 
 // These are in a fixed order, so that they say nothing of who flagged first.
 pub fn Case.reasons(self) -> List<Reason> {

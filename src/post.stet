@@ -14,4 +14,10 @@ pub type Body = Text
 // that it's flagged, hidden and cleared along with the body.
 pub data Wording { title: Title?, body: Body }
 
-pub data Post { author_id: Text, wording: Wording, written_at: Moment }
+pub data Post {
+  author_id: Text,
+  wording: Wording,
+  written_at: Moment,
+  repaired_case: Int? = none,  // the number of the case that its one repair answered
+  is_deleted: Bool = false,
+}

@@ -1,0 +1,70 @@
+// A post together with its cases. Whether it's hidden, removed or cleared isn't saved, but follows
+// from those, so a reversal has nothing to undo.
+import ../share/terms { Standing }
+import ./case { Case }
+import ./post { Post }
+
+pub data Docket { id: Int, post: Post, cases: List<Case> }
+
+pub fn Docket.standing(self) -> Standing {
+  // One member's flag never hides a post alone.
+  claim if result is :hidden {
+    any case in @cases {
+      case.rulings.is_empty()
+        and case.flags.size >= 2
+        and case.flags[0].flagger_id != case.flags[1].flagger_id
+    }
+  }
+
+  // Cleared text isn't hidden.
+  claim every case in @cases {
+    every flag in case.flags {
+      if case.rulings.last()?.verdict == :clear and flag.wording == @post.wording {
+        result is not :hidden
+      }
+    }
+  }
+
+  // Otherwise, enough weight keeps a post from view until it's reviewed or repaired.
+  claim every case in @cases {
+    if case.rulings.is_empty()
+        and case.flags.sum(flag => flag.record.weight()) >= 150
+        and @post.repaired_case != case.number {
+      result is not :visible or @is_cleared()
+    }
+  }
+
+  // A post is removed just while a ruling to remove it stands.
+  claim (result is :removed)
+    == (not @post.is_deleted and any case in @cases { case.rulings.last()?.verdict == :remove })
+
+  if @post.is_deleted { return :deleted }
+  if @cases.any(case => case.verdict() == :remove) { return :removed }
+  if @cases.any(case => @is_held_by(case)) and not @is_cleared() { return :hidden }
+  :visible
+}
+
+pub fn Docket.is_cleared(self) -> Bool {
+  claim result == any case in @cases {
+    case.rulings.last()?.verdict == :clear
+      and any flag in case.flags { flag.wording == @post.wording }
+  }
+
+  @cases.any(case => case.clears(@post.wording))
+}
+
+fn Docket.is_held_by(self, case: Case) -> Bool { @takes_flags(case) and case.is_heavy() }
+
+fn Docket.takes_flags(self, case: Case) -> Bool {
+  case.is_waiting() and @post.repaired_case != case.number
+}
+
+// The case that the next flag would join, which may be a new one.
+pub fn Docket.open_case(self) -> Case {
+  if @cases.last() is some(last) and @takes_flags(last) { return last }
+  Case { number: @cases.size + 1 }
+}
+
+pub fn Docket.has_unreviewed_repair(self) -> Bool {
+  @cases.any(case => case.is_waiting() and @post.repaired_case == case.number)
+}
