@@ -51,6 +51,15 @@ pub fn Case.clears(self, wording: Wording) -> Bool {
   @verdict() == :clear and @flags.any(flag => flag.wording == wording)
 }
 
+// Whether this has all of `earlier`'s flags and rulings, just as they were.
+pub fn Case.continues(self, earlier: Case) -> Bool {
+  begins_with(@flags, earlier.flags) and begins_with(@rulings, earlier.rulings)
+}
+
+fn begins_with<T: Equal>(items: [T], start: [T]) -> Bool {
+  start.size <= items.size and every i in 0..start.size { items[i] == start[i] }
+}
+
 // Works out a member's record from the cases that they flagged in. No tally is saved, so a reversal
 // has none to put right.
 pub fn record_from(cases: [Case]) -> Record {

@@ -1,12 +1,16 @@
-// What the server saves, and the rules that it follows. Rows are held in memory, and each change is
-// synced to a log on disk before the reply is sent.
+// What the server saves. Rows are held in memory, and each change is synced to a log on disk
+// before the reply is sent.
 part access
 part changes
+part rules
 
 import server/backend { User }
 import server/members
 import server/saved_state
 import server/store
+import ../share/weights { Record }
+import ./case { Case, Flag, record_from }
+import ./docket { Docket }
 import ./post { Post, Wording }
 import ./roles { Role }
 
@@ -20,9 +24,20 @@ pub type State {
   // By user id. Show these to others, and not email addresses.
   pub names: store.Table<Text, UserName> = store.Table(),
   posts: store.Table<Int, Post> = store.Table(),  // numbered from 1
+  cases: store.Table<CaseKey, Case, store.InMemory, CaseIndexes> = store.Table(),
 }
 
 pub State is store.Tables
+
+pub type CaseKey = (Int, Int)  // the post's id, and the case's number
+
+pub data CaseIndexes { flagger: store.Index<Text> }
+
+pub CaseIndexes is store.Indexes<CaseKey, Case> {
+  fn add_keys(edit self, _key: CaseKey, case: Case) {
+    for flag in case.flags { @flagger.add(flag.flagger_id) }
+  }
+}
 
 pub const database = saved_state.Database<State>.new()
 
@@ -37,26 +52,10 @@ pub const store_options: saved_state.Options = saved_state.Options {
   },
 }
 
-pub State is saved_state.Stored {
-  keeps_members = true
-  keeps_jobs = true
-  staff_role = Role.moderator.rank()  // The lowest rank for an export that takes `Staff`.
+fn State.docket(self, id: Int) -> Docket? {
+  Docket { id, post: try @posts.get(id), cases: @cases.all().under(id).values() }
+}
 
-  // This runs after every change, whichever mutation, job or sign-up made it. If a rule is broken,
-  // nothing is saved.
-  fn rules(before: State, after: State, edit tx: saved_state.Tx) {
-    // A new table won't compile until it's listed here. Give it a rule, or write `name: _`.
-    State { names, posts } = after
-
-    only_own_name = names.all_changes(before.names, (member_id, _, _) => member_id == tx.user_id)
-    tx.guard_rule(
-      "only moderators can set someone else's name",
-      only_own_name or tx.role >= Role.moderator.rank(),
-    )
-
-    only_own_posts = posts.all_old_rows(before.posts, post => post.author_id == tx.user_id)
-      and posts.all_new_values(before.posts, post => post.author_id, id => id == tx.user_id)
-    kept_own_posts = tx.keeps_rule("only its author writes or changes a post", only_own_posts)
-    proved require kept_own_posts
-  }
+fn State.record_of(self, member_id: Str) -> Record {
+  record_from(@cases.all_with_key(it => it.flagger, member_id).values())
 }

@@ -1,33 +1,83 @@
 // These tests break each rule in `State.rules` on purpose. The mutations never do, so nothing else
 // would notice if a rule were weakened or removed.
+import ./case { flag_by, polite, ruling }
+import ./docket { post_by }
 
-// Returns whether the rules let `user_id` make this edit, starting from a State in which Ann has
-// one post.
+const moderator = Role.moderator.rank()
+
+// Ann has written three posts. Bo has flagged the first, the second is hidden, and the third has
+// been repaired.
+fn sample_state() -> State {
+  var sample = State {}
+  sample.posts.insert(1, post_by("ann"))
+  sample.cases.insert((1, 1), Case { flags: [flag_by("bo")] })
+  sample.posts.insert(2, post_by("ann"))
+  sample.cases.insert((2, 1), Case { flags: ["bo", "cy", "di"].map(id => flag_by(id)) })
+  sample.posts.insert(3, Post { ..post_by("ann"), repaired_case: 1 })
+  sample.cases.insert((3, 1), Case { flags: [flag_by("di")], rulings: [ruling(:keep_edit)] })
+  sample
+}
+
 fn is_allowed(user_id: Str, role: Int = 0, make_edit: fn(edit State)) -> Bool {
-  var before = State {}
-  before.posts.insert(1, post_by("ann"))
+  before = sample_state()
   var after = copy before, tx = saved_state.fake_tx(user_id, Moment.epoch(), role)
   make_edit(edit after)
   saved_state.run_rules(before, after, edit tx)
-  tx.broken_rule is none  // It's an Error, whose text() is the rule's message, or else its name.
+  tx.broken_rule is none
+}
+
+fn may_change_post(user_id: Str, id: Int, change: fn(edit Post)) -> Bool {
+  is_allowed(user_id, moderator, current => { _ = current.posts.update(id, change) })
+}
+
+fn may_change_case(user_id: Str, post_id: Int, role: Int = 0, change: fn(edit Case)) -> Bool {
+  is_allowed(user_id, role, current => { _ = current.cases.update((post_id, 1), change) })
 }
 
 test "only moderators can set someone else's name" {
   expect is_allowed("ann", current => current.names.put("ann", "Ann"))
   expect not is_allowed("bo", current => current.names.put("ann", "Ann"))
-  expect is_allowed("bo", Role.moderator.rank(), current => current.names.put("ann", "Ann"))
-}
-
-fn post_by(author_id: Str) -> Post {
-  Post {
-    author_id,
-    wording: Wording { title: "Slugs", body: "They're back." },
-    written_at: Moment.epoch(),
-  }
+  expect is_allowed("bo", moderator, current => current.names.put("ann", "Ann"))
 }
 
 test "only its author writes or changes a post" {
-  expect is_allowed("bo", current => current.posts.put(2, post_by("bo")))
-  expect not is_allowed("bo", current => current.posts.put(2, post_by("ann")))
+  expect is_allowed("bo", current => current.posts.put(4, post_by("bo")))
+  expect not is_allowed("bo", current => current.posts.put(4, post_by("ann")))
   expect not is_allowed("bo", current => current.posts.put(1, post_by("bo")))
+  expect may_change_post("ann", 1, post => { post.wording = polite })
+  expect not may_change_post("mo", 1, post => { post.wording = polite })
+}
+
+test "no post is repaired twice" {
+  expect not may_change_post("ann", 3, post => { post.repaired_case = 2 })
+  expect not may_change_post("ann", 3, post => { post.repaired_case = none })
+}
+
+test "a post that's out of view only changes by a repair" {
+  expect not may_change_post("ann", 2, post => { post.wording = polite })
+  expect may_change_post("ann", 2, post => {
+    post = Post { ..post, wording: polite, repaired_case: 1 }
+  })
+}
+
+test "no flag or ruling is changed or erased" {
+  expect not is_allowed("mo", moderator, current => current.cases.remove((1, 1)))
+  expect not may_change_case("bo", 1, case => case.flags.clear())
+  expect not may_change_case("bo", 1, case => { case.flags[0].record.upheld = 9 })
+  expect not may_change_case("mo", 3, moderator, case => { case.rulings[0].verdict = :clear })
+}
+
+test "a flag has its flagger's name and record, and is on someone else's words" {
+  expect may_change_case("di", 1, case => case.flags.push(flag_by("di", Record { upheld: 1 })))
+  expect not may_change_case("cy", 1, case => case.flags.push(flag_by("cy", Record { upheld: 1 })))
+  expect not may_change_case("cy", 1, case => case.flags.push(flag_by("ed")))
+  expect not may_change_case("cy", 1, case => case.flags.push(flag_by("cy", wording: polite)))
+  expect not may_change_case("ann", 1, case => case.flags.push(flag_by("ann")))
+}
+
+test "only a moderator rules, and never on their own post" {
+  expect may_change_case("mo", 1, moderator, case => case.rulings.push(ruling(:clear, "mo")))
+  expect not may_change_case("mo", 1, moderator, case => case.rulings.push(ruling(:clear, "bo")))
+  expect not may_change_case("bo", 1, case => case.rulings.push(ruling(:clear, "bo")))
+  expect not may_change_case("ann", 1, moderator, case => case.rulings.push(ruling(:clear, "ann")))
 }

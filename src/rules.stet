@@ -1,0 +1,82 @@
+// The rules that every change has to follow, whichever mutation, job or sign-up makes it. If one is
+// broken, nothing is saved. Those with a `proved require` are also proved for every mutation.
+part of state
+
+pub State is saved_state.Stored {
+  keeps_members = true
+  keeps_jobs = true
+  staff_role = Role.moderator.rank()  // The lowest rank for an export that takes `Staff`.
+
+  fn rules(before: State, after: State, edit tx: saved_state.Tx) {
+    State { names, posts, cases } = after
+    is_moderator = tx.role >= Role.moderator.rank()
+
+    only_own_name = names.all_changes(before.names, (member_id, _, _) => member_id == tx.user_id)
+    tx.guard_rule("only moderators can set someone else's name", only_own_name or is_moderator)
+
+    only_own_posts = posts.all_old_rows(before.posts, post => post.author_id == tx.user_id)
+      and posts.all_new_values(before.posts, post => post.author_id, id => id == tx.user_id)
+    kept_own_posts = tx.keeps_rule("only its author writes or changes a post", only_own_posts)
+    proved require kept_own_posts
+
+    one_repair = posts.all_changes(before.posts, (_, old_post, new_post) => {
+      old_post?.repaired_case is none or new_post?.repaired_case == old_post?.repaired_case
+    })
+
+    kept_one_repair = tx.keeps_rule("no post is repaired twice", one_repair)
+    proved require kept_one_repair
+
+    only_by_repair = posts.all_changes(before.posts, (id, old_post, new_post) => {
+      was = old_post else return true
+      new_post?.wording == was.wording
+        or new_post?.repaired_case != was.repaired_case
+        or before.docket(id)?.standing() == :visible
+    })
+
+    kept_only_by_repair =
+      tx.keeps_rule("a post that's out of view only changes by a repair", only_by_repair)
+    proved require kept_only_by_repair
+
+    history_grows = cases.all_changes(before.cases, (_, old_case, new_case) => {
+      new_case is some(case) and case.continues(old_case else Case {})
+    })
+
+    kept_history = tx.keeps_rule("no flag or ruling is changed or erased", history_grows)
+    proved require kept_history
+
+    honest_flags = cases.all_changes(before.cases, (key, old_case, new_case) => {
+      case = new_case else return true
+      every i in (old_case?.flags.size else 0)..case.flags.size {
+        before.is_honest_flag(tx.user_id, key.0, case.flags[i])
+      }
+    })
+
+    kept_honest_flags = tx.keeps_rule(
+      "a flag has its flagger's name and record, and is on someone else's words",
+      honest_flags,
+    )
+    proved require kept_honest_flags
+
+    fair_rulings = cases.all_changes(before.cases, (key, old_case, new_case) => {
+      case = new_case else return true
+      every i in (old_case?.rulings.size else 0)..case.rulings.size {
+        is_moderator
+          and case.rulings[i].moderator_id == tx.user_id
+          and before.posts.get(key.0) is some(post)
+          and post.author_id != tx.user_id
+      }
+    })
+
+    kept_fair_rulings =
+      tx.keeps_rule("only a moderator rules, and never on their own post", fair_rulings)
+    proved require kept_fair_rulings
+  }
+}
+
+fn State.is_honest_flag(self, user_id: Str, post_id: Int, flag: Flag) -> Bool {
+  flag.flagger_id == user_id
+    and flag.record == @record_of(user_id)
+    and @posts.get(post_id) is some(post)
+    and post.author_id != user_id
+    and flag.wording == post.wording
+}
