@@ -2,6 +2,26 @@
 // test the user themselves.
 part of state
 
-pub fn State.newest_posts(self, _user: User) -> List<(Int, Post)> {
-  @posts.all().reversed().to_list()
+// ## What members see
+
+pub fn State.topic(self, _user: User, id: Int) -> Topic {
+  @topics.get(id) else fail calls.not_found("There's no such topic.")
+}
+
+// The ids of a topic's posts, with the oldest first.
+pub fn State.posts_in(self, _user: User, topic_id: Int) -> List<Int> {
+  @posts.all_with_key(it => it.topic, topic_id).keys()
+}
+
+pub fn State.shown_post(self, user: User, id: Int) -> ShownPost {
+  found = @existing_docket(id)
+  ShownPost(found, @name_of(found.post.author_id), user.id)
+}
+
+fn State.existing_docket(self, id: Int) -> Docket {
+  @docket(id) else fail calls.not_found("There's no such post.")
+}
+
+pub fn State.takes_replies(self, topic_id: Int) -> Bool {
+  @docket(topic_id)?.standing() != :removed
 }

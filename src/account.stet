@@ -8,9 +8,7 @@ import ./state { database, State }
 
 pub type UserName = state.UserName
 
-pub fn name_of(db: State, user_id: Str) -> Text { db.names.get(user_id) else "" }
-
-export query my_name(user: User, db: State) -> Text { name_of(db, user.id) }
+export query my_name(user: User, db: State) -> Text { db.name_of(user.id) }
 
 export query is_moderator(user: User) -> Bool { user.role >= Role.moderator.rank() }
 export query is_admin(user: User) -> Bool { user.role >= Role.admin.rank() }

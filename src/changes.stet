@@ -1,8 +1,23 @@
-// The ways in which the forum's tables change.
+// The ways in which the forum's tables change. Each acts for the user that `tx` names.
 part of state
 
-pub fn State.start_topic(edit self, tx: saved_state.Tx, wording: Wording) -> Int {
+// Returns the topic's id, which is also its first post's.
+pub fn State.start_topic(edit self, tx: Tx, board: Board, wording: Wording) -> Int {
   id = @posts.size() + 1
-  @posts.insert(id, Post { author_id: tx.user_id, wording, written_at: tx.now })
+  @posts.insert(id, Post { topic_id: id, author_id: tx.user_id, wording, written_at: tx.now })
+  @topics.insert(id, Topic { board, last_post_id: id })
+  id
+}
+
+pub fn State.add_reply(edit self, tx: Tx, topic_id: Int, body: Body) -> Int {
+  topic = @topics.get(topic_id) else fail calls.not_found("There's no such topic.")
+  if not @takes_replies(topic_id) {
+    fail calls.forbidden("A moderator has removed this topic, so it takes no more replies.")
+  }
+
+  id = @posts.size() + 1
+  wording = Wording { title: none, body }
+  @posts.insert(id, Post { topic_id, author_id: tx.user_id, wording, written_at: tx.now })
+  @topics.put(topic_id, Topic { ..topic, last_post_id: id })
   id
 }

@@ -2,7 +2,7 @@ import ./case { flag_by, polite, rude, ruling }
 import ./post { Wording }
 
 pub fn post_by(author_id: Str) -> Post {
-  Post { author_id, wording: rude, written_at: Moment.epoch() }
+  Post { topic_id: 1, author_id, wording: rude, written_at: Moment.epoch() }
 }
 
 fn heavy_case(number: Int, wording: Wording) -> Case {

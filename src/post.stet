@@ -1,5 +1,8 @@
-// A post, as it's saved.
+// Posts and topics, as they're saved.
 import unicode
+import ../share/boards { Board }
+
+const excerpt_bytes = 160
 
 // A form shows the message that follows each `where`.
 pub type Title = Text
@@ -14,7 +17,16 @@ pub type Body = Text
 // that it's flagged, hidden and cleared along with the body.
 pub data Wording { title: Title?, body: Body }
 
+// The start of the body, on one line.
+pub fn Wording.excerpt(self) -> Text {
+  line = @body.words().list().join(" ")
+  if line.size <= excerpt_bytes { line } else { "{line.first_bytes(excerpt_bytes).trim()}…" }
+}
+
+pub data Topic { board: Board, last_post_id: Int }
+
 pub data Post {
+  topic_id: Int,
   author_id: Text,
   wording: Wording,
   written_at: Moment,

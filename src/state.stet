@@ -4,30 +4,46 @@ part access
 part changes
 part rules
 
+import calls
 import server/backend { User }
 import server/members
-import server/saved_state
+import server/saved_state { Tx }
 import server/store
+import ../share/boards { Board }
 import ../share/weights { Record }
 import ./case { Case, Flag, record_from }
 import ./docket { Docket }
-import ./post { Post, Wording }
+import ./post { Body, Post, Topic, Wording }
 import ./roles { Role }
+import ./shown_post { ShownPost }
 
 // A form shows the message that follows each `where`.
 pub type UserName = Text
   where not it.is_blank() and it.char_count() <= 100, "Enter a name of up to 100 characters."
 
-// Only `names` is public. The other tables can only be read through access.stet, and changed
-// through changes.stet, so no query can reach a row or even a key without saying who is asking.
+// Posts and cases are private. They're only read through access.stet and changed through
+// changes.stet, so no query can reach a hidden text, a flag, or even an index of flaggers.
 pub type State {
   // By user id. Show these to others, and not email addresses.
   pub names: store.Table<Text, UserName> = store.Table(),
-  posts: store.Table<Int, Post> = store.Table(),  // numbered from 1
+  pub topics: store.Table<Int, Topic, store.InMemory, TopicIndexes> = store.Table(),
+  posts: store.Table<Int, Post, store.InMemory, PostIndexes> = store.Table(),  // numbered from 1
   cases: store.Table<CaseKey, Case, store.InMemory, CaseIndexes> = store.Table(),
 }
 
 pub State is store.Tables
+
+pub data TopicIndexes { last_post: store.Index<Int> }
+
+pub TopicIndexes is store.Indexes<Int, Topic> {
+  fn add_keys(edit self, _id: Int, topic: Topic) { @last_post.add(topic.last_post_id) }
+}
+
+pub data PostIndexes { topic: store.Index<Int> }
+
+pub PostIndexes is store.Indexes<Int, Post> {
+  fn add_keys(edit self, _id: Int, post: Post) { @topic.add(post.topic_id) }
+}
 
 pub type CaseKey = (Int, Int)  // the post's id, and the case's number
 
@@ -51,6 +67,8 @@ pub const store_options: saved_state.Options = saved_state.Options {
     top_role: Role.admin.rank(),
   },
 }
+
+pub fn State.name_of(self, user_id: Str) -> Text { @names.get(user_id) else "" }
 
 fn State.docket(self, id: Int) -> Docket? {
   Docket { id, post: try @posts.get(id), cases: @cases.all().under(id).values() }

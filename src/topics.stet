@@ -1,19 +1,122 @@
-// Starting topics and listing them.
+// Listing topics, reading them, starting them and replying.
+import text_search
 import server/backend { Tx, User }
-import ./account
-import ./post { Body, Title, Wording }
+import ../share/boards { Board }
+import ./post { Body, Title, Topic, Wording }
+import ./shown_post { ShownPost }
 import ./state { State }
 
-pub data ListedTopic { key id: Int, title: Text?, author: Text }
+const topics_per_page = 25
+const posts_per_page = 30
 
-export query list(user: User, db: State) -> List<ListedTopic> {
-  db.newest_posts(user).map(((id, first)) => ListedTopic {
-    id,
-    title: first.wording.title,
-    author: account.name_of(db, first.author_id),
+pub type Search = Text where it.char_count() <= 200, "Search for up to 200 characters."
+
+pub data ListedTopic {
+  key id: Int,
+  board: Board,
+  title: Text,
+  excerpt: Text,
+  author: Text,
+  reply_count: Int,
+  active_at: Moment,
+}
+
+// `next` is what to pass as `before` for the following page, if there is one.
+pub data TopicPage { topics: List<ListedTopic>, next: Text? }
+
+pub data Thread {
+  board: Board,
+  title: Text,
+  posts: List<ShownPost>,
+  page: Size,
+  page_count: Size,
+  takes_replies: Bool,
+}
+
+// Where to find a post.
+pub data Place { topic_id: Int, topic_title: Text, page: Int, post_id: Int }
+
+// Gives the most recently active topics first.
+export query list(
+  user: User,
+  db: State,
+  board: Board?,
+  search: Search,
+  before: Text?,
+) -> TopicPage {
+  by_activity = db.topics.all_by(it => it.last_post).reversed()
+  page = by_activity.page<ListedTopic>(before else "", topics_per_page, (id, topic) => {
+    if board is not none and board != topic.board { return none }
+
+    // Only what this user may read is searched, or a search could spell out a hidden post.
+    first = db.shown_post(user, id)
+    is_worth_listing = first.wording is not none or topic.last_post_id != id
+    if is_worth_listing and has_words(first, search) {
+      listed(db, user, first, topic)
+    } else {
+      none
+    }
+  })
+
+  TopicPage { topics: page.items, next: page.next }
+}
+
+fn has_words(first: ShownPost, search: Str) -> Bool {
+  wording = first.wording else return search.is_blank()
+  search.words().list().all(word => {
+    text_search.contains(wording.title else "", word) or text_search.contains(wording.body, word)
   })
 }
 
-export mutation start(_user: User, edit db: State, edit tx: Tx, title: Title, body: Body) -> Int {
-  db.start_topic(tx, Wording { title, body })
+fn listed(db: State, user: User, first: ShownPost, topic: Topic) -> ListedTopic {
+  ListedTopic {
+    id: first.id,
+    board: topic.board,
+    title: first.title(),
+    excerpt: first.wording?.excerpt() else "",
+    author: first.author,
+    reply_count: db.posts_in(user, first.id).size - 1,
+    active_at: db.shown_post(user, topic.last_post_id).written_at,
+  }
+}
+
+// If there's no such page, this gives the nearest one.
+export query thread(user: User, db: State, id: Int, page: Int) -> Thread {
+  board = db.topic(user, id).board
+  post_ids = db.posts_in(user, id)
+  page_count = post_ids.size.ceil_div(posts_per_page)
+  shown_page = page.clamp(1, page_count)
+  start = (shown_page - 1) * posts_per_page
+  on_page = post_ids[start..min(start + posts_per_page, post_ids.size)]
+  Thread {
+    board,
+    title: db.shown_post(user, id).title(),
+    posts: on_page.map(post_id => db.shown_post(user, post_id)),
+    page: shown_page,
+    page_count,
+    takes_replies: db.takes_replies(id),
+  }
+}
+
+pub fn place_of(db: State, user: User, post_id: Int) -> Place {
+  topic_id = db.shown_post(user, post_id).topic_id
+  earlier_count = db.posts_in(user, topic_id).count(id => id < post_id)
+  topic_title = db.shown_post(user, topic_id).title()
+  Place { topic_id, topic_title, page: earlier_count / posts_per_page + 1, post_id }
+}
+
+export mutation start(
+  _user: User,
+  edit db: State,
+  edit tx: Tx,
+  board: Board,
+  title: Title,
+  body: Body,
+) -> Int {
+  db.start_topic(tx, board, Wording { title, body })
+}
+
+export mutation reply(user: User, edit db: State, edit tx: Tx, topic_id: Int, body: Body) -> Place {
+  id = db.add_reply(tx, topic_id, body)
+  place_of(db, user, id)
 }

@@ -1,13 +1,78 @@
-import test_tabs { css }
-import server/scenarios
+import server/scenarios { TestClient, anonymous, kill }
 import ./account { joined }
 import ./main { play }
 
-test "topics are listed with the newest first" with scenarios, test_tabs {
+with scenarios
+
+// Starts a topic, and returns its id.
+pub fn started(author: TestClient, title: Title = "Slugs", body: Body = "You fool.") -> Int {
+  author.send(Server.topics.start(:general, title, body))
+}
+
+pub fn titles(reader: TestClient, search: Search = "", board: Board? = none) -> List<Text> {
+  reader.send(Server.topics.list(board, search, none)).topics.map(topic => topic.title)
+}
+
+test "a reply moves its topic to the top" {
   play(() => {
     ann = joined("ann")
-    _ = ann.send(Server.topics.start("Tomatoes", "Mine have split."))
-    _ = ann.send(Server.topics.start("Slugs", "They're back."))
-    expect ann.open_tab("/").texts(css("li")) == ["Slugs (ann)", "Tomatoes (ann)"]
+    (tomatoes, _) = (started(ann, "Tomatoes"), started(ann, "Slugs"))
+    expect titles(ann) == ["Slugs", "Tomatoes"]
+    _ = joined("bo").send(Server.topics.reply(tomatoes, "Water them less."))
+    expect titles(ann) == ["Tomatoes", "Slugs"]
+  })
+}
+
+test "topics are found by their board, and by words in their first post" {
+  play(() => {
+    ann = joined("ann")
+    _ = started(ann, "Café tables", "Free to collect.")
+    _ = ann.send(Server.topics.start(:questions, "Free seeds?", "Who has some?"))
+    expect titles(ann, board: :general) == ["Café tables"]
+    expect titles(ann, "FREE") == ["Free seeds?", "Café tables"]
+    expect titles(ann, "collect cafe") == ["Café tables"]
+    expect titles(ann, "seeds", :general).is_empty()
+  })
+}
+
+test "each page of topics or posts starts where the last one ended" {
+  play(() => {
+    ann = joined("ann")
+    for number in 1..=26 { _ = started(ann, "Topic {number}") }
+    first = ann.send(Server.topics.list(none, "", none))
+    expect first.topics.size == 25
+    expect ann.send(Server.topics.list(none, "", first.next)).topics.map(it => it.id) == [1]
+
+    for number in 2..=30 {
+      expect ann.send(Server.topics.reply(1, "Post {number}")).page == 1
+    }
+
+    expect ann.send(Server.topics.reply(1, "Post 31")).page == 2
+    expect ann.send(Server.topics.thread(1, -4)).posts.size == 30
+    last = ann.send(Server.topics.thread(1, 99))
+    expect last.page == 2 and last.posts.map(it => Text(it.wording?.body else "")) == ["Post 31"]
+  })
+}
+
+test "a reply is saved once, even if it's sent again after the server is killed" {
+  play(() => {
+    ann = joined("ann")
+    (id, same_call) = (started(ann), ann.with_header("idempotency-key", "k1"))
+    _ = same_call.send(Server.topics.reply(id, "Anyone?"))
+    kill()
+    scenarios.start([])
+    _ = same_call.send(Server.topics.reply(id, "Anyone?"))
+    expect ann.send(Server.topics.thread(id, 1)).posts.size == 2
+  })
+}
+
+test "a visitor can't read, and a reply isn't a topic" {
+  play(() => {
+    ann = joined("ann")
+    place = ann.send(Server.topics.reply(started(ann), "Anyone?"))
+    expect anonymous().send(Server.topics.thread(place.topic_id, 1)) fails e
+      and e.kind is :signed_out
+    expect ann.send(Server.topics.thread(place.post_id, 1)) fails e and e.kind is :not_found
+    expect ann.send(Server.topics.reply(place.post_id, "Hm.")) fails e and e.kind is :not_found
   })
 }
