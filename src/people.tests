@@ -23,6 +23,7 @@ test "an admin invites someone as a moderator, demotes them, and disables them"
     with scenarios, test_tabs {
   play(() => {
     (office, since) = (signed_in("admin").open_tab("/account"), checkpoint())
+    office.click("Account menu")
     office.click("People")
     office.type("Their name", "ann")
     office.type("Their email", "ann@example.com")

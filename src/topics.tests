@@ -1,5 +1,6 @@
+import test_tabs { css, open_tab }
 import server/scenarios { TestClient, anonymous, kill }
-import ./account { joined }
+import ./account { join_by_form, joined }
 import ./main { play }
 
 with scenarios
@@ -74,5 +75,48 @@ test "a visitor can't read, and a reply isn't a topic" {
       and e.kind is :signed_out
     expect ann.send(Server.topics.thread(place.post_id, 1)) fails e and e.kind is :not_found
     expect ann.send(Server.topics.reply(place.post_id, "Hm.")) fails e and e.kind is :not_found
+  })
+}
+
+// ## Through the page
+
+test "a newcomer starts a topic, and sees a reply arrive" with test_tabs {
+  play(() => {
+    tab = open_tab("/")
+    join_by_form(tab, "ann")
+    expect tab.is_visible("There are no topics here yet. Why not start one?")
+    tab.click("New topic")
+    tab.type("Title", " ")
+    tab.type("Your post", "They're back.")
+    tab.click("Post topic")
+    expect tab.is_visible("Enter a title of up to 120 characters.")
+    tab.type("Title", "Slugs")
+    tab.click("Post topic")
+    expect tab.texts(css("h1")) == ["Slugs"]
+
+    bos_tab = joined("bo").open_tab("/topics/1")
+    bos_tab.type("Your reply", "Try copper tape.")
+    bos_tab.click("Post reply")
+    expect bos_tab.value("Your reply") == ""
+    scenarios.wait(5s)
+    expect tab.texts(css(".post .author")) == ["ann", "bo"]
+    expect tab.texts(css(".post .words")) == ["They're back.", "Try copper tape."]
+  })
+}
+
+test "the front page counts replies, and narrows by board and by search" with test_tabs {
+  play(() => {
+    (ann, bo) = (joined("ann"), joined("bo"))
+    _ = bo.send(Server.topics.reply(started(ann, "Slugs"), "Try copper tape."))
+    _ = started(ann, "Snails")
+    _ = bo.send(Server.topics.start(:questions, "Slugs or snails?", "Which are these?"))
+    tab = ann.open_tab("/")
+    expect tab.texts(css(".topics .author")) == ["bo", "ann", "ann"]
+    expect tab.texts(css(".topics .replies")) == ["0 replies", "0 replies", "1 reply"]
+    tab.click(css("[role=tab]", text: "General"))
+    expect tab.texts(css(".topics h2")) == ["Snails", "Slugs"]
+    tab.type("Search topics", "slugs")
+    tab.press_in("Search topics", "enter")
+    expect tab.texts(css(".topics h2")) == ["Slugs"]
   })
 }

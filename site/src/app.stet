@@ -2,11 +2,13 @@
 // import that file here.
 import calls { CallError }
 import site
-import ./layout { Layout }
+import ./layout { Doorway }
 import ./account_screen
+import ./new_topic_screen
 import ./people_screen
 import ./reset_screens
 import ./sign_in { SignInForm }
+import ./thread_screen
 import ./topics_screen
 
 // The page's settings, which an ordinary app leaves as they are.
@@ -14,7 +16,7 @@ const config = site.Config {}
 
 // This takes a screen's place if there's no such address, or if a query that the screen awaits is
 // refused.
-view ErrorPage(error: CallError) at else in Layout {
+view ErrorPage(error: CallError) at else in Doorway {
   // If a session has just ended, the layout is already offering a sign-in.
   if error.kind is :signed_out and not Server.session_ended {
     <SignInForm/>

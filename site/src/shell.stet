@@ -1,0 +1,52 @@
+// The frame around every screen that needs an account.
+import avatar { Avatar }
+import icons { Icon }
+import router
+import widgets/dialog
+import widgets/menus
+import widgets/toasts
+import ../../src/account
+import ./layout { Layout }
+
+pub view Shell(children: view()) in Layout {
+  live name = await Server.account.my_name()
+  live is_moderator = await Server.account.is_moderator()
+
+  task live { await Server.follow_changes() }
+
+  <div class="shell">
+    <header>
+      <a class="brand" href="/"><Icon name={icons.scale}/>"Commons"</a>
+      <nav>
+        <NavLink href="/" sections={["", "topics", "new"]}>
+          <Icon name={icons.messages_square}/>"Forum"
+        </NavLink>
+      </nav>
+      <div class="row"><AccountMenu name={@name} is_moderator={@is_moderator}/></div>
+    </header>
+    children()
+  </div>
+  <dialog.ConfirmDialog/>
+  <toasts.ToastList/>
+}
+
+// The link is marked as current while the address begins with one of `sections`.
+view NavLink(sections: List<Text>, children: view(), ...a) {
+  live is_current = sections.has(router.segments().first() else "")
+
+  <a aria-current={if @is_current { "page" }} ...>
+    children()
+  </a>
+}
+
+view AccountMenu(name: Str, is_moderator: Bool) {
+  <menus.Menu aria-label="Account menu" class="ghost">
+    view label() {
+      <Avatar name={name}/>
+      <span class="wide-only own-name">{name}</span>
+    }
+    <menus.MenuLink href="/account">"Your account"</menus.MenuLink>
+    if is_moderator { <menus.MenuLink href="/people">"People"</menus.MenuLink> }
+    <menus.MenuItem on.click={Server.sign_out("/")}>"Sign out"</menus.MenuItem>
+  </menus.Menu>
+}
