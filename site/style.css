@@ -44,6 +44,8 @@ textarea.tall { min-height: 12rem }
 .post > * { margin-block: 0 }
 .post.withheld { border: 1px dashed var(--border); background: none; box-shadow: none }
 .words { font-size: 1rem; line-height: 1.6; white-space: pre-wrap; overflow-wrap: anywhere }
+.post-actions { display: flex; flex-wrap: wrap; align-items: center; justify-content: end; gap: .25rem; margin-block: -.25rem -.5rem }
+.post-actions .ghost:not(:hover) { color: var(--muted-foreground) }
 .reply-form footer { padding-top: 0; border: 0 }
 .absence { display: flex; align-items: center; gap: .5rem; color: var(--muted-foreground) }
 

@@ -25,3 +25,12 @@ fn State.existing_docket(self, id: Int) -> Docket {
 pub fn State.takes_replies(self, topic_id: Int) -> Bool {
   @docket(topic_id)?.standing() != :removed
 }
+
+// ## What members do
+
+// Returns the post if the change's user may do `action` to it. Otherwise the page shows why not.
+fn State.docket_for(self, tx: Tx, id: Int, action: PostAction) -> Docket {
+  found = @existing_docket(id)
+  if permissions.refusal(found, tx.user_id, action) is some(reason) { fail calls.forbidden(reason) }
+  found
+}

@@ -4,6 +4,8 @@ import server/two_worlds
 import ./account { joined, signed_in }
 import ./main { play }
 import ./people { invited }
+import ./posts { revise_to, version }
+import ./topics { started }
 
 // This fails if a user can see or change what's another's, or use what's only for staff. It finds
 // each export by itself. What the forum is meant to share is listed here.
@@ -45,6 +47,8 @@ fn set_up_users(name: Str) -> Customer {
   expect signed_out.post("/_calls/sign_out", "").status() == 204
   ((clerk, _), (leaver, leaver_id)) =
     (invited("clerk-{name}", :moderator), invited("left-{name}", :moderator))
+  revise_to(user, started(user), "Second thoughts.")
+  user.send(Server.posts.delete(version(user, started(user))))
   Customer {
     people: [user],
     staff: [copy admin, copy clerk],  // They may see every user's data.

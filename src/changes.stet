@@ -21,3 +21,27 @@ pub fn State.add_reply(edit self, tx: Tx, topic_id: Int, body: Body) -> Int {
   @topics.put(topic_id, Topic { ..topic, last_post_id: id })
   id
 }
+
+pub fn State.revise_post(edit self, tx: Tx, id: Int, change: Edit<Wording>) -> Wording {
+  saved = @docket_for(tx, id, :revise).post
+  wording = reworded(saved.wording, change)
+  if wording != saved.wording { @posts.put(id, Post { ..saved, wording, is_edited: true }) }
+  wording
+}
+
+fn reworded(saved: Wording, change: Edit<Wording>) -> Wording {
+  wording = change.over(saved)
+  if (wording.title is none) != (saved.title is none) {
+    fail calls.invalid("A topic needs a title, and a reply can't have one.")
+  }
+
+  wording
+}
+
+// The row stays, since the post keeps its place in its topic, and its cases still need rulings.
+pub fn State.delete_post(edit self, tx: Tx, seen: Seen<PostVersion>) {
+  id = seen.value.id
+  saved = @docket_for(tx, id, :delete).post
+  seen.check_unchanged(PostVersion { id, wording: saved.wording })
+  @posts.put(id, Post { ..saved, is_deleted: true })
+}

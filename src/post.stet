@@ -30,6 +30,7 @@ pub data Post {
   author_id: Text,
   wording: Wording,
   written_at: Moment,
+  is_edited: Bool = false,
   repaired_case: Int? = none,  // the number of the case that its one repair answered
   is_deleted: Bool = false,
 }

@@ -1,7 +1,7 @@
 // A post as one member sees it.
 import ../share/terms { Standing }
 import ./docket { Docket }
-import ./permissions
+import ./permissions { PostAction }
 import ./post { Wording }
 
 pub data ShownPost {
@@ -10,9 +10,14 @@ pub data ShownPost {
   author: Text,
   is_mine: Bool,
   written_at: Moment,
+  is_edited: Bool,
   standing: Standing,
-  wording: Wording?,  // none if they may not read it
+  wording: Wording?,          // none if they may not read it
+  actions: List<PostAction>,  // what they may do to it
 }
+
+// What a post said when someone chose to act on it. They're refused if it has changed since.
+pub data PostVersion { id: Int, wording: Wording }
 
 pub fn ShownPost.new(docket: Docket, author: Str, reader_id: Str) -> ShownPost {
   ShownPost {
@@ -21,8 +26,12 @@ pub fn ShownPost.new(docket: Docket, author: Str, reader_id: Str) -> ShownPost {
     author,
     is_mine: docket.post.author_id == reader_id,
     written_at: docket.post.written_at,
+    is_edited: docket.post.is_edited,
     standing: docket.standing(),
     wording: permissions.readable_wording(docket, reader_id),
+    actions: PostAction.all.filter(
+      action => permissions.refusal(docket, reader_id, action) is none
+    ),
   }
 }
 

@@ -4,7 +4,7 @@ part access
 part changes
 part rules
 
-import calls
+import calls { Edit, Seen }
 import server/backend { User }
 import server/members
 import server/saved_state { Tx }
@@ -13,9 +13,10 @@ import ../share/boards { Board }
 import ../share/weights { Record }
 import ./case { Case, Flag, record_from }
 import ./docket { Docket }
+import ./permissions { PostAction }
 import ./post { Body, Post, Topic, Wording }
 import ./roles { Role }
-import ./shown_post { ShownPost }
+import ./shown_post { PostVersion, ShownPost }
 
 // A form shows the message that follows each `where`.
 pub type UserName = Text

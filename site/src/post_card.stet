@@ -1,9 +1,14 @@
 // A post, with what this member may do to it.
 import avatar { Avatar }
+import calls
 import icons { Icon }
+import widgets/dialog
 import ../../share/terms { Standing }
-import ../../src/shown_post { ShownPost }
+import ../../src/post { Wording }
+import ../../src/posts
+import ../../src/shown_post { PostVersion, ShownPost }
 import ./parts { Ago }
+import ./post_editor { PostEditor }
 
 pub view PostCard(post: ShownPost) {
   <article
@@ -16,13 +21,48 @@ pub view PostCard(post: ShownPost) {
       <Avatar name={post.author}/>
       <strong class="author">{post.author}</strong>
       <Ago moment={post.written_at}/>
+      if post.is_edited { <span>"edited"</span> }
     </header>
     if post.wording is some(wording) {
-      <p class="words">{wording.body}</p>
+      <ReadablePost post={post} wording={wording}/>
     } else {
       <p class="absence"><Icon name={icons.eye_off}/>{absence(post.standing)}</p>
     }
   </article>
+}
+
+view ReadablePost(post: ShownPost, wording: Wording) {
+  live decision = calls.deciding_on(PostVersion { id: post.id, wording })
+  var is_editing = false
+
+  fn delete() {
+    if await dialog.confirm(
+      "Delete this post?",
+      detail: "This can't be undone.",
+      accept: "Delete post",
+      is_destructive: true,
+    ) {
+      await Server.posts.delete(@decision.seen)
+    }
+  }
+
+  if @is_editing {
+    <PostEditor id={post.id} wording={wording} on.close={@is_editing = false}/>
+  } else {
+    <p class="words">{wording.body}</p>
+    <div class="post-actions">
+      if post.actions.has(:revise) {
+        <button class="ghost small" on.click={@is_editing = true}>
+          <Icon name={icons.pencil}/>"Edit"
+        </button>
+      }
+      if post.actions.has(:delete) {
+        <button class="ghost small" on.click={await delete()}>
+          <Icon name={icons.trash_2}/>"Delete"
+        </button>
+      }
+    </div>
+  }
 }
 
 table absence(standing: Standing) -> Str {
