@@ -2,6 +2,10 @@
 
 pub const hiding_weight = 150
 
+// A member's record only changes with rulings, so this limits the harm they can do before the
+// first.
+pub const max_waiting_flags = 20
+
 // How many of a member's flags have been upheld and rejected.
 pub data Record { upheld: Size = 0, rejected: Size = 0 }
 

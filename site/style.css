@@ -26,6 +26,9 @@ textarea.tall { min-height: 12rem }
 }
 .byline strong { color: var(--foreground); font-size: .95rem }
 
+.choices label { align-items: start }
+.choices small { display: block; color: var(--muted-foreground) }
+
 /* Topics */
 .filters { display: flex; flex-wrap: wrap; align-items: end; gap: .75rem 1.5rem }
 .filters [role=tablist] { flex: 9 1 auto; max-width: 100% }

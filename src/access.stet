@@ -26,6 +26,8 @@ pub fn State.takes_replies(self, topic_id: Int) -> Bool {
   @docket(topic_id)?.standing() != :removed
 }
 
+pub fn State.own_record(self, user: User) -> Record { @record_of(user.id) }
+
 // ## What members do
 
 // Returns the post if the change's user may do `action` to it. Otherwise the page shows why not.

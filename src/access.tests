@@ -2,6 +2,7 @@ import server/access_test { Customer }
 import server/scenarios { anonymous }
 import server/two_worlds
 import ./account { joined, signed_in }
+import ./flags { flag }
 import ./main { play }
 import ./people { invited }
 import ./posts { revise_to, version }
@@ -15,6 +16,7 @@ test "each route keeps users apart" with scenarios {
     :shared("/_calls/account/join"),
     :shared("/_calls/reset/*"),
     :shared("/_calls/topics/*"),
+    :shared("/_calls/flags/raise"),
   ])
 }
 
@@ -49,6 +51,7 @@ fn set_up_users(name: Str) -> Customer {
     (invited("clerk-{name}", :moderator), invited("left-{name}", :moderator))
   revise_to(user, started(user), "Second thoughts.")
   user.send(Server.posts.delete(version(user, started(user))))
+  flag(user, started(admin))
   Customer {
     people: [user],
     staff: [copy admin, copy clerk],  // They may see every user's data.

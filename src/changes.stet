@@ -45,3 +45,21 @@ pub fn State.delete_post(edit self, tx: Tx, seen: Seen<PostVersion>) {
   seen.check_unchanged(PostVersion { id, wording: saved.wording })
   @posts.put(id, Post { ..saved, is_deleted: true })
 }
+
+pub fn State.raise_flag(edit self, tx: Tx, seen: Seen<PostVersion>, reason: Reason, note: Note) {
+  id = seen.value.id
+  flagged = @docket_for(tx, id, :flag)
+  wording = flagged.post.wording
+  seen.check_unchanged(PostVersion { id, wording })
+  if @cases_flagged_by(tx.user_id).count(it => it.is_waiting()) >= max_waiting_flags {
+    fail calls.forbidden(
+      "You have {max_waiting_flags} flags waiting. You can flag again once a moderator has ruled on one."
+    )
+  }
+
+  record = @record_of(tx.user_id)
+  number = flagged.open_case()?.number else (flagged.cases.size + 1)
+  var open = @cases.get((id, number)) else Case { number }
+  open.flags.push(Flag { flagger_id: tx.user_id, reason, note, wording, record, raised_at: tx.now })
+  @cases.put((id, number), open)
+}

@@ -59,10 +59,11 @@ fn Docket.takes_flags(self, case: Case) -> Bool {
   case.is_waiting() and @post.repaired_case != case.number
 }
 
-// The case that the next flag would join, which may be a new one.
-pub fn Docket.open_case(self) -> Case {
-  if @cases.last() is some(last) and @takes_flags(last) { return last }
-  Case { number: @cases.size + 1 }
+// The case that the next flag would join, or none if it would open a new one.
+pub fn Docket.open_case(self) -> read Case? { @cases.last_where(case => @takes_flags(case)) }
+
+pub fn Docket.has_open_flag_by(self, member_id: Str) -> Bool {
+  @cases.any(case => @takes_flags(case) and case.has_flag_by(member_id))
 }
 
 pub fn Docket.has_unreviewed_repair(self) -> Bool {

@@ -15,21 +15,31 @@ pub fn readable_wording(docket: Docket, reader_id: Str) -> Wording? {
   }
 }
 
-pub type PostAction = revise | delete
+pub type PostAction = revise | delete | flag
 
 // Returns why the member may not do this to the post, or none if they may. The page is sent these
 // answers too, so it offers only what the server would allow.
 pub fn refusal(docket: Docket, member_id: Str, action: PostAction) -> Str? {
   standing = docket.standing()
   if standing is :deleted { return "That post has been deleted." }
-  if docket.post.author_id != member_id { return "Only its author can change a post." }
-  author_refusal(action, standing)
+  if docket.post.author_id == member_id { return author_refusal(action, standing) }
+  if action is not :flag { return "Only its author can change a post." }
+  flag_refusal(standing, docket.is_cleared(), docket.has_open_flag_by(member_id))
 }
 
 // The first row that matches wins.
 table author_refusal(action: PostAction, standing: Standing) -> Str? {
+  :flag   | _        => "You can't flag your own post."
   :delete | _        => none
   _       | :removed => "A moderator has removed this post, so it can't be changed."
   :revise | :hidden  => "This post has been hidden, so it can't be edited."
   :revise | _        => none
+}
+
+table flag_refusal(standing: Standing, is_cleared: Bool, has_flagged: Bool) -> Str? {
+  _        | _     | true => "You've already flagged this post."
+  :removed | _     | _    => "A moderator has already removed this post."
+  :hidden  | _     | _    => "This post has already been hidden, and is waiting for a moderator."
+  _        | true  | _    => "A moderator has cleared this post, so it can't be flagged unless it's edited."
+  _        | false | _    => none
 }

@@ -12,6 +12,7 @@ pub data ShownPost {
   written_at: Moment,
   is_edited: Bool,
   standing: Standing,
+  has_my_flag: Bool,          // one that is still waiting
   wording: Wording?,          // none if they may not read it
   actions: List<PostAction>,  // what they may do to it
 }
@@ -28,6 +29,7 @@ pub fn ShownPost.new(docket: Docket, author: Str, reader_id: Str) -> ShownPost {
     written_at: docket.post.written_at,
     is_edited: docket.post.is_edited,
     standing: docket.standing(),
+    has_my_flag: docket.has_open_flag_by(reader_id),
     wording: permissions.readable_wording(docket, reader_id),
     actions: PostAction.all.filter(
       action => permissions.refusal(docket, reader_id, action) is none

@@ -10,8 +10,9 @@ import server/members
 import server/saved_state { Tx }
 import server/store
 import ../share/boards { Board }
-import ../share/weights { Record }
-import ./case { Case, Flag, record_from }
+import ../share/terms { Reason }
+import ../share/weights { Record, max_waiting_flags }
+import ./case { Case, Flag, Note, record_from }
 import ./docket { Docket }
 import ./permissions { PostAction }
 import ./post { Body, Post, Topic, Wording }
@@ -75,6 +76,8 @@ fn State.docket(self, id: Int) -> Docket? {
   Docket { id, post: try @posts.get(id), cases: @cases.all().under(id).values() }
 }
 
-fn State.record_of(self, member_id: Str) -> Record {
-  record_from(@cases.all_with_key(it => it.flagger, member_id).values())
+fn State.cases_flagged_by(self, member_id: Str) -> List<Case> {
+  @cases.all_with_key(it => it.flagger, member_id).values()
 }
+
+fn State.record_of(self, member_id: Str) -> Record { record_from(@cases_flagged_by(member_id)) }

@@ -7,6 +7,7 @@ import ../../share/terms { Standing }
 import ../../src/post { Wording }
 import ../../src/posts
 import ../../src/shown_post { PostVersion, ShownPost }
+import ./flag_dialog { FlagDialog }
 import ./parts { Ago }
 import ./post_editor { PostEditor }
 
@@ -22,6 +23,7 @@ pub view PostCard(post: ShownPost) {
       <strong class="author">{post.author}</strong>
       <Ago moment={post.written_at}/>
       if post.is_edited { <span>"edited"</span> }
+      if post.has_my_flag { <span class="badge warning end">"You flagged this"</span> }
     </header>
     if post.wording is some(wording) {
       <ReadablePost post={post} wording={wording}/>
@@ -34,6 +36,7 @@ pub view PostCard(post: ShownPost) {
 view ReadablePost(post: ShownPost, wording: Wording) {
   live decision = calls.deciding_on(PostVersion { id: post.id, wording })
   var is_editing = false
+  var is_flagging = false
 
   fn delete() {
     if await dialog.confirm(
@@ -61,7 +64,15 @@ view ReadablePost(post: ShownPost, wording: Wording) {
           <Icon name={icons.trash_2}/>"Delete"
         </button>
       }
+      if post.actions.has(:flag) {
+        <button class="ghost small" on.click={@is_flagging = true}>
+          <Icon name={icons.flag}/>"Flag"
+        </button>
+      }
     </div>
+  }
+  if @is_flagging {
+    <FlagDialog seen={@decision.seen} author={post.author} on.close={@is_flagging = false}/>
   }
 }
 
