@@ -52,6 +52,20 @@ textarea.tall { min-height: 12rem }
 .reply-form footer { padding-top: 0; border: 0 }
 .absence { display: flex; align-items: center; gap: .5rem; color: var(--muted-foreground) }
 
+.notice {
+  --tone: var(--primary);
+  display: grid;
+  gap: .35rem;
+  padding: .8rem 1rem;
+  border: 1px solid color-mix(in oklab, var(--tone) 35%, var(--card));
+  border-radius: var(--radius);
+  background: color-mix(in oklab, var(--tone) 9%, var(--card));
+  overflow-wrap: anywhere;
+}
+.notice > * { margin-block: 0 }
+.notice ul { padding-inline-start: 1.2rem; list-style: disc }
+.notice.is-warning { --tone: var(--warning) }
+
 /* Signing in */
 .welcome { margin-top: 6vh; text-align: center }
 .welcome svg { width: 3rem; height: 3rem; margin-inline: auto; color: var(--primary-text) }

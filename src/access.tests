@@ -2,10 +2,10 @@ import server/access_test { Customer }
 import server/scenarios { anonymous }
 import server/two_worlds
 import ./account { joined, signed_in }
-import ./flags { flag }
+import ./flags { all_flag, flag }
 import ./main { play }
 import ./people { invited }
-import ./posts { revise_to, version }
+import ./posts { new_body, revise_to, version }
 import ./topics { started }
 
 // This fails if a user can see or change what's another's, or use what's only for staff. It finds
@@ -52,6 +52,9 @@ fn set_up_users(name: Str) -> Customer {
   revise_to(user, started(user), "Second thoughts.")
   user.send(Server.posts.delete(version(user, started(user))))
   flag(user, started(admin))
+  hidden = started(user)
+  all_flag([admin, clerk, leaver], hidden)
+  _ = user.send(Server.posts.repair(hidden, new_body(user, hidden, "I disagree.")))
   Customer {
     people: [user],
     staff: [copy admin, copy clerk],  // They may see every user's data.

@@ -29,6 +29,18 @@ pub fn State.revise_post(edit self, tx: Tx, id: Int, change: Edit<Wording>) -> W
   wording
 }
 
+pub fn State.repair_post(edit self, tx: Tx, id: Int, change: Edit<Wording>) -> Wording {
+  hidden = @docket_for(tx, id, :repair)
+  wording = reworded(hidden.post.wording, change)
+  if wording.has_same_words(hidden.post.wording) {
+    fail calls.invalid("A repair has to change what the post says.")
+  }
+
+  repaired_case = hidden.open_case()?.number else panic("only an open case hides a post")
+  @posts.put(id, Post { ..hidden.post, wording, is_edited: true, repaired_case })
+  wording
+}
+
 fn reworded(saved: Wording, change: Edit<Wording>) -> Wording {
   wording = change.over(saved)
   if (wording.title is none) != (saved.title is none) {

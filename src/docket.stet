@@ -66,6 +66,21 @@ pub fn Docket.has_open_flag_by(self, member_id: Str) -> Bool {
   @cases.any(case => @takes_flags(case) and case.has_flag_by(member_id))
 }
 
-pub fn Docket.has_unreviewed_repair(self) -> Bool {
-  @cases.any(case => case.is_waiting() and @post.repaired_case == case.number)
+// What has become of a post's one repair.
+pub type Repair = unused | unreviewed | reviewed
+
+pub fn Docket.repair(self) -> Repair {
+  number = @post.repaired_case else return :unused
+  if @cases.any(case => case.number == number and case.is_waiting()) {
+    :unreviewed
+  } else {
+    :reviewed
+  }
+}
+
+// The cases that the author is told of. Flags that have had no effect yet aren't their concern.
+pub fn Docket.told_cases(self) -> List<Case> {
+  if @post.is_deleted { return [] }
+  is_hidden = @standing() is :hidden
+  @cases.filter(case => not @takes_flags(case) or (is_hidden and case.is_heavy()))
 }

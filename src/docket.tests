@@ -28,7 +28,7 @@ test "a repair shows the post, and it takes a new case to hide it again" {
   var docket = hidden_post()
   expect docket.open_case()?.number == 1
   docket.post = Post { ..docket.post, wording: polite, repaired_case: 1 }
-  expect docket.standing() is :visible and docket.has_unreviewed_repair()
+  expect docket.standing() is :visible and docket.repair() is :unreviewed
   expect docket.open_case() is none
   docket.cases.push(heavy_case(2, polite))
   expect docket.standing() is :hidden

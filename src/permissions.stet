@@ -1,6 +1,6 @@
 // What a member may see of a post and do to it. These are the decisions that access.stet enforces.
 import ../share/terms { Standing }
-import ./docket { Docket }
+import ./docket { Docket, Repair }
 import ./post { Wording }
 
 pub fn readable_wording(docket: Docket, reader_id: Str) -> Wording? {
@@ -15,25 +15,39 @@ pub fn readable_wording(docket: Docket, reader_id: Str) -> Wording? {
   }
 }
 
-pub type PostAction = revise | delete | flag
+pub type PostAction = revise | repair | delete | flag
 
 // Returns why the member may not do this to the post, or none if they may. The page is sent these
 // answers too, so it offers only what the server would allow.
 pub fn refusal(docket: Docket, member_id: Str, action: PostAction) -> Str? {
+  // The author of a hidden post can repair it, unless they already have.
+  claim if action is :repair {
+    (result is none)
+      == (docket.post.author_id == member_id
+        and docket.standing() is :hidden
+        and docket.post.repaired_case is none)
+  }
+
+  claim if action is :flag and docket.is_cleared() { result is not none }
+
   standing = docket.standing()
   if standing is :deleted { return "That post has been deleted." }
-  if docket.post.author_id == member_id { return author_refusal(action, standing) }
+  if docket.post.author_id == member_id { return author_refusal(action, standing, docket.repair()) }
   if action is not :flag { return "Only its author can change a post." }
   flag_refusal(standing, docket.is_cleared(), docket.has_open_flag_by(member_id))
 }
 
 // The first row that matches wins.
-table author_refusal(action: PostAction, standing: Standing) -> Str? {
-  :flag   | _        => "You can't flag your own post."
-  :delete | _        => none
-  _       | :removed => "A moderator has removed this post, so it can't be changed."
-  :revise | :hidden  => "This post has been hidden, so it can't be edited."
-  :revise | _        => none
+table author_refusal(action: PostAction, standing: Standing, repair: Repair) -> Str? {
+  :flag   | _        | _           => "You can't flag your own post."
+  :delete | _        | _           => none
+  _       | :removed | _           => "A moderator has removed this post, so it can't be changed."
+  :repair | :hidden  | :unused     => none
+  :revise | :hidden  | :unused     => "This post has been hidden, so it can only be repaired."
+  _       | :hidden  | _           => "You've already used this post's one repair."
+  :repair | _        | _           => "This post isn't hidden, so it needs no repair."
+  :revise | _        | :unreviewed => "You can edit this once a moderator has reviewed your repair."
+  :revise | _        | _           => none
 }
 
 table flag_refusal(standing: Standing, is_cleared: Bool, has_flagged: Bool) -> Str? {

@@ -19,9 +19,16 @@ pub data Wording { title: Title?, body: Body }
 
 // The start of the body, on one line.
 pub fn Wording.excerpt(self) -> Text {
-  line = @body.words().list().join(" ")
+  line = one_line(@body)
   if line.size <= excerpt_bytes { line } else { "{line.first_bytes(excerpt_bytes).trim()}…" }
 }
+
+pub fn Wording.has_same_words(self, other: Wording) -> Bool {
+  one_line(@title else "") == one_line(other.title else "")
+    and one_line(@body) == one_line(other.body)
+}
+
+fn one_line(text: Str) -> Text { text.words().list().join(" ") }
 
 pub data Topic { board: Board, last_post_id: Int }
 

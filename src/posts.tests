@@ -1,6 +1,7 @@
 import test_tabs { css }
 import server/scenarios { TestClient }
 import ./account { joined, signed_in }
+import ./flags { all_flag, flag, three_newcomers }
 import ./main { play }
 import ./post { Body }
 import ./shown_post { ShownPost }
@@ -80,5 +81,61 @@ test "an author edits a post, and then deletes it" with test_tabs {
     tab.click("Delete")
     tab.click("Delete post")
     expect tab.texts(css("h1, .words, .absence")) == ["Deleted topic", "Deleted by its author."]
+  })
+}
+
+// ## Repairs
+
+pub fn repair_to(author: TestClient, id: Int, body: Body) {
+  _ = author.send(Server.posts.repair(id, new_body(author, id, body)))
+}
+
+test "only a hidden post can be repaired, only by its author, and only by changing its words" {
+  play(() => {
+    (ann, crowd) = (joined("ann"), three_newcomers())
+    id = started(ann)
+    all_flag(crowd[..2], id)
+    expect seen_by(ann, id).notices.is_empty()
+    expect repair_to(ann, id, "I disagree.") fails e and e.message.contains("isn't hidden")
+    flag(crowd[2], id)
+    expect seen_by(ann, id).actions == [:repair, :delete]
+      and seen_by(crowd[0], id).notices.is_empty()
+    expect revise_to(ann, id, "I disagree.") fails e and e.message.contains("only be repaired")
+    expect repair_to(ann, id, " You\n fool. ") fails e and e.message.contains("has to change")
+    expect crowd[0].send(Server.posts.repair(id, new_body(ann, id, "Sorry."))) fails e
+      and e.kind is :forbidden
+  })
+}
+
+test "a repair brings a post back once, and it stays hidden the second time" {
+  play(() => {
+    (ann, crowd) = (joined("ann"), three_newcomers())
+    id = started(ann)
+    all_flag(crowd, id)
+    repair_to(ann, id, "You utter fool.")
+    expect seen_by(crowd[0], id).wording?.body == "You utter fool."
+    expect revise_to(ann, id, "You fool.") fails e and e.message.contains("reviewed your repair")
+    all_flag(crowd, id)
+    expect seen_by(ann, id).standing is :hidden and seen_by(ann, id).actions == [:delete]
+    expect repair_to(ann, id, "Sorry.") fails e and e.message.contains("already used")
+    expect revise_to(ann, id, "Sorry.") fails e and e.message.contains("already used")
+  })
+}
+
+test "an author sees why their post is hidden, and repairs it" with test_tabs {
+  play(() => {
+    (ann, crowd) = (joined("ann"), three_newcomers())
+    flag(crowd[0], started(ann), :spam, "This is Bo, by the way.")
+    all_flag(crowd[1..], 1)
+    tab = ann.open_tab("/topics/1")
+    expect tab.texts(css(".notice li b")) == ["Harassment.", "Spam."]
+    expect not tab.screen().contains("by the way")
+    tab.click("Repair")
+    tab.type("Your post", "I disagree.")
+    tab.click("Post repair")
+    expect seen_by(ann, 1).standing is :hidden
+    tab.click("I understand that this is my only repair")
+    tab.click("Post repair")
+    expect tab.texts(css(".notice strong, .words")) == ["You've repaired this post", "I disagree."]
   })
 }

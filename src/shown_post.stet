@@ -1,5 +1,6 @@
 // A post as one member sees it.
-import ../share/terms { Standing }
+import ../share/terms { Reason, Standing }
+import ./case { Case }
 import ./docket { Docket }
 import ./permissions { PostAction }
 import ./post { Wording }
@@ -15,17 +16,31 @@ pub data ShownPost {
   has_my_flag: Bool,          // one that is still waiting
   wording: Wording?,          // none if they may not read it
   actions: List<PostAction>,  // what they may do to it
+  notices: List<Notice>,      // empty unless it's theirs
+}
+
+// What an author is told of a case. It leaves out the flags' notes, weights, times and number, any
+// of which could point to a flagger.
+pub data Notice { key case_number: Int, reasons: List<Reason>, is_repaired: Bool }
+
+fn Notice.new(docket: Docket, case: Case) -> Notice {
+  Notice {
+    case_number: case.number,
+    reasons: case.reasons(),
+    is_repaired: docket.post.repaired_case == case.number,
+  }
 }
 
 // What a post said when someone chose to act on it. They're refused if it has changed since.
 pub data PostVersion { id: Int, wording: Wording }
 
 pub fn ShownPost.new(docket: Docket, author: Str, reader_id: Str) -> ShownPost {
+  is_mine = docket.post.author_id == reader_id
   ShownPost {
     id: docket.id,
     topic_id: docket.post.topic_id,
     author,
-    is_mine: docket.post.author_id == reader_id,
+    is_mine,
     written_at: docket.post.written_at,
     is_edited: docket.post.is_edited,
     standing: docket.standing(),
@@ -34,6 +49,7 @@ pub fn ShownPost.new(docket: Docket, author: Str, reader_id: Str) -> ShownPost {
     actions: PostAction.all.filter(
       action => permissions.refusal(docket, reader_id, action) is none
     ),
+    notices: if is_mine { docket.told_cases().map(case => Notice(docket, case)) } else { [] },
   }
 }
 

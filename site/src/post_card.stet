@@ -7,6 +7,7 @@ import ../../share/terms { Standing }
 import ../../src/post { Wording }
 import ../../src/posts
 import ../../src/shown_post { PostVersion, ShownPost }
+import ./author_notice { AuthorNotice }
 import ./flag_dialog { FlagDialog }
 import ./parts { Ago }
 import ./post_editor { PostEditor }
@@ -25,6 +26,7 @@ pub view PostCard(post: ShownPost) {
       if post.is_edited { <span>"edited"</span> }
       if post.has_my_flag { <span class="badge warning end">"You flagged this"</span> }
     </header>
+    for notice in post.notices { <AuthorNotice post={post} notice={notice}/> }
     if post.wording is some(wording) {
       <ReadablePost post={post} wording={wording}/>
     } else {
@@ -50,7 +52,12 @@ view ReadablePost(post: ShownPost, wording: Wording) {
   }
 
   if @is_editing {
-    <PostEditor id={post.id} wording={wording} on.close={@is_editing = false}/>
+    <PostEditor
+      id={post.id}
+      wording={wording}
+      is_repair={post.actions.has(:repair)}
+      on.close={@is_editing = false}
+    />
   } else {
     <p class="words">{wording.body}</p>
     <div class="post-actions">
@@ -62,6 +69,11 @@ view ReadablePost(post: ShownPost, wording: Wording) {
       if post.actions.has(:delete) {
         <button class="ghost small" on.click={await delete()}>
           <Icon name={icons.trash_2}/>"Delete"
+        </button>
+      }
+      if post.actions.has(:repair) {
+        <button class="primary small" on.click={@is_editing = true}>
+          <Icon name={icons.wrench}/>"Repair"
         </button>
       }
       if post.actions.has(:flag) {
