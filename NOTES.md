@@ -40,7 +40,7 @@ To keep those honest:
 ## Other rules
 - A flag weighs 100 × (upheld + 1) ÷ (upheld + rejected + 2), rounded down. So a newcomer's weighs 50, and nobody's reaches 100. Flags that are still waiting don't count in a record.
 - A post is hidden when the flags in one case weigh 150 or more.
-- A post's flags gather in one case until that's ruled on or the post is repaired. Later flags open a new case. One flag is enough to put a case in the queue, and among equal weights the oldest comes first.
+- A post's flags gather in one case until that's ruled on or the post is repaired. Later flags open a new case. One flag is enough to put a case in the queue, and among equal weights the oldest comes first. The 100 heaviest are listed.
 - A flag can't be taken back, and a member can have at most 20 waiting. A hidden post takes no more flags.
 - An author isn't told of flags until they hide the post or are ruled on. They then see the reasons and the moderator's note, but not the flags' notes, number, weights or times.
 - Rejecting a case clears each text that was flagged in it, for that post. Editing back to a cleared text makes it cleared again.

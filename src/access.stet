@@ -36,3 +36,26 @@ fn State.docket_for(self, tx: Tx, id: Int, action: PostAction) -> Docket {
   if permissions.refusal(found, tx.user_id, action) is some(reason) { fail calls.forbidden(reason) }
   found
 }
+
+// ## Moderators
+// To a moderator, the cases on their own posts don't exist. Even a refusal mustn't tell them of
+// one.
+
+fn State.may_review(self, moderator_id: Str, post_id: Int) -> Bool {
+  @posts.get(post_id) is some(found) and found.author_id != moderator_id
+}
+
+fn State.case_for(self, moderator_id: Str, key: CaseKey) -> Case {
+  if @may_review(moderator_id, key.0) and @cases.get(key) is some(found) { return found }
+  fail calls.not_found("There's no such case for you to review.")
+}
+
+pub fn State.case_file(self, staff: Staff, key: CaseKey) -> CaseFile {
+  found = @case_for(staff.id, key)
+  CaseFile(@existing_docket(key.0), found, staff.id, id => @name_of(id))
+}
+
+// The heaviest come first, and among equals, the oldest.
+pub fn State.waiting_cases(self, staff: Staff) -> List<CaseKey> {
+  @cases.all_by(it => it.waiting).keys().filter(key => @may_review(staff.id, key.0))
+}

@@ -4,6 +4,7 @@ import server/two_worlds
 import ./account { joined, signed_in }
 import ./flags { all_flag, flag }
 import ./main { play }
+import ./moderation { rule_on }
 import ./people { invited }
 import ./posts { new_body, revise_to, version }
 import ./topics { started }
@@ -55,10 +56,11 @@ fn set_up_users(name: Str) -> Customer {
   hidden = started(user)
   all_flag([admin, clerk, leaver], hidden)
   _ = user.send(Server.posts.repair(hidden, new_body(user, hidden, "I disagree.")))
+  rule_on(clerk, hidden, :keep_edit)
   Customer {
     people: [user],
     staff: [copy admin, copy clerk],  // They may see every user's data.
-    staff_only: ["/_calls/people/*"],
+    staff_only: ["/_calls/people/*", "/_calls/moderation/*"],
     refused: [(signed_out, "/_calls/account/my_name"), (clerk, only_for_admins)],
     leavers: [(leaver, admin.new_call(Server.people.set_disabled(leaver_id, true)))],
   }

@@ -47,8 +47,12 @@ pub fn Case.reasons(self) -> List<Reason> {
   Reason.all.filter(reason => @flags.any(flag => flag.reason == reason))
 }
 
+pub fn Case.has_flag_on(self, wording: Wording) -> Bool {
+  @flags.any(flag => flag.wording == wording)
+}
+
 pub fn Case.clears(self, wording: Wording) -> Bool {
-  @verdict() == :clear and @flags.any(flag => flag.wording == wording)
+  @verdict() == :clear and @has_flag_on(wording)
 }
 
 // Whether this has all of `earlier`'s flags and rulings, just as they were.

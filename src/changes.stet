@@ -75,3 +75,16 @@ pub fn State.raise_flag(edit self, tx: Tx, seen: Seen<PostVersion>, reason: Reas
   open.flags.push(Flag { flagger_id: tx.user_id, reason, note, wording, record, raised_at: tx.now })
   @cases.put((id, number), open)
 }
+
+pub fn State.add_ruling(edit self, tx: Tx, seen: Seen<CaseVersion>, verdict: Verdict, note: Note) {
+  key = (seen.value.post_id, seen.value.number)
+  var ruled = @case_for(tx.user_id, key)
+  flagged = @existing_docket(key.0)
+  seen.check_unchanged(CaseVersion(flagged, ruled))
+  if permissions.verdict_refusal(flagged, ruled, verdict) is some(reason) {
+    fail calls.invalid(reason)
+  }
+
+  ruled.rulings.push(Ruling { moderator_id: tx.user_id, verdict, note, made_at: tx.now })
+  @cases.put(key, ruled)
+}

@@ -1,5 +1,6 @@
 // What a member may see of a post and do to it. These are the decisions that access.stet enforces.
-import ../share/terms { Standing }
+import ../share/terms { Standing, Verdict }
+import ./case { Case }
 import ./docket { Docket, Repair }
 import ./post { Wording }
 
@@ -56,4 +57,11 @@ table flag_refusal(standing: Standing, is_cleared: Bool, has_flagged: Bool) -> S
   :hidden  | _     | _    => "This post has already been hidden, and is waiting for a moderator."
   _        | true  | _    => "A moderator has cleared this post, so it can't be flagged unless it's edited."
   _        | false | _    => none
+}
+
+pub fn verdict_refusal(docket: Docket, case: Case, verdict: Verdict) -> Str? {
+  if case.verdict() == verdict { return "That's already the ruling." }
+  has_edit = not docket.post.is_deleted and not case.has_flag_on(docket.post.wording)
+  if verdict is :keep_edit and not has_edit { return "There's no edit to keep." }
+  none
 }

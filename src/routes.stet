@@ -4,6 +4,7 @@ import server/http
 import ./account
 import ./account_mail
 import ./flags
+import ./moderation
 import ./people
 import ./posts
 import ./reset
@@ -21,6 +22,7 @@ pub fn config() -> http.Config {
 pub fn add(edit router: backend.Router) {
   account.add_routes(edit router)
   flags.add_routes(edit router)
+  moderation.add_routes(edit router)
   people.add_routes(edit router)
   posts.add_routes(edit router)
   reset.add_routes(edit router)

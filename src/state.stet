@@ -5,14 +5,15 @@ part changes
 part rules
 
 import calls { Edit, Seen }
-import server/backend { User }
+import server/backend { Staff, User }
 import server/members
 import server/saved_state { Tx }
 import server/store
 import ../share/boards { Board }
-import ../share/terms { Reason }
+import ../share/terms { Reason, Verdict }
 import ../share/weights { Record, max_waiting_flags }
-import ./case { Case, Flag, Note, record_from }
+import ./case { Case, Flag, Note, Ruling, record_from }
+import ./case_file { CaseFile, CaseVersion }
 import ./docket { Docket }
 import ./permissions { PostAction }
 import ./post { Body, Post, Topic, Wording }
@@ -49,11 +50,14 @@ pub PostIndexes is store.Indexes<Int, Post> {
 
 pub type CaseKey = (Int, Int)  // the post's id, and the case's number
 
-pub data CaseIndexes { flagger: store.Index<Text> }
+pub data CaseIndexes { flagger: store.Index<Text>, waiting: store.Index<(Int, Moment)> }
 
 pub CaseIndexes is store.Indexes<CaseKey, Case> {
   fn add_keys(edit self, _key: CaseKey, case: Case) {
     for flag in case.flags { @flagger.add(flag.flagger_id) }
+    if case.is_waiting() and case.flags.first() is some(first) {
+      @waiting.add((-case.weight(), first.raised_at))
+    }
   }
 }
 

@@ -1,0 +1,91 @@
+// A case as a moderator sees it. Nothing here names a flagger.
+import ../share/terms { Reason, Standing, Verdict }
+import ../share/weights { Record }
+import ./case { Case }
+import ./docket { Docket }
+import ./permissions
+import ./post { Wording }
+
+// What a ruling rests on. It's refused if any of this has changed since the moderator saw it.
+pub data CaseVersion {
+  post_id: Int,
+  number: Int,
+  flag_count: Int,
+  ruling_count: Int,
+  wording_now: Wording?,  // none if the post has been deleted
+}
+
+pub data ShownFlag {
+  reason: Reason,
+  note: Text,
+  record: Record,
+  raised_at: Moment,
+  text_index: Int,  // which of the file's `flagged_texts` it's about
+  is_mine: Bool,
+}
+
+pub data ShownRuling { moderator: Text, verdict: Verdict, note: Text, made_at: Moment }
+
+pub data CaseFile {
+  version: CaseVersion,
+  author: Text,
+  standing: Standing,
+  is_repaired: Bool,
+  weight: Int,
+  reasons: List<Reason>,
+  flagged_texts: List<Wording>,
+  flags: List<ShownFlag>,
+  rulings: List<ShownRuling>,
+  verdicts: List<Verdict>,  // those that could be given now
+}
+
+pub fn CaseVersion.new(docket: Docket, case: Case) -> CaseVersion {
+  CaseVersion {
+    post_id: docket.id,
+    number: case.number,
+    flag_count: case.flags.size,
+    ruling_count: case.rulings.size,
+    wording_now: if docket.post.is_deleted { none } else { docket.post.wording },
+  }
+}
+
+pub fn CaseFile.new(
+  docket: Docket,
+  case: Case,
+  reader_id: Str,
+  name_of: fn(Str) -> Text,
+) -> CaseFile {
+  var flagged_texts = List<Wording>(), flags = List<ShownFlag>()
+  for flag in case.flags {
+    text_index = flagged_texts.find(flag.wording) else flagged_texts.size
+    if text_index == flagged_texts.size { flagged_texts.push(flag.wording) }
+    flags.push(ShownFlag {
+      reason: flag.reason,
+      note: flag.note,
+      record: flag.record,
+      raised_at: flag.raised_at,
+      text_index,
+      is_mine: flag.flagger_id == reader_id,
+    })
+  }
+
+  CaseFile {
+    version: CaseVersion(docket, case),
+    author: name_of(docket.post.author_id),
+    standing: docket.standing(),
+    is_repaired: docket.post.repaired_case == case.number,
+    weight: case.weight(),
+    reasons: case.reasons(),
+    flagged_texts,
+    flags,
+    rulings: case.rulings.map(it => ShownRuling {
+      moderator: name_of(it.moderator_id),
+      verdict: it.verdict,
+      note: it.note,
+      made_at: it.made_at,
+    }),
+    verdicts: Verdict.all.filter(it => permissions.verdict_refusal(docket, case, it) is none),
+  }
+}
+
+pub fn CaseFile.excerpt(self) -> Text { @flagged_texts.last()?.excerpt() else "" }

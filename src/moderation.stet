@@ -1,0 +1,63 @@
+// The moderators' queue, and their rulings.
+import calls { Seen }
+import server/backend { Staff, Tx, User }
+import ../share/terms { Reason, Standing, Verdict }
+import ./case { Note }
+import ./case_file { CaseFile, CaseVersion }
+import ./state { State }
+import ./topics { Place }
+
+const listed_cases = 100
+
+pub data QueuedCase {
+  post_id: Int,
+  number: Int,
+  author: Text,
+  excerpt: Text,
+  weight: Int,
+  reasons: List<Reason>,
+  standing: Standing,
+  is_repaired: Bool,
+}
+
+pub data Queue { heaviest: List<QueuedCase>, total: Int }
+
+pub data CasePage { file: CaseFile, place: Place }
+
+export query queue(staff: Staff, db: State) -> Queue {
+  keys = db.waiting_cases(staff)
+  heaviest = keys[..min(keys.size, listed_cases)].map(key => queued(db.case_file(staff, key)))
+  Queue { heaviest, total: keys.size }
+}
+
+fn queued(file: CaseFile) -> QueuedCase {
+  CaseFile { version, author, weight, reasons, standing, is_repaired, .. } = file
+  CaseVersion { post_id, number, .. } = version
+  QueuedCase {
+    post_id,
+    number,
+    author,
+    excerpt: file.excerpt(),
+    weight,
+    reasons,
+    standing,
+    is_repaired,
+  }
+}
+
+export query case_page(staff: Staff, db: State, post_id: Int, number: Int) -> CasePage {
+  file = db.case_file(staff, (post_id, number))
+  CasePage { file, place: topics.place_of(db, User.of_staff(staff), post_id) }
+}
+
+export mutation rule(
+  _: Staff,
+  edit db: State,
+  edit tx: Tx,
+  seen: Seen<CaseVersion>,
+  verdict: Verdict,
+  note: Note,
+) {
+  if seen.value.ruling_count != 0 { fail calls.invalid("This case has already been ruled on.") }
+  db.add_ruling(tx, seen, verdict, note)
+}

@@ -1,0 +1,147 @@
+import tasks
+import server/scenarios { TestClient, wait }
+import ../share/weights { Record }
+import ./account { joined, signed_in }
+import ./flags { all_flag, flag, three_newcomers }
+import ./main { play }
+import ./people { invited }
+import ./posts { repair_to, revise_to, seen_by, version }
+import ./topics { started }
+
+with scenarios
+
+pub fn file_on(moderator: TestClient, post_id: Int, number: Int = 1) -> CaseFile {
+  moderator.send(Server.moderation.case_page(post_id, number)).file
+}
+
+pub fn rule_on(
+  moderator: TestClient,
+  post_id: Int,
+  verdict: Verdict,
+  note: Note = "",
+  number: Int = 1,
+) {
+  seen = Seen.of(file_on(moderator, post_id, number).version)
+  moderator.send(Server.moderation.rule(seen, verdict, note))
+}
+
+pub fn record_of(member: TestClient) -> Record { member.send(Server.flags.my_record()) }
+
+fn queued_weights(moderator: TestClient) -> List<(Int, Int)> {
+  moderator.send(Server.moderation.queue()).heaviest.map(it => (it.post_id, it.weight))
+}
+
+test "the queue has the heaviest case first, and among equals the one that was flagged first" {
+  play(() => {
+    (ann, crowd, mo) = (joined("ann"), three_newcomers(), signed_in("admin"))
+    for _ in 1..=5 { _ = started(ann) }
+    for (id, flag_count) in [(2, 1), (1, 1), (3, 3), (4, 2)] {
+      all_flag(crowd[..flag_count], id)
+      wait(1s)
+    }
+
+    expect queued_weights(mo) == [(3, 150), (4, 100), (2, 50), (1, 50)]
+    rule_on(mo, 4, :clear)
+    expect queued_weights(mo) == [(3, 150), (2, 50), (1, 50)]
+  })
+}
+
+test "rulings change what later flags weigh, so two proven members can hide a post but one can't" {
+  play(() => {
+    (ann, crowd, mo) = (joined("ann"), three_newcomers(), signed_in("admin"))
+    for id in 1..=2 {
+      all_flag(crowd[..2], started(ann))
+      rule_on(mo, id, :remove)
+    }
+
+    flag(crowd[2], started(ann))
+    rule_on(mo, 3, :clear)
+    flag(crowd[2], started(ann))
+    flag(crowd[0], started(ann))
+    expect queued_weights(mo) == [(5, 75), (4, 33)] and seen_by(ann, 5).standing is :visible
+    flag(crowd[1], 5)
+    expect seen_by(ann, 5).standing is :hidden
+  })
+}
+
+test "cleared text can't be flagged until it's edited, and saving it as it was isn't an edit" {
+  play(() => {
+    (ann, crowd, mo) = (joined("ann"), three_newcomers(), signed_in("admin"))
+    all_flag(crowd, started(ann))
+    rule_on(mo, 1, :clear)
+    revise_to(ann, 1, "You fool.")
+    expect flag(mo, 1) fails e and e.message.starts_with("A moderator has cleared this post")
+    revise_to(ann, 1, "You utter fool.")
+    all_flag(crowd + [copy mo], 1)
+    expect queued_weights(mo) == [(1, 149)] and seen_by(ann, 1).standing is :visible
+    flag(joined("ed"), 1)
+    expect seen_by(ann, 1).standing is :hidden
+  })
+}
+
+test "a removed post can't be read, changed, flagged or replied to" {
+  play(() => {
+    (ann, bo, mo) = (joined("ann"), joined("bo"), signed_in("admin"))
+    flag(bo, started(ann))
+    rule_on(mo, 1, :remove)
+    expect seen_by(bo, 1).wording is none and seen_by(ann, 1).actions == [:delete]
+    expect repair_to(ann, 1, "Sorry.") fails e and e.message.contains("removed")
+    expect revise_to(ann, 1, "Sorry.") fails e and e.message.contains("removed")
+    expect bo.send(Server.flags.raise(version(ann, 1), :spam, "")) fails e
+      and e.message.contains("removed")
+    expect bo.send(Server.topics.reply(1, "Good.")) fails e and e.message.contains("removed")
+  })
+}
+
+test "flaggers get credit for a post that has since been repaired or deleted" {
+  play(() => {
+    (ann, crowd, mo) = (joined("ann"), three_newcomers(), signed_in("admin"))
+    for _ in 1..=2 { all_flag(crowd, started(ann)) }
+    expect rule_on(mo, 1, :keep_edit) fails e and e.message == "There's no edit to keep."
+    repair_to(ann, 1, "I disagree.")
+    rule_on(mo, 1, :keep_edit)
+    expect seen_by(ann, 1).standing is :visible and seen_by(ann, 1).actions == [:revise, :delete]
+
+    ann.send(Server.posts.delete(version(ann, 2)))
+    expect file_on(mo, 2).excerpt() == "You fool." and file_on(mo, 2).verdicts == [:remove, :clear]
+    rule_on(mo, 2, :remove)
+    expect record_of(crowd[0]) == Record { upheld: 2 }
+  })
+}
+
+test "a moderator can't see or rule on their own post's case, and a member can't on any" {
+  play(() => {
+    ((ann, _), bo, mo) = (invited("ann", :moderator), joined("bo"), signed_in("admin"))
+    flag(bo, started(ann))
+    call = Server.moderation.rule(Seen.of(file_on(mo, 1).version), :clear, "")
+    expect ann.send(Server.moderation.queue()).total == 0
+    expect file_on(ann, 1) fails e and e.kind is :not_found
+    expect ann.send(call) fails e and e.kind is :not_found
+    expect file_on(bo, 1) fails e and e.kind is :forbidden
+    expect bo.send(call) fails e and e.kind is :forbidden
+  })
+}
+
+test "a ruling is refused if the post was edited or flagged since the moderator looked" {
+  play(() => {
+    (ann, bo, mo) = (joined("ann"), joined("bo"), signed_in("admin"))
+    flag(bo, started(ann))
+    call = Server.moderation.rule(Seen.of(file_on(mo, 1).version), :clear, "")
+    if each(true, false) { revise_to(ann, 1, "Worse.") } else { flag(joined("cy"), 1) }
+    expect mo.send(call) fails e and e.code == "changed_elsewhere"
+  })
+}
+
+test "of two moderators who rule at once, only one is counted" {
+  play(() => {
+    (bo, moderators) = (joined("bo"), [signed_in("admin"), invited("mo", :moderator).0])
+    flag(bo, started(joined("ann")))
+    seen = Seen.of(file_on(moderators[0], 1).version)
+    rulings = [Verdict.remove, Verdict.clear].map(it => Server.moderation.rule(seen, it, ""))
+    simulate(only: [], () => {
+      worked = tasks.map_index(2, i => moderators[i].post_call(rulings[i]).status() == 200)
+      expect worked[0] != worked[1]
+      expect record_of(bo) == if worked[0] { Record { upheld: 1 } } else { Record { rejected: 1 } }
+    })
+  })
+}
