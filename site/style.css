@@ -11,6 +11,17 @@
 h1, h2, .author { overflow-wrap: anywhere }
 .brand { font-family: var(--font-heading); font-size: 1.2rem }
 .own-name { max-width: 10rem; overflow: hidden; text-overflow: ellipsis }
+.shell nav a { position: relative }
+.nav-count {
+  min-width: 1.25rem;
+  padding-inline: .35rem;
+  border-radius: 1rem;
+  background: var(--primary);
+  color: var(--primary-foreground);
+  font-size: .75rem;
+  line-height: 1.25rem;
+  text-align: center;
+}
 main.reading { max-width: 54rem }
 main.reading form { max-width: none }
 textarea { min-height: 6rem }
@@ -65,6 +76,62 @@ textarea.tall { min-height: 12rem }
 .notice > * { margin-block: 0 }
 .notice ul { padding-inline-start: 1.2rem; list-style: disc }
 .notice.is-warning { --tone: var(--warning) }
+
+/* The queue and its cases */
+.desk {
+  display: grid;
+  grid-template-columns: minmax(16rem, 23rem) minmax(0, 1fr);
+  align-items: start;
+  align-content: start;
+  gap: 2.5rem;
+  width: 100%;
+  max-width: 76rem;
+  margin-inline: auto;
+  padding: 2rem clamp(1rem, 4vw, 2.5rem);
+}
+.desk > .empty { padding-block: 5rem }
+.queue ol { display: grid; gap: .25rem; margin: 1rem -.6rem; padding: 0; list-style: none }
+.queue a {
+  display: grid;
+  grid-template-columns: auto minmax(0, 1fr);
+  gap: .3rem .75rem;
+  padding: .6rem;
+  border-radius: var(--radius);
+  color: inherit;
+  text-decoration: none;
+}
+.queue a:hover, .queue a[aria-current] { background: var(--card); box-shadow: 0 0 0 1px var(--border) }
+.queue a[aria-current] { box-shadow: 0 0 0 2px var(--primary) }
+.queue .weight { grid-row: span 2 }
+.gist { overflow: hidden; text-overflow: ellipsis; white-space: nowrap }
+.weight {
+  display: grid;
+  flex: none;
+  place-items: center;
+  width: 2.9rem;
+  height: 2.9rem;
+  border-radius: var(--radius);
+  background: var(--muted);
+  font-weight: 700;
+}
+.weight.is-hiding { background: color-mix(in oklab, var(--warning) 28%, var(--card)) }
+.case, .case section { display: grid; grid-template-columns: minmax(0, 1fr); gap: .6rem }
+.case { gap: 1.4rem }
+.case h2 { margin-bottom: .3rem; font-family: var(--font-heading); font-size: 1.6rem }
+.case form { max-width: none }
+.case textarea { min-height: 3rem }
+.exhibit { padding: .9rem 1.1rem; overflow-wrap: anywhere }
+.flags { display: grid; gap: .5rem; margin: 0; padding: 0; list-style: none }
+.flags li { display: flex; align-items: center; gap: .75rem }
+.flags .weight { width: 2.3rem; height: 2.3rem }
+.past-ruling { display: grid; gap: .3rem }
+q { overflow-wrap: anywhere }
+
+@media (max-width: 48rem) {
+  .desk { grid-template-columns: minmax(0, 1fr) }
+  .desk:has(.case) .queue { display: none }
+  .nav-count { position: absolute; top: 0; left: calc(50% + .5rem) }
+}
 
 /* Signing in */
 .welcome { margin-top: 6vh; text-align: center }

@@ -56,6 +56,12 @@ pub fn State.case_file(self, staff: Staff, key: CaseKey) -> CaseFile {
 }
 
 // The heaviest come first, and among equals, the oldest.
-pub fn State.waiting_cases(self, staff: Staff) -> List<CaseKey> {
-  @cases.all_by(it => it.waiting).keys().filter(key => @may_review(staff.id, key.0))
+fn State.waiting_for(self, moderator_id: Str) -> List<CaseKey> {
+  @cases.all_by(it => it.waiting).keys().filter(key => @may_review(moderator_id, key.0))
+}
+
+pub fn State.waiting_cases(self, staff: Staff) -> List<CaseKey> { @waiting_for(staff.id) }
+
+pub fn State.queue_size(self, user: User) -> Int? {
+  if user.role >= Role.moderator.rank() { @waiting_for(user.id).size } else { none }
 }

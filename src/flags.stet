@@ -1,8 +1,7 @@
-// Flagging a post, and a member's own record.
+// Flagging a post.
 import calls { Seen }
 import server/backend { Tx, User }
 import ../share/terms { Reason }
-import ../share/weights { Record }
 import ./case { Note }
 import ./shown_post { PostVersion }
 import ./state { State }
@@ -18,5 +17,3 @@ export mutation raise(
 ) {
   db.raise_flag(tx, seen, reason, note)
 }
-
-export query my_record(user: User, db: State) -> Record { db.own_record(user) }

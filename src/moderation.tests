@@ -1,9 +1,11 @@
 import tasks
+import test_tabs { css }
 import server/scenarios { TestClient, wait }
 import ../share/weights { Record }
 import ./account { joined, signed_in }
 import ./flags { all_flag, flag, three_newcomers }
 import ./main { play }
+import ./overview
 import ./people { invited }
 import ./posts { repair_to, revise_to, seen_by, version }
 import ./topics { started }
@@ -25,7 +27,7 @@ pub fn rule_on(
   moderator.send(Server.moderation.rule(seen, verdict, note))
 }
 
-pub fn record_of(member: TestClient) -> Record { member.send(Server.flags.my_record()) }
+pub fn record_of(member: TestClient) -> Record { member.send(Server.overview.mine()).record }
 
 fn queued_weights(moderator: TestClient) -> List<(Int, Int)> {
   moderator.send(Server.moderation.queue()).heaviest.map(it => (it.post_id, it.weight))
@@ -143,5 +145,60 @@ test "of two moderators who rule at once, only one is counted" {
       expect worked[0] != worked[1]
       expect record_of(bo) == if worked[0] { Record { upheld: 1 } } else { Record { rejected: 1 } }
     })
+  })
+}
+
+// ## Through the page
+
+test "a moderator works through the queue, from the heaviest case" with test_tabs {
+  play(() => {
+    (ann, crowd, mo) = (joined("ann"), three_newcomers(), signed_in("admin"))
+    flag(crowd[0], started(ann))
+    rule_on(mo, 1, :remove)
+    flag(crowd[1], started(ann, body: "Buy my seeds."), :spam)
+    flag(crowd[0], started(ann), :hate, "Second time today.")
+    all_flag(crowd[1..], 3)
+
+    tab = mo.open_tab("/queue")
+    expect tab.texts(css(".queue .weight, .gist")) == ["166", "You fool.", "50", "Buy my seeds."]
+    expect tab.texts(css(".queue .badge")) == ["Hidden", "Visible"]
+    expect tab.texts(css(".nav-count")) == ["2"]
+      and tab.is_visible("2 cases waiting, heaviest first")
+    tab.click("Open the heaviest case")
+    expect tab.texts(css(".flag-total")) == ["3 flags, weighing 166"]
+    expect tab.texts(css(".flags .weight")) == ["66", "50", "50"]
+    expect tab.texts(css(".flagger"))
+      == ["1 of 1 earlier flag upheld", "No record yet", "No record yet"]
+    expect tab.texts(css(".flags q")) == ["Second time today."]
+    expect tab.attribute(css(".part", text: "66"), "style")?.contains("33%") == true
+    expect tab.attribute(css(".weight-bar .line"), "style")?.contains("75%") == true
+
+    tab.click("Uphold and remove")
+    tab.click("Next case")
+    tab.click("Reject and clear")
+    expect tab.is_visible("0 cases waiting, heaviest first")
+    expect seen_by(ann, 3).standing is :removed
+      and record_of(crowd[1]) == Record { upheld: 1, rejected: 1 }
+  })
+}
+
+test "a moderator sees each version that was flagged, and is stopped by a repair" with test_tabs {
+  play(() => {
+    (ann, crowd, mo) = (joined("ann"), three_newcomers(), signed_in("admin"))
+    flag(crowd[0], started(ann))
+    revise_to(ann, 1, "You are foolish")
+    all_flag(crowd[1..], 1)
+    tab = mo.open_tab("/cases/1/1")
+    expect tab.texts(css(".exhibit .words")) == ["You fool.", "You are foolish"]
+    expect tab.texts(css(".version")) == ["on version 1", "on version 2", "on version 2"]
+
+    repair_to(ann, 1, "You are mistaken")
+    wait(5s)
+    expect tab.has_text(css(".changes del"), "foolish")
+      and tab.has_text(css(".changes ins"), "mistaken")
+    tab.click("Uphold and remove")
+    expect tab.screen().contains("has changed since") and file_on(mo, 1).rulings.is_empty()
+    tab.click("Uphold, but keep the edit")
+    expect tab.texts(css(".past-ruling .badge")) == ["Upheld, edit kept"]
   })
 }

@@ -2,6 +2,7 @@ import test_tabs { open_tab }
 import server/scenarios { anonymous, checkpoint }
 import ./account { joined, mailed_code, sign_in_by_form }
 import ./main { play }
+import ./overview
 
 test "a mailed link replaces a forgotten password, and works once" with scenarios, test_tabs {
   play(() => {
@@ -17,7 +18,7 @@ test "a mailed link replaces a forgotten password, and works once" with scenario
     tab.click("Sign in with it")
     sign_in_by_form(tab, "ann", "another-password")
     expect tab.is_visible("Account menu")
-    expect old_session.send(Server.account.my_name()) fails e and e.kind is :signed_out
+    expect old_session.send(Server.overview.mine()) fails e and e.kind is :signed_out
     expect anonymous().send(Server.reset.set_password(code, "a-third-password")) fails _
   })
 }

@@ -5,6 +5,7 @@ import ./account
 import ./account_mail
 import ./flags
 import ./moderation
+import ./overview
 import ./people
 import ./posts
 import ./reset
@@ -23,6 +24,7 @@ pub fn add(edit router: backend.Router) {
   account.add_routes(edit router)
   flags.add_routes(edit router)
   moderation.add_routes(edit router)
+  overview.add_routes(edit router)
   people.add_routes(edit router)
   posts.add_routes(edit router)
   reset.add_routes(edit router)

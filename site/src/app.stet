@@ -4,8 +4,10 @@ import calls { CallError }
 import site
 import ./layout { Doorway }
 import ./account_screen
+import ./case_screen
 import ./new_topic_screen
 import ./people_screen
+import ./queue_screen
 import ./reset_screens
 import ./sign_in { SignInForm }
 import ./thread_screen

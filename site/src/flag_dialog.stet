@@ -4,10 +4,11 @@ import widgets/toasts
 import ../../share/terms { Reason }
 import ../../share/weights { hiding_weight }
 import ../../src/flags
+import ../../src/overview
 import ../../src/shown_post { PostVersion }
 
 pub view FlagDialog(seen: Seen<PostVersion>, author: Str, on.close) {
-  live record = Server.flags.my_record()
+  live me = Server.overview.mine()
 
   <dialog.Dialog aria-label="Flag this post" on.close={on.close()}>
     <form
@@ -40,7 +41,7 @@ pub view FlagDialog(seen: Seen<PostVersion>, author: Str, on.close) {
       </fieldset>
       <label>"Note for the moderators (optional)" <input name="note" autocomplete="off"/></label>
       <p class="muted">
-        if @record is some(record) {
+        if @me?.record is some(record) {
           "Your flag weighs {record.weight()}, and it takes {hiding_weight} to hide a post. "
         }
         "A flag can't be taken back."

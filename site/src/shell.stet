@@ -5,12 +5,11 @@ import router
 import widgets/dialog
 import widgets/menus
 import widgets/toasts
-import ../../src/account
+import ../../src/overview
 import ./layout { Layout }
 
 pub view Shell(children: view()) in Layout {
-  live name = await Server.account.my_name()
-  live is_moderator = await Server.account.is_moderator()
+  live me = await Server.overview.mine()
 
   task live { await Server.follow_changes() }
 
@@ -21,8 +20,15 @@ pub view Shell(children: view()) in Layout {
         <NavLink href="/" sections={["", "topics", "new"]}>
           <Icon name={icons.messages_square}/>"Forum"
         </NavLink>
+        if @me.queue_size is some(queue_size) {
+          <NavLink href="/queue" sections={["queue", "cases"]}>
+            <Icon name={icons.inbox}/>"Queue"<Count count={queue_size}/>
+          </NavLink>
+        }
       </nav>
-      <div class="row"><AccountMenu name={@name} is_moderator={@is_moderator}/></div>
+      <div class="row">
+        <AccountMenu name={@me.name} is_moderator={@me.queue_size is not none}/>
+      </div>
     </header>
     children()
   </div>
@@ -37,6 +43,10 @@ view NavLink(sections: List<Text>, children: view(), ...a) {
   <a aria-current={if @is_current { "page" }} ...>
     children()
   </a>
+}
+
+view Count(count: Int) {
+  if count > 0 { <span class="nav-count">{count}</span> }
 }
 
 view AccountMenu(name: Str, is_moderator: Bool) {

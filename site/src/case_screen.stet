@@ -1,0 +1,32 @@
+// One case: what was flagged, why, and what has been ruled.
+import ../../src/moderation
+import ./evidence { FlagList, FlaggedTexts }
+import ./parts { StandingBadge, link_to }
+import ./queue_screen { QueueLayout }
+import ./ruling_panel { RulingPanel }
+import ./weight_bar { WeightBar }
+
+view CaseScreen(post_id: Int, number: Int) at "/cases/{post_id}/{number}" in QueueLayout {
+  live page = await Server.moderation.case_page(post_id, number)
+  live file = @page.file
+
+  <title>"{@file.author}'s post"</title>
+  <div class="case">
+    <header>
+      <h2>"{@file.author}'s post"</h2>
+      <p class="byline">
+        <StandingBadge standing={@file.standing} is_repaired={@file.is_repaired}/>
+        <span>"in " <a href={link_to(@page.place)}>{@page.place.topic_title}</a></span>
+      </p>
+    </header>
+    <FlaggedTexts file={@file}/>
+    <section>
+      <h3 class="flag-total">
+        "{@file.flags.size.with_noun("flag", "flags")}, weighing {@file.weight}"
+      </h3>
+      <WeightBar weights={@file.flags.map(flag => flag.record.weight())}/>
+      <FlagList file={@file}/>
+    </section>
+    <RulingPanel file={@file}/>
+  </div>
+}

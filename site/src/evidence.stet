@@ -1,0 +1,67 @@
+// What a moderator reads before ruling.
+import extra/diff_view
+import extra/prose_diff { Paragraph }
+import ../../share/weights { Record }
+import ../../src/case_file { CaseFile }
+import ../../src/post { Wording }
+import ./parts { Ago }
+
+pub view FlaggedTexts(file: CaseFile) {
+  for i, wording in file.flagged_texts key i {
+    <section>
+      <h3>
+        if file.flagged_texts.size == 1 { "What was flagged" } else { "Flagged version {i + 1}" }
+      </h3>
+      <div class="card exhibit">
+        if wording.title is some(title) { <strong>{title}</strong> }
+        <p class="words">{wording.body}</p>
+      </div>
+    </section>
+  }
+  if file.version.wording_now is some(now)
+      and file.flagged_texts.last() is some(flagged)
+      and now != flagged {
+    <section>
+      <h3>"How its author has changed it since"</h3>
+      <diff_view.Prose
+        class="card exhibit changes"
+        before={paragraphs(flagged)}
+        after={paragraphs(now)}
+        whole_text={true}
+      />
+    </section>
+  }
+}
+
+fn paragraphs(wording: Wording) -> List<Paragraph> {
+  prose_diff.from_text("{wording.title else ""}\n\n{wording.body}")
+}
+
+pub view FlagList(file: CaseFile) {
+  <ul class="flags">
+    for i, flag in file.flags key i {
+      <li>
+        <span class="weight" title="Weight">{flag.record.weight()}</span>
+        <div>
+          <p class="byline">
+            <strong>{flag.reason.label}</strong>
+            <span class="flagger">
+              {if flag.is_mine { "Your flag" } else { describe(flag.record) }}
+            </span>
+            if file.flagged_texts.size > 1 {
+              <span class="version">"on version {flag.text_index + 1}"</span>
+            }
+            <Ago moment={flag.raised_at}/>
+          </p>
+          if not flag.note.is_blank() { <q>{flag.note}</q> }
+        </div>
+      </li>
+    }
+  </ul>
+}
+
+fn describe(record: Record) -> Text {
+  ruled = record.upheld + record.rejected
+  if ruled == 0 { return "No record yet" }
+  "{record.upheld} of {ruled.with_noun("earlier flag", "earlier flags")} upheld"
+}

@@ -1,0 +1,18 @@
+// What any screen may need to know about the person who is signed in.
+import server/backend { User }
+import ../share/weights { Record }
+import ./state { State }
+
+pub data Overview {
+  name: Text,
+  record: Record,
+  queue_size: Int?,  // none unless they're a moderator
+}
+
+export query mine(user: User, db: State) -> Overview {
+  Overview {
+    name: db.name_of(user.id),
+    record: db.own_record(user),
+    queue_size: db.queue_size(user),
+  }
+}
