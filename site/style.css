@@ -75,6 +75,7 @@ textarea.tall { min-height: 12rem }
 }
 .notice > * { margin-block: 0 }
 .notice ul { padding-inline-start: 1.2rem; list-style: disc }
+.notice.is-danger { --tone: var(--destructive) }
 .notice.is-warning { --tone: var(--warning) }
 
 /* The queue and its cases */
@@ -125,6 +126,8 @@ textarea.tall { min-height: 12rem }
 .flags li { display: flex; align-items: center; gap: .75rem }
 .flags .weight { width: 2.3rem; height: 2.3rem }
 .past-ruling { display: grid; gap: .3rem }
+.is-reversed { color: var(--muted-foreground) }
+.is-reversed .badge { filter: grayscale(1); text-decoration: line-through }
 q { overflow-wrap: anywhere }
 
 @media (max-width: 48rem) {

@@ -4,7 +4,7 @@ import server/two_worlds
 import ./account { joined, signed_in }
 import ./flags { all_flag, flag }
 import ./main { play }
-import ./moderation { rule_on }
+import ./moderation { reverse_to, rule_on }
 import ./people { invited }
 import ./posts { new_body, revise_to, version }
 import ./topics { started }
@@ -56,7 +56,8 @@ fn set_up_users(name: Str) -> Customer {
   hidden = started(user)
   all_flag([admin, clerk, leaver], hidden)
   _ = user.send(Server.posts.repair(hidden, new_body(user, hidden, "I disagree.")))
-  rule_on(clerk, hidden, :keep_edit)
+  rule_on(clerk, hidden, :clear)
+  reverse_to(clerk, hidden, :keep_edit)
   Customer {
     people: [user],
     staff: [copy admin, copy clerk],  // They may see every user's data.

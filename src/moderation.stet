@@ -61,3 +61,20 @@ export mutation rule(
   if seen.value.ruling_count != 0 { fail calls.invalid("This case has already been ruled on.") }
   db.add_ruling(tx, seen, verdict, note)
 }
+
+// Records and standings follow from each case's last ruling, so adding one is all that it takes.
+export mutation reverse(
+  _: Staff,
+  edit db: State,
+  edit tx: Tx,
+  seen: Seen<CaseVersion>,
+  verdict: Verdict,
+  note: Note,
+) {
+  if seen.value.ruling_count == 0 { fail calls.invalid("This case has no ruling to reverse.") }
+  if note.is_blank() {
+    fail calls.invalid("Say why you're reversing the ruling.", field: "note")
+  }
+
+  db.add_ruling(tx, seen, verdict, note)
+}

@@ -27,6 +27,11 @@ pub fn rule_on(
   moderator.send(Server.moderation.rule(seen, verdict, note))
 }
 
+pub fn reverse_to(moderator: TestClient, post_id: Int, verdict: Verdict, number: Int = 1) {
+  seen = Seen.of(file_on(moderator, post_id, number).version)
+  moderator.send(Server.moderation.reverse(seen, verdict, "I misread it."))
+}
+
 pub fn record_of(member: TestClient) -> Record { member.send(Server.overview.mine()).record }
 
 fn queued_weights(moderator: TestClient) -> List<(Int, Int)> {
@@ -148,6 +153,60 @@ test "of two moderators who rule at once, only one is counted" {
   })
 }
 
+// ## Reversals
+
+test "a reversal corrects each flagger's record, whatever has been ruled since" {
+  play(() => {
+    (ann, crowd, mo) = (joined("ann"), three_newcomers(), signed_in("admin"))
+    all_flag(crowd[..2], started(ann))
+    rule_on(mo, 1, :remove)
+    all_flag(crowd[1..], started(ann))
+    rule_on(mo, 2, :remove)
+    flag(crowd[0], started(ann))
+
+    reverse_to(mo, 1, :clear)
+    expect crowd.map(member => record_of(member))
+      == [Record { rejected: 1 }, Record { upheld: 1, rejected: 1 }, Record { upheld: 1 }]
+    expect seen_by(crowd[0], 1).is_cleared
+    flag(crowd[0], started(ann))
+    expect queued_weights(mo) == [(3, 66), (4, 33)]
+
+    reverse_to(mo, 1, :remove)
+    expect crowd.map(member => record_of(member))
+      == [Record { upheld: 1 }, Record { upheld: 2 }, Record { upheld: 1 }]
+    expect seen_by(crowd[0], 1).standing is :removed
+  })
+}
+
+test "a reversal needs a ruling to reverse, another verdict and a reason" {
+  play(() => {
+    (bo, mo) = (joined("bo"), signed_in("admin"))
+    flag(bo, started(joined("ann")))
+    expect reverse_to(mo, 1, :clear) fails e and e.message.contains("no ruling to reverse")
+    rule_on(mo, 1, :clear)
+    expect reverse_to(mo, 1, :clear) fails e and e.message == "That's already the ruling."
+    expect rule_on(mo, 1, :remove) fails e and e.message.contains("already been ruled on")
+    seen = Seen.of(file_on(mo, 1).version)
+    expect mo.send(Server.moderation.reverse(seen, :remove, " ")) fails e
+      and e.message.starts_with("Say why")
+    expect bo.send(Server.moderation.reverse(seen, :remove, "I was right.")) fails e
+      and e.kind is :forbidden
+  })
+}
+
+test "a reversal is saved once, even if the server crashes or its disk fails" {
+  play(() => {
+    (bo, mo) = (joined("bo"), signed_in("admin"))
+    flag(bo, started(joined("ann")))
+    rule_on(mo, 1, :clear)
+    call = Server.moderation.reverse(Seen.of(file_on(mo, 1).version), :remove, "I misread it.")
+    same_call = mo.with_header("idempotency-key", "reversal")
+    _ = simulate(() => same_call.post_call(call))
+    same_call.send(call)
+    expect file_on(mo, 1).rulings.size == 2 and record_of(bo) == Record { upheld: 1 }
+  })
+}
+
 // ## Through the page
 
 test "a moderator works through the queue, from the heaviest case" with test_tabs {
@@ -200,5 +259,29 @@ test "a moderator sees each version that was flagged, and is stopped by a repair
     expect tab.screen().contains("has changed since") and file_on(mo, 1).rulings.is_empty()
     tab.click("Uphold, but keep the edit")
     expect tab.texts(css(".past-ruling .badge")) == ["Upheld, edit kept"]
+  })
+}
+
+test "one moderator reverses another's ruling, and the author is told of each" with test_tabs {
+  play(() => {
+    (ann, (mo, _)) = (joined("ann"), invited("mo", :moderator))
+    flag(joined("bo"), started(ann))
+    rule_on(mo, 1, :remove, "No names, please.")
+    anns_tab = ann.open_tab("/topics/1")
+    expect anns_tab.texts(css(".notice strong, .notice q"))
+      == ["A moderator upheld the flags, and removed this post", "No names, please."]
+
+    tab = signed_in("admin").open_tab("/cases/1/1")
+    tab.click("Reverse this ruling")
+    tab.type("Why are you reversing it?", "It was a joke between friends.")
+    tab.click("Reject and clear")
+    expect tab.texts(css(".past-ruling span"))
+      == ["Upheld, post removed", "by mo", "Rejected, text cleared", "by Admin"]
+    expect tab.texts(css(".is-reversed .badge")) == ["Upheld, post removed"]
+    wait(5s)
+    expect anns_tab.texts(css(".notice strong, .notice q"))
+      == ["A moderator rejected the flags on this post", "It was a joke between friends."]
+    expect anns_tab.is_visible("This reverses an earlier ruling.")
+    expect anns_tab.is_visible("Cleared by a moderator")
   })
 }

@@ -1,5 +1,5 @@
 // A post as one member sees it.
-import ../share/terms { Reason, Standing }
+import ../share/terms { Reason, Standing, Verdict }
 import ./case { Case }
 import ./docket { Docket }
 import ./permissions { PostAction }
@@ -13,6 +13,7 @@ pub data ShownPost {
   written_at: Moment,
   is_edited: Bool,
   standing: Standing,
+  is_cleared: Bool,
   has_my_flag: Bool,          // one that is still waiting
   wording: Wording?,          // none if they may not read it
   actions: List<PostAction>,  // what they may do to it
@@ -21,13 +22,25 @@ pub data ShownPost {
 
 // What an author is told of a case. It leaves out the flags' notes, weights, times and number, any
 // of which could point to a flagger.
-pub data Notice { key case_number: Int, reasons: List<Reason>, is_repaired: Bool }
+pub data Notice {
+  key case_number: Int,
+  reasons: List<Reason>,
+  is_repaired: Bool,
+  outcome: Outcome?,
+}
+
+pub data Outcome { verdict: Verdict, note: Text, is_reversal: Bool }
 
 fn Notice.new(docket: Docket, case: Case) -> Notice {
   Notice {
     case_number: case.number,
     reasons: case.reasons(),
     is_repaired: docket.post.repaired_case == case.number,
+    outcome: case.rulings.last().map(last => Outcome {
+      verdict: last.verdict,
+      note: last.note,
+      is_reversal: case.rulings.size > 1,
+    }),
   }
 }
 
@@ -44,6 +57,7 @@ pub fn ShownPost.new(docket: Docket, author: Str, reader_id: Str) -> ShownPost {
     written_at: docket.post.written_at,
     is_edited: docket.post.is_edited,
     standing: docket.standing(),
+    is_cleared: docket.standing() is :visible and docket.is_cleared(),
     has_my_flag: docket.has_open_flag_by(reader_id),
     wording: permissions.readable_wording(docket, reader_id),
     actions: PostAction.all.filter(

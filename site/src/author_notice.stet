@@ -1,8 +1,16 @@
 // What an author is told about the flags on their post.
-import ../../share/terms { Reason }
-import ../../src/shown_post { Notice, ShownPost }
+import ../../share/terms { Reason, Verdict }
+import ../../src/shown_post { Notice, Outcome, ShownPost }
 
 pub view AuthorNotice(post: ShownPost, notice: Notice) {
+  if notice.outcome is some(outcome) {
+    <RulingNotice outcome={outcome} reasons={notice.reasons}/>
+  } else {
+    <WaitingNotice post={post} notice={notice}/>
+  }
+}
+
+view WaitingNotice(post: ShownPost, notice: Notice) {
   <div class="notice" class.is-warning={not notice.is_repaired}>
     if notice.is_repaired {
       <strong>"You've repaired this post"</strong>
@@ -20,6 +28,25 @@ pub view AuthorNotice(post: ShownPost, notice: Notice) {
     }
     <Reasons reasons={notice.reasons}/>
   </div>
+}
+
+view RulingNotice(outcome: Outcome, reasons: List<Reason>) {
+  <div class="notice" class.is-danger={outcome.verdict is :remove}>
+    <strong>{headline(outcome.verdict)}</strong>
+    if outcome.is_reversal { <p>"This reverses an earlier ruling."</p> }
+    if outcome.verdict is :clear {
+      <p>"The text that was flagged can't be hidden by flags again, unless it's edited."</p>
+    } else {
+      <Reasons reasons={reasons}/>
+    }
+    if not outcome.note.is_blank() { <p>"They wrote: " <q>{outcome.note}</q></p> }
+  </div>
+}
+
+table headline(verdict: Verdict) -> Str {
+  :remove    => "A moderator upheld the flags, and removed this post"
+  :keep_edit => "A moderator upheld the flags on the earlier text, and kept your edit"
+  :clear     => "A moderator rejected the flags on this post"
 }
 
 view Reasons(reasons: List<Reason>) {

@@ -24,6 +24,9 @@ pub view PostCard(post: ShownPost) {
       <strong class="author">{post.author}</strong>
       <Ago moment={post.written_at}/>
       if post.is_edited { <span>"edited"</span> }
+      if post.is_cleared {
+        <span class="badge success end">"Cleared by a moderator"</span>
+      }
       if post.has_my_flag { <span class="badge warning end">"You flagged this"</span> }
     </header>
     for notice in post.notices { <AuthorNotice post={post} notice={notice}/> }

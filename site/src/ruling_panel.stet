@@ -1,4 +1,4 @@
-// A case's rulings, and the form that makes one.
+// A case's rulings, and the forms that make and reverse one.
 import calls { Seen }
 import ../../share/terms { Verdict }
 import ../../src/case_file { CaseFile, CaseVersion, ShownRuling }
@@ -7,6 +7,7 @@ import ./parts { Ago, VerdictBadge, case_link }
 
 pub view RulingPanel(file: CaseFile) {
   live decision = calls.deciding_on(file.version)
+  var is_reversing = false
 
   <section class="card ruling-panel" tabindex="-1">
     if file.rulings.is_empty() {
@@ -14,8 +15,17 @@ pub view RulingPanel(file: CaseFile) {
       <RulingForm file={file} seen={@decision.seen}/>
     } else {
       <h3>"Ruling"</h3>
-      for i, ruling in file.rulings key i { <PastRuling ruling={ruling}/> }
-      <div class="row"><NextCase/></div>
+      for i, ruling in file.rulings key i {
+        <PastRuling ruling={ruling} is_reversed={i + 1 < file.rulings.size}/>
+      }
+      if @is_reversing {
+        <ReversalForm file={file} seen={@decision.seen} on.close={@is_reversing = false}/>
+      } else {
+        <div class="row">
+          <NextCase/>
+          <button on.click={@is_reversing = true}>"Reverse this ruling"</button>
+        </div>
+      }
     }
   </section>
 }
@@ -27,10 +37,26 @@ view RulingForm(file: CaseFile, seen: Seen<CaseVersion>) {
   </form>
 }
 
-view NoteField(label: Str) {
+view ReversalForm(file: CaseFile, seen: Seen<CaseVersion>, on.close) {
+  <form
+    on.submit={
+      await Server.moderation.reverse(seen, form)
+      on.close()
+    }
+  >
+    <p>"Each flagger's record will be just as if the new ruling had been made from the start."</p>
+    <NoteField label="Why are you reversing it?" required autofocus/>
+    <div class="row">
+      <VerdictButtons verdicts={file.verdicts}/>
+      <button type="button" class="ghost" on.click={on.close()}>"Cancel"</button>
+    </div>
+  </form>
+}
+
+view NoteField(label: Str, ...textarea) {
   <label>
     {label}
-    <textarea name="note" aria-label={label}></textarea>
+    <textarea name="note" aria-label={label} ...></textarea>
     <small>"The author will read this, so don't quote a flagger's note."</small>
   </label>
 }
@@ -49,12 +75,13 @@ table button_label(verdict: Verdict) -> Str {
   :clear     => "Reject and clear"
 }
 
-view PastRuling(ruling: ShownRuling) {
-  <div class="past-ruling">
+view PastRuling(ruling: ShownRuling, is_reversed: Bool) {
+  <div class="past-ruling" class.is-reversed={is_reversed}>
     <p class="byline">
       <VerdictBadge verdict={ruling.verdict}/>
       <span>"by {ruling.moderator}"</span>
       <Ago moment={ruling.made_at}/>
+      if is_reversed { <b>"Reversed"</b> }
     </p>
     if not ruling.note.is_blank() { <q>{ruling.note}</q> }
   </div>
