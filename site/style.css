@@ -128,6 +128,8 @@ textarea.tall { min-height: 12rem }
 .past-ruling { display: grid; gap: .3rem }
 .is-reversed { color: var(--muted-foreground) }
 .is-reversed .badge { filter: grayscale(1); text-decoration: line-through }
+td.quoted { width: 45%; white-space: normal; overflow-wrap: anywhere }
+.reversal { display: block; color: var(--muted-foreground) }
 q { overflow-wrap: anywhere }
 
 @media (max-width: 48rem) {

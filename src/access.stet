@@ -65,3 +65,8 @@ pub fn State.waiting_cases(self, staff: Staff) -> List<CaseKey> { @waiting_for(s
 pub fn State.queue_size(self, user: User) -> Int? {
   if user.role >= Role.moderator.rank() { @waiting_for(user.id).size } else { none }
 }
+
+// These are in the order of their latest rulings.
+pub fn State.ruled_cases(self, staff: Staff) -> List<CaseKey> {
+  @cases.all_by(it => it.ruled).keys().filter(key => @may_review(staff.id, key.0))
+}

@@ -9,6 +9,7 @@ import ./overview
 import ./people
 import ./posts
 import ./reset
+import ./rulings
 import ./state { database }
 import ./topics
 
@@ -28,6 +29,7 @@ pub fn add(edit router: backend.Router) {
   people.add_routes(edit router)
   posts.add_routes(edit router)
   reset.add_routes(edit router)
+  rulings.add_routes(edit router)
   topics.add_routes(edit router)
   backend.add_sign_out(edit router, database)
   router.background(() => account_mail.send_codes(database))

@@ -50,11 +50,16 @@ pub PostIndexes is store.Indexes<Int, Post> {
 
 pub type CaseKey = (Int, Int)  // the post's id, and the case's number
 
-pub data CaseIndexes { flagger: store.Index<Text>, waiting: store.Index<(Int, Moment)> }
+pub data CaseIndexes {
+  flagger: store.Index<Text>,
+  waiting: store.Index<(Int, Moment)>,
+  ruled: store.Index<Moment>,
+}
 
 pub CaseIndexes is store.Indexes<CaseKey, Case> {
   fn add_keys(edit self, _key: CaseKey, case: Case) {
     for flag in case.flags { @flagger.add(flag.flagger_id) }
+    if case.rulings.last() is some(last) { @ruled.add(last.made_at) }
     if case.is_waiting() and case.flags.first() is some(first) {
       @waiting.add((-case.weight(), first.raised_at))
     }

@@ -9,6 +9,7 @@ import ./new_topic_screen
 import ./people_screen
 import ./queue_screen
 import ./reset_screens
+import ./rulings_screen
 import ./sign_in { SignInForm }
 import ./thread_screen
 import ./topics_screen

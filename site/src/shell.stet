@@ -24,6 +24,9 @@ pub view Shell(children: view()) in Layout {
           <NavLink href="/queue" sections={["queue", "cases"]}>
             <Icon name={icons.inbox}/>"Queue"<Count count={queue_size}/>
           </NavLink>
+          <NavLink href="/rulings" sections={["rulings"]}>
+            <Icon name={icons.gavel}/>"Rulings"
+          </NavLink>
         }
       </nav>
       <div class="row">

@@ -1,0 +1,61 @@
+// The cases that have been ruled on, where a moderator finds one to reverse.
+import fields
+import text_search
+import extra/data_table { Query, ServerPage }
+import server/backend { Staff }
+import ../share/terms { Verdict }
+import ./case_file { CaseFile }
+import ./state { State }
+
+pub data RuledCase {
+  post_id: Int,
+  number: Int,
+  excerpt: Text,
+  author: Text,
+  weight: Int,
+  verdict: Verdict,
+  is_reversal: Bool,
+  moderator: Text,
+  ruled_at: Moment,
+}
+
+pub RuledCase is fields.Fields
+
+export query list(staff: Staff, db: State, query: Query) -> ServerPage<RuledCase> {
+  var keys = db.ruled_cases(staff)
+  (words, verdicts) = (query.search_words(), query.filter_values("verdict"))
+  if query.is_filtered() {
+    keys.retain(key => matches(db.case_file(staff, key), words, verdicts))
+  }
+
+  if query.order("-ruled_at").is_descending { keys.reverse() }
+
+  page = query.page_of(keys)
+  ServerPage {
+    rows: page.rows.map(key => ruled(db.case_file(staff, key))),
+    total: page.total,
+    query,
+  }
+}
+
+fn matches(file: CaseFile, words: [Text], verdicts: [Text]) -> Bool {
+  RuledCase { author, moderator, verdict, .. } = ruled(file)
+  texts = file.flagged_texts.map(it => "{it.title else ""} {it.body}") + [author, moderator]
+  (verdicts.is_empty() or verdicts.has(verdict.name))
+    and words.all(word => texts.any(text => text_search.contains(text, word)))
+}
+
+fn ruled(file: CaseFile) -> RuledCase {
+  last = file.rulings.last() else panic("only cases with a ruling are listed")
+  RuledCase {
+    post_id: file.version.post_id,
+    number: file.version.number,
+    excerpt: file.excerpt(),
+    author: file.author,
+    weight: file.weight,
+    verdict: last.verdict,
+    is_reversal: file.rulings.size > 1,
+    moderator: last.moderator,
+    ruled_at: last.made_at,
+  }
+}

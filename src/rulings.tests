@@ -1,0 +1,35 @@
+import test_tabs { css }
+import server/scenarios { wait }
+import ./account { joined, signed_in }
+import ./flags { flag }
+import ./main { play }
+import ./moderation { reverse_to, rule_on }
+import ./people { invited }
+import ./topics { started }
+
+test "a moderator finds the rulings on other people's posts, with the latest first"
+    with scenarios, test_tabs {
+  play(() => {
+    (ann, bo, (mo, _), admin) =
+      (joined("ann"), joined("bo"), invited("mo", :moderator), signed_in("admin"))
+    tab = mo.open_tab("/rulings")
+    expect tab.is_visible("Nothing has been ruled on yet.")
+    flag(bo, started(ann, body: "Buy my seeds."))
+    rule_on(mo, 1, :clear)
+    for author in [copy ann, copy mo, copy ann] { flag(bo, started(author)) }
+    for id in 2..=3 { rule_on(admin, id, :clear) }
+    wait(1m)
+    reverse_to(mo, 1, :remove)
+    wait(5s)
+
+    expect tab.texts(css(".row-link")) == ["Buy my seeds.", "You fool."]
+    cells = tab.texts(css("tbody td"))
+    expect cells[6..11] == ["You fool.", "ann", "33", "Rejected, text cleared", "Admin"]
+    expect cells[3].starts_with("Upheld, post removed") and cells[3].ends_with("on reversal")
+    tab.visit("/rulings?search=SEEDS")
+    expect tab.texts(css(".row-link")) == ["Buy my seeds."]
+
+    cleared = mo.send(Server.rulings.list(Query {}.with_filter_value("verdict", "clear")))
+    expect cleared.total == 1 and cleared.rows[0].post_id == 2
+  })
+}
