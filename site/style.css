@@ -74,7 +74,7 @@ textarea.tall { min-height: 12rem }
   overflow-wrap: anywhere;
 }
 .notice > * { margin-block: 0 }
-.notice ul { padding-inline-start: 1.2rem; list-style: disc }
+.reasons { padding-inline-start: 1.2rem; list-style: disc }
 .notice.is-danger { --tone: var(--destructive) }
 .notice.is-warning { --tone: var(--warning) }
 
@@ -137,6 +137,9 @@ q { overflow-wrap: anywhere }
   .desk:has(.case) .queue { display: none }
   .nav-count { position: absolute; top: 0; left: calc(50% + .5rem) }
 }
+
+/* The guide */
+.guide figure { display: grid; gap: .4rem; margin-inline: 0 }
 
 /* Signing in */
 .welcome { margin-top: 6vh; text-align: center }

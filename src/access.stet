@@ -28,6 +28,25 @@ pub fn State.takes_replies(self, topic_id: Int) -> Bool {
 
 pub fn State.own_record(self, user: User) -> Record { @record_of(user.id) }
 
+pub data OwnFlag { case_key: CaseKey, flag: Flag, verdict: Verdict?, is_reversal: Bool }
+
+pub fn State.own_flags(self, user: User) -> List<OwnFlag> {
+  claim every own in result { own.flag.flagger_id == user.id }
+
+  var found = List<OwnFlag>()
+  for (case_key, case) in @cases.all_with_key(it => it.flagger, user.id).to_list() {
+    flag = case.flags.first_where(it => it.flagger_id == user.id) else continue
+    found.push(OwnFlag {
+      case_key,
+      flag,
+      verdict: case.verdict(),
+      is_reversal: case.rulings.size > 1,
+    })
+  }
+
+  found
+}
+
 // ## What members do
 
 // Returns the post if the change's user may do `action` to it. Otherwise the page shows why not.

@@ -1,8 +1,10 @@
 import tasks
 import test_tabs { css }
 import server/scenarios { TestClient, wait }
-import ./account { joined }
+import ../share/terms { Verdict }
+import ./account { joined, signed_in }
 import ./main { play }
+import ./moderation { reverse_to, rule_on }
 import ./posts { revise_to, seen_by, version }
 import ./topics { started, titles }
 
@@ -90,5 +92,34 @@ test "a member flags a post once, whatever the network does" with test_tabs {
     expect tab.is_visible("You flagged this") and not tab.screen().contains("already")
     expect tab.texts(css(".words, .absence"))
       == ["Hidden by members' flags until a moderator reviews it."]
+  })
+}
+
+test "a member sees their record, and watches a reversal correct it" with test_tabs {
+  play(() => {
+    (ann, bo, mo) = (joined("ann"), joined("bo"), signed_in("admin"))
+    tab = bo.open_tab("/my-flags")
+    expect tab.is_visible("You haven't flagged anything.")
+      and tab.is_visible("Your next flag weighs 50")
+    for i, verdict in [Verdict.remove, Verdict.remove, Verdict.clear] {
+      flag(bo, started(ann))
+      rule_on(mo, i + 1, verdict)
+    }
+
+    for _ in 0..3 { flag(bo, started(ann)) }
+    wait(5s)
+    expect tab.texts(css(".stats dd")) == ["2", "1", "3"]
+      and tab.is_visible("Your next flag weighs 60")
+    expect tab.has_text(css(".own-weight"), "make that 66, and one more rejected would make it 50.")
+    expect tab.texts(css("td .badge"))[2..] == ["Waiting", "Rejected", "Upheld", "Upheld"]
+    expect tab.texts(css("tbody td"))[20..24]
+      == ["ann, in Removed topic", "Harassment", "66", "Upheld"]
+
+    reverse_to(mo, 3, :remove)
+    wait(5s)
+    expect tab.texts(css(".stats dd")) == ["3", "0", "3"]
+      and tab.is_visible("Your next flag weighs 80")
+    tab.click("How flagging works")
+    expect tab.texts(css(".part")) == ["50", "50", "50", "75", "75", "25", "25", "25", "25"]
   })
 }

@@ -5,6 +5,8 @@ import site
 import ./layout { Doorway }
 import ./account_screen
 import ./case_screen
+import ./guide_screen
+import ./my_flags_screen
 import ./new_topic_screen
 import ./people_screen
 import ./queue_screen

@@ -49,8 +49,8 @@ table headline(verdict: Verdict) -> Str {
   :clear     => "A moderator rejected the flags on this post"
 }
 
-view Reasons(reasons: List<Reason>) {
-  <ul>
+pub view Reasons(reasons: List<Reason>) {
+  <ul class="reasons">
     for reason in reasons { <li><b>"{reason.label}."</b> " {reason.rule}"</li> }
   </ul>
 }

@@ -20,6 +20,9 @@ pub view Shell(children: view()) in Layout {
         <NavLink href="/" sections={["", "topics", "new"]}>
           <Icon name={icons.messages_square}/>"Forum"
         </NavLink>
+        <NavLink href="/my-flags" sections={["my-flags"]}>
+          <Icon name={icons.flag}/>"My flags"
+        </NavLink>
         if @me.queue_size is some(queue_size) {
           <NavLink href="/queue" sections={["queue", "cases"]}>
             <Icon name={icons.inbox}/>"Queue"<Count count={queue_size}/>
@@ -59,6 +62,7 @@ view AccountMenu(name: Str, is_moderator: Bool) {
       <span class="wide-only own-name">{name}</span>
     }
     <menus.MenuLink href="/account">"Your account"</menus.MenuLink>
+    <menus.MenuLink href="/guide">"How flagging works"</menus.MenuLink>
     if is_moderator { <menus.MenuLink href="/people">"People"</menus.MenuLink> }
     <menus.MenuItem on.click={Server.sign_out("/")}>"Sign out"</menus.MenuItem>
   </menus.Menu>

@@ -15,7 +15,10 @@ view TopicsScreen(board: Board? = none, search: Search = "", before: Text? = non
 
   <main class="flow reading">
     <header>
-      <h1>"Topics"</h1>
+      <hgroup>
+        <h1>"Topics"</h1>
+        <p>"We look after this place together. " <a href="/guide">"How flagging works"</a></p>
+      </hgroup>
       <a class="button primary" href="/new"><Icon name={icons.plus}/>"New topic"</a>
     </header>
     <div class="filters">
