@@ -60,6 +60,7 @@ textarea.tall { min-height: 12rem }
 .words { font-size: 1rem; line-height: 1.6; white-space: pre-wrap; overflow-wrap: anywhere }
 .post-actions { display: flex; flex-wrap: wrap; align-items: center; justify-content: end; gap: .25rem; margin-block: -.25rem -.5rem }
 .post-actions .ghost:not(:hover) { color: var(--muted-foreground) }
+.own-post { display: grid; grid-template-columns: minmax(0, 1fr); gap: .5rem; overflow-wrap: anywhere }
 .reply-form footer { padding-top: 0; border: 0 }
 .absence { display: flex; align-items: center; gap: .5rem; color: var(--muted-foreground) }
 

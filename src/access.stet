@@ -26,6 +26,26 @@ pub fn State.takes_replies(self, topic_id: Int) -> Bool {
   @docket(topic_id)?.standing() != :removed
 }
 
+// ## What only they see
+
+// The ids of the user's posts, with the newest first.
+pub fn State.own_posts(self, user: User, cursor: Str, limit: Int) -> store.Page<Int> {
+  @posts.all_with_key(it => it.author, user.id).reversed().page(cursor, limit, (id, _) => some(id))
+}
+
+// The `news_count` of each of their posts that has been hidden or ruled on since they caught up.
+pub fn State.unread_news(self, user: User) -> Map<Int, Int> {
+  var unread = Map<Int, Int>()
+  for row in @news_read.all().under(user.id).reversed() {
+    own = @existing_docket(row.key().1)
+    if not own.post.is_deleted and own.news_count() > row.value() {
+      unread[own.id] = own.news_count()
+    }
+  }
+
+  unread
+}
+
 pub fn State.own_record(self, user: User) -> Record { @record_of(user.id) }
 
 pub data OwnFlag { case_key: CaseKey, flag: Flag, verdict: Verdict?, is_reversal: Bool }
@@ -53,6 +73,12 @@ pub fn State.own_flags(self, user: User) -> List<OwnFlag> {
 fn State.docket_for(self, tx: Tx, id: Int, action: PostAction) -> Docket {
   found = @existing_docket(id)
   if permissions.refusal(found, tx.user_id, action) is some(reason) { fail calls.forbidden(reason) }
+  found
+}
+
+fn State.own_docket(self, tx: Tx, id: Int) -> Docket {
+  found = @existing_docket(id)
+  if found.post.author_id != tx.user_id { fail calls.forbidden("That isn't your post.") }
   found
 }
 

@@ -38,6 +38,7 @@ pub fn State.repair_post(edit self, tx: Tx, id: Int, change: Edit<Wording>) -> W
 
   repaired_case = hidden.open_case()?.number else panic("only an open case hides a post")
   @posts.put(id, Post { ..hidden.post, wording, is_edited: true, repaired_case })
+  @mark_read(tx, id, hidden.news_count())
   wording
 }
 
@@ -58,6 +59,12 @@ pub fn State.delete_post(edit self, tx: Tx, seen: Seen<PostVersion>) {
   @posts.put(id, Post { ..saved, is_deleted: true })
 }
 
+// `news_count` is what the author was shown, so anything that has happened since stays unread.
+pub fn State.mark_read(edit self, tx: Tx, id: Int, news_count: Int) {
+  shown = min(news_count, @own_docket(tx, id).news_count())
+  _ = @news_read.update((tx.user_id, id), count => { count = max(count, shown) })
+}
+
 pub fn State.raise_flag(edit self, tx: Tx, seen: Seen<PostVersion>, reason: Reason, note: Note) {
   id = seen.value.id
   flagged = @docket_for(tx, id, :flag)
@@ -74,6 +81,7 @@ pub fn State.raise_flag(edit self, tx: Tx, seen: Seen<PostVersion>, reason: Reas
   var open = @cases.get((id, number)) else Case { number }
   open.flags.push(Flag { flagger_id: tx.user_id, reason, note, wording, record, raised_at: tx.now })
   @cases.put((id, number), open)
+  if flagged.cases.is_empty() { @news_read.put((flagged.post.author_id, id), 0) }
 }
 
 pub fn State.add_ruling(edit self, tx: Tx, seen: Seen<CaseVersion>, verdict: Verdict, note: Note) {

@@ -84,3 +84,8 @@ pub fn Docket.told_cases(self) -> List<Case> {
   is_hidden = @standing() is :hidden
   @cases.filter(case => not @takes_flags(case) or (is_hidden and case.is_heavy()))
 }
+
+// How many times the post has been hidden or ruled on.
+pub fn Docket.news_count(self) -> Int {
+  @cases.count(case => case.is_heavy()) + @cases.sum(case => case.rulings.size)
+}

@@ -6,13 +6,15 @@ import ./state { State }
 pub data Overview {
   name: Text,
   record: Record,
-  queue_size: Int?,  // none unless they're a moderator
+  unread_count: Int,  // how many of their posts have news
+  queue_size: Int?,   // none unless they're a moderator
 }
 
 export query mine(user: User, db: State) -> Overview {
   Overview {
     name: db.name_of(user.id),
     record: db.own_record(user),
+    unread_count: db.unread_news(user).size,
     queue_size: db.queue_size(user),
   }
 }

@@ -1,8 +1,9 @@
 import test_tabs { css }
-import server/scenarios { TestClient }
+import server/scenarios { TestClient, wait }
 import ./account { joined, signed_in }
 import ./flags { all_flag, flag, three_newcomers }
 import ./main { play }
+import ./moderation { reverse_to, rule_on }
 import ./post { Body }
 import ./shown_post { ShownPost }
 import ./topics { started, titles }
@@ -137,5 +138,41 @@ test "an author sees why their post is hidden, and repairs it" with test_tabs {
     tab.click("I understand that this is my only repair")
     tab.click("Post repair")
     expect tab.texts(css(".notice strong, .words")) == ["You've repaired this post", "I disagree."]
+  })
+}
+
+// ## News
+
+test "an author is alerted when a post is hidden, and again when it's ruled on" with test_tabs {
+  play(() => {
+    (ann, crowd) = (joined("ann"), three_newcomers())
+    tab = ann.open_tab("/my-posts")
+    expect tab.is_visible("What you post will be listed here.")
+    all_flag(crowd[..2], started(ann))
+    _ = ann.send(Server.topics.reply(started(crowd[0], "Snails"), "Me too."))
+    wait(5s)
+    expect tab.texts(css(".nav-count, .own-post > .row p"))
+      == ["You replied to Snails", "You started Slugs"]
+
+    flag(crowd[2], 1)
+    wait(5s)
+    expect tab.texts(css(".nav-count, .words")) == ["1", "You fool.", "Me too."]
+    tab.click("Mark as read")
+    expect tab.count(css(".nav-count")) == 0
+    rule_on(signed_in("admin"), 1, :clear)
+    wait(5s)
+    expect tab.texts(css(".nav-count")) == ["1"]
+  })
+}
+
+test "only its author can mark a post's news as read, and only what they were shown" {
+  play(() => {
+    (ann, bo, mo) = (joined("ann"), joined("bo"), signed_in("admin"))
+    flag(bo, started(ann))
+    rule_on(mo, 1, :clear)
+    reverse_to(mo, 1, :remove)
+    expect bo.send(Server.posts.mark_read(1, 2)) fails e and e.kind is :forbidden
+    ann.send(Server.posts.mark_read(1, 1))
+    expect ann.send(Server.posts.mine(none)).posts[0].unread_news == 2
   })
 }

@@ -32,6 +32,9 @@ pub type State {
   pub topics: store.Table<Int, Topic, store.InMemory, TopicIndexes> = store.Table(),
   posts: store.Table<Int, Post, store.InMemory, PostIndexes> = store.Table(),  // numbered from 1
   cases: store.Table<CaseKey, Case, store.InMemory, CaseIndexes> = store.Table(),
+
+  // Each flagged post's `news_count` when its author last caught up, by author and post.
+  news_read: store.Table<(Text, Int), Int> = store.Table(),
 }
 
 pub State is store.Tables
@@ -42,10 +45,13 @@ pub TopicIndexes is store.Indexes<Int, Topic> {
   fn add_keys(edit self, _id: Int, topic: Topic) { @last_post.add(topic.last_post_id) }
 }
 
-pub data PostIndexes { topic: store.Index<Int> }
+pub data PostIndexes { topic: store.Index<Int>, author: store.Index<Text> }
 
 pub PostIndexes is store.Indexes<Int, Post> {
-  fn add_keys(edit self, _id: Int, post: Post) { @topic.add(post.topic_id) }
+  fn add_keys(edit self, _id: Int, post: Post) {
+    @topic.add(post.topic_id)
+    if not post.is_deleted { @author.add(post.author_id) }
+  }
 }
 
 pub type CaseKey = (Int, Int)  // the post's id, and the case's number

@@ -7,6 +7,7 @@ import ./account_screen
 import ./case_screen
 import ./guide_screen
 import ./my_flags_screen
+import ./my_posts_screen
 import ./new_topic_screen
 import ./people_screen
 import ./queue_screen

@@ -20,6 +20,9 @@ pub view Shell(children: view()) in Layout {
         <NavLink href="/" sections={["", "topics", "new"]}>
           <Icon name={icons.messages_square}/>"Forum"
         </NavLink>
+        <NavLink href="/my-posts" sections={["my-posts"]}>
+          <Icon name={icons.notebook_pen}/>"My posts"<Count count={@me.unread_count}/>
+        </NavLink>
         <NavLink href="/my-flags" sections={["my-flags"]}>
           <Icon name={icons.flag}/>"My flags"
         </NavLink>
