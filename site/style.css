@@ -6,6 +6,7 @@
   --font-heading: Charter, "Iowan Old Style", "Bitstream Charter", Georgia, serif;
   --font-size: 15px;
   --radius: 10px;
+  --amber: #e9a820;
 }
 
 h1, h2, .author { overflow-wrap: anywhere }
@@ -55,10 +56,10 @@ textarea.tall { min-height: 12rem }
 
 /* Posts */
 .post { display: grid; grid-template-columns: minmax(0, 1fr); gap: .75rem; scroll-margin-top: 5rem }
-.post > * { margin-block: 0 }
+.post > :not(dialog) { margin-block: 0 }
 .post.withheld { border: 1px dashed var(--border); background: none; box-shadow: none }
 .words { font-size: 1rem; line-height: 1.6; white-space: pre-wrap; overflow-wrap: anywhere }
-.post-actions { display: flex; flex-wrap: wrap; align-items: center; justify-content: end; gap: .25rem; margin-block: -.25rem -.5rem }
+.post > .post-actions { display: flex; flex-wrap: wrap; align-items: center; justify-content: end; gap: .25rem; margin-block: -.25rem -.5rem }
 .post-actions .ghost:not(:hover) { color: var(--muted-foreground) }
 .own-post { display: grid; grid-template-columns: minmax(0, 1fr); gap: .5rem; overflow-wrap: anywhere }
 .reply-form footer { padding-top: 0; border: 0 }
@@ -77,7 +78,7 @@ textarea.tall { min-height: 12rem }
 .notice > * { margin-block: 0 }
 .reasons { padding-inline-start: 1.2rem; list-style: disc }
 .notice.is-danger { --tone: var(--destructive) }
-.notice.is-warning { --tone: var(--warning) }
+.notice.is-warning { --tone: var(--amber) }
 
 /* The queue and its cases */
 .desk {
@@ -116,15 +117,17 @@ textarea.tall { min-height: 12rem }
   background: var(--muted);
   font-weight: 700;
 }
-.weight.is-hiding { background: color-mix(in oklab, var(--warning) 28%, var(--card)) }
+.weight.is-hiding { background: color-mix(in oklab, var(--amber) 28%, var(--card)) }
 .case, .case section { display: grid; grid-template-columns: minmax(0, 1fr); gap: .6rem }
 .case { gap: 1.4rem }
 .case h2 { margin-bottom: .3rem; font-family: var(--font-heading); font-size: 1.6rem }
+.case h3, .queue h1, .queue p, .flags p { margin-block: 0 }
 .case form { max-width: none }
 .case textarea { min-height: 3rem }
 .exhibit { padding: .9rem 1.1rem; overflow-wrap: anywhere }
-.flags { display: grid; gap: .5rem; margin: 0; padding: 0; list-style: none }
-.flags li { display: flex; align-items: center; gap: .75rem }
+.flags { display: grid; gap: .75rem; margin: 0; padding: 0; list-style: none }
+.flags li { display: flex; gap: .75rem }
+.flags li > div { align-self: center }
 .flags .weight { width: 2.3rem; height: 2.3rem }
 .past-ruling { display: grid; gap: .3rem }
 .is-reversed { color: var(--muted-foreground) }

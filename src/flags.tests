@@ -113,7 +113,7 @@ test "a member sees their record, and watches a reversal correct it" with test_t
     expect tab.has_text(css(".own-weight"), "make that 66, and one more rejected would make it 50.")
     expect tab.texts(css("td .badge"))[2..] == ["Waiting", "Rejected", "Upheld", "Upheld"]
     expect tab.texts(css("tbody td"))[20..24]
-      == ["ann, in Removed topic", "Harassment", "66", "Upheld"]
+      == ["ann, in “Removed topic”", "Harassment", "66", "Upheld"]
 
     reverse_to(mo, 3, :remove)
     wait(5s)

@@ -34,7 +34,8 @@ pub view FlaggedTexts(file: CaseFile) {
 }
 
 fn paragraphs(wording: Wording) -> List<Paragraph> {
-  prose_diff.from_text("{wording.title else ""}\n\n{wording.body}")
+  text = "{wording.title else ""}\n{wording.body}"
+  prose_diff.from_text(text.lines().filter(line => not line.is_blank()).join("\n"))
 }
 
 pub view FlagList(file: CaseFile) {

@@ -11,7 +11,10 @@ view MyFlagsScreen() at "/my-flags" in Shell {
 
   <title>"My flags"</title>
   <main class="flow reading">
-    <hgroup><h1>"My flags"</h1><p>"Only you can see this page."</p></hgroup>
+    <hgroup>
+      <h1>"My flags"</h1>
+      <p>"Only you can see this page. " <a href="/guide">"How flagging works"</a></p>
+    </hgroup>
     <OwnWeight record={@mine.record}/>
     <dl class="stats">
       <div><dt>"Upheld"</dt><dd>{@mine.record.upheld}</dd></div>
@@ -30,15 +33,14 @@ view OwnWeight(record: Record) {
     <h2>"Your next flag weighs {record.weight()}"</h2>
     <WeightBar weights={[record.weight()]}/>
     <p>
-      "One more upheld flag would make that {@if_upheld}, and one more rejected would make it {@if_rejected}. "
-      <a href="/guide">"How flagging works"</a>
+      "One more upheld flag would make that {@if_upheld}, and one more rejected would make it {@if_rejected}."
     </p>
   </div>
 }
 
 view FlagTable(listed: List<ListedFlag>) {
   live columns = [
-    data_table.column("author", "Post"),
+    data_table.column("author", "Post", cell_class: "quoted"),
     data_table.column("reason", "Reason"),
     data_table.column("weight", "Weight", numeric: true),
     data_table.column("outcome", "Outcome"),
@@ -55,7 +57,7 @@ view FlagTable(listed: List<ListedFlag>) {
     view cell(flag, field) {
       match field {
         "author" => <a class="row-link" href={link_to(flag.place)}>
-          "{flag.author}, in {flag.place.topic_title}"
+          "{flag.author}, in “{flag.place.topic_title}”"
         </a>
         "reason" => "{flag.reason.label}"
         "outcome" => <div>
