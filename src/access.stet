@@ -15,7 +15,12 @@ pub fn State.posts_in(self, _user: User, topic_id: Int) -> List<Int> {
 
 pub fn State.shown_post(self, user: User, id: Int) -> ShownPost {
   found = @existing_docket(id)
-  ShownPost(found, @name_of(found.post.author_id), user.id)
+  var shown = ShownPost(found, @name_of(found.post.author_id), user.id)
+  if moderates(user) and @may_review(user.id, id) {
+    shown.case_numbers = found.cases.map(it => it.number)
+  }
+
+  shown
 }
 
 fn State.existing_docket(self, id: Int) -> Docket {
@@ -86,6 +91,8 @@ fn State.own_docket(self, tx: Tx, id: Int) -> Docket {
 // To a moderator, the cases on their own posts don't exist. Even a refusal mustn't tell them of
 // one.
 
+fn moderates(user: User) -> Bool { user.role >= Role.moderator.rank() }
+
 fn State.may_review(self, moderator_id: Str, post_id: Int) -> Bool {
   @posts.get(post_id) is some(found) and found.author_id != moderator_id
 }
@@ -108,7 +115,7 @@ fn State.waiting_for(self, moderator_id: Str) -> List<CaseKey> {
 pub fn State.waiting_cases(self, staff: Staff) -> List<CaseKey> { @waiting_for(staff.id) }
 
 pub fn State.queue_size(self, user: User) -> Int? {
-  if user.role >= Role.moderator.rank() { @waiting_for(user.id).size } else { none }
+  if moderates(user) { @waiting_for(user.id).size } else { none }
 }
 
 // These are in the order of their latest rulings.

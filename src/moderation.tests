@@ -285,3 +285,18 @@ test "one moderator reverses another's ruling, and the author is told of each" w
     expect anns_tab.is_visible("Cleared by a moderator")
   })
 }
+
+test "a moderator who comes across abuse flags it, and goes straight to its case" with test_tabs {
+  play(() => {
+    ((ann, _), bo) = (invited("ann", :moderator), joined("bo"))
+    tab = signed_in("admin").open_tab("/topics/{started(ann)}")
+    tab.click("Flag")
+    tab.click("Harassment")
+    tab.click("Send flag")
+    tab.click("Open case")
+    expect tab.texts(css(".flagger")) == ["Your flag"]
+    tab.click("Uphold and remove")
+    expect bo.open_tab("/topics/1").is_visible("Removed by a moderator.")
+    expect seen_by(ann, 1).case_numbers.is_empty() and seen_by(bo, 1).case_numbers.is_empty()
+  })
+}

@@ -14,10 +14,11 @@ pub data ShownPost {
   is_edited: Bool,
   standing: Standing,
   is_cleared: Bool,
-  has_my_flag: Bool,          // one that is still waiting
-  wording: Wording?,          // none if they may not read it
-  actions: List<PostAction>,  // what they may do to it
-  notices: List<Notice>,      // empty unless it's theirs
+  has_my_flag: Bool,             // one that is still waiting
+  wording: Wording?,             // none if they may not read it
+  actions: List<PostAction>,     // what they may do to it
+  notices: List<Notice>,         // empty unless it's theirs
+  case_numbers: List<Int> = [],  // empty unless they may review it
 }
 
 // What an author is told of a case. It leaves out the flags' notes, weights, times and number, any

@@ -9,7 +9,7 @@ import ../../src/posts
 import ../../src/shown_post { PostVersion, ShownPost }
 import ./author_notice { AuthorNotice }
 import ./flag_dialog { FlagDialog }
-import ./parts { Ago }
+import ./parts { Ago, case_link }
 import ./post_editor { PostEditor }
 
 pub view PostCard(post: ShownPost) {
@@ -19,16 +19,7 @@ pub view PostCard(post: ShownPost) {
     class.withheld={post.wording is none}
     tabindex="-1"
   >
-    <header class="byline">
-      <Avatar name={post.author}/>
-      <strong class="author">{post.author}</strong>
-      <Ago moment={post.written_at}/>
-      if post.is_edited { <span>"edited"</span> }
-      if post.is_cleared {
-        <span class="badge success end">"Cleared by a moderator"</span>
-      }
-      if post.has_my_flag { <span class="badge warning end">"You flagged this"</span> }
-    </header>
+    <PostHeader post={post}/>
     for notice in post.notices { <AuthorNotice post={post} notice={notice}/> }
     if post.wording is some(wording) {
       <ReadablePost post={post} wording={wording}/>
@@ -36,6 +27,24 @@ pub view PostCard(post: ShownPost) {
       <p class="absence"><Icon name={icons.eye_off}/>{absence(post.standing)}</p>
     }
   </article>
+}
+
+view PostHeader(post: ShownPost) {
+  <header class="byline">
+    <Avatar name={post.author}/>
+    <strong class="author">{post.author}</strong>
+    <Ago moment={post.written_at}/>
+    if post.is_edited { <span>"edited"</span> }
+    <span class="row end">
+      if post.is_cleared { <span class="badge success">"Cleared by a moderator"</span> }
+      if post.has_my_flag { <span class="badge warning">"You flagged this"</span> }
+      for number in post.case_numbers {
+        <a class="button small" href={case_link(post.id, number)}>
+          if post.case_numbers.size == 1 { "Open case" } else { "Open case {number}" }
+        </a>
+      }
+    </span>
+  </header>
 }
 
 view ReadablePost(post: ShownPost, wording: Wording) {
@@ -55,6 +64,9 @@ view ReadablePost(post: ShownPost, wording: Wording) {
   }
 
   if @is_editing {
+    if post.is_cleared {
+      <p class="muted">"If you change this post, it can be flagged again."</p>
+    }
     <PostEditor
       id={post.id}
       wording={wording}
