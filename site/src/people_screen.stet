@@ -1,4 +1,7 @@
 // The list of accounts. For anyone else the query is refused, and they get the error page.
+import icons { Icon }
+import extra/data_table { DataTable }
+import widgets/menus
 import ../../src/account
 import ../../src/people { Person }
 import ../../src/roles { Role }
@@ -12,9 +15,7 @@ view PeopleScreen() at "/people" in Shell {
   <title>"People"</title>
   <main class="flow reading">
     <h1>"People"</h1>
-    <ul class="list">
-      for person in @everyone { <PersonRow person={person} is_admin={@is_admin}/> }
-    </ul>
+    <PeopleTable everyone={@everyone} is_admin={@is_admin}/>
     <h2>"Invite someone"</h2>
     <form
       class="card"
@@ -41,39 +42,45 @@ view PeopleScreen() at "/people" in Shell {
   </main>
 }
 
-view PersonRow(person: Person, is_admin: Bool) {
-  <li tabindex="-1">
-    <div>
-      "{person.name} ({person.email})"
-      <small>
-        {person.role.name}
-        if person.is_invited { ", invited" }
-      </small>
-    </div>
-    if person.may_change {
-      for role in Role.all.filter(it => is_admin and it != person.role) key role {
-        <button
-          aria-label="Make {person.email} {role.name}"
-          on.click={await Server.people.set_role(person.id, role)}
-        >
-          "Make {role.name}"
-        </button>
-      }
-      verb = if person.is_disabled { "Enable" } else { "Disable" }
-      <button
-        aria-label="{verb} {person.email}"
-        on.click={await Server.people.set_disabled(person.id, not person.is_disabled)}
-      >
-        {verb}
-      </button>
-      if person.is_invited {
-        <button
-          aria-label="Delete {person.email}"
-          on.click={await Server.people.withdraw(person.id)}
-        >
-          "Delete"
-        </button>
+view PeopleTable(everyone: List<Person>, is_admin: Bool) {
+  live columns = [
+    data_table.column("name", "Name"),
+    data_table.column("email", "Email"),
+    data_table.column("role", "Role", filter: true),
+    data_table.actions_column("Actions"),
+  ]
+  live table = data_table.table(everyone, person => person.id, @columns, default_sort: "name")
+
+  <DataTable table={@table} label="People">
+    view cell(person, field) {
+      match field {
+        "role" => <span class="row">
+          {person.role.name}
+          if person.is_invited { <span class="badge">"Invited"</span> }
+          if person.is_disabled { <span class="badge danger">"Disabled"</span> }
+        </span>
+        "actions" => if person.may_change { <PersonMenu person={person} is_admin={is_admin}/> }
+        else => "{@table.cell_text(person, field)}"
       }
     }
-  </li>
+  </DataTable>
+}
+
+view PersonMenu(person: Person, is_admin: Bool) {
+  <menus.Menu aria-label="Change {person.email}" class="ghost icon">
+    view label() { <Icon name={icons.ellipsis}/> }
+    for role in Role.all.filter(it => is_admin and it != person.role) key role {
+      <menus.MenuItem on.click={Server.people.set_role(person.id, role)}>
+        "Make {role.name}"
+      </menus.MenuItem>
+    }
+    <menus.MenuItem on.click={Server.people.set_disabled(person.id, not person.is_disabled)}>
+      if person.is_disabled { "Enable" } else { "Disable" }
+    </menus.MenuItem>
+    if person.is_invited {
+      <menus.MenuItem on.click={Server.people.withdraw(person.id)}>
+        "Withdraw invitation"
+      </menus.MenuItem>
+    }
+  </menus.Menu>
 }
