@@ -45,7 +45,9 @@ To keep those honest:
 - An author isn't told of flags until they hide the post or are ruled on. My posts then shows a count until they repair it or mark it as read, and no mail is sent. They see the reasons and the moderator's note, but not the flags' notes, number, weights or times.
 - Rejecting a case clears each text that was flagged in it, for that post. Editing back to a cleared text makes it cleared again.
 - Upholding a case removes the post. If the author has changed it since it was flagged, the moderator may uphold the flags and keep the new text, which can still be flagged.
-- A repair has to change more than spacing. The post then can't be edited until its case is ruled on.
+- A repair has to change more than spacing. The post then can't be edited until its case is ruled on. The repair isn't given back if the flags are rejected.
 - A reversal needs a note that says why.
 - A topic's title is part of its first post, and is hidden with it. Such a topic is only listed if it has replies. Once its first post has been removed, it takes no more.
 - Deleting a post can't be undone. Nobody is shown its text again, except that moderators still see any version that was flagged.
+- Nobody can join or be invited with a name that another member has, whatever its case or spacing.
+- A title has up to 120 characters, a post 5,000 and a note 500. Search looks at each topic's title and first post.

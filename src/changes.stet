@@ -1,6 +1,15 @@
 // The ways in which the forum's tables change. Each acts for the user that `tx` names.
 part of state
 
+// Posts show only a name, so a second member with the same one could get the first into trouble.
+pub fn State.give_name(edit self, member_id: Str, name: UserName) {
+  if @names.all_with_key(it => it.name, name_key(name)).keys().any(id => id != member_id) {
+    fail error.with_field(error.bad_request("Another member has that name."), "name")
+  }
+
+  @names.put(member_id, name)
+}
+
 // Returns the topic's id, which is also its first post's.
 pub fn State.start_topic(edit self, tx: Tx, board: Board, wording: Wording) -> Int {
   id = @posts.size() + 1

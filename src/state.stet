@@ -5,6 +5,8 @@ part changes
 part rules
 
 import calls { Edit, Seen }
+import error
+import unicode
 import server/backend { Staff, User }
 import server/members
 import server/saved_state { Tx }
@@ -16,7 +18,7 @@ import ./case { Case, Flag, Note, Ruling, record_from }
 import ./case_file { CaseFile, CaseVersion }
 import ./docket { Docket }
 import ./permissions { PostAction }
-import ./post { Body, Post, Topic, Wording }
+import ./post { Body, Post, Topic, Wording, one_line }
 import ./roles { Role }
 import ./shown_post { PostVersion, ShownPost }
 
@@ -28,7 +30,7 @@ pub type UserName = Text
 // changes.stet, so no query can reach a hidden text, a flag, or even an index of flaggers.
 pub type State {
   // By user id. Show these to others, and not email addresses.
-  pub names: store.Table<Text, UserName> = store.Table(),
+  pub names: store.Table<Text, UserName, store.InMemory, NameIndexes> = store.Table(),
   pub topics: store.Table<Int, Topic, store.InMemory, TopicIndexes> = store.Table(),
   posts: store.Table<Int, Post, store.InMemory, PostIndexes> = store.Table(),  // numbered from 1
   cases: store.Table<CaseKey, Case, store.InMemory, CaseIndexes> = store.Table(),
@@ -38,6 +40,15 @@ pub type State {
 }
 
 pub State is store.Tables
+
+pub data NameIndexes { name: store.Index<Text> }
+
+pub NameIndexes is store.Indexes<Text, UserName> {
+  fn add_keys(edit self, _id: Text, name: UserName) { @name.add(name_key(name)) }
+}
+
+// A page draws any run of spaces as one.
+fn name_key(name: Str) -> Text { unicode.name_key(one_line(name)) }
 
 pub data TopicIndexes { last_post: store.Index<Int> }
 
