@@ -1,12 +1,14 @@
 import server/access_test { Customer }
-import server/scenarios { anonymous }
+import server/scenarios { TestClient, anonymous }
 import server/two_worlds
 import ./account { joined, signed_in }
-import ./flags { all_flag, flag }
+import ./flags { all_flag, flag, three_newcomers }
 import ./main { play }
-import ./moderation { reverse_to, rule_on }
+import ./moderation { file_on, reverse_to, rule_on }
 import ./people { invited }
-import ./posts { new_body, revise_to, version }
+import ./post { Wording }
+import ./posts { repair_to, revise_to, version }
+import ./shown_post { PostVersion }
 import ./topics { started }
 
 // This fails if a user can see or change what's another's, or use what's only for staff. It finds
@@ -21,9 +23,8 @@ test "each route keeps users apart" with scenarios {
   ])
 }
 
-// The test above lets a `:shared` route send anything. This one plays a scene twice, changing only
-// a secret, and fails if any route then sends an outsider something different. Copy it for each
-// thing that your app hides, such as a private title or a bid.
+// The test above lets a `:shared` route send anything. The next ones play a scene twice, changing
+// only a secret, and fail if any route then sends an outsider something different.
 test "only moderators can tell what a member's email address is" with scenarios {
   set_time_limit(5m)
   two_worlds.run(play, worlds => {
@@ -34,6 +35,81 @@ test "only moderators can tell what a member's email address is" with scenarios 
       () => admin.post_call(Server.people.invite("Ann", "ann@example.com", :member)),
       () => admin.post_call(Server.people.invite("Ann", "amy@example.com", :member)),
     )
+  })
+}
+
+// The post goes through its whole life, so that any stage could give the flagger away.
+test "neither the author nor a moderator can tell who flagged a post" with scenarios {
+  set_time_limit(10m)
+  stage = each("hidden", "repaired", "reversed")
+  two_worlds.run(play, worlds => {
+    ((ann, _), crowd) = (invited("ann", :moderator), three_newcomers())
+    (ed, admin) = (joined("ed"), signed_in("admin"))
+    all_flag(crowd[..2], started(ann))
+    third_flag = Server.flags.raise(version(ann, 1), :spam, "")
+    _ = worlds.secretly_either(
+      owner: ed,
+      outsiders: [ann, admin, crowd[0]],
+      () => ed.post_call(third_flag),
+      () => crowd[2].post_call(third_flag),
+    )
+
+    if stage != "hidden" { repair_to(ann, 1, "I disagree.") }
+    if stage == "reversed" {
+      rule_on(admin, 1, :remove)
+      reverse_to(admin, 1, :clear)
+    }
+
+    try_to_reverse([ann, admin, crowd[0]], admin)
+  })
+}
+
+test "an author can't read a flag's note, even if they're a moderator" with scenarios {
+  set_time_limit(5m)
+  two_worlds.run(play, worlds => {
+    ((ann, _), crowd) = (invited("ann", :moderator), three_newcomers())
+    all_flag(crowd[..2], started(ann))
+    seen = version(ann, 1)
+    _ = worlds.secretly_either(
+      owner: signed_in("admin"),
+      outsiders: [ann, crowd[0]],
+      () => crowd[2].post_call(Server.flags.raise(seen, :spam, "She's my neighbor.")),
+      () => crowd[2].post_call(Server.flags.raise(seen, :spam, "She's my sister.")),
+    )
+
+    try_to_reverse([ann, crowd[0]], signed_in("admin"))
+  })
+}
+
+// two_worlds can't make up a case's version by itself.
+fn try_to_reverse(outsiders: [TestClient], admin: TestClient) {
+  seen = Seen.of(file_on(admin, 1).version)
+  for outsider in outsiders {
+    _ = outsider.post_call(Server.moderation.reverse(seen, :remove, "Why not?"))
+  }
+}
+
+test "other members can't tell what a hidden post says" with scenarios {
+  set_time_limit(5m)
+  two_worlds.run(play, worlds => {
+    (ann, crowd, ed) = (joined("ann"), three_newcomers(), joined("ed"))
+    _ = worlds.secretly_either(
+      owner: ann,
+      outsiders: [ed, anonymous()],
+      () => ann.post_call(Server.topics.start(:general, "Fools", "You're all fools.")),
+      () => ann.post_call(Server.topics.start(:general, "Clowns", "You're all clowns.")),
+    )
+
+    all_flag(crowd, 1)
+    _ = ed.send(Server.topics.reply(1, "What did I miss?"))
+
+    // A right guess has to be refused just as a wrong one is.
+    wording = Wording { title: "Fools", body: "You're all fools." }
+    guess = Seen.of(PostVersion { id: 1, wording })
+    _ = ed.post_call(Server.flags.raise(guess, :spam, ""))
+    _ = ed.post_call(Server.posts.delete(guess))
+    _ = ed.post_call(Server.posts.revise(1, Edit.of(wording, wording)))
+    _ = ed.post_call(Server.posts.repair(1, Edit.of(wording, wording)))
   })
 }
 
@@ -55,7 +131,7 @@ fn set_up_users(name: Str) -> Customer {
   flag(user, started(admin))
   hidden = started(user)
   all_flag([admin, clerk, leaver], hidden)
-  _ = user.send(Server.posts.repair(hidden, new_body(user, hidden, "I disagree.")))
+  repair_to(user, hidden, "I disagree.")
   rule_on(clerk, hidden, :clear)
   reverse_to(clerk, hidden, :keep_edit)
   Customer {
