@@ -78,11 +78,10 @@ pub fn Docket.repair(self) -> Repair {
   }
 }
 
-// The cases that the author is told of. Flags that have had no effect yet aren't their concern.
-pub fn Docket.told_cases(self) -> List<Case> {
-  if @post.is_deleted { return [] }
-  is_hidden = @standing() is :hidden
-  @cases.filter(case => not @takes_flags(case) or (is_hidden and case.is_heavy()))
+// Flags that have had no effect yet aren't the author's concern.
+pub fn Docket.concerns_author(self, case: Case) -> Bool {
+  if @post.is_deleted { return false }
+  not @takes_flags(case) or (@standing() is :hidden and case.is_heavy())
 }
 
 // How many times the post has been hidden or ruled on.

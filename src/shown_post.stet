@@ -32,7 +32,8 @@ pub data Notice {
 
 pub data Outcome { verdict: Verdict, note: Text, is_reversal: Bool }
 
-fn Notice.new(docket: Docket, case: Case) -> Notice {
+pub fn notice_of(docket: Docket, case: Case) -> Notice? {
+  if not docket.concerns_author(case) { return none }
   Notice {
     case_number: case.number,
     reasons: case.reasons(),
@@ -64,7 +65,7 @@ pub fn ShownPost.new(docket: Docket, author: Str, reader_id: Str) -> ShownPost {
     actions: PostAction.all.filter(
       action => permissions.refusal(docket, reader_id, action) is none
     ),
-    notices: if is_mine { docket.told_cases().map(case => Notice(docket, case)) } else { [] },
+    notices: if is_mine { docket.cases.filter_map(case => notice_of(docket, case)) } else { [] },
   }
 }
 
