@@ -13,6 +13,7 @@ pub data Record { upheld: Size = 0, rejected: Size = 0 }
 // Those start a newcomer in the middle, and keep a single ruling from settling everything.
 pub fn Record.weight(self) -> Int {
   claim 0 <= result < 100
+  claim if @upheld == @rejected { result == 50 }
 
   100 * (@upheld + 1) / (@upheld + @rejected + 2)
 }

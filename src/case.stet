@@ -67,6 +67,10 @@ fn begins_with<T: Equal>(items: [T], start: [T]) -> Bool {
 // Works out a member's record from the cases that they flagged in. No tally is saved, so a reversal
 // has none to put right.
 pub fn record_from(cases: [Case]) -> Record {
+  claim result.upheld
+    == cases.count(case => case.rulings.last()?.verdict is some(:remove | :keep_edit))
+  claim result.rejected == cases.count(case => case.rulings.last()?.verdict is some(:clear))
+
   Record {
     upheld: cases.count(case => case.verdict()?.upholds == true),
     rejected: cases.count(case => case.verdict()?.upholds == false),
