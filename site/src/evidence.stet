@@ -42,7 +42,7 @@ pub view FlagList(file: CaseFile) {
   <ul class="flags">
     for i, flag in file.flags key i {
       <li>
-        <span class="weight" title="Weight">{flag.record.weight()}</span>
+        <span class="weight" data-tip="Weight">{flag.record.weight()}</span>
         <div>
           <p class="byline">
             <strong>{flag.reason.label}</strong>

@@ -30,7 +30,7 @@ view QueueRow(case: QueuedCase) {
 
   <li>
     <a href={case_link(case.post_id, case.number)} aria-current={if @is_open { "page" }}>
-      <span class="weight" class.is-hiding={case.standing is :hidden} title="Weight">
+      <span class="weight" class.is-hiding={case.standing is :hidden} data-tip="Weight">
         {case.weight}
       </span>
       <span class="gist">{case.excerpt}</span>
