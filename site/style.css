@@ -62,6 +62,7 @@ textarea.tall { min-height: 12rem }
 .post > .post-actions { display: flex; flex-wrap: wrap; align-items: center; justify-content: end; gap: .25rem; margin-block: -.25rem -.5rem }
 .post-actions .ghost:not(:hover) { color: var(--muted-foreground) }
 .own-post { display: grid; grid-template-columns: minmax(0, 1fr); gap: .5rem; overflow-wrap: anywhere }
+.own-post > .row p { flex: 1 }
 .reply-form footer { padding-top: 0; border: 0 }
 .absence { display: flex; align-items: center; gap: .5rem; color: var(--muted-foreground) }
 
@@ -121,7 +122,7 @@ textarea.tall { min-height: 12rem }
 .case, .case section { display: grid; grid-template-columns: minmax(0, 1fr); gap: .6rem }
 .case { gap: 1.4rem }
 .case h2 { margin-bottom: .3rem; font-family: var(--font-heading); font-size: 1.6rem }
-.case h3, .queue h1, .queue p, .flags p { margin-block: 0 }
+.case h3, .queue h1, .queue p, .flags p, .ruling-panel p { margin-block: 0 }
 .case form { max-width: none }
 .case textarea { min-height: 3rem }
 .exhibit { padding: .9rem 1.1rem; overflow-wrap: anywhere }
@@ -130,6 +131,7 @@ textarea.tall { min-height: 12rem }
 .flags li > div { align-self: center }
 .flags .weight { width: 2.3rem; height: 2.3rem }
 .past-ruling { display: grid; gap: .3rem }
+.past-ruling + form { margin-top: .4rem; padding-top: 1rem; border-top: 1px solid var(--border) }
 .is-reversed { color: var(--muted-foreground) }
 .is-reversed .badge { filter: grayscale(1); text-decoration: line-through }
 td.quoted { width: 45%; white-space: normal; overflow-wrap: anywhere }
@@ -146,9 +148,11 @@ q { overflow-wrap: anywhere }
 .guide figure { display: grid; gap: .4rem; margin-inline: 0 }
 
 /* Signing in */
-.welcome { margin-top: 6vh; text-align: center }
+.welcome { margin-block: 6vh 1.5rem; text-align: center }
 .welcome svg { width: 3rem; height: 3rem; margin-inline: auto; color: var(--primary-text) }
 .sign-in { width: 100%; max-width: 24rem; margin-inline: auto }
+.sign-in button { width: 100% }
+.sign-in a { justify-self: center }
 .signed-out { visibility: hidden }
 .sign-in-again { width: 26rem; border: 0; background: none; box-shadow: none }
 .sign-in-again[open] { display: grid; gap: 1rem }
