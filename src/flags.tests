@@ -75,6 +75,8 @@ test "a member can have only 20 flags waiting" {
     (ann, bo) = (joined("ann"), joined("bo"))
     for _ in 0..20 { flag(bo, started(ann)) }
     expect flag(bo, started(ann)) fails e and e.message.starts_with("You have 20 flags waiting.")
+    rule_on(signed_in("admin"), 1, :clear)
+    flag(bo, 21)
   })
 }
 

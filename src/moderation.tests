@@ -53,6 +53,16 @@ test "the queue has the heaviest case first, and among equals the one that was f
   })
 }
 
+test "a long queue lists its hundred heaviest cases, and counts them all" {
+  play(() => {
+    (ann, crowd) = (joined("ann"), List.filled_by(6, i => joined("member-{i}")))
+    for i in 0..100 { flag(crowd[i % 6], started(ann)) }
+    all_flag(crowd[..2], started(ann))
+    long = signed_in("admin").send(Server.moderation.queue())
+    expect long.total == 101 and long.heaviest.size == 100 and long.heaviest[0].post_id == 101
+  })
+}
+
 test "rulings change what later flags weigh, so two proven members can hide a post but one can't" {
   play(() => {
     (ann, crowd, mo) = (joined("ann"), three_newcomers(), signed_in("admin"))
@@ -238,6 +248,10 @@ test "a moderator works through the queue, from the heaviest case" with test_tab
     expect tab.is_visible("0 cases waiting, heaviest first")
     expect seen_by(ann, 3).standing is :removed
       and record_of(crowd[1]) == Record { upheld: 1, rejected: 1 }
+
+    flag(crowd[1], started(ann))
+    tab.visit("/cases/4/1")
+    expect tab.texts(css(".flagger")) == ["1 of 2 earlier flags upheld"]
   })
 }
 

@@ -176,3 +176,16 @@ test "only its author can mark a post's news as read, and only what they were sh
     expect ann.send(Server.posts.mine(none)).posts[0].unread_news == 2
   })
 }
+
+test "an old post with news leads the first page, until it's repaired" {
+  play(() => {
+    (ann, crowd) = (joined("ann"), three_newcomers())
+    for _ in 1..=22 { _ = started(ann) }
+    all_flag(crowd, 1)
+    first = ann.send(Server.posts.mine(none))
+    expect first.posts[..2].map(it => it.post.id) == [1, 22]
+    expect ann.send(Server.posts.mine(first.next)).posts.map(it => it.post.id) == [2, 1]
+    repair_to(ann, 1, "I disagree.")
+    expect ann.send(Server.posts.mine(none)).posts[0].post.id == 22
+  })
+}

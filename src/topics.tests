@@ -120,3 +120,34 @@ test "the front page counts replies, and narrows by board and by search" with te
     expect tab.texts(css(".topics h2")) == ["Slugs"]
   })
 }
+
+test "a topic is listed with the start of its post, and the time of its last reply" with test_tabs {
+  play(() => {
+    ann = joined("ann")
+    _ = started(ann, body: "Slugs!\n\n".repeat(30))
+    scenarios.wait(2h)
+    _ = ann.send(Server.topics.reply(1, "Anyone?"))
+    scenarios.wait(10m)
+    expect ann.open_tab("/").texts(css(".excerpt, time"))
+      == ["{"Slugs! ".repeat(22)}Slugs!…", "10 minutes ago"]
+  })
+}
+
+test "older topics stay on their board, and a reply leads to its own page" with test_tabs {
+  play(() => {
+    ann = joined("ann")
+    _ = ann.send(Server.topics.start(:questions, "Elsewhere", "On another board."))
+    for number in 1..=26 { _ = started(ann, "Topic {number}") }
+    tab = ann.open_tab("/?board=general")
+    tab.click("Older topics")
+    expect tab.texts(css(".topics h2")) == ["Topic 1"]
+
+    for number in 2..=30 { _ = ann.send(Server.topics.reply(1, "Post {number}")) }
+    tab.visit("/topics/1")
+    tab.type("Your reply", "Post 31")
+    tab.click("Post reply")
+    expect tab.texts(css(".words")) == ["Post 31"]
+    tab.click(css("main nav button", text: "1"))
+    expect tab.count(css(".words")) == 30
+  })
+}
