@@ -27,7 +27,7 @@ From the brief:
 5. A flag weighs what its flagger's record had earned when they raised it.
 6. Enough weight hides a post until it's reviewed or repaired. Other members can't read it meanwhile.
 7. The author of a hidden post sees why, and can repair it once. No post is repaired twice.
-8. The queue has every case that's waiting, with the heaviest first.
+8. A moderator's queue has every case that's waiting on other people's posts, with the heaviest first.
 
 To keep those honest:
 

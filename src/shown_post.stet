@@ -9,7 +9,6 @@ pub data ShownPost {
   key id: Int,
   topic_id: Int,
   author: Text,
-  is_mine: Bool,
   written_at: Moment,
   is_edited: Bool,
   standing: Standing,
@@ -55,7 +54,6 @@ pub fn ShownPost.new(docket: Docket, author: Str, reader_id: Str) -> ShownPost {
     id: docket.id,
     topic_id: docket.post.topic_id,
     author,
-    is_mine,
     written_at: docket.post.written_at,
     is_edited: docket.post.is_edited,
     standing: docket.standing(),
