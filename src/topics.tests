@@ -1,7 +1,10 @@
 import test_tabs { css, open_tab }
 import server/scenarios { TestClient, anonymous, kill }
-import ./account { join_by_form, joined }
+import ./account { join_by_form, joined, signed_in }
+import ./flags { all_flag, three_newcomers }
 import ./main { play }
+import ./moderation { reverse_to, rule_on }
+import ./posts { version }
 
 with scenarios
 
@@ -149,5 +152,42 @@ test "older topics stay on their board, and a reply leads to its own page" with 
     expect tab.texts(css(".words")) == ["Post 31"]
     tab.click(css("main nav button", text: "1"))
     expect tab.count(css(".words")) == 30
+  })
+}
+
+// ## Removed topics
+
+const no_more_replies = "A moderator has removed this topic, so it takes no more replies."
+
+test "deleting a removed topic doesn't open it again, but a reversal does" with test_tabs {
+  play(() => {
+    (ann, crowd, mo) = (joined("ann"), three_newcomers(), signed_in("admin"))
+    all_flag(crowd, started(ann, body: "You idiot."))
+    rule_on(mo, 1, :remove)
+    ann.send(Server.posts.delete(version(ann, 1)))
+    member = if each(true, false) { ann } else { crowd[0] }
+    expect member.send(Server.topics.reply(1, "Hello?")) fails e and e.message == no_more_replies
+    tab = member.open_tab("/topics/1")
+    expect tab.texts(css(".absence, .empty")) == ["Deleted by its author.", no_more_replies]
+    expect tab.count(css(".reply-form")) == 0
+
+    reverse_to(mo, 1, :clear)
+    scenarios.wait(5s)
+    tab.type("Your reply", "Hello again.")
+    tab.click("Post reply")
+    expect tab.texts(css(".absence, .words")) == ["Deleted by its author.", "Hello again."]
+  })
+}
+
+test "a deleted topic takes replies until a moderator removes it" with test_tabs {
+  play(() => {
+    (ann, crowd, mo) = (joined("ann"), three_newcomers(), signed_in("admin"))
+    all_flag(crowd, started(ann, body: "You idiot."))
+    ann.send(Server.posts.delete(version(ann, 1)))
+    _ = crowd[0].send(Server.topics.reply(1, "What did I miss?"))
+    rule_on(mo, 1, :remove)
+    expect crowd[0].send(Server.topics.reply(1, "Hello?")) fails e and e.message == no_more_replies
+    expect crowd[1].open_tab("/topics/1").texts(css(".absence, .words, .empty"))
+      == ["Deleted by its author.", "What did I miss?", no_more_replies]
   })
 }
