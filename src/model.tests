@@ -9,7 +9,7 @@ import ./flags
 import ./main { play }
 import ./moderation { reverse_to, rule_on }
 import ./post { Body }
-import ./posts { repair_to, revise_to, seen_by, version }
+import ./posts { repair_to, revise_to, version }
 import ./topics { started }
 
 const flagger_count = 5
@@ -23,7 +23,7 @@ type ModelCase {
   verdict: Verdict? = none,
 }
 
-type ModelPost { body: Int = 0, cases: List<ModelCase> = [] }
+type ModelPost { body: Int = 0, cases: List<ModelCase> = [], is_deleted: Bool = false }
 type Tally { upheld: Int = 0, ruled: Int = 0 }
 
 fn ModelPost.is_cleared(self) -> Bool {
@@ -34,8 +34,11 @@ fn ModelPost.has_open_case(self) -> Bool {
   @cases.last() is some(last) and last.verdict is none and not last.is_repaired
 }
 
+fn ModelPost.has_removal(self) -> Bool { @cases.any(it => it.verdict == :remove) }
+
 fn ModelPost.standing(self) -> Standing {
-  if @cases.any(it => it.verdict == :remove) { return :removed }
+  if @is_deleted { return :deleted }
+  if @has_removal() { return :removed }
   is_heavy = @has_open_case() and @cases[@cases.size - 1].weight >= 150
   if is_heavy and not @is_cleared() { :hidden } else { :visible }
 }
@@ -73,9 +76,8 @@ fn ModelPost.repair(edit self, body: Int) -> Bool {
 
 fn ModelPost.rule(edit self, index: Int, verdict: Verdict, edit tallies: List<Tally>) -> Bool {
   edit ruled = @cases[index]
-  if ruled.verdict == verdict or (verdict is :keep_edit and ruled.bodies.has(@body)) {
-    return false
-  }
+  has_edit = not @is_deleted and not ruled.bodies.has(@body)
+  if ruled.verdict == verdict or (verdict is :keep_edit and not has_edit) { return false }
 
   for flagger in ruled.flaggers {
     if ruled.verdict is none { tallies[flagger].ruled += 1 }
@@ -100,16 +102,7 @@ fn take_step(
   match pick(10) {
     0 => expect (revise_to(cast.author, id, bodies[body]) fails _) != model.revise(body)
     1..=2 => expect (repair_to(cast.author, id, bodies[body]) fails _) != model.repair(body)
-    3..=4 if not model.cases.is_empty() => {
-      (index, verdict) = (pick(model.cases.size), Verdict.all[pick(3)])
-      is_refused = if model.cases[index].verdict is none {
-        rule_on(cast.moderator, id, verdict, number: index + 1) fails _
-      } else {
-        reverse_to(cast.moderator, id, verdict, number: index + 1) fails _
-      }
-
-      expect is_refused != model.rule(index, verdict, edit tallies)
-    }
+    3..=4 if not model.cases.is_empty() => rule_at_random(cast, id, edit model, edit tallies, pick)
     else => {
       (flagger, call) =
         (pick(flagger_count), Server.flags.raise(version(cast.author, id), :spam, ""))
@@ -119,6 +112,31 @@ fn take_step(
   }
 }
 
+fn rule_at_random(
+  cast: Cast,
+  id: Int,
+  edit model: ModelPost,
+  edit tallies: List<Tally>,
+  pick: fn(Int) -> Int,
+) {
+  (index, verdict) = (pick(model.cases.size), Verdict.all[pick(3)])
+  is_refused = if model.cases[index].verdict is none {
+    rule_on(cast.moderator, id, verdict, number: index + 1) fails _
+  } else {
+    reverse_to(cast.moderator, id, verdict, number: index + 1) fails _
+  }
+
+  expect is_refused != model.rule(index, verdict, edit tallies)
+}
+
+// A member reads the topic, and tries to reply.
+fn compare(member: TestClient, id: Int, model: ModelPost) {
+  thread = member.send(Server.topics.thread(id, 1))
+  expect thread.posts[0].standing == model.standing()
+  expect thread.takes_replies != model.has_removal()
+  expect (member.send(Server.topics.reply(id, "Hello?")) fails _) == model.has_removal()
+}
+
 test "the forum agrees with a plain model, through any history and a restart" with scenarios {
   set_time_limit(5m)
   var rng = random.new(each(1..=4))
@@ -126,12 +144,23 @@ test "the forum agrees with a plain model, through any history and a restart" wi
     flaggers = List.filled_by(flagger_count, i => joined("member-{i}"))
     cast = Cast { author: joined("ann"), moderator: signed_in("admin"), flaggers }
     var tallies = List.filled(flagger_count, Tally {}), waiting_weights = List<Int>()
-    for id in 1..=8 {
-      _ = started(cast.author, body: bodies[0])
+    for _ in 1..=8 {
+      id = started(cast.author, body: bodies[0])
       var model = ModelPost {}
       for _ in 0..30 {
         take_step(cast, id, edit model, edit tallies, count => rng.below(count))
-        expect seen_by(cast.flaggers[0], id).standing == model.standing()
+        compare(cast.flaggers[0], id, model)
+      }
+
+      // Deleting comes last, since only rulings can follow it.
+      if rng.below(2) == 0 {
+        cast.author.send(Server.posts.delete(version(cast.author, id)))
+        model.is_deleted = true
+        compare(cast.flaggers[0], id, model)
+        for _ in 0..4 {
+          rule_at_random(cast, id, edit model, edit tallies, count => rng.below(count))
+          compare(cast.flaggers[0], id, model)
+        }
       }
 
       waiting_weights += model.cases.filter(it => it.verdict is none).map(it => it.weight)

@@ -37,6 +37,20 @@ pub State is saved_state.Stored {
       tx.keeps_rule("a post that's out of view only changes by a repair", only_by_repair)
     proved require kept_only_by_repair
 
+    removal_closes = posts.all_changes(before.posts, (id, old_post, new_post) => {
+      post = new_post else return true
+      is_new_reply = post.topic_id != id and old_post?.topic_id != post.topic_id
+      if not is_new_reply { return true }
+      first = before.docket(post.topic_id) else return true
+      first.cases.all(case => case.rulings.last()?.verdict != :remove)
+    })
+
+    kept_closed = tx.keeps_rule(
+      "a topic takes no reply while a ruling to remove its first post stands",
+      removal_closes,
+    )
+    proved require kept_closed
+
     history_grows = cases.all_changes(before.cases, (_, old_case, new_case) => {
       new_case is some(case) and case.continues(old_case else Case {})
     })

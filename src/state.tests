@@ -5,8 +5,8 @@ import ./docket { post_by }
 
 const moderator = Role.moderator.rank()
 
-// Ann has written three posts. Bo has flagged the first, the second is hidden, and the third has
-// been repaired.
+// Ann has written four posts. Bo has flagged the first, the second is hidden, the third has been
+// repaired, and the fourth has been removed and deleted.
 fn sample_state() -> State {
   var sample = State {}
   sample.posts.insert(1, post_by("ann"))
@@ -15,6 +15,8 @@ fn sample_state() -> State {
   sample.cases.insert((2, 1), Case { flags: ["bo", "cy", "di"].map(id => flag_by(id)) })
   sample.posts.insert(3, Post { ..post_by("ann"), repaired_case: 1 })
   sample.cases.insert((3, 1), Case { flags: [flag_by("di")], rulings: [ruling(:keep_edit)] })
+  sample.posts.insert(4, Post { ..post_by("ann"), is_deleted: true })
+  sample.cases.insert((4, 1), Case { flags: [flag_by("bo")], rulings: [ruling(:remove)] })
   sample
 }
 
@@ -41,8 +43,8 @@ test "only moderators can set someone else's name" {
 }
 
 test "only its author writes or changes a post" {
-  expect is_allowed("bo", current => current.posts.put(4, post_by("bo")))
-  expect not is_allowed("bo", current => current.posts.put(4, post_by("ann")))
+  expect is_allowed("bo", current => current.posts.put(5, post_by("bo")))
+  expect not is_allowed("bo", current => current.posts.put(5, post_by("ann")))
   expect not is_allowed("bo", current => current.posts.put(1, post_by("bo")))
   expect may_change_post("ann", 1, post => { post.wording = polite })
   expect not may_change_post("mo", 1, post => { post.wording = polite })
@@ -58,6 +60,13 @@ test "a post that's out of view only changes by a repair" {
   expect may_change_post("ann", 2, post => {
     post = Post { ..post, wording: polite, repaired_case: 1 }
   })
+}
+
+test "a topic takes no reply while a ruling to remove its first post stands" {
+  topic_id = each(1..=4)
+  reply = Post { ..post_by("bo"), topic_id }
+  expect is_allowed("bo", current => current.posts.put(5, reply)) == (topic_id != 4)
+  expect may_change_post("ann", 2, post => { post.topic_id = topic_id }) == (topic_id != 4)
 }
 
 test "no flag or ruling is changed or erased" {
