@@ -36,6 +36,7 @@ To keep those honest:
 11. Only a moderator rules, and never on their own post.
 12. No flag or ruling is ever changed or erased. A reversal is a new ruling.
 13. An author can't shake off flags by editing or deleting a post.
+14. No reply is added to a topic while a ruling to remove its first post stands.
 
 ## Other rules
 - A flag weighs 100 × (upheld + 1) ÷ (upheld + rejected + 2), rounded down. So a newcomer's weighs 50, and nobody's reaches 100. Flags that are still waiting don't count in a record.
@@ -47,7 +48,8 @@ To keep those honest:
 - Upholding a case removes the post. If the author has changed it since it was flagged, the moderator may uphold the flags and keep the new text, which can still be flagged.
 - A repair has to change more than spacing. The post then can't be edited until its case is ruled on. The repair isn't given back if the flags are rejected.
 - A reversal needs a note that says why.
-- A topic's title is part of its first post, and is hidden with it. Such a topic is only listed if it has replies. Once its first post has been removed, it takes no more.
+- A topic's title is part of its first post, and is hidden with it. Such a topic is only listed if it has replies.
+- A topic takes no replies, and offers no reply form, while a ruling to remove its first post stands, whether or not that post is deleted. It opens again once no such ruling stands. A topic that's only deleted takes replies, and a deleted post shows as deleted whatever has been ruled.
 - Deleting a post can't be undone. Nobody is shown its text again, except that moderators still see any version that was flagged.
 - Nobody can join or be invited with a name that another member has, whatever its case or spacing.
 - A title has up to 120 characters, a post 5,000 and a note 500. Search looks at each topic's title and first post.

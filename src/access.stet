@@ -28,7 +28,7 @@ fn State.existing_docket(self, id: Int) -> Docket {
 }
 
 pub fn State.takes_replies(self, topic_id: Int) -> Bool {
-  @docket(topic_id)?.standing() != :removed
+  @docket(topic_id)?.removal_stands() != true
 }
 
 // ## What only they see

@@ -39,10 +39,13 @@ pub fn Docket.standing(self) -> Standing {
     == (not @post.is_deleted and any case in @cases { case.rulings.last()?.verdict == :remove })
 
   if @post.is_deleted { return :deleted }
-  if @cases.any(case => case.verdict() == :remove) { return :removed }
+  if @removal_stands() { return :removed }
   if @cases.any(case => @is_held_by(case)) and not @is_cleared() { return :hidden }
   :visible
 }
+
+// `standing` can't tell this of a deleted post, which shows as deleted whatever has been ruled.
+pub fn Docket.removal_stands(self) -> Bool { @cases.any(case => case.verdict() == :remove) }
 
 pub fn Docket.is_cleared(self) -> Bool {
   claim result == any case in @cases {
