@@ -1,9 +1,10 @@
+import tasks
 import test_tabs { css }
 import server/scenarios { TestClient, wait }
 import ./account { joined, signed_in }
 import ./flags { all_flag, flag, three_newcomers }
 import ./main { play }
-import ./moderation { reverse_to, rule_on }
+import ./moderation { file_on, reverse_to, rule_on }
 import ./post { Body }
 import ./shown_post { ShownPost }
 import ./topics { started, titles }
@@ -138,6 +139,143 @@ test "an author sees why their post is hidden, and repairs it" with test_tabs {
     tab.click("I understand that this is my only repair")
     tab.click("Post repair")
     expect tab.texts(css(".notice strong, .words")) == ["You've repaired this post", "I disagree."]
+  })
+}
+
+// ## Text whose flags were upheld
+
+const cant_put_back = "A moderator upheld flags on that text, so it can't be put back."
+
+// Ann's "You idiot." is hidden, she repairs it, and a moderator upholds the flags but keeps the
+// edit. This returns Ann, the flaggers and the moderator.
+fn kept_repair() -> (TestClient, List<TestClient>, TestClient) {
+  (ann, crowd, mo) = (joined("ann"), three_newcomers(), signed_in("admin"))
+  all_flag(crowd, started(ann, body: "You idiot."))
+  repair_to(ann, 1, "I disagree.")
+  rule_on(mo, 1, :keep_edit)
+  (ann, crowd, mo)
+}
+
+test "an edit can't put upheld text back, and its author keeps what they typed" with test_tabs {
+  play(() => {
+    (ann, crowd, _) = kept_repair()
+    typed = each("You idiot.", "You\nidiot.")
+    tab = ann.open_tab("/topics/1")
+    tab.click("Edit")
+    tab.type("Your post", typed)
+    tab.click("Save")
+    expect tab.is_visible(cant_put_back) and tab.value("Your post") == typed
+    expect seen_by(crowd[0], 1).wording?.body == "I disagree."
+    tab.type("Your post", "I strongly disagree.")
+    tab.click("Save")
+    expect seen_by(crowd[0], 1).wording?.body == "I strongly disagree."
+  })
+}
+
+test "a repair can't put upheld text back, and isn't used up by trying" with test_tabs {
+  play(() => {
+    (ann, ed) = (joined("ann"), joined("ed"))
+    flag(ed, started(ann, body: "You idiot."))
+    revise_to(ann, 1, "I disagree.")
+    rule_on(signed_in("admin"), 1, :keep_edit)
+    all_flag(three_newcomers(), 1)
+    tab = ann.open_tab("/topics/1")
+    tab.click("Repair")
+    tab.type("Your post", "You idiot.")
+    tab.click("I understand that this is my only repair")
+    tab.click("Post repair")
+    expect tab.is_visible(cant_put_back) and tab.value("Your post") == "You idiot."
+    expect seen_by(ed, 1).standing is :hidden
+    tab.type("Your post", "Sorry.")
+    tab.click("Post repair")
+    expect seen_by(ed, 1).wording?.body == "Sorry."
+  })
+}
+
+test "text can be put back once its ruling is reversed to a rejection" {
+  play(() => {
+    (ann, crowd, mo) = kept_repair()
+    reverse_to(mo, 1, :clear)
+    revise_to(ann, 1, "You idiot.")
+    expect seen_by(crowd[0], 1).wording?.body == "You idiot." and seen_by(crowd[0], 1).is_cleared
+  })
+}
+
+test "upheld words in a new topic are left to flags" {
+  play(() => {
+    (ann, crowd, _) = kept_repair()
+    id = started(ann, "Slugs", "You idiot.")
+    expect seen_by(crowd[0], id).wording?.body == "You idiot."
+    flag(crowd[0], id)
+    expect seen_by(crowd[0], id).has_my_flag
+  })
+}
+
+test "each text that an upheld case flagged is refused, by its title and body together" {
+  play(() => {
+    ann = joined("ann")
+    flag(joined("bo"), started(ann, body: "You idiot."))
+    revise_to(ann, 1, "You fool.")
+    flag(joined("cy"), 1)
+    revise_to(ann, 1, "I disagree.")
+    rule_on(signed_in("admin"), 1, :keep_edit)
+
+    body: Body = each("You idiot.", "You fool.")
+    expect revise_to(ann, 1, body) fails e and e.message == cant_put_back
+    retitled = Wording { title: "Snails", body }
+    _ = ann.send(Server.posts.revise(1, Edit.of(version(ann, 1).value.wording, retitled)))
+    old_title = Edit.of(retitled, Wording { title: " Slugs ", body })
+    expect ann.send(Server.posts.revise(1, old_title)) fails e and e.message == cant_put_back
+  })
+}
+
+test "upheld text can be put back just as another case cleared it, while that ruling stands" {
+  play(() => {
+    (ann, crowd, mo) = kept_repair()
+    flag(crowd[0], 1)
+    revise_to(ann, 1, "Sorry.")
+    rule_on(mo, 1, :clear, number: 2)
+    revise_to(ann, 1, "I  disagree.")
+    flag(crowd[0], 1)
+    revise_to(ann, 1, "Sorry.")
+    rule_on(mo, 1, :keep_edit, number: 3)
+
+    expect revise_to(ann, 1, "I  disagree.") fails e and e.message == cant_put_back
+    revise_to(ann, 1, "I disagree.")
+    expect seen_by(crowd[0], 1).is_cleared
+    revise_to(ann, 1, "Sorry.")
+    reverse_to(mo, 1, :keep_edit, number: 2)
+    expect revise_to(ann, 1, "I disagree.") fails e and e.message == cant_put_back
+  })
+}
+
+test "a post whose kept edit has the upheld words can be saved unchanged, but not respaced" {
+  play(() => {
+    ann = joined("ann")
+    flag(joined("bo"), started(ann, body: "You idiot."))
+    revise_to(ann, 1, "You  idiot.")
+    rule_on(signed_in("admin"), 1, :keep_edit)
+    revise_to(ann, 1, "You  idiot.")
+    expect revise_to(ann, 1, "You idiot.") fails e and e.message == cant_put_back
+  })
+}
+
+test "a ruling to keep an edit, and an edit back at the same moment, don't both get through" {
+  play(() => {
+    (ann, mo) = (joined("ann"), signed_in("admin"))
+    flag(joined("bo"), started(ann, body: "You idiot."))
+    revise_to(ann, 1, "I disagree.")
+    ruling = Server.moderation.rule(Seen.of(file_on(mo, 1).version), :keep_edit, "")
+    edit_back = Server.posts.revise(1, new_body(ann, 1, "You idiot."))
+    simulate(only: [], () => {
+      worked = tasks.map_index(2, i => {
+        reply = if i == 0 { mo.post_call(ruling) } else { ann.post_call(edit_back) }
+        reply.status() == 200
+      })
+
+      expect worked[0] != worked[1]
+      expect seen_by(mo, 1).wording?.body == if worked[0] { "I disagree." } else { "You idiot." }
+    })
   })
 }
 
