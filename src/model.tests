@@ -9,11 +9,17 @@ import ./flags
 import ./main { play }
 import ./moderation { reverse_to, rule_on }
 import ./post { Body }
-import ./posts { repair_to, revise_to, version }
+import ./posts { new_body, version }
 import ./topics { started }
 
 const flagger_count = 5
-const bodies: List<Body> = ["Red.", "Green.", "Blue."]
+
+// Each is followed by the same words, spaced in another way.
+const bodies: List<Body> = [
+  "Too red.", "Too\nred.", "Too green.", " Too green. ", "Too blue.", "Too \t blue.",
+]
+
+fn same_words(body: Int, other: Int) -> Bool { body / 2 == other / 2 }
 
 type ModelCase {
   flaggers: List<Int> = [],
@@ -30,6 +36,12 @@ fn ModelPost.is_cleared(self) -> Bool {
   @cases.any(it => it.verdict == :clear and it.bodies.has(@body))
 }
 
+fn ModelPost.may_say(self, body: Int) -> Bool {
+  if body == @body or @cases.any(it => it.verdict == :clear and it.bodies.has(body)) { return true }
+  upheld = @cases.filter(it => it.verdict is some(:remove | :keep_edit)).flat_map(it => it.bodies)
+  not upheld.any(it => same_words(it, body))
+}
+
 fn ModelPost.has_open_case(self) -> Bool {
   @cases.last() is some(last) and last.verdict is none and not last.is_repaired
 }
@@ -43,7 +55,7 @@ fn ModelPost.standing(self) -> Standing {
   if is_heavy and not @is_cleared() { :hidden } else { :visible }
 }
 
-// This and the next three return whether the step is allowed.
+// This and `rule` return whether the step is allowed.
 fn ModelPost.flag(edit self, flagger: Int, tally: Tally) -> Bool {
   if @standing() is not :visible or @is_cleared() { return false }
   if not @has_open_case() { @cases.push(ModelCase {}) }
@@ -55,23 +67,24 @@ fn ModelPost.flag(edit self, flagger: Int, tally: Tally) -> Bool {
   true
 }
 
-fn ModelPost.revise(edit self, body: Int) -> Bool {
+// This and `repair` return the reply's status, so that a 500 from a broken rule isn't taken for a
+// refusal.
+fn ModelPost.revise(edit self, body: Int) -> Int {
   if @standing() is not :visible or @cases.any(it => it.is_repaired and it.verdict is none) {
-    return false
+    return 403
   }
 
+  if not @may_say(body) { return 400 }
   @body = body
-  true
+  200
 }
 
-fn ModelPost.repair(edit self, body: Int) -> Bool {
-  if @standing() is not :hidden or body == @body or @cases.any(it => it.is_repaired) {
-    return false
-  }
-
+fn ModelPost.repair(edit self, body: Int) -> Int {
+  if @standing() is not :hidden or @cases.any(it => it.is_repaired) { return 403 }
+  if same_words(body, @body) or not @may_say(body) { return 400 }
   @cases[@cases.size - 1].is_repaired = true
   @body = body
-  true
+  200
 }
 
 fn ModelPost.rule(edit self, index: Int, verdict: Verdict, edit tallies: List<Tally>) -> Bool {
@@ -91,18 +104,42 @@ fn ModelPost.rule(edit self, index: Int, verdict: Verdict, edit tallies: List<Ta
 
 type Cast { author: TestClient, moderator: TestClient, flaggers: List<TestClient> }
 
+type Step = revise | repair | rule | flag
+
+// What a history's steps and verdicts are drawn from.
+type Mix { steps: List<Step>, verdicts: List<Verdict> }
+
+const mostly_flags = Mix {
+  steps: [:revise, :repair, :repair, :rule, :rule, :flag, :flag, :flag, :flag, :flag],
+  verdicts: [:remove, :keep_edit, :clear],
+}
+
+// Under so many flags and removals, an author hardly ever gets to try putting a text back.
+const many_kept_edits = Mix {
+  steps: [:revise, :revise, :revise, :repair, :repair, :rule, :rule, :flag, :flag, :flag],
+  verdicts: [:keep_edit, :keep_edit, :keep_edit, :keep_edit, :clear],
+}
+
 fn take_step(
   cast: Cast,
+  mix: Mix,
   id: Int,
   edit model: ModelPost,
   edit tallies: List<Tally>,
   pick: fn(Int) -> Int,
 ) {
   body = pick(bodies.size)
-  match pick(10) {
-    0 => expect (revise_to(cast.author, id, bodies[body]) fails _) != model.revise(body)
-    1..=2 => expect (repair_to(cast.author, id, bodies[body]) fails _) != model.repair(body)
-    3..=4 if not model.cases.is_empty() => rule_at_random(cast, id, edit model, edit tallies, pick)
+  match mix.steps[pick(mix.steps.size)] {
+    :revise => {
+      call = Server.posts.revise(id, new_body(cast.author, id, bodies[body]))
+      expect cast.author.post_call(call).status() == model.revise(body)
+    }
+    :repair => {
+      call = Server.posts.repair(id, new_body(cast.author, id, bodies[body]))
+      expect cast.author.post_call(call).status() == model.repair(body)
+    }
+    :rule if not model.cases.is_empty() =>
+      rule_at_random(cast, mix, id, edit model, edit tallies, pick)
     else => {
       (flagger, call) =
         (pick(flagger_count), Server.flags.raise(version(cast.author, id), :spam, ""))
@@ -114,12 +151,13 @@ fn take_step(
 
 fn rule_at_random(
   cast: Cast,
+  mix: Mix,
   id: Int,
   edit model: ModelPost,
   edit tallies: List<Tally>,
   pick: fn(Int) -> Int,
 ) {
-  (index, verdict) = (pick(model.cases.size), Verdict.all[pick(3)])
+  (index, verdict) = (pick(model.cases.size), mix.verdicts[pick(mix.verdicts.size)])
   is_refused = if model.cases[index].verdict is none {
     rule_on(cast.moderator, id, verdict, number: index + 1) fails _
   } else {
@@ -139,6 +177,7 @@ fn compare(member: TestClient, id: Int, model: ModelPost) {
 
 test "the forum agrees with a plain model, through any history and a restart" with scenarios {
   set_time_limit(5m)
+  mix = each(mostly_flags, many_kept_edits)
   var rng = random.new(each(1..=4))
   play(() => {
     flaggers = List.filled_by(flagger_count, i => joined("member-{i}"))
@@ -148,7 +187,7 @@ test "the forum agrees with a plain model, through any history and a restart" wi
       id = started(cast.author, body: bodies[0])
       var model = ModelPost {}
       for _ in 0..30 {
-        take_step(cast, id, edit model, edit tallies, count => rng.below(count))
+        take_step(cast, mix, id, edit model, edit tallies, count => rng.below(count))
         compare(cast.flaggers[0], id, model)
       }
 
@@ -158,7 +197,7 @@ test "the forum agrees with a plain model, through any history and a restart" wi
         model.is_deleted = true
         compare(cast.flaggers[0], id, model)
         for _ in 0..4 {
-          rule_at_random(cast, id, edit model, edit tallies, count => rng.below(count))
+          rule_at_random(cast, mix, id, edit model, edit tallies, count => rng.below(count))
           compare(cast.flaggers[0], id, model)
         }
       }

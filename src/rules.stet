@@ -37,6 +37,24 @@ pub State is saved_state.Stored {
       tx.keeps_rule("a post that's out of view only changes by a repair", only_by_repair)
     proved require kept_only_by_repair
 
+    upheld_stays_out = posts.all_changes(before.posts, (id, old_post, new_post) => {
+      post = new_post else return true
+      if old_post?.wording == post.wording { return true }
+      was = before.docket(id) else return true
+      is_upheld = was.cases.any(case => {
+        case.rulings.last()?.verdict is some(:remove | :keep_edit)
+          and case.flags.any(flag => flag.wording.has_same_words(post.wording))
+      })
+
+      not is_upheld or Docket { ..was, post }.is_cleared()
+    })
+
+    kept_out = tx.keeps_rule(
+      "no text is put back while its flags stand upheld, unless it also stands cleared",
+      upheld_stays_out,
+    )
+    proved require kept_out
+
     removal_closes = posts.all_changes(before.posts, (id, old_post, new_post) => {
       post = new_post else return true
       is_new_reply = post.topic_id != id and old_post?.topic_id != post.topic_id

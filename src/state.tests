@@ -13,7 +13,7 @@ fn sample_state() -> State {
   sample.cases.insert((1, 1), Case { flags: [flag_by("bo")] })
   sample.posts.insert(2, post_by("ann"))
   sample.cases.insert((2, 1), Case { flags: ["bo", "cy", "di"].map(id => flag_by(id)) })
-  sample.posts.insert(3, Post { ..post_by("ann"), repaired_case: 1 })
+  sample.posts.insert(3, Post { ..post_by("ann"), wording: polite, repaired_case: 1 })
   sample.cases.insert((3, 1), Case { flags: [flag_by("di")], rulings: [ruling(:keep_edit)] })
   sample.posts.insert(4, Post { ..post_by("ann"), is_deleted: true })
   sample.cases.insert((4, 1), Case { flags: [flag_by("bo")], rulings: [ruling(:remove)] })
@@ -60,6 +60,12 @@ test "a post that's out of view only changes by a repair" {
   expect may_change_post("ann", 2, post => {
     post = Post { ..post, wording: polite, repaired_case: 1 }
   })
+}
+
+test "no text is put back while its flags stand upheld" {
+  expect not may_change_post("ann", 3, post => { post.wording.body = "You fool." })
+  expect not may_change_post("ann", 3, post => { post.wording.body = " You\nfool." })
+  expect may_change_post("ann", 3, post => { post.wording.body = "Sorry." })
 }
 
 test "a topic takes no reply while a ruling to remove its first post stands" {
