@@ -37,6 +37,7 @@ To keep those honest:
 12. No flag or ruling is ever changed or erased. A reversal is a new ruling.
 13. An author can't shake off flags by editing or deleting a post.
 14. No reply is added to a topic while a ruling to remove its first post stands.
+15. No edit or repair puts back a text whose flags stand upheld on that post, unless that text also stands cleared.
 
 ## Other rules
 - A flag weighs 100 × (upheld + 1) ÷ (upheld + rejected + 2), rounded down. So a newcomer's weighs 50, and nobody's reaches 100. Flags that are still waiting don't count in a record.
@@ -46,6 +47,8 @@ To keep those honest:
 - An author isn't told of flags until they hide the post or are ruled on. My posts then shows a count until they repair it or mark it as read, and no mail is sent. They see the reasons and the moderator's note, but not the flags' notes, number, weights or times.
 - Rejecting a case clears each text that was flagged in it, for that post. Editing back to a cleared text makes it cleared again.
 - Upholding a case removes the post. If the author has changed it since it was flagged, the moderator may uphold the flags and keep the new text, which can still be flagged.
+- An edit or a repair is refused if it would change the post to any text that was flagged in one of that post's cases whose flags stand upheld. Title and body are compared together, and spacing is ignored. The author is told "A moderator upheld flags on that text, so it can't be put back.", and keeps what they typed. A refused repair isn't used up.
+- That refusal ends if the ruling is reversed to a rejection. It doesn't apply to a text that another case has cleared exactly, spacing included, or to saving a post unchanged.
 - A repair has to change more than spacing. The post then can't be edited until its case is ruled on. The repair isn't given back if the flags are rejected.
 - A reversal needs a note that says why.
 - A topic's title is part of its first post, and is hidden with it. Such a topic is only listed if it has replies.

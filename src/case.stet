@@ -55,6 +55,10 @@ pub fn Case.clears(self, wording: Wording) -> Bool {
   @verdict() == :clear and @has_flag_on(wording)
 }
 
+pub fn Case.upholds_flag_on(self, wording: Wording) -> Bool {
+  @verdict()?.upholds == true and @flags.any(flag => flag.wording.has_same_words(wording))
+}
+
 // Whether this has all of `earlier`'s flags and rulings, just as they were.
 pub fn Case.continues(self, earlier: Case) -> Bool {
   begins_with(@flags, earlier.flags) and begins_with(@rulings, earlier.rulings)

@@ -32,15 +32,16 @@ pub fn State.add_reply(edit self, tx: Tx, topic_id: Int, body: Body) -> Int {
 }
 
 pub fn State.revise_post(edit self, tx: Tx, id: Int, change: Edit<Wording>) -> Wording {
-  saved = @docket_for(tx, id, :revise).post
-  wording = reworded(saved.wording, change)
+  visible = @docket_for(tx, id, :revise)
+  saved = visible.post
+  wording = reworded(visible, change)
   if wording != saved.wording { @posts.put(id, Post { ..saved, wording, is_edited: true }) }
   wording
 }
 
 pub fn State.repair_post(edit self, tx: Tx, id: Int, change: Edit<Wording>) -> Wording {
   hidden = @docket_for(tx, id, :repair)
-  wording = reworded(hidden.post.wording, change)
+  wording = reworded(hidden, change)
   if wording.has_same_words(hidden.post.wording) {
     fail calls.invalid("A repair has to change what the post says.")
   }
@@ -51,10 +52,15 @@ pub fn State.repair_post(edit self, tx: Tx, id: Int, change: Edit<Wording>) -> W
   wording
 }
 
-fn reworded(saved: Wording, change: Edit<Wording>) -> Wording {
+fn reworded(edited: Docket, change: Edit<Wording>) -> Wording {
+  saved = edited.post.wording
   wording = change.over(saved)
   if (wording.title is none) != (saved.title is none) {
     fail calls.invalid("A topic needs a title, and a reply can't have one.")
+  }
+
+  if wording != saved and edited.bars(wording) {
+    fail calls.invalid("A moderator upheld flags on that text, so it can't be put back.")
   }
 
   wording

@@ -2,7 +2,7 @@
 // from those, so a reversal has nothing to undo.
 import ../share/terms { Standing }
 import ./case { Case }
-import ./post { Post }
+import ./post { Post, Wording }
 
 pub data Docket { id: Int, post: Post, cases: List<Case> }
 
@@ -54,6 +54,11 @@ pub fn Docket.is_cleared(self) -> Bool {
   }
 
   @cases.any(case => case.clears(@post.wording))
+}
+
+// Upheld flags bar a text however it's spaced, but a rejection only clears the exact text.
+pub fn Docket.bars(self, wording: Wording) -> Bool {
+  @cases.any(case => case.upholds_flag_on(wording)) and not @cases.any(case => case.clears(wording))
 }
 
 fn Docket.is_held_by(self, case: Case) -> Bool { @takes_flags(case) and case.is_heavy() }
