@@ -61,3 +61,12 @@ test "an admin can disable another, even the first, but not themselves" with sce
     expect ann.send(Server.people.set_disabled(ann_id, true)) fails e and e.kind is :forbidden
   })
 }
+
+test "a name is taken whichever kind of space is typed in it" with scenarios {
+  play(() => {
+    admin = signed_in("admin")
+    admin.send(Server.people.invite("Ann Lee", "ann@example.com", :member))
+    expect admin.send(Server.people.invite("Ann\u{a0}Lee", "bo@example.com", :member)) fails e
+      and e.message == "Another member has that name."
+  })
+}

@@ -104,6 +104,7 @@ test "only a hidden post can be repaired, only by its author, and only by changi
       and seen_by(crowd[0], id).notices.is_empty()
     expect revise_to(ann, id, "I disagree.") fails e and e.message.contains("only be repaired")
     expect repair_to(ann, id, " You\n fool. ") fails e and e.message.contains("has to change")
+    expect repair_to(ann, id, "You\u{a0}fool.") fails e and e.message.contains("has to change")
     expect crowd[0].send(Server.posts.repair(id, new_body(ann, id, "Sorry."))) fails e
       and e.kind is :forbidden
   })
@@ -159,7 +160,7 @@ fn kept_repair() -> (TestClient, List<TestClient>, TestClient) {
 test "an edit can't put upheld text back, and its author keeps what they typed" with test_tabs {
   play(() => {
     (ann, crowd, _) = kept_repair()
-    typed = each("You idiot.", "You\nidiot.")
+    typed = each("You idiot.", "You\nidiot.", "You\u{a0}idiot.\u{3000}")
     tab = ann.open_tab("/topics/1")
     tab.click("Edit")
     tab.type("Your post", typed)
