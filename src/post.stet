@@ -28,7 +28,7 @@ pub fn Wording.has_same_words(self, other: Wording) -> Bool {
     and one_line(@body) == one_line(other.body)
 }
 
-pub fn one_line(text: Str) -> Text { text.words().list().join(" ") }
+pub fn one_line(text: Str) -> Text { unicode.words(text).join(" ") }
 
 pub data Topic { board: Board, last_post_id: Int }
 
