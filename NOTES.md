@@ -1,14 +1,7 @@
 # Notes
 
 ## Open questions
-The brief leaves these open. Each says what the forum does today.
-
-- **Does a reversal reach flags that were raised in the meantime?** No. It corrects each flagger's record, and so the weight of their next flag. A flag keeps the weight that it had when it was raised, so reversing one ruling never hides or shows some other post.
-- **Does a repair bring the post back at once?** Yes, since the moderators may be away for days. The case stays in the queue, and the moderator sees both texts.
-- **How long does the chance to repair last?** Until a moderator rules. A post that's been removed can't be repaired.
-- **May a moderator rule on a post that they flagged?** Yes. That's how they remove abuse on sight, and with only two of them a case could otherwise be stuck. They can never rule on a post that they wrote.
-- **Do moderators see who flagged?** No. They write posts too, so they see each flag's reason, note, weight and record, with no name.
-- **What stops one person with three accounts?** Only that each needs its own email address, and that rejected flags lose weight. The rules below count accounts.
+None.
 
 ## Rules that always hold
 Who may see and do what:
@@ -42,15 +35,21 @@ To keep those honest:
 ## Other rules
 - A flag weighs 100 × (upheld + 1) ÷ (upheld + rejected + 2), rounded down. So a newcomer's weighs 50, and nobody's reaches 100. Flags that are still waiting don't count in a record.
 - A post is hidden when the flags in one case weigh 150 or more.
+- The rules count accounts, so one person with several is a known limit. All that holds them back is that each account needs its own email address, and that rejected flags lose weight.
 - A post's flags gather in one case until that's ruled on or the post is repaired. Later flags open a new case. One flag is enough to put a case in the queue, and among equal weights the oldest comes first. The 100 heaviest are listed.
 - A flag can't be taken back, and a member can have at most 20 waiting. A hidden post takes no more flags.
 - An author isn't told of flags until they hide the post or are ruled on. My posts then shows a count until they repair it or mark it as read, and no mail is sent. They see the reasons and the moderator's note, but not the flags' notes, number, weights or times.
+- Moderators don't see who flagged, since they write posts too. They see each flag's reason, note, weight and record, with no name.
+- A moderator may rule on a post that they flagged. That's how they remove abuse on sight, and with only two of them a case could otherwise be stuck.
 - Rejecting a case clears each text that was flagged in it, for that post. Editing back to a cleared text makes it cleared again.
 - Upholding a case removes the post. If the author has changed it since it was flagged, the moderator may uphold the flags and keep the new text, which can still be flagged.
 - An edit or a repair is refused if it would change the post to any text that was flagged in one of that post's cases whose flags stand upheld. Title and body are compared together, and spacing is ignored. The author is told "A moderator upheld flags on that text, so it can't be put back.", and keeps what they typed. A refused repair isn't used up.
 - That refusal ends if the ruling is reversed to a rejection. It doesn't apply to a text that another case has cleared exactly, spacing included, or to saving a post unchanged.
 - A repair has to change more than spacing. The post then can't be edited until its case is ruled on. The repair isn't given back if the flags are rejected.
+- A repair brings the post back at once, since the moderators may be away for days. The case stays in the queue, and the moderator sees both texts.
+- The chance to repair a hidden post lasts until a moderator rules. A post that's been removed can't be repaired.
 - A reversal needs a note that says why.
+- A reversal doesn't reach flags that were raised in the meantime. It corrects each flagger's record, and so the weight of their next flag. A flag keeps the weight that it had when it was raised, so reversing one ruling never hides or shows some other post.
 - A topic's title is part of its first post, and is hidden with it. Such a topic is only listed if it has replies.
 - A topic takes no replies, and offers no reply form, while a ruling to remove its first post stands, whether or not that post is deleted. It opens again once no such ruling stands. A topic that's only deleted takes replies, and a deleted post shows as deleted whatever has been ruled.
 - Deleting a post can't be undone. Nobody is shown its text again, except that moderators still see any version that was flagged.
