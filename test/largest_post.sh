@@ -1,10 +1,11 @@
 #!/bin/sh
 # Sends the built server the largest post and flag that it allows, in four-byte characters, and reads
-# the post back after the server has been killed.
+# the post back after the server has been killed. Then tries to put such a post back after a ruling.
 set -eu
 
 start() {
-  ADMIN_EMAIL=admin@example.com ADMIN_PASSWORD=a-long-password "$PROGRAM" >>server.log 2>&1 &
+  SMTP=log ADMIN_EMAIL=admin@example.com ADMIN_PASSWORD=a-long-password \
+    "$PROGRAM" >>server.log 2>&1 &
   server=$!
   curl --silent --fail --retry 30 --retry-delay 1 --retry-connrefused "$URL/healthz" >/dev/null
 }
@@ -14,11 +15,15 @@ call() {
     --header 'Content-Type: application/json' --data "$2" "$URL/_calls/$1"
 }
 
+sign_in() {
+  call account/sign_in "{\"email\":\"$1@example.com\",\"password\":\"a-long-password\"}" >/dev/null
+}
+
 snails() { yes 🐌 | head -n "$1" | tr -d '\n'; }
 
 trap 'kill "$server"' EXIT
 start
-call account/sign_in '{"email":"admin@example.com","password":"a-long-password"}' >/dev/null
+sign_in admin
 
 wording="\"title\":\"$(snails 120)\",\"body\":\"$(snails 5000)\""
 test "$(call topics/start "{\"board\":\"general\",$wording}")" = 1
@@ -32,3 +37,21 @@ kill -9 "$server"
 wait "$server" || true
 start
 call topics/thread '{"id":1,"page":1}' | grep -qF "$wording"
+
+call people/invite '{"name":"Ann","email":"ann@example.com","role":"member"}' >/dev/null
+for _ in $(seq 30); do grep -q 'reset#' server.log && break || sleep 1; done
+code=$(sed -n 's/.*reset#\([^"]*\)".*/\1/p' server.log)
+call reset/set_password "{\"code\":\"$code\",\"password\":\"a-long-password\"}" >/dev/null
+
+edited="\"title\":\"$(snails 120)\",\"body\":\"$(snails 4999)🌱\""
+sign_in ann
+test "$(call topics/start "{\"board\":\"general\",$wording}")" = 2
+sign_in admin
+call flags/raise "{\"seen\":{\"id\":2,\"wording\":{$wording}},\"reason\":\"spam\",\"note\":\"\"}" | grep -qx null
+sign_in ann
+test "$(call posts/revise "{\"id\":2,\"change\":{\"was\":{$wording},\"now\":{$edited}}}")" = "{$edited}"
+sign_in admin
+seen="\"post_id\":2,\"number\":1,\"flag_count\":1,\"ruling_count\":0,\"wording_now\":{$edited}"
+call moderation/rule "{\"seen\":{$seen},\"verdict\":\"keep_edit\",\"note\":\"\"}" | grep -qx null
+sign_in ann
+call posts/revise "{\"id\":2,\"change\":{\"was\":{$edited},\"now\":{$wording}}}" | grep -q "can't be put back"
