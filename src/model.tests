@@ -114,7 +114,7 @@ const mostly_flags = Mix {
   verdicts: [:remove, :keep_edit, :clear],
 }
 
-// Under so many flags and removals, an author hardly ever gets to try putting a text back.
+// This gives an author many more chances to try putting a text back.
 const many_kept_edits = Mix {
   steps: [:revise, :revise, :revise, :repair, :repair, :rule, :rule, :flag, :flag, :flag],
   verdicts: [:keep_edit, :keep_edit, :keep_edit, :keep_edit, :clear],
@@ -172,7 +172,8 @@ fn compare(member: TestClient, id: Int, model: ModelPost) {
   thread = member.send(Server.topics.thread(id, 1))
   expect thread.posts[0].standing == model.standing()
   expect thread.takes_replies != model.has_removal()
-  expect (member.send(Server.topics.reply(id, "Hello?")) fails _) == model.has_removal()
+  status = if model.has_removal() { 403 } else { 200 }
+  expect member.post_call(Server.topics.reply(id, "Hello?")).status() == status
 }
 
 test "the forum agrees with a plain model, through any history and a restart" with scenarios {
