@@ -15,6 +15,10 @@ pub fn Record.weight(self) -> Int {
   claim 0 <= result < 100
   claim if @upheld == @rejected { result == 50 }
 
+  // It's rounded down.
+  spec flag_count = @upheld + @rejected + 2
+  claim result * flag_count <= 100 * (@upheld + 1) < (result + 1) * flag_count
+
   100 * (@upheld + 1) / (@upheld + @rejected + 2)
 }
 

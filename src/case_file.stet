@@ -55,6 +55,12 @@ pub fn CaseFile.new(
   reader_id: Str,
   name_of: fn(Str) -> Text,
 ) -> CaseFile {
+  // Of a deleted post, a moderator sees only what was flagged.
+  claim if docket.post.is_deleted { result.version.wording_now is none }
+  claim every text in result.flagged_texts {
+    any flag in case.flags { flag.wording == text }
+  }
+
   var flagged_texts = List<Wording>(), flags = List<ShownFlag>()
   for flag in case.flags {
     text_index = flagged_texts.find(flag.wording) else flagged_texts.size

@@ -34,6 +34,17 @@ pub fn Docket.standing(self) -> Standing {
     }
   }
 
+  // Nothing less hides it.
+  claim if result is :hidden {
+    any case in @cases {
+      case.rulings.is_empty()
+        and case.flags.sum(flag => flag.record.weight()) >= 150
+        and @post.repaired_case != case.number
+    }
+  }
+
+  claim (result is :deleted) == @post.is_deleted
+
   // A post is removed just while a ruling to remove it stands.
   claim (result is :removed)
     == (not @post.is_deleted and any case in @cases { case.rulings.last()?.verdict == :remove })

@@ -5,7 +5,11 @@ import ./docket { Docket, Repair }
 import ./post { Wording }
 
 pub fn readable_wording(docket: Docket, reader_id: Str) -> Wording? {
-  claim if docket.post.author_id != reader_id {
+  claim if docket.post.is_deleted { result is none }
+  claim result is none or result == docket.post.wording
+  claim if docket.post.author_id == reader_id {
+    (result is none) == docket.post.is_deleted
+  } else {
     (result is not none) == (docket.standing() is :visible)
   }
 

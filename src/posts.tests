@@ -71,6 +71,19 @@ test "a deleted topic is only listed if it has replies" {
   })
 }
 
+test "a deleted text is shown to nobody, and a moderator sees only the version that was flagged" {
+  play(() => {
+    (ann, bo, mo) = (joined("ann"), joined("bo"), signed_in("admin"))
+    flag(bo, started(ann))
+    revise_to(ann, 1, "Call me on 555 0100.")
+    ann.send(Server.posts.delete(version(ann, 1)))
+    for reader in [ann, bo, copy mo] { expect seen_by(reader, 1).wording is none }
+    file = file_on(mo, 1)
+    expect file.version.wording_now is none
+    expect file.flagged_texts.map(it => Text(it.body)) == ["You fool."]
+  })
+}
+
 test "an author edits a post, and then deletes it" with test_tabs {
   play(() => {
     ann = joined("ann")

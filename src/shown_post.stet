@@ -49,6 +49,22 @@ pub fn notice_of(docket: Docket, case: Case) -> Notice? {
 pub data PostVersion { id: Int, wording: Wording }
 
 pub fn ShownPost.new(docket: Docket, author: Str, reader_id: Str) -> ShownPost {
+  claim result.standing == docket.standing()
+  claim result.wording == permissions.readable_wording(docket, reader_id)
+
+  // The author of a hidden post is told every reason that was given in the case that hides it.
+  claim if docket.post.author_id == reader_id and result.standing is :hidden {
+    every case in docket.cases {
+      if case.rulings.is_empty() and case.weight() >= 150 {
+        any notice in result.notices {
+          every flag in case.flags { notice.reasons.has(flag.reason) }
+        }
+      }
+    }
+  }
+
+  claim docket.post.author_id == reader_id or result.notices.is_empty()
+
   is_mine = docket.post.author_id == reader_id
   ShownPost {
     id: docket.id,
