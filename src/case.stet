@@ -31,6 +31,8 @@ pub fn Case.verdict(self) -> Verdict? { @rulings.last()?.verdict }
 pub fn Case.is_waiting(self) -> Bool { @rulings.is_empty() }
 
 pub fn Case.has_flag_by(self, member_id: Str) -> Bool {
+  claim result == any flag in @flags { flag.flagger_id == member_id }
+
   @flags.any(flag => flag.flagger_id == member_id)
 }
 

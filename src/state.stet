@@ -2,6 +2,7 @@
 // before the reply is sent.
 part access
 part changes
+part finding
 part rules
 
 import calls { Edit, Seen }
@@ -75,12 +76,21 @@ pub data CaseIndexes {
 
 pub CaseIndexes is store.Indexes<CaseKey, Case> {
   fn add_keys(edit self, _key: CaseKey, case: Case) {
-    for flag in case.flags { @flagger.add(flag.flagger_id) }
+    add_flaggers(edit @flagger, case)
     if case.rulings.last() is some(last) { @ruled.add(last.made_at) }
     if case.is_waiting() and case.flags.first() is some(first) {
       @waiting.add((-case.weight(), first.raised_at))
     }
   }
+}
+
+// If this loop were in `add_keys`, a proof would know nothing of the order of `waiting`.
+fn add_flaggers(edit index: store.Index<Text>, case: Case) {
+  claim every id: Text {
+    index.has(id) == ((old index).has(id) or case.has_flag_by(id))
+  }
+
+  for flag in case.flags { index.add(flag.flagger_id) }
 }
 
 pub const database = saved_state.Database<State>.new()
@@ -97,13 +107,3 @@ pub const store_options: saved_state.Options = saved_state.Options {
 }
 
 pub fn State.name_of(self, user_id: Str) -> Text { @names.get(user_id) else "" }
-
-fn State.docket(self, id: Int) -> Docket? {
-  Docket { id, post: try @posts.get(id), cases: @cases.all().under(id).values() }
-}
-
-fn State.cases_flagged_by(self, member_id: Str) -> List<Case> {
-  @cases.all_with_key(it => it.flagger, member_id).values()
-}
-
-fn State.record_of(self, member_id: Str) -> Record { record_from(@cases_flagged_by(member_id)) }

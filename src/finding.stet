@@ -1,0 +1,80 @@
+// Finding a post's cases and a member's, which nearly every rule rests on. Each is proved to give
+// just what reading the whole table would.
+part of state
+
+type CaseRow = (CaseKey, Case)
+
+fn State.docket(self, id: Int) -> Docket? {
+  claim result?.post == @posts.row(id)
+  claim if result is some(found) { found.id == id and found.cases == @saved_cases_on(id) }
+
+  post = try @posts.get(id)
+  rows = @cases.all().under(id).to_list()
+  proof @selects(rows, row => row.0.0 == id)
+  Docket { id, post, cases: without_keys(rows) }
+}
+
+spec fn State.saved_cases_on(self, post_id: Int) -> [Case] {
+  @cases.entries().filter(row => row.0.0 == post_id).map(row => row.1)
+}
+
+fn State.cases_flagged_by(self, member_id: Str) -> List<Case> {
+  claim result == @saved_cases_flagged_by(member_id)
+
+  rows = @cases.all_with_key(it => it.flagger, member_id).to_list()
+  proof @selects(rows, row => row.1.has_flag_by(member_id))
+  without_keys(rows)
+}
+
+spec fn State.saved_cases_flagged_by(self, member_id: Str) -> [Case] {
+  @cases.entries().filter(row => row.1.has_flag_by(member_id)).map(row => row.1)
+}
+
+fn State.record_of(self, member_id: Str) -> Record {
+  spec flagged = @saved_cases_flagged_by(member_id)
+  claim result.upheld
+    == flagged.count(case => case.rulings.last()?.verdict is some(:remove | :keep_edit))
+  claim result.rejected == flagged.count(case => case.rulings.last()?.verdict is some(:clear))
+
+  record_from(@cases_flagged_by(member_id))
+}
+
+// This moves each case, where `map` would copy it.
+fn without_keys(take rows: List<CaseRow>) -> List<Case> {
+  claim result == (old rows).map(row => row.1)
+
+  var cases = List<Case>()
+  for (_, case) in take rows { cases.push(case) }
+  cases
+}
+
+// Rows that come in order, and are just the wanted ones, are what filtering the table gives.
+proof fn State.selects(self, rows: [CaseRow], is_wanted: fn(CaseRow) -> Bool) {
+  require is_in_key_order(rows)
+  require every row in rows { @cases.row(row.0) == row.1 and is_wanted(row) }
+  require every row in @cases.entries() {
+    if is_wanted(row) { rows.has(row) }
+  }
+
+  claim rows == @cases.entries().filter(is_wanted)
+
+  prove is_in_key_order(@cases.entries())
+  prove every row in rows { @cases.entries().has(row) }
+
+  have_one_order(rows, @cases.entries().filter(is_wanted))
+}
+
+proof fn have_one_order(rows: [CaseRow], others: [CaseRow]) {
+  require is_in_key_order(rows) and is_in_key_order(others)
+  require every row in rows { others.has(row) }
+  require every row in others { rows.has(row) }
+  claim rows == others
+
+  same_members_sorted(rows, others, (one, other) => one.0 < other.0)
+}
+
+spec fn is_in_key_order(rows: [CaseRow]) -> Bool {
+  every j in 0..rows.size {
+    every i in 0..j { rows[i].0 < rows[j].0 }
+  }
+}
