@@ -19,12 +19,36 @@ pub State is saved_state.Stored {
     kept_own_posts = tx.keeps_rule("only its author writes or changes a post", only_own_posts)
     proved require kept_own_posts
 
+    stays_deleted = posts.all_old_rows(before.posts, post => not post.is_deleted)
+    kept_deleted = tx.keeps_rule("a deleted post never changes again", stays_deleted)
+    proved require kept_deleted
+
     one_repair = posts.all_changes(before.posts, (_, old_post, new_post) => {
       old_post?.repaired_case is none or new_post?.repaired_case == old_post?.repaired_case
     })
 
     kept_one_repair = tx.keeps_rule("no post is repaired twice", one_repair)
     proved require kept_one_repair
+
+    true_repairs = posts.all_changes(before.posts, (id, old_post, new_post) => {
+      post = new_post else return true
+      post.repaired_case == old_post?.repaired_case
+        or (before.docket(id) is some(was) and is_true_repair(was, post))
+    })
+
+    kept_true_repairs =
+      tx.keeps_rule("a repair rewords a hidden post, and answers its open case", true_repairs)
+    proved require kept_true_repairs
+
+    repair_holds = posts.all_changes(before.posts, (id, old_post, new_post) => {
+      number = old_post?.repaired_case else return true
+      was = before.docket(id) else return true
+      new_post?.wording == was.post.wording
+        or was.cases.all(case => case.number != number or not case.rulings.is_empty())
+    })
+
+    kept_repair = tx.keeps_rule("a repair isn't edited until it's reviewed", repair_holds)
+    proved require kept_repair
 
     only_by_repair = posts.all_changes(before.posts, (id, old_post, new_post) => {
       was = old_post else return true
@@ -89,6 +113,17 @@ pub State is saved_state.Stored {
     )
     proved require kept_honest_flags
 
+    flags_in_view = cases.all_changes(before.cases, (key, old_case, new_case) => {
+      new_case?.flags.size == old_case?.flags.size
+        or (before.docket(key.0) is some(was)
+          and was.standing() is :visible
+          and not was.is_cleared())
+    })
+
+    kept_in_view =
+      tx.keeps_rule("only a visible text that isn't cleared takes flags", flags_in_view)
+    proved require kept_in_view
+
     fair_rulings = cases.all_changes(before.cases, (key, old_case, new_case) => {
       case = new_case else return true
       every i in (old_case?.rulings.size else 0)..case.rulings.size {
@@ -103,6 +138,12 @@ pub State is saved_state.Stored {
       tx.keeps_rule("only a moderator rules, and never on their own post", fair_rulings)
     proved require kept_fair_rulings
   }
+}
+
+fn is_true_repair(was: Docket, repaired: Post) -> Bool {
+  was.standing() is :hidden
+    and not repaired.wording.has_same_words(was.post.wording)
+    and was.cases.any(case => case.rulings.is_empty() and case.number == repaired.repaired_case)
 }
 
 fn State.is_honest_flag(self, user_id: Str, post_id: Int, flag: Flag) -> Bool {

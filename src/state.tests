@@ -4,9 +4,11 @@ import ./case { flag_by, polite, ruling }
 import ./docket { post_by }
 
 const moderator = Role.moderator.rank()
+const new_id = 7
 
-// Ann has written four posts. Bo has flagged the first, the second is hidden, the third has been
-// repaired, and the fourth has been removed and deleted.
+// Ann has written six posts. Bo has flagged the first, the second is hidden, the third has been
+// repaired, and the fourth has been removed and deleted. The fifth's repair is waiting for a
+// ruling, and the sixth has been cleared.
 fn sample_state() -> State {
   var sample = State {}
   sample.posts.insert(1, post_by("ann"))
@@ -17,6 +19,10 @@ fn sample_state() -> State {
   sample.cases.insert((3, 1), Case { flags: [flag_by("di")], rulings: [ruling(:keep_edit)] })
   sample.posts.insert(4, Post { ..post_by("ann"), is_deleted: true })
   sample.cases.insert((4, 1), Case { flags: [flag_by("bo")], rulings: [ruling(:remove)] })
+  sample.posts.insert(5, Post { ..post_by("ann"), wording: polite, repaired_case: 1 })
+  sample.cases.insert((5, 1), Case { flags: ["bo", "cy", "di"].map(id => flag_by(id)) })
+  sample.posts.insert(6, post_by("ann"))
+  sample.cases.insert((6, 1), Case { flags: [flag_by("bo")], rulings: [ruling(:clear)] })
   sample
 }
 
@@ -43,11 +49,38 @@ test "only moderators can set someone else's name" {
 }
 
 test "only its author writes or changes a post" {
-  expect is_allowed("bo", current => current.posts.put(5, post_by("bo")))
-  expect not is_allowed("bo", current => current.posts.put(5, post_by("ann")))
+  expect is_allowed("bo", current => current.posts.put(new_id, post_by("bo")))
+  expect not is_allowed("bo", current => current.posts.put(new_id, post_by("ann")))
   expect not is_allowed("bo", current => current.posts.put(1, post_by("bo")))
   expect may_change_post("ann", 1, post => { post.wording = polite })
   expect not may_change_post("mo", 1, post => { post.wording = polite })
+}
+
+test "a deleted post never changes again" {
+  expect may_change_post("ann", 2, post => { post.is_deleted = true })
+  expect not may_change_post("ann", 4, post => { post.is_deleted = false })
+  expect not may_change_post("ann", 4, post => { post.is_edited = true })
+}
+
+test "a repair rewords a hidden post, and answers its open case" {
+  expect may_repair(2, "Sorry.", 1)
+  expect not may_repair(1, "Sorry.", 1)
+  expect not may_repair(2, "Sorry.", 2)
+  expect not may_repair(2, " You\nfool.", 1)
+  born_repaired = Post { ..post_by("bo"), repaired_case: 1 }
+  expect not is_allowed("bo", current => current.posts.put(new_id, born_repaired))
+}
+
+fn may_repair(id: Int, body: Body, repaired_case: Int) -> Bool {
+  may_change_post("ann", id, post => {
+    post = Post { ..post, wording: Wording { title: none, body }, repaired_case }
+  })
+}
+
+test "a repair isn't edited until it's reviewed" {
+  expect may_change_post("ann", 3, post => { post.wording.body = "Sorry." })
+  expect not may_change_post("ann", 5, post => { post.wording.body = "Sorry." })
+  expect may_change_post("ann", 5, post => { post.is_deleted = true })
 }
 
 test "no post is repaired twice" {
@@ -71,7 +104,7 @@ test "no text is put back while its flags stand upheld" {
 test "a topic takes no reply while a ruling to remove its first post stands" {
   topic_id = each(1..=4)
   reply = Post { ..post_by("bo"), topic_id }
-  expect is_allowed("bo", current => current.posts.put(5, reply)) == (topic_id != 4)
+  expect is_allowed("bo", current => current.posts.put(new_id, reply)) == (topic_id != 4)
   expect may_change_post("ann", 2, post => { post.topic_id = topic_id }) == (topic_id != 4)
 }
 
@@ -88,6 +121,17 @@ test "a flag has its flagger's name and record, and is on someone else's words" 
   expect not may_change_case("cy", 1, case => case.flags.push(flag_by("ed")))
   expect not may_change_case("cy", 1, case => case.flags.push(flag_by("cy", wording: polite)))
   expect not may_change_case("ann", 1, case => case.flags.push(flag_by("ann")))
+}
+
+test "only a visible text that isn't cleared takes flags" {
+  (post_id, number) = each((1, 1), (2, 1), (4, 2), (6, 2))
+  is_taken = is_allowed("ed", current => {
+    var case = current.cases.get((post_id, number)) else Case { number }
+    case.flags.push(flag_by("ed"))
+    current.cases.put((post_id, number), case)
+  })
+
+  expect is_taken == (post_id == 1)
 }
 
 test "only a moderator rules, and never on their own post" {
