@@ -7,10 +7,22 @@ type CaseRow = (CaseKey, Case)
 fn State.docket(self, id: Int) -> Docket? {
   claim result?.post == @posts.row(id)
   claim if result is some(found) { found.id == id and found.cases == @saved_cases_on(id) }
+  claim if @is_valid() and result is some(found) {
+    (every i in 0..found.cases.size {
+      @cases.row((id, i + 1)) == found.cases[i] and found.cases[i].number == i + 1
+    })
+      and every number: Int {
+        if number > found.cases.size { @cases.row((id, number)) is none }
+      }
+  }
 
   post = try @posts.get(id)
   rows = @cases.all().under(id).to_list()
   proof @selects(rows, row => row.0.0 == id)
+  proof {
+    if @is_valid() { @numbers_cases_in_turn(id, rows, rows.size) }
+  }
+
   Docket { id, post, cases: without_keys(rows) }
 }
 

@@ -137,6 +137,45 @@ pub State is saved_state.Stored {
     kept_fair_rulings =
       tx.keeps_rule("only a moderator rules, and never on their own post", fair_rulings)
     proved require kept_fair_rulings
+
+    // Only a post's last case can be open, so this leaves a flag just one case to join.
+    joins_open_case = cases.all_changes(before.cases, (key, old_case, new_case) => {
+      case = new_case else return true
+      case.flags.size == old_case?.flags.size
+        or (case.rulings.is_empty() and posts.get(key.0)?.repaired_case != key.1)
+    })
+
+    tx.guard_rule("no flag joins a case that's been ruled on or repaired", joins_open_case)
+    if not tx.skips_proof {
+      proved require if before.is_valid() { joins_open_case }
+      proved require if before.is_valid() { after.is_valid() }
+    }
+  }
+
+  // A start also checks these, of any rows that another build saved.
+  fn invariants(before: State, after: State, edit checks: saved_state.Checks) {
+    in_place = after.cases.all_changes(before.cases, (key, _, new_case) => {
+      new_case is some(case) and after.is_in_place(key, case)
+    })
+
+    checks.guard_rule("a post's cases are numbered in turn, and only the last is open", in_place)
+
+    has_case = after.posts.all_changes(before.posts, (id, _, new_post) => {
+      new_post is some(post) and after.has_repaired_case(id, post)
+    })
+
+    checks.guard_rule("a repair answers one of its post's cases", has_case)
+
+    // At a start, `before` is empty, and so the guards have looked at every row.
+    proved require if before.cases.contents().size() == 0 and in_place and checks.have_passed() {
+      after.has_valid_cases()
+    }
+
+    proved require if before.posts.contents().size() == 0 and has_case and checks.have_passed() {
+      after.has_valid_repairs()
+    }
+
+    proved require if before.is_valid() and checks.have_passed() { after.is_valid() }
   }
 }
 

@@ -3,6 +3,7 @@
 part access
 part changes
 part finding
+part layout
 part rules
 
 import calls { Edit, Seen }

@@ -134,6 +134,26 @@ test "only a visible text that isn't cleared takes flags" {
   expect is_taken == (post_id == 1)
 }
 
+test "no flag joins a case that's been ruled on or repaired" {
+  post_id = each(3, 5)
+  late_flag = flag_by("ed", wording: polite)
+  expect not may_change_case("ed", post_id, case => case.flags.push(late_flag))
+  expect may_add_case((post_id, 2), Case { number: 2, flags: [late_flag] })
+}
+
+fn may_add_case(key: CaseKey, case: Case) -> Bool {
+  is_allowed("ed", current => current.cases.insert(key, case))
+}
+
+test "a post's cases are numbered in turn, and only the last is open" {
+  flags: List<Flag> = [flag_by("ed", wording: polite)]
+  expect not may_add_case((3, 0), Case { number: 0, flags })
+  expect not may_add_case((3, 3), Case { number: 3, flags })
+  expect not may_add_case((3, 2), Case { number: 3, flags })
+  expect not may_add_case((3, 2), Case { number: 2 })
+  expect not may_add_case((1, 2), Case { number: 2, flags: [flag_by("ed")] })
+}
+
 test "only a moderator rules, and never on their own post" {
   expect may_change_case("mo", 1, moderator, case => case.rulings.push(ruling(:clear, "mo")))
   expect not may_change_case("mo", 1, moderator, case => case.rulings.push(ruling(:clear, "bo")))
