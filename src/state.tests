@@ -1,5 +1,6 @@
-// These tests break each rule in `State.rules` on purpose. The mutations never do, so nothing else
-// would notice if a rule were weakened or removed.
+// These tests break each rule in rules.stet on purpose. The mutations never do, so nothing else
+// would notice if a rule were weakened or removed. Each names the rule that has to refuse its
+// changes, so that one rule can't cover for another.
 import ./case { flag_by, polite, ruling }
 import ./docket { post_by }
 
@@ -26,137 +27,160 @@ fn sample_state() -> State {
   sample
 }
 
-fn is_allowed(user_id: Str, role: Int = 0, make_edit: fn(edit State)) -> Bool {
+// This and the helpers below return the first rule that the change breaks.
+fn try_change(user_id: Str, role: Int = 0, make_edit: fn(edit State)) -> Text? {
   before = sample_state()
   var after = copy before, tx = saved_state.fake_tx(user_id, Moment.epoch(), role)
   make_edit(edit after)
   saved_state.run_rules(before, after, edit tx)
-  tx.broken_rule is none
+  tx.broken_rule.map(broken => Text("{broken}"))
 }
 
-fn may_change_post(user_id: Str, id: Int, change: fn(edit Post)) -> Bool {
-  is_allowed(user_id, moderator, current => { _ = current.posts.update(id, change) })
+fn try_post(user_id: Str, id: Int, change: fn(edit Post)) -> Text? {
+  try_change(user_id, moderator, current => { _ = current.posts.update(id, change) })
 }
 
-fn may_change_case(user_id: Str, post_id: Int, role: Int = 0, change: fn(edit Case)) -> Bool {
-  is_allowed(user_id, role, current => { _ = current.cases.update((post_id, 1), change) })
+fn try_new_post(user_id: Str, post: Post) -> Text? {
+  try_change(user_id, current => current.posts.insert(new_id, post))
 }
 
-test "only moderators can set someone else's name" {
-  expect is_allowed("ann", current => current.names.put("ann", "Ann"))
-  expect not is_allowed("bo", current => current.names.put("ann", "Ann"))
-  expect is_allowed("bo", moderator, current => current.names.put("ann", "Ann"))
-}
-
-test "only its author writes or changes a post" {
-  expect is_allowed("bo", current => current.posts.put(new_id, post_by("bo")))
-  expect not is_allowed("bo", current => current.posts.put(new_id, post_by("ann")))
-  expect not is_allowed("bo", current => current.posts.put(1, post_by("bo")))
-  expect may_change_post("ann", 1, post => { post.wording = polite })
-  expect not may_change_post("mo", 1, post => { post.wording = polite })
-}
-
-test "a deleted post never changes again" {
-  expect may_change_post("ann", 2, post => { post.is_deleted = true })
-  expect not may_change_post("ann", 4, post => { post.is_deleted = false })
-  expect not may_change_post("ann", 4, post => { post.is_edited = true })
-}
-
-test "a repair rewords a hidden post, and answers its open case" {
-  expect may_repair(2, "Sorry.", 1)
-  expect not may_repair(1, "Sorry.", 1)
-  expect not may_repair(2, "Sorry.", 2)
-  expect not may_repair(2, " You\nfool.", 1)
-  born_repaired = Post { ..post_by("bo"), repaired_case: 1 }
-  expect not is_allowed("bo", current => current.posts.put(new_id, born_repaired))
-}
-
-fn may_repair(id: Int, body: Body, repaired_case: Int) -> Bool {
-  may_change_post("ann", id, post => {
+fn try_repair(id: Int, body: Body, repaired_case: Int) -> Text? {
+  try_post("ann", id, post => {
     post = Post { ..post, wording: Wording { title: none, body }, repaired_case }
   })
 }
 
-test "a repair isn't edited until it's reviewed" {
-  expect may_change_post("ann", 3, post => { post.wording.body = "Sorry." })
-  expect not may_change_post("ann", 5, post => { post.wording.body = "Sorry." })
-  expect may_change_post("ann", 5, post => { post.is_deleted = true })
+fn try_case(user_id: Str, post_id: Int, role: Int = 0, change: fn(edit Case)) -> Text? {
+  try_change(user_id, role, current => { _ = current.cases.update((post_id, 1), change) })
+}
+
+fn try_new_case(key: CaseKey, case: Case) -> Text? {
+  try_change("ed", current => current.cases.insert(key, case))
+}
+
+fn try_flag(user_id: Str, post_id: Int, flag: Flag) -> Text? {
+  try_case(user_id, post_id, case => case.flags.push(flag))
+}
+
+fn try_ruling(user_id: Str, role: Int, made: Ruling) -> Text? {
+  try_case(user_id, 1, role, case => case.rulings.push(made))
+}
+
+test "only moderators can set someone else's name" {
+  rule = "only moderators can set someone else's name"
+  expect try_change("ann", current => current.names.put("ann", "Ann")) is none
+  expect try_change("bo", current => current.names.put("ann", "Ann")) == rule
+  expect try_change("bo", moderator, current => current.names.put("ann", "Ann")) is none
+}
+
+test "only its author writes or changes a post" {
+  rule = "only its author writes or changes a post"
+  expect try_new_post("bo", post_by("bo")) is none
+  expect try_new_post("bo", post_by("ann")) == rule
+  expect try_change("bo", current => current.posts.put(1, post_by("bo"))) == rule
+  expect try_post("ann", 1, post => { post.wording = polite }) is none
+  expect try_post("mo", 1, post => { post.wording = polite }) == rule
+}
+
+test "a deleted post never changes again" {
+  rule = "a deleted post never changes again"
+  expect try_post("ann", 2, post => { post.is_deleted = true }) is none
+  expect try_post("ann", 4, post => { post.is_deleted = false }) == rule
+  expect try_post("ann", 4, post => { post.is_edited = true }) == rule
 }
 
 test "no post is repaired twice" {
-  expect not may_change_post("ann", 3, post => { post.repaired_case = 2 })
-  expect not may_change_post("ann", 3, post => { post.repaired_case = none })
+  rule = "no post is repaired twice"
+  expect try_post("ann", 3, post => { post.repaired_case = 2 }) == rule
+  expect try_post("ann", 3, post => { post.repaired_case = none }) == rule
+}
+
+test "a repair rewords a hidden post, and answers its open case" {
+  rule = "a repair rewords a hidden post, and answers its open case"
+  expect try_repair(2, "Sorry.", 1) is none
+  expect try_repair(1, "Sorry.", 1) == rule
+  expect try_repair(2, "Sorry.", 2) == rule
+  expect try_repair(2, " You\nfool.", 1) == rule
+  expect try_new_post("bo", Post { ..post_by("bo"), repaired_case: 1 }) == rule
+}
+
+test "a repair isn't edited until it's reviewed" {
+  rule = "a repair isn't edited until it's reviewed"
+  expect try_post("ann", 3, post => { post.wording.body = "Sorry." }) is none
+  expect try_post("ann", 5, post => { post.wording.body = "Sorry." }) == rule
+  expect try_post("ann", 5, post => { post.is_deleted = true }) is none
 }
 
 test "a post that's out of view only changes by a repair" {
-  expect not may_change_post("ann", 2, post => { post.wording = polite })
-  expect may_change_post("ann", 2, post => {
-    post = Post { ..post, wording: polite, repaired_case: 1 }
-  })
+  rule = "a post that's out of view only changes by a repair"
+  expect try_post("ann", 2, post => { post.wording = polite }) == rule
+  expect try_repair(2, polite.body, 1) is none
 }
 
 test "no text is put back while its flags stand upheld" {
-  expect not may_change_post("ann", 3, post => { post.wording.body = "You fool." })
-  expect not may_change_post("ann", 3, post => { post.wording.body = " You\nfool." })
-  expect may_change_post("ann", 3, post => { post.wording.body = "Sorry." })
+  rule = "no text is put back while its flags stand upheld, unless it also stands cleared"
+  expect try_post("ann", 3, post => { post.wording.body = "You fool." }) == rule
+  expect try_post("ann", 3, post => { post.wording.body = " You\nfool." }) == rule
+  expect try_post("ann", 3, post => { post.wording.body = "Sorry." }) is none
 }
 
 test "a topic takes no reply while a ruling to remove its first post stands" {
   topic_id = each(1..=4)
-  reply = Post { ..post_by("bo"), topic_id }
-  expect is_allowed("bo", current => current.posts.put(new_id, reply)) == (topic_id != 4)
-  expect may_change_post("ann", 2, post => { post.topic_id = topic_id }) == (topic_id != 4)
+  rule: Text? = if topic_id == 4 {
+    "a topic takes no reply while a ruling to remove its first post stands"
+  } else {
+    none
+  }
+
+  expect try_new_post("bo", Post { ..post_by("bo"), topic_id }) == rule
+  expect try_post("ann", 2, post => { post.topic_id = topic_id }) == rule
 }
 
 test "no flag or ruling is changed or erased" {
-  expect not is_allowed("mo", moderator, current => current.cases.remove((1, 1)))
-  expect not may_change_case("bo", 1, case => case.flags.clear())
-  expect not may_change_case("bo", 1, case => { case.flags[0].record.upheld = 9 })
-  expect not may_change_case("mo", 3, moderator, case => { case.rulings[0].verdict = :clear })
+  rule = "no flag or ruling is changed or erased"
+  expect try_change("mo", moderator, current => current.cases.remove((1, 1))) == rule
+  expect try_case("bo", 1, case => case.flags.clear()) == rule
+  expect try_case("bo", 1, case => { case.flags[0].record.upheld = 9 }) == rule
+  expect try_case("mo", 3, moderator, case => { case.rulings[0].verdict = :clear }) == rule
 }
 
 test "a flag has its flagger's name and record, and is on someone else's words" {
-  expect may_change_case("di", 1, case => case.flags.push(flag_by("di", Record { upheld: 1 })))
-  expect not may_change_case("cy", 1, case => case.flags.push(flag_by("cy", Record { upheld: 1 })))
-  expect not may_change_case("cy", 1, case => case.flags.push(flag_by("ed")))
-  expect not may_change_case("cy", 1, case => case.flags.push(flag_by("cy", wording: polite)))
-  expect not may_change_case("ann", 1, case => case.flags.push(flag_by("ann")))
+  rule = "a flag has its flagger's name and record, and is on someone else's words"
+  expect try_flag("di", 1, flag_by("di", Record { upheld: 1 })) is none
+  expect try_flag("cy", 1, flag_by("cy", Record { upheld: 1 })) == rule
+  expect try_flag("cy", 1, flag_by("ed")) == rule
+  expect try_flag("cy", 1, flag_by("cy", wording: polite)) == rule
+  expect try_flag("ann", 1, flag_by("ann")) == rule
 }
 
 test "only a visible text that isn't cleared takes flags" {
-  (post_id, number) = each((1, 1), (2, 1), (4, 2), (6, 2))
-  is_taken = is_allowed("ed", current => {
-    var case = current.cases.get((post_id, number)) else Case { number }
-    case.flags.push(flag_by("ed"))
-    current.cases.put((post_id, number), case)
-  })
-
-  expect is_taken == (post_id == 1)
+  rule = "only a visible text that isn't cleared takes flags"
+  expect try_flag("ed", 1, flag_by("ed")) is none
+  expect try_flag("ed", 2, flag_by("ed")) == rule
+  expect try_new_case((each(4, 6), 2), Case { number: 2, flags: [flag_by("ed")] }) == rule
 }
 
 test "no flag joins a case that's been ruled on or repaired" {
-  post_id = each(3, 5)
-  late_flag = flag_by("ed", wording: polite)
-  expect not may_change_case("ed", post_id, case => case.flags.push(late_flag))
-  expect may_add_case((post_id, 2), Case { number: 2, flags: [late_flag] })
-}
-
-fn may_add_case(key: CaseKey, case: Case) -> Bool {
-  is_allowed("ed", current => current.cases.insert(key, case))
+  rule = "no flag joins a case that's been ruled on or repaired"
+  (post_id, late_flag) = (each(3, 5), flag_by("ed", wording: polite))
+  expect try_flag("ed", post_id, late_flag) == rule
+  expect try_new_case((post_id, 2), Case { number: 2, flags: [late_flag] }) is none
 }
 
 test "a post's cases are numbered in turn, and only the last is open" {
+  rule = "a post's cases are numbered in turn, and only the last is open"
   flags: List<Flag> = [flag_by("ed", wording: polite)]
-  expect not may_add_case((3, 0), Case { number: 0, flags })
-  expect not may_add_case((3, 3), Case { number: 3, flags })
-  expect not may_add_case((3, 2), Case { number: 3, flags })
-  expect not may_add_case((3, 2), Case { number: 2 })
-  expect not may_add_case((1, 2), Case { number: 2, flags: [flag_by("ed")] })
+  expect try_new_case((3, 0), Case { number: 0, flags }) == rule
+  expect try_new_case((3, 3), Case { number: 3, flags }) == rule
+  expect try_new_case((3, 2), Case { number: 3, flags }) == rule
+  expect try_new_case((3, 2), Case { number: 2 }) == rule
+  expect try_new_case((1, 2), Case { number: 2, flags: [flag_by("ed")] }) == rule
 }
 
 test "only a moderator rules, and never on their own post" {
-  expect may_change_case("mo", 1, moderator, case => case.rulings.push(ruling(:clear, "mo")))
-  expect not may_change_case("mo", 1, moderator, case => case.rulings.push(ruling(:clear, "bo")))
-  expect not may_change_case("bo", 1, case => case.rulings.push(ruling(:clear, "bo")))
-  expect not may_change_case("ann", 1, moderator, case => case.rulings.push(ruling(:clear, "ann")))
+  rule = "only a moderator rules, and never on their own post"
+  expect try_ruling("mo", moderator, ruling(:clear, "mo")) is none
+  expect try_ruling("mo", moderator, ruling(:clear, "bo")) == rule
+  expect try_ruling("bo", 0, ruling(:clear, "bo")) == rule
+  expect try_ruling("ann", moderator, ruling(:clear, "ann")) == rule
 }
