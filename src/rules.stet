@@ -67,7 +67,7 @@ pub State is saved_state.Stored {
       was = before.docket(id) else return true
       is_upheld = was.cases.any(case => {
         case.rulings.last()?.verdict is some(:remove | :keep_edit)
-          and case.flags.any(flag => flag.wording.has_same_words(post.wording))
+          and case.flags.any(flag => is_respacing(flag.wording, post.wording))
       })
 
       not is_upheld or Docket { ..was, post }.is_cleared()
@@ -179,9 +179,15 @@ pub State is saved_state.Stored {
   }
 }
 
+// This is kept apart from the mutations' `has_same_words`, so that a slip there breaks a proof.
+fn is_respacing(one: Wording, other: Wording) -> Bool {
+  unicode.words(one.title else "") == unicode.words(other.title else "")
+    and unicode.words(one.body) == unicode.words(other.body)
+}
+
 fn is_true_repair(was: Docket, repaired: Post) -> Bool {
   was.standing() is :hidden
-    and not repaired.wording.has_same_words(was.post.wording)
+    and not is_respacing(repaired.wording, was.post.wording)
     and was.cases.any(case => case.rulings.is_empty() and case.number == repaired.repaired_case)
 }
 

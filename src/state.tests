@@ -121,6 +121,7 @@ test "no text is put back while its flags stand upheld" {
   rule = "no text is put back while its flags stand upheld, unless it also stands cleared"
   expect try_post("ann", 3, post => { post.wording.body = "You fool." }) == rule
   expect try_post("ann", 3, post => { post.wording.body = " You\nfool." }) == rule
+  expect try_post("ann", 3, post => { post.wording.body = "You\u{a0}fool." }) == rule
   expect try_post("ann", 3, post => { post.wording.body = "Sorry." }) is none
 }
 
