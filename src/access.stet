@@ -103,13 +103,39 @@ fn State.case_for(self, moderator_id: Str, key: CaseKey) -> Case {
 }
 
 pub fn State.case_file(self, staff: Staff, key: CaseKey) -> CaseFile {
+  claim succeeds == (@cases.row(key) is not none and @posts.row(key.0) is some(post) and post.author_id != staff.id)
+  claim if succeeds { result.weight == @weight_of(key) and result.version.post_id == key.0 and result.version.number == @cases.row(key)?.number }
+
   found = @case_for(staff.id, key)
   CaseFile(@existing_docket(key.0), found, staff.id, id => @name_of(id))
 }
 
-// The heaviest come first, and among equals, the oldest.
 fn State.waiting_for(self, moderator_id: Str) -> List<CaseKey> {
+  claim every key in result { @awaits(moderator_id, key) }
+  claim if @is_valid() { every key: CaseKey { if @awaits(moderator_id, key) { result.has(key) } } }
+  claim every j in 0..result.size { every i in 0..j { @may_precede(result[i], result[j]) } }
+
   @cases.all_by(it => it.waiting).keys().filter(key => @may_review(moderator_id, key.0))
+}
+
+pub spec fn State.awaits(self, moderator_id: Str, key: CaseKey) -> Bool {
+  @cases.row(key) is some(case)
+    and case.rulings.is_empty()
+    and @posts.row(key.0) is some(post)
+    and post.author_id != moderator_id
+}
+
+pub spec fn State.weight_of(self, key: CaseKey) -> Int {
+  case = @cases.row(key) else return 0
+  case.flags.sum(flag => flag.record.weight())
+}
+
+// The heaviest come first, and among equals, the oldest.
+pub spec fn State.may_precede(self, key: CaseKey, later: CaseKey) -> Bool {
+  if @weight_of(key) != @weight_of(later) { return @weight_of(key) > @weight_of(later) }
+  @cases.row(key)?.flags.first() is some(flag)
+    and @cases.row(later)?.flags.first() is some(later_flag)
+    and flag.raised_at <= later_flag.raised_at
 }
 
 pub fn State.waiting_cases(self, staff: Staff) -> List<CaseKey> { @waiting_for(staff.id) }

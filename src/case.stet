@@ -36,11 +36,7 @@ pub fn Case.has_flag_by(self, member_id: Str) -> Bool {
   @flags.any(flag => flag.flagger_id == member_id)
 }
 
-pub fn Case.weight(self) -> Int {
-  claim result == @flags.sum(flag => flag.record.weight())
-
-  @flags.sum(flag => flag.record.weight())
-}
+pub fn Case.weight(self) -> Int { @flags.sum(flag => flag.record.weight()) }
 
 pub fn Case.is_heavy(self) -> Bool {
   claim if result { @flags.size >= 2 }

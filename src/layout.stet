@@ -2,7 +2,7 @@
 // the open one or fills the queue.
 part of state
 
-spec fn State.is_valid(self) -> Bool { @has_valid_cases() and @has_valid_repairs() }
+pub spec fn State.is_valid(self) -> Bool { @has_valid_cases() and @has_valid_repairs() }
 
 spec fn State.has_valid_cases(self) -> Bool {
   every key: CaseKey {

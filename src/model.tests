@@ -183,7 +183,7 @@ test "the forum agrees with a plain model, through any history and a restart" wi
   play(() => {
     flaggers = List.filled_by(flagger_count, i => joined("member-{i}"))
     cast = Cast { author: joined("ann"), moderator: signed_in("admin"), flaggers }
-    var tallies = List.filled(flagger_count, Tally {}), waiting_weights = List<Int>()
+    var tallies = List.filled(flagger_count, Tally {}), waiting = List<(Int, Int, Int)>()
     for _ in 1..=8 {
       id = started(cast.author, body: bodies[0])
       var model = ModelPost {}
@@ -203,13 +203,17 @@ test "the forum agrees with a plain model, through any history and a restart" wi
         }
       }
 
-      waiting_weights += model.cases.filter(it => it.verdict is none).map(it => it.weight)
+      for i, case in model.cases {
+        if case.verdict is none { waiting.push((case.weight, id, i + 1)) }
+      }
     }
 
     kill()
     start([])
     queue = cast.moderator.send(Server.moderation.queue())
-    expect queue.heaviest.map(it => it.weight) == waiting_weights.sorted().reversed()
+    expect queue.total == waiting.size
+    expect queue.heaviest.map(it => (it.weight, it.post_id, it.number))
+      == waiting.sorted_by(((weight, _, _)) => -weight)
     for i, tally in tallies {
       expect moderation.record_of(cast.flaggers[i])
         == Record { upheld: tally.upheld, rejected: tally.ruled - tally.upheld }

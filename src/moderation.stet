@@ -4,7 +4,7 @@ import server/backend { Staff, Tx, User }
 import ../share/terms { Reason, Standing, Verdict }
 import ./case { Note }
 import ./case_file { CaseFile, CaseVersion }
-import ./state { State }
+import ./state { CaseKey, State }
 import ./topics { Place }
 
 const listed_cases = 100
@@ -20,13 +20,36 @@ pub data QueuedCase {
   is_repaired: Bool,
 }
 
+spec fn QueuedCase.case_key(self) -> CaseKey { (@post_id, @number) }
+
 pub data Queue { heaviest: List<QueuedCase>, total: Int }
 
 pub data CasePage { file: CaseFile, place: Place }
 
 export query queue(staff: Staff, db: State) -> Queue {
+  claim succeeds
+  claim if succeeds and db.is_valid() {
+    every row in result.heaviest { db.awaits(staff.id, row.case_key()) and row.weight == db.weight_of(row.case_key()) }
+  }
+
+  claim if succeeds and db.is_valid() {
+    every j in 0..result.heaviest.size {
+      every i in 0..j { db.may_precede(result.heaviest[i].case_key(), result.heaviest[j].case_key()) }
+    }
+  }
+
+  // A waiting case is only left out if a hundred come before it.
+  claim if succeeds and db.is_valid() {
+    every key: CaseKey {
+      if db.awaits(staff.id, key) and not any row in result.heaviest { row.case_key() == key } {
+        result.heaviest.size == 100 and every row in result.heaviest { db.may_precede(row.case_key(), key) }
+      }
+    }
+  }
+
   keys = db.waiting_cases(staff)
   heaviest = keys[..min(keys.size, listed_cases)].map(key => queued(db.case_file(staff, key)))
+  prove if db.is_valid() { every i in 0..heaviest.size { heaviest[i].case_key() == keys[i] } }
   Queue { heaviest, total: keys.size }
 }
 
