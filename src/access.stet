@@ -40,8 +40,19 @@ pub fn State.own_posts(self, user: User, cursor: Str, limit: Int) -> store.Page<
 
 // The `news_count` of each of their posts that has been hidden or ruled on since they caught up.
 pub fn State.unread_news(self, user: User) -> Map<Int, Int> {
+  claim if succeeds {
+    every id: Int { result.get(id) == @news_for(user.id, id) }
+  }
+
+  claim if @has_valid_news() { succeeds }
+
   var unread = Map<Int, Int>()
   for row in @news_read.all().under(user.id).reversed() {
+    invariant every id: Int {
+      unread.get(id)
+        == if _rest.rows_left().has((user.id, id)) { none } else { @news_for(user.id, id) }
+    }
+
     own = @existing_docket(row.key().1)
     if not own.post.is_deleted and own.news_count() > row.value() {
       unread[own.id] = own.news_count()
@@ -49,6 +60,12 @@ pub fn State.unread_news(self, user: User) -> Map<Int, Int> {
   }
 
   unread
+}
+
+spec fn State.news_for(self, author_id: Text, id: Int) -> Int? {
+  read_count = try @news_read.row((author_id, id))
+  count = news_in(@saved_cases_on(id))
+  if @posts.row(id)?.is_deleted == false and count > read_count { count } else { none }
 }
 
 pub fn State.own_record(self, user: User) -> Record { @record_of(user.id) }
@@ -103,8 +120,15 @@ fn State.case_for(self, moderator_id: Str, key: CaseKey) -> Case {
 }
 
 pub fn State.case_file(self, staff: Staff, key: CaseKey) -> CaseFile {
-  claim succeeds == (@cases.row(key) is not none and @posts.row(key.0) is some(post) and post.author_id != staff.id)
-  claim if succeeds { result.weight == @weight_of(key) and result.version.post_id == key.0 and result.version.number == @cases.row(key)?.number }
+  claim succeeds
+    == (@cases.row(key) is not none
+      and @posts.row(key.0) is some(post)
+      and post.author_id != staff.id)
+  claim if succeeds {
+    result.weight == @weight_of(key)
+      and result.version.post_id == key.0
+      and result.version.number == @cases.row(key)?.number
+  }
 
   found = @case_for(staff.id, key)
   CaseFile(@existing_docket(key.0), found, staff.id, id => @name_of(id))
@@ -112,8 +136,15 @@ pub fn State.case_file(self, staff: Staff, key: CaseKey) -> CaseFile {
 
 fn State.waiting_for(self, moderator_id: Str) -> List<CaseKey> {
   claim every key in result { @awaits(moderator_id, key) }
-  claim if @is_valid() { every key: CaseKey { if @awaits(moderator_id, key) { result.has(key) } } }
-  claim every j in 0..result.size { every i in 0..j { @may_precede(result[i], result[j]) } }
+  claim if @is_valid() {
+    every key: CaseKey {
+      if @awaits(moderator_id, key) { result.has(key) }
+    }
+  }
+
+  claim every j in 0..result.size {
+    every i in 0..j { @may_precede(result[i], result[j]) }
+  }
 
   @cases.all_by(it => it.waiting).keys().filter(key => @may_review(moderator_id, key.0))
 }

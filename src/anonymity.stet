@@ -1,24 +1,49 @@
-// A proof that a post gives no flagger away. None of this runs.
-import ./case { Case }
-import ./docket { Docket }
+// Proofs that a post and its cases give no flagger away. None of this runs.
+import ../share/terms { Reason }
+import ./case { Case, Flag }
+import ./docket { Docket, news_in }
 import ./permissions { PostAction, refusal }
 import ./post { Wording }
 import ./shown_post { ShownPost, notice_of }
 
-// Nothing that a reader is shown of a post depends on which other members flagged it, on what they
-// wrote in their notes, or on when they did so.
+// All that a member can learn of a case. The two may have any flaggers but the reader, and any
+// number of them, with any records, notes and times.
+pub spec fn look_alike(one: Case, other: Case, reader_id: Str) -> Bool {
+  one.number == other.number
+    and one.rulings == other.rulings
+    and weighs_enough(one) == weighs_enough(other)
+    and (every reason: Reason { has_reason(one, reason) == has_reason(other, reason) })
+    and (every wording: Wording { one.has_flag_on(wording) == other.has_flag_on(wording) })
+    and one.has_flag_by(reader_id) == other.has_flag_by(reader_id)
+}
+
+spec fn weighs_enough(case: Case) -> Bool { case.flags.sum(flag => flag.record.weight()) >= 150 }
+
+spec fn has_reason(case: Case, reason: Reason) -> Bool {
+  any flag in case.flags { flag.reason == reason }
+}
+
+pub spec fn all_look_alike(cases: [Case], others: [Case], reader_id: Str) -> Bool {
+  cases.size == others.size
+    and every i in 0..cases.size { look_alike(cases[i], others[i], reader_id) }
+}
+
+// That's all that goes into what they're shown of a post, or why they're refused.
 pub proof fn flaggers_stay_anonymous(one: Docket, other: Docket, author: Str, reader_id: Str) {
-  require one.id == other.id and one.post == other.post and one.cases.size == other.cases.size
-  require every i in 0..one.cases.size {
-    differ_only_in_flaggers(one.cases[i], other.cases[i], reader_id)
-  }
+  require one.id == other.id and one.post == other.post
+  require all_look_alike(one.cases, other.cases, reader_id)
 
   claim ShownPost(one, author, reader_id) == ShownPost(other, author, reader_id)
+  claim every action: PostAction {
+    refusal(one, reader_id, action) == refusal(other, reader_id, action)
+  }
+
+  claim one.standing() == other.standing()
 
   prove every i in 0..one.cases.size {
-    look_alike(one.cases[i], other.cases[i], reader_id, one.post.wording)
+    act_alike(one.cases[i], other.cases[i], one.post.wording)
   } by {
-    cases_look_alike(one.cases[i], other.cases[i], reader_id, one.post.wording)
+    cases_act_alike(one.cases[i], other.cases[i], reader_id, one.post.wording)
   }
 
   prove one.is_cleared() == other.is_cleared()
@@ -38,6 +63,21 @@ pub proof fn flaggers_stay_anonymous(one: Docket, other: Docket, author: Str, re
   prove ShownPost(one, author, reader_id).notices == ShownPost(other, author, reader_id).notices
 }
 
+// Nor can an author learn more from a post's news, or by trying to put texts back.
+pub proof fn news_agrees(cases: [Case], others: [Case], author_id: Str) {
+  require all_look_alike(cases, others, author_id)
+  claim news_in(cases) == news_in(others)
+}
+
+pub proof fn barred_texts_agree(one: Docket, other: Docket, author_id: Str, wording: Wording) {
+  require all_look_alike(one.cases, other.cases, author_id)
+  claim one.bars(wording) == other.bars(wording)
+
+  prove every i in 0..one.cases.size { act_alike(one.cases[i], other.cases[i], wording) } by {
+    cases_act_alike(one.cases[i], other.cases[i], author_id, wording)
+  }
+}
+
 proof fn notices_agree(one: Docket, other: Docket, count: Int) {
   require 0 <= count <= one.cases.size and count <= other.cases.size
   require every i in 0..count {
@@ -50,29 +90,46 @@ proof fn notices_agree(one: Docket, other: Docket, count: Int) {
   if count > 0 { notices_agree(one, other, count - 1) }
 }
 
-proof fn cases_look_alike(one: Case, other: Case, reader_id: Str, wording: Wording) {
-  require differ_only_in_flaggers(one, other, reader_id)
-  claim look_alike(one, other, reader_id, wording)
+proof fn cases_act_alike(one: Case, other: Case, reader_id: Str, wording: Wording) {
+  require look_alike(one, other, reader_id)
+  claim act_alike(one, other, wording)
 
-  prove one.weight() == other.weight()
+  prove every flag in one.flags {
+    one.has_flag_on(flag.wording) and other.has_flag_on(flag.wording)
+  }
+
+  prove every flag in other.flags {
+    other.has_flag_on(flag.wording) and one.has_flag_on(flag.wording)
+  }
+
   prove one.reasons() == other.reasons()
 }
 
-spec fn look_alike(one: Case, other: Case, reader_id: Str, wording: Wording) -> Bool {
+spec fn act_alike(one: Case, other: Case, wording: Wording) -> Bool {
   one.is_heavy() == other.is_heavy()
     and one.reasons() == other.reasons()
     and one.clears(wording) == other.clears(wording)
-    and one.has_flag_by(reader_id) == other.has_flag_by(reader_id)
+    and one.upholds_flag_on(wording) == other.upholds_flag_on(wording)
 }
 
-spec fn differ_only_in_flaggers(one: Case, other: Case, reader_id: Str) -> Bool {
+// ## What a moderator is shown
+
+// These have the same flags, but from anyone at all, apart from the reader's own.
+pub spec fn differ_only_in_flaggers(one: Case, other: Case, reader_id: Str) -> Bool {
   one.number == other.number
     and one.rulings == other.rulings
     and one.flags.size == other.flags.size
     and every i in 0..one.flags.size {
-      one.flags[i].reason == other.flags[i].reason
-        and one.flags[i].wording == other.flags[i].wording
-        and one.flags[i].record == other.flags[i].record
+      other.flags[i] == Flag { ..one.flags[i], flagger_id: other.flags[i].flagger_id }
         and (one.flags[i].flagger_id == reader_id) == (other.flags[i].flagger_id == reader_id)
     }
+}
+
+pub proof fn evidence_agrees(one: Case, other: Case, reader_id: Str) {
+  require differ_only_in_flaggers(one, other, reader_id)
+  claim look_alike(one, other, reader_id)
+  claim one.weight() == other.weight() and one.reasons() == other.reasons()
+  claim one.flags.map(flag => flag.wording) == other.flags.map(flag => flag.wording)
+
+  prove look_alike(one, other, reader_id)
 }

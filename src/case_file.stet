@@ -61,19 +61,15 @@ pub fn CaseFile.new(
     any flag in case.flags { flag.wording == text }
   }
 
-  var flagged_texts = List<Wording>(), flags = List<ShownFlag>()
-  for flag in case.flags {
-    text_index = flagged_texts.find(flag.wording) else flagged_texts.size
-    if text_index == flagged_texts.size { flagged_texts.push(flag.wording) }
-    flags.push(ShownFlag {
-      reason: flag.reason,
-      note: flag.note,
-      record: flag.record,
-      raised_at: flag.raised_at,
-      text_index,
-      is_mine: flag.flagger_id == reader_id,
-    })
-  }
+  flagged_texts = texts_flagged_in(case)
+  flags = case.flags.map(flag => ShownFlag {
+    reason: flag.reason,
+    note: flag.note,
+    record: flag.record,
+    raised_at: flag.raised_at,
+    text_index: flagged_texts.find(flag.wording) else panic("each flagged text is listed"),
+    is_mine: flag.flagger_id == reader_id,
+  })
 
   CaseFile {
     version: CaseVersion(docket, case),
@@ -92,6 +88,26 @@ pub fn CaseFile.new(
     }),
     verdicts: Verdict.all.filter(it => permissions.verdict_refusal(docket, case, it) is none),
   }
+}
+
+fn texts_flagged_in(case: Case) -> List<Wording> {
+  claim result == without_repeats(case.flags.map(flag => flag.wording))
+  claim every text: Wording { result.has(text) == case.has_flag_on(text) }
+
+  var texts = List<Wording>()
+  for i, flag in case.flags {
+    invariant texts == without_repeats(case.flags.map(it => it.wording)[..i])
+
+    if not texts.has(flag.wording) { texts.push(flag.wording) }
+  }
+
+  texts
+}
+
+spec fn without_repeats(texts: [Wording]) -> [Wording] {
+  last = texts.last() else return []
+  earlier = without_repeats(texts[..texts.size - 1])
+  if earlier.has(last) { earlier } else { earlier + [last] }
 }
 
 pub fn CaseFile.excerpt(self) -> Text { @flagged_texts.last()?.excerpt() else "" }

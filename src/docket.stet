@@ -105,5 +105,12 @@ pub fn Docket.concerns_author(self, case: Case) -> Bool {
 
 // How many times the post has been hidden or ruled on.
 pub fn Docket.news_count(self) -> Int {
+  claim result == news_in(@cases)
+
   @cases.count(case => case.is_heavy()) + @cases.sum(case => case.rulings.size)
+}
+
+pub spec fn news_in(cases: [Case]) -> Int {
+  cases.count(case => case.flags.sum(flag => flag.record.weight()) >= 150)
+    + cases.sum(case => case.rulings.size)
 }

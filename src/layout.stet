@@ -2,7 +2,9 @@
 // the open one or fills the queue.
 part of state
 
-pub spec fn State.is_valid(self) -> Bool { @has_valid_cases() and @has_valid_repairs() }
+pub spec fn State.is_valid(self) -> Bool {
+  @has_valid_cases() and @has_valid_repairs() and @has_valid_news()
+}
 
 spec fn State.has_valid_cases(self) -> Bool {
   every key: CaseKey {
@@ -16,14 +18,19 @@ spec fn State.has_valid_repairs(self) -> Bool {
   }
 }
 
+spec fn State.has_valid_news(self) -> Bool {
+  every key: (Text, Int) { @news_read.row(key) is none or @posts.row(key.1) is not none }
+}
+
 pub proof fn new_state_is_valid() { claim State {}.is_valid() }
 
 // A post's cases are numbered from 1 with no gaps. Each has a flag, and all but the last have been
-// closed by a ruling or a repair.
+// closed by a ruling or a repair. Without a row in `news_read`, the author would get no alerts.
 fn State.is_in_place(self, key: CaseKey, case: Case) -> Bool {
   (post_id, number) = key
   post = @posts.get(post_id) else return false
   if case.number != number or number < 1 or case.flags.is_empty() { return false }
+  if not @news_read.has((post.author_id, post_id)) { return false }
   if number == 1 { return true }
   earlier = @cases.get((post_id, number - 1)) else return false
   not earlier.rulings.is_empty() or post.repaired_case == number - 1

@@ -29,12 +29,16 @@ pub data CasePage { file: CaseFile, place: Place }
 export query queue(staff: Staff, db: State) -> Queue {
   claim succeeds
   claim if succeeds and db.is_valid() {
-    every row in result.heaviest { db.awaits(staff.id, row.case_key()) and row.weight == db.weight_of(row.case_key()) }
+    every row in result.heaviest {
+      db.awaits(staff.id, row.case_key()) and row.weight == db.weight_of(row.case_key())
+    }
   }
 
   claim if succeeds and db.is_valid() {
     every j in 0..result.heaviest.size {
-      every i in 0..j { db.may_precede(result.heaviest[i].case_key(), result.heaviest[j].case_key()) }
+      every i in 0..j {
+        db.may_precede(result.heaviest[i].case_key(), result.heaviest[j].case_key())
+      }
     }
   }
 
@@ -42,14 +46,18 @@ export query queue(staff: Staff, db: State) -> Queue {
   claim if succeeds and db.is_valid() {
     every key: CaseKey {
       if db.awaits(staff.id, key) and not any row in result.heaviest { row.case_key() == key } {
-        result.heaviest.size == 100 and every row in result.heaviest { db.may_precede(row.case_key(), key) }
+        result.heaviest.size == 100
+          and every row in result.heaviest { db.may_precede(row.case_key(), key) }
       }
     }
   }
 
   keys = db.waiting_cases(staff)
   heaviest = keys[..min(keys.size, listed_cases)].map(key => queued(db.case_file(staff, key)))
-  prove if db.is_valid() { every i in 0..heaviest.size { heaviest[i].case_key() == keys[i] } }
+  prove if db.is_valid() {
+    every i in 0..heaviest.size { heaviest[i].case_key() == keys[i] }
+  }
+
   Queue { heaviest, total: keys.size }
 }
 

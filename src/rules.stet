@@ -166,6 +166,12 @@ pub State is saved_state.Stored {
 
     checks.guard_rule("a repair answers one of its post's cases", has_case)
 
+    has_post = after.news_read.all_changes(before.news_read, (key, _, new_count) => {
+      new_count is not none and after.posts.has(key.1)
+    })
+
+    checks.guard_rule("a count of read news has a post, and is never removed", has_post)
+
     // At a start, `before` is empty, and so the guards have looked at every row.
     proved require if before.cases.contents().size() == 0 and in_place and checks.have_passed() {
       after.has_valid_cases()
@@ -173,6 +179,12 @@ pub State is saved_state.Stored {
 
     proved require if before.posts.contents().size() == 0 and has_case and checks.have_passed() {
       after.has_valid_repairs()
+    }
+
+    proved require if before.news_read.contents().size() == 0
+        and has_post
+        and checks.have_passed() {
+      after.has_valid_news()
     }
 
     proved require if before.is_valid() and checks.have_passed() { after.is_valid() }

@@ -4,6 +4,7 @@ part access
 part changes
 part finding
 part layout
+part privacy
 part rules
 
 import calls { Edit, Seen }
@@ -16,9 +17,10 @@ import server/store
 import ../share/boards { Board }
 import ../share/terms { Reason, Verdict }
 import ../share/weights { Record, max_waiting_flags }
+import ./anonymity
 import ./case { Case, Flag, Note, Ruling, record_from }
 import ./case_file { CaseFile, CaseVersion }
-import ./docket { Docket }
+import ./docket { Docket, news_in }
 import ./permissions { PostAction }
 import ./post { Body, Post, Topic, Wording, one_line }
 import ./roles { Role }

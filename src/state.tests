@@ -24,6 +24,7 @@ fn sample_state() -> State {
   sample.cases.insert((5, 1), Case { flags: ["bo", "cy", "di"].map(id => flag_by(id)) })
   sample.posts.insert(6, post_by("ann"))
   sample.cases.insert((6, 1), Case { flags: [flag_by("bo")], rulings: [ruling(:clear)] })
+  for id in 1..new_id { sample.news_read.insert(("ann", id), 0) }
   sample
 }
 
@@ -176,6 +177,13 @@ test "a post's cases are numbered in turn, and only the last is open" {
   expect try_new_case((3, 2), Case { number: 3, flags }) == rule
   expect try_new_case((3, 2), Case { number: 2 }) == rule
   expect try_new_case((1, 2), Case { number: 2, flags: [flag_by("ed")] }) == rule
+}
+
+test "a count of read news has a post, and is never removed" {
+  rule = "a count of read news has a post, and is never removed"
+  expect try_change("ann", current => current.news_read.put(("ann", 2), 1)) is none
+  expect try_change("ann", current => current.news_read.put(("ann", new_id), 1)) == rule
+  expect try_change("ann", current => current.news_read.remove(("ann", 2))) == rule
 }
 
 test "only a moderator rules, and never on their own post" {
