@@ -19,6 +19,12 @@ pub fn State.start_topic(edit self, tx: Tx, board: Board, wording: Wording) -> I
 }
 
 pub fn State.add_reply(edit self, tx: Tx, topic_id: Int, body: Body) -> Int {
+  spec is_removed = (old self).saved_cases_on(topic_id).any(case => case.verdict() == :remove)
+  claim if (old @topics).has(topic_id) and not is_removed { succeeds }
+  claim if succeeds {
+    @posts.row(result) is some(post) and post.topic_id == topic_id and post.wording.body == body
+  }
+
   topic = @topics.get(topic_id) else fail calls.not_found("There's no such topic.")
   if not @takes_replies(topic_id) {
     fail calls.forbidden("A moderator has removed this topic, so it takes no more replies.")
@@ -32,6 +38,11 @@ pub fn State.add_reply(edit self, tx: Tx, topic_id: Int, body: Body) -> Int {
 }
 
 pub fn State.revise_post(edit self, tx: Tx, id: Int, change: Edit<Wording>) -> Wording {
+  claim if (old self).fair_edit(tx.user_id, id, :revise, change) is not none { succeeds }
+  claim if succeeds {
+    @posts.row(id)?.wording == result and (old self).typed(id, change) == result
+  }
+
   visible = @docket_for(tx, id, :revise)
   saved = visible.post
   wording = reworded(visible, change)
@@ -40,6 +51,21 @@ pub fn State.revise_post(edit self, tx: Tx, id: Int, change: Edit<Wording>) -> W
 }
 
 pub fn State.repair_post(edit self, tx: Tx, id: Int, change: Edit<Wording>) -> Wording {
+  claim if (old self).fair_edit(tx.user_id, id, :repair, change) is some(typed)
+      and (old @posts).row(id) is some(post)
+      and not typed.has_same_words(post.wording) {
+    succeeds
+  }
+
+  claim if succeeds {
+    @posts.row(id)?.wording == result and (old self).typed(id, change) == result
+  }
+
+  // A repair brings the post back at once.
+  claim if succeeds and (old self).is_valid() {
+    @docket(id) is some(repaired) and repaired.standing() is :visible
+  }
+
   hidden = @docket_for(tx, id, :repair)
   wording = reworded(hidden, change)
   if wording.has_same_words(hidden.post.wording) {
@@ -47,9 +73,36 @@ pub fn State.repair_post(edit self, tx: Tx, id: Int, change: Edit<Wording>) -> W
   }
 
   repaired_case = hidden.open_case()?.number else panic("only an open case hides a post")
+  prove if @is_valid() {
+    every case in hidden.cases { not case.rulings.is_empty() or case.number == repaired_case }
+  }
+
   @posts.put(id, Post { ..hidden.post, wording, is_edited: true, repaired_case })
   @mark_read(tx, id, hidden.news_count())
+  prove @saved_cases_on(id) == hidden.cases
+  prove every case in hidden.cases { case.rulings.last()?.verdict != :remove }
   wording
+}
+
+// What the person typed, unless their screen was out of date.
+spec fn State.typed(self, id: Int, change: Edit<Wording>) -> Wording? {
+  post = try @posts.row(id)
+  if change.over(post.wording) returns wording { wording } else { none }
+}
+
+// The same, if they may make that change and the text isn't barred.
+spec fn State.fair_edit(
+  self,
+  user_id: Str,
+  id: Int,
+  action: PostAction,
+  change: Edit<Wording>,
+) -> Wording? {
+  (found, wording) = (try @docket(id), try @typed(id, change))
+  is_fair = permissions.refusal(found, user_id, action) is none
+    and (wording.title is none) == (found.post.wording.title is none)
+    and not found.bars(wording)
+  if is_fair { wording } else { none }
 }
 
 fn reworded(edited: Docket, change: Edit<Wording>) -> Wording {
@@ -68,6 +121,13 @@ fn reworded(edited: Docket, change: Edit<Wording>) -> Wording {
 
 // The row stays, since the post keeps its place in its topic, and its cases still need rulings.
 pub fn State.delete_post(edit self, tx: Tx, seen: Seen<PostVersion>) {
+  claim succeeds
+    == ((old @posts).row(seen.value.id) is some(post)
+      and post.author_id == tx.user_id
+      and not post.is_deleted
+      and post.wording == seen.value.wording)
+  claim if succeeds { @posts.row(seen.value.id)?.is_deleted == true }
+
   id = seen.value.id
   saved = @docket_for(tx, id, :delete).post
   seen.check_unchanged(PostVersion { id, wording: saved.wording })
@@ -81,6 +141,18 @@ pub fn State.mark_read(edit self, tx: Tx, id: Int, news_count: Int) {
 }
 
 pub fn State.raise_flag(edit self, tx: Tx, seen: Seen<PostVersion>, reason: Reason, note: Note) {
+  claim succeeds == (old self).takes_flag(tx.user_id, seen.value)
+  claim if succeeds {
+    any key: CaseKey {
+      key.0 == seen.value.id
+        and @cases.row(key)?.flags.last() is some(flag)
+        and flag.flagger_id == tx.user_id
+        and flag.reason == reason
+        and flag.note == note
+        and flag.raised_at == tx.now
+    }
+  }
+
   id = seen.value.id
   flagged = @docket_for(tx, id, :flag)
   wording = flagged.post.wording
@@ -99,7 +171,40 @@ pub fn State.raise_flag(edit self, tx: Tx, seen: Seen<PostVersion>, reason: Reas
   if flagged.cases.is_empty() { @news_read.put((flagged.post.author_id, id), 0) }
 }
 
+spec fn State.takes_flag(self, member_id: Str, seen: PostVersion) -> Bool {
+  found = @docket(seen.id) else return false
+  found.post.author_id != member_id
+    and found.post.wording == seen.wording
+    and found.standing() is :visible
+    and not found.is_cleared()
+    and not found.has_open_flag_by(member_id)
+    and @saved_cases_flagged_by(member_id).count(case => case.rulings.is_empty()) < 20
+}
+
 pub fn State.add_ruling(edit self, tx: Tx, seen: Seen<CaseVersion>, verdict: Verdict, note: Note) {
+  spec seen_key = (seen.value.post_id, seen.value.number)
+
+  // A moderator with an up-to-date screen can always remove or clear someone else's post.
+  claim if (old @cases).row(seen_key) is some(was)
+      and (old self).docket(seen_key.0) is some(found)
+      and found.post.author_id != tx.user_id
+      and seen.value == CaseVersion(found, was)
+      and verdict is not :keep_edit
+      and was.verdict() != verdict {
+    succeeds
+  }
+
+  // The ruling goes last, so it's the one that stands, and nothing else changes.
+  claim if succeeds {
+    (old @cases).row(seen_key) is some(was)
+      and @cases.row(seen_key) is some(case)
+      and case.flags == was.flags
+      and case.rulings
+        == was.rulings + [Ruling { moderator_id: tx.user_id, verdict, note, made_at: tx.now }]
+      and @cases.differs_only_at(old @cases, seen_key)
+      and identical(self, State { ..old self, cases: @cases })
+  }
+
   key = (seen.value.post_id, seen.value.number)
   var ruled = @case_for(tx.user_id, key)
   flagged = @existing_docket(key.0)

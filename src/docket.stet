@@ -69,6 +69,14 @@ pub fn Docket.is_cleared(self) -> Bool {
 
 // Upheld flags bar a text however it's spaced, but a rejection only clears the exact text.
 pub fn Docket.bars(self, wording: Wording) -> Bool {
+  // rules.stet says what has to be barred, and this says that nothing else is.
+  claim if result {
+    (any case in @cases {
+      case.rulings.last()?.verdict is some(:remove | :keep_edit)
+        and any flag in case.flags { flag.wording.has_same_words(wording) }
+    }) and not Docket { ..self, post: Post { ..@post, wording } }.is_cleared()
+  }
+
   @cases.any(case => case.upholds_flag_on(wording)) and not @cases.any(case => case.clears(wording))
 }
 

@@ -16,6 +16,14 @@ fn State.docket(self, id: Int) -> Docket? {
       }
   }
 
+  claim if @is_valid() and result is some(found) {
+    every case in found.cases {
+      case.number == found.cases.size
+        or not case.rulings.is_empty()
+        or found.post.repaired_case == case.number
+    }
+  }
+
   post = try @posts.get(id)
   rows = @cases.all().under(id).to_list()
   proof @selects(rows, row => row.0.0 == id)

@@ -33,6 +33,15 @@ pub fn refusal(docket: Docket, member_id: Str, action: PostAction) -> Str? {
         and docket.post.repaired_case is none)
   }
 
+  claim if action is :revise {
+    (result is none)
+      == (docket.post.author_id == member_id
+        and docket.standing() is :visible
+        and not any case in docket.cases {
+          case.number == docket.post.repaired_case and case.rulings.is_empty()
+        })
+  }
+
   claim if action is :flag and docket.is_cleared() { result is not none }
 
   standing = docket.standing()
