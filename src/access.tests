@@ -46,6 +46,7 @@ test "neither the author nor a moderator can tell who flagged a post" with scena
     ((ann, _), crowd) = (invited("ann", :moderator), three_newcomers())
     (ed, admin) = (joined("ed"), signed_in("admin"))
     all_flag(crowd[..2], started(ann))
+    reverse_another_case(crowd[0], crowd[1])
     third_flag = Server.flags.raise(version(ann, 1), :spam, "")
     _ = worlds.secretly_either(
       owner: ed,
@@ -65,10 +66,12 @@ test "neither the author nor a moderator can tell who flagged a post" with scena
 }
 
 test "an author can't read a flag's note, even if they're a moderator" with scenarios {
-  set_time_limit(5m)
+  set_time_limit(10m)
+  is_ruled = each(false, true)
   two_worlds.run(play, worlds => {
     ((ann, _), crowd) = (invited("ann", :moderator), three_newcomers())
     all_flag(crowd[..2], started(ann))
+    reverse_another_case(crowd[0], crowd[1])
     seen = version(ann, 1)
     _ = worlds.secretly_either(
       owner: signed_in("admin"),
@@ -77,11 +80,19 @@ test "an author can't read a flag's note, even if they're a moderator" with scen
       () => crowd[2].post_call(Server.flags.raise(seen, :spam, "She's my sister.")),
     )
 
+    if is_ruled { rule_on(signed_in("admin"), 1, :clear) }
     try_to_reverse([ann, crowd[0]], signed_in("admin"))
   })
 }
 
-// two_worlds can't make up a case's version by itself.
+// two_worlds can't make up a case's version by itself, so it needs to see a reversal that works.
+fn reverse_another_case(author: TestClient, flagger: TestClient) {
+  (id, admin) = (started(author, "Snails"), signed_in("admin"))
+  flag(flagger, id)
+  rule_on(admin, id, :remove)
+  reverse_to(admin, id, :clear)
+}
+
 fn try_to_reverse(outsiders: [TestClient], admin: TestClient) {
   seen = Seen.of(file_on(admin, 1).version)
   for outsider in outsiders {
@@ -92,7 +103,7 @@ fn try_to_reverse(outsiders: [TestClient], admin: TestClient) {
 test "other members can't tell what a hidden post says" with scenarios {
   set_time_limit(5m)
   two_worlds.run(play, worlds => {
-    (ann, crowd, ed) = (joined("ann"), three_newcomers(), joined("ed"))
+    (ann, crowd, ed) = (joined("ann"), three_newcomers(), invited("ed").0)
     _ = worlds.secretly_either(
       owner: ann,
       outsiders: [ed, anonymous()],
