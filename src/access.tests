@@ -2,12 +2,13 @@ import server/access_test { Customer }
 import server/scenarios { TestClient, anonymous }
 import server/two_worlds
 import ./account { joined, signed_in }
+import ./case_file { CaseVersion }
 import ./flags { all_flag, flag, three_newcomers }
 import ./main { play }
 import ./moderation { file_on, reverse_to, rule_on }
 import ./people { invited }
 import ./post { Wording }
-import ./posts { repair_to, revise_to, version }
+import ./posts { new_body, repair_to, revise_to, version }
 import ./shown_post { PostVersion }
 import ./topics { started }
 
@@ -85,6 +86,48 @@ test "an author can't read a flag's note, even if they're a moderator" with scen
   })
 }
 
+// Ed's flag weighs 66 and Di's 50, so any sign of a weight would tell them apart.
+test "an author can't tell a flagger by their record, even if they're a moderator" with scenarios {
+  set_time_limit(5m)
+  two_worlds.run(play, worlds => {
+    ((ann, _), crowd, ed) = (invited("ann", :moderator), three_newcomers(), joined("ed"))
+    all_flag(crowd[..2], started(ann))
+    reverse_another_case(crowd[0], ed)
+    reverse_to(signed_in("admin"), 2, :remove)
+    third_flag = Server.flags.raise(version(ann, 1), :spam, "")
+    _ = worlds.secretly_either(
+      owner: ed,
+      outsiders: [ann],
+      () => ed.post_call(third_flag),
+      () => crowd[2].post_call(third_flag),
+    )
+
+    try_to_reverse([ann], signed_in("admin"))
+  })
+}
+
+test "an author can't tell that a post is flagged until that has an effect" with scenarios {
+  set_time_limit(5m)
+  two_worlds.run(play, worlds => {
+    ((ann, _), bo, cy) = (invited("ann", :moderator), joined("bo"), joined("cy"))
+    first_flag = Server.flags.raise(version(ann, started(ann)), :spam, "")
+    reverse_another_case(bo, cy)
+    _ = worlds.secretly(owner: bo, outsiders: [ann, cy], () => bo.post_call(first_flag))
+
+    // A right guess at the case has to be refused just as if there were none.
+    wording_now = version(ann, 1).value.wording
+    guess = CaseVersion { post_id: 1, number: 1, flag_count: 1, ruling_count: 0, wording_now }
+    _ = ann.post_call(Server.moderation.rule(Seen.of(guess), :clear, ""))
+    _ = ann.post_call(
+      Server.moderation.reverse(
+        Seen.of(CaseVersion { ..guess, ruling_count: 1 }),
+        :clear,
+        "Why not?",
+      )
+    )
+  })
+}
+
 // two_worlds can't make up a case's version by itself, so it needs to see a reversal that works.
 fn reverse_another_case(author: TestClient, flagger: TestClient) {
   (id, admin) = (started(author, "Snails"), signed_in("admin"))
@@ -121,6 +164,27 @@ test "other members can't tell what a hidden post says" with scenarios {
     _ = ed.post_call(Server.posts.delete(guess))
     _ = ed.post_call(Server.posts.revise(1, Edit.of(wording, wording)))
     _ = ed.post_call(Server.posts.repair(1, Edit.of(wording, wording)))
+  })
+}
+
+test "no other member or moderator can tell what a deleted post said" with scenarios {
+  set_time_limit(5m)
+  two_worlds.run(play, worlds => {
+    (ann, (bo, _), admin) = (joined("ann"), invited("bo"), signed_in("admin"))
+    flag(bo, started(ann))
+    _ = bo.send(Server.topics.reply(1, "That's rude."))
+    reverse_another_case(ann, bo)
+    (first, second) =
+      (new_body(ann, 1, "I live at Elm Farm."), new_body(ann, 1, "I live at Oak Farm."))
+    _ = worlds.secretly_either(
+      owner: ann,
+      outsiders: [bo, admin],
+      () => ann.post_call(Server.posts.revise(1, first)),
+      () => ann.post_call(Server.posts.revise(1, second)),
+    )
+
+    ann.send(Server.posts.delete(version(ann, 1)))
+    rule_on(admin, 1, :clear)
   })
 }
 

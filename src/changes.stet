@@ -137,7 +137,10 @@ pub fn State.delete_post(edit self, tx: Tx, seen: Seen<PostVersion>) {
 // `news_count` is what the author was shown, so anything that has happened since stays unread.
 pub fn State.mark_read(edit self, tx: Tx, id: Int, news_count: Int) {
   shown = min(news_count, @own_docket(tx, id).news_count())
-  _ = @news_read.update((tx.user_id, id), count => { count = max(count, shown) })
+
+  // Only a flagged post has a row, so the time taken to save one unchanged would give a flag away.
+  key = (tx.user_id, id)
+  if @news_read.get(key) is some(count) and count < shown { @news_read.put(key, shown) }
 }
 
 pub fn State.raise_flag(edit self, tx: Tx, seen: Seen<PostVersion>, reason: Reason, note: Note) {
