@@ -1,9 +1,8 @@
-import tasks
 import test_tabs { css }
 import server/scenarios { TestClient, wait }
 import ../share/terms { Verdict }
 import ./account { joined, signed_in }
-import ./main { play }
+import ./main { Lags, play, race }
 import ./moderation { reverse_to, rule_on }
 import ./posts { revise_to, seen_by, version }
 import ./topics { started, titles }
@@ -58,15 +57,13 @@ test "an edit doesn't shake off flags, but a flag on the old text is refused" {
   })
 }
 
-test "when four members each flag twice at once, just three flags are taken" {
+test "when four members each flag twice at once, just three flags are taken" (lags: Lags) {
   play(() => {
     (ann, crowd) = (joined("ann"), three_newcomers() + [joined("ed")])
     call = Server.flags.raise(version(ann, started(ann)), :spam, "")
-    simulate(only: [], () => {
-      statuses = tasks.map_index(8, i => crowd[i / 2].post_call(call).status())
-      expect statuses.count(it => it == 200) == 3 and statuses.count(it => it == 403) == 5
-      for i in 0..4 { expect statuses[2 * i] == 403 or statuses[2 * i + 1] == 403 }
-    })
+    statuses = race(8, lags, i => crowd[i / 2].post_call(call))
+    expect statuses.count(it => it == 200) == 3 and statuses.count(it => it == 403) == 5
+    for i in 0..4 { expect statuses[2 * i] == 403 or statuses[2 * i + 1] == 403 }
   })
 }
 

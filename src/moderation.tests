@@ -1,10 +1,9 @@
-import tasks
 import test_tabs { css }
 import server/scenarios { TestClient, wait }
 import ../share/weights { Record }
 import ./account { joined, signed_in }
 import ./flags { all_flag, flag, three_newcomers }
-import ./main { play }
+import ./main { Lags, play, race }
 import ./overview
 import ./people { invited }
 import ./posts { repair_to, revise_to, seen_by, version }
@@ -149,17 +148,15 @@ test "a ruling is refused if the post was edited or flagged since the moderator 
   })
 }
 
-test "of two moderators who rule at once, only one is counted" {
+test "of two moderators who rule at once, only one is counted" (lags: Lags) {
   play(() => {
     (bo, moderators) = (joined("bo"), [signed_in("admin"), invited("mo", :moderator).0])
     flag(bo, started(joined("ann")))
     seen = Seen.of(file_on(moderators[0], 1).version)
     rulings = [Verdict.remove, Verdict.clear].map(it => Server.moderation.rule(seen, it, ""))
-    simulate(only: [], () => {
-      worked = tasks.map_index(2, i => moderators[i].post_call(rulings[i]).status() == 200)
-      expect worked[0] != worked[1]
-      expect record_of(bo) == if worked[0] { Record { upheld: 1 } } else { Record { rejected: 1 } }
-    })
+    worked = race(2, lags, i => moderators[i].post_call(rulings[i])).map(it => it == 200)
+    expect worked[0] != worked[1]
+    expect record_of(bo) == if worked[0] { Record { upheld: 1 } } else { Record { rejected: 1 } }
   })
 }
 

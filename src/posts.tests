@@ -1,9 +1,8 @@
-import tasks
 import test_tabs { css }
 import server/scenarios { TestClient, wait }
 import ./account { joined, signed_in }
 import ./flags { all_flag, flag, three_newcomers }
-import ./main { play }
+import ./main { Lags, play, race }
 import ./moderation { file_on, reverse_to, rule_on }
 import ./post { Body }
 import ./shown_post { ShownPost }
@@ -274,22 +273,20 @@ test "a post whose kept edit has the upheld words can be saved unchanged, but no
   })
 }
 
-test "a ruling to keep an edit, and an edit back at the same moment, don't both get through" {
+test "a ruling to keep an edit, and an edit back at the same moment, don't both get through" (
+  lags: Lags,
+) {
   play(() => {
     (ann, mo) = (joined("ann"), signed_in("admin"))
     flag(joined("bo"), started(ann, body: "You idiot."))
     revise_to(ann, 1, "I disagree.")
     ruling = Server.moderation.rule(Seen.of(file_on(mo, 1).version), :keep_edit, "")
     edit_back = Server.posts.revise(1, new_body(ann, 1, "You idiot."))
-    simulate(only: [], () => {
-      worked = tasks.map_index(2, i => {
-        reply = if i == 0 { mo.post_call(ruling) } else { ann.post_call(edit_back) }
-        reply.status() == 200
-      })
-
-      expect worked[0] != worked[1]
-      expect seen_by(mo, 1).wording?.body == if worked[0] { "I disagree." } else { "You idiot." }
-    })
+    statuses =
+      race(2, lags, i => if i == 0 { mo.post_call(ruling) } else { ann.post_call(edit_back) })
+    worked = statuses.map(it => it == 200)
+    expect worked[0] != worked[1]
+    expect seen_by(mo, 1).wording?.body == if worked[0] { "I disagree." } else { "You idiot." }
   })
 }
 
