@@ -1,15 +1,16 @@
 // Random histories are played against the server and against a plain model of NOTES.md. The server
 // works everything out from its cases, so the model keeps tallies instead, and shares no code.
+import calls { Seen }
 import random
 import server/scenarios { TestClient, kill, start }
 import ../share/terms { Standing, Verdict }
 import ../share/weights { Record }
 import ./account { joined, signed_in }
 import ./flags
-import ./main { play }
-import ./moderation { reverse_to, rule_on }
+import ./main { Lags, play, race }
+import ./moderation { file_on, reverse_to, rule_on }
 import ./post { Body }
-import ./posts { new_body, version }
+import ./posts { new_body, seen_by, version }
 import ./topics { started }
 
 const flagger_count = 5
@@ -218,5 +219,92 @@ test "the forum agrees with a plain model, through any history and a restart" wi
       expect moderation.record_of(cast.flaggers[i])
         == Record { upheld: tally.upheld, rejected: tally.ruled - tally.upheld }
     }
+  })
+}
+
+// ## Races
+// Everyone acts at once, from screens that show a post with two of the three flags that hide it.
+
+type Act = flag | other_flag | revise | repair | delete | remove | clear
+type Acts = List<Act> where 2 <= it.size <= 5
+
+type Forum { post: ModelPost, tallies: List<Tally> }
+
+// What can be read once the race is over.
+type Ending { standing: Standing, body: Body?, queued_weights: List<Int>, records: List<Record> }
+
+// Returns whether the act is allowed, given that its screen may be out of date.
+fn Forum.apply(edit self, act: Act) -> Bool {
+  if @post.body != 0 or @post.is_deleted { return false }
+  is_case_unchanged = @post.cases[0].flaggers.size == 2 and @post.cases[0].verdict is none
+  match act {
+    :flag => @post.flag(2, @tallies[2])
+    :other_flag => @post.flag(3, @tallies[3])
+    :revise => @post.revise(2) == 200
+    :repair => @post.repair(4) == 200
+    :remove => is_case_unchanged and @post.rule(0, :remove, edit @tallies)
+    :clear => is_case_unchanged and @post.rule(0, :clear, edit @tallies)
+    :delete => {
+      @post.is_deleted = true
+      true
+    }
+  }
+}
+
+fn Forum.ending(self) -> Ending {
+  Ending {
+    standing: @post.standing(),
+    body: if @post.is_deleted { none } else { bodies[@post.body] },
+    queued_weights: @post.cases.filter(it => it.verdict is none).map(it => it.weight),
+    records: @tallies.map(it => Record { upheld: it.upheld, rejected: it.ruled - it.upheld }),
+  }
+}
+
+// Whether taking the acts one at a time, in some order, allows the same ones and ends the same way.
+fn Forum.explains(self, outcomes: [(Act, Bool)], ending: Ending) -> Bool {
+  if outcomes.is_empty() { return @ending() == ending }
+  for i, (act, worked) in outcomes {
+    var next = copy self
+    if next.apply(act) == worked and next.explains(outcomes[..i] + outcomes[i + 1..], ending) {
+      return true
+    }
+  }
+
+  false
+}
+
+test "whatever people do at once, the model gives the same results in some order" (
+  acts: Acts,
+  lags: Lags,
+) with scenarios {
+  play(() => {
+    (ann, mo, crowd) =
+      (joined("ann"), signed_in("admin"), List.filled_by(4, i => joined("member-{i}")))
+    flags.all_flag(crowd[..2], started(ann, body: bodies[0]))
+    var model = Forum { post: ModelPost {}, tallies: List.filled(4, Tally {}) }
+    for flagger in 0..2 { expect model.post.flag(flagger, Tally {}) }
+
+    (post, case) = (version(ann, 1), Seen.of(file_on(mo, 1).version))
+    (revision, repair) = (new_body(ann, 1, bodies[2]), new_body(ann, 1, bodies[4]))
+    statuses = race(acts.size, lags, i => match acts[i] {
+      :flag => crowd[2].post_call(Server.flags.raise(post, :spam, ""))
+      :other_flag => crowd[3].post_call(Server.flags.raise(post, :spam, ""))
+      :revise => ann.post_call(Server.posts.revise(1, revision))
+      :repair => ann.post_call(Server.posts.repair(1, repair))
+      :delete => ann.post_call(Server.posts.delete(post))
+      :remove => mo.post_call(Server.moderation.rule(case, :remove, ""))
+      :clear => mo.post_call(Server.moderation.rule(case, :clear, ""))
+    })
+
+    shown = seen_by(ann, 1)
+    ending = Ending {
+      standing: shown.standing,
+      body: shown.wording?.body,
+      queued_weights: mo.send(Server.moderation.queue()).heaviest.map(it => it.weight),
+      records: crowd.map(member => moderation.record_of(member)),
+    }
+
+    expect statuses.all(status => status < 500)
+    expect model.explains(List.filled_by(acts.size, i => (acts[i], statuses[i] == 200)), ending)
   })
 }
