@@ -14,6 +14,17 @@ pub fn State.posts_in(self, _user: User, topic_id: Int) -> List<Int> {
 }
 
 pub fn State.shown_post(self, user: User, id: Int) -> ShownPost {
+  claim succeeds == (@posts.row(id) is not none)
+  claim if succeeds and @docket(id) is some(saved) {
+    ShownPost { ..result, case_numbers: [] }
+      == ShownPost(saved, @name_of(saved.post.author_id), user.id)
+  }
+
+  claim if succeeds
+      and (user.role < Role.moderator.rank() or @posts.row(id)?.author_id == user.id) {
+    result.case_numbers.is_empty()
+  }
+
   found = @existing_docket(id)
   var shown = ShownPost(found, @name_of(found.post.author_id), user.id)
   if moderates(user) and @may_review(user.id, id) {
@@ -68,7 +79,11 @@ spec fn State.news_for(self, author_id: Text, id: Int) -> Int? {
   if @posts.row(id)?.is_deleted == false and count > read_count { count } else { none }
 }
 
-pub fn State.own_record(self, user: User) -> Record { @record_of(user.id) }
+pub fn State.own_record(self, user: User) -> Record {
+  claim result == record_from(@saved_cases_flagged_by(user.id))
+
+  @record_of(user.id)
+}
 
 pub data OwnFlag { case_key: CaseKey, flag: Flag, verdict: Verdict?, is_reversal: Bool }
 
@@ -128,6 +143,11 @@ pub fn State.case_file(self, staff: Staff, key: CaseKey) -> CaseFile {
     result.weight == @weight_of(key)
       and result.version.post_id == key.0
       and result.version.number == @cases.row(key)?.number
+  }
+
+  claim if succeeds and @posts.row(key.0)?.is_deleted == true {
+    result.version.wording_now is none
+      and every text in result.flagged_texts { @cases.row(key)?.has_flag_on(text) == true }
   }
 
   found = @case_for(staff.id, key)

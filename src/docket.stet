@@ -90,6 +90,10 @@ fn Docket.takes_flags(self, case: Case) -> Bool {
 pub fn Docket.open_case(self) -> read Case? { @cases.last_where(case => @takes_flags(case)) }
 
 pub fn Docket.has_open_flag_by(self, member_id: Str) -> Bool {
+  claim result == any case in @cases {
+    case.rulings.is_empty() and @post.repaired_case != case.number and case.has_flag_by(member_id)
+  }
+
   @cases.any(case => @takes_flags(case) and case.has_flag_by(member_id))
 }
 

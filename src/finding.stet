@@ -7,13 +7,18 @@ type CaseRow = (CaseKey, Case)
 fn State.docket(self, id: Int) -> Docket? {
   claim result?.post == @posts.row(id)
   claim if result is some(found) { found.id == id and found.cases == @saved_cases_on(id) }
+
+  // They come in the order of their numbers, and only the last can be open.
   claim if @is_valid() and result is some(found) {
-    (every i in 0..found.cases.size {
+    every i in 0..found.cases.size {
       @cases.row((id, i + 1)) == found.cases[i] and found.cases[i].number == i + 1
-    })
-      and every number: Int {
-        if number > found.cases.size { @cases.row((id, number)) is none }
-      }
+    }
+  }
+
+  claim if @is_valid() and result is some(found) {
+    every number: Int {
+      number <= found.cases.size or @cases.row((id, number)) is none
+    }
   }
 
   claim if @is_valid() and result is some(found) {

@@ -326,6 +326,18 @@ test "only its author can mark a post's news as read, and only what they were sh
   })
 }
 
+test "news can't be marked as read before it happens, or as unread again" {
+  play(() => {
+    (ann, mo) = (joined("ann"), signed_in("admin"))
+    flag(joined("bo"), started(ann))
+    ann.send(Server.posts.mark_read(1, 99))
+    rule_on(mo, 1, :clear)
+    expect ann.send(Server.posts.mine(none)).posts[0].unread_news == 1
+    for count in [1, 0] { ann.send(Server.posts.mark_read(1, count)) }
+    expect ann.send(Server.posts.mine(none)).posts[0].unread_news is none
+  })
+}
+
 test "an old post with news leads the first page, until it's repaired" {
   play(() => {
     (ann, crowd) = (joined("ann"), three_newcomers())
