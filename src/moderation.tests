@@ -6,7 +6,7 @@ import ./flags { all_flag, flag, three_newcomers }
 import ./main { Lags, play, race }
 import ./overview
 import ./people { invited }
-import ./posts { repair_to, revise_to, seen_by, version }
+import ./posts { new_body, repair_to, revise_to, seen_by, version }
 import ./topics { started }
 
 with scenarios
@@ -145,6 +145,38 @@ test "a ruling is refused if the post was edited or flagged since the moderator 
     call = Server.moderation.rule(Seen.of(file_on(mo, 1).version), :clear, "")
     if each(true, false) { revise_to(ann, 1, "Worse.") } else { flag(joined("cy"), 1) }
     expect mo.send(call) fails e and e.code == "changed_elsewhere"
+  })
+}
+
+// For twenty seconds, the author tries to add a space to their first post or take it away again.
+fn keep_editing(author: TestClient) {
+  for _ in 0..5 {
+    is_spaced = seen_by(author, 1).wording?.body != "You fool."
+    change = new_body(author, 1, if is_spaced { "You fool." } else { "You fool. " })
+    _ = author.post_call(Server.posts.revise(1, change))
+    wait(4s)
+  }
+}
+
+test "an author who keeps editing a post can't keep it from being flagged or removed" {
+  play(() => {
+    (ann, bo, mo) = (joined("ann"), joined("bo"), signed_in("admin"))
+    flag(joined("cy"), started(ann))
+    is_ruling = each(false, true)
+    var statuses = List<Int>()
+    for _ in 0..3 {
+      (post, case) = (version(ann, 1), Seen.of(file_on(mo, 1).version))
+      keep_editing(ann)
+      reply = if is_ruling {
+        mo.post_call(Server.moderation.rule(case, :remove, ""))
+      } else {
+        bo.post_call(Server.flags.raise(post, :spam, ""))
+      }
+
+      statuses.push(reply.status())
+    }
+
+    expect statuses.has(200)
   })
 }
 
