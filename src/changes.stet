@@ -46,7 +46,10 @@ pub fn State.revise_post(edit self, tx: Tx, id: Int, change: Edit<Wording>) -> W
   visible = @docket_for(tx, id, :revise)
   saved = visible.post
   wording = reworded(visible, change)
-  if wording != saved.wording { @posts.put(id, Post { ..saved, wording, is_edited: true }) }
+  if wording == saved.wording { return wording }
+
+  revisions = Revisions { count: saved.revisions.count + 1, last_at: tx.now }
+  @posts.put(id, Post { ..saved, wording, is_edited: true, revisions })
   wording
 }
 

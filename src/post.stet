@@ -32,6 +32,9 @@ pub fn one_line(text: Str) -> Text { unicode.words(text).join(" ") }
 
 pub data Topic { board: Board, last_post_id: Int }
 
+// How often a post's text has changed, apart from its repair, and when it last did.
+pub data Revisions { count: Int = 0, last_at: Moment = Moment.epoch() }
+
 pub data Post {
   topic_id: Int,
   author_id: Text,
@@ -40,4 +43,5 @@ pub data Post {
   is_edited: Bool = false,
   repaired_case: Int? = none,  // the number of the case that its one repair answered
   is_deleted: Bool = false,
+  revisions: Revisions = Revisions {},
 }

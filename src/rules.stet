@@ -79,6 +79,15 @@ pub State is saved_state.Stored {
     )
     proved require kept_out
 
+    // Flags and rulings are refused if the text has changed since it was read.
+    holds_still = posts.all_changes(before.posts, (_, old_post, new_post) => {
+      was = old_post else return true
+      new_post is some(post) and is_paced(was, post, tx.now)
+    })
+
+    kept_still = tx.keeps_rule("after ten edits, a post is only edited once a minute", holds_still)
+    proved require kept_still
+
     removal_closes = posts.all_changes(before.posts, (id, old_post, new_post) => {
       post = new_post else return true
       is_new_reply = post.topic_id != id and old_post?.topic_id != post.topic_id
@@ -201,6 +210,14 @@ fn is_true_repair(was: Docket, repaired: Post) -> Bool {
   was.standing() is :hidden
     and not is_respacing(repaired.wording, was.post.wording)
     and was.cases.any(case => case.rulings.is_empty() and case.number == repaired.repaired_case)
+}
+
+fn is_paced(was: Post, post: Post, now: Moment) -> Bool {
+  is_edit = post.wording != was.wording and post.repaired_case == was.repaired_case
+  if not is_edit { return post.revisions == was.revisions }
+  post.revisions.count > was.revisions.count
+    and post.revisions.last_at == now
+    and (was.revisions.count < 10 or now - was.revisions.last_at >= 1m)
 }
 
 fn State.is_honest_flag(self, user_id: Str, post_id: Int, flag: Flag) -> Bool {

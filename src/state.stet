@@ -22,7 +22,7 @@ import ./case { Case, Flag, Note, Ruling, record_from }
 import ./case_file { CaseFile, CaseVersion }
 import ./docket { Docket, news_in }
 import ./permissions { PostAction }
-import ./post { Body, Post, Topic, Wording, one_line }
+import ./post { Body, Post, Revisions, Topic, Wording, one_line }
 import ./roles { Role }
 import ./shown_post { PostVersion, ShownPost }
 

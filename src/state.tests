@@ -9,7 +9,7 @@ const new_id = 7
 
 // Ann has written six posts. Bo has flagged the first, the second is hidden, the third has been
 // repaired, and the fourth has been removed and deleted. The fifth's repair is waiting for a
-// ruling, and the sixth has been cleared.
+// ruling, and the sixth has been cleared, and has just had its tenth edit.
 fn sample_state() -> State {
   var sample = State {}
   sample.posts.insert(1, post_by("ann"))
@@ -22,7 +22,7 @@ fn sample_state() -> State {
   sample.cases.insert((4, 1), Case { flags: [flag_by("bo")], rulings: [ruling(:remove)] })
   sample.posts.insert(5, Post { ..post_by("ann"), wording: polite, repaired_case: 1 })
   sample.cases.insert((5, 1), Case { flags: ["bo", "cy", "di"].map(id => flag_by(id)) })
-  sample.posts.insert(6, post_by("ann"))
+  sample.posts.insert(6, Post { ..post_by("ann"), revisions: Revisions { count: 10 } })
   sample.cases.insert((6, 1), Case { flags: [flag_by("bo")], rulings: [ruling(:clear)] })
   for id in 1..new_id { sample.news_read.insert(("ann", id), 0) }
   sample
@@ -39,6 +39,13 @@ fn try_change(user_id: Str, role: Int = 0, make_edit: fn(edit State)) -> Text? {
 
 fn try_post(user_id: Str, id: Int, change: fn(edit Post)) -> Text? {
   try_change(user_id, moderator, current => { _ = current.posts.update(id, change) })
+}
+
+fn try_edit(id: Int, body: Body) -> Text? {
+  try_post("ann", id, post => {
+    post.wording.body = body
+    post.revisions.count += 1
+  })
 }
 
 fn try_new_post(user_id: Str, post: Post) -> Text? {
@@ -79,7 +86,7 @@ test "only its author writes or changes a post" {
   expect try_new_post("bo", post_by("bo")) is none
   expect try_new_post("bo", post_by("ann")) == rule
   expect try_change("bo", current => current.posts.put(1, post_by("bo"))) == rule
-  expect try_post("ann", 1, post => { post.wording = polite }) is none
+  expect try_edit(1, polite.body) is none
   expect try_post("mo", 1, post => { post.wording = polite }) == rule
 }
 
@@ -107,23 +114,32 @@ test "a repair rewords a hidden post, and answers its open case" {
 
 test "a repair isn't edited until it's reviewed" {
   rule = "a repair isn't edited until it's reviewed"
-  expect try_post("ann", 3, post => { post.wording.body = "Sorry." }) is none
-  expect try_post("ann", 5, post => { post.wording.body = "Sorry." }) == rule
+  expect try_edit(3, "Sorry.") is none
+  expect try_edit(5, "Sorry.") == rule
   expect try_post("ann", 5, post => { post.is_deleted = true }) is none
 }
 
 test "a post that's out of view only changes by a repair" {
   rule = "a post that's out of view only changes by a repair"
-  expect try_post("ann", 2, post => { post.wording = polite }) == rule
+  expect try_edit(2, polite.body) == rule
   expect try_repair(2, polite.body, 1) is none
 }
 
 test "no text is put back while its flags stand upheld" {
   rule = "no text is put back while its flags stand upheld, unless it also stands cleared"
-  expect try_post("ann", 3, post => { post.wording.body = "You fool." }) == rule
-  expect try_post("ann", 3, post => { post.wording.body = " You\nfool." }) == rule
-  expect try_post("ann", 3, post => { post.wording.body = "You\u{a0}fool." }) == rule
-  expect try_post("ann", 3, post => { post.wording.body = "Sorry." }) is none
+  expect try_edit(3, "You fool.") == rule
+  expect try_edit(3, " You\nfool.") == rule
+  expect try_edit(3, "You\u{a0}fool.") == rule
+  expect try_edit(3, "Sorry.") is none
+}
+
+test "after ten edits, a post is only edited once a minute" {
+  rule = "after ten edits, a post is only edited once a minute"
+  expect try_edit(1, "Sorry.") is none
+  expect try_edit(6, "Sorry.") == rule
+  expect try_post("ann", 1, post => { post.wording = polite }) == rule
+  expect try_post("ann", 6, post => { post.revisions = Revisions {} }) == rule
+  expect try_post("ann", 6, post => { post.is_deleted = true }) is none
 }
 
 test "a topic takes no reply while a ruling to remove its first post stands" {
