@@ -45,6 +45,7 @@ To keep those honest:
 - Upholding a case removes the post. If the author has changed it since it was flagged, the moderator may uphold the flags and keep the new text, which can still be flagged.
 - An edit or a repair is refused if it would change the post to any text that was flagged in one of that post's cases whose flags stand upheld. Title and body are compared together, and spacing is ignored. The author is told "A moderator upheld flags on that text, so it can't be put back.", and keeps what they typed. A refused repair isn't used up.
 - That refusal ends if the ruling is reversed to a rejection. It doesn't apply to a text that another case has cleared exactly, spacing included, or to saving a post unchanged.
+- A flag or a ruling is refused if the post has changed since it was read. So that an author can't dodge them, a post that has had ten edits can only be edited once a minute. A repair or a deletion never has to wait.
 - A repair has to change more than spacing. The post then can't be edited until its case is ruled on. The repair isn't given back if the flags are rejected.
 - A repair brings the post back at once, since the moderators may be away for days. The case stays in the queue, and the moderator sees both texts.
 - The chance to repair a hidden post lasts until a moderator rules. A post that's been removed can't be repaired.

@@ -38,7 +38,12 @@ pub fn State.add_reply(edit self, tx: Tx, topic_id: Int, body: Body) -> Int {
 }
 
 pub fn State.revise_post(edit self, tx: Tx, id: Int, change: Edit<Wording>) -> Wording {
-  claim if (old self).fair_edit(tx.user_id, id, :revise, change) is not none { succeeds }
+  claim if (old self).fair_edit(tx.user_id, id, :revise, change) is not none
+      and (old @posts).row(id) is some(post)
+      and (post.revisions.count < 10 or tx.now - post.revisions.last_at >= 1m) {
+    succeeds
+  }
+
   claim if succeeds {
     @posts.row(id)?.wording == result and (old self).typed(id, change) == result
   }
@@ -47,6 +52,9 @@ pub fn State.revise_post(edit self, tx: Tx, id: Int, change: Edit<Wording>) -> W
   saved = visible.post
   wording = reworded(visible, change)
   if wording == saved.wording { return wording }
+  if not saved.revisions.allow_another(tx.now) {
+    fail calls.forbidden("You've edited this post many times. Wait a minute, and save it again.")
+  }
 
   revisions = Revisions { count: saved.revisions.count + 1, last_at: tx.now }
   @posts.put(id, Post { ..saved, wording, is_edited: true, revisions })

@@ -30,7 +30,13 @@ type ModelCase {
   verdict: Verdict? = none,
 }
 
-type ModelPost { body: Int = 0, cases: List<ModelCase> = [], is_deleted: Bool = false }
+type ModelPost {
+  body: Int = 0,
+  edit_count: Int = 0,
+  cases: List<ModelCase> = [],
+  is_deleted: Bool = false,
+}
+
 type Tally { upheld: Int = 0, ruled: Int = 0 }
 
 fn ModelPost.is_cleared(self) -> Bool {
@@ -76,6 +82,9 @@ fn ModelPost.revise(edit self, body: Int) -> Int {
   }
 
   if not @may_say(body) { return 400 }
+  if body == @body { return 200 }
+  if @edit_count == 10 { return 403 }  // No history lasts a minute.
+  @edit_count += 1
   @body = body
   200
 }

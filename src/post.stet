@@ -3,6 +3,7 @@ import unicode
 import ../share/boards { Board }
 
 const excerpt_bytes = 160
+const quick_edits = 10
 
 // A form shows the message that follows each `where`.
 pub type Title = Text
@@ -34,6 +35,11 @@ pub data Topic { board: Board, last_post_id: Int }
 
 // How often a post's text has changed, apart from its repair, and when it last did.
 pub data Revisions { count: Int = 0, last_at: Moment = Moment.epoch() }
+
+// A post that never stopped changing could never be flagged or ruled on.
+pub fn Revisions.allow_another(self, now: Moment) -> Bool {
+  @count < quick_edits or now - @last_at >= 1m
+}
 
 pub data Post {
   topic_id: Int,

@@ -98,6 +98,30 @@ test "an author edits a post, and then deletes it" with test_tabs {
   })
 }
 
+test "an eleventh edit waits a minute, and its author keeps what they typed" with test_tabs {
+  play(() => {
+    ann = joined("ann")
+    id = started(ann)
+    for number in 1..=10 { revise_to(ann, id, "Draft {number}") }
+    revise_to(ann, id, "Draft 10")
+    tab = ann.open_tab("/topics/1")
+    tab.click("Edit")
+    tab.type("Your post", "Draft 11")
+    wait(55s)
+    tab.click("Save")
+    expect tab.is_visible("You've edited this post many times. Wait a minute, and save it again.")
+    wait(5s)
+    tab.click("Save")
+    expect tab.texts(css(".words")) == ["Draft 11"]
+    expect revise_to(ann, id, "Draft 12") fails e and e.message.contains("Wait a minute")
+
+    // A repair and a deletion don't have to wait.
+    all_flag(three_newcomers(), id)
+    repair_to(ann, id, "Sorry.")
+    ann.send(Server.posts.delete(version(ann, id)))
+  })
+}
+
 // ## Repairs
 
 pub fn repair_to(author: TestClient, id: Int, body: Body) {
