@@ -81,6 +81,26 @@ test "a visitor can't read, and a reply isn't a topic" {
   })
 }
 
+test "one member can't fill the server with posts, even by deleting them" {
+  play(() => {
+    (ann, bo) = (joined("ann"), joined("bo"))
+    for _ in 0..100 { _ = ann.send(Server.topics.reply(started(ann), "Anyone?")) }
+    ann.send(Server.posts.delete(version(ann, 1)))
+    kill()
+    scenarios.start([])
+
+    refusal = "You've written 200 posts today, which is the most that anyone can."
+    expect started(ann) fails e and e.message == refusal
+    expect ann.send(Server.topics.reply(started(bo), "Anyone?")) fails e and e.message == refusal
+
+    // The scene began just after 09:00 UTC.
+    scenarios.wait(14h)
+    expect started(signed_in("ann")) fails e and e.message == refusal
+    scenarios.wait(1h)
+    expect started(signed_in("ann")) == 202
+  })
+}
+
 // ## Through the page
 
 test "a newcomer starts a topic, and sees a reply arrive" with test_tabs {
