@@ -102,6 +102,16 @@ pub State is saved_state.Stored {
     )
     proved require kept_closed
 
+    within_quota = posts.all_changes(before.posts, (_, old_post, new_post) => {
+      post = new_post else return true
+      if old_post is some(was) { return post.written_at == was.written_at }
+      post.written_at == tx.now
+        and posts.count_by(it => it.author_day, (post.author_id, time.date(tx.now))) <= 200
+    })
+
+    kept_quota = tx.keeps_rule("nobody writes more than 200 posts in a day", within_quota)
+    proved require kept_quota
+
     history_grows = cases.all_changes(before.cases, (_, old_case, new_case) => {
       new_case is some(case) and case.continues(old_case else Case {})
     })

@@ -9,6 +9,7 @@ part rules
 
 import calls { Edit, Seen }
 import error
+import time
 import unicode
 import server/backend { Staff, User }
 import server/members
@@ -60,12 +61,17 @@ pub TopicIndexes is store.Indexes<Int, Topic> {
   fn add_keys(edit self, _id: Int, topic: Topic) { @last_post.add(topic.last_post_id) }
 }
 
-pub data PostIndexes { topic: store.Index<Int>, author: store.Index<Text> }
+pub data PostIndexes {
+  topic: store.Index<Int>,
+  author: store.Index<Text>,
+  author_day: store.Index<(Text, time.Date)>,
+}
 
 pub PostIndexes is store.Indexes<Int, Post> {
   fn add_keys(edit self, _id: Int, post: Post) {
     @topic.add(post.topic_id)
     if not post.is_deleted { @author.add(post.author_id) }
+    @author_day.add((post.author_id, time.date(post.written_at)))
   }
 }
 

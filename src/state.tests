@@ -154,6 +154,19 @@ test "a topic takes no reply while a ruling to remove its first post stands" {
   expect try_post("ann", 2, post => { post.topic_id = topic_id }) == rule
 }
 
+test "nobody writes more than 200 posts in a day" {
+  rule = "nobody writes more than 200 posts in a day"
+  count = each(200, 201)
+  broken = try_change("bo", current => {
+    for i in 0..count { current.posts.insert(new_id + i, post_by("bo")) }
+  })
+
+  expect if count == 200 { broken is none } else { broken == rule }
+  another_day = Moment.epoch() + 24h
+  expect try_new_post("bo", Post { ..post_by("bo"), written_at: another_day }) == rule
+  expect try_post("ann", 1, post => { post.written_at = another_day }) == rule
+}
+
 test "no flag or ruling is changed or erased" {
   rule = "no flag or ruling is changed or erased"
   expect try_change("mo", moderator, current => current.cases.remove((1, 1))) == rule
