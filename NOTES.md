@@ -56,4 +56,5 @@ To keep those honest:
 - Deleting a post can't be undone. Nobody is shown its text again, except that moderators still see any version that was flagged.
 - Nobody can join or be invited with a name that another member has, whatever its case or spacing.
 - Wherever spacing is ignored, that means any Unicode whitespace, such as a no-break space.
+- A member can write 200 posts in a day, counting topics, replies and any that they've deleted. The day ends at midnight UTC.
 - A title has up to 120 characters, a post 5,000 and a note 500. Search looks at each topic's title and first post.

@@ -1,6 +1,8 @@
 // The ways in which the forum's tables change. Each acts for the user that `tx` names.
 part of state
 
+const max_daily_posts = 200
+
 // Posts show only a name, so a second member with the same one could get the first into trouble.
 pub fn State.give_name(edit self, member_id: Str, name: UserName) {
   if @names.all_with_key(it => it.name, name_key(name)).keys().any(id => id != member_id) {
@@ -12,15 +14,19 @@ pub fn State.give_name(edit self, member_id: Str, name: UserName) {
 
 // Returns the topic's id, which is also its first post's.
 pub fn State.start_topic(edit self, tx: Tx, board: Board, wording: Wording) -> Int {
-  id = @posts.size() + 1
-  @posts.insert(id, Post { topic_id: id, author_id: tx.user_id, wording, written_at: tx.now })
+  claim succeeds == ((old self).posts_today(tx) < 200)
+  claim if succeeds {
+    @posts.row(result)?.wording == wording and @topics.row(result)?.board == board
+  }
+
+  id = @add_post(tx, none, wording)
   @topics.insert(id, Topic { board, last_post_id: id })
   id
 }
 
 pub fn State.add_reply(edit self, tx: Tx, topic_id: Int, body: Body) -> Int {
   spec is_removed = (old self).saved_cases_on(topic_id).any(case => case.verdict() == :remove)
-  claim if (old @topics).has(topic_id) and not is_removed { succeeds }
+  claim if (old @topics).has(topic_id) and not is_removed and (old self).posts_today(tx) < 200 { succeeds }
   claim if succeeds {
     @posts.row(result) is some(post) and post.topic_id == topic_id and post.wording.body == body
   }
@@ -30,11 +36,25 @@ pub fn State.add_reply(edit self, tx: Tx, topic_id: Int, body: Body) -> Int {
     fail calls.forbidden("A moderator has removed this topic, so it takes no more replies.")
   }
 
-  id = @posts.size() + 1
-  wording = Wording { title: none, body }
-  @posts.insert(id, Post { topic_id, author_id: tx.user_id, wording, written_at: tx.now })
+  id = @add_post(tx, topic_id, Wording { title: none, body })
   @topics.put(topic_id, Topic { ..topic, last_post_id: id })
   id
+}
+
+// Posts stay in memory for good, so without a limit one member could fill it in seconds.
+fn State.add_post(edit self, tx: Tx, replies_to: Int?, wording: Wording) -> Int {
+  if @posts_today(tx) >= max_daily_posts {
+    fail calls.forbidden("You've written {max_daily_posts} posts today, which is the most that anyone can.")
+  }
+
+  id = @posts.size() + 1
+  topic_id = replies_to else id
+  @posts.insert(id, Post { topic_id, author_id: tx.user_id, wording, written_at: tx.now })
+  id
+}
+
+fn State.posts_today(self, tx: Tx) -> Int {
+  @posts.count_by(it => it.author_day, (tx.user_id, time.date(tx.now)))
 }
 
 pub fn State.revise_post(edit self, tx: Tx, id: Int, change: Edit<Wording>) -> Wording {
