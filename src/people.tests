@@ -1,5 +1,5 @@
 import test_tabs { open_tab }
-import server/scenarios { TestClient, anonymous, checkpoint }
+import server/scenarios { TestClient, anonymous, checkpoint, start }
 import ./account { mailed_code, signed_in }
 import ./main { play }
 import ./people
@@ -67,6 +67,24 @@ test "a name is taken whichever kind of space is typed in it" with scenarios {
     admin = signed_in("admin")
     admin.send(Server.people.invite("Ann Lee", "ann@example.com", :member))
     expect admin.send(Server.people.invite("Ann\u{a0}Lee", "bo@example.com", :member)) fails e
+      and e.message == "Another member has that name."
+  })
+}
+
+test "an admin who is added at a start gets a name that nobody has" with scenarios {
+  play(() => {
+    signed_in("admin").send(Server.people.invite("admin  2", "ann@example.com", :member))
+    start(["ADMIN_EMAIL=rescuer@example.com"])
+    expect signed_in("rescuer").send(Server.people.list()).map(it => it.name).sorted()
+      == ["Admin", "Admin 3", "admin  2"]
+  })
+}
+
+test "nobody passes for another member by adding what can't be seen" with scenarios {
+  play(() => {
+    admin = signed_in("admin")
+    name: UserName = each("Admin\u{200b}", "Ad\u{ad}min", "Admin\u{0}")
+    expect admin.send(Server.people.invite(name, "bo@example.com", :member)) fails e
       and e.message == "Another member has that name."
   })
 }
