@@ -26,7 +26,10 @@ pub fn State.start_topic(edit self, tx: Tx, board: Board, wording: Wording) -> I
 
 pub fn State.add_reply(edit self, tx: Tx, topic_id: Int, body: Body) -> Int {
   spec is_removed = (old self).saved_cases_on(topic_id).any(case => case.verdict() == :remove)
-  claim if (old @topics).has(topic_id) and not is_removed and (old self).posts_today(tx) < 200 { succeeds }
+  claim if (old @topics).has(topic_id) and not is_removed and (old self).posts_today(tx) < 200 {
+    succeeds
+  }
+
   claim if succeeds {
     @posts.row(result) is some(post) and post.topic_id == topic_id and post.wording.body == body
   }
@@ -44,7 +47,9 @@ pub fn State.add_reply(edit self, tx: Tx, topic_id: Int, body: Body) -> Int {
 // Posts stay in memory for good, so without a limit one member could fill it in seconds.
 fn State.add_post(edit self, tx: Tx, replies_to: Int?, wording: Wording) -> Int {
   if @posts_today(tx) >= max_daily_posts {
-    fail calls.forbidden("You've written {max_daily_posts} posts today, which is the most that anyone can.")
+    fail calls.forbidden(
+      "You've written {max_daily_posts} posts today, which is the most that anyone can."
+    )
   }
 
   id = @posts.size() + 1

@@ -14,6 +14,13 @@ pub State is saved_state.Stored {
     only_own_name = names.all_changes(before.names, (member_id, _, _) => member_id == tx.user_id)
     tx.guard_rule("only moderators can set someone else's name", only_own_name or is_moderator)
 
+    names_differ = names.all_new_values(
+      before.names,
+      name => name_key(name),
+      key => names.count_by(it => it.name, key) == 1,
+    )
+    tx.guard_rule("nobody is given a name that another member has", names_differ)
+
     only_own_posts = posts.all_old_rows(before.posts, post => post.author_id == tx.user_id)
       and posts.all_new_values(before.posts, post => post.author_id, id => id == tx.user_id)
     kept_own_posts = tx.keeps_rule("only its author writes or changes a post", only_own_posts)

@@ -37,6 +37,13 @@ fn try_change(user_id: Str, role: Int = 0, make_edit: fn(edit State)) -> Text? {
   tx.broken_rule.map(broken => Text("{broken}"))
 }
 
+fn try_names(one: UserName, other: UserName) -> Text? {
+  try_change("mo", moderator, current => {
+    current.names.put("ann", one)
+    current.names.put("bo", other)
+  })
+}
+
 fn try_post(user_id: Str, id: Int, change: fn(edit Post)) -> Text? {
   try_change(user_id, moderator, current => { _ = current.posts.update(id, change) })
 }
@@ -79,6 +86,21 @@ test "only moderators can set someone else's name" {
   expect try_change("ann", current => current.names.put("ann", "Ann")) is none
   expect try_change("bo", current => current.names.put("ann", "Ann")) == rule
   expect try_change("bo", moderator, current => current.names.put("ann", "Ann")) is none
+}
+
+test "nobody is given a name that another member has, whatever is hidden in it" {
+  rule = "nobody is given a name that another member has"
+  expect try_names("Ann Lee", "Ann Lea") is none
+  expect try_names("Ann Lee", " ann  LEE") == rule
+
+  // Unicode lists the characters that aren't drawn.
+  for range in (unicode.property_ranges("Default_Ignorable_Code_Point")
+      else panic("it's known")).chunks(2) {
+    for code in range[0]..=min(range[1], range[0] + 16) {
+      unseen = Char.of(code) else panic("it's a character")
+      expect try_names("Ann Lee", "{unseen}A{unseen}nn {unseen} Lee{unseen}") == rule
+    }
+  }
 }
 
 test "only its author writes or changes a post" {
