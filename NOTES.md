@@ -54,7 +54,7 @@ To keep those honest:
 - A topic's title is part of its first post, and is hidden with it. Such a topic is only listed if it has replies.
 - A topic takes no replies, and offers no reply form, while a ruling to remove its first post stands, whether or not that post is deleted. It opens again once no such ruling stands. A topic that's only deleted takes replies, and a deleted post shows as deleted whatever has been ruled.
 - Deleting a post can't be undone. Nobody is shown its text again, except that moderators still see any version that was flagged.
-- Nobody can join or be invited with a name that another member has, whatever its case or spacing.
+- Nobody can join or be invited with a name that another member has, whatever its case or spacing, and leaving out invisible characters. An admin whom a start adds is called Admin, or else the first of Admin 2, Admin 3 and so on that's free.
 - Wherever spacing is ignored, that means any Unicode whitespace, such as a no-break space.
 - A member can write 200 posts in a day, counting topics, replies and any that they've deleted. The day ends at midnight UTC.
 - A title has up to 120 characters, a post 5,000 and a note 500. Search looks at each topic's title and first post.

@@ -12,6 +12,17 @@ pub fn State.give_name(edit self, member_id: Str, name: UserName) {
   @names.put(member_id, name)
 }
 
+// Returns the first of "Admin", "Admin 2" and so on that nobody has.
+pub fn State.free_admin_name(self) -> UserName {
+  var name = "Admin", number = 1
+  while @names.count_by(it => it.name, name_key(name)) > 0 {
+    number += 1
+    name = "Admin {number}"
+  }
+
+  UserName.of(name) else panic("a numbered name is short")
+}
+
 // Returns the topic's id, which is also its first post's.
 pub fn State.start_topic(edit self, tx: Tx, board: Board, wording: Wording) -> Int {
   claim succeeds == ((old self).posts_today(tx) < 200)

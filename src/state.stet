@@ -52,8 +52,16 @@ pub NameIndexes is store.Indexes<Text, UserName> {
   fn add_keys(edit self, _id: Text, name: UserName) { @name.add(name_key(name)) }
 }
 
-// A page draws any run of spaces as one.
-fn name_key(name: Str) -> Text { unicode.name_key(one_line(name)) }
+// A page draws any run of spaces as one, and some characters as nothing.
+fn name_key(name: Str) -> Text {
+  var drawn = ""
+  for char in name.chars {
+    is_control = unicode.category(char) is :control and not char.is_space()
+    if not is_control and not unicode.is_default_ignorable(char) { drawn.push_char(char) }
+  }
+
+  unicode.name_key(one_line(drawn))
+}
 
 pub data TopicIndexes { last_post: store.Index<Int> }
 
