@@ -138,6 +138,17 @@ test "a moderator can't see or rule on their own post's case, and a member can't
   })
 }
 
+test "a case's file has no time that could match a flag to its flagger's reply" {
+  play(() => {
+    (ann, bo, mo) = (joined("ann"), joined("bo"), signed_in("admin"))
+    _ = bo.send(Server.topics.reply(started(ann), "That's rude."))
+    flag(bo, 1)
+    wait(1h)
+    flag(joined("cy"), started(ann))
+    expect file_on(mo, 1).flags == file_on(mo, 3).flags
+  })
+}
+
 test "a ruling is refused if the post was edited or flagged since the moderator looked" {
   play(() => {
     (ann, bo, mo) = (joined("ann"), joined("bo"), signed_in("admin"))
