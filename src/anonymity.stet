@@ -114,14 +114,17 @@ spec fn act_alike(one: Case, other: Case, wording: Wording) -> Bool {
 
 // ## What a moderator is shown
 
-// These have the same flags, but from anyone at all, apart from the reader's own.
+// These have the same flags, but raised at any time and by anyone, apart from the reader's own.
 pub spec fn differ_only_in_flaggers(one: Case, other: Case, reader_id: Str) -> Bool {
   one.number == other.number
     and one.rulings == other.rulings
     and one.flags.size == other.flags.size
     and every i in 0..one.flags.size {
-      other.flags[i] == Flag { ..one.flags[i], flagger_id: other.flags[i].flagger_id }
-        and (one.flags[i].flagger_id == reader_id) == (other.flags[i].flagger_id == reader_id)
+      other.flags[i] == Flag {
+        ..one.flags[i],
+        flagger_id: other.flags[i].flagger_id,
+        raised_at: other.flags[i].raised_at,
+      } and (one.flags[i].flagger_id == reader_id) == (other.flags[i].flagger_id == reader_id)
     }
 }
 

@@ -49,7 +49,7 @@ pub fn news_names_no_flagger(one: State, other: State, user: User) -> Bool {
   one.unread_news(user) == other.unread_news(user)
 }
 
-// A moderator sees each flag's record and note, so here only the flaggers may differ.
+// A moderator sees each flag's record and note, so here only the flaggers and times may differ.
 pub fn file_names_no_flagger(
   one: State,
   other: State,
