@@ -39,7 +39,7 @@ To keep those honest:
 - A post's flags gather in one case until that's ruled on or the post is repaired. Later flags open a new case. One flag is enough to put a case in the queue, and among equal weights the oldest comes first. The 100 heaviest are listed.
 - A flag can't be taken back, and a member can have at most 20 waiting. A hidden post takes no more flags.
 - An author isn't told of flags until they hide the post or are ruled on. My posts then shows a count until they repair it or mark it as read, and no mail is sent. They see the reasons and the moderator's note, but not the flags' notes, number, weights or times.
-- Moderators don't see who flagged, since they write posts too. They see each flag's reason, note, weight and record, with no name.
+- Moderators don't see who flagged, since they write posts too. They see each flag's reason, note, weight and record, with no name or time.
 - A moderator may rule on a post that they flagged. That's how they remove abuse on sight, and with only two of them a case could otherwise be stuck.
 - Rejecting a case clears each text that was flagged in it, for that post. Editing back to a cleared text makes it cleared again.
 - Upholding a case removes the post. If the author has changed it since it was flagged, the moderator may uphold the flags and keep the new text, which can still be flagged.

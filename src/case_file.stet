@@ -15,11 +15,11 @@ pub data CaseVersion {
   wording_now: Wording?,  // none if the post has been deleted
 }
 
+// This has no time, which could be matched to a reply from the flagger.
 pub data ShownFlag {
   reason: Reason,
   note: Text,
   record: Record,
-  raised_at: Moment,
   text_index: Int,  // which of the file's `flagged_texts` it's about
   is_mine: Bool,
 }
@@ -66,7 +66,6 @@ pub fn CaseFile.new(
     reason: flag.reason,
     note: flag.note,
     record: flag.record,
-    raised_at: flag.raised_at,
     text_index: flagged_texts.find(flag.wording) else panic("each flagged text is listed"),
     is_mine: flag.flagger_id == reader_id,
   })

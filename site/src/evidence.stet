@@ -4,7 +4,6 @@ import extra/prose_diff { Paragraph }
 import ../../share/weights { Record }
 import ../../src/case_file { CaseFile }
 import ../../src/post { Wording }
-import ./parts { Ago }
 
 pub view FlaggedTexts(file: CaseFile) {
   for i, wording in file.flagged_texts key i {
@@ -52,7 +51,6 @@ pub view FlagList(file: CaseFile) {
             if file.flagged_texts.size > 1 {
               <span class="version">"on version {flag.text_index + 1}"</span>
             }
-            <Ago moment={flag.raised_at}/>
           </p>
           if not flag.note.is_blank() { <q>{flag.note}</q> }
         </div>
