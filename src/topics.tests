@@ -35,6 +35,7 @@ test "topics are found by their board, and by words in their first post" {
     expect titles(ann, board: :general) == ["Café tables"]
     expect titles(ann, "FREE") == ["Free seeds?", "Café tables"]
     expect titles(ann, "collect cafe") == ["Café tables"]
+    expect titles(ann, "collect\u{3000}cafe\u{a0}") == ["Café tables"]
     expect titles(ann, "seeds", :general).is_empty()
   })
 }
