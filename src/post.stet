@@ -18,6 +18,8 @@ pub type Body = Text
 // that it's flagged, hidden and cleared along with the body.
 pub data Wording { title: Title?, body: Body }
 
+pub fn Wording.whole_text(self) -> Text { "{@title else ""} {@body}" }
+
 // The start of the body, on one line.
 pub fn Wording.excerpt(self) -> Text {
   line = one_line(@body)

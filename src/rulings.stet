@@ -1,10 +1,10 @@
 // The cases that have been ruled on, where a moderator finds one to reverse.
 import fields
-import text_search
 import extra/data_table { Query, ServerPage }
 import server/backend { Staff }
 import ../share/terms { Verdict }
 import ./case_file { CaseFile }
+import ./searching { Words }
 import ./state { State }
 
 pub data RuledCase {
@@ -23,7 +23,7 @@ pub RuledCase is fields.Fields
 
 export query list(staff: Staff, db: State, query: Query) -> ServerPage<RuledCase> {
   var keys = db.ruled_cases(staff)
-  (words, verdicts) = (query.search_words(), query.filter_values("verdict"))
+  (words, verdicts) = (Words(query.search), query.filter_values("verdict"))
   if query.is_filtered() {
     keys.retain(key => matches(db.case_file(staff, key), words, verdicts))
   }
@@ -38,11 +38,10 @@ export query list(staff: Staff, db: State, query: Query) -> ServerPage<RuledCase
   }
 }
 
-fn matches(file: CaseFile, words: [Text], verdicts: [Text]) -> Bool {
+fn matches(file: CaseFile, words: Words, verdicts: [Text]) -> Bool {
   RuledCase { author, moderator, verdict, .. } = ruled(file)
-  texts = file.flagged_texts.map(it => "{it.title else ""} {it.body}") + [author, moderator]
-  (verdicts.is_empty() or verdicts.has(verdict.name))
-    and words.all(word => texts.any(text => text_search.contains(text, word)))
+  texts = file.flagged_texts.map(it => it.whole_text()) + [author, moderator]
+  (verdicts.is_empty() or verdicts.has(verdict.name)) and words.are_all_in(texts.join(" "))
 }
 
 fn ruled(file: CaseFile) -> RuledCase {

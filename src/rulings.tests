@@ -29,6 +29,7 @@ test "a moderator finds the rulings on other people's posts, with the latest fir
     tab.visit("/rulings?search=SEEDS")
     expect tab.texts(css(".row-link")) == ["Buy my seeds."]
 
+    expect mo.send(Server.rulings.list(Query { search: "ANN\u{3000}seeds" })).total == 1
     cleared = mo.send(Server.rulings.list(Query {}.with_filter_value("verdict", "clear")))
     expect cleared.total == 1 and cleared.rows[0].post_id == 2
   })

@@ -1,8 +1,8 @@
 // Listing topics, reading them, starting them and replying.
-import text_search
 import server/backend { Tx, User }
 import ../share/boards { Board }
 import ./post { Body, Title, Topic, Wording }
+import ./searching { Words }
 import ./shown_post { ShownPost }
 import ./state { State }
 
@@ -44,6 +44,7 @@ export query list(
   search: Search,
   before: Text?,
 ) -> TopicPage {
+  words = Words(search)
   by_activity = db.topics.all_by(it => it.last_post).reversed()
   page = by_activity.page<ListedTopic>(before else "", topics_per_page, (id, topic) => {
     if board is not none and board != topic.board { return none }
@@ -51,7 +52,7 @@ export query list(
     // Only what this user may read is searched, or a search could spell out a hidden post.
     first = db.shown_post(user, id)
     is_worth_listing = first.wording is not none or topic.last_post_id != id
-    if is_worth_listing and has_words(first, search) {
+    if is_worth_listing and words.are_all_in(first.wording?.whole_text() else "") {
       listed(db, user, first, topic)
     } else {
       none
@@ -59,13 +60,6 @@ export query list(
   })
 
   TopicPage { topics: page.items, next: page.next }
-}
-
-fn has_words(first: ShownPost, search: Str) -> Bool {
-  wording = first.wording else return search.is_blank()
-  search.words().list().all(word => {
-    text_search.contains(wording.title else "", word) or text_search.contains(wording.body, word)
-  })
 }
 
 fn listed(db: State, user: User, first: ShownPost, topic: Topic) -> ListedTopic {
