@@ -29,6 +29,7 @@ textarea { min-height: 6rem }
 textarea.tall { min-height: 12rem }
 
 .byline {
+  overflow-wrap: anywhere;
   display: flex;
   flex-wrap: wrap;
   align-items: center;
