@@ -244,6 +244,17 @@ pub fn State.add_ruling(edit self, tx: Tx, seen: Seen<CaseVersion>, verdict: Ver
     succeeds
   }
 
+  // No ruling covers a flag, a ruling or a text that its moderator didn't see, and none keeps a
+  // text that its own case flagged.
+  claim if succeeds
+      and (old @cases).row(seen_key) is some(was)
+      and (old @posts).row(seen_key.0) is some(post) {
+    seen.value.flag_count == was.flags.size
+      and seen.value.ruling_count == was.rulings.size
+      and (post.is_deleted or seen.value.wording_now == post.wording)
+      and (verdict is not :keep_edit or every flag in was.flags { flag.wording != post.wording })
+  }
+
   // The ruling goes last, so it's the one that stands, and nothing else changes.
   claim if succeeds {
     (old @cases).row(seen_key) is some(was)
