@@ -194,22 +194,24 @@ test "the forum agrees with a plain model, through any history and a restart" wi
     flaggers = List.filled_by(flagger_count, i => joined("member-{i}"))
     cast = Cast { author: joined("ann"), moderator: signed_in("admin"), flaggers }
     var tallies = List.filled(flagger_count, Tally {}), waiting = List<(Int, Int, Int)>()
-    for _ in 1..=8 {
+    for round in 1..=8 {
+      // One alone would run out of replies for the day.
+      reader = cast.flaggers[round % flagger_count]
       id = started(cast.author, body: bodies[0])
       var model = ModelPost {}
       for _ in 0..30 {
         take_step(cast, mix, id, edit model, edit tallies, count => rng.below(count))
-        compare(cast.flaggers[0], id, model)
+        compare(reader, id, model)
       }
 
       // Deleting comes last, since only rulings can follow it.
       if rng.below(2) == 0 {
         cast.author.send(Server.posts.delete(version(cast.author, id)))
         model.is_deleted = true
-        compare(cast.flaggers[0], id, model)
+        compare(reader, id, model)
         for _ in 0..4 {
           rule_at_random(cast, mix, id, edit model, edit tallies, count => rng.below(count))
-          compare(cast.flaggers[0], id, model)
+          compare(reader, id, model)
         }
       }
 
