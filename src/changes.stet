@@ -218,7 +218,8 @@ pub fn State.raise_flag(edit self, tx: Tx, seen: Seen<PostVersion>, reason: Reas
   var open = @cases.get((id, number)) else Case { number }
   open.flags.push(Flag { flagger_id: tx.user_id, reason, note, wording, record, raised_at: tx.now })
   @cases.put((id, number), open)
-  if flagged.cases.is_empty() { @news_read.put((flagged.post.author_id, id), 0) }
+  news_key = (flagged.post.author_id, id)
+  if not @news_read.has(news_key) { @news_read.insert(news_key, 0) }
 }
 
 spec fn State.takes_flag(self, member_id: Str, seen: PostVersion) -> Bool {

@@ -8,7 +8,7 @@ pub State is saved_state.Stored {
   staff_role = Role.moderator.rank()  // The lowest rank for an export that takes `Staff`.
 
   fn rules(before: State, after: State, edit tx: saved_state.Tx) {
-    State { names, topics: _, posts, cases, news_read: _ } = after
+    State { names, topics: _, posts, cases, news_read } = after
     is_moderator = tx.role >= Role.moderator.rank()
 
     only_own_name = names.all_changes(before.names, (member_id, _, _) => member_id == tx.user_id)
@@ -163,6 +163,14 @@ pub State is saved_state.Stored {
     kept_fair_rulings =
       tx.keeps_rule("only a moderator rules, and never on their own post", fair_rulings)
     proved require kept_fair_rulings
+
+    // If a flag could bring old news back, the author would know that it had been raised.
+    only_own_news = news_read.all_changes(before.news_read, (key, old_count, new_count) => {
+      key.0 == tx.user_id or new_count == (old_count else 0)
+    })
+
+    kept_own_news = tx.keeps_rule("only its author marks a post as read or unread", only_own_news)
+    proved require kept_own_news
 
     // Only a post's last case can be open, so this leaves a flag just one case to join.
     joins_open_case = cases.all_changes(before.cases, (key, old_case, new_case) => {

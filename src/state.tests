@@ -24,7 +24,10 @@ fn sample_state() -> State {
   sample.cases.insert((5, 1), Case { flags: ["bo", "cy", "di"].map(id => flag_by(id)) })
   sample.posts.insert(6, Post { ..post_by("ann"), revisions: Revisions { count: 10 } })
   sample.cases.insert((6, 1), Case { flags: [flag_by("bo")], rulings: [ruling(:clear)] })
-  for id in 1..new_id { sample.news_read.insert(("ann", id), 0) }
+  for id in 1..new_id {
+    sample.news_read.insert(("ann", id), if id == 3 { 1 } else { 0 })
+  }
+
   sample
 }
 
@@ -235,6 +238,13 @@ test "a count of read news has a post, and is never removed" {
   expect try_change("ann", current => current.news_read.put(("ann", 2), 1)) is none
   expect try_change("ann", current => current.news_read.put(("ann", new_id), 1)) == rule
   expect try_change("ann", current => current.news_read.remove(("ann", 2))) == rule
+}
+
+test "only its author marks a post as read or unread" {
+  rule = "only its author marks a post as read or unread"
+  (id, count) = each((2, 1), (3, 0))
+  expect try_change("ann", current => current.news_read.put(("ann", id), count)) is none
+  expect try_change("bo", current => current.news_read.put(("ann", id), count)) == rule
 }
 
 test "only a moderator rules, and never on their own post" {
