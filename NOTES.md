@@ -1,7 +1,15 @@
 # Notes
 
 ## Open questions
-None.
+Each says what the forum does today, and what it could do instead. The first two weaken rule 2, so settle them before a release.
+
+1. **Should moderators see each flag's exact record?** They do, and a record such as "2 of 3 upheld" follows one member from flag to flag. If it becomes "3 of 4" just after a ruling on a moderator's own post, they know that this member flagged them. One signed note, or one flag that they watched arrive with a reply, then gives the name. Showing only a case's total would make that harder, but only a rough total would hide the record of a lone flagger.
+2. **May whoever runs the server also post?** Its log names the account behind every flag, and so does its data. The log's lines could be turned off, along with those for every other write. The data has to keep the names, since records are worked out from them.
+3. **Should a moderator rule on each text in a case separately?** One ruling covers them all. If an author edits flagged abuse into something harmless, and a friend flags that too, the edit can't be kept. Removing the post rewards the false flag. Rejecting the case costs the honest flagger and clears the abuse, which the author can then put back where nobody can flag it.
+4. **Should an edit go back to the queue if flags on that post stand upheld?** It doesn't. So after "Uphold, but keep the edit", the author can put the abuse back with an invisible character or a "!" in it, and no moderator hears until it's flagged again.
+5. **May an author learn which version was flagged?** After a ruling they can, by editing back to each and seeing which is cleared or refused. That tells them roughly when the flag came, and so perhaps who was reading. Hiding it would mean clearing or barring versions that nobody flagged.
+6. **Should names that only look alike be refused?** "Ann" with a Cyrillic A is accepted beside "Ann", and so is a name that's typed backward after a mark that reverses it. Refusing mixed alphabets and such marks would stop most of these, and some real names.
+7. **Are the limits on posts and edits right?** The brief gives none. They're 200 posts a day, and one edit a minute after a post's tenth. Someone with many accounts can still fill the server, and one mailbox is enough for those, as in ann+1@ and ann+2@. Joining by invitation only would stop that.
 
 ## Rules that always hold
 Who may see and do what:
