@@ -84,6 +84,7 @@ test "a member flags a post once, whatever the network does" with test_tabs {
     tab = crowd[2].open_tab("/topics/1")
     tab.click("Flag")
     expect tab.has_text(css("dialog"), "Your flag weighs 50, and it takes 150 to hide a post.")
+    expect tab.is_visible("Don't sign it. Moderators write posts too.")
     tab.click("Spam")
     tab.set_network(each(:ok, :lost_request(1), :lost_reply(1)))
     tab.click("Send flag")

@@ -354,3 +354,76 @@ test "a moderator who comes across abuse flags it, and goes straight to its case
     expect seen_by(ann, 1).case_numbers.is_empty() and seen_by(bo, 1).case_numbers.is_empty()
   })
 }
+
+// ## What a moderator learns of a flagger
+
+// Gives a new member a record, by a flag on a new post for each verdict.
+fn with_record(name: Str, author: TestClient, verdicts: [Verdict]) -> TestClient {
+  (member, mo) = (joined(name), signed_in("admin"))
+  for verdict in verdicts {
+    id = started(author)
+    flag(member, id)
+    rule_on(mo, id, verdict)
+  }
+
+  member
+}
+
+test "a moderator can't follow a member's record to learn who flagged their own post" {
+  play(() => {
+    (ann, (mo, _)) = (joined("ann"), invited("mo", :moderator))
+    bo = with_record("bo", ann, [:remove, :remove, :clear])
+    (before, mos_post, after) = (started(ann), started(mo), started(ann))
+    flag(bo, before, note: "Signed, Bo.")
+    flag(bo, mos_post)
+    rule_on(signed_in("admin"), mos_post, :remove)
+    flag(bo, after, note: "Signed, Bo.")
+    expect file_on(mo, after).flags == file_on(mo, before).flags
+    expect file_on(mo, after).weight == file_on(mo, before).weight
+  })
+}
+
+test "the queue goes by exact weights, but a moderator sees only rough ones" with test_tabs {
+  play(() => {
+    (ann, cy, mo) = (joined("ann"), joined("cy"), signed_in("admin"))
+    (bo, di) =
+      (with_record("bo", ann, [:remove, :remove, :clear]), with_record("di", ann, [:clear]))
+    flag(di, started(ann, body: "First."))
+    flag(cy, started(ann, body: "Second."))
+    flag(bo, started(ann, body: "Third."), :spam, "It's an advert.")
+
+    tab = mo.open_tab("/queue")
+    expect tab.texts(css(".queue .weight, .gist"))
+      == ["50+", "Third.", "50+", "Second.", "under 50", "First."]
+    expect queued_weights(mo) == [(7, 50), (6, 50), (5, 0)]
+    tab.click("Open the heaviest case")
+    expect tab.texts(css(".flag-total, .flags strong, .flags q"))
+      == ["1 flag, weighing 50+", "Spam", "It's an advert."]
+    sent = mo.post_call(Server.moderation.case_page(7, 1)).body
+    for secret in ["60", "upheld"] {
+      expect not sent.contains(secret) and not tab.screen().contains(secret)
+    }
+
+    bos_tab = bo.open_tab("/my-flags")
+    expect bos_tab.is_visible("Your next flag weighs 60")
+    expect bos_tab.texts(css("tbody td"))[1..4] == ["Spam", "60", "Waiting"]
+  })
+}
+
+test "a post is hidden by its exact weight, which its case and ruling round down" with test_tabs {
+  play(() => {
+    (ann, mo) = (joined("ann"), signed_in("admin"))
+    (bo, di) =
+      (with_record("bo", ann, [:remove, :remove, :clear]), with_record("di", ann, [:clear]))
+    id = started(ann)
+    all_flag([bo, joined("cy"), di], id)
+    tab = mo.open_tab("/cases/{id}/1")
+    expect tab.texts(css(".case .badge, .flag-total")) == ["Visible", "3 flags, weighing 100+"]
+    flag(joined("ed"), id)
+    tab.reload()
+    expect tab.texts(css(".case .badge, .flag-total")) == ["Hidden", "4 flags, weighing 150+"]
+    tab.click("Uphold and remove")
+    tab.visit("/rulings")
+    expect tab.texts(css("tbody td"))[..3] == ["You fool.", "ann", "150+"]
+  })
+}
