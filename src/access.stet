@@ -140,7 +140,7 @@ pub fn State.case_file(self, staff: Staff, key: CaseKey) -> CaseFile {
       and @posts.row(key.0) is some(post)
       and post.author_id != staff.id)
   claim if succeeds {
-    result.weight == @weight_of(key)
+    result.weight == @weight_of(key) / 50 * 50
       and result.version.post_id == key.0
       and result.version.number == @cases.row(key)?.number
   }

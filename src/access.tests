@@ -86,23 +86,26 @@ test "an author can't read a flag's note, even if they're a moderator" with scen
   })
 }
 
-// Ed's flag weighs 66 and Di's 50, so any sign of a weight would tell them apart.
-test "an author can't tell a flagger by their record, even if they're a moderator" with scenarios {
-  set_time_limit(5m)
+// Ed's flag weighs 66 and Di's 50, so any sign of an exact weight would tell them apart.
+test "neither the author nor a moderator can tell a flagger by their record" with scenarios {
+  set_time_limit(10m)
+  is_ruled = each(false, true)
   two_worlds.run(play, worlds => {
     ((ann, _), crowd, ed) = (invited("ann", :moderator), three_newcomers(), joined("ed"))
     all_flag(crowd[..2], started(ann))
     reverse_another_case(crowd[0], ed)
-    reverse_to(signed_in("admin"), 2, :remove)
+    admin = signed_in("admin")
+    reverse_to(admin, 2, :remove)
     third_flag = Server.flags.raise(version(ann, 1), :spam, "")
     _ = worlds.secretly_either(
       owner: ed,
-      outsiders: [ann],
+      outsiders: [ann, admin],
       () => ed.post_call(third_flag),
       () => crowd[2].post_call(third_flag),
     )
 
-    try_to_reverse([ann], signed_in("admin"))
+    if is_ruled { rule_on(admin, 1, :clear) }
+    try_to_reverse([ann, admin], admin)
   })
 }
 

@@ -114,15 +114,18 @@ spec fn act_alike(one: Case, other: Case, wording: Wording) -> Bool {
 
 // ## What a moderator is shown
 
-// These have the same flags, but raised at any time and by anyone, apart from the reader's own.
+// These have the same flags, but raised at any time and by anyone, apart from the reader's own. The
+// flaggers may have any records that leave the case's weight between the same multiples of 50.
 pub spec fn differ_only_in_flaggers(one: Case, other: Case, reader_id: Str) -> Bool {
   one.number == other.number
     and one.rulings == other.rulings
     and one.flags.size == other.flags.size
+    and one.weight() / 50 == other.weight() / 50
     and every i in 0..one.flags.size {
       other.flags[i] == Flag {
         ..one.flags[i],
         flagger_id: other.flags[i].flagger_id,
+        record: other.flags[i].record,
         raised_at: other.flags[i].raised_at,
       } and (one.flags[i].flagger_id == reader_id) == (other.flags[i].flagger_id == reader_id)
     }
@@ -131,7 +134,7 @@ pub spec fn differ_only_in_flaggers(one: Case, other: Case, reader_id: Str) -> B
 pub proof fn evidence_agrees(one: Case, other: Case, reader_id: Str) {
   require differ_only_in_flaggers(one, other, reader_id)
   claim look_alike(one, other, reader_id)
-  claim one.weight() == other.weight() and one.reasons() == other.reasons()
+  claim one.reasons() == other.reasons()
   claim one.flags.map(flag => flag.wording) == other.flags.map(flag => flag.wording)
 
   prove look_alike(one, other, reader_id)

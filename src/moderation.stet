@@ -30,7 +30,7 @@ export query queue(staff: Staff, db: State) -> Queue {
   claim succeeds
   claim if succeeds and db.is_valid() {
     every row in result.heaviest {
-      db.awaits(staff.id, row.case_key()) and row.weight == db.weight_of(row.case_key())
+      db.awaits(staff.id, row.case_key()) and row.weight == db.weight_of(row.case_key()) / 50 * 50
     }
   }
 

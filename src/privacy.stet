@@ -49,7 +49,8 @@ pub fn news_names_no_flagger(one: State, other: State, user: User) -> Bool {
   one.unread_news(user) == other.unread_news(user)
 }
 
-// A moderator sees each flag's record and note, so here only the flaggers and times may differ.
+// A moderator sees each flag's note, so here only the flaggers, their records and the times may
+// differ. The queue's rows and the list of rulings are made from these files alone.
 pub fn file_names_no_flagger(
   one: State,
   other: State,
