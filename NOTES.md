@@ -1,15 +1,14 @@
 # Notes
 
 ## Open questions
-Each says what the forum does today, and what it could do instead. The first two weaken rule 2, so settle them before a release.
+Each says what the forum does today, and what it could do instead. The first weakens rule 2, so settle it before a release.
 
-1. **Should moderators see each flag's exact record?** They do, and a record such as "2 of 3 upheld" follows one member from flag to flag. If it becomes "3 of 4" just after a ruling on a moderator's own post, they know that this member flagged them. One signed note, or one flag that they watched arrive with a reply, then gives the name. Showing only a case's total would make that harder, but only a rough total would hide the record of a lone flagger.
-2. **May whoever runs the server also post?** Its log names the account behind every flag, and so does its data. The log's lines could be turned off, along with those for every other write. The data has to keep the names, since records are worked out from them.
-3. **Should a moderator rule on each text in a case separately?** One ruling covers them all. If an author edits flagged abuse into something harmless, and a friend flags that too, the edit can't be kept. Removing the post rewards the false flag. Rejecting the case costs the honest flagger and clears the abuse, which the author can then put back where nobody can flag it.
-4. **Should an edit go back to the queue if flags on that post stand upheld?** It doesn't. So after "Uphold, but keep the edit", the author can put the abuse back with an invisible character or a "!" in it, and no moderator hears until it's flagged again.
-5. **May an author learn which version was flagged?** After a ruling they can, by editing back to each and seeing which is cleared or refused. That tells them roughly when the flag came, and so perhaps who was reading. Hiding it would mean clearing or barring versions that nobody flagged.
-6. **Should names that only look alike be refused?** "Ann" with a Cyrillic A is accepted beside "Ann", and so is a name that's typed backward after a mark that reverses it. Refusing mixed alphabets and such marks would stop most of these, and some real names.
-7. **Are the limits on posts and edits right?** The brief gives none. They're 200 posts a day, and one edit a minute after a post's tenth. Someone with many accounts can still fill the server, and one mailbox is enough for those, as in ann+1@ and ann+2@. Joining by invitation only would stop that.
+1. **May whoever runs the server also post?** Its log names the account behind every flag, and so does its data. The log's lines could be turned off, along with those for every other write. The data has to keep the names, since records are worked out from them.
+2. **Should a moderator rule on each text in a case separately?** One ruling covers them all. If an author edits flagged abuse into something harmless, and a friend flags that too, the edit can't be kept. Removing the post rewards the false flag. Rejecting the case costs the honest flagger and clears the abuse, which the author can then put back where nobody can flag it.
+3. **Should an edit go back to the queue if flags on that post stand upheld?** It doesn't. So after "Uphold, but keep the edit", the author can put the abuse back with an invisible character or a "!" in it, and no moderator hears until it's flagged again.
+4. **May an author learn which version was flagged?** After a ruling they can, by editing back to each and seeing which is cleared or refused. That tells them roughly when the flag came, and so perhaps who was reading. Hiding it would mean clearing or barring versions that nobody flagged.
+5. **Should names that only look alike be refused?** "Ann" with a Cyrillic A is accepted beside "Ann", and so is a name that's typed backward after a mark that reverses it. Refusing mixed alphabets and such marks would stop most of these, and some real names.
+6. **Are the limits on posts and edits right?** The brief gives none. They're 200 posts a day, and one edit a minute after a post's tenth. Someone with many accounts can still fill the server, and one mailbox is enough for those, as in ann+1@ and ann+2@. Joining by invitation only would stop that.
 
 ## Rules that always hold
 Who may see and do what:
@@ -39,6 +38,7 @@ To keep those honest:
 13. An author can't shake off flags by editing or deleting a post.
 14. No reply is added to a topic while a ruling to remove its first post stands.
 15. No edit or repair puts back a text whose flags stand upheld on that post, unless that text also stands cleared.
+16. What a moderator is sent of a case is the same whatever its flaggers' records are, so long as its rounded weight is the same.
 
 ## Other rules
 - A flag weighs 100 × (upheld + 1) ÷ (upheld + rejected + 2), rounded down. So a newcomer's weighs 50, and nobody's reaches 100. Flags that are still waiting don't count in a record.
@@ -47,7 +47,8 @@ To keep those honest:
 - A post's flags gather in one case until that's ruled on or the post is repaired. Later flags open a new case. One flag is enough to put a case in the queue, and among equal weights the oldest comes first. The 100 heaviest are listed.
 - A flag can't be taken back, and a member can have at most 20 waiting. A hidden post takes no more flags.
 - An author isn't told of flags until they hide the post or are ruled on. My posts then shows a count until they repair it or mark it as read, and no mail is sent. They see the reasons and the moderator's note, but not the flags' notes, number, weights or times.
-- Moderators don't see who flagged, since they write posts too. They see each flag's reason, note, weight and record, with no name or time.
+- Moderators don't see who flagged, since they write posts too. They see each flag's reason, its note, the version that it's about and whether it's their own, with no name, time, record or weight. Under the note, the flag's form says "Don't sign it. Moderators write posts too."
+- Wherever a moderator gets a case's weight, it's rounded down to a multiple of 50, and shown as "under 50", "50+", "100+" and so on. The queue's order and the hiding of posts go by exact weights, and members see their own record and weights exactly.
 - A moderator may rule on a post that they flagged. That's how they remove abuse on sight, and with only two of them a case could otherwise be stuck.
 - Rejecting a case clears each text that was flagged in it, for that post. Editing back to a cleared text makes it cleared again.
 - Upholding a case removes the post. If the author has changed it since it was flagged, the moderator may uphold the flags and keep the new text, which can still be flagged.

@@ -117,7 +117,10 @@ textarea.tall { min-height: 12rem }
   height: 2.9rem;
   border-radius: var(--radius);
   background: var(--muted);
+  font-size: .85rem;
   font-weight: 700;
+  line-height: 1.1;
+  text-align: center;
 }
 .weight.is-hiding { background: color-mix(in oklab, var(--amber) 28%, var(--card)) }
 .case, .case section { display: grid; grid-template-columns: minmax(0, 1fr); gap: .6rem }
@@ -128,9 +131,7 @@ textarea.tall { min-height: 12rem }
 .case textarea { min-height: 3rem }
 .exhibit { padding: .9rem 1.1rem; overflow-wrap: anywhere }
 .flags { display: grid; gap: .75rem; margin: 0; padding: 0; list-style: none }
-.flags li { display: flex; gap: .75rem }
-.flags li > div { align-self: center }
-.flags .weight { width: 2.3rem; height: 2.3rem }
+.flags li { padding-inline-start: .75rem; border-inline-start: 3px solid var(--border) }
 .past-ruling { display: grid; gap: .3rem }
 .past-ruling + form { margin-top: .4rem; padding-top: 1rem; border-top: 1px solid var(--border) }
 .is-reversed { color: var(--muted-foreground) }

@@ -1,6 +1,6 @@
 // A case as a moderator sees it. Nothing here names a flagger.
 import ../share/terms { Reason, Standing, Verdict }
-import ../share/weights { Record }
+import ../share/weights { RoughWeight, rounded_down }
 import ./case { Case }
 import ./docket { Docket }
 import ./permissions
@@ -15,11 +15,11 @@ pub data CaseVersion {
   wording_now: Wording?,  // none if the post has been deleted
 }
 
-// This has no time, which could be matched to a reply from the flagger.
+// This has no time, which could be matched to a reply from the flagger, and no record or weight,
+// which could be followed from one case to the next.
 pub data ShownFlag {
   reason: Reason,
   note: Text,
-  record: Record,
   text_index: Int,  // which of the file's `flagged_texts` it's about
   is_mine: Bool,
 }
@@ -31,7 +31,7 @@ pub data CaseFile {
   author: Text,
   standing: Standing,
   is_repaired: Bool,
-  weight: Int,
+  weight: RoughWeight,
   reasons: List<Reason>,
   flagged_texts: List<Wording>,
   flags: List<ShownFlag>,
@@ -65,7 +65,6 @@ pub fn CaseFile.new(
   flags = case.flags.map(flag => ShownFlag {
     reason: flag.reason,
     note: flag.note,
-    record: flag.record,
     text_index: flagged_texts.find(flag.wording) else panic("each flagged text is listed"),
     is_mine: flag.flagger_id == reader_id,
   })
@@ -75,7 +74,7 @@ pub fn CaseFile.new(
     author: name_of(docket.post.author_id),
     standing: docket.standing(),
     is_repaired: docket.post.repaired_case == case.number,
-    weight: case.weight(),
+    weight: rounded_down(case.weight()),
     reasons: case.reasons(),
     flagged_texts,
     flags,

@@ -84,6 +84,7 @@ test "a member flags a post once, whatever the network does" with test_tabs {
     tab = crowd[2].open_tab("/topics/1")
     tab.click("Flag")
     expect tab.has_text(css("dialog"), "Your flag weighs 50, and it takes 150 to hide a post.")
+    tab.type("Note for the moderators (optional)", "It's an advert.")
     expect tab.is_visible("Don't sign it. Moderators write posts too.")
     tab.click("Spam")
     tab.set_network(each(:ok, :lost_request(1), :lost_reply(1)))
@@ -119,6 +120,8 @@ test "a member sees their record, and watches a reversal correct it" with test_t
     wait(5s)
     expect tab.texts(css(".stats dd")) == ["3", "0", "3"]
       and tab.is_visible("Your next flag weighs 80")
+    expect tab.attribute(css(".part", text: "80"), "style")?.contains("40%") == true
+    expect tab.attribute(css(".weight-bar .line"), "style")?.contains("75%") == true
     tab.click("How flagging works")
     expect tab.texts(css(".part")) == ["50", "50", "50", "75", "75", "25", "25", "25", "25"]
   })

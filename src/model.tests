@@ -223,9 +223,18 @@ test "the forum agrees with a plain model, through any history and a restart" wi
     kill()
     start([])
     queue = cast.moderator.send(Server.moderation.queue())
+    waiting.sort_by(((weight, _, _)) => -weight)
     expect queue.total == waiting.size
-    expect queue.heaviest.map(it => (it.weight, it.post_id, it.number))
-      == waiting.sorted_by(((weight, _, _)) => -weight)
+    expect queue.heaviest.map(it => (Int(it.weight), it.post_id, it.number))
+      == waiting.map(((weight, id, number)) => (weight - weight % 50, id, number))
+
+    // Only the flaggers are shown exact weights.
+    listed = cast.flaggers.flat_map(member => member.send(Server.flags.mine()).flags)
+    for (weight, id, number) in waiting {
+      in_case = listed.filter(it => it.place.post_id == id and it.case_number == number)
+      expect in_case.sum(it => it.weight) == weight
+    }
+
     for i, tally in tallies {
       expect moderation.record_of(cast.flaggers[i])
         == Record { upheld: tally.upheld, rejected: tally.ruled - tally.upheld }

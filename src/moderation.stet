@@ -2,6 +2,7 @@
 import calls { Seen }
 import server/backend { Staff, Tx, User }
 import ../share/terms { Reason, Standing, Verdict }
+import ../share/weights { RoughWeight }
 import ./case { Note }
 import ./case_file { CaseFile, CaseVersion }
 import ./state { CaseKey, State }
@@ -14,7 +15,7 @@ pub data QueuedCase {
   number: Int,
   author: Text,
   excerpt: Text,
-  weight: Int,
+  weight: RoughWeight,
   reasons: List<Reason>,
   standing: Standing,
   is_repaired: Bool,

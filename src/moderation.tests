@@ -37,6 +37,12 @@ fn queued_weights(moderator: TestClient) -> List<(Int, Int)> {
   moderator.send(Server.moderation.queue()).heaviest.map(it => (it.post_id, it.weight))
 }
 
+// A moderator only gets a rough weight, so this adds up what the flaggers themselves are shown.
+fn exact_weight(flaggers: [TestClient], post_id: Int) -> Int {
+  listed = flaggers.flat_map(member => member.send(Server.flags.mine()).flags)
+  listed.filter(it => it.place.post_id == post_id and it.outcome is :waiting).sum(it => it.weight)
+}
+
 test "the queue has the heaviest case first, and among equals the one that was flagged first" {
   play(() => {
     (ann, crowd, mo) = (joined("ann"), three_newcomers(), signed_in("admin"))
@@ -74,7 +80,8 @@ test "rulings change what later flags weigh, so two proven members can hide a po
     rule_on(mo, 3, :clear)
     flag(crowd[2], started(ann))
     flag(crowd[0], started(ann))
-    expect queued_weights(mo) == [(5, 75), (4, 33)] and seen_by(ann, 5).standing is :visible
+    expect queued_weights(mo) == [(5, 50), (4, 0)] and seen_by(ann, 5).standing is :visible
+    expect exact_weight(crowd, 5) == 75 and exact_weight(crowd, 4) == 33
     flag(crowd[1], 5)
     expect seen_by(ann, 5).standing is :hidden
   })
@@ -89,7 +96,8 @@ test "cleared text can't be flagged until it's edited, and saving it as it was i
     expect flag(mo, 1) fails e and e.message.starts_with("A moderator has cleared this post")
     revise_to(ann, 1, "You utter fool.")
     all_flag(crowd + [copy mo], 1)
-    expect queued_weights(mo) == [(1, 149)] and seen_by(ann, 1).standing is :visible
+    expect queued_weights(mo) == [(1, 100)] and seen_by(ann, 1).standing is :visible
+    expect exact_weight(crowd + [copy mo], 1) == 149
     flag(joined("ed"), 1)
     expect seen_by(ann, 1).standing is :hidden
   })
@@ -219,7 +227,8 @@ test "a reversal corrects each flagger's record, whatever has been ruled since" 
       == [Record { rejected: 1 }, Record { upheld: 1, rejected: 1 }, Record { upheld: 1 }]
     expect seen_by(crowd[0], 1).is_cleared
     flag(crowd[0], started(ann))
-    expect queued_weights(mo) == [(3, 66), (4, 33)]
+    expect queued_weights(mo) == [(3, 50), (4, 0)]
+    expect exact_weight(crowd, 3) == 66 and exact_weight(crowd, 4) == 33
 
     reverse_to(mo, 1, :remove)
     expect crowd.map(member => record_of(member))
@@ -269,18 +278,14 @@ test "a moderator works through the queue, from the heaviest case" with test_tab
     all_flag(crowd[1..], 3)
 
     tab = mo.open_tab("/queue")
-    expect tab.texts(css(".queue .weight, .gist")) == ["166", "You fool.", "50", "Buy my seeds."]
+    expect tab.texts(css(".queue .weight, .gist")) == ["150+", "You fool.", "50+", "Buy my seeds."]
     expect tab.texts(css(".queue .badge")) == ["Hidden", "Visible"]
     expect tab.texts(css(".nav-count")) == ["2"]
       and tab.is_visible("2 cases waiting, heaviest first")
     tab.click("Open the heaviest case")
-    expect tab.texts(css(".flag-total")) == ["3 flags, weighing 166"]
-    expect tab.texts(css(".flags .weight")) == ["66", "50", "50"]
-    expect tab.texts(css(".flagger"))
-      == ["1 of 1 earlier flag upheld", "No record yet", "No record yet"]
+    expect tab.texts(css(".flag-total")) == ["3 flags, weighing 150+"]
+    expect tab.texts(css(".flags .byline")) == ["Hate", "Harassment", "Harassment"]
     expect tab.texts(css(".flags q")) == ["Second time today."]
-    expect tab.attribute(css(".part", text: "66"), "style")?.contains("33%") == true
-    expect tab.attribute(css(".weight-bar .line"), "style")?.contains("75%") == true
 
     tab.click("Uphold and remove")
     tab.click("Next case")
@@ -288,10 +293,6 @@ test "a moderator works through the queue, from the heaviest case" with test_tab
     expect tab.is_visible("0 cases waiting, heaviest first")
     expect seen_by(ann, 3).standing is :removed
       and record_of(crowd[1]) == Record { upheld: 1, rejected: 1 }
-
-    flag(crowd[1], started(ann))
-    tab.visit("/cases/4/1")
-    expect tab.texts(css(".flagger")) == ["1 of 2 earlier flags upheld"]
   })
 }
 

@@ -3,6 +3,7 @@ import fields
 import extra/data_table { Query, ServerPage }
 import server/backend { Staff }
 import ../share/terms { Verdict }
+import ../share/weights { RoughWeight }
 import ./case_file { CaseFile }
 import ./searching { Words }
 import ./state { State }
@@ -12,7 +13,7 @@ pub data RuledCase {
   number: Int,
   excerpt: Text,
   author: Text,
-  weight: Int,
+  weight: RoughWeight,
   verdict: Verdict,
   is_reversal: Bool,
   moderator: Text,

@@ -24,7 +24,7 @@ test "a moderator finds the rulings on other people's posts, with the latest fir
 
     expect tab.texts(css(".row-link")) == ["Buy my seeds.", "You fool."]
     cells = tab.texts(css("tbody td"))
-    expect cells[6..11] == ["You fool.", "ann", "33", "Rejected, text cleared", "Admin"]
+    expect cells[6..11] == ["You fool.", "ann", "under 50", "Rejected, text cleared", "Admin"]
     expect cells[3].starts_with("Upheld, post removed") and cells[3].ends_with("on reversal")
     tab.visit("/rulings?search=SEEDS")
     expect tab.texts(css(".row-link")) == ["Buy my seeds."]

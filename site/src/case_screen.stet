@@ -1,10 +1,10 @@
 // One case: what was flagged, why, and what has been ruled.
+import ../../share/weights { rough_label }
 import ../../src/moderation
 import ./evidence { FlagList, FlaggedTexts }
 import ./parts { StandingBadge, link_to }
 import ./queue_screen { QueueLayout }
 import ./ruling_panel { RulingPanel }
-import ./weight_bar { WeightBar }
 
 view CaseScreen(post_id: Int, number: Int) at "/cases/{post_id}/{number}" in QueueLayout {
   live page = await Server.moderation.case_page(post_id, number)
@@ -22,9 +22,8 @@ view CaseScreen(post_id: Int, number: Int) at "/cases/{post_id}/{number}" in Que
     <FlaggedTexts file={@file}/>
     <section>
       <h3 class="flag-total">
-        "{@file.flags.size.with_noun("flag", "flags")}, weighing {@file.weight}"
+        "{@file.flags.size.with_noun("flag", "flags")}, weighing {rough_label(@file.weight)}"
       </h3>
-      <WeightBar weights={@file.flags.map(flag => flag.record.weight())}/>
       <FlagList file={@file}/>
     </section>
     <RulingPanel file={@file}/>

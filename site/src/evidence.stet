@@ -1,7 +1,6 @@
 // What a moderator reads before ruling.
 import extra/diff_view
 import extra/prose_diff { Paragraph }
-import ../../share/weights { Record }
 import ../../src/case_file { CaseFile }
 import ../../src/post { Wording }
 
@@ -41,26 +40,15 @@ pub view FlagList(file: CaseFile) {
   <ul class="flags">
     for i, flag in file.flags key i {
       <li>
-        <span class="weight" data-tip="Weight">{flag.record.weight()}</span>
-        <div>
-          <p class="byline">
-            <strong>{flag.reason.label}</strong>
-            <span class="flagger">
-              {if flag.is_mine { "Your flag" } else { describe(flag.record) }}
-            </span>
-            if file.flagged_texts.size > 1 {
-              <span class="version">"on version {flag.text_index + 1}"</span>
-            }
-          </p>
-          if not flag.note.is_blank() { <q>{flag.note}</q> }
-        </div>
+        <p class="byline">
+          <strong>{flag.reason.label}</strong>
+          if flag.is_mine { <span class="flagger">"Your flag"</span> }
+          if file.flagged_texts.size > 1 {
+            <span class="version">"on version {flag.text_index + 1}"</span>
+          }
+        </p>
+        if not flag.note.is_blank() { <q>{flag.note}</q> }
       </li>
     }
   </ul>
-}
-
-fn describe(record: Record) -> Text {
-  ruled = record.upheld + record.rejected
-  if ruled == 0 { return "No record yet" }
-  "{record.upheld} of {ruled.with_noun("earlier flag", "earlier flags")} upheld"
 }

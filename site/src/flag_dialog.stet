@@ -39,7 +39,11 @@ pub view FlagDialog(seen: Seen<PostVersion>, author: Str, on.close) {
           </label>
         }
       </fieldset>
-      <label>"Note for the moderators (optional)" <input name="note" autocomplete="off"/></label>
+      <label>
+        "Note for the moderators (optional)"
+        <input name="note" aria-label="Note for the moderators (optional)" aria-describedby="note-warning" autocomplete="off"/>
+        <small id="note-warning">"Don't sign it. Moderators write posts too."</small>
+      </label>
       <p class="muted">
         if @me?.record is some(record) {
           "Your flag weighs {record.weight()}, and it takes {hiding_weight} to hide a post. "

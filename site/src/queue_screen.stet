@@ -1,6 +1,7 @@
 // The moderators' queue, which stays beside whichever case is open.
 import icons { Icon }
 import router
+import ../../share/weights { rough_label }
 import ../../src/moderation { QueuedCase }
 import ./parts { StandingBadge, case_link }
 import ./shell { Shell }
@@ -31,7 +32,7 @@ view QueueRow(case: QueuedCase) {
   <li>
     <a href={case_link(case.post_id, case.number)} aria-current={if @is_open { "page" }}>
       <span class="weight" class.is-hiding={case.standing is :hidden} data-tip="Weight">
-        {case.weight}
+        {rough_label(case.weight)}
       </span>
       <span class="gist">{case.excerpt}</span>
       <span class="byline">

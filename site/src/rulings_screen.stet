@@ -1,6 +1,7 @@
 // The cases that have been ruled on.
 import extra/data_table { DataTable, FilterOption, Query }
 import ../../share/terms { Verdict }
+import ../../share/weights { rough_label }
 import ../../src/rulings
 import ./parts { Ago, VerdictBadge, case_link }
 import ./shell { Shell }
@@ -50,6 +51,7 @@ view RulingsScreen(
           "excerpt" => <a class="row-link" href={case_link(case.post_id, case.number)}>
             {case.excerpt}
           </a>
+          "weight" => "{rough_label(case.weight)}"
           "verdict" => <div>
             <VerdictBadge verdict={case.verdict}/>
             if case.is_reversal { <small class="reversal">"on reversal"</small> }
