@@ -356,6 +356,135 @@ test "a moderator who comes across abuse flags it, and goes straight to its case
   })
 }
 
+// ## A case with two texts
+
+// Cy flags Ann's "You idiot.", she edits it to "I disagree.", and Ed flags that. This returns Ann,
+// the two flaggers and the moderator.
+fn two_texts() -> (TestClient, List<TestClient>, TestClient) {
+  (ann, cy, ed) = (joined("ann"), joined("cy"), joined("ed"))
+  flag(cy, started(ann, body: "You idiot."))
+  revise_to(ann, 1, "I disagree.")
+  flag(ed, 1)
+  (ann, [cy, ed], signed_in("admin"))
+}
+
+fn next_weights(members: [TestClient]) -> List<Int> { members.map(it => record_of(it).weight()) }
+
+fn rejection_warning(flags: Str) -> Text {
+  "Keeping the edit rejects {flags} on the text that it keeps, and upholds the rest."
+}
+
+test "keeping an edit upholds the flag on the old text, and rejects the one on the new"
+    with test_tabs {
+  play(() => {
+    (_, flaggers, mo) = two_texts()
+    tab = mo.open_tab("/cases/1/1")
+    expect tab.texts(css(".ruling-panel button"))
+      == ["Uphold and remove", "Uphold, but keep the edit", "Reject and clear"]
+    expect tab.is_visible(rejection_warning("1 flag"))
+    tab.click("Uphold, but keep the edit")
+
+    expect flaggers.map(it => it.open_tab("/my-flags").texts(css(".own-weight h2, td .badge")))
+      == [["Your next flag weighs 66", "Upheld"], ["Your next flag weighs 33", "Rejected"]]
+    expect flaggers[0].open_tab("/topics/1").texts(css(".post .badge, .words"))
+      == ["Cleared by a moderator", "I disagree."]
+  })
+}
+
+test "only the upheld text is barred, only the kept one is cleared, and no edit changes a record" {
+  play(() => {
+    (ann, flaggers, mo) = two_texts()
+    rule_on(mo, 1, :keep_edit)
+    expect revise_to(ann, 1, "You idiot.") fails e and e.message.contains("can't be put back")
+    revise_to(ann, 1, "I strongly disagree.")
+    flag(joined("flo"), 1)
+    expect next_weights(flaggers) == [66, 33]
+    revise_to(ann, 1, "I disagree.")
+    expect seen_by(mo, 1).is_cleared
+  })
+}
+
+test "each reversal of a kept edit gives every flagger the record of that ruling alone"
+    with test_tabs {
+  play(() => {
+    (ann, flaggers, mo) = two_texts()
+    rule_on(mo, 1, :keep_edit)
+    reverse_to(mo, 1, :remove)
+    expect seen_by(ann, 1).standing is :removed and next_weights(flaggers) == [66, 66]
+    reverse_to(mo, 1, :clear)
+    expect next_weights(flaggers) == [33, 33]
+
+    tab = mo.open_tab("/cases/1/1")
+    tab.click("Reverse this ruling")
+    expect tab.is_visible(rejection_warning("1 flag"))
+    tab.type("Why are you reversing it?", "The first text was an insult.")
+    tab.click("Uphold, but keep the edit")
+    expect flaggers.map(it => record_of(it)) == [Record { upheld: 1 }, Record { rejected: 1 }]
+  })
+}
+
+test "keeping a text that nobody flagged upholds every flag, and clears nothing" with test_tabs {
+  play(() => {
+    (ann, flaggers, mo) = two_texts()
+    is_reversal = each(false, true)
+    if is_reversal {
+      rule_on(mo, 1, :keep_edit)
+      reverse_to(mo, 1, :clear)
+    }
+
+    revise_to(ann, 1, "Sorry.")
+    tab = mo.open_tab("/cases/1/1")
+    if is_reversal {
+      tab.click("Reverse this ruling")
+      tab.type("Why are you reversing it?", "Both were rude.")
+    }
+
+    expect not tab.screen().contains("Keeping the edit")
+    tab.click("Uphold, but keep the edit")
+    expect next_weights(flaggers) == [66, 66]
+    flag(joined("flo"), 1)
+    expect revise_to(ann, 1, "You idiot.") fails e and e.message.contains("can't be put back")
+    expect revise_to(ann, 1, "I disagree.") fails e and e.message.contains("can't be put back")
+  })
+}
+
+test "keeping an edit that flags have hidden brings it back, cleared" with test_tabs {
+  play(() => {
+    ((_, flaggers, mo), flo) = (two_texts(), joined("flo"))
+    flag(flo, 1)
+    expect seen_by(flo, 1).standing is :hidden
+    tab = mo.open_tab("/cases/1/1")
+    expect tab.is_visible(rejection_warning("2 flags"))
+    tab.click("Uphold, but keep the edit")
+    expect seen_by(flo, 1).wording?.body == "I disagree." and seen_by(flo, 1).is_cleared
+    expect next_weights(flaggers + [flo]) == [66, 33, 33]
+  })
+}
+
+test "a flag on the kept words is rejected however they were spaced, and clears just its text" {
+  play(() => {
+    (ann, flaggers, mo) = two_texts()
+    revise_to(ann, 1, "I\u{a0}disagree. ")
+    rule_on(mo, 1, :keep_edit)
+    expect next_weights(flaggers) == [66, 33] and not seen_by(mo, 1).is_cleared
+    revise_to(ann, 1, "I disagree.")
+    expect seen_by(mo, 1).is_cleared
+  })
+}
+
+test "a change of spacing isn't an edit to keep, in a ruling or a reversal" with test_tabs {
+  play(() => {
+    (ann, mo) = (joined("ann"), signed_in("admin"))
+    flag(joined("cy"), started(ann, body: "You idiot."))
+    revise_to(ann, 1, "You  idiot.")
+    expect mo.open_tab("/cases/1/1").texts(css(".ruling-panel button"))
+      == ["Uphold and remove", "Reject and clear"]
+    expect rule_on(mo, 1, :keep_edit) fails e and e.message == "There's no edit to keep."
+    rule_on(mo, 1, :remove)
+    expect reverse_to(mo, 1, :keep_edit) fails e and e.message == "There's no edit to keep."
+  })
+}
+
 // ## What a moderator learns of a flagger
 
 // Gives a new member a record, by a flag on a new post for each verdict.
