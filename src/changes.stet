@@ -235,25 +235,26 @@ spec fn State.takes_flag(self, member_id: Str, seen: PostVersion) -> Bool {
 pub fn State.add_ruling(edit self, tx: Tx, seen: Seen<CaseVersion>, verdict: Verdict, note: Note) {
   spec seen_key = (seen.value.post_id, seen.value.number)
 
-  // A moderator with an up-to-date screen can always remove or clear someone else's post.
+  // A moderator with an up-to-date screen can always remove or clear someone else's post, and can
+  // keep its text if other words were flagged.
   claim if (old @cases).row(seen_key) is some(was)
       and (old self).docket(seen_key.0) is some(found)
       and found.post.author_id != tx.user_id
       and seen.value == CaseVersion(found, was)
-      and verdict is not :keep_edit
+      and (verdict is not :keep_edit
+        or (not found.post.is_deleted
+          and any flag in was.flags { not flag.wording.has_same_words(found.post.wording) }))
       and was.verdict() != verdict {
     succeeds
   }
 
-  // No ruling covers a flag, a ruling or a text that its moderator didn't see, and none keeps a
-  // text that its own case flagged.
+  // No ruling covers a flag, a ruling or a text that its moderator didn't see.
   claim if succeeds
       and (old @cases).row(seen_key) is some(was)
       and (old @posts).row(seen_key.0) is some(post) {
     seen.value.flag_count == was.flags.size
       and seen.value.ruling_count == was.rulings.size
       and (post.is_deleted or seen.value.wording_now == post.wording)
-      and (verdict is not :keep_edit or every flag in was.flags { flag.wording != post.wording })
   }
 
   // The ruling goes last, so it's the one that stands, and nothing else changes.

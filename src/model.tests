@@ -6,7 +6,7 @@ import server/scenarios { TestClient, kill, start }
 import ../share/terms { Standing, Verdict }
 import ../share/weights { Record }
 import ./account { joined, signed_in }
-import ./flags
+import ./flags { FlagOutcome }
 import ./main { Lags, play, race }
 import ./moderation { file_on, reverse_to, rule_on }
 import ./post { Body }
@@ -22,9 +22,10 @@ const bodies: List<Body> = [
 
 fn same_words(body: Int, other: Int) -> Bool { body / 2 == other / 2 }
 
+type ModelFlag { flagger: Int, body: Int, outcome: FlagOutcome = :waiting }
+
 type ModelCase {
-  flaggers: List<Int> = [],
-  bodies: List<Int> = [],
+  flags: List<ModelFlag> = [],
   weight: Int = 0,
   is_repaired: Bool = false,
   verdict: Verdict? = none,
@@ -39,14 +40,15 @@ type ModelPost {
 
 type Tally { upheld: Int = 0, ruled: Int = 0 }
 
-fn ModelPost.is_cleared(self) -> Bool {
-  @cases.any(it => it.verdict == :clear and it.bodies.has(@body))
+fn ModelPost.bodies_with(self, outcome: FlagOutcome) -> List<Int> {
+  @cases.flat_map(it => it.flags).filter(it => it.outcome == outcome).map(it => it.body)
 }
 
+fn ModelPost.is_cleared(self) -> Bool { @bodies_with(:rejected).has(@body) }
+
 fn ModelPost.may_say(self, body: Int) -> Bool {
-  if body == @body or @cases.any(it => it.verdict == :clear and it.bodies.has(body)) { return true }
-  upheld = @cases.filter(it => it.verdict is some(:remove | :keep_edit)).flat_map(it => it.bodies)
-  not upheld.any(it => same_words(it, body))
+  if body == @body or @bodies_with(:rejected).has(body) { return true }
+  not @bodies_with(:upheld).any(it => same_words(it, body))
 }
 
 fn ModelPost.has_open_case(self) -> Bool {
@@ -67,9 +69,8 @@ fn ModelPost.flag(edit self, flagger: Int, tally: Tally) -> Bool {
   if @standing() is not :visible or @is_cleared() { return false }
   if not @has_open_case() { @cases.push(ModelCase {}) }
   edit open = @cases[@cases.size - 1]
-  if open.flaggers.has(flagger) { return false }
-  open.flaggers.push(flagger)
-  open.bodies.push(@body)
+  if open.flags.any(it => it.flagger == flagger) { return false }
+  open.flags.push(ModelFlag { flagger, body: @body })
   open.weight += 100 * (tally.upheld + 1) / (tally.ruled + 2)
   true
 }
@@ -99,13 +100,16 @@ fn ModelPost.repair(edit self, body: Int) -> Int {
 
 fn ModelPost.rule(edit self, index: Int, verdict: Verdict, edit tallies: List<Tally>) -> Bool {
   edit ruled = @cases[index]
-  has_edit = not @is_deleted and not ruled.bodies.has(@body)
+  has_edit = not @is_deleted and ruled.flags.any(it => not same_words(it.body, @body))
   if ruled.verdict == verdict or (verdict is :keep_edit and not has_edit) { return false }
 
-  for flagger in ruled.flaggers {
-    if ruled.verdict is none { tallies[flagger].ruled += 1 }
-    if ruled.verdict is some(:remove | :keep_edit) { tallies[flagger].upheld -= 1 }
-    if verdict is not :clear { tallies[flagger].upheld += 1 }
+  for edit flag in ruled.flags {
+    edit tally = tallies[flag.flagger]
+    if flag.outcome is :waiting { tally.ruled += 1 }
+    if flag.outcome is :upheld { tally.upheld -= 1 }
+    is_rejected = verdict is :clear or (verdict is :keep_edit and same_words(flag.body, @body))
+    flag.outcome = if is_rejected { :rejected } else { :upheld }
+    if not is_rejected { tally.upheld += 1 }
   }
 
   ruled.verdict = verdict
@@ -181,6 +185,13 @@ fn rule_at_random(
 fn compare(member: TestClient, id: Int, model: ModelPost) {
   thread = member.send(Server.topics.thread(id, 1))
   expect thread.posts[0].standing == model.standing()
+  expect thread.posts[0].is_cleared == (model.standing() is :visible and model.is_cleared())
+
+  // Whatever has been ruled and reversed, upheld words are never left in view uncleared.
+  if thread.posts[0].wording is not none and not thread.posts[0].is_cleared {
+    expect not model.bodies_with(:upheld).any(it => same_words(it, model.body))
+  }
+
   expect thread.takes_replies != model.has_removal()
   status = if model.has_removal() { 403 } else { 200 }
   expect member.post_call(Server.topics.reply(id, "Hello?")).status() == status
@@ -194,6 +205,7 @@ test "the forum agrees with a plain model, through any history and a restart" wi
     flaggers = List.filled_by(flagger_count, i => joined("member-{i}"))
     cast = Cast { author: joined("ann"), moderator: signed_in("admin"), flaggers }
     var tallies = List.filled(flagger_count, Tally {}), waiting = List<(Int, Int, Int)>()
+    var outcomes = List.filled(flagger_count, List<FlagOutcome>())
     for round in 1..=8 {
       // One alone would run out of replies for the day.
       reader = cast.flaggers[round % flagger_count]
@@ -217,6 +229,7 @@ test "the forum agrees with a plain model, through any history and a restart" wi
 
       for i, case in model.cases {
         if case.verdict is none { waiting.push((case.weight, id, i + 1)) }
+        for flag in case.flags { outcomes[flag.flagger].push(flag.outcome) }
       }
     }
 
@@ -236,6 +249,7 @@ test "the forum agrees with a plain model, through any history and a restart" wi
     }
 
     for i, tally in tallies {
+      expect cast.flaggers[i].send(Server.flags.mine()).flags.map(it => it.outcome) == outcomes[i]
       expect moderation.record_of(cast.flaggers[i])
         == Record { upheld: tally.upheld, rejected: tally.ruled - tally.upheld }
     }
@@ -256,7 +270,7 @@ type Ending { standing: Standing, body: Body?, queued_weights: List<Int>, record
 // Returns whether the act is allowed, given that its screen may be out of date.
 fn Forum.apply(edit self, act: Act) -> Bool {
   if @post.body != 0 or @post.is_deleted { return false }
-  is_case_unchanged = @post.cases[0].flaggers.size == 2 and @post.cases[0].verdict is none
+  is_case_unchanged = @post.cases[0].flags.size == 2 and @post.cases[0].verdict is none
   match act {
     :flag => @post.flag(2, @tallies[2])
     :other_flag => @post.flag(3, @tallies[3])

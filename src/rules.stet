@@ -164,6 +164,18 @@ pub State is saved_state.Stored {
       tx.keeps_rule("only a moderator rules, and never on their own post", fair_rulings)
     proved require kept_fair_rulings
 
+    judges_each_text = cases.all_changes(before.cases, (key, old_case, new_case) => {
+      case = new_case else return true
+      if case.rulings.size == old_case?.rulings.size or case.verdict() != :keep_edit { return true }
+      before.posts.get(key.0) is some(post) and is_fairly_kept(post, case)
+    })
+
+    kept_each_text = tx.keeps_rule(
+      "keeping an edit rejects the flags on the kept words, and upholds those on others",
+      judges_each_text,
+    )
+    proved require kept_each_text
+
     // If a flag could bring old news back, the author would know that it had been raised.
     only_own_news = news_read.all_changes(before.news_read, (key, old_count, new_count) => {
       key.0 == tx.user_id or new_count == (old_count else 0)
@@ -235,6 +247,14 @@ fn is_true_repair(was: Docket, repaired: Post) -> Bool {
   was.standing() is :hidden
     and not is_respacing(repaired.wording, was.post.wording)
     and was.cases.any(case => case.rulings.is_empty() and case.number == repaired.repaired_case)
+}
+
+fn is_fairly_kept(post: Post, case: Case) -> Bool {
+  not post.is_deleted
+    and case.flags.any(flag => not is_respacing(flag.wording, post.wording))
+    and case.flags.all(
+      flag => case.clears(flag.wording) == is_respacing(flag.wording, post.wording)
+    )
 }
 
 fn is_paced(was: Post, post: Post, now: Moment) -> Bool {

@@ -247,6 +247,13 @@ test "only its author marks a post as read or unread" {
   expect try_change("bo", current => current.news_read.put(("ann", id), count)) == rule
 }
 
+test "keeping an edit rejects the flags on the kept words, and upholds those on others" {
+  rule = "keeping an edit rejects the flags on the kept words, and upholds those on others"
+  expect try_case("mo", 5, moderator, case => case.rulings.push(ruling(:keep_edit))) is none
+  expect try_case("mo", each(1, 4), moderator, case => case.rulings.push(ruling(:keep_edit)))
+    == rule
+}
+
 test "only a moderator rules, and never on their own post" {
   rule = "only a moderator rules, and never on their own post"
   expect try_ruling("mo", moderator, ruling(:clear, "mo")) is none
