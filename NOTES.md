@@ -4,11 +4,10 @@
 Each says what the forum does today, and what it could do instead. The first weakens rule 2, so settle it before a release.
 
 1. **May whoever runs the server also post?** Its log names the account behind every flag, and so does its data. The log's lines could be turned off, along with those for every other write. The data has to keep the names, since records are worked out from them.
-2. **Should a moderator rule on each text in a case separately?** One ruling covers them all. If an author edits flagged abuse into something harmless, and a friend flags that too, the edit can't be kept. Removing the post rewards the false flag. Rejecting the case costs the honest flagger and clears the abuse, which the author can then put back where nobody can flag it.
-3. **Should an edit go back to the queue if flags on that post stand upheld?** It doesn't. So after "Uphold, but keep the edit", the author can put the abuse back with an invisible character or a "!" in it, and no moderator hears until it's flagged again.
-4. **May an author learn which version was flagged?** After a ruling they can, by editing back to each and seeing which is cleared or refused. That tells them roughly when the flag came, and so perhaps who was reading. Hiding it would mean clearing or barring versions that nobody flagged.
-5. **Should names that only look alike be refused?** "Ann" with a Cyrillic A is accepted beside "Ann", and so is a name that's typed backward after a mark that reverses it. Refusing mixed alphabets and such marks would stop most of these, and some real names.
-6. **Are the limits on posts and edits right?** The brief gives none. They're 200 posts a day, and one edit a minute after a post's tenth. Someone with many accounts can still fill the server, and one mailbox is enough for those, as in ann+1@ and ann+2@. Joining by invitation only would stop that.
+2. **Should an edit go back to the queue if flags on that post stand upheld?** It doesn't. So after "Uphold, but keep the edit", the author can put the abuse back with an invisible character or a "!" in it, and no moderator hears until it's flagged again.
+3. **May an author learn which version was flagged?** After a ruling they can, by editing back to each and seeing which is cleared or refused. That tells them roughly when the flag came, and so perhaps who was reading. Hiding it would mean clearing or barring versions that nobody flagged.
+4. **Should names that only look alike be refused?** "Ann" with a Cyrillic A is accepted beside "Ann", and so is a name that's typed backward after a mark that reverses it. Refusing mixed alphabets and such marks would stop most of these, and some real names.
+5. **Are the limits on posts and edits right?** The brief gives none. They're 200 posts a day, and one edit a minute after a post's tenth. Someone with many accounts can still fill the server, and one mailbox is enough for those, as in ann+1@ and ann+2@. Joining by invitation only would stop that.
 
 ## Rules that always hold
 Who may see and do what:
@@ -39,6 +38,7 @@ To keep those honest:
 14. No reply is added to a topic while a ruling to remove its first post stands.
 15. No edit or repair puts back a text whose flags stand upheld on that post, unless that text also stands cleared.
 16. What a moderator is sent of a case is the same whatever its flaggers' records are, so long as its rounded weight is the same.
+17. No ruling to keep an edit upholds a flag on the text that it keeps, or rejects a flag on any other text.
 
 ## Other rules
 - A flag weighs 100 × (upheld + 1) ÷ (upheld + rejected + 2), rounded down. So a newcomer's weighs 50, and nobody's reaches 100. Flags that are still waiting don't count in a record.
@@ -50,15 +50,17 @@ To keep those honest:
 - Moderators don't see who flagged, since they write posts too. They see each flag's reason, its note, the version that it's about and whether it's their own, with no name, time, record or weight. Under the note, the flag's form says "Don't sign it. Moderators write posts too."
 - Wherever a moderator gets a case's weight, it's rounded down to a multiple of 50, and shown as "under 50", "50+", "100+" and so on. The queue's order and the hiding of posts go by exact weights, and members see their own record and weights exactly.
 - A moderator may rule on a post that they flagged. That's how they remove abuse on sight, and with only two of them a case could otherwise be stuck.
-- Rejecting a case clears each text that was flagged in it, for that post. Editing back to a cleared text makes it cleared again.
-- Upholding a case removes the post. If the author has changed it since it was flagged, the moderator may uphold the flags and keep the new text, which can still be flagged.
-- An edit or a repair is refused if it would change the post to any text that was flagged in one of that post's cases whose flags stand upheld. Title and body are compared together, and spacing is ignored. The author is told "A moderator upheld flags on that text, so it can't be put back.", and keeps what they typed. A refused repair isn't used up.
-- That refusal ends if the ruling is reversed to a rejection. It doesn't apply to a text that another case has cleared exactly, spacing included, or to saving a post unchanged.
+- Rejecting a flag clears exactly the text that it was on, for that post. Editing back to a cleared text makes it cleared again.
+- "Uphold and remove" upholds all of a case's flags, and "Reject and clear" rejects them all.
+- "Uphold, but keep the edit" is allowed just when the post isn't deleted, and some text flagged in the case differs from its present text by more than spacing. That holds for a reversal too. It upholds the flags on those other texts, and rejects any on the present text, however that was spaced. The moderator is told first how many it would reject. A kept text that nobody flagged can still be flagged.
+- Each flag's outcome is settled when the ruling is made, so no later edit changes it. Records, My flags and the refusal to put a text back all go by it. A kept edit that an earlier build saved upholds all of its case's flags.
+- An edit or a repair is refused if it would change the post to any text on which one of that post's flags stands upheld. Title and body are compared together, and spacing is ignored. The author is told "A moderator upheld flags on that text, so it can't be put back.", and keeps what they typed. A refused repair isn't used up.
+- That refusal ends if a reversal rejects the flag. It doesn't apply to a text that another case has cleared exactly, spacing included, or to saving a post unchanged.
 - A flag or a ruling is refused if the post has changed since it was read. So that an author can't dodge them, a post that has had ten edits can only be edited once a minute. A repair or a deletion never has to wait.
 - A repair has to change more than spacing. The post then can't be edited until its case is ruled on. The repair isn't given back if the flags are rejected.
 - A repair brings the post back at once, since the moderators may be away for days. The case stays in the queue, and the moderator sees both texts.
 - The chance to repair a hidden post lasts until a moderator rules. A post that's been removed can't be repaired.
-- A reversal needs a note that says why.
+- A reversal needs another verdict, and a note that says why.
 - A reversal doesn't reach flags that were raised in the meantime. It corrects each flagger's record, and so the weight of their next flag. A flag keeps the weight that it had when it was raised, so reversing one ruling never hides or shows some other post.
 - A topic's title is part of its first post, and is hidden with it. Such a topic is only listed if it has replies.
 - A topic takes no replies, and offers no reply form, while a ruling to remove its first post stands, whether or not that post is deleted. It opens again once no such ruling stands. A topic that's only deleted takes replies, and a deleted post shows as deleted whatever has been ruled.

@@ -9,12 +9,15 @@ pub table Reason | label: Str         | rule: Str {
   other          | "Other abuse"      | "It harms the forum or its members in some other way."
 }
 
-// `keep_edit` upholds flags on a text that its author has since put right.
-pub table Verdict | upholds: Bool | label: Str {
-  remove          | true          | "Upheld, post removed"
-  keep_edit       | true          | "Upheld, edit kept"
-  clear           | false         | "Rejected, text cleared"
+// `keep_edit` upholds flags on a text that its author has since put right, and rejects any on the
+// text that it keeps. So a verdict alone doesn't give a flag's outcome.
+pub table Verdict | label: Str {
+  remove          | "Upheld, post removed"
+  keep_edit       | "Upheld, edit kept"
+  clear           | "Rejected, text cleared"
 }
+
+pub type FlagOutcome = waiting | upheld | rejected
 
 // Members can only read someone else's post while it's `visible`.
 pub type Standing = visible | hidden | removed | deleted

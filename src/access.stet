@@ -80,12 +80,12 @@ spec fn State.news_for(self, author_id: Text, id: Int) -> Int? {
 }
 
 pub fn State.own_record(self, user: User) -> Record {
-  claim result == record_from(@saved_cases_flagged_by(user.id))
+  claim result == record_from(@saved_cases_flagged_by(user.id), user.id)
 
   @record_of(user.id)
 }
 
-pub data OwnFlag { case_key: CaseKey, flag: Flag, verdict: Verdict?, is_reversal: Bool }
+pub data OwnFlag { case_key: CaseKey, flag: Flag, outcome: FlagOutcome, is_reversal: Bool }
 
 pub fn State.own_flags(self, user: User) -> List<OwnFlag> {
   claim every own in result { own.flag.flagger_id == user.id }
@@ -96,7 +96,7 @@ pub fn State.own_flags(self, user: User) -> List<OwnFlag> {
     found.push(OwnFlag {
       case_key,
       flag,
-      verdict: case.verdict(),
+      outcome: case.outcome_on(flag.wording),
       is_reversal: case.rulings.size > 1,
     })
   }
@@ -134,7 +134,7 @@ fn State.case_for(self, moderator_id: Str, key: CaseKey) -> Case {
   fail calls.not_found("There's no such case for you to review.")
 }
 
-pub fn State.case_file(self, staff: Staff, key: CaseKey) -> CaseFile {
+pub fn State.case_file(self, staff: Staff, key: CaseKey, with_verdicts: Bool = false) -> CaseFile {
   claim succeeds
     == (@cases.row(key) is not none
       and @posts.row(key.0) is some(post)
@@ -151,7 +151,7 @@ pub fn State.case_file(self, staff: Staff, key: CaseKey) -> CaseFile {
   }
 
   found = @case_for(staff.id, key)
-  CaseFile(@existing_docket(key.0), found, staff.id, id => @name_of(id))
+  CaseFile(@existing_docket(key.0), found, staff.id, with_verdicts, id => @name_of(id))
 }
 
 fn State.waiting_for(self, moderator_id: Str) -> List<CaseKey> {

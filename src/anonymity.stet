@@ -1,6 +1,6 @@
 // Proofs that a post and its cases give no flagger away. None of this runs.
 import ../share/terms { Reason }
-import ./case { Case, Flag }
+import ./case { Case, Flag, Ruling }
 import ./docket { Docket, news_in }
 import ./permissions { PostAction, refusal }
 import ./post { Wording }
@@ -10,11 +10,20 @@ import ./shown_post { ShownPost, notice_of }
 // number of them, with any records, notes and times.
 pub spec fn look_alike(one: Case, other: Case, reader_id: Str) -> Bool {
   one.number == other.number
-    and one.rulings == other.rulings
+    and are_ruled_alike(one, other)
     and weighs_enough(one) == weighs_enough(other)
     and (every reason: Reason { has_reason(one, reason) == has_reason(other, reason) })
     and (every wording: Wording { one.has_flag_on(wording) == other.has_flag_on(wording) })
     and one.has_flag_by(reader_id) == other.has_flag_by(reader_id)
+}
+
+// A ruling lists its kept texts in the order of their flags, which may differ.
+spec fn are_ruled_alike(one: Case, other: Case) -> Bool {
+  one.rulings.size == other.rulings.size
+    and (every i in 0..one.rulings.size {
+      other.rulings[i] == Ruling { ..one.rulings[i], kept_texts: other.rulings[i].kept_texts }
+    })
+    and every wording: Wording { one.outcome_on(wording) == other.outcome_on(wording) }
 }
 
 spec fn weighs_enough(case: Case) -> Bool { case.flags.sum(flag => flag.record.weight()) >= 150 }
@@ -136,6 +145,9 @@ pub proof fn evidence_agrees(one: Case, other: Case, reader_id: Str) {
   claim look_alike(one, other, reader_id)
   claim one.reasons() == other.reasons()
   claim one.flags.map(flag => flag.wording) == other.flags.map(flag => flag.wording)
+  claim every wording: Wording {
+    one.count_flags_like(wording) == other.count_flags_like(wording)
+  }
 
   prove look_alike(one, other, reader_id)
 }

@@ -1,5 +1,5 @@
 // A case is a group of flags on one post, which a moderator rules on together.
-import ../share/terms { Reason, Verdict }
+import ../share/terms { FlagOutcome, Reason, Verdict }
 import ../share/weights { Record, hiding_weight }
 import ./post { Wording }
 
@@ -14,7 +14,16 @@ pub data Flag {
   raised_at: Moment,
 }
 
-pub data Ruling { moderator_id: Text, verdict: Verdict, note: Note, made_at: Moment }
+pub data Ruling {
+  moderator_id: Text,
+  verdict: Verdict,
+  note: Note,
+  made_at: Moment,
+
+  // The flagged texts that had the words of the edit that it kept. They're saved, and not worked
+  // out, because the post may be edited again.
+  kept_texts: List<Wording> = [],
+}
 
 // Both lists only grow. The last ruling is the one that stands, and any before it were reversed.
 pub data Case {
@@ -27,6 +36,22 @@ pub data Case {
   }
 
 pub fn Case.verdict(self) -> Verdict? { @rulings.last()?.verdict }
+
+// What has become of any of its flags on this text.
+pub fn Case.outcome_on(self, flagged: Wording) -> FlagOutcome {
+  claim (result is :waiting) == @rulings.is_empty()
+  claim if @rulings.last() is some(last) {
+    (result is :rejected)
+      == (last.verdict is :clear or (last.verdict is :keep_edit and last.kept_texts.has(flagged)))
+  }
+
+  last = @rulings.last() else return :waiting
+  match last.verdict {
+    :remove => :upheld
+    :keep_edit => if last.kept_texts.has(flagged) { :rejected } else { :upheld }
+    :clear => :rejected
+  }
+}
 
 pub fn Case.is_waiting(self) -> Bool { @rulings.is_empty() }
 
@@ -53,12 +78,37 @@ pub fn Case.has_flag_on(self, wording: Wording) -> Bool {
   @flags.any(flag => flag.wording == wording)
 }
 
+// How many of its flags are on these words, however they were spaced.
+pub fn Case.count_flags_like(self, wording: Wording) -> Int {
+  @flags.count(flag => flag.wording.has_same_words(wording))
+}
+
+pub fn Case.flagged_texts(self) -> List<Wording> {
+  claim result == without_repeats(@flags.map(flag => flag.wording))
+  claim every text: Wording { result.has(text) == @has_flag_on(text) }
+
+  var texts = List<Wording>()
+  for i, flag in @flags {
+    invariant texts == without_repeats(@flags.map(it => it.wording)[..i])
+
+    if not texts.has(flag.wording) { texts.push(flag.wording) }
+  }
+
+  texts
+}
+
+spec fn without_repeats(texts: [Wording]) -> [Wording] {
+  last = texts.last() else return []
+  earlier = without_repeats(texts[..texts.size - 1])
+  if earlier.has(last) { earlier } else { earlier + [last] }
+}
+
 pub fn Case.clears(self, wording: Wording) -> Bool {
-  @verdict() == :clear and @has_flag_on(wording)
+  @outcome_on(wording) is :rejected and @has_flag_on(wording)
 }
 
 pub fn Case.upholds_flag_on(self, wording: Wording) -> Bool {
-  @verdict()?.upholds == true and @flags.any(flag => flag.wording.has_same_words(wording))
+  @flags.any(flag => @outcome_on(flag.wording) is :upheld and flag.wording.has_same_words(wording))
 }
 
 // Whether this has all of `earlier`'s flags and rulings, just as they were.
@@ -72,24 +122,33 @@ fn begins_with<T: Equal>(items: [T], start: [T]) -> Bool {
 
 // Works out a member's record from the cases that they flagged in. No tally is saved, so a reversal
 // has none to put right.
-pub fn record_from(cases: [Case]) -> Record {
-  claim result.upheld
-    == cases.count(case => case.rulings.last()?.verdict is some(:remove | :keep_edit))
-  claim result.rejected == cases.count(case => case.rulings.last()?.verdict is some(:clear))
+pub fn record_from(cases: [Case], member_id: Str) -> Record {
+  claim result.upheld == cases.count(case => case.has_outcome_for(member_id, :upheld))
+  claim result.rejected == cases.count(case => case.has_outcome_for(member_id, :rejected))
 
   Record {
-    upheld: cases.count(case => case.verdict()?.upholds == true),
-    rejected: cases.count(case => case.verdict()?.upholds == false),
+    upheld: cases.count(case => case.has_outcome_for(member_id, :upheld)),
+    rejected: cases.count(case => case.has_outcome_for(member_id, :rejected)),
   }
+}
+
+pub fn Case.has_outcome_for(self, member_id: Str, outcome: FlagOutcome) -> Bool {
+  claim every flag in @flags {
+    if flag.flagger_id == member_id { result == (@outcome_on(flag.wording) == outcome) }
+  }
+
+  @flags.any(flag => flag.flagger_id == member_id and @outcome_on(flag.wording) == outcome)
 }
 
 // Take two histories of a member's cases. In one, any number of rulings were made and reversed, and
 // in the other, each case went its final way from the start. The member's record is the same.
-pub proof fn reversals_leave_no_trace(reversed: [Case], direct: [Case]) {
+pub proof fn reversals_leave_no_trace(reversed: [Case], direct: [Case], member_id: Str) {
   require reversed.size == direct.size
   require every i in 0..direct.size {
-    direct[i].rulings.size <= 1 and direct[i].rulings.first() == reversed[i].rulings.last()
+    direct[i].flags == reversed[i].flags
+      and direct[i].rulings.size <= 1
+      and direct[i].rulings.first() == reversed[i].rulings.last()
   }
 
-  claim record_from(reversed) == record_from(direct)
+  claim record_from(reversed, member_id) == record_from(direct, member_id)
 }

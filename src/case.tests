@@ -29,8 +29,8 @@ test "it takes three newcomers, or two members who have been right twice, to wei
 
 test "a record counts the ruling that stands in each case" {
   cases = [ruled([]), ruled([:remove]), ruled([:clear, :keep_edit]), ruled([:remove, :clear])]
-  expect record_from(cases) == Record { upheld: 2, rejected: 1 }
-  expect record_from([]) == Record {}
+  expect record_from(cases, "bo") == Record { upheld: 2, rejected: 1 }
+  expect record_from([], "bo") == Record {}
 }
 
 test "each reason is given once, in an order that isn't the flags'" {

@@ -36,7 +36,8 @@ pub data CaseFile {
   flagged_texts: List<Wording>,
   flags: List<ShownFlag>,
   rulings: List<ShownRuling>,
-  verdicts: List<Verdict>,  // those that could be given now
+  verdicts: List<Verdict>,   // those that could be given now
+  rejected_by_keeping: Int,  // how many flags `keep_edit` would reject, if it's one of those
 }
 
 pub fn CaseVersion.new(docket: Docket, case: Case) -> CaseVersion {
@@ -49,19 +50,27 @@ pub fn CaseVersion.new(docket: Docket, case: Case) -> CaseVersion {
   }
 }
 
+// Finding the verdicts compares long texts word by word, so a list of cases goes without them.
 pub fn CaseFile.new(
   docket: Docket,
   case: Case,
   reader_id: Str,
+  with_verdicts: Bool,
   name_of: fn(Str) -> Text,
 ) -> CaseFile {
   // Of a deleted post, a moderator sees only what was flagged.
-  claim if docket.post.is_deleted { result.version.wording_now is none }
+  claim if docket.post.is_deleted {
+    result.version.wording_now is none and result.rejected_by_keeping == 0
+  }
+
   claim every text in result.flagged_texts {
     any flag in case.flags { flag.wording == text }
   }
 
-  flagged_texts = texts_flagged_in(case)
+  verdicts = Verdict.all.filter(
+    it => with_verdicts and permissions.verdict_refusal(docket, case, it) is none
+  )
+  flagged_texts = case.flagged_texts()
   flags = case.flags.map(flag => ShownFlag {
     reason: flag.reason,
     note: flag.note,
@@ -84,28 +93,13 @@ pub fn CaseFile.new(
       note: it.note,
       made_at: it.made_at,
     }),
-    verdicts: Verdict.all.filter(it => permissions.verdict_refusal(docket, case, it) is none),
+    verdicts,
+    rejected_by_keeping: if verdicts.has(:keep_edit) {
+      case.count_flags_like(docket.post.wording)
+    } else {
+      0
+    },
   }
-}
-
-fn texts_flagged_in(case: Case) -> List<Wording> {
-  claim result == without_repeats(case.flags.map(flag => flag.wording))
-  claim every text: Wording { result.has(text) == case.has_flag_on(text) }
-
-  var texts = List<Wording>()
-  for i, flag in case.flags {
-    invariant texts == without_repeats(case.flags.map(it => it.wording)[..i])
-
-    if not texts.has(flag.wording) { texts.push(flag.wording) }
-  }
-
-  texts
-}
-
-spec fn without_repeats(texts: [Wording]) -> [Wording] {
-  last = texts.last() else return []
-  earlier = without_repeats(texts[..texts.size - 1])
-  if earlier.has(last) { earlier } else { earlier + [last] }
 }
 
 pub fn CaseFile.excerpt(self) -> Text { @flagged_texts.last()?.excerpt() else "" }

@@ -262,8 +262,10 @@ pub fn State.add_ruling(edit self, tx: Tx, seen: Seen<CaseVersion>, verdict: Ver
     (old @cases).row(seen_key) is some(was)
       and @cases.row(seen_key) is some(case)
       and case.flags == was.flags
+      and case.rulings.last() is some(last)
       and case.rulings
-        == was.rulings + [Ruling { moderator_id: tx.user_id, verdict, note, made_at: tx.now }]
+        == was.rulings
+          + [Ruling { ..last, moderator_id: tx.user_id, verdict, note, made_at: tx.now }]
       and @cases.differs_only_at(old @cases, seen_key)
       and identical(self, State { ..old self, cases: @cases })
   }
@@ -276,6 +278,31 @@ pub fn State.add_ruling(edit self, tx: Tx, seen: Seen<CaseVersion>, verdict: Ver
     fail calls.invalid(reason)
   }
 
-  ruled.rulings.push(Ruling { moderator_id: tx.user_id, verdict, note, made_at: tx.now })
+  kept_texts: List<Wording> = if verdict is :keep_edit {
+    ruled.flagged_texts().filter(text => text.has_same_words(flagged.post.wording))
+  } else {
+    []
+  }
+
+  prove if verdict is :keep_edit {
+    every flag in ruled.flags {
+      kept_texts.has(flag.wording) == is_respacing(flag.wording, flagged.post.wording)
+    }
+  }
+
+  prove if verdict is :keep_edit {
+    not flagged.post.is_deleted
+      and any flag in ruled.flags { not is_respacing(flag.wording, flagged.post.wording) }
+  }
+
+  ruled.rulings.push(Ruling {
+    moderator_id: tx.user_id,
+    verdict,
+    note,
+    made_at: tx.now,
+    kept_texts,
+  })
+
+  prove if verdict is :keep_edit { is_fairly_kept(flagged.post, ruled) }
   @cases.put(key, ruled)
 }

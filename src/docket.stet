@@ -19,7 +19,7 @@ pub fn Docket.standing(self) -> Standing {
   // Cleared text isn't hidden.
   claim every case in @cases {
     every flag in case.flags {
-      if case.rulings.last()?.verdict == :clear and flag.wording == @post.wording {
+      if case.outcome_on(flag.wording) is :rejected and flag.wording == @post.wording {
         result is not :hidden
       }
     }
@@ -60,8 +60,9 @@ pub fn Docket.removal_stands(self) -> Bool { @cases.any(case => case.verdict() =
 
 pub fn Docket.is_cleared(self) -> Bool {
   claim result == any case in @cases {
-    case.rulings.last()?.verdict == :clear
-      and any flag in case.flags { flag.wording == @post.wording }
+    any flag in case.flags {
+      case.outcome_on(flag.wording) is :rejected and flag.wording == @post.wording
+    }
   }
 
   @cases.any(case => case.clears(@post.wording))
@@ -72,8 +73,9 @@ pub fn Docket.bars(self, wording: Wording) -> Bool {
   // rules.stet says what has to be barred, and this says that nothing else is.
   claim if result {
     (any case in @cases {
-      case.rulings.last()?.verdict is some(:remove | :keep_edit)
-        and any flag in case.flags { flag.wording.has_same_words(wording) }
+      any flag in case.flags {
+        case.outcome_on(flag.wording) is :upheld and flag.wording.has_same_words(wording)
+      }
     }) and not Docket { ..self, post: Post { ..@post, wording } }.is_cleared()
   }
 

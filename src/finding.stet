@@ -57,11 +57,10 @@ spec fn State.saved_cases_flagged_by(self, member_id: Str) -> [Case] {
 
 fn State.record_of(self, member_id: Str) -> Record {
   spec flagged = @saved_cases_flagged_by(member_id)
-  claim result.upheld
-    == flagged.count(case => case.rulings.last()?.verdict is some(:remove | :keep_edit))
-  claim result.rejected == flagged.count(case => case.rulings.last()?.verdict is some(:clear))
+  claim result.upheld == flagged.count(case => case.has_outcome_for(member_id, :upheld))
+  claim result.rejected == flagged.count(case => case.has_outcome_for(member_id, :rejected))
 
-  record_from(@cases_flagged_by(member_id))
+  record_from(@cases_flagged_by(member_id), member_id)
 }
 
 // This moves each case, where `map` would copy it.

@@ -2,14 +2,12 @@
 import calls { Seen }
 import fields
 import server/backend { Tx, User }
-import ../share/terms { Reason }
+import ../share/terms { FlagOutcome, Reason }
 import ../share/weights { Record }
 import ./case { Note }
 import ./shown_post { PostVersion }
 import ./state { State }
 import ./topics { Place }
-
-pub type FlagOutcome = waiting | upheld | rejected
 
 pub data ListedFlag {
   place: Place,
@@ -47,10 +45,7 @@ export query mine(user: User, db: State) -> OwnFlags {
       author: db.shown_post(user, post_id).author,
       reason: own.flag.reason,
       weight: own.flag.record.weight(),
-      outcome: match own.verdict {
-        none => :waiting
-        some(verdict) => if verdict.upholds { :upheld } else { :rejected }
-      },
+      outcome: own.outcome,
       is_reversal: own.is_reversal,
       raised_at: own.flag.raised_at,
     }

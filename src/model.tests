@@ -3,10 +3,10 @@
 import calls { Seen }
 import random
 import server/scenarios { TestClient, kill, start }
-import ../share/terms { Standing, Verdict }
+import ../share/terms { FlagOutcome, Standing, Verdict }
 import ../share/weights { Record }
 import ./account { joined, signed_in }
-import ./flags { FlagOutcome }
+import ./flags
 import ./main { Lags, play, race }
 import ./moderation { file_on, reverse_to, rule_on }
 import ./post { Body }
@@ -172,6 +172,7 @@ fn rule_at_random(
   pick: fn(Int) -> Int,
 ) {
   (index, verdict) = (pick(model.cases.size), mix.verdicts[pick(mix.verdicts.size)])
+  warning = file_on(cast.moderator, id, index + 1).rejected_by_keeping
   is_refused = if model.cases[index].verdict is none {
     rule_on(cast.moderator, id, verdict, number: index + 1) fails _
   } else {
@@ -179,6 +180,10 @@ fn rule_at_random(
   }
 
   expect is_refused != model.rule(index, verdict, edit tallies)
+  if verdict is :keep_edit {
+    rejected = model.cases[index].flags.count(it => it.outcome is :rejected)
+    expect warning == if is_refused { 0 } else { rejected }
+  }
 }
 
 // A member reads the topic, and tries to reply.

@@ -78,7 +78,7 @@ fn queued(file: CaseFile) -> QueuedCase {
 }
 
 export query case_page(staff: Staff, db: State, post_id: Int, number: Int) -> CasePage {
-  file = db.case_file(staff, (post_id, number))
+  file = db.case_file(staff, (post_id, number), with_verdicts: true)
   CasePage { file, place: topics.place_of(db, User.of_staff(staff), post_id) }
 }
 

@@ -472,6 +472,19 @@ test "a flag on the kept words is rejected however they were spaced, and clears 
   })
 }
 
+test "a flag that races a ruling to keep its text is never rejected unseen" (lags: Lags) {
+  play(() => {
+    ((_, flaggers, mo), flo) = (two_texts(), joined("flo"))
+    ruling = Server.moderation.rule(Seen.of(file_on(mo, 1).version), :keep_edit, "")
+    late_flag = Server.flags.raise(version(flo, 1), :spam, "")
+    statuses =
+      race(2, lags, i => if i == 0 { mo.post_call(ruling) } else { flo.post_call(late_flag) })
+    worked = statuses.map(it => it == 200)
+    expect worked[0] != worked[1]
+    expect next_weights(flaggers + [flo]) == if worked[0] { [66, 33, 50] } else { [50, 50, 50] }
+  })
+}
+
 test "a change of spacing isn't an edit to keep, in a ruling or a reversal" with test_tabs {
   play(() => {
     (ann, mo) = (joined("ann"), signed_in("admin"))

@@ -74,7 +74,8 @@ table flag_refusal(standing: Standing, is_cleared: Bool, has_flagged: Bool) -> S
 
 pub fn verdict_refusal(docket: Docket, case: Case, verdict: Verdict) -> Str? {
   if case.verdict() == verdict { return "That's already the ruling." }
-  has_edit = not docket.post.is_deleted and not case.has_flag_on(docket.post.wording)
+  has_edit =
+    not docket.post.is_deleted and case.count_flags_like(docket.post.wording) < case.flags.size
   if verdict is :keep_edit and not has_edit { return "There's no edit to keep." }
   none
 }

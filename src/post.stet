@@ -27,8 +27,8 @@ pub fn Wording.excerpt(self) -> Text {
 }
 
 pub fn Wording.has_same_words(self, other: Wording) -> Bool {
-  one_line(@title else "") == one_line(other.title else "")
-    and one_line(@body) == one_line(other.body)
+  unicode.words(@title else "") == unicode.words(other.title else "")
+    and unicode.words(@body) == unicode.words(other.body)
 }
 
 pub fn one_line(text: Str) -> Text { unicode.words(text).join(" ") }

@@ -286,17 +286,6 @@ test "upheld text can be put back just as another case cleared it, while that ru
   })
 }
 
-test "a post whose kept edit has the upheld words can be saved unchanged, but not respaced" {
-  play(() => {
-    ann = joined("ann")
-    flag(joined("bo"), started(ann, body: "You idiot."))
-    revise_to(ann, 1, "You  idiot.")
-    rule_on(signed_in("admin"), 1, :keep_edit)
-    revise_to(ann, 1, "You  idiot.")
-    expect revise_to(ann, 1, "You idiot.") fails e and e.message == cant_put_back
-  })
-}
-
 test "a ruling to keep an edit, and an edit back at the same moment, don't both get through" (
   lags: Lags,
 ) {

@@ -56,6 +56,7 @@ pub fn file_names_no_flagger(
   other: State,
   staff: Staff,
   key: CaseKey,
+  with_verdicts: Bool,
 ) -> ProofOnly<Bool> fails nothing {
   proved require one.looks_like(other, staff.id)
   proved require one.cases.row(key) is some(case)
@@ -67,17 +68,20 @@ pub fn file_names_no_flagger(
     proof anonymity.evidence_agrees(case, other_case, staff.id)
   }
 
-  file = one.case_file(staff, key) catch refusal {
-    return proof_only(identical(reply(() => other.case_file(staff, key)), :refused(refusal)))
+  file = one.case_file(staff, key, with_verdicts) catch refusal {
+    return proof_only(
+      identical(reply(() => other.case_file(staff, key, with_verdicts)), :refused(refusal))
+    )
   }
 
-  other_file = other.case_file(staff, key) catch _ { return proof_only(false) }
+  other_file = other.case_file(staff, key, with_verdicts) catch _ { return proof_only(false) }
   found = one.docket(key.0) else return proof_only(false)
   other_found = other.docket(key.0) else return proof_only(false)
   proof anonymity.flaggers_stay_anonymous(found, other_found, "", staff.id)
   prove file.standing == other_file.standing
   prove file.weight == other_file.weight
   prove file.verdicts == other_file.verdicts
+  prove file.rejected_by_keeping == other_file.rejected_by_keeping
   prove file.rulings == other_file.rulings
   prove file.flagged_texts == other_file.flagged_texts
   prove file.flags == other_file.flags

@@ -73,8 +73,9 @@ pub State is saved_state.Stored {
       if old_post?.wording == post.wording { return true }
       was = before.docket(id) else return true
       is_upheld = was.cases.any(case => {
-        case.rulings.last()?.verdict is some(:remove | :keep_edit)
-          and case.flags.any(flag => is_respacing(flag.wording, post.wording))
+        case.flags.any(flag => {
+          case.outcome_on(flag.wording) is :upheld and is_respacing(flag.wording, post.wording)
+        })
       })
 
       not is_upheld or Docket { ..was, post }.is_cleared()
@@ -253,7 +254,8 @@ fn is_fairly_kept(post: Post, case: Case) -> Bool {
   not post.is_deleted
     and case.flags.any(flag => not is_respacing(flag.wording, post.wording))
     and case.flags.all(
-      flag => case.clears(flag.wording) == is_respacing(flag.wording, post.wording)
+      flag => (case.outcome_on(flag.wording) is :rejected)
+        == is_respacing(flag.wording, post.wording)
     )
 }
 

@@ -16,7 +16,7 @@ import server/members
 import server/saved_state { Tx }
 import server/store
 import ../share/boards { Board }
-import ../share/terms { Reason, Verdict }
+import ../share/terms { FlagOutcome, Reason, Verdict }
 import ../share/weights { Record, max_waiting_flags }
 import ./anonymity
 import ./case { Case, Flag, Note, Ruling, record_from }

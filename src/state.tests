@@ -1,25 +1,33 @@
 // These tests break each rule in rules.stet on purpose. The mutations never do, so nothing else
 // would notice if a rule were weakened or removed. Each names the rule that has to refuse its
 // changes, so that one rule can't cover for another.
-import ./case { flag_by, polite, ruling }
+import ./case { flag_by, polite, rude, ruling }
 import ./docket { post_by }
 
 const moderator = Role.moderator.rank()
 const new_id = 7
 
-// Ann has written six posts. Bo has flagged the first, the second is hidden, the third has been
-// repaired, and the fourth has been removed and deleted. The fifth's repair is waiting for a
-// ruling, and the sixth has been cleared, and has just had its tenth edit.
+// Ann has written six posts. Bo has flagged the first, and flags on two texts have hidden the
+// second. The third has been repaired, and the fourth has been edited, removed and deleted. The
+// fifth's repair is waiting for a ruling, and the sixth has been cleared, and has just had its
+// tenth edit.
 fn sample_state() -> State {
   var sample = State {}
   sample.posts.insert(1, post_by("ann"))
   sample.cases.insert((1, 1), Case { flags: [flag_by("bo")] })
   sample.posts.insert(2, post_by("ann"))
-  sample.cases.insert((2, 1), Case { flags: ["bo", "cy", "di"].map(id => flag_by(id)) })
+  sample.cases.insert((2, 1), Case {
+    flags: [flag_by("bo", wording: polite), flag_by("cy"), flag_by("di")],
+  })
+
   sample.posts.insert(3, Post { ..post_by("ann"), wording: polite, repaired_case: 1 })
   sample.cases.insert((3, 1), Case { flags: [flag_by("di")], rulings: [ruling(:keep_edit)] })
   sample.posts.insert(4, Post { ..post_by("ann"), is_deleted: true })
-  sample.cases.insert((4, 1), Case { flags: [flag_by("bo")], rulings: [ruling(:remove)] })
+  sample.cases.insert((4, 1), Case {
+    flags: [flag_by("bo", wording: polite)],
+    rulings: [ruling(:remove)],
+  })
+
   sample.posts.insert(5, Post { ..post_by("ann"), wording: polite, repaired_case: 1 })
   sample.cases.insert((5, 1), Case { flags: ["bo", "cy", "di"].map(id => flag_by(id)) })
   sample.posts.insert(6, Post { ..post_by("ann"), revisions: Revisions { count: 10 } })
@@ -82,6 +90,11 @@ fn try_flag(user_id: Str, post_id: Int, flag: Flag) -> Text? {
 
 fn try_ruling(user_id: Str, role: Int, made: Ruling) -> Text? {
   try_case(user_id, 1, role, case => case.rulings.push(made))
+}
+
+fn try_keeping(post_id: Int, kept_texts: List<Wording>) -> Text? {
+  made = Ruling { ..ruling(:keep_edit), kept_texts }
+  try_case("mo", post_id, moderator, case => case.rulings.push(made))
 }
 
 test "only moderators can set someone else's name" {
@@ -249,9 +262,13 @@ test "only its author marks a post as read or unread" {
 
 test "keeping an edit rejects the flags on the kept words, and upholds those on others" {
   rule = "keeping an edit rejects the flags on the kept words, and upholds those on others"
-  expect try_case("mo", 5, moderator, case => case.rulings.push(ruling(:keep_edit))) is none
-  expect try_case("mo", each(1, 4), moderator, case => case.rulings.push(ruling(:keep_edit)))
-    == rule
+  expect try_keeping(5, []) is none
+  expect try_keeping(5, [rude]) == rule
+  expect try_keeping(1, [rude]) == rule
+  expect try_keeping(2, [rude]) is none
+  expect try_keeping(2, []) == rule
+  expect try_keeping(2, [rude, polite]) == rule
+  expect try_keeping(4, []) == rule
 }
 
 test "only a moderator rules, and never on their own post" {

@@ -1,6 +1,7 @@
 #!/bin/sh
 # Sends the built server the largest post and flag that it allows, in four-byte characters, and reads
-# the post back after the server has been killed. Then tries to put such a post back after a ruling.
+# the post back after the server has been killed. Then keeps a flagged edit of such a post, kills the
+# server again, checks both flaggers' records, and tries to put the earlier text back.
 set -eu
 
 start() {
@@ -38,10 +39,14 @@ wait "$server" || true
 start
 call topics/thread '{"id":1,"page":1}' | grep -qF "$wording"
 
-call people/invite '{"name":"Ann","email":"ann@example.com","role":"member"}' >/dev/null
-for _ in $(seq 30); do grep -q 'reset#' server.log && break || sleep 1; done
-code=$(sed -n 's/.*reset#\([^"]*\)".*/\1/p' server.log)
-call reset/set_password "{\"code\":\"$code\",\"password\":\"a-long-password\"}" >/dev/null
+for name in ann bo; do
+  call people/invite "{\"name\":\"$name\",\"email\":\"$name@example.com\",\"role\":\"member\"}" >/dev/null
+done
+
+for _ in $(seq 30); do test "$(grep -c 'reset#' server.log)" = 2 && break || sleep 1; done
+for code in $(sed -n 's/.*reset#\([^"]*\)".*/\1/p' server.log); do
+  call reset/set_password "{\"code\":\"$code\",\"password\":\"a-long-password\"}" >/dev/null
+done
 
 edited="\"title\":\"$(snails 120)\",\"body\":\"$(snails 4999)🌱\""
 sign_in ann
@@ -50,8 +55,17 @@ sign_in admin
 call flags/raise "{\"seen\":{\"id\":2,\"wording\":{$wording}},\"reason\":\"spam\",\"note\":\"\"}" | grep -qx null
 sign_in ann
 test "$(call posts/revise "{\"id\":2,\"change\":{\"was\":{$wording},\"now\":{$edited}}}")" = "{$edited}"
+sign_in bo
+call flags/raise "{\"seen\":{\"id\":2,\"wording\":{$edited}},\"reason\":\"spam\",\"note\":\"\"}" | grep -qx null
 sign_in admin
-seen="\"post_id\":2,\"number\":1,\"flag_count\":1,\"ruling_count\":0,\"wording_now\":{$edited}"
+seen="\"post_id\":2,\"number\":1,\"flag_count\":2,\"ruling_count\":0,\"wording_now\":{$edited}"
 call moderation/rule "{\"seen\":{$seen},\"verdict\":\"keep_edit\",\"note\":\"\"}" | grep -qx null
+
+kill -9 "$server"
+wait "$server" || true
+start
+call overview/mine '{}' | grep -qF '"upheld":1,"rejected":0'
+sign_in bo
+call overview/mine '{}' | grep -qF '"upheld":0,"rejected":1'
 sign_in ann
 call posts/revise "{\"id\":2,\"change\":{\"was\":{$edited},\"now\":{$wording}}}" | grep -q "can't be put back"

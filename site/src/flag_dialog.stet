@@ -41,7 +41,12 @@ pub view FlagDialog(seen: Seen<PostVersion>, author: Str, on.close) {
       </fieldset>
       <label>
         "Note for the moderators (optional)"
-        <input name="note" aria-label="Note for the moderators (optional)" aria-describedby="note-warning" autocomplete="off"/>
+        <input
+          name="note"
+          aria-label="Note for the moderators (optional)"
+          aria-describedby="note-warning"
+          autocomplete="off"
+        />
         <small id="note-warning">"Don't sign it. Moderators write posts too."</small>
       </label>
       <p class="muted">

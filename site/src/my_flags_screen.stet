@@ -1,7 +1,8 @@
 // A member's own record, and the flags that it comes from.
 import extra/data_table
+import ../../share/terms { FlagOutcome }
 import ../../share/weights { Record }
-import ../../src/flags { FlagOutcome, ListedFlag }
+import ../../src/flags { ListedFlag }
 import ./parts { Ago, link_to }
 import ./shell { Shell }
 import ./weight_bar { WeightBar }

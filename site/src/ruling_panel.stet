@@ -33,6 +33,7 @@ pub view RulingPanel(file: CaseFile) {
 view RulingForm(file: CaseFile, seen: Seen<CaseVersion>) {
   <form on.submit={await Server.moderation.rule(seen, form)}>
     <NoteField label="Note to the author (optional)"/>
+    <RejectionWarning count={file.rejected_by_keeping}/>
     <div class="row"><VerdictButtons verdicts={file.verdicts}/></div>
   </form>
 }
@@ -46,6 +47,7 @@ view ReversalForm(file: CaseFile, seen: Seen<CaseVersion>, on.close) {
   >
     <p>"Each flagger's record will be just as if the new ruling had been made from the start."</p>
     <NoteField label="Why are you reversing it?" required autofocus/>
+    <RejectionWarning count={file.rejected_by_keeping}/>
     <div class="row">
       <VerdictButtons verdicts={file.verdicts}/>
       <button type="button" class="ghost" on.click={on.close()}>"Cancel"</button>
@@ -59,6 +61,14 @@ view NoteField(label: Str, ...textarea) {
     <textarea name="note" aria-label={label} ...></textarea>
     <small>"The author will read this, so don't quote a flagger's note."</small>
   </label>
+}
+
+view RejectionWarning(count: Int) {
+  if count > 0 {
+    <p class="notice is-warning">
+      "Keeping the edit rejects {count.with_noun("flag", "flags")} on the text that it keeps, and upholds the rest."
+    </p>
+  }
 }
 
 view VerdictButtons(verdicts: List<Verdict>) {
