@@ -1,13 +1,10 @@
 # Notes
 
 ## Open questions
-Each says what the forum does today, and what it could do instead. The first weakens rule 2, so settle it before a release.
+Each says what the forum does today, and what it could do instead.
 
-1. **May whoever runs the server also post?** Its log names the account behind every flag, and so does its data. The log's lines could be turned off, along with those for every other write. The data has to keep the names, since records are worked out from them.
-2. **Should an edit go back to the queue if flags on that post stand upheld?** It doesn't. So after "Uphold, but keep the edit", the author can put the abuse back with an invisible character or a "!" in it, and no moderator hears until it's flagged again.
-3. **May an author learn which version was flagged?** After a ruling they can, by editing back to each and seeing which is cleared or refused. That tells them roughly when the flag came, and so perhaps who was reading. Hiding it would mean clearing or barring versions that nobody flagged.
-4. **Should names that only look alike be refused?** "Ann" with a Cyrillic A is accepted beside "Ann", and so is a name that's typed backward after a mark that reverses it. Refusing mixed alphabets and such marks would stop most of these, and some real names.
-5. **Are the limits on posts and edits right?** The brief gives none. They're 200 posts a day, and one edit a minute after a post's tenth. Someone with many accounts can still fill the server, and one mailbox is enough for those, as in ann+1@ and ann+2@. Joining by invitation only would stop that.
+1. **Which text does a reversal to "Uphold, but keep the edit" keep, if the post has been edited since the first ruling?** Its present text, and rule 4 is read as "if that text had been kept from the start". So a flag on a harmless edit is upheld if the author has since replaced that edit, though the first ruling would have rejected it. Going by the text at the first ruling would break rule 17.
+2. **Should an author be told only the reasons of the flags that were upheld?** When an edit is kept, they're shown every reason in the case, including those of flags that it rejected. Leaving those out would tell them which reason was given for which version.
 
 ## Rules that always hold
 Who may see and do what:
@@ -16,6 +13,7 @@ Who may see and do what:
 - **A member** reads the forum, starts topics and replies. They edit and delete their own posts, flag other people's, and see their own flags and record.
 - **A moderator** also sees cases, rules on them, reverses any moderator's ruling, and invites or disables members. About their own posts, they see just what any author would.
 - **An admin** is a moderator who also gives out roles.
+- **Whoever runs the server** is trusted with the flaggers' names, which are in its data and its log, and may post.
 
 From the brief:
 
@@ -43,7 +41,7 @@ To keep those honest:
 ## Other rules
 - A flag weighs 100 × (upheld + 1) ÷ (upheld + rejected + 2), rounded down. So a newcomer's weighs 50, and nobody's reaches 100. Flags that are still waiting don't count in a record.
 - A post is hidden when the flags in one case weigh 150 or more.
-- The rules count accounts, so one person with several is a known limit. All that holds them back is that each account needs its own email address, and that rejected flags lose weight.
+- Anyone may join. The rules count accounts, so one person with several is a known limit. All that holds them back is that each account needs its own email address, and that rejected flags lose weight.
 - A post's flags gather in one case until that's ruled on or the post is repaired. Later flags open a new case. One flag is enough to put a case in the queue, and among equal weights the oldest comes first. The 100 heaviest are listed.
 - A flag can't be taken back, and a member can have at most 20 waiting. A hidden post takes no more flags.
 - An author isn't told of flags until they hide the post or are ruled on. My posts then shows a count until they repair it or mark it as read, and no mail is sent. They see the reasons and the moderator's note, but not the flags' notes, number, weights or times.
@@ -56,6 +54,7 @@ To keep those honest:
 - Each flag's outcome is settled when the ruling is made, so no later edit changes it. Records, My flags and the refusal to put a text back all go by it. A kept edit that an earlier build saved upholds all of its case's flags.
 - An edit or a repair is refused if it would change the post to any text on which one of that post's flags stands upheld. Title and body are compared together, and spacing is ignored. The author is told "A moderator upheld flags on that text, so it can't be put back.", and keeps what they typed. A refused repair isn't used up.
 - That refusal ends if a reversal rejects the flag. It doesn't apply to a text that another case has cleared exactly, spacing included, or to saving a post unchanged.
+- An edit never sends a post back to the queue, even if flags on it stand upheld. Only a new flag does.
 - A flag or a ruling is refused if the post has changed since it was read. So that an author can't dodge them, a post that has had ten edits can only be edited once a minute. A repair or a deletion never has to wait.
 - A repair has to change more than spacing. The post then can't be edited until its case is ruled on. The repair isn't given back if the flags are rejected.
 - A repair brings the post back at once, since the moderators may be away for days. The case stays in the queue, and the moderator sees both texts.
