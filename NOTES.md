@@ -3,15 +3,15 @@
 ## Open questions
 Each says what the forum does today, and what it could do instead.
 
-1. **Which text does a reversal to "Uphold, but keep the edit" keep, if the post has been edited since the first ruling?** Its present text, and rule 4 is read as "if that text had been kept from the start". So a flag on a harmless edit is upheld if the author has since replaced that edit, though the first ruling would have rejected it. Going by the text at the first ruling would break rule 17.
-2. **Should an author be told only the reasons of the flags that were upheld?** When an edit is kept, they're shown every reason in the case, including those of flags that it rejected. Leaving those out would tell them which reason was given for which version.
+1. **Should a swept topic be listed if its only other posts are deleted, or were removed by a ruling?** It's listed, as a removed topic, since a sweep leaves those posts out and so they aren't all swept. A spammer can keep a row on the front page by replying to their own topic and deleting the reply. It could instead be left out unless one of its posts can be read.
+2. **Should a sweep of the last 24 hours or 7 days take an older post that was edited in that time?** It goes by when a post was first written, so spam that's edited into an old post takes a longer sweep, or a flag. Going by the last edit would also take an old post for a corrected typo.
 
 ## Rules that always hold
 Who may see and do what:
 
 - **A visitor** can only join, sign in or reset a password.
 - **A member** reads the forum, starts topics and replies. They edit and delete their own posts, flag other people's, and see their own flags and record.
-- **A moderator** also sees cases, rules on them, reverses any moderator's ruling, and invites or disables members. About their own posts, they see just what any author would.
+- **A moderator** also sees cases, rules on them, reverses any moderator's ruling, and invites or disables members. They see other members' pages, suspend and sweep ordinary members, and lift or restore what any moderator did. About their own posts, they see just what any author would.
 - **An admin** is a moderator who also gives out roles.
 - **Whoever runs the server** is trusted with the flaggers' names, which are in its data and its log, and may post.
 
@@ -33,24 +33,32 @@ To keep those honest:
 11. Only a moderator rules, and never on their own post.
 12. No flag or ruling is ever changed or erased. A reversal is a new ruling.
 13. An author can't shake off flags by editing or deleting a post.
-14. No reply is added to a topic while a ruling to remove its first post stands.
+14. No reply is added to a topic while its first post is swept, or a ruling to remove it stands.
 15. No edit or repair puts back a text whose flags stand upheld on that post, unless that text also stands cleared.
 16. What a moderator is sent of a case is the same whatever its flaggers' records are, so long as its rounded weight is the same.
 17. No ruling to keep an edit upholds a flag on the text that it keeps, or rejects a flag on any other text.
 
+For suspensions and sweeps:
+
+18. No post, edit or flag is saved from a suspended member, apart from a repair or a deletion.
+19. A sweep takes only that member's posts, and none whose text stands cleared.
+20. Once a post is restored, its standing and its flaggers' records are exactly what they would be if the sweep had left it out.
+21. Nobody sees their own member's page, lifts their own suspension or restores their own post, even if they've since become a moderator.
+22. A member's page has nothing about the flags that they raised, and a sweep tells its author nothing new about flags.
+
 ## Other rules
-- A flag weighs 100 × (upheld + 1) ÷ (upheld + rejected + 2), rounded down. So a newcomer's weighs 50, and nobody's reaches 100. Flags that are still waiting don't count in a record.
+- A flag weighs 100 × (upheld + 1) ÷ (upheld + rejected + 2), rounded down. So a newcomer's weighs 50, and nobody's reaches 100. Flags that are still waiting don't count in a record, unless their post is swept.
 - A post is hidden when the flags in one case weigh 150 or more.
 - Anyone may join. The rules count accounts, so one person with several is a known limit. All that holds them back is that each account needs its own email address, and that rejected flags lose weight.
 - A post's flags gather in one case until that's ruled on or the post is repaired. Later flags open a new case. One flag is enough to put a case in the queue, and among equal weights the oldest comes first. The 100 heaviest are listed.
-- A flag can't be taken back, and a member can have at most 20 waiting. A hidden post takes no more flags.
-- An author isn't told of flags until they hide the post or are ruled on. My posts then shows a count until they repair it or mark it as read, and no mail is sent. They see the reasons and the moderator's note, but not the flags' notes, number, weights or times.
+- A flag can't be taken back, and a member who has 20 waiting can't raise another. A hidden post takes no more flags.
+- An author isn't told of flags until they hide the post or are ruled on. My posts then shows a count until they repair it or mark it as read, and no mail is sent. They see all of the case's reasons, even those of flags that a kept edit rejected, and the moderator's note, but not the flags' notes, number, weights or times.
 - Moderators don't see who flagged, since they write posts too. They see each flag's reason, its note, the version that it's about and whether it's their own, with no name, time, record or weight. Under the note, the flag's form says "Don't sign it. Moderators write posts too."
 - Wherever a moderator gets a case's weight, it's rounded down to a multiple of 50, and shown as "under 50", "50+", "100+" and so on. The queue's order and the hiding of posts go by exact weights, and members see their own record and weights exactly.
 - A moderator may rule on a post that they flagged. That's how they remove abuse on sight, and with only two of them a case could otherwise be stuck.
 - Rejecting a flag clears exactly the text that it was on, for that post. Editing back to a cleared text makes it cleared again.
 - "Uphold and remove" upholds all of a case's flags, and "Reject and clear" rejects them all.
-- "Uphold, but keep the edit" is allowed just when the post isn't deleted, and some text flagged in the case differs from its present text by more than spacing. That holds for a reversal too. It upholds the flags on those other texts, and rejects any on the present text, however that was spaced. The moderator is told first how many it would reject. A kept text that nobody flagged can still be flagged.
+- "Uphold, but keep the edit" is allowed just when the post isn't deleted, and some text flagged in the case differs from its present text by more than spacing. That holds for a reversal too, which keeps the post's present text, even if it's been edited since the first ruling. It upholds the flags on those other texts, and rejects any on the present text, however that was spaced. The moderator is told first how many it would reject. A kept text that nobody flagged can still be flagged.
 - Each flag's outcome is settled when the ruling is made, so no later edit changes it. Records, My flags and the refusal to put a text back all go by it. A kept edit that an earlier build saved upholds all of its case's flags.
 - An edit or a repair is refused if it would change the post to any text on which one of that post's flags stands upheld. Title and body are compared together, and spacing is ignored. The author is told "A moderator upheld flags on that text, so it can't be put back.", and keeps what they typed. A refused repair isn't used up.
 - That refusal ends if a reversal rejects the flag. It doesn't apply to a text that another case has cleared exactly, spacing included, or to saving a post unchanged.
@@ -61,10 +69,30 @@ To keep those honest:
 - The chance to repair a hidden post lasts until a moderator rules. A post that's been removed can't be repaired.
 - A reversal needs another verdict, and a note that says why.
 - A reversal doesn't reach flags that were raised in the meantime. It corrects each flagger's record, and so the weight of their next flag. A flag keeps the weight that it had when it was raised, so reversing one ruling never hides or shows some other post.
-- A topic's title is part of its first post, and is hidden with it. Such a topic is only listed if it has replies.
-- A topic takes no replies, and offers no reply form, while a ruling to remove its first post stands, whether or not that post is deleted. It opens again once no such ruling stands. A topic that's only deleted takes replies, and a deleted post shows as deleted whatever has been ruled.
+- A topic's title is part of its first post, and is hidden with it. Such a topic is only listed if it has replies. A topic whose posts are all swept isn't listed, even for its author.
+- A topic takes no replies, and offers no reply form, while its first post is swept or a ruling to remove it stands, whether or not that post is deleted. It opens again once neither is so. A topic that's only deleted takes replies, and a deleted post shows as deleted whatever has been ruled.
 - Deleting a post can't be undone. Nobody is shown its text again, except that moderators still see any version that was flagged.
 - Nobody can join or be invited with a name that another member has, whatever its case or spacing, and leaving out invisible characters. An admin whom a start adds is called Admin, or else the first of Admin 2, Admin 3 and so on that's free.
 - Wherever spacing is ignored, that means any Unicode whitespace, such as a no-break space.
 - A member can write 200 posts in a day, counting topics, replies and any that they've deleted. The day ends at midnight UTC.
 - A title has up to 120 characters, a post 5,000 and a note 500. Search looks at each topic's title and first post.
+
+### A member's page
+- Moderators reach it from a post, a case or People. It lists the member's posts, newest first and 20 to a page, each with its standing, and its text unless it's deleted. It lists every suspension, lifting, sweep and restoring, with who did it, when, and the note.
+- A case's screen says how many of its author's other posts are swept or have a flag that stands upheld. That includes deleted posts, and counts each post once.
+- Suspending, lifting, sweeping and restoring each need a note that isn't blank. The member is shown the note of a suspension or a sweep, but not who wrote it. Only moderators see the other two.
+
+### Suspending
+- A moderator can suspend an ordinary member for 1, 7 or 30 days, of 24 hours each, which end by themselves. A new suspension replaces the one in force, even if it's shorter. People shows who's suspended.
+- Any other moderator can lift a suspension. That's refused if it has ended, or has been replaced since they looked.
+- A suspended member can't start a topic, reply, edit or flag, and isn't offered those. Every screen shows them the note and when it ends. They can still read, delete their own posts and repair a hidden one, and the flags that they've already raised count as before.
+- A suspension goes on if its member is made a moderator. It doesn't stop them from moderating.
+
+### Sweeping and restoring
+- A moderator can sweep what a suspended or disabled ordinary member first wrote in the last 24 hours, the last 7 days, or ever. It leaves out posts that are deleted, already removed or swept, or whose text stands cleared.
+- The moderator is told first how many posts and waiting cases it would take. It's refused if either number has changed since, or if it would take nothing.
+- A swept post is removed, as by a ruling, until it's restored. Ending the suspension, enabling its author, deleting it and reversing an earlier ruling on it all leave it swept.
+- Flags that were waiting on a swept post count as upheld, and not among their flagger's 20. Their cases leave the queue, can't be ruled on, and aren't listed among the rulings. A reversal doesn't reach them, even if it clears a text that the sweep would then have left out.
+- The author sees the sweep's note on each post that isn't deleted, and nothing of its waiting cases. A sweep or a restoring adds nothing to the count on My posts.
+- Any other moderator can restore one swept post, or all that a sweep still holds. A post is held only by the sweep that took it, so a later one that left it out doesn't keep it removed.
+- A restored post's waiting cases are back in the queue at their old weights, even if a flagger then has more than 20 waiting. A hidden post is hidden again, with any repair still to use, and a deleted one stays deleted. Flags that were raised meanwhile keep their weights.
