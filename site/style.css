@@ -127,6 +127,7 @@ textarea.tall { min-height: 12rem }
 .case { gap: 1.4rem }
 .case h2 { margin-bottom: .3rem; font-family: var(--font-heading); font-size: 1.6rem }
 .case h3, .queue h1, .queue p, .flags p, .ruling-panel p { margin-block: 0 }
+.offenses { margin-block: .6rem 0; overflow-wrap: anywhere }
 .case form { max-width: none }
 .case textarea { min-height: 3rem }
 .exhibit { padding: .9rem 1.1rem; overflow-wrap: anywhere }

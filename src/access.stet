@@ -16,19 +16,20 @@ pub fn State.posts_in(self, _user: User, topic_id: Int) -> List<Int> {
 pub fn State.shown_post(self, user: User, id: Int) -> ShownPost {
   claim succeeds == (@posts.row(id) is not none)
   claim if succeeds and @docket(id) is some(saved) {
-    ShownPost { ..result, case_numbers: [] }
+    ShownPost { ..result, case_numbers: [], author_id: none }
       == ShownPost(saved, @name_of(saved.post.author_id), user.id)
   }
 
   claim if succeeds
       and (user.role < Role.moderator.rank() or @posts.row(id)?.author_id == user.id) {
-    result.case_numbers.is_empty()
+    result.case_numbers.is_empty() and result.author_id is none
   }
 
   found = @existing_docket(id)
   var shown = ShownPost(found, @name_of(found.post.author_id), user.id)
   if moderates(user) and @may_review(user.id, id) {
     shown.case_numbers = found.cases.map(it => it.number)
+    shown.author_id = found.post.author_id
   }
 
   shown
@@ -198,4 +199,46 @@ pub fn State.queue_size(self, user: User) -> Int? {
 // These are in the order of their latest rulings.
 pub fn State.ruled_cases(self, staff: Staff) -> List<CaseKey> {
   @cases.all_by(it => it.ruled).keys().filter(key => @may_review(staff.id, key.0))
+}
+
+// ## A member's page
+// Nobody sees their own, which would tell them of the flags on their posts.
+
+pub fn State.check_member_page(self, staff: Staff, member_id: Str) {
+  claim succeeds == (member_id != staff.id and @names.has(member_id))
+
+  if member_id == staff.id {
+    fail calls.forbidden("You can't see your own member's page.")
+  }
+
+  if not @names.has(member_id) { fail calls.not_found("There's no such member.") }
+}
+
+// The newest come first.
+pub fn State.member_posts(
+  self,
+  staff: Staff,
+  member_id: Str,
+  cursor: Str,
+  limit: Int,
+) -> store.Page<MemberPost> {
+  claim if member_id == staff.id { fails }
+
+  @check_member_page(staff, member_id)
+  written = @posts.all_with_key(it => it.author_with_deleted, member_id)
+  written.reversed().page(cursor, limit, (id, _) => some(MemberPost(@existing_docket(id))))
+}
+
+// `offense_count` is how many of their other posts have a flag that stands upheld.
+pub data CaseAuthor { id: Text, offense_count: Int }
+
+pub fn State.case_author(self, staff: Staff, key: CaseKey) -> CaseAuthor {
+  _ = @case_for(staff.id, key)
+  author_id = @existing_docket(key.0).post.author_id
+  offense_count = @posts_by(author_id).count(id => id != key.0 and @is_offense(id))
+  CaseAuthor { id: author_id, offense_count }
+}
+
+fn State.is_offense(self, post_id: Int) -> Bool {
+  @cases.all().under(post_id).values().any(case => case.has_upheld_flag())
 }

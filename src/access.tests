@@ -215,7 +215,9 @@ fn set_up_users(name: Str) -> Customer {
   Customer {
     people: [user],
     staff: [copy admin, copy clerk],  // They may see every user's data.
-    staff_only: ["/_calls/people/*", "/_calls/moderation/*", "/_calls/rulings/*"],
+    staff_only: [
+      "/_calls/people/*", "/_calls/member_page/*", "/_calls/moderation/*", "/_calls/rulings/*",
+    ],
     refused: [(signed_out, "/_calls/overview/mine"), (clerk, only_for_admins)],
     leavers: [(leaver, admin.new_call(Server.people.set_disabled(leaver_id, true)))],
   }

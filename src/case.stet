@@ -107,6 +107,10 @@ pub fn Case.clears(self, wording: Wording) -> Bool {
   @outcome_on(wording) is :rejected and @has_flag_on(wording)
 }
 
+pub fn Case.has_upheld_flag(self) -> Bool {
+  @flags.any(flag => @outcome_on(flag.wording) is :upheld)
+}
+
 pub fn Case.upholds_flag_on(self, wording: Wording) -> Bool {
   @flags.any(flag => @outcome_on(flag.wording) is :upheld and flag.wording.has_same_words(wording))
 }

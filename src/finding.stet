@@ -43,6 +43,13 @@ spec fn State.saved_cases_on(self, post_id: Int) -> [Case] {
   @cases.entries().filter(row => row.0.0 == post_id).map(row => row.1)
 }
 
+// This includes those that they've deleted.
+fn State.posts_by(self, author_id: Str) -> List<Int> {
+  claim every id: Int { result.has(id) == (@posts.row(id)?.author_id == author_id) }
+
+  @posts.all_with_key(it => it.author_with_deleted, author_id).keys()
+}
+
 fn State.cases_flagged_by(self, member_id: Str) -> List<Case> {
   claim result == @saved_cases_flagged_by(member_id)
 

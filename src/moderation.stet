@@ -5,7 +5,7 @@ import ../share/terms { Reason, Standing, Verdict }
 import ../share/weights { RoughWeight }
 import ./case { Note }
 import ./case_file { CaseFile, CaseVersion }
-import ./state { CaseKey, State }
+import ./state { CaseAuthor, CaseKey, State }
 import ./topics { Place }
 
 const listed_cases = 100
@@ -25,7 +25,7 @@ spec fn QueuedCase.case_key(self) -> CaseKey { (@post_id, @number) }
 
 pub data Queue { heaviest: List<QueuedCase>, total: Int }
 
-pub data CasePage { file: CaseFile, place: Place }
+pub data CasePage { file: CaseFile, place: Place, author: CaseAuthor }
 
 export query queue(staff: Staff, db: State) -> Queue {
   claim succeeds
@@ -79,7 +79,8 @@ fn queued(file: CaseFile) -> QueuedCase {
 
 export query case_page(staff: Staff, db: State, post_id: Int, number: Int) -> CasePage {
   file = db.case_file(staff, (post_id, number), with_verdicts: true)
-  CasePage { file, place: topics.place_of(db, User.of_staff(staff), post_id) }
+  place = topics.place_of(db, User.of_staff(staff), post_id)
+  CasePage { file, place, author: db.case_author(staff, (post_id, number)) }
 }
 
 export mutation rule(

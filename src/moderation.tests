@@ -5,7 +5,7 @@ import ./account { joined, signed_in }
 import ./flags { all_flag, flag, three_newcomers }
 import ./main { Lags, play, race }
 import ./overview
-import ./people { invited }
+import ./people { id_of, invited }
 import ./posts { new_body, repair_to, revise_to, seen_by, version }
 import ./topics { started }
 
@@ -542,9 +542,12 @@ test "the queue goes by exact weights, but a moderator sees only rough ones" wit
     tab.click("Open the heaviest case")
     expect tab.texts(css(".flag-total, .flags strong, .flags q"))
       == ["1 flag, weighing 50+", "Spam", "It's an advert."]
-    sent = mo.post_call(Server.moderation.case_page(7, 1)).body
+
+    // The author's id and their count of offenses aren't about any flagger.
+    sent = mo.post_call(Server.moderation.case_page(7, 1)).body.replace(id_of(mo, "ann"), "")
+    shown = tab.screen().replace("2 of their other posts are swept or have upheld flags.", "")
     for secret in ["60", "upheld"] {
-      expect not sent.contains(secret) and not tab.screen().contains(secret)
+      expect not sent.contains(secret) and not shown.contains(secret)
     }
 
     bos_tab = bo.open_tab("/my-flags")

@@ -4,6 +4,7 @@ import server/http
 import ./account
 import ./account_mail
 import ./flags
+import ./member_page
 import ./moderation
 import ./overview
 import ./people
@@ -24,6 +25,7 @@ pub fn config() -> http.Config {
 pub fn add(edit router: backend.Router) {
   account.add_routes(edit router)
   flags.add_routes(edit router)
+  member_page.add_routes(edit router)
   moderation.add_routes(edit router)
   overview.add_routes(edit router)
   people.add_routes(edit router)

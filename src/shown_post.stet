@@ -18,6 +18,7 @@ pub data ShownPost {
   actions: List<PostAction>,     // what they may do to it
   notices: List<Notice>,         // empty unless it's theirs
   case_numbers: List<Int> = [],  // empty unless they may review it
+  author_id: Text? = none,       // none unless they may review it
 }
 
 // What an author is told of a case. It leaves out the flags' notes, weights, times and number, any

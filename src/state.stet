@@ -22,6 +22,7 @@ import ./anonymity
 import ./case { Case, Flag, Note, Ruling, record_from }
 import ./case_file { CaseFile, CaseVersion }
 import ./docket { Docket, news_in }
+import ./member_post { MemberPost }
 import ./permissions { PostAction }
 import ./post { Body, Post, Revisions, Topic, Wording, one_line }
 import ./roles { Role }
@@ -72,6 +73,7 @@ pub TopicIndexes is store.Indexes<Int, Topic> {
 pub data PostIndexes {
   topic: store.Index<Int>,
   author: store.Index<Text>,
+  author_with_deleted: store.Index<Text>,
   author_day: store.Index<(Text, time.Date)>,
 }
 
@@ -79,6 +81,7 @@ pub PostIndexes is store.Indexes<Int, Post> {
   fn add_keys(edit self, _id: Int, post: Post) {
     @topic.add(post.topic_id)
     if not post.is_deleted { @author.add(post.author_id) }
+    @author_with_deleted.add(post.author_id)
     @author_day.add((post.author_id, time.date(post.written_at)))
   }
 }

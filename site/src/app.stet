@@ -6,6 +6,7 @@ import ./layout { Doorway }
 import ./account_screen
 import ./case_screen
 import ./guide_screen
+import ./member_screen
 import ./my_flags_screen
 import ./my_posts_screen
 import ./new_topic_screen

@@ -2,7 +2,7 @@
 import ../../share/weights { rough_label }
 import ../../src/moderation
 import ./evidence { FlagList, FlaggedTexts }
-import ./parts { StandingBadge, link_to }
+import ./parts { StandingBadge, link_to, member_link }
 import ./queue_screen { QueueLayout }
 import ./ruling_panel { RulingPanel }
 
@@ -18,6 +18,10 @@ view CaseScreen(post_id: Int, number: Int) at "/cases/{post_id}/{number}" in Que
         <StandingBadge standing={@file.standing} is_repaired={@file.is_repaired}/>
         <span>"in " <a href={link_to(@page.place)}>{@page.place.topic_title}</a></span>
       </p>
+      <p class="offenses">
+        "{offenses(@page.author.offense_count)} "
+        <a href={member_link(@page.author.id)}>"See {@file.author}'s page"</a>
+      </p>
     </header>
     <FlaggedTexts file={@file}/>
     <section>
@@ -28,4 +32,10 @@ view CaseScreen(post_id: Int, number: Int) at "/cases/{post_id}/{number}" in Que
     </section>
     <RulingPanel file={@file}/>
   </div>
+}
+
+table offenses(count: Int) -> Text {
+  0    => "None of their other posts is swept or has an upheld flag."
+  1    => "1 of their other posts is swept or has an upheld flag."
+  else => "{count.with_commas()} of their other posts are swept or have upheld flags."
 }

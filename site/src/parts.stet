@@ -10,6 +10,8 @@ pub fn link_to(place: Place) -> Href {
 
 pub fn case_link(post_id: Int, number: Int) -> Href { "/cases/{post_id}/{number}" }
 
+pub fn member_link(id: Str) -> Href { "/people/{id}" }
+
 pub view Ago(moment: Moment) { <RelativeTime at={moment} is_past={true}/> }
 
 pub view BoardBadge(board: Board) {

@@ -6,6 +6,7 @@ import ../../src/account
 import ../../src/people { Person }
 import ../../src/roles { Role }
 import ./layout { Field }
+import ./parts { member_link }
 import ./shell { Shell }
 
 view PeopleScreen() at "/people" in Shell {
@@ -54,6 +55,7 @@ view PeopleTable(everyone: List<Person>, is_admin: Bool) {
   <DataTable table={@table} label="People">
     view cell(person, field) {
       match field {
+        "name" if not person.is_me => <a href={member_link(person.id)}>{person.name}</a>
         "role" => <span class="row">
           {person.role.name}
           if person.is_invited { <span class="badge">"Invited"</span> }

@@ -9,7 +9,7 @@ import ../../src/posts
 import ../../src/shown_post { PostVersion, ShownPost }
 import ./author_notice { AuthorNotice }
 import ./flag_dialog { FlagDialog }
-import ./parts { Ago, case_link }
+import ./parts { Ago, case_link, member_link }
 import ./post_editor { PostEditor }
 
 pub view PostCard(post: ShownPost) {
@@ -32,7 +32,13 @@ pub view PostCard(post: ShownPost) {
 view PostHeader(post: ShownPost) {
   <header class="byline">
     <Avatar name={post.author}/>
-    <strong class="author">{post.author}</strong>
+    <strong class="author">
+      if post.author_id is some(id) {
+        <a href={member_link(id)}>{post.author}</a>
+      } else {
+        "{post.author}"
+      }
+    </strong>
     <Ago moment={post.written_at}/>
     if post.is_edited { <span>"edited"</span> }
     <span class="row end">
