@@ -80,6 +80,10 @@ spec fn State.news_for(self, author_id: Text, id: Int) -> Int? {
   if @posts.row(id)?.is_deleted == false and count > read_count { count } else { none }
 }
 
+pub fn State.own_suspension(self, user: User, now: Moment) -> Suspension? {
+  @suspension_of(user.id, now)
+}
+
 pub fn State.own_record(self, user: User) -> Record {
   claim result == record_from(@saved_cases_flagged_by(user.id), user.id)
 
@@ -109,9 +113,16 @@ pub fn State.own_flags(self, user: User) -> List<OwnFlag> {
 
 // Returns the post if the change's user may do `action` to it. Otherwise the page shows why not.
 fn State.docket_for(self, tx: Tx, id: Int, action: PostAction) -> Docket {
+  if action is not :repair | :delete { @check_not_suspended(tx) }
   found = @existing_docket(id)
   if permissions.refusal(found, tx.user_id, action) is some(reason) { fail calls.forbidden(reason) }
   found
+}
+
+fn State.check_not_suspended(self, tx: Tx) {
+  if @suspension_of(tx.user_id, tx.now) is not none {
+    fail calls.forbidden("You're suspended, so you can't post, edit or flag.")
+  }
 }
 
 fn State.own_docket(self, tx: Tx, id: Int) -> Docket {
@@ -125,6 +136,19 @@ fn State.own_docket(self, tx: Tx, id: Int) -> Docket {
 // one.
 
 fn moderates(user: User) -> Bool { user.role >= Role.moderator.rank() }
+
+fn ordinary_member(account: members.Member?) -> members.Member {
+  member = account else fail calls.not_found("There's no such member.")
+  if member.role >= Role.moderator.rank() {
+    fail calls.forbidden("Only an ordinary member can be suspended or swept.")
+  }
+
+  member
+}
+
+pub fn State.suspended_until(self, _staff: Staff, member_id: Str, now: Moment) -> Moment? {
+  @suspension_of(member_id, now)?.ends_at
+}
 
 fn State.may_review(self, moderator_id: Str, post_id: Int) -> Bool {
   @posts.get(post_id) is some(found) and found.author_id != moderator_id
@@ -204,7 +228,7 @@ pub fn State.ruled_cases(self, staff: Staff) -> List<CaseKey> {
 // ## A member's page
 // Nobody sees their own, which would tell them of the flags on their posts.
 
-pub fn State.check_member_page(self, staff: Staff, member_id: Str) {
+fn State.check_member_page(self, staff: Staff, member_id: Str) {
   claim succeeds == (member_id != staff.id and @names.has(member_id))
 
   if member_id == staff.id {
@@ -212,6 +236,18 @@ pub fn State.check_member_page(self, staff: Staff, member_id: Str) {
   }
 
   if not @names.has(member_id) { fail calls.not_found("There's no such member.") }
+}
+
+pub fn State.member_suspension(self, staff: Staff, member_id: Str, now: Moment) -> Suspension? {
+  @check_member_page(staff, member_id)
+  @suspension_of(member_id, now)
+}
+
+pub fn State.member_history(self, staff: Staff, member_id: Str) -> History {
+  claim if member_id == staff.id { fails }
+
+  @check_member_page(staff, member_id)
+  @histories.get(member_id) else History {}
 }
 
 // The newest come first.

@@ -10,6 +10,7 @@ import ./people { invited }
 import ./post { Wording }
 import ./posts { new_body, repair_to, revise_to, version }
 import ./shown_post { PostVersion }
+import ./suspensions { lift_by, suspend_by }
 import ./topics { started }
 
 // This fails if a user can see or change what's another's, or use what's only for staff. It finds
@@ -212,11 +213,19 @@ fn set_up_users(name: Str) -> Customer {
   repair_to(user, hidden, "I disagree.")
   rule_on(clerk, hidden, :clear)
   reverse_to(clerk, hidden, :keep_edit)
+  unruly_id = invited("unruly-{name}").1
+  suspend_by(clerk, unruly_id)
+  lift_by(clerk, unruly_id)
+  suspend_by(clerk, unruly_id)
   Customer {
     people: [user],
     staff: [copy admin, copy clerk],  // They may see every user's data.
     staff_only: [
-      "/_calls/people/*", "/_calls/member_page/*", "/_calls/moderation/*", "/_calls/rulings/*",
+      "/_calls/people/*",
+      "/_calls/member_page/*",
+      "/_calls/moderation/*",
+      "/_calls/rulings/*",
+      "/_calls/suspensions/* except /_calls/suspensions/mine",
     ],
     refused: [(signed_out, "/_calls/overview/mine"), (clerk, only_for_admins)],
     leavers: [(leaver, admin.new_call(Server.people.set_disabled(leaver_id, true)))],

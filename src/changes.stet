@@ -25,7 +25,7 @@ pub fn State.free_admin_name(self) -> UserName {
 
 // Returns the topic's id, which is also its first post's.
 pub fn State.start_topic(edit self, tx: Tx, board: Board, wording: Wording) -> Int {
-  claim succeeds == ((old self).posts_today(tx) < 200)
+  claim succeeds == (old self).may_post(tx)
   claim if succeeds {
     @posts.row(result)?.wording == wording and @topics.row(result)?.board == board
   }
@@ -37,9 +37,7 @@ pub fn State.start_topic(edit self, tx: Tx, board: Board, wording: Wording) -> I
 
 pub fn State.add_reply(edit self, tx: Tx, topic_id: Int, body: Body) -> Int {
   spec is_removed = (old self).saved_cases_on(topic_id).any(case => case.verdict() == :remove)
-  claim if (old @topics).has(topic_id) and not is_removed and (old self).posts_today(tx) < 200 {
-    succeeds
-  }
+  claim if (old @topics).has(topic_id) and not is_removed and (old self).may_post(tx) { succeeds }
 
   claim if succeeds {
     @posts.row(result) is some(post) and post.topic_id == topic_id and post.wording.body == body
@@ -57,6 +55,7 @@ pub fn State.add_reply(edit self, tx: Tx, topic_id: Int, body: Body) -> Int {
 
 // Posts stay in memory for good, so without a limit one member could fill it in seconds.
 fn State.add_post(edit self, tx: Tx, replies_to: Int?, wording: Wording) -> Int {
+  @check_not_suspended(tx)
   if @posts_today(tx) >= max_daily_posts {
     fail calls.forbidden(
       "You've written {max_daily_posts} posts today, which is the most that anyone can."
@@ -69,12 +68,17 @@ fn State.add_post(edit self, tx: Tx, replies_to: Int?, wording: Wording) -> Int 
   id
 }
 
+spec fn State.may_post(self, tx: Tx) -> Bool {
+  @posts_today(tx) < 200 and @suspension_of(tx.user_id, tx.now) is none
+}
+
 fn State.posts_today(self, tx: Tx) -> Int {
   @posts.count_by(it => it.author_day, (tx.user_id, time.date(tx.now)))
 }
 
 pub fn State.revise_post(edit self, tx: Tx, id: Int, change: Edit<Wording>) -> Wording {
   claim if (old self).fair_edit(tx.user_id, id, :revise, change) is not none
+      and (old self).suspension_of(tx.user_id, tx.now) is none
       and (old @posts).row(id) is some(post)
       and (post.revisions.count < 10 or tx.now - post.revisions.last_at >= 1m) {
     succeeds
@@ -191,7 +195,10 @@ pub fn State.mark_read(edit self, tx: Tx, id: Int, news_count: Int) {
 }
 
 pub fn State.raise_flag(edit self, tx: Tx, seen: Seen<PostVersion>, reason: Reason, note: Note) {
-  claim succeeds == (old self).takes_flag(tx.user_id, seen.value)
+  claim succeeds
+    == ((old self).takes_flag(tx.user_id, seen.value)
+      and (old self).suspension_of(tx.user_id, tx.now) is none)
+
   claim if succeeds {
     any key: CaseKey {
       key.0 == seen.value.id

@@ -43,6 +43,10 @@ spec fn State.saved_cases_on(self, post_id: Int) -> [Case] {
   @cases.entries().filter(row => row.0.0 == post_id).map(row => row.1)
 }
 
+fn State.suspension_of(self, member_id: Str, now: Moment) -> Suspension? {
+  try @histories.read(member_id, history => history.suspension_at(now))
+}
+
 // This includes those that they've deleted.
 fn State.posts_by(self, author_id: Str) -> List<Int> {
   claim every id: Int { result.has(id) == (@posts.row(id)?.author_id == author_id) }

@@ -1,14 +1,23 @@
 // What moderators see of one member. It has nothing about the flags that the member raised.
-import server/backend { Staff, User }
+import calls
+import fields
+import server/backend { Now, Staff, User }
+import ./history { Measure, Suspension }
 import ./member_post { MemberPost }
-import ./state { State }
+import ./roles
+import ./roles { Role }
+import ./state { database, State }
 import ./topics { Place }
 
 const page_size = 20
 
 pub data PlacedPost { post: MemberPost, place: Place }
 
-pub data MemberPage { name: Text, posts: List<PlacedPost>, next: Text? }
+pub data ListedStep { number: Int, measure: Measure, moderator: Text, note: Text, taken_at: Moment }
+
+pub ListedStep is fields.Fields
+
+pub data MemberPage { name: Text, steps: List<ListedStep>, posts: List<PlacedPost>, next: Text? }
 
 export query read(staff: Staff, db: State, id: Text, before: Text?) -> MemberPage {
   page = db.member_posts(staff, id, before else "", page_size)
@@ -17,5 +26,25 @@ export query read(staff: Staff, db: State, id: Text, before: Text?) -> MemberPag
     place: topics.place_of(db, User.of_staff(staff), post.id),
   })
 
-  MemberPage { name: db.name_of(id), posts, next: page.next }
+  var steps = List<ListedStep>()
+  for number, step in reverse db.member_history(staff, id).steps {
+    steps.push(ListedStep {
+      number,
+      measure: step.measure,
+      moderator: db.name_of(step.moderator_id),
+      note: step.note,
+      taken_at: step.taken_at,
+    })
+  }
+
+  MemberPage { name: db.name_of(id), steps, posts, next: page.next }
+}
+
+pub data MemberStatus { role: Role, is_disabled: Bool, suspension: Suspension? }
+
+// This is apart from `read`, since an open page runs it every two seconds.
+export query status(staff: Staff, now: Now, id: Text) -> MemberStatus {
+  suspension = database.state().member_suspension(staff, id, now)
+  member = database.members().get(id) else fail calls.not_found("There's no such member.")
+  MemberStatus { role: roles.with_rank(member.role), is_disabled: member.disabled, suspension }
 }

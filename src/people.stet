@@ -5,7 +5,7 @@
 // Nothing here sets a password or an address, since whoever can do that can sign in as anyone, and
 // read what's private to them. People choose their own passwords, by a link that's mailed to them.
 import fields
-import server/backend { After, Staff, Tx }
+import server/backend { After, Now, Staff, Tx }
 import server/members
 import server/password_reset
 import ./account { UserName }
@@ -35,13 +35,14 @@ pub data Person {
   role: Role,
   is_invited: Bool,
   is_disabled: Bool,
+  suspended_until: Moment?,
   is_me: Bool,
   may_change: Bool,
 }
 
 pub Person is fields.Fields
 
-export query list(staff: Staff) -> List<Person> {
+export query list(staff: Staff, now: Now) -> List<Person> {
   database.members().list().items.map(member => Person {
     id: member.id,
     name: database.state().name_of(member.id),
@@ -49,6 +50,7 @@ export query list(staff: Staff) -> List<Person> {
     role: roles.with_rank(member.role),
     is_invited: member.invited,
     is_disabled: member.disabled,
+    suspended_until: database.state().suspended_until(staff, member.id, now),
     is_me: member.id == staff.id,
     may_change: member.role < staff.role
       or (member.role == staff.role and staff.role >= Role.admin.rank() and member.id != staff.id),

@@ -12,6 +12,7 @@ import ./posts
 import ./reset
 import ./rulings
 import ./state { database }
+import ./suspensions
 import ./topics
 
 // To keep one user from filling the server, add `calls_per_tenant` (`stet doc OVERLOAD`).
@@ -32,6 +33,7 @@ pub fn add(edit router: backend.Router) {
   posts.add_routes(edit router)
   reset.add_routes(edit router)
   rulings.add_routes(edit router)
+  suspensions.add_routes(edit router)
   topics.add_routes(edit router)
   backend.add_sign_out(edit router, database)
   router.background(() => account_mail.send_codes(database))

@@ -6,6 +6,7 @@ part finding
 part layout
 part privacy
 part rules
+part steps
 
 import calls { Edit, Seen }
 import error
@@ -16,12 +17,14 @@ import server/members
 import server/saved_state { Tx }
 import server/store
 import ../share/boards { Board }
+import ../share/measures { Term }
 import ../share/terms { FlagOutcome, Reason, Verdict }
 import ../share/weights { Record, max_waiting_flags }
 import ./anonymity
 import ./case { Case, Flag, Note, Ruling, record_from }
 import ./case_file { CaseFile, CaseVersion }
 import ./docket { Docket, news_in }
+import ./history { History, Measure, Step, StepNote, Suspension }
 import ./member_post { MemberPost }
 import ./permissions { PostAction }
 import ./post { Body, Post, Revisions, Topic, Wording, one_line }
@@ -43,6 +46,7 @@ pub type State {
 
   // Each flagged post's `news_count` when its author last caught up, by author and post.
   news_read: store.Table<(Text, Int), Int> = store.Table(),
+  histories: store.Table<Text, History> = store.Table(),  // by member
 }
 
 pub State is store.Tables

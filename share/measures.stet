@@ -1,0 +1,7 @@
+// What a moderator can choose from when they act against a member.
+
+pub table Term | label: Str | length: Duration {
+  day          | "1 day"    | 24h
+  week         | "7 days"   | 168h
+  month        | "30 days"  | 720h
+}

@@ -1,0 +1,23 @@
+// The steps that moderators have taken about one member, as they're saved.
+import unicode
+
+pub type StepNote = Text
+  where not unicode.trim(it).is_empty() and it.char_count() <= 500,
+    "Write a note of up to 500 characters."
+
+pub data Measure = suspension(ends_at: Moment) | lifting
+
+pub data Step { moderator_id: Text, measure: Measure, note: StepNote, taken_at: Moment }
+
+// The list only grows.
+pub data History { steps: List<Step> = [] }
+
+// All that a member is told of their suspension.
+pub data Suspension { note: Text, ends_at: Moment }
+
+// The latest suspension replaces any before it, and is in force until it ends or is lifted.
+pub fn History.suspension_at(self, now: Moment) -> Suspension? {
+  last = try @steps.last()
+  :suspension(ends_at) = last.measure else return none
+  if now < ends_at { Suspension { note: last.note, ends_at } } else { none }
+}
