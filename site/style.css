@@ -147,6 +147,12 @@ q { overflow-wrap: anywhere }
   .nav-count { position: absolute; top: 0; left: calc(50% + .5rem) }
 }
 
+/* Suspensions and sweeps */
+.suspension { width: min(100% - 2rem, 49rem); margin: 1.25rem auto 0 }
+.step small { display: block; color: var(--muted-foreground) }
+td.step-note { width: 40%; white-space: normal; overflow-wrap: anywhere }
+.step-form p { margin-block: 0 }
+
 /* The guide */
 .guide figure { display: grid; gap: .4rem; margin-inline: 0 }
 

@@ -146,8 +146,8 @@ fn ordinary_member(account: members.Member?) -> members.Member {
   member
 }
 
-pub fn State.suspended_until(self, _staff: Staff, member_id: Str, now: Moment) -> Moment? {
-  @suspension_of(member_id, now)?.ends_at
+pub fn State.is_suspended(self, _staff: Staff, member_id: Str, now: Moment) -> Bool {
+  @suspension_of(member_id, now) is not none
 }
 
 fn State.may_review(self, moderator_id: Str, post_id: Int) -> Bool {

@@ -35,7 +35,7 @@ pub data Person {
   role: Role,
   is_invited: Bool,
   is_disabled: Bool,
-  suspended_until: Moment?,
+  is_suspended: Bool,
   is_me: Bool,
   may_change: Bool,
 }
@@ -50,7 +50,7 @@ export query list(staff: Staff, now: Now) -> List<Person> {
     role: roles.with_rank(member.role),
     is_invited: member.invited,
     is_disabled: member.disabled,
-    suspended_until: database.state().suspended_until(staff, member.id, now),
+    is_suspended: database.state().is_suspended(staff, member.id, now),
     is_me: member.id == staff.id,
     may_change: member.role < staff.role
       or (member.role == staff.role and staff.role >= Role.admin.rank() and member.id != staff.id),

@@ -15,7 +15,7 @@ pub data ShownPost {
   is_cleared: Bool,
   has_my_flag: Bool,             // one that is still waiting
   wording: Wording?,             // none if they may not read it
-  actions: List<PostAction>,     // what they may do to it
+  actions: List<PostAction>,     // what they may do to it, leaving aside any suspension
   notices: List<Notice>,         // empty unless it's theirs
   case_numbers: List<Int> = [],  // empty unless they may review it
   author_id: Text? = none,       // none unless they may review it

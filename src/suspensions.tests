@@ -1,3 +1,4 @@
+import test_tabs { css }
 import server/scenarios { TestClient, kill, start, wait }
 import ./account { joined, signed_in }
 import ./flags { all_flag, flag, three_newcomers }
@@ -138,5 +139,75 @@ test "no post that races a suspension is saved after it" (lags: Lags) {
     page = page_of(mo, "sam")
     expect statuses[3] == 200 and statuses.count(it => it == 403) == 5 - page.posts.size
     expect page.posts.all(it => it.post.written_at <= page.steps[0].taken_at)
+  })
+}
+
+// ## Through the page
+
+test "a moderator suspends a member twice and lifts it, and their page lists each" with test_tabs {
+  play(() => {
+    ((sam, sam_id), (mo, _)) = (invited("sam"), invited("mo", :moderator))
+    tab = mo.open_tab("/people/{sam_id}")
+    expect tab.is_visible("They've never been suspended or swept.")
+    tab.click("Suspend")
+    tab.type("How long", "7 days")
+    tab.type("Note", " ")
+    tab.click("Suspend member")
+    expect tab.is_visible("Write a note of up to 500 characters.") and own_suspension(sam) is none
+    tab.type("Note", "Take a week.")
+    tab.click("Suspend member")
+    expect tab.texts(css("hgroup .badge")) == ["Suspended until Mar 8, 2027, 9:00 AM"]
+
+    wait(1h)
+    tab.click("Suspend")
+    expect tab.has_text(css("dialog"), "This replaces the suspension that's in force.")
+    tab.type("Note", "Cool off.")
+    tab.click("Suspend member")
+    office = signed_in("admin").open_tab("/people")
+    expect office.texts(css("td .badge")) == ["Suspended"]
+    office.click(css("td a", text: "sam"))
+    office.click("Lift suspension")
+    office.type("Note", "He's sorry.")
+    office.click("Lift it")
+    expect office.texts(css(".step strong, .step small")) == [
+      "Suspension lifted", "Suspended", "until Mar 2, 2027, 10:00 AM",
+      "Suspended", "until Mar 8, 2027, 9:00 AM",
+    ]
+    expect office.texts(css("tbody td"))[9..] == ["Take a week.", "mo", "Mar 1, 2027, 9:00 AM"]
+    expect office.texts(css("hgroup .badge")).is_empty() and own_suspension(sam) is none
+    office.visit("/people")
+    expect office.texts(css("td .badge")).is_empty()
+  })
+}
+
+test "a suspended member sees why and until when, and is only offered what's allowed"
+    with test_tabs {
+  play(() => {
+    ((sam, sam_id), ann, mo) = (invited("sam"), joined("ann"), signed_in("admin"))
+    all_flag(three_newcomers(), started(sam))
+    for author in [copy sam, copy ann] { say_hello(author) }
+    wait(1h)
+    suspend_by(mo, sam_id)
+    tab = sam.open_tab("/")
+    expect tab.texts(css(".suspension strong, .suspension q"))
+      == ["You're suspended until Mar 2, 2027, 10:00 AM", "Cool off."]
+    expect not tab.is_visible("New topic")
+    tab.visit("/new")
+    expect tab.count(css("main form")) == 0
+    for address in ["/my-posts", "/topics/1"] {
+      tab.visit(address)
+      expect tab.texts(css(".post button, .reply-form button")).sorted()
+        == ["Delete", "Delete", "Repair"]
+    }
+
+    // An open page follows the suspension's end.
+    tab.close()
+    wait(24h - 1m)
+    later = sam.open_tab("/topics/1")
+    expect later.is_visible("You can reply once your suspension ends.")
+    wait(65s)
+    expect later.count(css(".suspension")) == 0
+    expect later.texts(css("main button"))
+      == ["Delete", "Repair", "Edit", "Delete", "Flag", "Post reply"]
   })
 }

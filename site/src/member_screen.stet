@@ -1,17 +1,34 @@
 // One member's page, for moderators.
+import calls
 import icons { Icon }
-import ../../src/member_page { PlacedPost }
+import locale
+import ../../src/member_page { MemberStatus, PlacedPost }
+import ../../src/state { SuspensionVersion }
 import ./parts { Ago, StandingBadge, link_to, member_link }
 import ./shell { Shell }
+import ./step_dialogs { LiftDialog, SuspendDialog }
+import ./step_table { StepTable }
 
 view MemberScreen(id: Text, before: Text? = none) at "/people/{id}" in Shell {
   live member = await Server.member_page.read(id, before)
+  live status = await Server.member_page.status(id)
 
   <title>{@member.name}</title>
   <main class="flow reading">
     <header>
-      <hgroup><p><a href="/people">"People"</a></p><h1>{@member.name}</h1></hgroup>
+      <hgroup>
+        <h1>{@member.name}</h1>
+        <p class="byline">
+          {@status.role.name}
+          if @status.is_disabled { <span class="badge danger">"Disabled"</span> }
+          if @status.suspension is some(suspension) {
+            <span class="badge warning">"Suspended until {locale.date_time(suspension.ends_at)}"</span>
+          }
+        </p>
+      </hgroup>
+      <StepButtons id={id} name={@member.name} status={@status}/>
     </header>
+    <section class="stack"><h2>"History"</h2><StepTable steps={@member.steps}/></section>
     <section class="stack">
       <h2>"Posts"</h2>
       if @member.posts.is_empty() { <p class="empty">"They haven't posted anything."</p> }
@@ -24,6 +41,33 @@ view MemberScreen(id: Text, before: Text? = none) at "/people/{id}" in Shell {
       </div>
     </section>
   </main>
+}
+
+view StepButtons(id: Str, name: Str, status: MemberStatus) {
+  var is_suspending = false
+
+  <div class="row">
+    if status.suspension is some(suspension) {
+      <LiftButton version={SuspensionVersion { member_id: id, suspension }} name={name}/>
+    }
+    if status.role is :member { <button on.click={@is_suspending = true}>"Suspend"</button> }
+  </div>
+  if @is_suspending {
+    <SuspendDialog
+      id={id}
+      name={name}
+      is_suspended={status.suspension is not none}
+      on.close={@is_suspending = false}
+    />
+  }
+}
+
+view LiftButton(version: SuspensionVersion, name: Str) {
+  live decision = calls.deciding_on(version)
+  var is_lifting = false
+
+  <button on.click={@is_lifting = true}>"Lift suspension"</button>
+  if @is_lifting { <LiftDialog seen={@decision.seen} name={name} on.close={@is_lifting = false}/> }
 }
 
 view MemberPostCard(placed: PlacedPost) {

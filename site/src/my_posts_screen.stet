@@ -1,17 +1,19 @@
 // A member's own posts, beginning with any that have been hidden or ruled on since they looked.
 import ../../src/posts { OwnPost }
+import ../../src/suspensions
 import ./parts { link_to }
 import ./post_card { PostCard }
 import ./shell { Shell }
 
 view MyPostsScreen(before: Text? = none) at "/my-posts" in Shell {
   live mine = await Server.posts.mine(before)
+  live suspension = await Server.suspensions.mine()
 
   <title>"My posts"</title>
   <main class="flow reading">
     <h1>"My posts"</h1>
     if @mine.posts.is_empty() { <p class="empty">"What you post will be listed here."</p> }
-    for own in @mine.posts key own.post.id { <OwnPostRow own={own}/> }
+    for own in @mine.posts key own.post.id { <OwnPostRow own={own} is_suspended={@suspension is not none}/> }
     <div class="row">
       if before is not none { <a href="/my-posts">"Newest posts"</a> }
       if @mine.next is some(next) {
@@ -21,7 +23,7 @@ view MyPostsScreen(before: Text? = none) at "/my-posts" in Shell {
   </main>
 }
 
-view OwnPostRow(own: OwnPost) {
+view OwnPostRow(own: OwnPost, is_suspended: Bool) {
   <div class="own-post">
     <div class="row">
       if own.unread_news is not none { <span class="badge primary">"New"</span> }
@@ -35,6 +37,6 @@ view OwnPostRow(own: OwnPost) {
         </button>
       }
     </div>
-    <PostCard post={own.post}/>
+    <PostCard post={own.post} is_suspended={is_suspended}/>
   </div>
 }

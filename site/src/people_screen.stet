@@ -60,6 +60,7 @@ view PeopleTable(everyone: List<Person>, is_admin: Bool) {
           {person.role.name}
           if person.is_invited { <span class="badge">"Invited"</span> }
           if person.is_disabled { <span class="badge danger">"Disabled"</span> }
+          if person.is_suspended { <span class="badge warning">"Suspended"</span> }
         </span>
         "actions" => if person.may_change { <PersonMenu person={person} is_admin={is_admin}/> }
         else => "{@table.cell_text(person, field)}"

@@ -12,7 +12,8 @@ import ./flag_dialog { FlagDialog }
 import ./parts { Ago, case_link, member_link }
 import ./post_editor { PostEditor }
 
-pub view PostCard(post: ShownPost) {
+// `is_suspended` is about the reader.
+pub view PostCard(post: ShownPost, is_suspended: Bool) {
   <article
     id="post-{post.id}"
     class="card post"
@@ -22,7 +23,7 @@ pub view PostCard(post: ShownPost) {
     <PostHeader post={post}/>
     for notice in post.notices { <AuthorNotice post={post} notice={notice}/> }
     if post.wording is some(wording) {
-      <ReadablePost post={post} wording={wording}/>
+      <ReadablePost post={post} wording={wording} is_suspended={is_suspended}/>
     } else {
       <p class="absence"><Icon name={icons.eye_off}/>{absence(post.standing)}</p>
     }
@@ -53,7 +54,7 @@ view PostHeader(post: ShownPost) {
   </header>
 }
 
-view ReadablePost(post: ShownPost, wording: Wording) {
+view ReadablePost(post: ShownPost, wording: Wording, is_suspended: Bool) {
   live decision = calls.deciding_on(PostVersion { id: post.id, wording })
   var is_editing = false
   var is_flagging = false
@@ -82,7 +83,7 @@ view ReadablePost(post: ShownPost, wording: Wording) {
   } else {
     <p class="words">{wording.body}</p>
     <div class="post-actions">
-      if post.actions.has(:revise) {
+      if post.actions.has(:revise) and not is_suspended {
         <button class="ghost small" on.click={@is_editing = true}>
           <Icon name={icons.pencil}/>"Edit"
         </button>
@@ -97,7 +98,7 @@ view ReadablePost(post: ShownPost, wording: Wording) {
           <Icon name={icons.wrench}/>"Repair"
         </button>
       }
-      if post.actions.has(:flag) {
+      if post.actions.has(:flag) and not is_suspended {
         <button class="ghost small" on.click={@is_flagging = true}>
           <Icon name={icons.flag}/>"Flag"
         </button>

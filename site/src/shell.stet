@@ -1,16 +1,20 @@
 // The frame around every screen that needs an account.
 import avatar { Avatar }
 import icons { Icon }
+import locale
 import router
 import widgets/dialog
 import widgets/menus
 import widgets/toasts
 import widgets/tooltips
+import ../../src/history { Suspension }
 import ../../src/overview
+import ../../src/suspensions
 import ./layout { Layout }
 
 pub view Shell(children: view()) in Layout {
   live me = await Server.overview.mine()
+  live suspension = await Server.suspensions.mine()
 
   task live { await Server.follow_changes() }
 
@@ -40,11 +44,20 @@ pub view Shell(children: view()) in Layout {
         <AccountMenu name={@me.name} is_moderator={@me.queue_size is not none}/>
       </div>
     </header>
+    if @suspension is some(suspension) { <SuspensionNotice suspension={suspension}/> }
     children()
   </div>
   <dialog.ConfirmDialog/>
   <toasts.ToastList/>
   <tooltips.Tooltips/>
+}
+
+view SuspensionNotice(suspension: Suspension) {
+  <div class="notice is-warning suspension" role="status">
+    <strong>"You're suspended until {locale.date_time(suspension.ends_at)}"</strong>
+    <p>"A moderator wrote: " <q>{suspension.note}</q></p>
+    <p>"You can't post, edit or flag. You can still read, delete your posts, and repair a hidden one."</p>
+  </div>
 }
 
 // The link is marked as current while the address begins with one of `sections`.

@@ -1,6 +1,7 @@
 // One topic, with a page of its posts.
 import router
 import extra/data_table/pagination { Pagination }
+import ../../src/suspensions
 import ../../src/topics
 import ./parts { link_to }
 import ./post_card { PostCard }
@@ -8,6 +9,7 @@ import ./shell { Shell }
 
 view ThreadScreen(id: Int, page: Int = 1) at "/topics/{id}" in Shell {
   live thread = await Server.topics.thread(id, page)
+  live suspension = await Server.suspensions.mine()
 
   <title>{@thread.title}</title>
   <main class="flow reading">
@@ -16,7 +18,7 @@ view ThreadScreen(id: Int, page: Int = 1) at "/topics/{id}" in Shell {
       <h1>{@thread.title}</h1>
     </hgroup>
     <div class="stack">
-      for post in @thread.posts { <PostCard post={post}/> }
+      for post in @thread.posts { <PostCard post={post} is_suspended={@suspension is not none}/> }
     </div>
     if @thread.page_count > 1 {
       <Pagination
@@ -25,10 +27,12 @@ view ThreadScreen(id: Int, page: Int = 1) at "/topics/{id}" in Shell {
         on.change={router.push("/topics/{id}?page={value}")}
       />
     }
-    if @thread.takes_replies {
-      <ReplyForm topic_id={id}/>
-    } else {
+    if not @thread.takes_replies {
       <p class="empty">"A moderator has removed this topic, so it takes no more replies."</p>
+    } else if @suspension is not none {
+      <p class="empty">"You can reply once your suspension ends."</p>
+    } else {
+      <ReplyForm topic_id={id}/>
     }
   </main>
 }

@@ -4,12 +4,14 @@ import icons { Icon }
 import router
 import widgets/tabs
 import ../../share/boards { Board }
+import ../../src/suspensions
 import ../../src/topics { ListedTopic, Search }
 import ./parts { Ago, BoardBadge }
 import ./shell { Shell }
 
 view TopicsScreen(board: Board? = none, search: Search = "", before: Text? = none) at "/" in Shell {
   live page = await Server.topics.list(board, search, before)
+  live suspension = await Server.suspensions.mine()
 
   fn find(words: Search) { router.push(address(board, words)) }
 
@@ -19,7 +21,9 @@ view TopicsScreen(board: Board? = none, search: Search = "", before: Text? = non
         <h1>"Topics"</h1>
         <p>"We look after this place together. " <a href="/guide">"How flagging works"</a></p>
       </hgroup>
-      <a class="button primary" href="/new"><Icon name={icons.plus}/>"New topic"</a>
+      if @suspension is none {
+        <a class="button primary" href="/new"><Icon name={icons.plus}/>"New topic"</a>
+      }
     </header>
     <div class="filters">
       <BoardTabs board={board} on.select={router.push(address(value, search))}/>
@@ -37,7 +41,8 @@ view TopicsScreen(board: Board? = none, search: Search = "", before: Text? = non
       if @page.topics.is_empty() {
         <p class="empty">
           if search.is_blank() {
-            "There are no topics here yet. Why not start one?"
+            "There are no topics here yet."
+            if @suspension is none { " Why not start one?" }
           } else {
             "No topic has those words."
           }
