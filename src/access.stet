@@ -16,7 +16,7 @@ pub fn State.posts_in(self, _user: User, topic_id: Int) -> List<Int> {
 pub fn State.shown_post(self, user: User, id: Int) -> ShownPost {
   claim succeeds == (@posts.row(id) is not none)
   claim if succeeds and @docket(id) is some(saved) {
-    ShownPost { ..result, case_numbers: [], author_id: none }
+    ShownPost { ..result, case_numbers: [], author_id: none, sweep_note: none }
       == ShownPost(saved, @name_of(saved.post.author_id), user.id)
   }
 
@@ -25,6 +25,8 @@ pub fn State.shown_post(self, user: User, id: Int) -> ShownPost {
     result.case_numbers.is_empty() and result.author_id is none
   }
 
+  claim if succeeds and @posts.row(id)?.author_id != user.id { result.sweep_note is none }
+
   found = @existing_docket(id)
   var shown = ShownPost(found, @name_of(found.post.author_id), user.id)
   if moderates(user) and @may_review(user.id, id) {
@@ -32,7 +34,16 @@ pub fn State.shown_post(self, user: User, id: Int) -> ShownPost {
     shown.author_id = found.post.author_id
   }
 
+  if found.post.author_id == user.id and not found.post.is_deleted {
+    shown.sweep_note = @sweep_note(user.id, id)
+  }
+
   shown
+}
+
+fn State.sweep_note(self, author_id: Str, post_id: Int) -> Text? {
+  number = try @swept.get(post_id)
+  @histories.read(author_id, history => Text(history.steps[number].note))
 }
 
 fn State.existing_docket(self, id: Int) -> Docket {
@@ -41,6 +52,10 @@ fn State.existing_docket(self, id: Int) -> Docket {
 
 pub fn State.takes_replies(self, topic_id: Int) -> Bool {
   @docket(topic_id)?.removal_stands() != true
+}
+
+pub fn State.is_all_swept(self, user: User, topic_id: Int) -> Bool {
+  @swept.has(topic_id) and @posts_in(user, topic_id).all(id => @swept.has(id))
 }
 
 // ## What only they see
@@ -101,7 +116,7 @@ pub fn State.own_flags(self, user: User) -> List<OwnFlag> {
     found.push(OwnFlag {
       case_key,
       flag,
-      outcome: case.outcome_on(flag.wording),
+      outcome: CaseStatus { case, is_swept: @swept.has(case_key.0) }.outcome_on(flag.wording),
       is_reversal: case.rulings.size > 1,
     })
   }
@@ -144,6 +159,16 @@ fn ordinary_member(account: members.Member?) -> members.Member {
   }
 
   member
+}
+
+// Returns their id.
+fn State.sweepable_member(self, account: members.Member?, now: Moment) -> Text {
+  member = ordinary_member(account)
+  if not member.disabled and @suspension_of(member.id, now) is none {
+    fail calls.invalid("Only a member who is suspended or disabled can be swept.")
+  }
+
+  member.id
 }
 
 pub fn State.is_suspended(self, _staff: Staff, member_id: Str, now: Moment) -> Bool {
@@ -191,12 +216,14 @@ fn State.waiting_for(self, moderator_id: Str) -> List<CaseKey> {
     every i in 0..j { @may_precede(result[i], result[j]) }
   }
 
-  @cases.all_by(it => it.waiting).keys().filter(key => @may_review(moderator_id, key.0))
+  unruled = @cases.all_by(it => it.waiting).keys()
+  unruled.filter(key => not @swept.has(key.0) and @may_review(moderator_id, key.0))
 }
 
 pub spec fn State.awaits(self, moderator_id: Str, key: CaseKey) -> Bool {
   @cases.row(key) is some(case)
     and case.rulings.is_empty()
+    and not @swept.has(key.0)
     and @posts.row(key.0) is some(post)
     and post.author_id != moderator_id
 }
@@ -262,10 +289,11 @@ pub fn State.member_posts(
 
   @check_member_page(staff, member_id)
   written = @posts.all_with_key(it => it.author_with_deleted, member_id)
-  written.reversed().page(cursor, limit, (id, _) => some(MemberPost(@existing_docket(id))))
+  written.reversed()
+    .page(cursor, limit, (id, _) => some(MemberPost(@existing_docket(id), @swept.get(id))))
 }
 
-// `offense_count` is how many of their other posts have a flag that stands upheld.
+// `offense_count` is how many of their other posts are swept or have a flag that stands upheld.
 pub data CaseAuthor { id: Text, offense_count: Int }
 
 pub fn State.case_author(self, staff: Staff, key: CaseKey) -> CaseAuthor {
@@ -276,5 +304,5 @@ pub fn State.case_author(self, staff: Staff, key: CaseKey) -> CaseAuthor {
 }
 
 fn State.is_offense(self, post_id: Int) -> Bool {
-  @cases.all().under(post_id).values().any(case => case.has_upheld_flag())
+  @swept.has(post_id) or @cases.all().under(post_id).values().any(case => case.has_upheld_flag())
 }

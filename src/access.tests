@@ -225,6 +225,7 @@ fn set_up_users(name: Str) -> Customer {
       "/_calls/member_page/*",
       "/_calls/moderation/*",
       "/_calls/rulings/*",
+      "/_calls/sweeps/*",
       "/_calls/suspensions/* except /_calls/suspensions/mine",
     ],
     refused: [(signed_out, "/_calls/overview/mine"), (clerk, only_for_admins)],

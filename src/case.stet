@@ -37,7 +37,7 @@ pub data Case {
 
 pub fn Case.verdict(self) -> Verdict? { @rulings.last()?.verdict }
 
-// What has become of any of its flags on this text.
+// What its rulings have made of any of its flags on this text.
 pub fn Case.outcome_on(self, flagged: Wording) -> FlagOutcome {
   claim (result is :waiting) == @rulings.is_empty()
   claim if @rulings.last() is some(last) {
@@ -124,9 +124,19 @@ fn begins_with<T: Equal>(items: [T], start: [T]) -> Bool {
   start.size <= items.size and every i in 0..start.size { items[i] == start[i] }
 }
 
+// A case, and whether its post is swept.
+pub data CaseStatus { case: Case, is_swept: Bool }
+
+pub fn CaseStatus.is_waiting(self) -> Bool { @case.is_waiting() and not @is_swept }
+
+// A sweep upholds the flags that no ruling has settled.
+pub fn CaseStatus.outcome_on(self, flagged: Wording) -> FlagOutcome {
+  if @is_swept and @case.is_waiting() { :upheld } else { @case.outcome_on(flagged) }
+}
+
 // Works out a member's record from the cases that they flagged in. No tally is saved, so a reversal
 // has none to put right.
-pub fn record_from(cases: [Case], member_id: Str) -> Record {
+pub fn record_from(cases: [CaseStatus], member_id: Str) -> Record {
   claim result.upheld == cases.count(case => case.has_outcome_for(member_id, :upheld))
   claim result.rejected == cases.count(case => case.has_outcome_for(member_id, :rejected))
 
@@ -136,22 +146,33 @@ pub fn record_from(cases: [Case], member_id: Str) -> Record {
   }
 }
 
-pub fn Case.has_outcome_for(self, member_id: Str, outcome: FlagOutcome) -> Bool {
-  claim every flag in @flags {
-    if flag.flagger_id == member_id { result == (@outcome_on(flag.wording) == outcome) }
+pub fn CaseStatus.has_outcome_for(self, member_id: Str, outcome: FlagOutcome) -> Bool {
+  claim every flag in @case.flags {
+    if flag.flagger_id == member_id {
+      if @is_swept and @case.rulings.is_empty() {
+        result == (outcome is :upheld)
+      } else {
+        result == (@case.outcome_on(flag.wording) == outcome)
+      }
+    }
   }
 
-  @flags.any(flag => flag.flagger_id == member_id and @outcome_on(flag.wording) == outcome)
+  @case.flags.any(flag => flag.flagger_id == member_id and @outcome_on(flag.wording) == outcome)
 }
 
 // Take two histories of a member's cases. In one, any number of rulings were made and reversed, and
 // in the other, each case went its final way from the start. The member's record is the same.
-pub proof fn reversals_leave_no_trace(reversed: [Case], direct: [Case], member_id: Str) {
+pub proof fn reversals_leave_no_trace(
+  reversed: [CaseStatus],
+  direct: [CaseStatus],
+  member_id: Str,
+) {
   require reversed.size == direct.size
   require every i in 0..direct.size {
-    direct[i].flags == reversed[i].flags
-      and direct[i].rulings.size <= 1
-      and direct[i].rulings.first() == reversed[i].rulings.last()
+    direct[i].is_swept == reversed[i].is_swept
+      and direct[i].case.flags == reversed[i].case.flags
+      and direct[i].case.rulings.size <= 1
+      and direct[i].case.rulings.first() == reversed[i].case.rulings.last()
   }
 
   claim record_from(reversed, member_id) == record_from(direct, member_id)

@@ -27,9 +27,13 @@ test "it takes three newcomers, or two members who have been right twice, to wei
   expect not Case { flags: [flag_by("bo", Record { upheld: 5_000 }), flag_by("cy")] }.is_heavy()
 }
 
-test "a record counts the ruling that stands in each case" {
+test "a record counts the ruling that stands in each case, or else a sweep" {
   cases = [ruled([]), ruled([:remove]), ruled([:clear, :keep_edit]), ruled([:remove, :clear])]
-  expect record_from(cases, "bo") == Record { upheld: 2, rejected: 1 }
+  for (is_swept, upheld) in [(false, Size(2)), (true, Size(3))] {
+    statuses = cases.map(case => CaseStatus { case, is_swept })
+    expect record_from(statuses, "bo") == Record { upheld, rejected: 1 }
+  }
+
   expect record_from([], "bo") == Record {}
 }
 

@@ -31,6 +31,7 @@ pub data CaseFile {
   author: Text,
   standing: Standing,
   is_repaired: Bool,
+  is_swept: Bool,
   weight: RoughWeight,
   reasons: List<Reason>,
   flagged_texts: List<Wording>,
@@ -83,6 +84,7 @@ pub fn CaseFile.new(
     author: name_of(docket.post.author_id),
     standing: docket.standing(),
     is_repaired: docket.post.repaired_case == case.number,
+    is_swept: docket.is_swept,
     weight: rounded_down(case.weight()),
     reasons: case.reasons(),
     flagged_texts,

@@ -36,7 +36,8 @@ pub fn State.start_topic(edit self, tx: Tx, board: Board, wording: Wording) -> I
 }
 
 pub fn State.add_reply(edit self, tx: Tx, topic_id: Int, body: Body) -> Int {
-  spec is_removed = (old self).saved_cases_on(topic_id).any(case => case.verdict() == :remove)
+  spec is_removed = (old @swept).has(topic_id)
+    or (old self).saved_cases_on(topic_id).any(case => case.verdict() == :remove)
   claim if (old @topics).has(topic_id) and not is_removed and (old self).may_post(tx) { succeeds }
 
   claim if succeeds {
@@ -236,14 +237,16 @@ spec fn State.takes_flag(self, member_id: Str, seen: PostVersion) -> Bool {
     and found.standing() is :visible
     and not found.is_cleared()
     and not found.has_open_flag_by(member_id)
-    and @saved_cases_flagged_by(member_id).count(case => case.rulings.is_empty()) < 20
+    and @saved_cases_flagged_by(member_id)
+        .count(it => it.case.rulings.is_empty() and not it.is_swept)
+      < 20
 }
 
 pub fn State.add_ruling(edit self, tx: Tx, seen: Seen<CaseVersion>, verdict: Verdict, note: Note) {
   spec seen_key = (seen.value.post_id, seen.value.number)
 
   // A moderator with an up-to-date screen can always remove or clear someone else's post, and can
-  // keep its text if other words were flagged.
+  // keep its text if other words were flagged, unless a sweep has settled the case.
   claim if (old @cases).row(seen_key) is some(was)
       and (old self).docket(seen_key.0) is some(found)
       and found.post.author_id != tx.user_id
@@ -251,6 +254,7 @@ pub fn State.add_ruling(edit self, tx: Tx, seen: Seen<CaseVersion>, verdict: Ver
       and (verdict is not :keep_edit
         or (not found.post.is_deleted
           and any flag in was.flags { not flag.wording.has_same_words(found.post.wording) }))
+      and not (found.is_swept and was.rulings.is_empty())
       and was.verdict() != verdict {
     succeeds
   }

@@ -1,10 +1,10 @@
 // A post together with its cases. Whether it's hidden, removed or cleared isn't saved, but follows
-// from those, so a reversal has nothing to undo.
+// from those and from whether it's swept, so a reversal has nothing to undo.
 import ../share/terms { Standing }
 import ./case { Case }
 import ./post { Post, Wording }
 
-pub data Docket { id: Int, post: Post, cases: List<Case> }
+pub data Docket { id: Int, post: Post, cases: List<Case>, is_swept: Bool }
 
 pub fn Docket.standing(self) -> Standing {
   // One member's flag never hides a post alone.
@@ -45,9 +45,10 @@ pub fn Docket.standing(self) -> Standing {
 
   claim (result is :deleted) == @post.is_deleted
 
-  // A post is removed just while a ruling to remove it stands.
+  // A post is removed just while it's swept, or a ruling to remove it stands.
   claim (result is :removed)
-    == (not @post.is_deleted and any case in @cases { case.rulings.last()?.verdict == :remove })
+    == (not @post.is_deleted
+      and (@is_swept or any case in @cases { case.rulings.last()?.verdict == :remove }))
 
   if @post.is_deleted { return :deleted }
   if @removal_stands() { return :removed }
@@ -56,7 +57,11 @@ pub fn Docket.standing(self) -> Standing {
 }
 
 // `standing` can't tell this of a deleted post, which shows as deleted whatever has been ruled.
-pub fn Docket.removal_stands(self) -> Bool { @cases.any(case => case.verdict() == :remove) }
+pub fn Docket.removal_stands(self) -> Bool {
+  @is_swept or @cases.any(case => case.verdict() == :remove)
+}
+
+pub fn Docket.is_sweepable(self) -> Bool { @standing() is :visible | :hidden and not @is_cleared() }
 
 pub fn Docket.is_cleared(self) -> Bool {
   claim result == any case in @cases {
@@ -111,9 +116,10 @@ pub fn Docket.repair(self) -> Repair {
   }
 }
 
-// Flags that have had no effect yet aren't the author's concern.
+// Flags that have had no effect yet aren't the author's concern, and nor are those that a sweep has
+// settled.
 pub fn Docket.concerns_author(self, case: Case) -> Bool {
-  if @post.is_deleted { return false }
+  if @post.is_deleted or (@is_swept and case.is_waiting()) { return false }
   not @takes_flags(case) or (@standing() is :hidden and case.is_heavy())
 }
 

@@ -10,7 +10,7 @@ fn heavy_case(number: Int, wording: Wording) -> Case {
 }
 
 fn hidden_post() -> Docket {
-  Docket { id: 1, post: post_by("ann"), cases: [heavy_case(1, rude)] }
+  Docket { id: 1, post: post_by("ann"), cases: [heavy_case(1, rude)], is_swept: false }
 }
 
 test "a hidden post follows whichever ruling stands" {

@@ -6,7 +6,9 @@ type CaseRow = (CaseKey, Case)
 
 fn State.docket(self, id: Int) -> Docket? {
   claim result?.post == @posts.row(id)
-  claim if result is some(found) { found.id == id and found.cases == @saved_cases_on(id) }
+  claim if result is some(found) {
+    found.id == id and found.cases == @saved_cases_on(id) and found.is_swept == @swept.has(id)
+  }
 
   // They come in the order of their numbers, and only the last can be open.
   claim if @is_valid() and result is some(found) {
@@ -36,7 +38,7 @@ fn State.docket(self, id: Int) -> Docket? {
     if @is_valid() { @numbers_cases_in_turn(id, rows, rows.size) }
   }
 
-  Docket { id, post, cases: without_keys(rows) }
+  Docket { id, post, cases: without_keys(rows), is_swept: @swept.has(id) }
 }
 
 spec fn State.saved_cases_on(self, post_id: Int) -> [Case] {
@@ -54,16 +56,18 @@ fn State.posts_by(self, author_id: Str) -> List<Int> {
   @posts.all_with_key(it => it.author_with_deleted, author_id).keys()
 }
 
-fn State.cases_flagged_by(self, member_id: Str) -> List<Case> {
+fn State.cases_flagged_by(self, member_id: Str) -> List<CaseStatus> {
   claim result == @saved_cases_flagged_by(member_id)
 
   rows = @cases.all_with_key(it => it.flagger, member_id).to_list()
   proof @selects(rows, row => row.1.has_flag_by(member_id))
-  without_keys(rows)
+  @with_status(rows)
 }
 
-spec fn State.saved_cases_flagged_by(self, member_id: Str) -> [Case] {
-  @cases.entries().filter(row => row.1.has_flag_by(member_id)).map(row => row.1)
+spec fn State.saved_cases_flagged_by(self, member_id: Str) -> [CaseStatus] {
+  @cases.entries()
+    .filter(row => row.1.has_flag_by(member_id))
+    .map(row => CaseStatus { case: row.1, is_swept: @swept.has(row.0.0) })
 }
 
 fn State.record_of(self, member_id: Str) -> Record {
@@ -81,6 +85,17 @@ fn without_keys(take rows: List<CaseRow>) -> List<Case> {
   var cases = List<Case>()
   for (_, case) in take rows { cases.push(case) }
   cases
+}
+
+fn State.with_status(self, take rows: List<CaseRow>) -> List<CaseStatus> {
+  claim result == (old rows).map(row => CaseStatus { case: row.1, is_swept: @swept.has(row.0.0) })
+
+  var statuses = List<CaseStatus>()
+  for (key, case) in take rows {
+    statuses.push(CaseStatus { case, is_swept: @swept.has(key.0) })
+  }
+
+  statuses
 }
 
 // Rows that come in order, and are just the wanted ones, are what filtering the table gives.

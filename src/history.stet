@@ -1,15 +1,16 @@
 // The steps that moderators have taken about one member, as they're saved.
 import unicode
+import ../share/measures { Span }
 
 pub type StepNote = Text
   where not unicode.trim(it).is_empty() and it.char_count() <= 500,
     "Write a note of up to 500 characters."
 
-pub data Measure = suspension(ends_at: Moment) | lifting
+pub data Measure = suspension(ends_at: Moment) | lifting | sweep(span: Span, post_count: Int)
 
 pub data Step { moderator_id: Text, measure: Measure, note: StepNote, taken_at: Moment }
 
-// The list only grows.
+// The list only grows, so a step's position in it is its number.
 pub data History { steps: List<Step> = [] }
 
 // All that a member is told of their suspension.
@@ -17,7 +18,7 @@ pub data Suspension { note: Text, ends_at: Moment }
 
 // The latest suspension replaces any before it, and is in force until it ends or is lifted.
 pub fn History.suspension_at(self, now: Moment) -> Suspension? {
-  last = try @steps.last()
+  last = try @steps.last_where(step => step.measure is :suspension(_) | :lifting)
   :suspension(ends_at) = last.measure else return none
   if now < ends_at { Suspension { note: last.note, ends_at } } else { none }
 }

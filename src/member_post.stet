@@ -8,9 +8,10 @@ pub data MemberPost {
   written_at: Moment,
   standing: Standing,
   wording: Wording?,  // none if it's deleted
+  sweep_number: Int?,  // the sweep that holds it, if one does
 }
 
-pub fn MemberPost.new(docket: Docket) -> MemberPost {
+pub fn MemberPost.new(docket: Docket, sweep_number: Int?) -> MemberPost {
   claim result.wording == if docket.post.is_deleted { none } else { some(docket.post.wording) }
 
   MemberPost {
@@ -18,5 +19,6 @@ pub fn MemberPost.new(docket: Docket) -> MemberPost {
     written_at: docket.post.written_at,
     standing: docket.standing(),
     wording: if docket.post.is_deleted { none } else { docket.post.wording },
+    sweep_number,
   }
 }

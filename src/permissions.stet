@@ -73,6 +73,10 @@ table flag_refusal(standing: Standing, is_cleared: Bool, has_flagged: Bool) -> S
 }
 
 pub fn verdict_refusal(docket: Docket, case: Case, verdict: Verdict) -> Str? {
+  if docket.is_swept and case.is_waiting() {
+    return "This post has been swept, so its case can't be ruled on unless it's restored."
+  }
+
   if case.verdict() == verdict { return "That's already the ruling." }
   has_edit =
     not docket.post.is_deleted and case.count_flags_like(docket.post.wording) < case.flags.size

@@ -13,6 +13,7 @@ import ./reset
 import ./rulings
 import ./state { database }
 import ./suspensions
+import ./sweeps
 import ./topics
 
 // To keep one user from filling the server, add `calls_per_tenant` (`stet doc OVERLOAD`).
@@ -34,6 +35,7 @@ pub fn add(edit router: backend.Router) {
   reset.add_routes(edit router)
   rulings.add_routes(edit router)
   suspensions.add_routes(edit router)
+  sweeps.add_routes(edit router)
   topics.add_routes(edit router)
   backend.add_sign_out(edit router, database)
   router.background(() => account_mail.send_codes(database))

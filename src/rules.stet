@@ -8,7 +8,7 @@ pub State is saved_state.Stored {
   staff_role = Role.moderator.rank()  // The lowest rank for an export that takes `Staff`.
 
   fn rules(before: State, after: State, edit tx: saved_state.Tx) {
-    State { names, topics: _, posts, cases, news_read, histories: _ } = after
+    State { names, topics: _, posts, cases, news_read, histories: _, swept: _ } = after
     is_moderator = tx.role >= Role.moderator.rank()
 
     only_own_name = names.all_changes(before.names, (member_id, _, _) => member_id == tx.user_id)

@@ -19,6 +19,7 @@ pub data ShownPost {
   notices: List<Notice>,         // empty unless it's theirs
   case_numbers: List<Int> = [],  // empty unless they may review it
   author_id: Text? = none,       // none unless they may review it
+  sweep_note: Text? = none,  // none unless it's theirs
 }
 
 // What an author is told of a case. It leaves out the flags' notes, weights, times and number, any
@@ -75,7 +76,7 @@ pub fn ShownPost.new(docket: Docket, author: Str, reader_id: Str) -> ShownPost {
     is_edited: docket.post.is_edited,
     standing: docket.standing(),
     is_cleared: docket.standing() is :visible and docket.is_cleared(),
-    has_my_flag: docket.has_open_flag_by(reader_id),
+    has_my_flag: not docket.is_swept and docket.has_open_flag_by(reader_id),
     wording: permissions.readable_wording(docket, reader_id),
     actions: PostAction.all.filter(
       action => permissions.refusal(docket, reader_id, action) is none

@@ -17,11 +17,11 @@ import server/members
 import server/saved_state { Tx }
 import server/store
 import ../share/boards { Board }
-import ../share/measures { Term }
+import ../share/measures { Span, Term }
 import ../share/terms { FlagOutcome, Reason, Verdict }
 import ../share/weights { Record, max_waiting_flags }
 import ./anonymity
-import ./case { Case, Flag, Note, Ruling, record_from }
+import ./case { Case, CaseStatus, Flag, Note, Ruling, record_from }
 import ./case_file { CaseFile, CaseVersion }
 import ./docket { Docket, news_in }
 import ./history { History, Measure, Step, StepNote, Suspension }
@@ -47,6 +47,10 @@ pub type State {
   // Each flagged post's `news_count` when its author last caught up, by author and post.
   news_read: store.Table<(Text, Int), Int> = store.Table(),
   histories: store.Table<Text, History> = store.Table(),  // by member
+
+  // The posts that sweeps hold, each with its sweep's number in the author's history. A sweep
+  // changes no post or case, so taking a row out of here is all that it takes to restore one.
+  swept: store.Table<Int, Int> = store.Table(),
 }
 
 pub State is store.Tables

@@ -3,7 +3,7 @@ part of state
 
 pub fn State.suspend(edit self, tx: Tx, member_id: Str, term: Term, note: StepNote) {
   _ = ordinary_member(tx.members.get(member_id))
-  @add_step(tx, member_id, :suspension(tx.now + term.length), note)
+  _ = @add_step(tx, member_id, :suspension(tx.now + term.length), note)
 }
 
 // The suspension that a moderator chose to lift. They're refused if another has replaced it.
@@ -14,11 +14,51 @@ pub fn State.lift(edit self, tx: Tx, seen: Seen<SuspensionVersion>, note: StepNo
   if member_id == tx.user_id { fail calls.forbidden("You can't lift your own suspension.") }
   suspension = @suspension_of(member_id, tx.now) else fail calls.invalid("They aren't suspended.")
   seen.check_unchanged(SuspensionVersion { member_id, suspension })
-  @add_step(tx, member_id, :lifting, note)
+  _ = @add_step(tx, member_id, :lifting, note)
 }
 
-fn State.add_step(edit self, tx: Tx, member_id: Str, measure: Measure, note: StepNote) {
+// What a moderator is told that a sweep would take. It's refused if that has changed since.
+pub data SweepPlan { member_id: Text, span: Span, post_count: Int, case_count: Int }
+
+pub fn State.plan_sweep(
+  self,
+  _staff: Staff,
+  account: members.Member?,
+  span: Span,
+  now: Moment,
+) -> SweepPlan {
+  member_id = @sweepable_member(account, now)
+  @plan_of(member_id, span, @sweepable_posts(member_id, span, now))
+}
+
+pub fn State.sweep(edit self, tx: Tx, seen: Seen<SweepPlan>, note: StepNote) {
+  SweepPlan { member_id, span, .. } = seen.value
+  _ = @sweepable_member(tx.members.get(member_id), tx.now)
+  ids = @sweepable_posts(member_id, span, tx.now)
+  if ids.is_empty() { fail calls.invalid("There's nothing to sweep.") }
+  seen.check_unchanged(@plan_of(member_id, span, ids))
+  number = @add_step(tx, member_id, :sweep(span, ids.size), note)
+  for id in ids { @swept.put(id, number) }
+}
+
+fn State.sweepable_posts(self, member_id: Str, span: Span, now: Moment) -> List<Int> {
+  @posts_by(member_id).filter(id => {
+    is_in_span =
+      @posts.read(id, post => span.length is not some(length) or now - post.written_at <= length)
+    is_in_span == true and @docket(id)?.is_sweepable() == true
+  })
+}
+
+fn State.plan_of(self, member_id: Str, span: Span, ids: [Int]) -> SweepPlan {
+  case_count = ids.sum(id => Int(@cases.all().under(id).values().count(case => case.is_waiting())))
+  SweepPlan { member_id, span, post_count: ids.size, case_count }
+}
+
+// Returns the step's number.
+fn State.add_step(edit self, tx: Tx, member_id: Str, measure: Measure, note: StepNote) -> Int {
   var history = @histories.get(member_id) else History {}
+  number = history.steps.size
   history.steps.push(Step { moderator_id: tx.user_id, measure, note, taken_at: tx.now })
   @histories.put(member_id, history)
+  number
 }

@@ -32,6 +32,10 @@ view StepSummary(step: ListedStep) {
         <small>"until {locale.date_time(ends_at)}"</small>
       }
       :lifting => <strong>"Suspension lifted"</strong>
+      :sweep(span, post_count) => {
+        <strong>"Swept {post_count.with_noun("post", "posts")}"</strong>
+        <small>{span.label}</small>
+      }
     }
   </div>
 }

@@ -1,0 +1,226 @@
+import calls { Edit }
+import extra/data_table { Query }
+import server/scenarios { TestClient, kill, start, wait }
+import ../share/terms { Standing }
+import ./account { joined, signed_in }
+import ./flags { all_flag, flag, three_newcomers }
+import ./main { play }
+import ./member_page { offense_count, page_of }
+import ./moderation { file_on, record_of, reverse_to, rule_on }
+import ./people { invited }
+import ./post { Wording }
+import ./posts { repair_to, revise_to, seen_by, version }
+import ./shown_post { PostVersion, ShownPost }
+import ./suspensions { lift_by, suspend_by }
+import ./topics { started, titles }
+import ./overview
+import ./rulings
+
+with scenarios
+
+// Returns how many posts and cases the moderator was told of.
+pub fn sweep_by(moderator: TestClient, id: Str, span: Span = :ever) -> (Int, Int) {
+  told = moderator.send(Server.sweeps.plan(id, span))
+  moderator.send(Server.sweeps.sweep(Seen.of(told), "No adverts."))
+  (told.post_count, told.case_count)
+}
+
+fn next_weights(members: [TestClient]) -> List<Int> { members.map(it => record_of(it).weight()) }
+
+fn queued(moderator: TestClient) -> List<(Int, Int)> {
+  moderator.send(Server.moderation.queue()).heaviest.map(it => (it.post_id, it.weight))
+}
+
+// Sam's topic A, and his replies B to F.
+const a = 1
+const b = 2
+const c = 3
+const d = 4
+const e = 5
+const f = 6
+
+fn in_topic(reader: TestClient) -> List<ShownPost> { reader.send(Server.topics.thread(a, 1)).posts }
+
+fn standings(reader: TestClient) -> List<Standing> { in_topic(reader).map(it => it.standing) }
+
+fn reply_version(id: Int) -> Seen<PostVersion> {
+  Seen.of(PostVersion { id, wording: Wording { title: none, body: "Buy my seeds." } })
+}
+
+// `crowd` is Bo, Cy and Di.
+type Flood {
+  sam: TestClient,
+  sam_id: Text,
+  crowd: List<TestClient>,
+  ed: TestClient,
+  mo: TestClient,
+}
+
+// A is three days old. C has a flag, D is hidden, E is cleared and F is deleted. Sam is suspended.
+fn flood() -> Flood {
+  ((sam, sam_id), crowd, ed) = (invited("sam"), three_newcomers(), joined("ed"))
+  mo = invited("mo", :moderator).0
+  _ = started(sam)
+  wait(72h)
+  for _ in b..=f { _ = sam.send(Server.topics.reply(a, "Buy my seeds.")) }
+  for (member, id) in [(copy crowd[0], c), (copy ed, e)] + crowd.map(it => (copy it, d)) {
+    member.send(Server.flags.raise(reply_version(id), :spam, ""))
+  }
+
+  rule_on(mo, e, :clear)
+  sam.send(Server.posts.delete(reply_version(f)))
+  suspend_by(mo, sam_id)
+  Flood { sam, sam_id, crowd, ed, mo }
+}
+
+test "a sweep removes the day's posts, apart from the cleared and deleted, and upholds their flags" {
+  play(() => {
+    Flood { sam, sam_id, crowd, ed, mo } = flood()
+    unread_count = sam.send(Server.overview.mine()).unread_count
+    expect sweep_by(mo, sam_id, :day) == (3, 2)
+    lift_by(mo, sam_id)
+    kill()
+    start([])
+
+    expect standings(ed) == [:visible, :removed, :removed, :removed, :visible, :deleted]
+    expect in_topic(ed).filter(it => it.wording is not none).map(it => it.id) == [a, e]
+    expect queued(mo).is_empty() and mo.send(Server.overview.mine()).queue_size == 0
+    expect next_weights(crowd + [copy ed, copy mo]) == [75, 66, 66, 33, 50]
+    expect crowd[0].send(Server.flags.mine()).flags.map(it => it.outcome) == [:upheld, :upheld]
+    expect in_topic(crowd[0]).all(it => not it.has_my_flag and it.sweep_note is none)
+    expect offense_count(mo, e) == 3
+
+    told = in_topic(sam)
+    expect told[b - 1].sweep_note == "No adverts." and told[b - 1].actions == [:delete]
+    for id in [c, d] {
+      expect ShownPost { ..told[id - 1], id: b, written_at: told[b - 1].written_at } == told[b - 1]
+    }
+
+    expect sam.send(Server.overview.mine()).unread_count == unread_count
+    spam = reply_version(d).value.wording
+    expect sam.send(Server.posts.repair(d, Edit.of(spam, Wording {
+      ..spam,
+      body: "Sorry.",
+    }))) fails refusal and refusal.message.contains("removed")
+  })
+}
+
+test "a swept case can't be ruled on and isn't listed, and deleting its post changes no record" {
+  play(() => {
+    Flood { sam, sam_id, crowd, mo, .. } = flood()
+    _ = sweep_by(mo, sam_id, :day)
+    expect rule_on(mo, d, each(:remove, :clear)) fails refusal and refusal.message.contains("swept")
+    expect mo.send(Server.rulings.list(Query {})).rows.map(it => it.post_id) == [e]
+    sam.send(Server.posts.delete(reply_version(d)))
+    expect next_weights(crowd) == [75, 66, 66] and queued(mo).is_empty()
+  })
+}
+
+test "a sweep goes back just as far as its span, and takes nobody else's posts" {
+  (span, post_count) = each((Span.day, 1), (Span.week, 3), (Span.ever, 4))
+  play(() => {
+    ((sam, sam_id), ann, mo) = (invited("sam"), joined("ann"), signed_in("admin"))
+
+    // Two topics end up a minute short of a span's limit, and two a minute past it.
+    for gap in [2m, 144h - 2m, 2m, 24h - 1m] {
+      _ = ann.send(Server.topics.reply(started(sam), "No, thanks."))
+      wait(gap)
+    }
+
+    suspend_by(mo, sam_id)
+    expect sweep_by(mo, sam_id, span) == (post_count, 0)
+    expect page_of(mo, "sam").posts.map(it => it.post.standing is :removed)
+      == List.filled_by(4, i => i < post_count)
+    expect page_of(mo, "ann").posts.all(it => it.post.standing is :visible)
+  })
+}
+
+test "a sweep needs a moderator, a suspended or disabled ordinary member, and a fresh count" {
+  play(() => {
+    ((sam, sam_id), bo, admin) = (invited("sam"), joined("bo"), signed_in("admin"))
+    told = SweepPlan { member_id: sam_id, span: :ever, post_count: 1, case_count: 0 }
+    call = Server.sweeps.sweep(Seen.of(told), "No adverts.")
+    _ = started(sam)
+    expect admin.send(call) fails refusal and refusal.message.contains("suspended or disabled")
+    suspend_by(admin, sam_id)
+    expect bo.send(call) fails refusal and refusal.kind is :forbidden
+    flag(bo, 1)
+    expect admin.send(call) fails refusal and refusal.code == "changed_elsewhere"
+    admin.send(Server.people.set_role(sam_id, :moderator))
+    for moderator in [copy admin, copy sam] {
+      expect moderator.send(call) fails refusal and refusal.kind is :forbidden
+      expect moderator.send(Server.sweeps.plan(sam_id, :ever)) fails refusal
+        and refusal.kind is :forbidden
+    }
+
+    expect seen_by(bo, 1).standing is :visible
+  })
+}
+
+test "a sweep leaves out a removed post, and outlasts the reversal of an earlier ruling" {
+  play(() => {
+    ((sam, sam_id), bo, mo) = (invited("sam"), joined("bo"), signed_in("admin"))
+    for _ in 1..=2 { flag(bo, started(sam)) }
+    rule_on(mo, 1, :remove)
+    revise_to(sam, 2, "Buy my seeds.")
+    rule_on(mo, 2, :keep_edit)
+    revise_to(sam, 2, "Buy my bulbs.")
+    suspend_by(mo, sam_id)
+    expect sweep_by(mo, sam_id) == (1, 0)
+    for id in 1..=2 { reverse_to(mo, id, :clear) }
+    expect [1, 2].map(id => seen_by(bo, id).standing) == [:visible, :removed]
+    expect next_weights([bo]) == [25]
+  })
+}
+
+test "a sweep counts both cases of a repaired post, and its author is told of neither" {
+  play(() => {
+    ((sam, sam_id), crowd, mo) = (invited("sam"), three_newcomers(), signed_in("admin"))
+    all_flag(crowd, started(sam))
+    repair_to(sam, 1, "Buy my seeds.")
+    flag(crowd[0], 1)
+    suspend_by(mo, sam_id)
+    expect sweep_by(mo, sam_id) == (1, 2)
+    expect next_weights(crowd) == [75, 66, 66] and seen_by(sam, 1).notices.is_empty()
+  })
+}
+
+test "a swept topic takes no replies, and is only listed if some post in it isn't swept" {
+  play(() => {
+    ((sam, sam_id), ann, mo) = (invited("sam"), joined("ann"), signed_in("admin"))
+    (t, u) = (started(sam, "T"), started(sam, "U"))
+    _ = sam.send(Server.topics.reply(t, "Anyone?"))
+    _ = ann.send(Server.topics.reply(u, "No, thanks."))
+    suspend_by(mo, sam_id)
+    _ = sweep_by(mo, sam_id)
+    expect titles(ann) == ["Removed topic"] and titles(sam) == ["U"]
+    expect ann.send(Server.topics.thread(u, 1)).posts[1].wording?.body == "No, thanks."
+
+    for _ in 0..2 {
+      for id in [t, u] {
+        expect not ann.send(Server.topics.thread(id, 1)).takes_replies
+        expect ann.send(Server.topics.reply(id, "Hello?")) fails refusal
+          and refusal.message.contains("removed")
+      }
+
+      if seen_by(sam, u).standing is :removed { sam.send(Server.posts.delete(version(sam, u))) }
+    }
+  })
+}
+
+test "one sweep removes a disabled member's 200 posts, and a second is refused" {
+  play(() => {
+    ((sam, sam_id), admin) = (invited("sam"), signed_in("admin"))
+    for _ in 0..200 { _ = started(sam) }
+    admin.send(Server.people.set_disabled(sam_id, true))
+    expect sweep_by(admin, sam_id) == (200, 0)
+    expect sweep_by(admin, sam_id) fails refusal and refusal.message == "There's nothing to sweep."
+
+    admin.send(Server.people.set_disabled(sam_id, false))
+    admin.send(Server.people.set_role(sam_id, :moderator))
+    promoted = signed_in("sam")
+    expect titles(admin).is_empty() and titles(promoted).is_empty()
+    for id in 1..=200 { expect seen_by(admin, id).standing is :removed }
+    expect page_of(promoted, "sam") fails refusal and refusal.kind is :forbidden
+  })
+}
