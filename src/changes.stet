@@ -215,9 +215,13 @@ pub fn State.raise_flag(edit self, tx: Tx, seen: Seen<PostVersion>, reason: Reas
   flagged = @docket_for(tx, id, :flag)
   wording = flagged.post.wording
   seen.check_unchanged(PostVersion { id, wording })
-  if @cases_flagged_by(tx.user_id).count(it => it.is_waiting()) >= max_waiting_flags {
+  waiting_count = @cases_flagged_by(tx.user_id).count(it => it.is_waiting())
+  if waiting_count >= max_waiting_flags {
+    // A restoring can leave them with more than the limit.
+    excess = waiting_count - max_waiting_flags
+    rulings = if excess == 0 { "one" } else { "{excess + 1} of them" }
     fail calls.forbidden(
-      "You have {max_waiting_flags} flags waiting. You can flag again once a moderator has ruled on one."
+      "You have {waiting_count} flags waiting. You can flag again once a moderator has ruled on {rulings}."
     )
   }
 

@@ -6,7 +6,11 @@ pub type StepNote = Text
   where not unicode.trim(it).is_empty() and it.char_count() <= 500,
     "Write a note of up to 500 characters."
 
-pub data Measure = suspension(ends_at: Moment) | lifting | sweep(span: Span, post_count: Int)
+pub data Measure =
+  | suspension(ends_at: Moment)
+  | lifting
+  | sweep(span: Span, post_count: Int)
+  | restoring(sweep_number: Int, post_count: Int)
 
 pub data Step { moderator_id: Text, measure: Measure, note: StepNote, taken_at: Moment }
 

@@ -54,6 +54,24 @@ fn State.plan_of(self, member_id: Str, span: Span, ids: [Int]) -> SweepPlan {
   SweepPlan { member_id, span, post_count: ids.size, case_count }
 }
 
+// Restores one of the posts that a sweep holds, or else all of them.
+pub fn State.restore(
+  edit self,
+  tx: Tx,
+  member_id: Str,
+  sweep_number: Int,
+  post_id: Int?,
+  note: StepNote,
+) {
+  if member_id == tx.user_id { fail calls.forbidden("You can't restore your own posts.") }
+  ids = @posts_by(member_id).filter(
+    id => (post_id is none or post_id == id) and @swept.get(id) == sweep_number
+  )
+  if ids.is_empty() { fail calls.invalid("There's nothing left to restore.") }
+  _ = @add_step(tx, member_id, :restoring(sweep_number, ids.size), note)
+  for id in ids { @swept.remove(id) }
+}
+
 // Returns the step's number.
 fn State.add_step(edit self, tx: Tx, member_id: Str, measure: Measure, note: StepNote) -> Int {
   var history = @histories.get(member_id) else History {}

@@ -1,4 +1,4 @@
-// Removing a member's flood of posts in one step.
+// Removing a member's flood of posts in one step, and restoring them.
 import calls { Seen }
 import server/backend { Now, Staff, Tx }
 import ../share/measures { Span }
@@ -17,4 +17,17 @@ export mutation sweep(
   note: StepNote,
 ) {
   db.sweep(tx, seen, note)
+}
+
+// With no `post_id`, this restores all that the sweep still holds.
+export mutation restore(
+  _: Staff,
+  edit db: State,
+  edit tx: Tx,
+  id: Text,
+  sweep_number: Int,
+  post_id: Int?,
+  note: StepNote,
+) {
+  db.restore(tx, id, sweep_number, post_id, note)
 }

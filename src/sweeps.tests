@@ -4,7 +4,7 @@ import server/scenarios { TestClient, kill, start, wait }
 import ../share/terms { Standing }
 import ./account { joined, signed_in }
 import ./flags { all_flag, flag, three_newcomers }
-import ./main { play }
+import ./main { Lags, play, race }
 import ./member_page { offense_count, page_of }
 import ./moderation { file_on, record_of, reverse_to, rule_on }
 import ./people { invited }
@@ -23,6 +23,11 @@ pub fn sweep_by(moderator: TestClient, id: Str, span: Span = :ever) -> (Int, Int
   told = moderator.send(Server.sweeps.plan(id, span))
   moderator.send(Server.sweeps.sweep(Seen.of(told), "No adverts."))
   (told.post_count, told.case_count)
+}
+
+// A member's first sweep is usually step 1, after their suspension.
+pub fn restore_by(moderator: TestClient, id: Str, post_id: Int? = none, sweep_number: Int = 1) {
+  moderator.send(Server.sweeps.restore(id, sweep_number, post_id, "My mistake."))
 }
 
 fn next_weights(members: [TestClient]) -> List<Int> { members.map(it => record_of(it).weight()) }
@@ -113,6 +118,11 @@ test "a swept case can't be ruled on and isn't listed, and deleting its post cha
     expect mo.send(Server.rulings.list(Query {})).rows.map(it => it.post_id) == [e]
     sam.send(Server.posts.delete(reply_version(d)))
     expect next_weights(crowd) == [75, 66, 66] and queued(mo).is_empty()
+
+    restore_by(mo, sam_id)
+    expect standings(mo) == [:visible, :visible, :visible, :deleted, :visible, :deleted]
+    expect queued(mo) == [(d, 150), (c, 50)] and next_weights(crowd) == [50, 50, 50]
+    rule_on(mo, d, :remove)
   })
 }
 
@@ -205,6 +215,10 @@ test "a swept topic takes no replies, and is only listed if some post in it isn'
 
       if seen_by(sam, u).standing is :removed { sam.send(Server.posts.delete(version(sam, u))) }
     }
+
+    restore_by(mo, sam_id)
+    expect titles(ann) == ["Deleted topic", "T"]
+    for id in [t, u] { _ = ann.send(Server.topics.reply(id, "Hello?")) }
   })
 }
 
@@ -222,5 +236,120 @@ test "one sweep removes a disabled member's 200 posts, and a second is refused" 
     expect titles(admin).is_empty() and titles(promoted).is_empty()
     for id in 1..=200 { expect seen_by(admin, id).standing is :removed }
     expect page_of(promoted, "sam") fails refusal and refusal.kind is :forbidden
+    for post_id in [none, some(1)] {
+      expect restore_by(promoted, sam_id, post_id, sweep_number: 0) fails refusal
+        and refusal.kind is :forbidden
+    }
+
+    restore_by(admin, sam_id, 7, sweep_number: 0)
+    expect titles(admin) == ["Slugs"]
+  })
+}
+
+// ## Restoring
+
+test "restoring one post and then the rest puts back their standings, cases and records" {
+  play(() => {
+    Flood { sam, sam_id, crowd, ed, mo } = flood()
+    before = in_topic(sam)
+    _ = sweep_by(mo, sam_id, :day)
+    anns_post = started(joined("ann"))
+    flag(crowd[0], anns_post)
+
+    restore_by(signed_in("admin"), sam_id, c)
+    expect standings(ed)[1..4] == [:removed, :visible, :removed]
+    expect queued(mo) == [(anns_post, 50), (c, 50)] and next_weights(crowd) == [66, 66, 66]
+    expect restore_by(mo, sam_id, c) fails refusal and refusal.kind is :invalid
+
+    restore_by(mo, sam_id)
+    expect in_topic(sam) == before and before[d - 1].actions.has(:repair)
+    expect standings(ed)[1..4] == [:visible, :visible, :hidden]
+    expect next_weights(crowd) == [50, 50, 50]
+    expect queued(mo) == [(d, 150), (anns_post, 50), (c, 50)]
+    expect crowd[0].send(Server.flags.mine()).flags.map(it => it.weight) == [50, 50, 75]
+    expect restore_by(mo, sam_id) fails refusal and refusal.kind is :invalid
+  })
+}
+
+test "restoring a sweep leaves what another sweep holds, and other members' posts" {
+  play(() => {
+    ((sam, sam_id), (tom, tom_id), mo) = (invited("sam"), invited("tom"), signed_in("admin"))
+    for author in [copy sam, copy sam, copy tom] { _ = started(author) }
+    for id in [copy sam_id, copy tom_id] {
+      suspend_by(mo, id)
+      _ = sweep_by(mo, id)
+    }
+
+    restore_by(mo, sam_id, 1)
+    expect sweep_by(mo, sam_id) == (1, 0)
+    for id in [1, 3] {
+      expect restore_by(mo, sam_id, id) fails refusal and refusal.kind is :invalid
+    }
+
+    expect restore_by(tom, sam_id) fails refusal and refusal.kind is :forbidden
+    restore_by(mo, sam_id)
+    expect [1, 2, 3].map(id => seen_by(mo, id).standing) == [:removed, :visible, :removed]
+  })
+}
+
+test "a sweep frees a flagger's 20, and restoring may leave them with more" {
+  play(() => {
+    ((sam, sam_id), ann, bo, mo) = (invited("sam"), joined("ann"), joined("bo"), signed_in("admin"))
+    for _ in 0..20 { flag(bo, started(sam)) }
+    suspend_by(mo, sam_id)
+    expect sweep_by(mo, sam_id) == (20, 20)
+    for _ in 0..2 { flag(bo, started(ann)) }
+    restore_by(mo, sam_id)
+    expect queued(mo).size == 22
+    expect flag(bo, started(ann)) fails refusal
+      and refusal.message
+        == "You have 22 flags waiting. You can flag again once a moderator has ruled on 3 of them."
+  })
+}
+
+test "of two sweeps, a ruling and a flag at once, none acts on a count that's out of date" (
+  lags: Lags,
+) {
+  play(() => {
+    ((sam, sam_id), crowd) = (invited("sam"), three_newcomers())
+    moderators = [signed_in("admin"), invited("mo", :moderator).0]
+    flag(crowd[0], started(sam))
+    late_flag = Server.flags.raise(version(sam, started(sam)), :spam, "")
+    suspend_by(moderators[0], sam_id)
+    told = Seen.of(moderators[0].send(Server.sweeps.plan(sam_id, :ever)))
+    ruling = Server.moderation.rule(Seen.of(file_on(moderators[0], 1).version), :clear, "")
+    statuses = race(4, lags, i => match i {
+      0 | 1 => moderators[i].post_call(Server.sweeps.sweep(told, "No adverts."))
+      2 => moderators[0].post_call(ruling)
+      else => crowd[1].post_call(late_flag)
+    })
+
+    worked = statuses.map(it => it == 200)
+    is_swept = worked[0] or worked[1]
+    expect statuses.all(it => it < 500) and not (worked[0] and worked[1])
+    expect worked[2..] == [not is_swept, not is_swept]
+    expect next_weights(crowd) == [if is_swept { 66 } else { 33 }, 50, 50]
+  })
+}
+
+test "a sweep or a restoring is saved whole and once, even if the server crashes or its disk fails" {
+  is_restoring = each(false, true)
+  play(() => {
+    ((sam, sam_id), mo) = (invited("sam"), signed_in("admin"))
+    for _ in 0..3 { _ = started(sam) }
+    suspend_by(mo, sam_id)
+    told = Seen.of(mo.send(Server.sweeps.plan(sam_id, :ever)))
+    if is_restoring { _ = sweep_by(mo, sam_id) }
+    call = if is_restoring {
+      Server.sweeps.restore(sam_id, 1, none, "My mistake.")
+    } else {
+      Server.sweeps.sweep(told, "No adverts.")
+    }
+
+    same_call = mo.with_header("idempotency-key", "step")
+    _ = simulate(() => same_call.post_call(call))
+    same_call.send(call)
+    expect page_of(mo, "sam").steps.size == if is_restoring { 3 } else { 2 }
+    expect titles(mo).size == if is_restoring { 3 } else { 0 }
   })
 }

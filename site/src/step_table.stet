@@ -36,6 +36,7 @@ view StepSummary(step: ListedStep) {
         <strong>"Swept {post_count.with_noun("post", "posts")}"</strong>
         <small>{span.label}</small>
       }
+      :restoring(_, post_count) => <strong>"Restored {post_count.with_noun("post", "posts")}"</strong>
     }
   </div>
 }
