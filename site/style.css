@@ -149,8 +149,10 @@ q { overflow-wrap: anywhere }
 
 /* Suspensions and sweeps */
 .suspension { width: min(100% - 2rem, 49rem); margin: 1.25rem auto 0 }
-.step small { display: block; color: var(--muted-foreground) }
+.step > small { display: block; color: var(--muted-foreground) }
 td.step-note { width: 40%; white-space: normal; overflow-wrap: anywhere }
+.step > button { margin-top: .4rem }
+.step-form { white-space: normal }
 .step-form p { margin-block: 0 }
 
 /* The guide */

@@ -277,6 +277,17 @@ pub fn State.member_history(self, staff: Staff, member_id: Str) -> History {
   @histories.get(member_id) else History {}
 }
 
+// How many posts each of the member's sweeps still holds, by its number, if it holds any.
+pub fn State.held_counts(self, staff: Staff, member_id: Str) -> Map<Int, Int> {
+  @check_member_page(staff, member_id)
+  var counts = Map<Int, Int>()
+  for id in @posts_by(member_id) {
+    if @swept.get(id) is some(number) { counts.get_or_insert(number, 0) += 1 }
+  }
+
+  counts
+}
+
 // The newest come first.
 pub fn State.member_posts(
   self,

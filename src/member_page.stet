@@ -13,7 +13,14 @@ const page_size = 20
 
 pub data PlacedPost { post: MemberPost, place: Place }
 
-pub data ListedStep { number: Int, measure: Measure, moderator: Text, note: Text, taken_at: Moment }
+pub data ListedStep {
+  number: Int,
+  measure: Measure,
+  moderator: Text,
+  note: Text,
+  taken_at: Moment,
+  held_count: Int,  // how many posts it still holds, if it's a sweep
+}
 
 pub ListedStep is fields.Fields
 
@@ -26,6 +33,7 @@ export query read(staff: Staff, db: State, id: Text, before: Text?) -> MemberPag
     place: topics.place_of(db, User.of_staff(staff), post.id),
   })
 
+  held_counts = db.held_counts(staff, id)
   var steps = List<ListedStep>()
   for number, step in reverse db.member_history(staff, id).steps {
     steps.push(ListedStep {
@@ -34,6 +42,7 @@ export query read(staff: Staff, db: State, id: Text, before: Text?) -> MemberPag
       moderator: db.name_of(step.moderator_id),
       note: step.note,
       taken_at: step.taken_at,
+      held_count: held_counts.get(number) else 0,
     })
   }
 

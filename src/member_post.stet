@@ -7,7 +7,7 @@ pub data MemberPost {
   id: Int,
   written_at: Moment,
   standing: Standing,
-  wording: Wording?,  // none if it's deleted
+  wording: Wording?,   // none if it's deleted
   sweep_number: Int?,  // the sweep that holds it, if one does
 }
 

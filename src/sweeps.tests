@@ -1,4 +1,5 @@
 import calls { Edit }
+import test_tabs { css }
 import extra/data_table { Query }
 import server/scenarios { TestClient, kill, start, wait }
 import ../share/terms { Standing }
@@ -351,5 +352,68 @@ test "a sweep or a restoring is saved whole and once, even if the server crashes
     same_call.send(call)
     expect page_of(mo, "sam").steps.size == if is_restoring { 3 } else { 2 }
     expect titles(mo).size == if is_restoring { 3 } else { 0 }
+  })
+}
+
+// ## Through the page
+
+test "a moderator is told what a sweep takes, sweeps, and restores in two steps" with test_tabs {
+  play(() => {
+    Flood { sam, sam_id, crowd, mo, .. } = flood()
+    tab = mo.open_tab("/people/{sam_id}")
+    tab.click("Sweep")
+    expect tab.texts(css("dialog .notice")) == ["This takes 3 posts and 2 waiting cases."]
+    tab.type("Note", "No adverts.")
+    tab.type("How far back", "The last 7 days")
+    expect tab.texts(css("dialog .notice")) == ["This takes 4 posts and 2 waiting cases."]
+    tab.type("How far back", "The last 24 hours")
+    tab.click("Sweep them away")
+    expect tab.texts(css(".post .badge")) == [
+      "Deleted", "Visible", "Removed", "Swept", "Removed", "Swept", "Removed", "Swept", "Visible",
+    ]
+    tab.click("Sweep")
+    expect tab.is_visible("There's nothing to sweep.") and tab.is_disabled("Sweep them away")
+    tab.click("Cancel")
+
+    expect sam.open_tab("/my-posts").texts(css(".post .is-danger q"))
+      == List.filled(3, Text("No adverts."))
+    expect crowd[0].open_tab("/topics/{a}").texts(css(".absence"))
+      == List.filled(3, Text("Removed by a moderator.")) + ["Deleted by its author."]
+    expect mo.open_tab("/cases/{d}/1").texts(css(".ruling-panel h3, .ruling-panel button"))
+      == ["Swept"]
+
+    office = signed_in("admin").open_tab("/people/{sam_id}")
+    office.click(css("#post-{c} button"))
+    office.type("Note", "That one's fine.")
+    office.click("Restore")
+    expect standings(mo)[1..4] == [:removed, :visible, :removed]
+    wait(5s)
+    tab.click("Restore 2 posts")
+    tab.type("Note", "My mistake.")
+    tab.click("Restore")
+    expect tab.texts(css(".step strong"))
+      == ["Restored 2 posts", "Restored 1 post", "Swept 3 posts", "Suspended"]
+    expect tab.texts(css("td.step-note"))
+      == ["My mistake.", "That one's fine.", "No adverts.", "Cool off."]
+    expect tab.texts(css(".post .badge"))
+      == ["Deleted", "Visible", "Hidden", "Visible", "Visible", "Visible"]
+    expect tab.count(css(".step button, .post button, dialog")) == 0
+  })
+}
+
+test "a sweep is only offered of a suspended or disabled member, and the guide explains it"
+    with test_tabs {
+  play(() => {
+    ((_, sam_id), admin) = (invited("sam"), signed_in("admin"))
+    tab = admin.open_tab("/people/{sam_id}")
+    expect tab.texts(css("main header button")) == ["Suspend"]
+    admin.send(Server.people.set_disabled(sam_id, true))
+    tab.reload()
+    expect tab.texts(css("main header button")) == ["Suspend", "Sweep"]
+    admin.send(Server.people.set_role(sam_id, :moderator))
+    tab.reload()
+    expect tab.count(css("main header button")) == 0
+    tab.visit("/guide")
+    expect tab.texts(css("h2"))[4..] == ["Suspensions", "Sweeps"]
   })
 }

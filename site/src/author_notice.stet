@@ -10,6 +10,13 @@ pub view AuthorNotice(post: ShownPost, notice: Notice) {
   }
 }
 
+pub view SweepNotice(note: Str) {
+  <div class="notice is-danger">
+    <strong>"A moderator removed this post, in a sweep of what you wrote"</strong>
+    <p>"They wrote: " <q>{note}</q></p>
+  </div>
+}
+
 view WaitingNotice(post: ShownPost, notice: Notice) {
   <div class="notice" class.is-warning={not notice.is_repaired}>
     if notice.is_repaired {

@@ -52,6 +52,21 @@ view GuideScreen() at "/guide" in Shell {
         "They uphold the flags or reject them. Text that they've cleared can't be hidden by flags again unless it's edited. If they later reverse a ruling, each flagger's record becomes just what it would have been without the mistake."
       </p>
     </section>
+    <section>
+      <h2>"Suspensions"</h2>
+      <p>
+        "A moderator can suspend a member for 1, 7 or 30 days. If that's you, you'll see their note and when it ends. Until then you can't start a topic, reply, edit or flag. You can still read, delete your own posts and repair a hidden one, and the flags that you've already raised count as before. A suspension ends by itself, unless a moderator lifts or replaces it first."
+      </p>
+    </section>
+    <section>
+      <h2>"Sweeps"</h2>
+      <p>
+        "To clear away a flood, a moderator can sweep what a suspended or disabled member wrote in the last 24 hours, the last 7 days, or ever. That removes those posts at once, apart from any whose text has been cleared, and their author sees the moderator's note on each. Flags that were waiting on them count as upheld."
+      </p>
+      <p>
+        "A swept post stays removed after the suspension ends, unless a moderator restores it. The post and its flaggers' records are then just as if the sweep had left it out."
+      </p>
+    </section>
   </main>
 }
 

@@ -13,7 +13,9 @@ view MyPostsScreen(before: Text? = none) at "/my-posts" in Shell {
   <main class="flow reading">
     <h1>"My posts"</h1>
     if @mine.posts.is_empty() { <p class="empty">"What you post will be listed here."</p> }
-    for own in @mine.posts key own.post.id { <OwnPostRow own={own} is_suspended={@suspension is not none}/> }
+    for own in @mine.posts key own.post.id {
+      <OwnPostRow own={own} is_suspended={@suspension is not none}/>
+    }
     <div class="row">
       if before is not none { <a href="/my-posts">"Newest posts"</a> }
       if @mine.next is some(next) {

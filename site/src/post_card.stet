@@ -7,7 +7,7 @@ import ../../share/terms { Standing }
 import ../../src/post { Wording }
 import ../../src/posts
 import ../../src/shown_post { PostVersion, ShownPost }
-import ./author_notice { AuthorNotice }
+import ./author_notice { AuthorNotice, SweepNotice }
 import ./flag_dialog { FlagDialog }
 import ./parts { Ago, case_link, member_link }
 import ./post_editor { PostEditor }
@@ -22,6 +22,7 @@ pub view PostCard(post: ShownPost, is_suspended: Bool) {
   >
     <PostHeader post={post}/>
     for notice in post.notices { <AuthorNotice post={post} notice={notice}/> }
+    if post.sweep_note is some(note) { <SweepNotice note={note}/> }
     if post.wording is some(wording) {
       <ReadablePost post={post} wording={wording} is_suspended={is_suspended}/>
     } else {

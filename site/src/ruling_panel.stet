@@ -10,7 +10,13 @@ pub view RulingPanel(file: CaseFile) {
   var is_reversing = false
 
   <section class="card ruling-panel" tabindex="-1">
-    if file.rulings.is_empty() {
+    if file.is_swept and file.rulings.is_empty() {
+      <h3>"Swept"</h3>
+      <p>
+        "This post has been swept, so these flags count as upheld. The case can't be ruled on unless the post is restored, from its author's page."
+      </p>
+      <div class="row"><NextCase/></div>
+    } else if file.rulings.is_empty() {
       <h3>"Your ruling"</h3>
       <RulingForm file={file} seen={@decision.seen}/>
     } else {
@@ -46,6 +52,9 @@ view ReversalForm(file: CaseFile, seen: Seen<CaseVersion>, on.close) {
     }
   >
     <p>"Each flagger's record will be just as if the new ruling had been made from the start."</p>
+    if file.is_swept {
+      <p>"This post has been swept, and a reversal won't restore it."</p>
+    }
     <NoteField label="Why are you reversing it?" required autofocus/>
     <RejectionWarning count={file.rejected_by_keeping}/>
     <div class="row">

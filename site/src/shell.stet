@@ -56,7 +56,9 @@ view SuspensionNotice(suspension: Suspension) {
   <div class="notice is-warning suspension" role="status">
     <strong>"You're suspended until {locale.date_time(suspension.ends_at)}"</strong>
     <p>"A moderator wrote: " <q>{suspension.note}</q></p>
-    <p>"You can't post, edit or flag. You can still read, delete your posts, and repair a hidden one."</p>
+    <p>
+      "You can't post, edit or flag. You can still read, delete your posts, and repair a hidden one."
+    </p>
   </div>
 }
 

@@ -18,7 +18,9 @@ view ThreadScreen(id: Int, page: Int = 1) at "/topics/{id}" in Shell {
       <h1>{@thread.title}</h1>
     </hgroup>
     <div class="stack">
-      for post in @thread.posts { <PostCard post={post} is_suspended={@suspension is not none}/> }
+      for post in @thread.posts {
+        <PostCard post={post} is_suspended={@suspension is not none}/>
+      }
     </div>
     if @thread.page_count > 1 {
       <Pagination
