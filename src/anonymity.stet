@@ -39,7 +39,7 @@ pub spec fn all_look_alike(cases: [Case], others: [Case], reader_id: Str) -> Boo
 
 // That's all that goes into what they're shown of a post, or why they're refused.
 pub proof fn flaggers_stay_anonymous(one: Docket, other: Docket, author: Str, reader_id: Str) {
-  require one.id == other.id and one.post == other.post
+  require one.id == other.id and one.post == other.post and one.is_swept == other.is_swept
   require all_look_alike(one.cases, other.cases, reader_id)
 
   claim ShownPost(one, author, reader_id) == ShownPost(other, author, reader_id)

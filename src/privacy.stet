@@ -13,6 +13,8 @@ spec fn State.looks_like(self, other: State, reader_id: Str) -> Bool {
     and identical(@topics, other.topics)
     and identical(@posts, other.posts)
     and identical(@news_read, other.news_read)
+    and identical(@histories, other.histories)
+    and identical(@swept, other.swept)
     and every id: Int {
       anonymity.all_look_alike(@saved_cases_on(id), other.saved_cases_on(id), reader_id)
     }

@@ -8,7 +8,7 @@ pub State is saved_state.Stored {
   staff_role = Role.moderator.rank()  // The lowest rank for an export that takes `Staff`.
 
   fn rules(before: State, after: State, edit tx: saved_state.Tx) {
-    State { names, topics: _, posts, cases, news_read, histories: _, swept: _ } = after
+    State { names, topics: _, posts, cases, news_read, histories, swept } = after
     is_moderator = tx.role >= Role.moderator.rank()
 
     only_own_name = names.all_changes(before.names, (member_id, _, _) => member_id == tx.user_id)
@@ -101,11 +101,11 @@ pub State is saved_state.Stored {
       is_new_reply = post.topic_id != id and old_post?.topic_id != post.topic_id
       if not is_new_reply { return true }
       first = before.docket(post.topic_id) else return true
-      first.cases.all(case => case.rulings.last()?.verdict != :remove)
+      not first.is_swept and first.cases.all(case => case.rulings.last()?.verdict != :remove)
     })
 
     kept_closed = tx.keeps_rule(
-      "a topic takes no reply while a ruling to remove its first post stands",
+      "a topic takes no reply while its first post is swept, or a ruling to remove it stands",
       removal_closes,
     )
     proved require kept_closed
@@ -184,6 +184,94 @@ pub State is saved_state.Stored {
 
     kept_own_news = tx.keeps_rule("only its author marks a post as read or unread", only_own_news)
     proved require kept_own_news
+
+    is_suspended = before.suspension_of(tx.user_id, tx.now) is not none
+    writes_nothing = posts.all_changes(before.posts, (_, old_post, new_post) => {
+      not is_suspended
+        or (old_post is some(was) and new_post is some(post) and is_amends(was, post))
+    })
+
+    kept_silent = tx.keeps_rule("a suspended member only repairs or deletes a post", writes_nothing)
+    proved require kept_silent
+
+    flags_nothing = cases.all_changes(before.cases, (_, old_case, new_case) => {
+      not is_suspended or new_case?.flags.size == old_case?.flags.size
+    })
+
+    kept_from_flagging = tx.keeps_rule("a suspended member raises no flag", flags_nothing)
+    proved require kept_from_flagging
+
+    signed_steps = histories.all_changes(before.histories, (_, old_history, new_history) => {
+      history = new_history else return false
+      step = history.steps.last() else return false
+      is_moderator
+        and history.steps == (old_history else History {}).steps + [step]
+        and step.moderator_id == tx.user_id
+        and step.taken_at == tx.now
+    })
+
+    kept_signed =
+      tx.keeps_rule("a history only grows, by a step in its moderator's name", signed_steps)
+    proved require kept_signed
+
+    right_members = histories.all_changes(before.histories, (member_id, _, new_history) => {
+      step = new_history?.steps.last() else return true
+      account = tx.members.get(member_id)
+      is_ordinary = account is some(member) and member.role < Role.moderator.rank()
+      match step.measure {
+        :suspension(_) => is_ordinary
+        :sweep(_, _) => is_ordinary
+          and (account?.disabled == true or before.suspension_of(member_id, tx.now) is not none)
+        :lifting | :restoring(_, _) => member_id != tx.user_id
+      }
+    })
+
+    kept_right_members = tx.keeps_rule(
+      "each step is about a member whom it may be taken against, or undone for",
+      right_members,
+    )
+    proved require kept_right_members
+
+    fair_sweeps = swept.all_changes(before.swept, (id, old_number, new_number) => {
+      number = new_number else return true
+      was = before.docket(id) else return false
+      old_number is none
+        and not was.post.is_deleted
+        and not was.is_cleared()
+        and was.cases.all(case => case.rulings.last()?.verdict != :remove)
+        and number == before.step_count(was.post.author_id)
+        and after.measure_at(was.post.author_id, number) is some(:sweep(_, _))
+    })
+
+    kept_fair_sweeps = tx.keeps_rule(
+      "a sweep takes only its member's posts, and none that's deleted, removed or cleared",
+      fair_sweeps,
+    )
+    proved require kept_fair_sweeps
+
+    stays_swept = swept.all_changes(before.swept, (id, old_number, _) => {
+      number = old_number else return true
+      author_id = before.posts.get(id)?.author_id else return false
+      after.measure_at(author_id, before.step_count(author_id)) is some(:restoring(undone, _))
+        and undone == number
+    })
+
+    kept_swept = tx.keeps_rule("a post stays swept until its sweep is restored", stays_swept)
+    proved require kept_swept
+
+    // Standings and records follow from these three tables, so a restored post bears no trace.
+    no_trace = swept.all_changes(before.swept, (_, _, _) => false)
+      or (posts.all_changes(before.posts, (_, _, _) => false)
+        and cases.all_changes(before.cases, (_, _, _) => false))
+    kept_no_trace = tx.keeps_rule("sweeping and restoring change no post or case", no_trace)
+    proved require kept_no_trace
+
+    stays_waiting = cases.all_changes(before.cases, (key, old_case, _) => {
+      not before.swept.has(key.0) or (old_case is some(was) and not was.rulings.is_empty())
+    })
+
+    kept_waiting = tx.keeps_rule("a swept post's waiting cases don't change", stays_waiting)
+    proved require kept_waiting
 
     // Only a post's last case can be open, so this leaves a flag just one case to join.
     joins_open_case = cases.all_changes(before.cases, (key, old_case, new_case) => {
@@ -273,4 +361,17 @@ fn State.is_honest_flag(self, user_id: Str, post_id: Int, flag: Flag) -> Bool {
     and @posts.get(post_id) is some(post)
     and post.author_id != user_id
     and flag.wording == post.wording
+}
+
+// Another rule says what a repair has to be.
+fn is_amends(was: Post, post: Post) -> Bool {
+  post == Post { ..was, is_deleted: true } or post.repaired_case != was.repaired_case
+}
+
+fn State.step_count(self, member_id: Str) -> Int {
+  @histories.read(member_id, history => history.steps.size) else 0
+}
+
+fn State.measure_at(self, member_id: Str, number: Int) -> Measure? {
+  try @histories.read(member_id, history => history.steps.get(number)?.measure)
 }

@@ -19,7 +19,7 @@ pub data ShownPost {
   notices: List<Notice>,         // empty unless it's theirs
   case_numbers: List<Int> = [],  // empty unless they may review it
   author_id: Text? = none,       // none unless they may review it
-  sweep_note: Text? = none,  // none unless it's theirs
+  sweep_note: Text? = none,      // none unless it's theirs
 }
 
 // What an author is told of a case. It leaves out the flags' notes, weights, times and number, any
@@ -66,6 +66,11 @@ pub fn ShownPost.new(docket: Docket, author: Str, reader_id: Str) -> ShownPost {
   }
 
   claim docket.post.author_id == reader_id or result.notices.is_empty()
+
+  // While it's swept, they're only told of cases that have been ruled on.
+  claim if docket.is_swept {
+    every notice in result.notices { notice.outcome is not none }
+  }
 
   is_mine = docket.post.author_id == reader_id
   ShownPost {

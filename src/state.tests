@@ -41,8 +41,11 @@ fn sample_state() -> State {
 
 // This and the helpers below return the first rule that the change breaks.
 fn try_change(user_id: Str, role: Int = 0, make_edit: fn(edit State)) -> Text? {
-  before = sample_state()
-  var after = copy before, tx = saved_state.fake_tx(user_id, Moment.epoch(), role)
+  broken_by(sample_state(), saved_state.fake_tx(user_id, Moment.epoch(), role), make_edit)
+}
+
+fn broken_by(before: State, take tx: Tx, make_edit: fn(edit State)) -> Text? {
+  var after = copy before
   make_edit(edit after)
   saved_state.run_rules(before, after, edit tx)
   tx.broken_rule.map(broken => Text("{broken}"))
@@ -180,10 +183,10 @@ test "after ten edits, a post is only edited once a minute" {
   expect try_post("ann", 6, post => { post.is_deleted = true }) is none
 }
 
-test "a topic takes no reply while a ruling to remove its first post stands" {
+test "a topic takes no reply while its first post is swept, or a ruling to remove it stands" {
   topic_id = each(1..=4)
   rule: Text? = if topic_id == 4 {
-    "a topic takes no reply while a ruling to remove its first post stands"
+    "a topic takes no reply while its first post is swept, or a ruling to remove it stands"
   } else {
     none
   }
@@ -277,4 +280,151 @@ test "only a moderator rules, and never on their own post" {
   expect try_ruling("mo", moderator, ruling(:clear, "bo")) == rule
   expect try_ruling("bo", 0, ruling(:clear, "bo")) == rule
   expect try_ruling("ann", moderator, ruling(:clear, "ann")) == rule
+}
+
+// ## Suspensions and sweeps
+
+const suspension = Measure.suspension(Moment.epoch() + 24h)
+const sweep = Measure.sweep(:ever, 1)
+const restoring = Measure.restoring(1, 1)
+
+fn step(measure: Measure, moderator_id: Str = "mo") -> Step {
+  Step { moderator_id, measure, note: "Why not?", taken_at: Moment.epoch() }
+}
+
+fn push_step(edit current: State, member_id: Str, taken: Step) {
+  var history = current.histories.get(member_id) else History {}
+  history.steps.push(taken)
+  current.histories.put(member_id, history)
+}
+
+// Ann and Ed are suspended, and step 1 of Ann's history has swept her first post.
+fn try_later(user_id: Str, role: Int = 0, make_edit: fn(edit State)) -> Text? {
+  var before = sample_state()
+  before.histories.put("ann", History { steps: [step(suspension), step(sweep)] })
+  before.histories.put("ed", History { steps: [step(suspension)] })
+  before.swept.put(1, 1)
+  broken_by(before, saved_state.fake_tx(user_id, Moment.epoch(), role), make_edit)
+}
+
+type Account = active | disabled | suspended | promoted
+
+// Mo takes a step about a real account, and sweeps `post_ids`. That member has written the sample's
+// posts, apart from the fifth, and has deleted the third and not the fourth.
+fn try_step(account: Account, measure: Measure, post_ids: [Int] = [], number: Int = 1) -> Text? {
+  var before = sample_state(), tx = saved_state.fake_tx("mo", Moment.epoch(), moderator)
+  id = members.add_account(edit tx, "sam", members.no_password(), database).id
+  if account is :disabled {
+    members.disable(edit tx, id, members.allowed_by_app(), database)
+  }
+
+  if account is :promoted {
+    members.set_role(edit tx, id, moderator, members.allowed_by_app(), database)
+  }
+
+  first = if account is :suspended | :promoted { suspension } else { :lifting }
+  push_step(edit before, id, step(first))
+  for post_id in [1, 2, 3, 4, 6] {
+    _ = before.posts.update(post_id, post => {
+      post = Post { ..post, author_id: id, is_deleted: post_id == 3 }
+    })
+  }
+
+  broken_by(before, tx, current => {
+    push_step(edit current, id, step(measure))
+    for post_id in post_ids { current.swept.put(post_id, number) }
+  })
+}
+
+fn try_suspended(id: Int, change: fn(edit Post)) -> Text? {
+  try_later("ann", current => { _ = current.posts.update(id, change) })
+}
+
+test "a suspended member only repairs or deletes a post" {
+  rule = "a suspended member only repairs or deletes a post"
+  reworded = Wording { title: none, body: "Sorry." }
+  revisions = Revisions { count: 1 }
+  expect try_suspended(3, post => { post.is_deleted = true }) is none
+  expect try_suspended(2, post => { post = Post { ..post, wording: reworded, repaired_case: 1 } })
+    is none
+  is_deleted = each(false, true)
+  expect try_suspended(3, post => {
+    post = Post { ..post, wording: reworded, revisions, is_deleted }
+  }) == rule
+
+  expect try_later("ed", current => current.posts.insert(new_id, Post {
+    ..post_by("ed"),
+    topic_id: 2,
+  })) == rule
+}
+
+test "a suspended member raises no flag" {
+  (user_id, rule) = each(("flo", none), ("ed", some("a suspended member raises no flag")))
+  case = Case { number: 2, flags: [flag_by(user_id, wording: polite)] }
+  expect try_later(user_id, current => current.cases.insert((3, 2), case)) == rule
+}
+
+test "a history only grows, by a step in its moderator's name" {
+  rule = "a history only grows, by a step in its moderator's name"
+  lifting = step(:lifting)
+  expect try_later("mo", moderator, current => push_step(edit current, "ed", lifting)) is none
+  expect try_later("mo", current => push_step(edit current, "ed", lifting)) == rule
+  expect try_later("bo", moderator, current => push_step(edit current, "ed", lifting)) == rule
+  backdated = Step { ..lifting, taken_at: Moment.epoch() - 1h }
+  expect try_later("mo", moderator, current => push_step(edit current, "ed", backdated)) == rule
+  expect try_later("mo", moderator, current => current.histories.put("ed", History {
+    steps: [lifting],
+  })) == rule
+
+  expect try_later("mo", moderator, current => current.histories.remove("ed")) == rule
+}
+
+test "each step is about a member whom it may be taken against, or undone for" {
+  rule = "each step is about a member whom it may be taken against, or undone for"
+  expect try_step(:active, suspension) is none and try_step(:promoted, suspension) == rule
+  expect try_step(each(:disabled, :suspended), sweep) is none
+  expect try_step(each(:active, :promoted), sweep) == rule
+  own = step(each(:lifting, restoring), "ann")
+  expect try_later("ann", moderator, current => push_step(edit current, "ann", own)) == rule
+}
+
+test "a sweep takes only its member's posts, and none that's deleted, removed or cleared" {
+  rule = "a sweep takes only its member's posts, and none that's deleted, removed or cleared"
+  expect try_step(:suspended, sweep, [1, 2]) is none
+  expect try_step(:suspended, sweep, [each(3..=new_id)]) == rule
+  expect try_step(:suspended, sweep, [1], number: 0) == rule
+  expect try_step(:suspended, suspension, [1]) == rule
+  expect try_later("mo", moderator, current => current.swept.put(2, 1)) == rule
+}
+
+fn try_restoring(measure: Measure, also: fn(edit State)) -> Text? {
+  try_later("mo", moderator, current => {
+    push_step(edit current, "ann", step(measure))
+    current.swept.remove(1)
+    also(edit current)
+  })
+}
+
+test "a post stays swept until its sweep is restored" {
+  rule = "a post stays swept until its sweep is restored"
+  expect try_restoring(restoring, _ => {}) is none
+  expect try_restoring(each(:lifting, :restoring(0, 1)), _ => {}) == rule
+  expect try_later("ann", current => current.swept.remove(1)) == rule
+}
+
+test "sweeping and restoring change no post or case" {
+  broken = try_restoring(restoring, current => {
+    _ = current.cases.update((2, 1), case => case.rulings.push(ruling(:clear)))
+  })
+
+  expect broken == "sweeping and restoring change no post or case"
+}
+
+test "a swept post's waiting cases don't change, and its topic takes no reply" {
+  expect try_later("mo", moderator, current => {
+    _ = current.cases.update((1, 1), case => case.rulings.push(ruling(:clear)))
+  }) == "a swept post's waiting cases don't change"
+
+  expect try_later("bo", current => current.posts.insert(new_id, post_by("bo")))
+    == "a topic takes no reply while its first post is swept, or a ruling to remove it stands"
 }

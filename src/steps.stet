@@ -2,6 +2,13 @@
 part of state
 
 pub fn State.suspend(edit self, tx: Tx, member_id: Str, term: Term, note: StepNote) {
+  claim succeeds == (tx.members.get(member_id) is some(member) and member.role < 1)
+  claim if succeeds {
+    every now: Moment {
+      (@suspension_of(member_id, now) is not none) == (now < tx.now + term.length)
+    }
+  }
+
   _ = ordinary_member(tx.members.get(member_id))
   _ = @add_step(tx, member_id, :suspension(tx.now + term.length), note)
 }
@@ -10,6 +17,10 @@ pub fn State.suspend(edit self, tx: Tx, member_id: Str, term: Term, note: StepNo
 pub data SuspensionVersion { member_id: Text, suspension: Suspension }
 
 pub fn State.lift(edit self, tx: Tx, seen: Seen<SuspensionVersion>, note: StepNote) {
+  claim if succeeds {
+    every now: Moment { @suspension_of(seen.value.member_id, now) is none }
+  }
+
   member_id = seen.value.member_id
   if member_id == tx.user_id { fail calls.forbidden("You can't lift your own suspension.") }
   suspension = @suspension_of(member_id, tx.now) else fail calls.invalid("They aren't suspended.")
@@ -32,6 +43,17 @@ pub fn State.plan_sweep(
 }
 
 pub fn State.sweep(edit self, tx: Tx, seen: Seen<SweepPlan>, note: StepNote) {
+  // It takes just the posts that it should.
+  claim if succeeds {
+    every id: Int {
+      @swept.has(id)
+        == ((old @swept).has(id)
+          or (old self).is_due(id, seen.value.member_id, seen.value.span, tx.now))
+    }
+  }
+
+  claim identical(self, State { ..old self, histories: @histories, swept: @swept })
+
   SweepPlan { member_id, span, .. } = seen.value
   _ = @sweepable_member(tx.members.get(member_id), tx.now)
   ids = @sweepable_posts(member_id, span, tx.now)
@@ -41,7 +63,19 @@ pub fn State.sweep(edit self, tx: Tx, seen: Seen<SweepPlan>, note: StepNote) {
   for id in ids { @swept.put(id, number) }
 }
 
+spec fn State.is_due(self, id: Int, member_id: Str, span: Span, now: Moment) -> Bool {
+  found = @docket(id) else return false
+  age = now - found.post.written_at
+  found.post.author_id == member_id
+    and (span is :ever or (span is :week and age <= 168h) or age <= 24h)
+    and not found.post.is_deleted
+    and found.standing() is not :removed
+    and not found.is_cleared()
+}
+
 fn State.sweepable_posts(self, member_id: Str, span: Span, now: Moment) -> List<Int> {
+  claim every id: Int { result.has(id) == @is_due(id, member_id, span, now) }
+
   @posts_by(member_id).filter(id => {
     is_in_span =
       @posts.read(id, post => span.length is not some(length) or now - post.written_at <= length)
@@ -63,13 +97,44 @@ pub fn State.restore(
   post_id: Int?,
   note: StepNote,
 ) {
+  claim succeeds
+    == (member_id != tx.user_id
+      and any id: Int { (old self).is_chosen(id, member_id, sweep_number, post_id) })
+  claim if succeeds {
+    every id: Int {
+      @swept.row(id)
+        == if (old self).is_chosen(id, member_id, sweep_number, post_id) {
+          none
+        } else {
+          (old @swept).row(id)
+        }
+    }
+  }
+
+  claim identical(self, State { ..old self, histories: @histories, swept: @swept })
+
   if member_id == tx.user_id { fail calls.forbidden("You can't restore your own posts.") }
-  ids = @posts_by(member_id).filter(
-    id => (post_id is none or post_id == id) and @swept.get(id) == sweep_number
-  )
+  ids = @posts_by(member_id)
+    .filter(id => (post_id is none or post_id == id) and @swept.get(id) == sweep_number)
   if ids.is_empty() { fail calls.invalid("There's nothing left to restore.") }
+  prove every id: Int {
+    ids.has(id) == @is_chosen(id, member_id, sweep_number, post_id)
+  }
+
   _ = @add_step(tx, member_id, :restoring(sweep_number, ids.size), note)
-  for id in ids { @swept.remove(id) }
+  for done, id in ids {
+    invariant every other: Int {
+      @swept.row(other) == if ids[..done].has(other) { none } else { (old @swept).row(other) }
+    }
+
+    @swept.remove(id)
+  }
+}
+
+spec fn State.is_chosen(self, id: Int, member_id: Str, sweep_number: Int, post_id: Int?) -> Bool {
+  @posts.row(id)?.author_id == member_id
+    and @swept.row(id) == sweep_number
+    and (post_id is none or post_id == id)
 }
 
 // Returns the step's number.
