@@ -9,8 +9,11 @@ import ./account { joined, signed_in }
 import ./flags
 import ./main { Lags, play, race }
 import ./moderation { file_on, reverse_to, rule_on }
+import ./people { invited }
 import ./post { Body }
 import ./posts { new_body, seen_by, version }
+import ./suspensions { lift_by, suspend_by }
+import ./sweeps { restore_by, sweep_by }
 import ./topics { started }
 
 const flagger_count = 5
@@ -36,6 +39,7 @@ type ModelPost {
   edit_count: Int = 0,
   cases: List<ModelCase> = [],
   is_deleted: Bool = false,
+  sweep: Int? = none,
 }
 
 type Tally { upheld: Int = 0, ruled: Int = 0 }
@@ -55,7 +59,9 @@ fn ModelPost.has_open_case(self) -> Bool {
   @cases.last() is some(last) and last.verdict is none and not last.is_repaired
 }
 
-fn ModelPost.has_removal(self) -> Bool { @cases.any(it => it.verdict == :remove) }
+fn ModelPost.has_removal(self) -> Bool {
+  @sweep is not none or @cases.any(it => it.verdict == :remove)
+}
 
 fn ModelPost.standing(self) -> Standing {
   if @is_deleted { return :deleted }
@@ -100,6 +106,7 @@ fn ModelPost.repair(edit self, body: Int) -> Int {
 
 fn ModelPost.rule(edit self, index: Int, verdict: Verdict, edit tallies: List<Tally>) -> Bool {
   edit ruled = @cases[index]
+  if @sweep is not none and ruled.verdict is none { return false }
   has_edit = not @is_deleted and ruled.flags.any(it => not same_words(it.body, @body))
   if ruled.verdict == verdict or (verdict is :keep_edit and not has_edit) { return false }
 
@@ -116,7 +123,26 @@ fn ModelPost.rule(edit self, index: Int, verdict: Verdict, edit tallies: List<Ta
   true
 }
 
-type Cast { author: TestClient, moderator: TestClient, flaggers: List<TestClient> }
+// Sweeps the post, or with none restores it.
+fn ModelPost.set_sweep(edit self, sweep: Int?, edit tallies: List<Tally>) {
+  @sweep = sweep
+  change = if sweep is none { -1 } else { 1 }
+  for edit case in @cases {
+    if case.verdict is not none { continue }
+    for edit flag in case.flags {
+      flag.outcome = if sweep is none { :waiting } else { :upheld }
+      tallies[flag.flagger].upheld += change
+      tallies[flag.flagger].ruled += change
+    }
+  }
+}
+
+type Cast {
+  author: TestClient,
+  moderator: TestClient,
+  flaggers: List<TestClient>,
+  is_author_suspended: Bool = false,
+}
 
 type Step = revise | repair | rule | flag
 
@@ -146,7 +172,8 @@ fn take_step(
   match mix.steps[pick(mix.steps.size)] {
     :revise => {
       call = Server.posts.revise(id, new_body(cast.author, id, bodies[body]))
-      expect cast.author.post_call(call).status() == model.revise(body)
+      status = if cast.is_author_suspended { 403 } else { model.revise(body) }
+      expect cast.author.post_call(call).status() == status
     }
     :repair => {
       call = Server.posts.repair(id, new_body(cast.author, id, bodies[body]))
@@ -257,6 +284,117 @@ test "the forum agrees with a plain model, through any history and a restart" wi
       expect cast.flaggers[i].send(Server.flags.mine()).flags.map(it => it.outcome) == outcomes[i]
       expect moderation.record_of(cast.flaggers[i])
         == Record { upheld: tally.upheld, rejected: tally.ruled - tally.upheld }
+    }
+  })
+}
+
+// ## Suspensions and sweeps
+// One author has several topics at once, and a moderator also suspends, sweeps and restores.
+
+type Flood {
+  author_id: Text,
+  ids: List<Int>,
+  posts: List<ModelPost>,
+  tallies: List<Tally>,
+  step_count: Int = 0,
+}
+
+fn Flood.sweep(edit self, cast: Cast) {
+  var taken = 0, cases = 0
+  for edit post in @posts {
+    is_left_out = post.is_deleted or post.has_removal() or post.is_cleared()
+    if is_left_out or not cast.is_author_suspended { continue }
+    post.set_sweep(@step_count, edit @tallies)
+    taken += 1
+    cases += post.cases.count(it => it.verdict is none)
+  }
+
+  if taken == 0 {
+    expect sweep_by(cast.moderator, @author_id) fails e and e.kind is :invalid
+  } else {
+    expect sweep_by(cast.moderator, @author_id) == (taken, cases)
+    @step_count += 1
+  }
+}
+
+// Restores the post at `index`, or all that its sweep holds.
+fn Flood.restore(edit self, cast: Cast, index: Int, is_whole: Bool) {
+  number = @posts[index].sweep else return
+  restore_by(cast.moderator, @author_id, if is_whole { none } else { @ids[index] }, number)
+  @step_count += 1
+  for i, edit post in @posts {
+    if i == index or (is_whole and post.sweep == number) { post.set_sweep(none, edit @tallies) }
+  }
+}
+
+fn Flood.compare_all(self, cast: Cast) {
+  var waiting = List<(Int, Int, Int)>()
+  for i, post in @posts {
+    expect seen_by(cast.moderator, @ids[i]).standing == post.standing()
+    for j, case in post.cases {
+      if case.verdict is none and post.sweep is none {
+        waiting.push((case.weight - case.weight % 50, @ids[i], j + 1))
+      }
+    }
+  }
+
+  queued = cast.moderator.send(Server.moderation.queue()).heaviest
+  expect queued.map(it => (Int(it.weight), it.post_id, it.number)).sorted() == waiting.sorted()
+  expect cast.flaggers.map(member => moderation.record_of(member))
+    == @tallies.map(it => Record { upheld: it.upheld, rejected: it.ruled - it.upheld })
+}
+
+test "suspensions, sweeps and restorings agree with the model, among all the other steps"
+    with scenarios {
+  set_time_limit(5m)
+  mix = each(mostly_flags, many_kept_edits)
+  var rng = random.new(each(1..=4))
+  play(() => {
+    ((author, author_id), flaggers) =
+      (invited("ann"), List.filled_by(flagger_count, i => joined("member-{i}")))
+    var cast = Cast { author, moderator: signed_in("admin"), flaggers }
+    var flood = Flood {
+      author_id,
+      ids: List.filled_by(4, _ => started(cast.author, body: bodies[0])),
+      posts: List.filled(4, ModelPost {}),
+      tallies: List.filled(flagger_count, Tally {}),
+    }
+
+    for turn in 0..200 {
+      index = rng.below(4)
+      id = flood.ids[index]
+      match rng.below(20) {
+        0 => {
+          if cast.is_author_suspended {
+            lift_by(cast.moderator, flood.author_id)
+          } else {
+            suspend_by(cast.moderator, flood.author_id)
+          }
+
+          cast.is_author_suspended = not cast.is_author_suspended
+          flood.step_count += 1
+        }
+        1 | 2 => flood.sweep(cast)
+        3..=6 => flood.restore(cast, index, is_whole: rng.below(2) == 0)
+
+        // Nothing but a ruling or a restoring can follow a deletion, so it comes late.
+        _ if flood.posts[index].is_deleted => continue
+        7 if turn > 120 => {
+          cast.author.send(Server.posts.delete(version(cast.author, id)))
+          flood.posts[index].is_deleted = true
+        }
+        else => take_step(
+          cast,
+          mix,
+          id,
+          edit flood.posts[index],
+          edit flood.tallies,
+          count => rng.below(count),
+        )
+      }
+
+      compare(cast.flaggers[turn % flagger_count], id, flood.posts[index])
+      flood.compare_all(cast)
     }
   })
 }
