@@ -6,11 +6,12 @@ import ./case_file { CaseVersion }
 import ./flags { all_flag, flag, three_newcomers }
 import ./main { play }
 import ./moderation { file_on, reverse_to, rule_on }
-import ./people { invited }
+import ./people { id_of, invited }
 import ./post { Wording }
 import ./posts { new_body, repair_to, revise_to, version }
 import ./shown_post { PostVersion }
 import ./suspensions { lift_by, suspend_by }
+import ./sweeps { restore_by, sweep_by }
 import ./topics { started }
 
 // This fails if a user can see or change what's another's, or use what's only for staff. It finds
@@ -63,6 +64,7 @@ test "neither the author nor a moderator can tell who flagged a post" with scena
       reverse_to(admin, 1, :clear)
     }
 
+    moderate_others(ann)
     try_to_reverse([ann, admin, crowd[0]], admin)
   })
 }
@@ -83,6 +85,7 @@ test "an author can't read a flag's note, even if they're a moderator" with scen
     )
 
     if is_ruled { rule_on(signed_in("admin"), 1, :clear) }
+    moderate_others(ann)
     try_to_reverse([ann, crowd[0]], signed_in("admin"))
   })
 }
@@ -106,6 +109,7 @@ test "neither the author nor a moderator can tell a flagger by their record" wit
     )
 
     if is_ruled { rule_on(admin, 1, :clear) }
+    moderate_others(ann)
     try_to_reverse([ann, admin], admin)
   })
 }
@@ -117,6 +121,8 @@ test "an author can't tell that a post is flagged until that has an effect" with
     first_flag = Server.flags.raise(version(ann, started(ann)), :spam, "")
     reverse_another_case(bo, cy)
     _ = worlds.secretly(owner: bo, outsiders: [ann, cy], () => bo.post_call(first_flag))
+
+    moderate_others(ann)
 
     // A right guess at the case has to be refused just as if there were none.
     wording_now = version(ann, 1).value.wording
@@ -132,12 +138,50 @@ test "an author can't tell that a post is flagged until that has an effect" with
   })
 }
 
+test "a sweep doesn't tell its author of a flag, even if they become a moderator" with scenarios {
+  set_time_limit(5m)
+  two_worlds.run(play, worlds => {
+    ((ann, ann_id), bo, cy, admin) =
+      (invited("ann"), joined("bo"), joined("cy"), signed_in("admin"))
+    first_flag = Server.flags.raise(version(ann, started(ann)), :spam, "")
+    reverse_another_case(bo, cy)
+    _ = worlds.secretly(owner: bo, outsiders: [ann, cy], () => bo.post_call(first_flag))
+    suspend_by(admin, ann_id)
+    _ = sweep_by(admin, ann_id)
+    admin.send(Server.people.set_role(ann_id, :moderator))
+    moderate_others(ann)
+
+    _ = ann.post_call(Server.sweeps.plan(ann_id, :ever))
+    _ = ann.post_call(Server.sweeps.restore(ann_id, 1, 1, "Why not?"))
+    guess = SweepPlan { member_id: ann_id, span: :ever, post_count: 1, case_count: 1 }
+    _ = ann.post_call(Server.sweeps.sweep(Seen.of(guess), "Why not?"))
+  })
+}
+
 // two_worlds can't make up a case's version by itself, so it needs to see a reversal that works.
 fn reverse_another_case(author: TestClient, flagger: TestClient) {
   (id, admin) = (started(author, "Snails"), signed_in("admin"))
   flag(flagger, id)
   rule_on(admin, id, :remove)
   reverse_to(admin, id, :clear)
+}
+
+// Nor can it make up an invitation, a suspension or a sweep. This leaves one of each to undo.
+fn moderate_others(moderator: TestClient) {
+  moderator.send(Server.people.invite("tom", "tom@example.com", :member))
+  moderator.send(Server.people.invite("una", "una@example.com", :member))
+  moderator.send(Server.people.withdraw(id_of(moderator, "una")))
+  take_each_step(moderator, invited("sam"))
+}
+
+fn take_each_step(moderator: TestClient, unruly: (TestClient, Text)) {
+  (member, id) = unruly
+  (first, _) = (started(member, "Seeds"), started(member, "Bulbs"))
+  suspend_by(moderator, id)
+  _ = sweep_by(moderator, id)
+  restore_by(moderator, id, first)
+  lift_by(moderator, id)
+  suspend_by(moderator, id)
 }
 
 fn try_to_reverse(outsiders: [TestClient], admin: TestClient) {
@@ -189,6 +233,7 @@ test "no other member or moderator can tell what a deleted post said" with scena
 
     ann.send(Server.posts.delete(version(ann, 1)))
     rule_on(admin, 1, :clear)
+    moderate_others(admin)
   })
 }
 
@@ -205,18 +250,20 @@ fn set_up_users(name: Str) -> Customer {
   expect signed_out.post("/_calls/sign_out", "").status() == 204
   ((clerk, _), (leaver, leaver_id)) =
     (invited("clerk-{name}", :moderator), invited("left-{name}", :moderator))
+  unruly = invited("unruly-{name}")
   revise_to(user, started(user), "Second thoughts.")
   user.send(Server.posts.delete(version(user, started(user))))
   flag(user, started(admin))
   hidden = started(user)
   all_flag([admin, clerk, leaver], hidden)
   repair_to(user, hidden, "I disagree.")
-  rule_on(clerk, hidden, :clear)
-  reverse_to(clerk, hidden, :keep_edit)
-  unruly_id = invited("unruly-{name}").1
-  suspend_by(clerk, unruly_id)
-  lift_by(clerk, unruly_id)
-  suspend_by(clerk, unruly_id)
+
+  // A case's page has its author's id, and the test only tries a ruling once it's done with them.
+  seen = file_on(clerk, hidden).version
+  clerk.send(Server.moderation.rule(Seen.of(seen), :clear, ""))
+  ruled = CaseVersion { ..seen, ruling_count: 1 }
+  clerk.send(Server.moderation.reverse(Seen.of(ruled), :keep_edit, "I misread it."))
+  take_each_step(clerk, unruly)
   Customer {
     people: [user],
     staff: [copy admin, copy clerk],  // They may see every user's data.
