@@ -36,7 +36,8 @@ pub type UserName = Text
   where not it.is_blank() and it.char_count() <= 100, "Enter a name of up to 100 characters."
 
 // Posts and cases are private. They're only read through access.stet and changed through
-// changes.stet, so a query can't stumble on a hidden text, a flag or the index of flaggers.
+// changes.stet, so a query can't stumble on a hidden text, a flag or the index of flaggers. So are
+// histories and sweeps, which steps.stet changes.
 pub type State {
   // By user id. Show these to others, and not email addresses.
   pub names: store.Table<Text, UserName, store.InMemory, NameIndexes> = store.Table(),
