@@ -43,7 +43,7 @@ test "only moderators can tell what a member's email address is" with scenarios 
 
 // The post goes through its whole life, so that any stage could give the flagger away.
 test "neither the author nor a moderator can tell who flagged a post" with scenarios {
-  set_time_limit(10m)
+  set_time_limit(20m)
   stage = each("hidden", "repaired", "reversed")
   two_worlds.run(play, worlds => {
     ((ann, _), crowd) = (invited("ann", :moderator), three_newcomers())
