@@ -3,8 +3,9 @@
 ## Open questions
 Each says what the forum does today, and what it could do instead.
 
-1. **Should a swept topic be listed if its only other posts are deleted, or were removed by a ruling?** It's listed, as a removed topic, since a sweep leaves those posts out and so they aren't all swept. A spammer can keep a row on the front page by replying to their own topic and deleting the reply. It could instead be left out unless one of its posts can be read.
-2. **Should a sweep of the last 24 hours or 7 days take an older post that was edited in that time?** It goes by when a post was first written, so spam that's edited into an old post takes a longer sweep, or a flag. Going by the last edit would also take an old post for a corrected typo.
+1. **Should a quote keep its words once their post is hidden, removed, swept or deleted?** It doesn't, since rule 6 and the rules for removing and deleting say that nobody else can read them. It keeps the name and the link, and says why. So someone can quote their own abuse and delete the original, and a case about that reply then lacks the words. A flag on a reply could instead count as flagging its quote too.
+2. **Should a quote keep words that their author took back after flags?** It doesn't while a repair waits for review, or while flags on those words stand upheld, since a repair or a kept edit would otherwise put them back in view. It could instead treat those like any other edit.
+3. **Should a deleted topic be listed if none of its replies can be read?** It's listed, as before, and a sweep leaves out deleted posts. So a spammer who replies to their own topic and deletes its first post still keeps a "Deleted topic" row. It could instead follow the rule for swept topics.
 
 ## Rules that always hold
 Who may see and do what:
@@ -46,6 +47,13 @@ For suspensions and sweeps:
 21. Nobody sees their own member's page, lifts their own suspension or restores their own post, even if they've since become a moderator.
 22. A member's page has nothing about the flags that they raised, and a sweep tells its author nothing new about flags.
 
+For quotes:
+
+23. A quote never shows words that its named author didn't write in that post.
+24. A reply without a quote works as it would if there were no quotes.
+25. A reply's quote is never added, replaced or dropped once it's posted.
+26. In a topic, a quote shows no words of a post that its reader can't read.
+
 ## Other rules
 - A flag weighs 100 × (upheld + 1) ÷ (upheld + rejected + 2), rounded down. So a newcomer's weighs 50, and nobody's reaches 100. Flags that are still waiting don't count in a record, unless their post is swept.
 - A post is hidden when the flags in one case weigh 150 or more.
@@ -69,13 +77,24 @@ For suspensions and sweeps:
 - The chance to repair a hidden post lasts until a moderator rules. A post that's been removed can't be repaired.
 - A reversal needs another verdict, and a note that says why.
 - A reversal doesn't reach flags that were raised in the meantime. It corrects each flagger's record, and so the weight of their next flag. A flag keeps the weight that it had when it was raised, so reversing one ruling never hides or shows some other post.
-- A topic's title is part of its first post, and is hidden with it. Such a topic is only listed if it has replies. A topic whose posts are all swept isn't listed, even for its author.
+- A topic's title is part of its first post, and is hidden with it. Such a topic is only listed if it has replies. A swept topic is only listed while it has a reply that isn't deleted, removed or swept, even for its author. A hidden reply is enough.
 - A topic takes no replies, and offers no reply form, while its first post is swept or a ruling to remove it stands, whether or not that post is deleted. It opens again once neither is so. A topic that's only deleted takes replies, and a deleted post shows as deleted whatever has been ruled.
 - Deleting a post can't be undone. Nobody is shown its text again, except that moderators still see any version that was flagged.
 - Nobody can join or be invited with a name that another member has, whatever its case or spacing, and leaving out invisible characters. An admin whom a start adds is called Admin, or else the first of Admin 2, Admin 3 and so on that's free.
 - Wherever spacing is ignored, that means any Unicode whitespace, such as a no-break space.
 - A member can write 200 posts in a day, counting topics, replies and any that they've deleted. The day ends at midnight UTC.
 - A title has up to 120 characters, a post 5,000 and a note 500. Search looks at each topic's title and first post.
+
+### Quotes
+- A member who can reply in a topic can quote any of its visible posts, including their own. A reply has one quote at most, and still needs words of its own. The quote doesn't count toward its 5,000 characters.
+- The chosen quote stays in the form from one page of the topic to another, but not through a reload.
+- A reply is refused if the quoted post doesn't exist, is in another topic, is out of view, or has changed since it was chosen, even in its title. The writer keeps what they typed, and can quote the post again or drop the quote.
+- A quote is shown above its reply's text, in the topic and in any case about that reply, but not in My posts or on a member's page. It has the author's name, a link to their post, and the first 200 characters of its body, with "…" if there's more. It never has a title, or that post's own quote.
+- It keeps its words when the post is edited, and says "Edited since" while any of the post's body is different, even in spacing.
+- In a topic, a quote goes wherever its reply's text does. While the quoted post is hidden, removed, swept or deleted, it says so in place of the words and the mark.
+- Words that the post no longer begins with are also withheld while its repair waits for review, whichever version was flagged. So are those of a body on which a flag stands upheld, whatever its spacing or title, unless that exact body also stands cleared.
+- The quoted author still sees their own words, and so does a moderator in a case about the reply, until the quoted post is deleted. After that, only another moderator does, in such a case, and only if that body was flagged.
+- A flag on a reply is about that reply alone, and opens no case on the post that it quotes.
 
 ### A member's page
 - Moderators reach it from a post, a case or People. It lists the member's posts, newest first and 20 to a page, each with its standing, and its text unless it's deleted. It lists every suspension, lifting, sweep and restoring, with who did it, when, and the note.
@@ -89,7 +108,7 @@ For suspensions and sweeps:
 - A suspension goes on if its member is made a moderator. It doesn't stop them from moderating.
 
 ### Sweeping and restoring
-- A moderator can sweep what a suspended or disabled ordinary member first wrote in the last 24 hours, the last 7 days, or ever. It leaves out posts that are deleted, already removed or swept, or whose text stands cleared.
+- A moderator can sweep what a suspended or disabled ordinary member first wrote in the last 24 hours, the last 7 days, or ever, whenever it was last edited. It leaves out posts that are deleted, already removed or swept, or whose text stands cleared.
 - The moderator is told first how many posts and waiting cases it would take. It's refused if either number has changed since, or if it would take nothing.
 - A swept post is removed, as by a ruling, until it's restored. Ending the suspension, enabling its author, deleting it and reversing an earlier ruling on it all leave it swept.
 - Flags that were waiting on a swept post count as upheld, and not among their flagger's 20. Their cases leave the queue, can't be ruled on, and aren't listed among the rulings. A reversal doesn't reach them, even if it clears a text that the sweep would then have left out.
