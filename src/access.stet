@@ -54,8 +54,18 @@ pub fn State.takes_replies(self, topic_id: Int) -> Bool {
   @docket(topic_id)?.removal_stands() != true
 }
 
-pub fn State.is_all_swept(self, user: User, topic_id: Int) -> Bool {
-  @swept.has(topic_id) and @posts_in(user, topic_id).all(id => @swept.has(id))
+// Whether the topic is swept, and each of its replies is deleted, removed or swept.
+pub fn State.is_swept_away(self, user: User, topic_id: Int) -> Bool {
+  @swept.has(topic_id) and @posts_in(user, topic_id).all(id => @is_gone(id))
+}
+
+// The first two tests save copying each post of a flood.
+fn State.is_gone(self, id: Int) -> Bool {
+  claim if @docket(id) is some(found) { result == (found.standing() is :deleted | :removed) }
+
+  @swept.has(id)
+    or @posts.read(id, post => post.is_deleted) == true
+    or @docket(id)?.removal_stands() == true
 }
 
 // ## What only they see

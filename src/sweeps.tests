@@ -196,7 +196,7 @@ test "a sweep counts both cases of a repaired post, and its author is told of ne
   })
 }
 
-test "a swept topic takes no replies, and is only listed if some post in it isn't swept" {
+test "a swept topic takes no replies, and isn't listed if its replies are swept too" {
   play(() => {
     ((sam, sam_id), ann, mo) = (invited("sam"), joined("ann"), signed_in("admin"))
     (t, u) = (started(sam, "T"), started(sam, "U"))
@@ -220,6 +220,41 @@ test "a swept topic takes no replies, and is only listed if some post in it isn'
     restore_by(mo, sam_id)
     expect titles(ann) == ["Deleted topic", "T"]
     for id in [t, u] { _ = ann.send(Server.topics.reply(id, "Hello?")) }
+  })
+}
+
+test "deleted replies don't keep a swept topic listed, even for its author" {
+  play(() => {
+    ((sam, sam_id), ann, mo) = (invited("sam"), joined("ann"), signed_in("admin"))
+    sams_reply = sam.send(Server.topics.reply(started(sam, "T"), "Buy my seeds.")).post_id
+    sam.send(Server.posts.delete(reply_version(sams_reply)))
+    anns_reply = ann.send(Server.topics.reply(started(sam, "U"), "Buy my seeds.")).post_id
+    suspend_by(mo, sam_id)
+    _ = sweep_by(mo, sam_id)
+    expect titles(ann) == ["Removed topic"] and titles(sam) == ["U"]
+
+    ann.send(Server.posts.delete(reply_version(anns_reply)))
+    expect titles(ann).is_empty() and titles(sam).is_empty()
+    restore_by(mo, sam_id)
+    expect titles(ann) == ["U", "T"]
+  })
+}
+
+test "a hidden reply keeps a swept topic listed, and a removed one doesn't" {
+  play(() => {
+    ((sam, sam_id), ann, mo) = (invited("sam"), joined("ann"), signed_in("admin"))
+    id = ann.send(Server.topics.reply(started(sam), "Buy my seeds.")).post_id
+    for member in three_newcomers() {
+      member.send(Server.flags.raise(reply_version(id), :spam, ""))
+    }
+
+    suspend_by(mo, sam_id)
+    _ = sweep_by(mo, sam_id)
+    expect titles(mo) == ["Removed topic"]
+    rule_on(mo, id, :remove)
+    expect titles(mo).is_empty() and titles(ann).is_empty()
+    reverse_to(mo, id, :clear)
+    expect titles(mo) == ["Removed topic"]
   })
 }
 

@@ -47,7 +47,7 @@ export query list(
   words = Words(search)
   by_activity = db.topics.all_by(it => it.last_post).reversed()
   page = by_activity.page<ListedTopic>(before else "", topics_per_page, (id, topic) => {
-    if (board is not none and board != topic.board) or db.is_all_swept(user, id) { return none }
+    if (board is not none and board != topic.board) or db.is_swept_away(user, id) { return none }
 
     // Only what this user may read is searched, or a search could spell out a hidden post.
     first = db.shown_post(user, id)
