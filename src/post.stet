@@ -43,6 +43,10 @@ pub fn Revisions.allow_another(self, now: Moment) -> Bool {
   @count < quick_edits or now - @last_at >= 1m
 }
 
+// The post that a reply answers, and all that its body said at the time. Only the start is shown,
+// but an edit to any of it has to be noticed.
+pub data Quote { post_id: Int, body: Body }
+
 pub data Post {
   topic_id: Int,
   author_id: Text,
@@ -52,4 +56,5 @@ pub data Post {
   repaired_case: Int? = none,  // the number of the case that its one repair answered
   is_deleted: Bool = false,
   revisions: Revisions = Revisions {},
+  quote: Quote? = none,
 }

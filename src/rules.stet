@@ -110,6 +110,22 @@ pub State is saved_state.Stored {
     )
     proved require kept_closed
 
+    true_quotes = posts.all_changes(before.posts, (_, old_post, new_post) => {
+      post = new_post else return true
+      if old_post is some(was) { return post.quote == was.quote }
+      quote = post.quote else return true
+      before.docket(quote.post_id) is some(quoted)
+        and quoted.post.wording.body == quote.body
+        and quoted.post.topic_id == post.topic_id
+        and quoted.standing() is :visible
+    })
+
+    kept_true_quotes = tx.keeps_rule(
+      "a quote is what a visible post in its topic said at the time, and never changes",
+      true_quotes,
+    )
+    proved require kept_true_quotes
+
     within_quota = posts.all_changes(before.posts, (_, old_post, new_post) => {
       post = new_post else return true
       if old_post is some(was) { return post.written_at == was.written_at }

@@ -27,7 +27,7 @@ import ./docket { Docket, news_in }
 import ./history { History, Measure, Step, StepNote, Suspension }
 import ./member_post { MemberPost }
 import ./permissions { PostAction }
-import ./post { Body, Post, Revisions, Topic, Wording, one_line }
+import ./post { Body, Post, Quote, Revisions, Topic, Wording, one_line }
 import ./roles { Role }
 import ./shown_post { PostVersion, ShownPost }
 

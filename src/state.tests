@@ -195,6 +195,27 @@ test "a topic takes no reply while its first post is swept, or a ruling to remov
   expect try_post("ann", 2, post => { post.topic_id = topic_id }) == rule
 }
 
+fn try_quote(topic_id: Int, quote: Quote) -> Text? {
+  try_new_post("bo", Post { ..post_by("bo"), topic_id, quote })
+}
+
+test "a quote is what a visible post in its topic said at the time, and never changes" {
+  rule = "a quote is what a visible post in its topic said at the time, and never changes"
+  quote = Quote { post_id: 1, body: rude.body }
+  expect try_quote(1, quote) is none
+  expect try_quote(1, Quote { ..quote, body: polite.body }) == rule
+  expect try_quote(1, Quote { ..quote, post_id: each(2, 4, new_id) }) == rule
+  expect try_quote(3, quote) == rule
+  expect try_post("ann", 3, post => { post.quote = quote }) == rule
+
+  var before = sample_state()
+  before.posts.insert(new_id, Post { ..post_by("bo"), quote })
+  other: Quote? = each(none, some(Quote { post_id: 3, body: polite.body }))
+  expect broken_by(before, saved_state.fake_tx("bo", Moment.epoch(), 0), current => {
+    _ = current.posts.update(new_id, post => { post.quote = other })
+  }) == rule
+}
+
 test "nobody writes more than 200 posts in a day" {
   rule = "nobody writes more than 200 posts in a day"
   count = each(200, 201)

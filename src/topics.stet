@@ -3,7 +3,7 @@ import server/backend { Tx, User }
 import ../share/boards { Board }
 import ./post { Body, Title, Topic, Wording }
 import ./searching { Words }
-import ./shown_post { ShownPost }
+import ./shown_post { PostVersion, ShownPost }
 import ./state { State }
 
 const topics_per_page = 25
@@ -110,7 +110,14 @@ export mutation start(
   db.start_topic(tx, board, Wording { title, body })
 }
 
-export mutation reply(user: User, edit db: State, edit tx: Tx, topic_id: Int, body: Body) -> Place {
-  id = db.add_reply(tx, topic_id, body)
+export mutation reply(
+  user: User,
+  edit db: State,
+  edit tx: Tx,
+  topic_id: Int,
+  body: Body,
+  quoted: PostVersion? = none,
+) -> Place {
+  id = db.add_reply(tx, topic_id, body, quoted)
   place_of(db, user, id)
 }

@@ -4,7 +4,7 @@ import ./account { join_by_form, joined, signed_in }
 import ./flags { all_flag, three_newcomers }
 import ./main { play }
 import ./moderation { reverse_to, rule_on }
-import ./posts { version }
+import ./posts { revise_to, version }
 
 with scenarios
 
@@ -210,5 +210,37 @@ test "a deleted topic takes replies until a moderator removes it" with test_tabs
     expect crowd[0].send(Server.topics.reply(1, "Hello?")) fails e and e.message == no_more_replies
     expect crowd[1].open_tab("/topics/1").texts(css(".absence, .words, .empty"))
       == ["Deleted by its author.", "What did I miss?", no_more_replies]
+  })
+}
+
+// ## Replying with a quote
+
+const quote_is_stale = "The post that you quoted has changed. Quote it again, or drop the quote."
+
+test "a quote is refused if its post is missing, elsewhere or not as it was read" {
+  play(() => {
+    (ann, bo) = (joined("ann"), joined("bo"))
+    (here, elsewhere) = (version(bo, started(ann)).value, version(bo, started(ann)).value)
+    expect bo.send(Server.topics.reply(1, "Hm.", elsewhere)) fails e
+      and e.message == "You can only quote a post in this topic."
+    missing = PostVersion { ..here, id: each(-1, 0, 3) }
+    expect bo.send(Server.topics.reply(1, "Hm.", missing)) fails e and e.kind is :not_found
+    forged = PostVersion { id: 1, wording: Wording { title: "Slugs", body: "I'm a fool." } }
+    expect bo.send(Server.topics.reply(1, "Hm.", forged)) fails e and e.message == quote_is_stale
+    revise_to(ann, 1, "You fool!")
+    expect bo.send(Server.topics.reply(1, "Hm.", here)) fails e and e.message == quote_is_stale
+    expect bo.send(Server.topics.reply(1, "Hm.", version(bo, 1).value)).post_id == 3
+  })
+}
+
+test "nobody quotes a post that's out of view, even if they wrote it" {
+  play(() => {
+    (ann, crowd) = (joined("ann"), three_newcomers())
+    seen = version(ann, started(ann))
+    if each(true, false) { all_flag(crowd, 1) } else { ann.send(Server.posts.delete(seen)) }
+    for member in [copy ann, copy crowd[0]] {
+      expect member.send(Server.topics.reply(1, "Hm.", seen.value)) fails e
+        and e.message == "The post that you quoted is no longer shown. Drop the quote to reply."
+    }
   })
 }
