@@ -65,6 +65,9 @@ textarea.tall { min-height: 12rem }
 .own-post { display: grid; grid-template-columns: minmax(0, 1fr); gap: .5rem; overflow-wrap: anywhere }
 .own-post > .row p { flex: 1 }
 .reply-form footer { padding-top: 0; border: 0 }
+.quote { display: grid; gap: .2rem; margin: 0; padding: .1rem .9rem; border-inline-start: 3px solid var(--border) }
+.quote > * { margin: 0 }
+.quote blockquote { padding: 0; border: 0; color: var(--muted-foreground); white-space: pre-wrap; overflow-wrap: anywhere }
 .absence { display: flex; align-items: center; gap: .5rem; color: var(--muted-foreground) }
 
 .notice {

@@ -46,6 +46,19 @@ fn State.sweep_note(self, author_id: Str, post_id: Int) -> Text? {
   @histories.read(author_id, history => Text(history.steps[number].note))
 }
 
+// A reply's quote, if it has one and the user may read the reply.
+pub fn State.shown_quote(self, user: User, reply_id: Int) -> ShownQuote? {
+  quote = try @saved_quote(reply_id)
+  if permissions.readable_wording(@existing_docket(reply_id), user.id) is none { return none }
+  quoted = @existing_docket(quote.post_id)
+  is_readable = permissions.may_read_quote(quoted, quote.body, user.id)
+  ShownQuote(quoted, quote.body, @name_of(quoted.post.author_id), is_readable)
+}
+
+fn State.saved_quote(self, reply_id: Int) -> Quote? {
+  try @posts.read(reply_id, post => post.quote)
+}
+
 fn State.existing_docket(self, id: Int) -> Docket {
   @docket(id) else fail calls.not_found("There's no such post.")
 }

@@ -115,6 +115,15 @@ pub fn Case.upholds_flag_on(self, wording: Wording) -> Bool {
   @flags.any(flag => @outcome_on(flag.wording) is :upheld and flag.wording.has_same_words(wording))
 }
 
+// This and `clears_body` take no notice of titles.
+pub fn Case.upholds_body(self, body: Str) -> Bool {
+  @flags.any(flag => @outcome_on(flag.wording) is :upheld and flag.wording.has_body_like(body))
+}
+
+pub fn Case.clears_body(self, body: Str) -> Bool {
+  @flags.any(flag => @outcome_on(flag.wording) is :rejected and flag.wording.body == body)
+}
+
 // Whether this has all of `earlier`'s flags and rulings, just as they were.
 pub fn Case.continues(self, earlier: Case) -> Bool {
   begins_with(@flags, earlier.flags) and begins_with(@rulings, earlier.rulings)

@@ -87,6 +87,11 @@ pub fn Docket.bars(self, wording: Wording) -> Bool {
   @cases.any(case => case.upholds_flag_on(wording)) and not @cases.any(case => case.clears(wording))
 }
 
+// The same for a quote, which has no title.
+pub fn Docket.bars_quote(self, body: Str) -> Bool {
+  @cases.any(case => case.upholds_body(body)) and not @cases.any(case => case.clears_body(body))
+}
+
 fn Docket.is_held_by(self, case: Case) -> Bool { @takes_flags(case) and case.is_heavy() }
 
 fn Docket.takes_flags(self, case: Case) -> Bool {

@@ -1,4 +1,5 @@
 // What a member may see of a post and do to it. These are the decisions that access.stet enforces.
+import ../share/quoting { quoted_chars }
 import ../share/terms { Standing, Verdict }
 import ./case { Case }
 import ./docket { Docket, Repair }
@@ -18,6 +19,17 @@ pub fn readable_wording(docket: Docket, reader_id: Str) -> Wording? {
     :hidden | :removed if docket.post.author_id == reader_id => docket.post.wording
     else => none
   }
+}
+
+// Whether they may read a quote that was taken when the post said `body`. A quote outlasts an edit,
+// but mustn't bring back the words that a repair or a kept edit did away with.
+pub fn may_read_quote(quoted: Docket, body: Str, reader_id: Str) -> Bool {
+  present = readable_wording(quoted, reader_id) else return false
+  if quoted.post.author_id == reader_id { return true }
+  if present.body.starts_with(body.first_chars(quoted_chars)) { return true }
+
+  // Until there's a ruling, withholding only the flagged versions would tell when the flags came.
+  quoted.repair() is not :unreviewed and not quoted.bars_quote(body)
 }
 
 pub type PostAction = revise | repair | delete | flag

@@ -30,6 +30,7 @@ import ./permissions { PostAction }
 import ./post { Body, Post, Quote, Revisions, Topic, Wording, one_line }
 import ./roles { Role }
 import ./shown_post { PostVersion, ShownPost }
+import ./shown_quote { ShownQuote }
 
 // A form shows the message that follows each `where`.
 pub type UserName = Text

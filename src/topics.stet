@@ -4,6 +4,7 @@ import ../share/boards { Board }
 import ./post { Body, Title, Topic, Wording }
 import ./searching { Words }
 import ./shown_post { PostVersion, ShownPost }
+import ./shown_quote { ShownQuote }
 import ./state { State }
 
 const topics_per_page = 25
@@ -28,6 +29,7 @@ pub data Thread {
   board: Board,
   title: Text,
   posts: List<ShownPost>,
+  quotes: Map<Int, PlacedQuote>,  // by the reply's id
   page: Size,
   page_count: Size,
   takes_replies: Bool,
@@ -35,6 +37,9 @@ pub data Thread {
 
 // Where to find a post.
 pub data Place { topic_id: Int, topic_title: Text, page: Int, post_id: Int }
+
+// A quote, and where to find the post that it's from.
+pub data PlacedQuote { quote: ShownQuote, place: Place }
 
 // Gives the most recently active topics first.
 export query list(
@@ -82,10 +87,18 @@ export query thread(user: User, db: State, id: Int, page: Int) -> Thread {
   shown_page = page.clamp(1, page_count)
   start = (shown_page - 1) * posts_per_page
   on_page = post_ids[start..min(start + posts_per_page, post_ids.size)]
+  title = db.shown_post(user, id).title()
+  var quotes = Map<Int, PlacedQuote>()
+  for reply_id in on_page {
+    quote = db.shown_quote(user, reply_id) else continue
+    quotes[reply_id] = PlacedQuote { quote, place: place_in(id, title, post_ids, quote.post_id) }
+  }
+
   Thread {
     board,
-    title: db.shown_post(user, id).title(),
+    title,
     posts: on_page.map(post_id => db.shown_post(user, post_id)),
+    quotes,
     page: shown_page,
     page_count,
     takes_replies: db.takes_replies(id),
@@ -94,8 +107,11 @@ export query thread(user: User, db: State, id: Int, page: Int) -> Thread {
 
 pub fn place_of(db: State, user: User, post_id: Int) -> Place {
   topic_id = db.shown_post(user, post_id).topic_id
-  earlier_count = db.posts_in(user, topic_id).count(id => id < post_id)
-  topic_title = db.shown_post(user, topic_id).title()
+  place_in(topic_id, db.shown_post(user, topic_id).title(), db.posts_in(user, topic_id), post_id)
+}
+
+fn place_in(topic_id: Int, topic_title: Str, post_ids: [Int], post_id: Int) -> Place {
+  earlier_count = post_ids.count(id => id < post_id)
   Place { topic_id, topic_title, page: earlier_count / posts_per_page + 1, post_id }
 }
 

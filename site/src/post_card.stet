@@ -7,13 +7,15 @@ import ../../share/terms { Standing }
 import ../../src/post { Wording }
 import ../../src/posts
 import ../../src/shown_post { PostVersion, ShownPost }
+import ../../src/topics { PlacedQuote }
 import ./author_notice { AuthorNotice, SweepNotice }
 import ./flag_dialog { FlagDialog }
 import ./parts { Ago, case_link, member_link }
 import ./post_editor { PostEditor }
+import ./quote_block { QuoteBlock }
 
 // `is_suspended` is about the reader.
-pub view PostCard(post: ShownPost, is_suspended: Bool) {
+pub view PostCard(post: ShownPost, is_suspended: Bool, quote: PlacedQuote? = none) {
   <article
     id="post-{post.id}"
     class="card post"
@@ -24,6 +26,7 @@ pub view PostCard(post: ShownPost, is_suspended: Bool) {
     for notice in post.notices { <AuthorNotice post={post} notice={notice}/> }
     if post.sweep_note is some(note) { <SweepNotice note={note}/> }
     if post.wording is some(wording) {
+      if quote is some(placed) { <QuoteBlock placed={placed}/> }
       <ReadablePost post={post} wording={wording} is_suspended={is_suspended}/>
     } else {
       <p class="absence"><Icon name={icons.eye_off}/>{absence(post.standing)}</p>

@@ -19,7 +19,11 @@ view ThreadScreen(id: Int, page: Int = 1) at "/topics/{id}" in Shell {
     </hgroup>
     <div class="stack">
       for post in @thread.posts {
-        <PostCard post={post} is_suspended={@suspension is not none}/>
+        <PostCard
+          post={post}
+          is_suspended={@suspension is not none}
+          quote={@thread.quotes.get(post.id)}
+        />
       }
     </div>
     if @thread.page_count > 1 {

@@ -1,0 +1,189 @@
+import calls { Edit, Seen }
+import test_tabs { css }
+import server/scenarios { TestClient, kill, start }
+import ./account { joined, signed_in }
+import ./flags { all_flag, flag, three_newcomers }
+import ./main { play }
+import ./moderation { reverse_to, rule_on }
+import ./people { invited }
+import ./post { Body, Wording }
+import ./posts { repair_to, revise_to, version }
+import ./shown_post { PostVersion }
+import ./suspensions { suspend_by }
+import ./sweeps { restore_by, sweep_by }
+import ./topics { started }
+
+with scenarios
+
+// This and the next two are about the first page of topic 1.
+pub fn as_read(reader: TestClient, id: Int) -> PostVersion {
+  post = reader.send(Server.topics.thread(1, 1)).posts.first_where(it => it.id == id)
+  PostVersion { id, wording: post?.wording else panic("they can't read it") }
+}
+
+// Returns the reply's id.
+pub fn answer(writer: TestClient, quoted_id: Int, body: Body = "Hm.") -> Int {
+  writer.send(Server.topics.reply(1, body, as_read(writer, quoted_id))).post_id
+}
+
+pub fn quote_on(reader: TestClient, reply_id: Int) -> ShownQuote? {
+  reader.send(Server.topics.thread(1, 1)).quotes.get(reply_id)?.quote
+}
+
+fn as_body(text: Str) -> Body { Body.of(text) else panic("it fits") }
+
+test "a quote has its author's name and own words, and outlasts a restart" with test_tabs {
+  play(() => {
+    (ann, bo, cy) = (joined("ann"), joined("bo"), joined("cy"))
+    bos_reply = answer(bo, started(ann, body: "Try copper tape."), "It worked.")
+    _ = answer(cy, bos_reply, "Thanks.")
+    if each(false, true) {
+      kill()
+      start([])
+    }
+
+    tab = cy.open_tab("/topics/1")
+    expect tab.texts(css("#post-2 :is(.quote a, blockquote, .words)"))
+      == ["ann wrote", "Try copper tape.", "It worked."]
+    expect tab.texts(css("#post-3 :is(.quote a, blockquote, .words)"))
+      == ["bo wrote", "It worked.", "Thanks."]
+    expect tab.count(css(".quote")) == 2
+  })
+}
+
+test "a quote has 200 characters, and isn't counted among its reply's" {
+  play(() => {
+    (ann, bo, snails) = (joined("ann"), joined("bo"), "🐌".repeat(200))
+    _ = started(ann, body: as_body(snails))
+    _ = ann.send(Server.topics.reply(1, as_body("{snails}🐌")))
+    expect quote_on(bo, answer(bo, 1))?.words == snails
+    expect quote_on(bo, answer(bo, 2))?.words == "{snails}…"
+
+    longest = as_body("🐌".repeat(5_000))
+    expect as_read(ann, answer(bo, 2, longest)).wording.body == longest
+  })
+}
+
+test "a quote keeps its words, and is marked just while the post's body differs" with test_tabs {
+  play(() => {
+    (ann, bo, cy) = (joined("ann"), joined("bo"), joined("cy"))
+    _ = answer(bo, started(ann, body: "Sow in March."))
+    revise_to(ann, 1, "Sow in May.")
+    _ = answer(cy, 1)
+    tab = cy.open_tab("/topics/1")
+    quotes = css(".quote .badge, .quote blockquote")
+    expect tab.texts(quotes) == ["Edited since", "Sow in March.", "Sow in May."]
+
+    revise_to(ann, 1, "Sow in March.")
+    was = as_read(bo, 2).wording
+    _ = bo.send(Server.posts.revise(2, Edit.of(was, Wording { ..was, body: "Too early." })))
+    tab.reload()
+    expect tab.texts(quotes) == ["Sow in March.", "Edited since", "Sow in May."]
+  })
+}
+
+test "an edit past the quoted words marks the quote, and a new title doesn't" {
+  play(() => {
+    (ann, bo, opening_words) = (joined("ann"), joined("bo"), "a".repeat(200))
+    _ = answer(bo, started(ann, body: as_body("{opening_words} Yes.")))
+    was = as_read(ann, 1).wording
+    _ = ann.send(Server.posts.revise(1, Edit.of(was, Wording { ..was, title: "Snails" })))
+    expect quote_on(bo, 2)?.is_edited_since == false
+    revise_to(ann, 1, as_body("{opening_words} No."))
+    expect quote_on(bo, 2)?.is_edited_since == true
+  })
+}
+
+// ## Posts that go out of view
+
+test "a quote's words go and come back with its post, and its author keeps them until it's deleted"
+    with test_tabs {
+  play(() => {
+    ((ann, ann_id), crowd, mo) = (invited("ann"), three_newcomers(), signed_in("admin"))
+    _ = answer(crowd[0], started(ann, body: "You idiot."))
+    revise_to(ann, 1, "You fool.")
+    all_flag(crowd, 1)
+    expect_quote([crowd[0], mo], ["The quoted post is hidden until a moderator reviews it."])
+    rule_on(mo, 1, :remove)
+    expect_quote([crowd[0], mo], ["The quoted post was removed by a moderator."])
+    expect_quote([ann], ["Edited since", "You idiot."])
+    reverse_to(mo, 1, :clear)
+    expect_quote([crowd[0], mo], ["Edited since", "You idiot."])
+
+    revise_to(ann, 1, "You idiot.")
+    suspend_by(mo, ann_id)
+    _ = sweep_by(mo, ann_id)
+    expect_quote([crowd[0], mo], ["The quoted post was removed by a moderator."])
+    restore_by(mo, ann_id)
+    expect_quote([crowd[0], mo], ["You idiot."])
+    ann.send(Server.posts.delete(version(ann, 1)))
+    expect_quote([ann, crowd[0], mo], ["The quoted post was deleted by its author."])
+  })
+}
+
+fn expect_quote(readers: [TestClient], texts: List<Text>) {
+  for reader in readers {
+    tab = reader.open_tab("/topics/1")
+    expect tab.texts(css(".quote a")) == ["ann wrote"]
+    expect tab.texts(css(".quote :is(.badge, blockquote, p)")) == texts
+    tab.close()
+  }
+}
+
+test "a repair doesn't bring back a quote of the hidden words, unless they're cleared"
+    with test_tabs {
+  play(() => {
+    (ann, crowd, mo) = (joined("ann"), three_newcomers(), signed_in("admin"))
+    withheld = "The quoted words aren't shown, since that post was flagged and then changed."
+    _ = answer(crowd[0], started(ann, body: "You idiot."))
+    all_flag(crowd, 1)
+    repair_to(ann, 1, "I disagree.")
+    expect quote_on(mo, answer(crowd[1], 1))?.words == "I disagree."
+    crowd[1].send(Server.posts.delete(Seen.of(as_read(crowd[1], 3))))
+    expect_quote([crowd[0]], [withheld])
+    rule_on(mo, 1, :keep_edit)
+    expect_quote([crowd[0]], [withheld])
+    reverse_to(mo, 1, :clear)
+    expect_quote([crowd[0]], ["Edited since", "You idiot."])
+  })
+}
+
+test "a kept edit withholds quotes of the upheld body, however spaced or titled, and no others" {
+  play(() => {
+    (ann, bo, mo) = (joined("ann"), joined("bo"), signed_in("admin"))
+    _ = answer(bo, started(ann, body: "Try beer traps."))
+    revise_to(ann, 1, "You  idiot.")
+    _ = answer(bo, 1)
+    was = as_read(ann, 1).wording
+    _ = ann.send(Server.posts.revise(1, Edit.of(was, Wording { title: "Bo", body: "You idiot." })))
+    flag(bo, 1)
+    revise_to(ann, 1, "I disagree.")
+    expect quote_on(bo, 3)?.words == "You  idiot."
+    rule_on(mo, 1, :keep_edit)
+    expect quote_on(bo, 2)?.words == "Try beer traps." and quote_on(bo, 3)?.words is none
+  })
+}
+
+test "a repair of the title alone brings back a quote of the body" {
+  play(() => {
+    (ann, crowd) = (joined("ann"), three_newcomers())
+    _ = answer(crowd[0], started(ann, "Idiots", "Try beer traps."))
+    all_flag(crowd, 1)
+    was = as_read(ann, 1).wording
+    _ = ann.send(Server.posts.repair(1, Edit.of(was, Wording { ..was, title: "Slugs" })))
+    expect quote_on(crowd[0], 2)?.words == "Try beer traps."
+    rule_on(signed_in("admin"), 1, :keep_edit)
+    expect quote_on(crowd[0], 2)?.words == "Try beer traps."
+  })
+}
+
+test "a quote is only sent with its reply's text" {
+  play(() => {
+    (ann, crowd, ed) = (joined("ann"), three_newcomers(), joined("ed"))
+    seen = Seen.of(as_read(ed, answer(ed, started(ann))))
+    for member in crowd { member.send(Server.flags.raise(seen, :spam, "")) }
+    expect quote_on(ann, 2) is none and quote_on(ed, 2)?.words == "You fool."
+    ed.send(Server.posts.delete(seen))
+    expect quote_on(ed, 2) is none
+  })
+}
