@@ -1,6 +1,6 @@
 import calls { Edit, Seen }
 import test_tabs { css }
-import server/scenarios { TestClient, kill, start }
+import server/scenarios { TestClient, kill, start, wait }
 import ./account { joined, signed_in }
 import ./flags { all_flag, flag, three_newcomers }
 import ./main { play }
@@ -185,5 +185,115 @@ test "a quote is only sent with its reply's text" {
     expect quote_on(ann, 2) is none and quote_on(ed, 2)?.words == "You fool."
     ed.send(Server.posts.delete(seen))
     expect quote_on(ed, 2) is none
+  })
+}
+
+// ## The reply form
+
+fn quote_button(post_id: Int) -> Text { css("#post-{post_id} button", text: "Quote") }
+
+test "choosing Quote keeps what's typed, and the reply still needs words" with test_tabs {
+  play(() => {
+    _ = started(joined("ann"), body: "Try copper tape.")
+    tab = joined("bo").open_tab("/topics/1")
+    tab.type("Your reply", "It worked.")
+    tab.click("Quote")
+    expect tab.value("Your reply") == "It worked." and tab.is_focused("Your reply")
+    expect tab.texts(css(".reply-form blockquote")) == ["Try copper tape."]
+    tab.click("Post reply")
+    expect tab.texts(css("#post-2 :is(.quote a, blockquote, .words)"))
+      == ["ann wrote", "Try copper tape.", "It worked."]
+    expect tab.count(css(".reply-form .quote")) == 0 and tab.value("Your reply") == ""
+
+    tab.click(quote_button(1))
+    tab.type("Your reply", " ")
+    tab.click("Post reply")
+    expect tab.is_visible("Write something, in up to 5,000 characters.")
+    expect tab.count(css(".post")) == 2
+  })
+}
+
+test "a reply to a post that has changed is refused until it's quoted again" with test_tabs {
+  play(() => {
+    ann = joined("ann")
+    _ = started(ann, body: "Sow in March.")
+    tab = joined("bo").open_tab("/topics/1")
+    tab.click("Quote")
+    tab.type("Your reply", "Too early.")
+    revise_to(ann, 1, "Sow in May.")
+    wait(each(0s, 5s))  // The page may have shown the edit by then.
+    for _ in 0..2 {
+      tab.click("Post reply")
+      expect tab.is_visible(
+        "The post that you quoted has changed. Quote it again, or drop the quote."
+      )
+      expect tab.value("Your reply") == "Too early." and tab.count(css(".post")) == 1
+    }
+
+    wait(5s)
+    tab.click("Quote")
+    tab.click("Post reply")
+    expect tab.texts(css("#post-2 :is(.badge, blockquote, .words)"))
+      == ["Sow in May.", "Too early."]
+  })
+}
+
+test "a quote can be replaced or dropped, and links to its post's own page" with test_tabs {
+  play(() => {
+    (ann, (bo, bo_id)) = (joined("ann"), invited("bo"))
+    _ = started(ann)
+    for number in 2..=35 { _ = ann.send(Server.topics.reply(1, "Post {number}")) }
+    tab = bo.open_tab("/topics/1")
+    tab.click(quote_button(2))
+    tab.click(quote_button(3))
+    if each(false, true) { tab.click(css("main nav button", text: "2")) }
+    tab.type("Your reply", "Agreed.")
+    tab.click("Post reply")
+    expect tab.address() == "/topics/1?page=2#post-36"
+    expect tab.texts(css("blockquote")) == ["Post 3"]
+    tab.click("ann wrote")
+    expect tab.address() == "/topics/1?page=1#post-3" and tab.is_visible(css("#post-3"))
+
+    tab.click(quote_button(3))
+    tab.click("Drop quote")
+    tab.type("Your reply", "Anyway.")
+    tab.click("Post reply")
+    expect tab.texts(css("#post-37 :is(.quote, .words)")) == ["Anyway."]
+
+    tab.click(quote_button(31))
+    tab.type("Your reply", "One more thing.")
+    tab.click("Post reply")
+    expect tab.attribute(css("#post-38 .quote a"), "href") == "/topics/1?page=2#post-31"
+
+    suspend_by(signed_in("admin"), bo_id)
+    wait(5s)
+    expect tab.count(css("button", text: "Quote")) == 0
+    expect answer(bo, 3) fails e and e.kind is :forbidden
+  })
+}
+
+test "Quote is only offered on a visible post, in a topic that takes replies" with test_tabs {
+  play(() => {
+    (ann, crowd) = (joined("ann"), three_newcomers())
+    _ = answer(ann, started(ann))
+    all_flag(crowd, 1)
+    tab = ann.open_tab("/topics/1")
+    expect tab.count(quote_button(1)) == 0 and tab.count(quote_button(2)) == 1
+    expect ann.open_tab("/my-posts").count(quote_button(2)) == 0
+    rule_on(signed_in("admin"), 1, :remove)
+    tab.reload()
+    expect tab.count(quote_button(2)) == 0
+  })
+}
+
+test "a chosen quote doesn't follow its writer to another topic" with test_tabs {
+  play(() => {
+    ann = joined("ann")
+    _ = (started(ann), started(ann, "Snails"))
+    tab = ann.open_tab("/topics/1")
+    tab.click("Quote")
+    tab.click("Forum")
+    tab.click("Snails")
+    expect tab.texts(css("h1")) == ["Snails"] and tab.count(css(".quote")) == 0
   })
 }

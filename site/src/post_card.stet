@@ -14,8 +14,14 @@ import ./parts { Ago, case_link, member_link }
 import ./post_editor { PostEditor }
 import ./quote_block { QuoteBlock }
 
-// `is_suspended` is about the reader.
-pub view PostCard(post: ShownPost, is_suspended: Bool, quote: PlacedQuote? = none) {
+// `is_suspended` and `can_reply` are about the reader.
+pub view PostCard(
+  post: ShownPost,
+  is_suspended: Bool,
+  quote: PlacedQuote? = none,
+  can_reply: Bool = false,
+  on.quote: Wording,
+) {
   <article
     id="post-{post.id}"
     class="card post"
@@ -27,7 +33,13 @@ pub view PostCard(post: ShownPost, is_suspended: Bool, quote: PlacedQuote? = non
     if post.sweep_note is some(note) { <SweepNotice note={note}/> }
     if post.wording is some(wording) {
       if quote is some(placed) { <QuoteBlock placed={placed}/> }
-      <ReadablePost post={post} wording={wording} is_suspended={is_suspended}/>
+      <ReadablePost
+        post={post}
+        wording={wording}
+        is_suspended={is_suspended}
+        can_reply={can_reply}
+        on.quote={on.quote(wording)}
+      />
     } else {
       <p class="absence"><Icon name={icons.eye_off}/>{absence(post.standing)}</p>
     }
@@ -58,7 +70,13 @@ view PostHeader(post: ShownPost) {
   </header>
 }
 
-view ReadablePost(post: ShownPost, wording: Wording, is_suspended: Bool) {
+view ReadablePost(
+  post: ShownPost,
+  wording: Wording,
+  is_suspended: Bool,
+  can_reply: Bool,
+  on.quote,
+) {
   live decision = calls.deciding_on(PostVersion { id: post.id, wording })
   var is_editing = false
   var is_flagging = false
@@ -87,6 +105,9 @@ view ReadablePost(post: ShownPost, wording: Wording, is_suspended: Bool) {
   } else {
     <p class="words">{wording.body}</p>
     <div class="post-actions">
+      if can_reply and post.standing is :visible {
+        <button class="ghost small" on.click={on.quote()}><Icon name={icons.quote}/>"Quote"</button>
+      }
       if post.actions.has(:revise) and not is_suspended {
         <button class="ghost small" on.click={@is_editing = true}>
           <Icon name={icons.pencil}/>"Edit"
