@@ -134,6 +134,7 @@ textarea.tall { min-height: 12rem }
 .case form { max-width: none }
 .case textarea { min-height: 3rem }
 .exhibit { padding: .9rem 1.1rem; overflow-wrap: anywhere }
+.exhibit .quote { margin-bottom: .6rem }
 .flags { display: grid; gap: .75rem; margin: 0; padding: 0; list-style: none }
 .flags li { padding-inline-start: .75rem; border-inline-start: 3px solid var(--border) }
 .past-ruling { display: grid; gap: .3rem }

@@ -227,6 +227,15 @@ pub fn State.case_file(self, staff: Staff, key: CaseKey, with_verdicts: Bool = f
   CaseFile(@existing_docket(key.0), found, staff.id, with_verdicts, id => @name_of(id))
 }
 
+// The quote of the reply that a case is about, even if that reply has been deleted.
+pub fn State.case_quote(self, staff: Staff, key: CaseKey) -> ShownQuote? {
+  _ = @case_for(staff.id, key)
+  quote = try @saved_quote(key.0)
+  quoted = @existing_docket(quote.post_id)
+  is_readable = permissions.may_review_quote(quoted, quote.body, staff.id)
+  ShownQuote(quoted, quote.body, @name_of(quoted.post.author_id), is_readable)
+}
+
 fn State.waiting_for(self, moderator_id: Str) -> List<CaseKey> {
   claim every key in result { @awaits(moderator_id, key) }
   claim if @is_valid() {

@@ -6,7 +6,7 @@ import ../share/weights { RoughWeight }
 import ./case { Note }
 import ./case_file { CaseFile, CaseVersion }
 import ./state { CaseAuthor, CaseKey, State }
-import ./topics { Place }
+import ./topics { Place, PlacedQuote }
 
 const listed_cases = 100
 
@@ -25,7 +25,7 @@ spec fn QueuedCase.case_key(self) -> CaseKey { (@post_id, @number) }
 
 pub data Queue { heaviest: List<QueuedCase>, total: Int }
 
-pub data CasePage { file: CaseFile, place: Place, author: CaseAuthor }
+pub data CasePage { file: CaseFile, place: Place, author: CaseAuthor, quote: PlacedQuote? }
 
 export query queue(staff: Staff, db: State) -> Queue {
   claim succeeds
@@ -79,8 +79,11 @@ fn queued(file: CaseFile) -> QueuedCase {
 
 export query case_page(staff: Staff, db: State, post_id: Int, number: Int) -> CasePage {
   file = db.case_file(staff, (post_id, number), with_verdicts: true)
-  place = topics.place_of(db, User.of_staff(staff), post_id)
-  CasePage { file, place, author: db.case_author(staff, (post_id, number)) }
+  user = User.of_staff(staff)
+  place = topics.place_of(db, user, post_id)
+  quote = db.case_quote(staff, (post_id, number))
+    .map(quote => PlacedQuote { quote, place: topics.place_of(db, user, quote.post_id) })
+  CasePage { file, place, author: db.case_author(staff, (post_id, number)), quote }
 }
 
 export mutation rule(

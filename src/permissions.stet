@@ -32,6 +32,14 @@ pub fn may_read_quote(quoted: Docket, body: Str, reader_id: Str) -> Bool {
   quoted.repair() is not :unreviewed and not quoted.bars_quote(body)
 }
 
+// The same for a moderator, in a case about the reply. They can read any post on its author's page
+// until it's deleted, and after that only what was flagged, unless it's their own.
+pub fn may_review_quote(quoted: Docket, body: Str, moderator_id: Str) -> Bool {
+  if not quoted.post.is_deleted { return true }
+  quoted.post.author_id != moderator_id
+    and quoted.cases.any(case => case.flags.any(flag => flag.wording.body == body))
+}
+
 pub type PostAction = revise | repair | delete | flag
 
 // Returns why the member may not do this to the post, or none if they may. The page is sent these

@@ -297,3 +297,54 @@ test "a chosen quote doesn't follow its writer to another topic" with test_tabs 
     expect tab.texts(css("h1")) == ["Snails"] and tab.count(css(".quote")) == 0
   })
 }
+
+// ## A case about the reply
+
+fn in_case(moderator: TestClient, reply_id: Int) -> ShownQuote? {
+  moderator.send(Server.moderation.case_page(reply_id, 1)).quote?.quote
+}
+
+fn flag_reply(member: TestClient, id: Int) {
+  member.send(Server.flags.raise(Seen.of(as_read(member, id)), :harassment, ""))
+}
+
+test "a case about a reply shows its quote, and the quoted post has no case" with test_tabs {
+  play(() => {
+    (ann, bo, mo) = (joined("ann"), joined("bo"), invited("mo", :moderator).0)
+    flag_reply(joined("cy"), answer(bo, started(ann, body: "I grow leeks."), "Only a fool would."))
+    if each(false, true) { bo.send(Server.posts.delete(Seen.of(as_read(bo, 2)))) }
+    tab = mo.open_tab("/cases/2/1")
+    exhibit = css(".exhibit :is(a, .badge, blockquote, p)")
+    expect tab.texts(exhibit) == ["ann wrote", "I grow leeks.", "Only a fool would."]
+    expect tab.attribute("ann wrote", "href") == "/topics/1?page=1#post-1"
+    expect mo.send(Server.moderation.queue()).heaviest.map(it => it.post_id) == [2]
+    expect in_case(mo, 1) fails e and e.kind is :not_found
+
+    revise_to(ann, 1, "I grow onions.")
+    tab.reload()
+    expect tab.texts(exhibit)
+      == ["ann wrote", "Edited since", "I grow leeks.", "Only a fool would."]
+    ann.send(Server.posts.delete(version(ann, 1)))
+    tab.reload()
+    expect tab.texts(exhibit)
+      == ["ann wrote", "The quoted post was deleted by its author.", "Only a fool would."]
+  })
+}
+
+test "a case has a hidden post's words, and a deleted one's only if another member's were flagged" {
+  play(() => {
+    (ann, crowd, mo) = (invited("ann", :moderator).0, three_newcomers(), signed_in("admin"))
+    flag_reply(crowd[1], answer(crowd[0], started(ann, body: "I live at Elm Farm.")))
+    revise_to(ann, 1, "You idiot.")
+    flag_reply(crowd[1], answer(crowd[0], 1))
+    all_flag(crowd, 1)
+    for moderator in [copy ann, copy mo] {
+      expect in_case(moderator, 2)?.words == "I live at Elm Farm."
+      expect in_case(moderator, 3)?.words == "You idiot."
+    }
+
+    ann.send(Server.posts.delete(version(ann, 1)))
+    expect in_case(mo, 2)?.words is none and in_case(mo, 3)?.words == "You idiot."
+    expect in_case(ann, 2)?.words is none and in_case(ann, 3)?.words is none
+  })
+}

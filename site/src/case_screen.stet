@@ -23,7 +23,7 @@ view CaseScreen(post_id: Int, number: Int) at "/cases/{post_id}/{number}" in Que
         <a href={member_link(@page.author.id)}>"See {@file.author}'s page"</a>
       </p>
     </header>
-    <FlaggedTexts file={@file}/>
+    <FlaggedTexts file={@file} quote={@page.quote}/>
     <section>
       <h3 class="flag-total">
         "{@file.flags.size.with_noun("flag", "flags")}, weighing {rough_label(@file.weight)}"

@@ -3,8 +3,10 @@ import extra/diff_view
 import extra/prose_diff { Paragraph }
 import ../../src/case_file { CaseFile }
 import ../../src/post { Wording }
+import ../../src/topics { PlacedQuote }
+import ./quote_block { QuoteBlock }
 
-pub view FlaggedTexts(file: CaseFile) {
+pub view FlaggedTexts(file: CaseFile, quote: PlacedQuote?) {
   for i, wording in file.flagged_texts key i {
     <section>
       <h3>
@@ -12,6 +14,7 @@ pub view FlaggedTexts(file: CaseFile) {
       </h3>
       <div class="card exhibit">
         if wording.title is some(title) { <strong>{title}</strong> }
+        if quote is some(placed) { <QuoteBlock placed={placed}/> }
         <p class="words">{wording.body}</p>
       </div>
     </section>
