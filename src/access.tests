@@ -10,6 +10,7 @@ import ./people { id_of, invited }
 import ./post { Wording }
 import ./posts { new_body, repair_to, revise_to, version }
 import ./shown_post { PostVersion }
+import ./shown_quote { answer, as_read }
 import ./suspensions { lift_by, suspend_by }
 import ./sweeps { restore_by, sweep_by }
 import ./topics { started }
@@ -202,6 +203,7 @@ test "other members can't tell what a hidden post says" with scenarios {
       () => ann.post_call(Server.topics.start(:general, "Clowns", "You're all clowns.")),
     )
 
+    _ = answer(crowd[0], 1)
     all_flag(crowd, 1)
     _ = ed.send(Server.topics.reply(1, "What did I miss?"))
 
@@ -209,6 +211,7 @@ test "other members can't tell what a hidden post says" with scenarios {
     wording = Wording { title: "Fools", body: "You're all fools." }
     guess = Seen.of(PostVersion { id: 1, wording })
     _ = ed.post_call(Server.flags.raise(guess, :spam, ""))
+    _ = ed.post_call(Server.topics.reply(1, "Hm.", guess.value))
     _ = ed.post_call(Server.posts.delete(guess))
     _ = ed.post_call(Server.posts.revise(1, Edit.of(wording, wording)))
     _ = ed.post_call(Server.posts.repair(1, Edit.of(wording, wording)))
@@ -231,7 +234,10 @@ test "no other member or moderator can tell what a deleted post said" with scena
       () => ann.post_call(Server.posts.revise(1, second)),
     )
 
+    reply_id = answer(ann, 1)
     ann.send(Server.posts.delete(version(ann, 1)))
+    bo.send(Server.flags.raise(Seen.of(as_read(bo, reply_id)), :spam, ""))
+    _ = admin.post_call(Server.moderation.case_page(reply_id, 1))
     rule_on(admin, 1, :clear)
     moderate_others(admin)
   })

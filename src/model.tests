@@ -10,8 +10,9 @@ import ./flags
 import ./main { Lags, play, race }
 import ./moderation { file_on, reverse_to, rule_on }
 import ./people { invited }
-import ./post { Body }
+import ./post { Body, Wording }
 import ./posts { new_body, seen_by, version }
+import ./shown_post { PostVersion }
 import ./suspensions { lift_by, suspend_by }
 import ./sweeps { restore_by, sweep_by }
 import ./topics { started }
@@ -395,6 +396,69 @@ test "suspensions, sweeps and restorings agree with the model, among all the oth
 
       compare(cast.flaggers[turn % flagger_count], id, flood.posts[index])
       flood.compare_all(cast)
+    }
+  })
+}
+
+// ## Quotes
+// A member keeps quoting one post, whatever else happens to it, and doesn't always read it first.
+
+type ModelQuote { reply_id: Int, body: Int }
+
+fn ModelPost.quote_status(self, body: Int) -> Int {
+  if @standing() is not :visible { return 403 }
+  if body == @body { 200 } else { 400 }
+}
+
+fn ModelPost.shows_quote(self, body: Int) -> Bool {
+  if @standing() is not :visible { return false }
+  awaits_review = @cases.any(it => it.is_repaired and it.verdict is none)
+  body == @body or (not awaits_review and @may_say(body))
+}
+
+fn compare_quotes(cast: Cast, id: Int, model: ModelPost, quotes: [ModelQuote]) {
+  for (reader, is_author) in [(copy cast.flaggers[0], false), (copy cast.author, true)] {
+    shown = reader.send(Server.topics.thread(id, 1)).quotes
+    expect shown.keys() == quotes.map(it => it.reply_id)
+    for ModelQuote { reply_id, body } in quotes {
+      quote = shown.get(reply_id)?.quote else panic("it's listed")
+      is_shown = if is_author { not model.is_deleted } else { model.shows_quote(body) }
+      expect quote.author == "ann" and quote.post_id == id
+      expect quote.words == if is_shown { some(Text(bodies[body])) } else { none }
+      expect quote.is_edited_since == (is_shown and body != model.body)
+    }
+  }
+}
+
+test "quotes agree with the model, through any history of the quoted post" with scenarios {
+  set_time_limit(5m)
+  mix = each(mostly_flags, many_kept_edits)
+  var rng = random.new(each(1..=3))
+  play(() => {
+    flaggers = List.filled_by(flagger_count, i => joined("member-{i}"))
+    cast = Cast { author: joined("ann"), moderator: signed_in("admin"), flaggers }
+    var tallies = List.filled(flagger_count, Tally {})
+    for _ in 0..6 {
+      id = started(cast.author, body: bodies[0])
+      var model = ModelPost {}, quotes = List<ModelQuote>()
+
+      // This leaves every reply on the first page.
+      for _ in 0..29 {
+        body = if rng.below(3) == 0 { rng.below(bodies.size) } else { model.body }
+        read = PostVersion { id, wording: Wording { title: "Slugs", body: bodies[body] } }
+        status = cast.flaggers[1].post_call(Server.topics.reply(id, "Hm.", read)).status()
+        expect status == model.quote_status(body)
+        if status == 200 {
+          quotes.push(ModelQuote { reply_id: id + quotes.size + 1, body })
+        }
+
+        take_step(cast, mix, id, edit model, edit tallies, count => rng.below(count))
+        compare_quotes(cast, id, model, quotes)
+      }
+
+      cast.author.send(Server.posts.delete(version(cast.author, id)))
+      model.is_deleted = true
+      compare_quotes(cast, id, model, quotes)
     }
   })
 }

@@ -3,11 +3,11 @@ import test_tabs { css }
 import server/scenarios { TestClient, kill, start, wait }
 import ./account { joined, signed_in }
 import ./flags { all_flag, flag, three_newcomers }
-import ./main { play }
+import ./main { Lags, play, race }
 import ./moderation { reverse_to, rule_on }
 import ./people { invited }
 import ./post { Body, Wording }
-import ./posts { repair_to, revise_to, version }
+import ./posts { new_body, repair_to, revise_to, version }
 import ./shown_post { PostVersion }
 import ./suspensions { suspend_by }
 import ./sweeps { restore_by, sweep_by }
@@ -91,6 +91,26 @@ test "an edit past the quoted words marks the quote, and a new title doesn't" {
     expect quote_on(bo, 2)?.is_edited_since == false
     revise_to(ann, 1, as_body("{opening_words} No."))
     expect quote_on(bo, 2)?.is_edited_since == true
+  })
+}
+
+test "a reply that races an edit quotes what its writer read, or is refused" (lags: Lags) {
+  play(() => {
+    (ann, writers) = (joined("ann"), [joined("bo"), joined("cy")])
+    read = as_read(ann, started(ann, body: "Sow in March."))
+    revision = Server.posts.revise(1, new_body(ann, 1, "Sow in May."))
+    statuses = race(3, lags, i => match i {
+      0 => ann.post_call(revision)
+      else => writers[i - 1].post_call(Server.topics.reply(1, "Too early.", read))
+    })
+
+    expect statuses[0] == 200 and statuses.all(it => it is 200 | 400)
+    thread = ann.send(Server.topics.thread(1, 1))
+    expect thread.posts.size == statuses.count(it => it == 200)
+    for reply in thread.posts[1..] {
+      quote = thread.quotes.get(reply.id)?.quote
+      expect quote?.words == "Sow in March." and quote?.is_edited_since == true
+    }
   })
 }
 
