@@ -1,7 +1,8 @@
 #!/bin/sh
 # Sends the built server the largest post and flag that it allows, in four-byte characters, and reads
 # the post back after the server has been killed. Then keeps a flagged edit of such a post, kills the
-# server again, checks both flaggers' records, and tries to put the earlier text back.
+# server again, checks both flaggers' records, and tries to put the earlier text back. Last, fills a
+# page with the largest replies, each of which quotes that post.
 set -eu
 
 start() {
@@ -69,3 +70,16 @@ sign_in bo
 call overview/mine '{}' | grep -qF '"upheld":0,"rejected":1'
 sign_in ann
 call posts/revise "{\"id\":2,\"change\":{\"was\":{$edited},\"now\":{$wording}}}" | grep -q "can't be put back"
+
+reply="\"topic_id\":2,\"body\":\"$(snails 5000)\""
+call topics/reply "{$reply,\"quoted\":{\"id\":2,\"wording\":{$wording}}}" | grep -q 'quoted has changed'
+for number in $(seq 3 31); do
+  call topics/reply "{$reply,\"quoted\":{\"id\":2,\"wording\":{$edited}}}" | grep -qF "\"post_id\":$number"
+done
+
+kill -9 "$server"
+wait "$server" || true
+start
+sign_in bo
+quote="\"words\":\"$(snails 200)…\",\"is_edited_since\":false"
+test "$(call topics/thread '{"id":2,"page":1}' | grep -oF "$quote" | wc -l)" -eq 29
