@@ -2,7 +2,7 @@
 import ../share/terms { Reason }
 import ./case { Case, Flag, Ruling }
 import ./docket { Docket, news_in }
-import ./permissions { PostAction, refusal }
+import ./permissions { PostAction, may_read_quote, may_review_quote, refusal }
 import ./post { Wording }
 import ./shown_post { ShownPost, notice_of }
 
@@ -84,6 +84,21 @@ pub proof fn barred_texts_agree(one: Docket, other: Docket, author_id: Str, word
 
   prove every i in 0..one.cases.size { act_alike(one.cases[i], other.cases[i], wording) } by {
     cases_act_alike(one.cases[i], other.cases[i], author_id, wording)
+  }
+}
+
+// Nor can anyone learn more from which quotes of a post they may read.
+pub proof fn quotes_agree(one: Docket, other: Docket, reader_id: Str, body: Str) {
+  require one.id == other.id and one.post == other.post and one.is_swept == other.is_swept
+  require all_look_alike(one.cases, other.cases, reader_id)
+  claim may_read_quote(one, body, reader_id) == may_read_quote(other, body, reader_id)
+  claim may_review_quote(one, body, reader_id) == may_review_quote(other, body, reader_id)
+  claim one.standing() == other.standing()
+
+  flaggers_stay_anonymous(one, other, "", reader_id)
+  prove every i in 0..one.cases.size {
+    (every flag in one.cases[i].flags { other.cases[i].has_flag_on(flag.wording) })
+      and every flag in other.cases[i].flags { one.cases[i].has_flag_on(flag.wording) }
   }
 }
 

@@ -1,4 +1,5 @@
 // What a member may see of a post and do to it. These are the decisions that access.stet enforces.
+import unicode
 import ../share/quoting { quoted_chars }
 import ../share/terms { Standing, Verdict }
 import ./case { Case }
@@ -24,6 +25,32 @@ pub fn readable_wording(docket: Docket, reader_id: Str) -> Wording? {
 // Whether they may read a quote that was taken when the post said `body`. A quote outlasts an edit,
 // but mustn't bring back the words that a repair or a kept edit did away with.
 pub fn may_read_quote(quoted: Docket, body: Str, reader_id: Str) -> Bool {
+  spec is_mine = quoted.post.author_id == reader_id
+  spec is_still_there = quoted.post.wording.body.starts_with(body.first_chars(200))
+  spec is_upheld = any case in quoted.cases {
+    any flag in case.flags {
+      case.outcome_on(flag.wording) is :upheld
+        and unicode.words(flag.wording.body) == unicode.words(body)
+    }
+  }
+
+  spec is_cleared = any case in quoted.cases {
+    any flag in case.flags {
+      case.outcome_on(flag.wording) is :rejected and flag.wording.body == body
+    }
+  }
+
+  spec awaits_review = any case in quoted.cases {
+    case.number == quoted.post.repaired_case and case.rulings.is_empty()
+  }
+
+  claim if is_mine { result != quoted.post.is_deleted }
+  claim if not is_mine {
+    result
+      == (quoted.standing() is :visible
+        and (is_still_there or (not awaits_review and (is_cleared or not is_upheld))))
+  }
+
   present = readable_wording(quoted, reader_id) else return false
   if quoted.post.author_id == reader_id { return true }
   if present.body.starts_with(body.first_chars(quoted_chars)) { return true }

@@ -40,6 +40,30 @@ pub fn post_names_no_flagger(one: State, other: State, user: User, id: Int) -> P
   proof_only(identical(first, second))
 }
 
+pub fn quote_names_no_flagger(
+  one: State,
+  other: State,
+  user: User,
+  reply_id: Int,
+) -> ProofOnly<Bool> fails nothing {
+  proved require one.looks_like(other, user.id)
+  claim result
+
+  if one.docket(reply_id) is some(found) and other.docket(reply_id) is some(other_found) {
+    proof anonymity.flaggers_stay_anonymous(found, other_found, "", user.id)
+  }
+
+  if one.saved_quote(reply_id) is some(quote)
+      and one.docket(quote.post_id) is some(quoted)
+      and other.docket(quote.post_id) is some(other_quoted) {
+    proof anonymity.quotes_agree(quoted, other_quoted, user.id, quote.body)
+  }
+
+  first = reply(() => one.shown_quote(user, reply_id))
+  second = reply(() => other.shown_quote(user, reply_id))
+  proof_only(identical(first, second))
+}
+
 pub fn news_names_no_flagger(one: State, other: State, user: User) -> Bool {
   proved require one.is_valid() and one.looks_like(other, user.id)
   claim succeeds and result

@@ -18,6 +18,7 @@ import server/saved_state { Tx }
 import server/store
 import ../share/boards { Board }
 import ../share/measures { Span, Term }
+import ../share/quoting
 import ../share/terms { FlagOutcome, Reason, Verdict }
 import ../share/weights { Record, max_waiting_flags }
 import ./anonymity
