@@ -208,6 +208,6 @@ test "a suspended member sees why and until when, and is only offered what's all
     wait(65s)
     expect later.count(css(".suspension")) == 0
     expect later.texts(css("main button"))
-      == ["Delete", "Repair", "Edit", "Delete", "Flag", "Post reply"]
+      == ["Delete", "Repair", "Quote", "Edit", "Delete", "Quote", "Flag", "Post reply"]
   })
 }
