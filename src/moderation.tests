@@ -1,5 +1,5 @@
 import test_tabs { css }
-import server/scenarios { TestClient, wait }
+import server/scenarios { TestClient, kill, start, wait }
 import ../share/weights { Record }
 import ./account { joined, signed_in }
 import ./flags { all_flag, flag, three_newcomers }
@@ -495,6 +495,64 @@ test "a change of spacing isn't an edit to keep, in a ruling or a reversal" with
     expect rule_on(mo, 1, :keep_edit) fails e and e.message == "There's no edit to keep."
     rule_on(mo, 1, :remove)
     expect reverse_to(mo, 1, :keep_edit) fails e and e.message == "There's no edit to keep."
+  })
+}
+
+// ## An edit between two rulings
+
+// Bo flags Ann's "You fool.", she edits it to "I disagre.", and Cy flags that. This returns Ann,
+// the two flaggers and the moderator.
+fn flagged_typo() -> (TestClient, List<TestClient>, TestClient) {
+  (ann, bo, cy) = (joined("ann"), joined("bo"), joined("cy"))
+  flag(bo, started(ann))
+  revise_to(ann, 1, "I disagre.")
+  flag(cy, 1)
+  (ann, [bo, cy], signed_in("admin"))
+}
+
+test "a typo that's mended between two rulings changes nobody's record" {
+  play(() => {
+    (ann, flaggers, mo) = flagged_typo()
+    first = each(Verdict.clear, Verdict.keep_edit)
+    rule_on(mo, 1, first)
+    revise_to(ann, 1, "I disagree.")
+    if first is :keep_edit { reverse_to(mo, 1, :clear) }
+    kill()
+    start([])
+
+    reverse_to(mo, 1, :keep_edit)
+    expect next_weights(flaggers) == [66, 33]
+    expect seen_by(mo, 1).wording?.body == "I disagree."
+    expect revise_to(ann, 1, "You fool.") fails e and e.message.contains("can't be put back")
+    revise_to(ann, 1, "I disagre.")
+  })
+}
+
+test "an edit can't be kept while the post has words whose flag that would uphold" with test_tabs {
+  play(() => {
+    (ann, flaggers, mo) = flagged_typo()
+    rule_on(mo, 1, :clear)
+    revise_to(ann, 1, each("You fool.", "You\nfool."))
+    tab = mo.open_tab("/cases/1/1")
+    tab.click("Reverse this ruling")
+    expect tab.texts(css(".ruling-panel button")) == ["Uphold and remove", "Cancel"]
+    expect reverse_to(mo, 1, :keep_edit) fails e and e.message == "There's no edit to keep."
+
+    revise_to(ann, 1, "Sorry.")
+    reverse_to(mo, 1, :keep_edit)
+    expect next_weights(flaggers) == [66, 33]
+  })
+}
+
+test "keeping a later edit upholds every flag, if all were on the text that was first ruled on" {
+  play(() => {
+    (ann, di, mo) = (joined("ann"), joined("di"), signed_in("admin"))
+    flag(di, started(ann, body: "You clown."))
+    rule_on(mo, 1, :clear)
+    revise_to(ann, 1, "Sorry.")
+    expect file_on(mo, 1).rejected_by_keeping == 0
+    reverse_to(mo, 1, :keep_edit)
+    expect next_weights([di]) == [66]
   })
 }
 
