@@ -33,6 +33,7 @@ type ModelCase {
   weight: Int = 0,
   is_repaired: Bool = false,
   verdict: Verdict? = none,
+  first_ruled_body: Int? = none,
 }
 
 type ModelPost {
@@ -108,14 +109,19 @@ fn ModelPost.repair(edit self, body: Int) -> Int {
 fn ModelPost.rule(edit self, index: Int, verdict: Verdict, edit tallies: List<Tally>) -> Bool {
   edit ruled = @cases[index]
   if @sweep is not none and ruled.verdict is none { return false }
-  has_edit = not @is_deleted and ruled.flags.any(it => not same_words(it.body, @body))
-  if ruled.verdict == verdict or (verdict is :keep_edit and not has_edit) { return false }
+  first_body = ruled.first_ruled_body else @body
+  is_on_first = ruled.flags.map(it => same_words(it.body, first_body))
+  loses = if is_on_first.has(false) { is_on_first } else { is_on_first.map(_ => false) }
+  can_keep = not @is_deleted
+    and every i, flag in ruled.flags { loses[i] or not same_words(flag.body, @body) }
+  if ruled.verdict == verdict or (verdict is :keep_edit and not can_keep) { return false }
 
-  for edit flag in ruled.flags {
+  ruled.first_ruled_body = first_body
+  for i, edit flag in ruled.flags {
     edit tally = tallies[flag.flagger]
     if flag.outcome is :waiting { tally.ruled += 1 }
     if flag.outcome is :upheld { tally.upheld -= 1 }
-    is_rejected = verdict is :clear or (verdict is :keep_edit and same_words(flag.body, @body))
+    is_rejected = verdict is :clear or (verdict is :keep_edit and loses[i])
     flag.outcome = if is_rejected { :rejected } else { :upheld }
     if not is_rejected { tally.upheld += 1 }
   }
