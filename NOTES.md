@@ -21,7 +21,7 @@ From the brief:
 1. One member's flag never hides a post alone, however good their record is.
 2. Authors never learn who flagged them, even if they're moderators.
 3. Text that a moderator has cleared can't be hidden by flags again unless it's edited.
-4. After a reversal, each flagger's record is exactly what it would have been if the ruling had gone that way from the start.
+4. After a reversal, each flagger's record is exactly what it would have been if the ruling had gone that way from the start, whatever was edited in between.
 5. A flag weighs what its flagger's record had earned when they raised it.
 6. Enough weight hides a post until it's reviewed or repaired. Other members can't read it meanwhile.
 7. The author of a hidden post sees why, and can repair it once. No post is repaired twice.
@@ -37,7 +37,7 @@ To keep those honest:
 14. No reply is added to a topic while its first post is swept, or a ruling to remove it stands.
 15. No edit or repair puts back a text whose flags stand upheld on that post, unless that text also stands cleared.
 16. What a moderator is sent of a case is the same whatever its flaggers' records are, so long as its rounded weight is the same.
-17. No ruling to keep an edit upholds a flag on the text that it keeps, or rejects a flag on any other text.
+17. No ruling to keep an edit upholds a flag on the post's present text, or rejects a flag on any text but the one that the post had at the case's first ruling.
 
 For suspensions and sweeps:
 
@@ -66,7 +66,8 @@ For quotes:
 - A moderator may rule on a post that they flagged. That's how they remove abuse on sight, and with only two of them a case could otherwise be stuck.
 - Rejecting a flag clears exactly the text that it was on, for that post. Editing back to a cleared text makes it cleared again.
 - "Uphold and remove" upholds all of a case's flags, and "Reject and clear" rejects them all.
-- "Uphold, but keep the edit" is allowed just when the post isn't deleted, and some text flagged in the case differs from its present text by more than spacing. That holds for a reversal too, which keeps the post's present text, even if it's been edited since the first ruling. It upholds the flags on those other texts, and rejects any on the present text, however that was spaced. The moderator is told first how many it would reject. A kept text that nobody flagged can still be flagged.
+- "Uphold, but keep the edit" rejects the flags on the text that the post had at the case's first ruling, and upholds the rest. If all were on that text, it upholds them all. It's allowed just when the post isn't deleted, and it would uphold no flag on the present text. Spacing is ignored throughout, and the post's text doesn't change.
+- The moderator is told first how many flags that would reject, and a reversal's form shows their text. A kept text that nobody flagged can still be flagged. If an earlier build made a case's first ruling, the post's present text stands in for the one that it had then.
 - Each flag's outcome is settled when the ruling is made, so no later edit changes it. Records, My flags and the refusal to put a text back all go by it. A kept edit that an earlier build saved upholds all of its case's flags.
 - An edit or a repair is refused if it would change the post to any text on which one of that post's flags stands upheld. Title and body are compared together, and spacing is ignored. The author is told "A moderator upheld flags on that text, so it can't be put back.", and keeps what they typed. A refused repair isn't used up.
 - That refusal ends if a reversal rejects the flag. It doesn't apply to a text that another case has cleared exactly, spacing included, or to saving a post unchanged.

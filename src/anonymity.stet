@@ -161,8 +161,11 @@ pub proof fn evidence_agrees(one: Case, other: Case, reader_id: Str) {
   claim one.reasons() == other.reasons()
   claim one.flags.map(flag => flag.wording) == other.flags.map(flag => flag.wording)
   claim every wording: Wording {
-    one.count_flags_like(wording) == other.count_flags_like(wording)
+    one.texts_to_keep(wording) == other.texts_to_keep(wording)
+      and one.can_keep(wording) == other.can_keep(wording)
   }
+
+  claim every texts: List<Wording> { one.count_flags_on(texts) == other.count_flags_on(texts) }
 
   prove look_alike(one, other, reader_id)
 }

@@ -20,9 +20,9 @@ pub data Ruling {
   note: Note,
   made_at: Moment,
 
-  // The flagged texts that had the words of the edit that it kept. They're saved, and not worked
-  // out, because the post may be edited again.
+  // If it kept an edit, the flagged texts whose flags it rejected.
   kept_texts: List<Wording> = [],
+  wording: Wording? = none,  // what the post said at the time, unless an earlier build saved this
 }
 
 // Both lists only grow. The last ruling is the one that stands, and any before it were reversed.
@@ -78,9 +78,22 @@ pub fn Case.has_flag_on(self, wording: Wording) -> Bool {
   @flags.any(flag => flag.wording == wording)
 }
 
-// How many of its flags are on these words, however they were spaced.
-pub fn Case.count_flags_like(self, wording: Wording) -> Int {
-  @flags.count(flag => flag.wording.has_same_words(wording))
+pub fn Case.count_flags_on(self, texts: [Wording]) -> Int {
+  @flags.count(flag => texts.has(flag.wording))
+}
+
+// The flagged texts whose flags would be rejected by keeping an edit. These go by what the post
+// said at the first ruling, so that no later edit changes what a reversal does to a record.
+pub fn Case.texts_to_keep(self, present: Wording) -> List<Wording> {
+  first_ruled = @rulings.first()?.wording else present
+  if @flags.all(flag => flag.wording.has_same_words(first_ruled)) { return [] }
+  @flagged_texts().filter(text => text.has_same_words(first_ruled))
+}
+
+// Keeping an edit mustn't leave the post saying something whose flags it upholds.
+pub fn Case.can_keep(self, present: Wording) -> Bool {
+  kept = @texts_to_keep(present)
+  @flags.all(flag => kept.has(flag.wording) or not flag.wording.has_same_words(present))
 }
 
 pub fn Case.flagged_texts(self) -> List<Wording> {
@@ -170,7 +183,8 @@ pub fn CaseStatus.has_outcome_for(self, member_id: Str, outcome: FlagOutcome) ->
 }
 
 // Take two histories of a member's cases. In one, any number of rulings were made and reversed, and
-// in the other, each case went its final way from the start. The member's record is the same.
+// in the other, each case went its final way from the start. The member's record is the same. A
+// rule in rules.stet says that a kept edit has the same `kept_texts` either way.
 pub proof fn reversals_leave_no_trace(
   reversed: [CaseStatus],
   direct: [CaseStatus],
@@ -181,7 +195,8 @@ pub proof fn reversals_leave_no_trace(
     direct[i].is_swept == reversed[i].is_swept
       and direct[i].case.flags == reversed[i].case.flags
       and direct[i].case.rulings.size <= 1
-      and direct[i].case.rulings.first() == reversed[i].case.rulings.last()
+      and direct[i].case.verdict() == reversed[i].case.verdict()
+      and direct[i].case.rulings.last()?.kept_texts == reversed[i].case.rulings.last()?.kept_texts
   }
 
   claim record_from(reversed, member_id) == record_from(direct, member_id)

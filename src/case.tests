@@ -11,7 +11,7 @@ pub fn flag_by(
 }
 
 pub fn ruling(verdict: Verdict, moderator_id: Str = "mo") -> Ruling {
-  Ruling { moderator_id, verdict, note: "", made_at: Moment.epoch() }
+  Ruling { moderator_id, verdict, note: "", made_at: Moment.epoch(), wording: rude }
 }
 
 fn ruled(verdicts: [Verdict]) -> Case {

@@ -37,8 +37,9 @@ pub data CaseFile {
   flagged_texts: List<Wording>,
   flags: List<ShownFlag>,
   rulings: List<ShownRuling>,
-  verdicts: List<Verdict>,   // those that could be given now
-  rejected_by_keeping: Int,  // how many flags `keep_edit` would reject, if it's one of those
+  verdicts: List<Verdict>,       // those that could be given now
+  rejected_by_keeping: Int,      // how many flags `keep_edit` would reject, if it's one of those
+  texts_to_keep: List<Wording>,  // the texts that those flags are on
 }
 
 pub fn CaseVersion.new(docket: Docket, case: Case) -> CaseVersion {
@@ -68,9 +69,17 @@ pub fn CaseFile.new(
     any flag in case.flags { flag.wording == text }
   }
 
+  claim every text in result.texts_to_keep { result.flagged_texts.has(text) }
+
   verdicts = Verdict.all.filter(
     it => with_verdicts and permissions.verdict_refusal(docket, case, it) is none
   )
+  texts_to_keep: List<Wording> = if verdicts.has(:keep_edit) {
+    case.texts_to_keep(docket.post.wording)
+  } else {
+    []
+  }
+
   flagged_texts = case.flagged_texts()
   flags = case.flags.map(flag => ShownFlag {
     reason: flag.reason,
@@ -96,11 +105,8 @@ pub fn CaseFile.new(
       made_at: it.made_at,
     }),
     verdicts,
-    rejected_by_keeping: if verdicts.has(:keep_edit) {
-      case.count_flags_like(docket.post.wording)
-    } else {
-      0
-    },
+    rejected_by_keeping: case.count_flags_on(texts_to_keep),
+    texts_to_keep,
   }
 }
 

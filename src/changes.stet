@@ -288,14 +288,15 @@ pub fn State.add_ruling(edit self, tx: Tx, seen: Seen<CaseVersion>, verdict: Ver
   spec seen_key = (seen.value.post_id, seen.value.number)
 
   // A moderator with an up-to-date screen can always remove or clear someone else's post, and can
-  // keep its text if other words were flagged, unless a sweep has settled the case.
+  // keep its text if that would uphold no flag on it, unless a sweep has settled the case.
   claim if (old @cases).row(seen_key) is some(was)
       and (old self).docket(seen_key.0) is some(found)
       and found.post.author_id != tx.user_id
       and seen.value == CaseVersion(found, was)
       and (verdict is not :keep_edit
-        or (not found.post.is_deleted
-          and any flag in was.flags { not flag.wording.has_same_words(found.post.wording) }))
+        or (not found.post.is_deleted and every flag in was.flags {
+          loses_to_edit(flag, was, found.post) or not is_respacing(flag.wording, found.post.wording)
+        }))
       and not (found.is_swept and was.rulings.is_empty())
       and was.verdict() != verdict {
     succeeds
@@ -319,6 +320,9 @@ pub fn State.add_ruling(edit self, tx: Tx, seen: Seen<CaseVersion>, verdict: Ver
       and case.rulings
         == was.rulings
           + [Ruling { ..last, moderator_id: tx.user_id, verdict, note, made_at: tx.now }]
+      and @posts.row(seen_key.0) is some(post)
+      and last.wording == post.wording
+      and (verdict is not :keep_edit or is_fairly_kept(post, case))
       and @cases.differs_only_at(old @cases, seen_key)
       and identical(self, State { ..old self, cases: @cases })
   }
@@ -331,29 +335,15 @@ pub fn State.add_ruling(edit self, tx: Tx, seen: Seen<CaseVersion>, verdict: Ver
     fail calls.invalid(reason)
   }
 
-  kept_texts: List<Wording> = if verdict is :keep_edit {
-    ruled.flagged_texts().filter(text => text.has_same_words(flagged.post.wording))
-  } else {
-    []
-  }
-
-  prove if verdict is :keep_edit {
-    every flag in ruled.flags {
-      kept_texts.has(flag.wording) == is_respacing(flag.wording, flagged.post.wording)
-    }
-  }
-
-  prove if verdict is :keep_edit {
-    not flagged.post.is_deleted
-      and any flag in ruled.flags { not is_respacing(flag.wording, flagged.post.wording) }
-  }
-
+  wording = flagged.post.wording
+  kept_texts: List<Wording> = if verdict is :keep_edit { ruled.texts_to_keep(wording) } else { [] }
   ruled.rulings.push(Ruling {
     moderator_id: tx.user_id,
     verdict,
     note,
     made_at: tx.now,
     kept_texts,
+    wording,
   })
 
   prove if verdict is :keep_edit { is_fairly_kept(flagged.post, ruled) }

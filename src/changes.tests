@@ -1,4 +1,4 @@
-import ./case { flag_by, rude, ruling }
+import ./case { flag_by, polite, rude, ruling }
 import ./docket { post_by }
 
 // No ruling can leave a post like this now, but an earlier build's data may have one.
@@ -13,6 +13,18 @@ test "a saved ruling that kept a respaced text still upholds its flag, and bars 
   expect forum.revise_post(tx, 1, Edit.of(respaced, respaced)) == respaced
   expect forum.revise_post(tx, 1, Edit.of(respaced, rude)) fails e
     and "{e}".contains("A moderator upheld flags on that text, so it can't be put back.")
+}
+
+test "a case that an earlier build ruled on is reversed by its post's present text" {
+  var forum = State {}
+  forum.posts.insert(1, Post { ..post_by("ann"), wording: polite })
+  forum.cases.insert((1, 1), Case {
+    flags: [flag_by("bo"), flag_by("cy", wording: polite)],
+    rulings: [Ruling { ..ruling(:clear), wording: none }],
+  })
+
+  expect forum.try_ruling(:keep_edit)
+  expect forum.record_of("bo").upheld == 1 and forum.record_of("cy").rejected == 1
 }
 
 // ## Reversals

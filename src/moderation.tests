@@ -374,6 +374,8 @@ fn rejection_warning(flags: Str) -> Text {
   "Keeping the edit rejects {flags} on the text that it keeps, and upholds the rest."
 }
 
+const reversal_warning = "Keeping the edit rejects 1 flag on this text, and upholds the rest:"
+
 test "keeping an edit upholds the flag on the old text, and rejects the one on the new"
     with test_tabs {
   play(() => {
@@ -416,7 +418,7 @@ test "each reversal of a kept edit gives every flagger the record of that ruling
 
     tab = mo.open_tab("/cases/1/1")
     tab.click("Reverse this ruling")
-    expect tab.is_visible(rejection_warning("1 flag"))
+    expect tab.texts(css(".notice p")) == [reversal_warning, "I disagree."]
     tab.type("Why are you reversing it?", "The first text was an insult.")
     tab.click("Uphold, but keep the edit")
     expect flaggers.map(it => record_of(it)) == [Record { upheld: 1 }, Record { rejected: 1 }]
@@ -426,13 +428,13 @@ test "each reversal of a kept edit gives every flagger the record of that ruling
 test "keeping a text that nobody flagged upholds every flag, and clears nothing" with test_tabs {
   play(() => {
     (ann, flaggers, mo) = two_texts()
+    revise_to(ann, 1, "Sorry.")
     is_reversal = each(false, true)
     if is_reversal {
       rule_on(mo, 1, :keep_edit)
       reverse_to(mo, 1, :clear)
     }
 
-    revise_to(ann, 1, "Sorry.")
     tab = mo.open_tab("/cases/1/1")
     if is_reversal {
       tab.click("Reverse this ruling")
@@ -510,7 +512,7 @@ fn flagged_typo() -> (TestClient, List<TestClient>, TestClient) {
   (ann, [bo, cy], signed_in("admin"))
 }
 
-test "a typo that's mended between two rulings changes nobody's record" {
+test "a typo that's mended between two rulings changes nobody's record" with test_tabs {
   play(() => {
     (ann, flaggers, mo) = flagged_typo()
     first = each(Verdict.clear, Verdict.keep_edit)
@@ -520,7 +522,11 @@ test "a typo that's mended between two rulings changes nobody's record" {
     kill()
     start([])
 
-    reverse_to(mo, 1, :keep_edit)
+    tab = mo.open_tab("/cases/1/1")
+    tab.click("Reverse this ruling")
+    expect tab.texts(css(".notice :is(p, strong)")) == [reversal_warning, "Slugs", "I disagre."]
+    tab.type("Why are you reversing it?", "The first text was an insult.")
+    tab.click("Uphold, but keep the edit")
     expect next_weights(flaggers) == [66, 33]
     expect seen_by(mo, 1).wording?.body == "I disagree."
     expect revise_to(ann, 1, "You fool.") fails e and e.message.contains("can't be put back")

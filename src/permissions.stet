@@ -125,8 +125,9 @@ pub fn verdict_refusal(docket: Docket, case: Case, verdict: Verdict) -> Str? {
   }
 
   if case.verdict() == verdict { return "That's already the ruling." }
-  has_edit =
-    not docket.post.is_deleted and case.count_flags_like(docket.post.wording) < case.flags.size
-  if verdict is :keep_edit and not has_edit { return "There's no edit to keep." }
+  if verdict is :keep_edit and (docket.post.is_deleted or not case.can_keep(docket.post.wording)) {
+    return "There's no edit to keep."
+  }
+
   none
 }

@@ -107,6 +107,7 @@ pub fn file_names_no_flagger(
   prove file.standing == other_file.standing
   prove file.weight == other_file.weight
   prove file.verdicts == other_file.verdicts
+  prove file.texts_to_keep == other_file.texts_to_keep
   prove file.rejected_by_keeping == other_file.rejected_by_keeping
   prove file.rulings == other_file.rulings
   prove file.flagged_texts == other_file.flagged_texts

@@ -188,10 +188,19 @@ pub State is saved_state.Stored {
     })
 
     kept_each_text = tx.keeps_rule(
-      "keeping an edit rejects the flags on the kept words, and upholds those on others",
+      "a kept edit judges flags by the first ruling's text, and upholds none on the present one",
       judges_each_text,
     )
     proved require kept_each_text
+
+    true_wordings = cases.all_changes(before.cases, (key, old_case, new_case) => {
+      case = new_case else return true
+      if case.rulings.size == (old_case?.rulings.size else 0) { return true }
+      before.posts.get(key.0) is some(post) and case.rulings.last()?.wording == post.wording
+    })
+
+    kept_wordings = tx.keeps_rule("a ruling has what its post said at the time", true_wordings)
+    proved require kept_wordings
 
     // If a flag could bring old news back, the author would know that it had been raised.
     only_own_news = news_read.all_changes(before.news_read, (key, old_count, new_count) => {
@@ -355,12 +364,19 @@ fn is_true_repair(was: Docket, repaired: Post) -> Bool {
 }
 
 fn is_fairly_kept(post: Post, case: Case) -> Bool {
-  not post.is_deleted
-    and case.flags.any(flag => not is_respacing(flag.wording, post.wording))
-    and case.flags.all(
-      flag => (case.outcome_on(flag.wording) is :rejected)
-        == is_respacing(flag.wording, post.wording)
-    )
+  not post.is_deleted and case.flags.all(flag => {
+    is_rejected = case.outcome_on(flag.wording) is :rejected
+    is_rejected == loses_to_edit(flag, case, post)
+      and (is_rejected or not is_respacing(flag.wording, post.wording))
+  })
+}
+
+// Whether it's on the words that the post had at the case's first ruling, and some other flag
+// isn't.
+fn loses_to_edit(flag: Flag, case: Case, post: Post) -> Bool {
+  first_ruled = case.rulings.first()?.wording else post.wording
+  is_respacing(flag.wording, first_ruled)
+    and case.flags.any(other => not is_respacing(other.wording, first_ruled))
 }
 
 fn is_paced(was: Post, post: Post, now: Moment) -> Bool {

@@ -96,8 +96,21 @@ fn try_ruling(user_id: Str, role: Int, made: Ruling) -> Text? {
 }
 
 fn try_keeping(post_id: Int, kept_texts: List<Wording>) -> Text? {
-  made = Ruling { ..ruling(:keep_edit), kept_texts }
+  wording = sample_state().posts.get(post_id)?.wording
+  made = Ruling { ..ruling(:keep_edit), kept_texts, wording }
   try_case("mo", post_id, moderator, case => case.rulings.push(made))
+}
+
+// The second post's flags, on both its texts, were rejected while it said `first_ruled`.
+fn try_keeping_later(first_ruled: Wording, present: Wording, kept_texts: List<Wording>) -> Text? {
+  var before = sample_state()
+  _ = before.posts.update(2, post => { post.wording = present })
+  first = Ruling { ..ruling(:clear), wording: first_ruled }
+  _ = before.cases.update((2, 1), case => case.rulings.push(first))
+  made = Ruling { ..ruling(:keep_edit), kept_texts, wording: present }
+  broken_by(before, saved_state.fake_tx("mo", Moment.epoch(), moderator), current => {
+    _ = current.cases.update((2, 1), case => case.rulings.push(made))
+  })
 }
 
 test "only moderators can set someone else's name" {
@@ -284,8 +297,8 @@ test "only its author marks a post as read or unread" {
   expect try_change("bo", current => current.news_read.put(("ann", id), count)) == rule
 }
 
-test "keeping an edit rejects the flags on the kept words, and upholds those on others" {
-  rule = "keeping an edit rejects the flags on the kept words, and upholds those on others"
+test "a kept edit judges flags by the first ruling's text, and upholds none on the present one" {
+  rule = "a kept edit judges flags by the first ruling's text, and upholds none on the present one"
   expect try_keeping(5, []) is none
   expect try_keeping(5, [rude]) == rule
   expect try_keeping(1, [rude]) == rule
@@ -293,6 +306,18 @@ test "keeping an edit rejects the flags on the kept words, and upholds those on 
   expect try_keeping(2, []) == rule
   expect try_keeping(2, [rude, polite]) == rule
   expect try_keeping(4, []) == rule
+
+  sorry = Wording { title: none, body: "Sorry." }
+  expect try_keeping_later(polite, sorry, [polite]) is none
+  expect try_keeping_later(polite, sorry, []) == rule
+  expect try_keeping_later(polite, rude, [polite]) == rule
+  expect try_keeping_later(polite, rude, [rude]) == rule
+}
+
+test "a ruling has what its post said at the time" {
+  wording: Wording? = each(none, some(polite))
+  expect try_ruling("mo", moderator, Ruling { ..ruling(:clear), wording })
+    == "a ruling has what its post said at the time"
 }
 
 test "only a moderator rules, and never on their own post" {

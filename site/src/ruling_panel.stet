@@ -39,7 +39,7 @@ pub view RulingPanel(file: CaseFile) {
 view RulingForm(file: CaseFile, seen: Seen<CaseVersion>) {
   <form on.submit={await Server.moderation.rule(seen, form)}>
     <NoteField label="Note to the author (optional)"/>
-    <RejectionWarning count={file.rejected_by_keeping}/>
+    <RejectionWarning file={file}/>
     <div class="row"><VerdictButtons verdicts={file.verdicts}/></div>
   </form>
 }
@@ -56,7 +56,7 @@ view ReversalForm(file: CaseFile, seen: Seen<CaseVersion>, on.close) {
       <p>"This post has been swept, and a reversal won't restore it."</p>
     }
     <NoteField label="Why are you reversing it?" required autofocus/>
-    <RejectionWarning count={file.rejected_by_keeping}/>
+    <RejectionWarning file={file}/>
     <div class="row">
       <VerdictButtons verdicts={file.verdicts}/>
       <button type="button" class="ghost" on.click={on.close()}>"Cancel"</button>
@@ -72,12 +72,24 @@ view NoteField(label: Str, ...textarea) {
   </label>
 }
 
-view RejectionWarning(count: Int) {
-  if count > 0 {
-    <p class="notice is-warning">
-      "Keeping the edit rejects {count.with_noun("flag", "flags")} on the text that it keeps, and upholds the rest."
-    </p>
-  }
+// In a reversal, the flags may be on a text that the post no longer has.
+view RejectionWarning(file: CaseFile) {
+  flags = file.rejected_by_keeping.with_noun("flag", "flags")
+
+  if file.rejected_by_keeping == 0 { return }
+  <div class="notice is-warning">
+    if file.rulings.is_empty() {
+      <p>"Keeping the edit rejects {flags} on the text that it keeps, and upholds the rest."</p>
+    } else {
+      <p>"Keeping the edit rejects {flags} on this text, and upholds the rest:"</p>
+      for i, wording in file.texts_to_keep key i {
+        <div class="card exhibit">
+          if wording.title is some(title) { <strong>{title}</strong> }
+          <p class="words">{wording.body}</p>
+        </div>
+      }
+    }
+  </div>
 }
 
 view VerdictButtons(verdicts: List<Verdict>) {
