@@ -368,3 +368,64 @@ test "a case has a hidden post's words, and a deleted one's only if another memb
     expect in_case(ann, 2)?.words is none and in_case(ann, 3)?.words is none
   })
 }
+
+// ## Abuse in a quote
+
+const address: Body = "Bo lives at 4 Elm St."
+
+test "a reply's repair doesn't bring back a quote that its post has dropped, unless it's cleared" {
+  play(() => {
+    (ann, crowd, mo) = (joined("ann"), three_newcomers(), signed_in("admin"))
+    _ = answer(ann, started(ann, body: address), "So true.")
+    revise_to(ann, 1, "Hello")
+    for member in crowd { flag_reply(member, 2) }
+    was = as_read(ann, 2).wording
+    _ = ann.send(Server.posts.repair(2, Edit.of(was, Wording { ..was, body: "Very true." })))
+    for stage in ["repaired", "kept", "cleared"] {
+      if stage == "kept" { rule_on(mo, 2, :keep_edit) }
+      if stage == "cleared" { reverse_to(mo, 2, :clear) }
+      expect as_read(crowd[0], 2).wording.body == "Very true."
+      expect quote_on(crowd[0], 2)?.words
+        == if stage == "cleared" { some(Text(address)) } else { none }
+      expect quote_on(ann, 2)?.words == address and in_case(mo, 2)?.words == address
+    }
+  })
+}
+
+test "upheld flags on one version of a post withhold a quote of another" {
+  play(() => {
+    (ann, crowd) = (joined("ann"), three_newcomers())
+    _ = answer(ann, started(ann, body: address))
+    revise_to(ann, 1, "Bo lives at 4 Elm St!")
+    all_flag(crowd, 1)
+    repair_to(ann, 1, "Sorry.")
+    rule_on(signed_in("admin"), 1, :keep_edit)
+    expect quote_on(crowd[0], 2) is some(quote) and quote.words is none
+    expect quote_on(crowd[0], answer(crowd[1], 1))?.words == "Sorry."
+  })
+}
+
+test "a case keeps its quote's words if it was opened before their post was deleted" {
+  play(() => {
+    ((ann, _), crowd, mo) = (invited("ann", :moderator), three_newcomers(), signed_in("admin"))
+    _ = started(ann, body: "Bo is a thief.")
+    (first, second, by_di) = (answer(ann, 1), answer(ann, 1), answer(crowd[2], 1))
+    revise_to(ann, 1, "Hello")
+    for id in [first, by_di] { flag_reply(crowd[0], id) }
+    ann.send(Server.posts.delete(version(ann, 1)))
+    for id in [second, first] { flag_reply(crowd[1], id) }
+    if each(false, true) {
+      kill()
+      start([])
+    }
+
+    expect in_case(mo, first)?.words == "Bo is a thief."
+    expect in_case(ann, by_di)?.words == "Bo is a thief."
+    expect in_case(mo, second) is some(quote) and quote.words is none
+    for reader in [ann, mo] + crowd {
+      for id in [first, second] {
+        expect quote_on(reader, id) is some(quote) and quote.words is none
+      }
+    }
+  })
+}
