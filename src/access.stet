@@ -67,6 +67,17 @@ pub fn State.shown_quote(self, user: User, reply_id: Int) -> ShownQuote? {
       and (source.standing() is :visible or source.post.author_id == user.id)
   }
 
+  // Nor is it a way to keep words up once flags have been upheld or answered by a repair.
+  claim if succeeds and result is some(shown) and shown.words is not none {
+    @docket(reply_id) is some(reply)
+      and reply.post.quote is some(saved)
+      and @docket(saved.post_id) is some(source)
+      and (source.post.author_id == user.id
+        or source.post.wording.body.starts_with(saved.body.first_chars(200))
+        or permissions.stands_cleared(source, saved.body)
+        or (permissions.is_blameless(source) and permissions.is_blameless(reply)))
+  }
+
   quote = try @saved_quote(reply_id)
   if permissions.readable_wording(@existing_docket(reply_id), user.id) is none { return none }
   quoted = @existing_docket(quote.post_id)

@@ -1,6 +1,6 @@
 // Random histories are played against the server and against a plain model of NOTES.md. The server
 // works everything out from its cases, so the model keeps tallies instead, and shares no code.
-import calls { Seen }
+import calls { Edit, Seen }
 import random
 import server/scenarios { TestClient, kill, start }
 import ../share/terms { FlagOutcome, Standing, Verdict }
@@ -37,6 +37,7 @@ type ModelCase {
 }
 
 type ModelPost {
+  is_reply: Bool = false,
   body: Int = 0,
   edit_count: Int = 0,
   cases: List<ModelCase> = [],
@@ -45,6 +46,10 @@ type ModelPost {
 }
 
 type Tally { upheld: Int = 0, ruled: Int = 0 }
+
+fn ModelPost.wording(self, body: Int) -> Wording {
+  Wording { title: if @is_reply { none } else { "Slugs" }, body: bodies[body] }
+}
 
 fn ModelPost.bodies_with(self, outcome: FlagOutcome) -> List<Int> {
   @cases.flat_map(it => it.flags).filter(it => it.outcome == outcome).map(it => it.body)
@@ -175,22 +180,25 @@ fn take_step(
   edit tallies: List<Tally>,
   pick: fn(Int) -> Int,
 ) {
-  body = pick(bodies.size)
+  (was, body) = (model.wording(model.body), pick(bodies.size))
+  change = Edit.of(was, model.wording(body))
   match mix.steps[pick(mix.steps.size)] {
     :revise => {
-      call = Server.posts.revise(id, new_body(cast.author, id, bodies[body]))
+      call = Server.posts.revise(id, change)
       status = if cast.is_author_suspended { 403 } else { model.revise(body) }
       expect cast.author.post_call(call).status() == status
     }
     :repair => {
-      call = Server.posts.repair(id, new_body(cast.author, id, bodies[body]))
+      call = Server.posts.repair(id, change)
       expect cast.author.post_call(call).status() == model.repair(body)
     }
     :rule if not model.cases.is_empty() =>
       rule_at_random(cast, mix, id, edit model, edit tallies, pick)
     else => {
-      (flagger, call) =
-        (pick(flagger_count), Server.flags.raise(version(cast.author, id), :spam, ""))
+      (flagger, call) = (
+        pick(flagger_count),
+        Server.flags.raise(Seen.of(PostVersion { id, wording: was }), :spam, ""),
+      )
       status = if model.flag(flagger, tallies[flagger]) { 200 } else { 403 }
       expect cast.flaggers[flagger].post_call(call).status() == status
     }
@@ -408,63 +416,109 @@ test "suspensions, sweeps and restorings agree with the model, among all the oth
 
 // ## Quotes
 // A member keeps quoting one post, whatever else happens to it, and doesn't always read it first.
+// Their first few replies are flagged, repaired and ruled on too.
 
-type ModelQuote { reply_id: Int, body: Int }
+type ModelQuote {
+  reply_id: Int,
+  body: Int,
+  reply: ModelPost = ModelPost { is_reply: true },
+  early_case_count: Int = 0,  // how many cases the reply had when the quoted post was deleted
+}
 
 fn ModelPost.quote_status(self, body: Int) -> Int {
   if @standing() is not :visible { return 403 }
   if body == @body { 200 } else { 400 }
 }
 
-fn ModelPost.shows_quote(self, body: Int) -> Bool {
-  if @standing() is not :visible { return false }
-  awaits_review = @cases.any(it => it.is_repaired and it.verdict is none)
-  body == @body or (not awaits_review and @may_say(body))
+fn ModelPost.is_in_trouble(self) -> Bool {
+  @cases.any(it => it.is_repaired and it.verdict is none) or not @bodies_with(:upheld).is_empty()
 }
 
-fn compare_quotes(cast: Cast, id: Int, model: ModelPost, quotes: [ModelQuote]) {
-  for (reader, is_author) in [(copy cast.flaggers[0], false), (copy cast.author, true)] {
+fn ModelPost.shows_quote(self, quote: ModelQuote) -> Bool {
+  if @standing() is not :visible { return false }
+  if quote.body == @body or @bodies_with(:rejected).has(quote.body) { return true }
+  not @is_in_trouble() and not quote.reply.is_in_trouble()
+}
+
+fn compare_quotes(cast: Cast, writer: TestClient, id: Int, model: ModelPost, quotes: [ModelQuote]) {
+  for (reader, name) in [
+    (copy cast.flaggers[0], "other"),
+    (copy cast.author, "ann"),
+    (copy writer, "wes"),
+  ] {
     shown = reader.send(Server.topics.thread(id, 1)).quotes
-    expect shown.keys() == quotes.map(it => it.reply_id)
-    for ModelQuote { reply_id, body } in quotes {
-      quote = shown.get(reply_id)?.quote else panic("it's listed")
-      is_shown = if is_author { not model.is_deleted } else { model.shows_quote(body) }
+    readable = quotes.filter(it => name == "wes" or it.reply.standing() is :visible)
+    expect shown.keys() == readable.map(it => it.reply_id)
+    for expected in readable {
+      quote = shown.get(expected.reply_id)?.quote else panic("it's listed")
+      is_shown = if name == "ann" { not model.is_deleted } else { model.shows_quote(expected) }
       expect quote.author == "ann" and quote.post_id == id
-      expect quote.words == if is_shown { some(Text(bodies[body])) } else { none }
-      expect quote.is_edited_since == (is_shown and body != model.body)
+      expect quote.words == if is_shown { some(Text(bodies[expected.body])) } else { none }
+      expect quote.is_edited_since == (is_shown and expected.body != model.body)
     }
   }
 }
 
-test "quotes agree with the model, through any history of the quoted post" with scenarios {
+fn compare_cases(moderator: TestClient, model: ModelPost, quotes: [ModelQuote]) {
+  for ModelQuote { reply_id, body, reply, early_case_count } in quotes {
+    was_flagged = model.cases.any(case => case.flags.any(it => it.body == body))
+    for number in 1..=reply.cases.size {
+      is_shown = not model.is_deleted or number <= early_case_count or was_flagged
+      expect moderator.send(Server.moderation.case_page(reply_id, number)).quote?.quote.words
+        == if is_shown { some(Text(bodies[body])) } else { none }
+    }
+  }
+}
+
+test "quotes agree with the model, through any history of the quoted post and its replies"
+    with scenarios {
   set_time_limit(5m)
   mix = each(mostly_flags, many_kept_edits)
   var rng = random.new(each(1..=3))
   play(() => {
     flaggers = List.filled_by(flagger_count, i => joined("member-{i}"))
     cast = Cast { author: joined("ann"), moderator: signed_in("admin"), flaggers }
+    writers_cast = Cast { ..cast, author: joined("wes") }
+    writer = writers_cast.author
     var tallies = List.filled(flagger_count, Tally {})
     for _ in 0..6 {
       id = started(cast.author, body: bodies[0])
       var model = ModelPost {}, quotes = List<ModelQuote>()
 
-      // This leaves every reply on the first page.
-      for _ in 0..29 {
-        body = if rng.below(3) == 0 { rng.below(bodies.size) } else { model.body }
-        read = PostVersion { id, wording: Wording { title: "Slugs", body: bodies[body] } }
-        status = cast.flaggers[1].post_call(Server.topics.reply(id, "Hm.", read)).status()
-        expect status == model.quote_status(body)
-        if status == 200 {
-          quotes.push(ModelQuote { reply_id: id + quotes.size + 1, body })
+      // Stopping at 29 leaves every reply on the first page.
+      for turn in 0..40 {
+        if turn < 29 {
+          body = if rng.below(3) == 0 { rng.below(bodies.size) } else { model.body }
+          read = PostVersion { id, wording: model.wording(body) }
+          status = writer.post_call(Server.topics.reply(id, bodies[0], read)).status()
+          expect status == model.quote_status(body)
+          if status == 200 {
+            quotes.push(ModelQuote { reply_id: id + quotes.size + 1, body })
+          }
+
+          take_step(cast, mix, id, edit model, edit tallies, count => rng.below(count))
+        } else if turn == 29 {
+          compare_cases(cast.moderator, model, quotes)
+          cast.author.send(Server.posts.delete(version(cast.author, id)))
+          model.is_deleted = true
+          for edit quote in quotes { quote.early_case_count = quote.reply.cases.size }
         }
 
-        take_step(cast, mix, id, edit model, edit tallies, count => rng.below(count))
-        compare_quotes(cast, id, model, quotes)
+        if edit quotes.get(rng.below(3)) is some(quote) {
+          take_step(
+            writers_cast,
+            mix,
+            quote.reply_id,
+            edit quote.reply,
+            edit tallies,
+            count => rng.below(count),
+          )
+        }
+
+        compare_quotes(cast, writer, id, model, quotes)
       }
 
-      cast.author.send(Server.posts.delete(version(cast.author, id)))
-      model.is_deleted = true
-      compare_quotes(cast, id, model, quotes)
+      compare_cases(cast.moderator, model, quotes)
     }
   })
 }

@@ -59,6 +59,22 @@ pub fn may_read_quote(quoted: Docket, body: Str, reader_id: Str) -> Bool {
   quoted.repair() is not :unreviewed and not quoted.bars_quote(body)
 }
 
+pub spec fn stands_cleared(docket: Docket, body: Str) -> Bool {
+  any case in docket.cases {
+    any flag in case.flags {
+      case.outcome_on(flag.wording) is :rejected and flag.wording.body == body
+    }
+  }
+}
+
+// No repair of it is waiting for review, and no ruling upholds a flag on it.
+pub spec fn is_blameless(docket: Docket) -> Bool {
+  every case in docket.cases {
+    not (case.number == docket.post.repaired_case and case.rulings.is_empty())
+      and every flag in case.flags { case.outcome_on(flag.wording) is not :upheld }
+  }
+}
+
 // The same for a moderator, in a case about the reply. They can read any post on its author's page
 // until it's deleted, and after that only what was flagged, unless it's their own.
 pub fn may_review_quote(quoted: Docket, body: Str, moderator_id: Str) -> Bool {
