@@ -1,11 +1,7 @@
 # Notes
 
 ## Open questions
-Each says what the forum does today, and what it could do instead.
-
-1. **Should a quote keep its words once their post is hidden, removed, swept or deleted?** It doesn't, since rule 6 and the rules for removing and deleting say that nobody else can read them. It keeps the name and the link, and says why. So someone can quote their own abuse and delete the original, and a case about that reply then lacks the words. A flag on a reply could instead count as flagging its quote too.
-2. **Should a quote keep words that their author took back after flags?** It doesn't while a repair waits for review, or while flags on those words stand upheld, since a repair or a kept edit would otherwise put them back in view. It could instead treat those like any other edit.
-3. **Should a deleted topic be listed if none of its replies can be read?** It's listed, as before, and a sweep leaves out deleted posts. So a spammer who replies to their own topic and deletes its first post still keeps a "Deleted topic" row. It could instead follow the rule for swept topics.
+None.
 
 ## Rules that always hold
 Who may see and do what:
@@ -53,6 +49,7 @@ For quotes:
 24. A reply without a quote works as it would if there were no quotes.
 25. A reply's quote is never added, replaced or dropped once it's posted.
 26. In a topic, a quote shows no words of a post that its reader can't read.
+27. Deleting a quoted post takes no words from an existing case about the reply, unless an earlier build opened it.
 
 ## Other rules
 - A flag weighs 100 × (upheld + 1) ÷ (upheld + rejected + 2), rounded down. So a newcomer's weighs 50, and nobody's reaches 100. Flags that are still waiting don't count in a record, unless their post is swept.
@@ -80,7 +77,7 @@ For quotes:
 - A reversal doesn't reach flags that were raised in the meantime. It corrects each flagger's record, and so the weight of their next flag. A flag keeps the weight that it had when it was raised, so reversing one ruling never hides or shows some other post.
 - A topic's title is part of its first post, and is hidden with it. Such a topic is only listed if it has replies. A swept topic is only listed while it has a reply that isn't deleted, removed or swept, even for its author. A hidden reply is enough.
 - A topic takes no replies, and offers no reply form, while its first post is swept or a ruling to remove it stands, whether or not that post is deleted. It opens again once neither is so. A topic that's only deleted takes replies, and a deleted post shows as deleted whatever has been ruled.
-- Deleting a post can't be undone. Nobody is shown its text again, except that moderators still see any version that was flagged.
+- Deleting a post can't be undone. Nobody is shown its text again, except that moderators still see any version that was flagged, and its quote in a case that was already open.
 - Nobody can join or be invited with a name that another member has, whatever its case or spacing, and leaving out invisible characters. An admin whom a start adds is called Admin, or else the first of Admin 2, Admin 3 and so on that's free.
 - Wherever spacing is ignored, that means any Unicode whitespace, such as a no-break space.
 - A member can write 200 posts in a day, counting topics, replies and any that they've deleted. The day ends at midnight UTC.
@@ -93,8 +90,8 @@ For quotes:
 - A quote is shown above its reply's text, in the topic and in any case about that reply, but not in My posts or on a member's page. It has the author's name, a link to their post, and the first 200 characters of its body, with "…" if there's more. It never has a title, or that post's own quote.
 - It keeps its words when the post is edited, and says "Edited since" while any of the post's body is different, even in spacing.
 - In a topic, a quote goes wherever its reply's text does. While the quoted post is hidden, removed, swept or deleted, it says so in place of the words and the mark.
-- Words that the post no longer begins with are also withheld while its repair waits for review, whichever version was flagged. So are those of a body on which a flag stands upheld, whatever its spacing or title, unless that exact body also stands cleared.
-- The quoted author still sees their own words, and so does a moderator in a case about the reply, until the quoted post is deleted. After that, only another moderator does, in such a case, and only if that body was flagged.
+- Words that the post no longer begins with are also withheld while it or the reply has a repair waiting for review, or any flag that a standing ruling upholds. They still show if that exact body stands cleared on the quoted post. Other waiting flags make no difference, even if a sweep upholds them.
+- The quoted author still sees their own words until the quoted post is deleted, and so does a moderator in a case about the reply. A case that was opened before then keeps them. A later case, or one that an earlier build opened, only has them if that body was flagged and isn't the moderator's own.
 - A flag on a reply is about that reply alone, and opens no case on the post that it quotes.
 
 ### A member's page

@@ -57,7 +57,9 @@ pub fn State.shown_quote(self, user: User, reply_id: Int) -> ShownQuote? {
     @is_faithful(shown, reply_id)
       and @posts.row(reply_id)?.quote is some(saved)
       and @docket(saved.post_id) is some(source)
-      and (shown.words is not none) == permissions.may_read_quote(source, saved.body, user.id)
+      and @docket(reply_id) is some(reply)
+      and (shown.words is not none)
+        == permissions.may_read_quote(source, reply, saved.body, user.id)
   }
 
   // A quote is no way to read a post that's out of view.
@@ -79,9 +81,10 @@ pub fn State.shown_quote(self, user: User, reply_id: Int) -> ShownQuote? {
   }
 
   quote = try @saved_quote(reply_id)
-  if permissions.readable_wording(@existing_docket(reply_id), user.id) is none { return none }
+  reply = @existing_docket(reply_id)
+  if permissions.readable_wording(reply, user.id) is none { return none }
   quoted = @existing_docket(quote.post_id)
-  is_readable = permissions.may_read_quote(quoted, quote.body, user.id)
+  is_readable = permissions.may_read_quote(quoted, reply, quote.body, user.id)
   ShownQuote(quoted, quote.body, @name_of(quoted.post.author_id), is_readable)
 }
 
@@ -273,19 +276,20 @@ pub fn State.case_quote(self, staff: Staff, key: CaseKey) -> ShownQuote? {
   claim if succeeds { (result is none) == (@posts.row(key.0)?.quote is none) }
   claim if succeeds and result is some(shown) { @is_faithful(shown, key.0) }
 
-  // It only lacks the words of a deleted post, and only has those if they were flagged.
+  // It only lacks the words of a deleted post, and has those if it's older or they were flagged.
   claim if succeeds and result is some(shown) and @docket(shown.post_id) is some(source) {
     (shown.words is not none)
       == (not source.post.is_deleted
+        or @cases.row(key)?.keeps_quote == true
         or (source.post.author_id != staff.id and any case in source.cases {
           any flag in case.flags { flag.wording.body == @posts.row(key.0)?.quote?.body }
         }))
   }
 
-  _ = @case_for(staff.id, key)
+  found = @case_for(staff.id, key)
   quote = try @saved_quote(key.0)
   quoted = @existing_docket(quote.post_id)
-  is_readable = permissions.may_review_quote(quoted, quote.body, staff.id)
+  is_readable = permissions.may_review_quote(quoted, found, quote.body, staff.id)
   ShownQuote(quoted, quote.body, @name_of(quoted.post.author_id), is_readable)
 }
 

@@ -2,7 +2,7 @@
 import ../share/terms { Reason }
 import ./case { Case, Flag, Ruling }
 import ./docket { Docket, news_in }
-import ./permissions { PostAction, may_read_quote, may_review_quote, refusal }
+import ./permissions { PostAction, is_blameless, may_review_quote, refusal, stands_cleared }
 import ./post { Wording }
 import ./shown_post { ShownPost, notice_of }
 
@@ -87,12 +87,16 @@ pub proof fn barred_texts_agree(one: Docket, other: Docket, author_id: Str, word
   }
 }
 
-// Nor can anyone learn more from which quotes of a post they may read.
+// Nor can anyone learn more from which quotes they may read. These are all that those go by.
 pub proof fn quotes_agree(one: Docket, other: Docket, reader_id: Str, body: Str) {
   require one.id == other.id and one.post == other.post and one.is_swept == other.is_swept
   require all_look_alike(one.cases, other.cases, reader_id)
-  claim may_read_quote(one, body, reader_id) == may_read_quote(other, body, reader_id)
-  claim may_review_quote(one, body, reader_id) == may_review_quote(other, body, reader_id)
+  claim stands_cleared(one, body) == stands_cleared(other, body)
+  claim is_blameless(one) == is_blameless(other)
+  claim every case: Case {
+    may_review_quote(one, case, body, reader_id) == may_review_quote(other, case, body, reader_id)
+  }
+
   claim one.standing() == other.standing()
 
   flaggers_stay_anonymous(one, other, "", reader_id)

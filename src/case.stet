@@ -30,6 +30,9 @@ pub data Case {
   number: Int = 1,  // Each post's cases are numbered from 1.
   flags: List<Flag> = [],
   rulings: List<Ruling> = [],
+
+  // Whether it's about a reply whose quoted post hadn't been deleted when the case was opened.
+  keeps_quote: Bool = false,
 }
   where every i in 0..flags.size {
     every j in 0..i { flags[i].flagger_id != flags[j].flagger_id }
@@ -128,11 +131,7 @@ pub fn Case.upholds_flag_on(self, wording: Wording) -> Bool {
   @flags.any(flag => @outcome_on(flag.wording) is :upheld and flag.wording.has_same_words(wording))
 }
 
-// This and `clears_body` take no notice of titles.
-pub fn Case.upholds_body(self, body: Str) -> Bool {
-  @flags.any(flag => @outcome_on(flag.wording) is :upheld and flag.wording.has_body_like(body))
-}
-
+// This takes no notice of titles.
 pub fn Case.clears_body(self, body: Str) -> Bool {
   @flags.any(flag => @outcome_on(flag.wording) is :rejected and flag.wording.body == body)
 }

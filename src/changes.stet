@@ -265,7 +265,9 @@ pub fn State.raise_flag(edit self, tx: Tx, seen: Seen<PostVersion>, reason: Reas
 
   record = @record_of(tx.user_id)
   number = flagged.open_case()?.number else (flagged.cases.size + 1)
-  var open = @cases.get((id, number)) else Case { number }
+  keeps_quote = flagged.post.quote is some(quote)
+    and @posts.read(quote.post_id, post => post.is_deleted) == false
+  var open = @cases.get((id, number)) else Case { number, keeps_quote }
   open.flags.push(Flag { flagger_id: tx.user_id, reason, note, wording, record, raised_at: tx.now })
   @cases.put((id, number), open)
   news_key = (flagged.post.author_id, id)
@@ -315,7 +317,7 @@ pub fn State.add_ruling(edit self, tx: Tx, seen: Seen<CaseVersion>, verdict: Ver
   claim if succeeds {
     (old @cases).row(seen_key) is some(was)
       and @cases.row(seen_key) is some(case)
-      and case.flags == was.flags
+      and case == Case { ..was, rulings: case.rulings }
       and case.rulings.last() is some(last)
       and case.rulings
         == was.rulings

@@ -87,9 +87,13 @@ pub fn Docket.bars(self, wording: Wording) -> Bool {
   @cases.any(case => case.upholds_flag_on(wording)) and not @cases.any(case => case.clears(wording))
 }
 
-// The same for a quote, which has no title.
-pub fn Docket.bars_quote(self, body: Str) -> Bool {
-  @cases.any(case => case.upholds_body(body)) and not @cases.any(case => case.clears_body(body))
+// This is for a quote, which has no title.
+pub fn Docket.clears_body(self, body: Str) -> Bool { @cases.any(case => case.clears_body(body)) }
+
+// Other waiting flags don't count, even if a sweep upholds them, since the author isn't told of
+// them.
+pub fn Docket.is_under_suspicion(self) -> Bool {
+  @repair() is :unreviewed or @cases.any(case => case.has_upheld_flag())
 }
 
 fn Docket.is_held_by(self, case: Case) -> Bool { @takes_flags(case) and case.is_heavy() }

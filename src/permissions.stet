@@ -1,5 +1,4 @@
 // What a member may see of a post and do to it. These are the decisions that access.stet enforces.
-import unicode
 import ../share/quoting { quoted_chars }
 import ../share/terms { Standing, Verdict }
 import ./case { Case }
@@ -22,41 +21,23 @@ pub fn readable_wording(docket: Docket, reader_id: Str) -> Wording? {
   }
 }
 
-// Whether they may read a quote that was taken when the post said `body`. A quote outlasts an edit,
-// but mustn't bring back the words that a repair or a kept edit did away with.
-pub fn may_read_quote(quoted: Docket, body: Str, reader_id: Str) -> Bool {
+// Whether they may read the reply's quote, which was taken when the post said `body`. A quote
+// outlasts an edit, but mustn't keep up words that flags on either post may have been about.
+pub fn may_read_quote(quoted: Docket, reply: Docket, body: Str, reader_id: Str) -> Bool {
   spec is_mine = quoted.post.author_id == reader_id
-  spec is_still_there = quoted.post.wording.body.starts_with(body.first_chars(200))
-  spec is_upheld = any case in quoted.cases {
-    any flag in case.flags {
-      case.outcome_on(flag.wording) is :upheld
-        and unicode.words(flag.wording.body) == unicode.words(body)
-    }
-  }
-
-  spec is_cleared = any case in quoted.cases {
-    any flag in case.flags {
-      case.outcome_on(flag.wording) is :rejected and flag.wording.body == body
-    }
-  }
-
-  spec awaits_review = any case in quoted.cases {
-    case.number == quoted.post.repaired_case and case.rulings.is_empty()
-  }
-
   claim if is_mine { result != quoted.post.is_deleted }
   claim if not is_mine {
     result
       == (quoted.standing() is :visible
-        and (is_still_there or (not awaits_review and (is_cleared or not is_upheld))))
+        and (quoted.post.wording.body.starts_with(body.first_chars(200))
+          or stands_cleared(quoted, body)
+          or (is_blameless(quoted) and is_blameless(reply))))
   }
 
   present = readable_wording(quoted, reader_id) else return false
   if quoted.post.author_id == reader_id { return true }
   if present.body.starts_with(body.first_chars(quoted_chars)) { return true }
-
-  // Until there's a ruling, withholding only the flagged versions would tell when the flags came.
-  quoted.repair() is not :unreviewed and not quoted.bars_quote(body)
+  quoted.clears_body(body) or not (quoted.is_under_suspicion() or reply.is_under_suspicion())
 }
 
 pub spec fn stands_cleared(docket: Docket, body: Str) -> Bool {
@@ -75,12 +56,13 @@ pub spec fn is_blameless(docket: Docket) -> Bool {
   }
 }
 
-// The same for a moderator, in a case about the reply. They can read any post on its author's page
-// until it's deleted, and after that only what was flagged, unless it's their own.
-pub fn may_review_quote(quoted: Docket, body: Str, moderator_id: Str) -> Bool {
-  if not quoted.post.is_deleted { return true }
+// Whether a moderator may read it, in a case about the reply. They can read any post on its
+// author's page until it's deleted. After that they get what the case already had, and what was
+// flagged, unless it's their own.
+pub fn may_review_quote(quoted: Docket, case: Case, body: Str, moderator_id: Str) -> Bool {
+  if not quoted.post.is_deleted or case.keeps_quote { return true }
   quoted.post.author_id != moderator_id
-    and quoted.cases.any(case => case.flags.any(flag => flag.wording.body == body))
+    and quoted.cases.any(other => other.flags.any(flag => flag.wording.body == body))
 }
 
 pub type PostAction = revise | repair | delete | flag

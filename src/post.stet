@@ -31,10 +31,6 @@ pub fn Wording.has_same_words(self, other: Wording) -> Bool {
     and unicode.words(@body) == unicode.words(other.body)
 }
 
-pub fn Wording.has_body_like(self, body: Str) -> Bool {
-  unicode.words(@body) == unicode.words(body)
-}
-
 pub fn one_line(text: Str) -> Text { unicode.words(text).join(" ") }
 
 pub data Topic { board: Board, last_post_id: Int }

@@ -50,7 +50,7 @@ pub fn quote_names_no_flagger(
   claim result
 
   if one.docket(reply_id) is some(found) and other.docket(reply_id) is some(other_found) {
-    proof anonymity.flaggers_stay_anonymous(found, other_found, "", user.id)
+    proof anonymity.quotes_agree(found, other_found, user.id, "")
   }
 
   if one.saved_quote(reply_id) is some(quote)

@@ -167,6 +167,19 @@ pub State is saved_state.Stored {
       tx.keeps_rule("only a visible text that isn't cleared takes flags", flags_in_view)
     proved require kept_in_view
 
+    quote_stays = cases.all_changes(before.cases, (key, old_case, new_case) => {
+      case = new_case else return true
+      if old_case is some(was) { return case.keeps_quote == was.keeps_quote }
+      quote = before.posts.get(key.0)?.quote else return not case.keeps_quote
+      case.keeps_quote == (before.posts.get(quote.post_id)?.is_deleted == false)
+    })
+
+    kept_quote = tx.keeps_rule(
+      "a case keeps its reply's quote just if it was opened before that post was deleted",
+      quote_stays,
+    )
+    proved require kept_quote
+
     fair_rulings = cases.all_changes(before.cases, (key, old_case, new_case) => {
       case = new_case else return true
       every i in (old_case?.rulings.size else 0)..case.rulings.size {

@@ -141,6 +141,9 @@ test "a quote's words go and come back with its post, and its author keeps them 
   })
 }
 
+const withheld =
+  "The quoted words are withheld, since that post has changed, and it or this reply was flagged."
+
 fn expect_quote(readers: [TestClient], texts: List<Text>) {
   for reader in readers {
     tab = reader.open_tab("/topics/1")
@@ -154,7 +157,6 @@ test "a repair doesn't bring back a quote of the hidden words, unless they're cl
     with test_tabs {
   play(() => {
     (ann, crowd, mo) = (joined("ann"), three_newcomers(), signed_in("admin"))
-    withheld = "The quoted words aren't shown, since that post was flagged and then changed."
     _ = answer(crowd[0], started(ann, body: "You idiot."))
     all_flag(crowd, 1)
     repair_to(ann, 1, "I disagree.")
@@ -168,19 +170,25 @@ test "a repair doesn't bring back a quote of the hidden words, unless they're cl
   })
 }
 
-test "a kept edit withholds quotes of the upheld body, however spaced or titled, and no others" {
+test "a kept edit withholds quotes of each earlier body, apart from one that stands cleared" {
   play(() => {
     (ann, bo, mo) = (joined("ann"), joined("bo"), signed_in("admin"))
     _ = answer(bo, started(ann, body: "Try beer traps."))
-    revise_to(ann, 1, "You  idiot.")
-    _ = answer(bo, 1)
+    flag(bo, 1)
+    rule_on(mo, 1, :clear)
+    for body in [Body("You  idiot."), Body("Try  beer traps.")] {
+      revise_to(ann, 1, body)
+      _ = answer(bo, 1)
+    }
+
     was = as_read(ann, 1).wording
     _ = ann.send(Server.posts.revise(1, Edit.of(was, Wording { title: "Bo", body: "You idiot." })))
     flag(bo, 1)
     revise_to(ann, 1, "I disagree.")
     expect quote_on(bo, 3)?.words == "You  idiot."
-    rule_on(mo, 1, :keep_edit)
-    expect quote_on(bo, 2)?.words == "Try beer traps." and quote_on(bo, 3)?.words is none
+    rule_on(mo, 1, :keep_edit, number: 2)
+    expect quote_on(bo, 2)?.words == "Try beer traps."
+    expect quote_on(bo, 3)?.words is none and quote_on(bo, 4)?.words is none
   })
 }
 
@@ -347,16 +355,21 @@ test "a case about a reply shows its quote, and the quoted post has no case" wit
     ann.send(Server.posts.delete(version(ann, 1)))
     tab.reload()
     expect tab.texts(exhibit)
-      == ["ann wrote", "The quoted post was deleted by its author.", "Only a fool would."]
+      == ["ann wrote", "Edited since", "I grow leeks.", "Only a fool would."]
   })
 }
 
-test "a case has a hidden post's words, and a deleted one's only if another member's were flagged" {
+test "a case has a hidden post's words, and a later one only another member's flagged ones"
+    with test_tabs {
   play(() => {
     (ann, crowd, mo) = (invited("ann", :moderator).0, three_newcomers(), signed_in("admin"))
     flag_reply(crowd[1], answer(crowd[0], started(ann, body: "I live at Elm Farm.")))
     revise_to(ann, 1, "You idiot.")
     flag_reply(crowd[1], answer(crowd[0], 1))
+    late = answer(crowd[0], 1)
+    revise_to(ann, 1, "I live at Oak Farm.")
+    unflagged = answer(crowd[0], 1)
+    revise_to(ann, 1, "You idiot.")
     all_flag(crowd, 1)
     for moderator in [copy ann, copy mo] {
       expect in_case(moderator, 2)?.words == "I live at Elm Farm."
@@ -364,8 +377,11 @@ test "a case has a hidden post's words, and a deleted one's only if another memb
     }
 
     ann.send(Server.posts.delete(version(ann, 1)))
-    expect in_case(mo, 2)?.words is none and in_case(mo, 3)?.words == "You idiot."
-    expect in_case(ann, 2)?.words is none and in_case(ann, 3)?.words is none
+    for id in [late, unflagged] { flag_reply(crowd[1], id) }
+    expect in_case(mo, unflagged)?.words is none and in_case(mo, late)?.words == "You idiot."
+    expect in_case(ann, unflagged)?.words is none and in_case(ann, late)?.words is none
+    expect mo.open_tab("/cases/{unflagged}/1").texts(css(".exhibit .quote p"))
+      == ["The quoted post was deleted by its author."]
   })
 }
 
@@ -373,7 +389,8 @@ test "a case has a hidden post's words, and a deleted one's only if another memb
 
 const address: Body = "Bo lives at 4 Elm St."
 
-test "a reply's repair doesn't bring back a quote that its post has dropped, unless it's cleared" {
+test "a reply's repair doesn't bring back a quote that its post has dropped, unless it's cleared"
+    with test_tabs {
   play(() => {
     (ann, crowd, mo) = (joined("ann"), three_newcomers(), signed_in("admin"))
     _ = answer(ann, started(ann, body: address), "So true.")
@@ -385,8 +402,10 @@ test "a reply's repair doesn't bring back a quote that its post has dropped, unl
       if stage == "kept" { rule_on(mo, 2, :keep_edit) }
       if stage == "cleared" { reverse_to(mo, 2, :clear) }
       expect as_read(crowd[0], 2).wording.body == "Very true."
-      expect quote_on(crowd[0], 2)?.words
-        == if stage == "cleared" { some(Text(address)) } else { none }
+      expect_quote(
+        [crowd[0]],
+        if stage == "cleared" { ["Edited since", address] } else { [withheld] },
+      )
       expect quote_on(ann, 2)?.words == address and in_case(mo, 2)?.words == address
     }
   })
@@ -427,5 +446,18 @@ test "a case keeps its quote's words if it was opened before their post was dele
         expect quote_on(reader, id) is some(quote) and quote.words is none
       }
     }
+  })
+}
+
+test "a quote doesn't tell a reply's author of a waiting flag, even once a sweep upholds it" {
+  play(() => {
+    (ann, (sam, sam_id), mo) = (joined("ann"), invited("sam"), signed_in("admin"))
+    _ = answer(sam, started(ann, body: address))
+    revise_to(ann, 1, "Hello")
+    flag_reply(joined("bo"), 2)
+    expect quote_on(sam, 2)?.words == address
+    suspend_by(mo, sam_id)
+    _ = sweep_by(mo, sam_id)
+    expect quote_on(sam, 2)?.words == address
   })
 }

@@ -229,6 +229,20 @@ test "a quote is what a visible post in its topic said at the time, and never ch
   }) == rule
 }
 
+test "a case keeps its reply's quote just if it was opened before that post was deleted" {
+  rule = "a case keeps its reply's quote just if it was opened before that post was deleted"
+  (post_id, keeps_quote) = (each(1, 4), each(false, true))
+  var before = sample_state()
+  before.posts.insert(new_id, Post { ..post_by("bo"), quote: Quote { post_id, body: rude.body } })
+  before.news_read.insert(("bo", new_id), 0)
+  broken = broken_by(before, saved_state.fake_tx("ed", Moment.epoch(), 0), current => {
+    current.cases.insert((new_id, 1), Case { flags: [flag_by("ed")], keeps_quote })
+  })
+
+  expect if keeps_quote == (post_id == 1) { broken is none } else { broken == rule }
+  expect try_case("mo", 1, moderator, case => { case.keeps_quote = true }) == rule
+}
+
 test "nobody writes more than 200 posts in a day" {
   rule = "nobody writes more than 200 posts in a day"
   count = each(200, 201)

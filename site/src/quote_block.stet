@@ -21,5 +21,5 @@ table why_withheld(standing: Standing) -> Str {
   :deleted => "The quoted post was deleted by its author."
   :removed => "The quoted post was removed by a moderator."
   :hidden  => "The quoted post is hidden until a moderator reviews it."
-  :visible => "The quoted words aren't shown, since that post was flagged and then changed."
+  :visible => "The quoted words are withheld, since that post has changed, and it or this reply was flagged."
 }
