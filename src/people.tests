@@ -1,10 +1,13 @@
 import test_tabs { open_tab }
 import server/scenarios { TestClient, anonymous, checkpoint, start }
 import ./account { mailed_code, signed_in }
+import ./history { StepNote }
 import ./main { play }
 import ./people
 import ./reset
 import ./roles { Role }
+import ./suspensions
+import ./topics { invisibles }
 
 // Returns someone whom the admin has invited, and their account's id.
 pub fn invited(name: Str, role: Role = :member) -> (TestClient, Text) {
@@ -86,5 +89,21 @@ test "nobody passes for another member by adding what can't be seen" with scenar
     name: UserName = each("Admin\u{200b}", "Ad\u{ad}min", "Admin\u{0}")
     expect admin.send(Server.people.invite(name, "bo@example.com", :member)) fails e
       and e.message == "Another member has that name."
+  })
+}
+
+test "an invisible name or note is refused, and a blank Braille cell is a space"
+    with scenarios, test_tabs {
+  play(() => {
+    ((_, ann_id), admin, blank) = (invited("ann"), signed_in("admin"), invisibles[each(0..4)])
+    office = admin.open_tab("/people")
+    office.type("Their name", blank)
+    office.type("Their email", "bo@example.com")
+    office.click("Invite")
+    expect office.is_visible("Enter a name of up to 100 characters.")
+    expect admin.send(Server.people.invite("ann\u{2800}", "bo@example.com", :member)) fails e
+      and e.message == "Another member has that name."
+    expect admin.send(Server.suspensions.suspend(ann_id, :day, StepNote(blank))) fails e
+      and e.message == "Write a note of up to 500 characters."
   })
 }

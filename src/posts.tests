@@ -363,3 +363,39 @@ test "an old post with news leads the first page, until it's repaired" {
     expect ann.send(Server.posts.mine(none)).posts[0].post.id == 22
   })
 }
+
+// ## Invisible characters
+
+test "a repair that only adds an invisible character is refused, and isn't used up" {
+  play(() => {
+    ann = joined("ann")
+    all_flag(three_newcomers(), started(ann))
+    expect repair_to(ann, 1, "You fool.\u{200b}") fails e and e.message.contains("has to change")
+    repair_to(ann, 1, "Sorry.")
+  })
+}
+
+test "invisible characters don't put upheld text back" {
+  play(() => {
+    (ann, mo) = (joined("ann"), signed_in("admin"))
+    flag(joined("bo"), started(ann))
+    revise_to(ann, 1, "Sorry.")
+    rule_on(mo, 1, :keep_edit)
+    expect revise_to(ann, 1, each("You fo\u{200b}ol.", "You\u{2800}fool.")) fails e
+      and e.message == cant_put_back
+  })
+}
+
+test "invisible characters are saved as typed, and a clearing doesn't cover another spelling"
+    with test_tabs {
+  play(() => {
+    (ann, bo) = (joined("ann"), joined("bo"))
+    farmer: Body = "I'm a \u{1f469}\u{200d}\u{1f33e}"
+    flag(bo, started(ann, body: farmer))
+    expect seen_by(bo, 1).wording?.body == farmer
+    expect bo.open_tab("/").texts(css(".excerpt")) == [Text(farmer)]
+    rule_on(signed_in("admin"), 1, :clear)
+    revise_to(ann, 1, "I'm a \u{1f469}\u{1f33e}")
+    expect not seen_by(bo, 1).is_cleared
+  })
+}

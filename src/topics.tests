@@ -244,3 +244,38 @@ test "nobody quotes a post that's out of view, even if they wrote it" {
     }
   })
 }
+
+// ## Invisible characters
+
+pub const invisibles: List<Text> = ["\u{200b}", "\u{ad}", "\u{2060}", "\u{2800}"]
+
+test "a title or a reply of invisible characters is refused" with test_tabs {
+  play(() => {
+    (ann, blank) = (joined("ann"), invisibles[each(0..4)])
+    tab = ann.open_tab("/new")
+    tab.type("Title", blank)
+    tab.type("Your post", "Bo is a thief.")
+    tab.click("Post topic")
+    expect tab.is_visible("Enter a title of up to 120 characters.")
+    tab.type("Title", "Slugs")
+    tab.click("Post topic")
+    tab.type("Your reply", blank)
+    tab.click("Post reply")
+    expect tab.is_visible("Write something, in up to 5,000 characters.")
+
+    tab.click("Edit")
+    tab.type("Title", blank)
+    tab.click("Save")
+    expect tab.is_visible("Enter a title of up to 120 characters.")
+    expect titles(ann) == ["Slugs"] and ann.send(Server.topics.thread(1, 1)).posts.size == 1
+  })
+}
+
+test "clicking a topic's excerpt opens it" with test_tabs {
+  play(() => {
+    _ = started(joined("ann"), body: "Bo is a thief.")
+    tab = joined("bo").open_tab("/")
+    tab.click(css(".excerpt a"))
+    expect tab.address() == "/topics/1" and tab.is_visible("Flag")
+  })
+}
