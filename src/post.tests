@@ -1,10 +1,16 @@
 // These build each text from its words, so they know the answer without splitting anything.
 
-// All of Unicode's White_Space.
+// All of Unicode's White_Space, and the blank Braille cell.
 const spaces: List<Text> = [
   "\t", "\n", "\u{b}", "\u{c}", "\r", " ", "\u{85}", "\u{a0}", "\u{1680}", "\u{2000}", "\u{2001}",
   "\u{2002}", "\u{2003}", "\u{2004}", "\u{2005}", "\u{2006}", "\u{2007}", "\u{2008}", "\u{2009}",
-  "\u{200a}", "\u{2028}", "\u{2029}", "\u{202f}", "\u{205f}", "\u{3000}",
+  "\u{200a}", "\u{2028}", "\u{2029}", "\u{202f}", "\u{205f}", "\u{3000}", "\u{2800}",
+]
+
+// Some of its default-ignorable characters, of each kind.
+const unseen: List<Text> = [
+  "\u{ad}", "\u{34f}", "\u{115f}", "\u{200b}", "\u{200d}", "\u{202e}", "\u{2060}", "\u{3164}",
+  "\u{fe0f}", "\u{feff}", "\u{e0041}",
 ]
 
 // With so few, two texts often match, or would if case or the breaks between words were ignored.
@@ -18,9 +24,12 @@ table Word | letters: Str {
 type Words = List<Word> where 1 <= it.size <= 3
 type Gaps = List<u8> where it.size <= 3
 
+// The gaps also choose invisible characters, which go before each letter and each run of spaces.
 fn spaced(words: Words, gaps: Gaps) -> Text {
-  run = gaps.map(gap => spaces[Int(gap) % spaces.size]).join("")
-  "{run}{words.map(word => Text(word.letters)).join(if run.is_empty() { " " } else { run })}{run}"
+  hidden = gaps.map(gap => unseen[Int(gap) % unseen.size]).join("")
+  run = hidden + gaps.map(gap => spaces[Int(gap) % spaces.size]).join("")
+  padded = words.map(word => word.letters.chars.map(letter => "{hidden}{letter}").join(""))
+  "{run}{padded.join(if run.is_empty() { " " } else { run })}{run}"
 }
 
 fn written(title: Words, body: Words, gaps: Gaps) -> Wording {

@@ -21,6 +21,10 @@ pub State is saved_state.Stored {
     )
     tx.guard_rule("nobody is given a name that another member has", names_differ)
 
+    names_show =
+      names.all_new_values(before.names, name => name, name => not spacing.is_blank(name))
+    tx.guard_rule("nobody is given a blank name", names_show)
+
     only_own_posts = posts.all_old_rows(before.posts, post => post.author_id == tx.user_id)
       and posts.all_new_values(before.posts, post => post.author_id, id => id == tx.user_id)
     kept_own_posts = tx.keeps_rule("only its author writes or changes a post", only_own_posts)
@@ -310,6 +314,30 @@ pub State is saved_state.Stored {
 
     kept_waiting = tx.keeps_rule("a swept post's waiting cases don't change", stays_waiting)
     proved require kept_waiting
+
+    posts_show = posts.all_new_values(
+      before.posts,
+      post => post.wording,
+      wording => {
+        not spacing.is_blank(wording.body)
+          and (wording.title is not some(title) or not spacing.is_blank(title))
+      },
+    )
+
+    kept_posts_showing = tx.keeps_rule("no post is given a blank title or body", posts_show)
+    proved require kept_posts_showing
+
+    notes_show = histories.all_changes(before.histories, (_, _, new_history) => {
+      new_history?.steps.last() is not some(step) or not spacing.is_blank(step.note)
+    })
+      and cases.all_changes(before.cases, (_, old_case, new_case) => {
+        was = old_case else return true
+        if was.rulings.is_empty() or new_case?.rulings.size == was.rulings.size { return true }
+        new_case?.rulings.last() is some(reversal) and not spacing.is_blank(reversal.note)
+      })
+
+    kept_notes_showing = tx.keeps_rule("no step or reversal has a blank note", notes_show)
+    proved require kept_notes_showing
 
     // Only a post's last case can be open, so this leaves a flag just one case to join.
     joins_open_case = cases.all_changes(before.cases, (key, old_case, new_case) => {

@@ -19,6 +19,7 @@ import server/store
 import ../share/boards { Board }
 import ../share/measures { Span, Term }
 import ../share/quoting
+import ../share/spacing
 import ../share/terms { FlagOutcome, Reason, Verdict }
 import ../share/weights { Record, max_waiting_flags }
 import ./anonymity

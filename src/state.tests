@@ -107,7 +107,7 @@ fn try_keeping_later(first_ruled: Wording, present: Wording, kept_texts: List<Wo
   _ = before.posts.update(2, post => { post.wording = present })
   first = Ruling { ..ruling(:clear), wording: first_ruled }
   _ = before.cases.update((2, 1), case => case.rulings.push(first))
-  made = Ruling { ..ruling(:keep_edit), kept_texts, wording: present }
+  made = Ruling { ..ruling(:keep_edit), kept_texts, wording: present, note: "Oops." }
   broken_by(before, saved_state.fake_tx("mo", Moment.epoch(), moderator), current => {
     _ = current.cases.update((2, 1), case => case.rulings.push(made))
   })
@@ -487,4 +487,23 @@ test "a swept post's waiting cases don't change, and its topic takes no reply" {
 
   expect try_later("bo", current => current.posts.insert(new_id, post_by("bo")))
     == "a topic takes no reply while its first post is swept, or a ruling to remove it stands"
+}
+
+// ## Blank text
+
+const blank = "\u{ad}\u{2800}"
+
+test "no name, title, body or required note is blank" {
+  expect try_names("Ann", blank) == "nobody is given a blank name"
+
+  wording = each(Wording { ..rude, title: blank }, Wording { ..rude, body: blank })
+  expect try_new_post("bo", Post { ..post_by("bo"), wording })
+    == "no post is given a blank title or body"
+  expect try_edit(1, blank) == "no post is given a blank title or body"
+
+  rule = "no step or reversal has a blank note"
+  lifting = Step { ..step(:lifting), note: blank }
+  expect try_later("mo", moderator, current => push_step(edit current, "ed", lifting)) == rule
+  reversal = Ruling { ..ruling(:remove), note: blank }
+  expect try_case("mo", 6, moderator, case => case.rulings.push(reversal)) == rule
 }
