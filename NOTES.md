@@ -79,7 +79,8 @@ For quotes:
 - A topic takes no replies, and offers no reply form, while its first post is swept or a ruling to remove it stands, whether or not that post is deleted. It opens again once neither is so. A topic that's only deleted takes replies, and a deleted post shows as deleted whatever has been ruled.
 - Deleting a post can't be undone. Nobody is shown its text again, except that moderators still see any version that was flagged, and its quote in a case that was already open.
 - Nobody can join or be invited with a name that another member has, whatever its case or spacing, and leaving out invisible characters. An admin whom a start adds is called Admin, or else the first of Admin 2, Admin 3 and so on that's free.
-- Wherever spacing is ignored, that means any Unicode whitespace, such as a no-break space.
+- Wherever blank text is refused or spacing is ignored, Unicode's default-ignorable characters are left out, and any Unicode whitespace or the blank Braille cell (U+2800) is a space. That covers titles, posts, notes, names and search. Text is still saved as typed, and clearing is exact.
+- A blank text that's already saved stays, but an edit of such a post has to fill it in. A topic opens from its excerpt as well as its title.
 - A member can write 200 posts in a day, counting topics, replies and any that they've deleted. The day ends at midnight UTC.
 - A title has up to 120 characters, a post 5,000 and a note 500. Search looks at each topic's title and first post.
 

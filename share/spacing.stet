@@ -16,6 +16,9 @@ pub fn drawn(text: Str) -> Text {
   kept
 }
 
+// Two texts differ only in spacing just if this gives the same for both.
+pub fn squeezed(text: Str) -> Text { unicode.words(drawn(text)).join(" ") }
+
 pub fn is_blank(text: Str) -> Bool {
   text.chars.all(char => is_space(char) or unicode.is_default_ignorable(char))
 }

@@ -54,6 +54,7 @@ textarea.tall { min-height: 12rem }
 .topics h2 a { color: inherit; text-decoration: none }
 .topics h2 a:hover { color: var(--primary-text); text-decoration: underline }
 .excerpt { margin-block: .15rem .5rem; color: var(--muted-foreground); overflow-wrap: anywhere }
+.excerpt a { display: block; color: inherit; text-decoration: none }
 
 /* Posts */
 .post { display: grid; grid-template-columns: minmax(0, 1fr); gap: .75rem; scroll-margin-top: 5rem }

@@ -95,8 +95,21 @@ pub fn Case.texts_to_keep(self, present: Wording) -> List<Wording> {
 
 // Keeping an edit mustn't leave the post saying something whose flags it upholds.
 pub fn Case.can_keep(self, present: Wording) -> Bool {
+  claim result == is_keepable(self, present)
+
   kept = @texts_to_keep(present)
   @flags.all(flag => kept.has(flag.wording) or not flag.wording.has_same_words(present))
+}
+
+// Each flag on the present words would be rejected.
+pub spec fn is_keepable(case: Case, present: Wording) -> Bool {
+  first_ruled = case.rulings.first()?.wording else present
+  every flag in case.flags {
+    if flag.wording.has_same_words(present) {
+      flag.wording.has_same_words(first_ruled)
+        and any other in case.flags { not other.wording.has_same_words(first_ruled) }
+    }
+  }
 }
 
 pub fn Case.flagged_texts(self) -> List<Wording> {

@@ -5,6 +5,10 @@ const max_daily_posts = 200
 
 // Posts show only a name, so a second member with the same one could get the first into trouble.
 pub fn State.give_name(edit self, member_id: Str, name: UserName) {
+  if spacing.is_blank(name) {
+    fail error.with_field(error.bad_request("Enter a name of up to 100 characters."), "name")
+  }
+
   if @names.all_with_key(it => it.name, name_key(name)).keys().any(id => id != member_id) {
     fail error.with_field(error.bad_request("Another member has that name."), "name")
   }
@@ -25,7 +29,7 @@ pub fn State.free_admin_name(self) -> UserName {
 
 // Returns the topic's id, which is also its first post's.
 pub fn State.start_topic(edit self, tx: Tx, board: Board, wording: Wording) -> Int {
-  claim succeeds == (old self).may_post(tx)
+  claim succeeds == ((old self).may_post(tx) and not wording.has_blank_part())
   claim if succeeds {
     @posts.row(result)?.wording == wording and @topics.row(result)?.board == board
   }
@@ -42,6 +46,7 @@ pub fn State.add_reply(edit self, tx: Tx, topic_id: Int, body: Body, quoted: Pos
   claim if (old @topics).has(topic_id)
       and not is_removed
       and is_quotable
+      and not spacing.is_blank(body)
       and (old self).may_post(tx) {
     succeeds
   }
@@ -94,6 +99,7 @@ spec fn State.may_quote(self, topic_id: Int, seen: PostVersion) -> Bool {
 
 // Posts stay in memory for good, so without a limit one member could fill it in seconds.
 fn State.add_post(edit self, tx: Tx, replies_to: Int?, wording: Wording, quote: Quote?) -> Int {
+  wording.check_not_blank()
   @check_not_suspended(tx)
   if @posts_today(tx) >= max_daily_posts {
     fail calls.forbidden(
@@ -180,7 +186,7 @@ spec fn State.typed(self, id: Int, change: Edit<Wording>) -> Wording? {
   if change.over(post.wording) returns wording { wording } else { none }
 }
 
-// The same, if they may make that change and the text isn't barred.
+// The same, if they may make that change and the text isn't blank or barred.
 spec fn State.fair_edit(
   self,
   user_id: Str,
@@ -191,6 +197,7 @@ spec fn State.fair_edit(
   (found, wording) = (try @docket(id), try @typed(id, change))
   is_fair = permissions.refusal(found, user_id, action) is none
     and (wording.title is none) == (found.post.wording.title is none)
+    and not wording.has_blank_part()
     and not found.bars(wording)
   if is_fair { wording } else { none }
 }
@@ -202,7 +209,9 @@ fn reworded(edited: Docket, change: Edit<Wording>) -> Wording {
     fail calls.invalid("A topic needs a title, and a reply can't have one.")
   }
 
-  if wording != saved and edited.bars(wording) {
+  if wording == saved { return wording }
+  wording.check_not_blank()
+  if edited.bars(wording) {
     fail calls.invalid("A moderator upheld flags on that text, so it can't be put back.")
   }
 
@@ -296,9 +305,7 @@ pub fn State.add_ruling(edit self, tx: Tx, seen: Seen<CaseVersion>, verdict: Ver
       and found.post.author_id != tx.user_id
       and seen.value == CaseVersion(found, was)
       and (verdict is not :keep_edit
-        or (not found.post.is_deleted and every flag in was.flags {
-          loses_to_edit(flag, was, found.post) or not is_respacing(flag.wording, found.post.wording)
-        }))
+        or (not found.post.is_deleted and is_keepable(was, found.post.wording)))
       and not (found.is_swept and was.rulings.is_empty())
       and was.verdict() != verdict {
     succeeds

@@ -27,6 +27,19 @@ test "a case that an earlier build ruled on is reversed by its post's present te
   expect forum.record_of("bo").upheld == 1 and forum.record_of("cy").rejected == 1
 }
 
+test "a saved post with an invisible title can be flagged, and an edit has to retitle it" {
+  untitled = Wording { ..rude, title: "\u{200b}" }
+  var forum = State {}
+  forum.posts.insert(1, Post { ..post_by("ann"), wording: untitled })
+  forum.raise_flag(tx_of("bo"), Seen.of(PostVersion { id: 1, wording: untitled }), :spam, "")
+  expect forum.revise_post(tx_of("ann"), 1, Edit.of(untitled, untitled)) == untitled
+  reworded = Wording { ..untitled, body: polite.body }
+  expect forum.revise_post(tx_of("ann"), 1, Edit.of(untitled, reworded)) fails e
+    and "{e}".contains("Enter a title")
+  retitled = Wording { ..reworded, title: "Slugs" }
+  expect forum.revise_post(tx_of("ann"), 1, Edit.of(untitled, retitled)) == retitled
+}
+
 // ## Reversals
 
 table Saying | body: Body {

@@ -2,6 +2,7 @@
 import unicode
 import ../share/measures { Span }
 
+// Saved notes may have only invisible characters, so `add_step` refuses a new one that does.
 pub type StepNote = Text
   where not unicode.trim(it).is_empty() and it.char_count() <= 500,
     "Write a note of up to 500 characters."

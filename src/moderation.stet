@@ -1,6 +1,7 @@
 // The moderators' queue, and their rulings.
 import calls { Seen }
 import server/backend { Staff, Tx, User }
+import ../share/spacing
 import ../share/terms { Reason, Standing, Verdict }
 import ../share/weights { RoughWeight }
 import ./case { Note }
@@ -108,7 +109,7 @@ export mutation reverse(
   note: Note,
 ) {
   if seen.value.ruling_count == 0 { fail calls.invalid("This case has no ruling to reverse.") }
-  if note.is_blank() {
+  if spacing.is_blank(note) {
     fail calls.invalid("Say why you're reversing the ruling.", field: "note")
   }
 

@@ -246,7 +246,7 @@ test "a reversal needs a ruling to reverse, another verdict and a reason" {
     expect reverse_to(mo, 1, :clear) fails e and e.message == "That's already the ruling."
     expect rule_on(mo, 1, :remove) fails e and e.message.contains("already been ruled on")
     seen = Seen.of(file_on(mo, 1).version)
-    expect mo.send(Server.moderation.reverse(seen, :remove, " ")) fails e
+    expect mo.send(Server.moderation.reverse(seen, :remove, each(" ", "\u{ad}\u{2800}"))) fails e
       and e.message.starts_with("Say why")
     expect bo.send(Server.moderation.reverse(seen, :remove, "I was right.")) fails e
       and e.kind is :forbidden

@@ -1,11 +1,14 @@
 // Posts and topics, as they're saved.
+import calls
 import unicode
 import ../share/boards { Board }
+import ../share/spacing
 
 const excerpt_bytes = 160
 const quick_edits = 10
 
-// A form shows the message that follows each `where`.
+// A form shows the message that follows each `where`. These let invisible characters pass for text,
+// since saved posts may have only those, so a new text also has to pass `check_not_blank`.
 pub type Title = Text
   where not unicode.trim(it).is_empty() and it.char_count() <= 120,
     "Enter a title of up to 120 characters."
@@ -22,16 +25,30 @@ pub fn Wording.whole_text(self) -> Text { "{@title else ""} {@body}" }
 
 // The start of the body, on one line.
 pub fn Wording.excerpt(self) -> Text {
-  line = one_line(@body)
+  line = unicode.words(@body).join(" ")
   if line.size <= excerpt_bytes { line } else { "{line.first_bytes(excerpt_bytes).trim()}…" }
 }
 
 pub fn Wording.has_same_words(self, other: Wording) -> Bool {
-  unicode.words(@title else "") == unicode.words(other.title else "")
-    and unicode.words(@body) == unicode.words(other.body)
+  spacing.squeezed(@title else "") == spacing.squeezed(other.title else "")
+    and spacing.squeezed(@body) == spacing.squeezed(other.body)
 }
 
-pub fn one_line(text: Str) -> Text { unicode.words(text).join(" ") }
+pub fn Wording.check_not_blank(self) {
+  claim fails == @has_blank_part()
+
+  if @title is some(title) and spacing.is_blank(title) {
+    fail calls.invalid("Enter a title of up to 120 characters.", field: "title")
+  }
+
+  if spacing.is_blank(@body) {
+    fail calls.invalid("Write something, in up to 5,000 characters.", field: "body")
+  }
+}
+
+pub spec fn Wording.has_blank_part(self) -> Bool {
+  spacing.is_blank(@body) or (@title is some(title) and spacing.is_blank(title))
+}
 
 pub data Topic { board: Board, last_post_id: Int }
 

@@ -394,8 +394,8 @@ pub State is saved_state.Stored {
 
 // This is kept apart from the mutations' `has_same_words`, so that a slip there breaks a proof.
 fn is_respacing(one: Wording, other: Wording) -> Bool {
-  unicode.words(one.title else "") == unicode.words(other.title else "")
-    and unicode.words(one.body) == unicode.words(other.body)
+  spacing.squeezed(one.title else "") == spacing.squeezed(other.title else "")
+    and spacing.squeezed(one.body) == spacing.squeezed(other.body)
 }
 
 fn is_true_repair(was: Docket, repaired: Post) -> Bool {

@@ -23,13 +23,13 @@ import ../share/spacing
 import ../share/terms { FlagOutcome, Reason, Verdict }
 import ../share/weights { Record, max_waiting_flags }
 import ./anonymity
-import ./case { Case, CaseStatus, Flag, Note, Ruling, record_from }
+import ./case { Case, CaseStatus, Flag, Note, Ruling, is_keepable, record_from }
 import ./case_file { CaseFile, CaseVersion }
 import ./docket { Docket, news_in }
 import ./history { History, Measure, Step, StepNote, Suspension }
 import ./member_post { MemberPost }
 import ./permissions { PostAction }
-import ./post { Body, Post, Quote, Revisions, Topic, Wording, one_line }
+import ./post { Body, Post, Quote, Revisions, Topic, Wording }
 import ./roles { Role }
 import ./shown_post { PostVersion, ShownPost }
 import ./shown_quote { ShownQuote }
@@ -65,15 +65,14 @@ pub NameIndexes is store.Indexes<Text, UserName> {
   fn add_keys(edit self, _id: Text, name: UserName) { @name.add(name_key(name)) }
 }
 
-// A page draws any run of spaces as one, and some characters as nothing.
+// A page draws control characters as nothing too.
 fn name_key(name: Str) -> Text {
-  var drawn = ""
+  var kept = ""
   for char in name.chars {
-    is_control = unicode.category(char) is :control and not char.is_space()
-    if not is_control and not unicode.is_default_ignorable(char) { drawn.push_char(char) }
+    if unicode.category(char) is not :control or char.is_space() { kept.push_char(char) }
   }
 
-  unicode.name_key(one_line(drawn))
+  unicode.name_key(spacing.squeezed(kept))
 }
 
 pub data TopicIndexes { last_post: store.Index<Int> }

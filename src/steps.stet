@@ -2,7 +2,10 @@
 part of state
 
 pub fn State.suspend(edit self, tx: Tx, member_id: Str, term: Term, note: StepNote) {
-  claim succeeds == (tx.members.get(member_id) is some(member) and member.role < 1)
+  claim succeeds
+    == (tx.members.get(member_id) is some(member)
+      and member.role < 1
+      and not spacing.is_blank(note))
   claim if succeeds {
     every now: Moment {
       (@suspension_of(member_id, now) is not none) == (now < tx.now + term.length)
@@ -99,6 +102,7 @@ pub fn State.restore(
 ) {
   claim succeeds
     == (member_id != tx.user_id
+      and not spacing.is_blank(note)
       and any id: Int { (old self).is_chosen(id, member_id, sweep_number, post_id) })
   claim if succeeds {
     every id: Int {
@@ -139,6 +143,10 @@ spec fn State.is_chosen(self, id: Int, member_id: Str, sweep_number: Int, post_i
 
 // Returns the step's number.
 fn State.add_step(edit self, tx: Tx, member_id: Str, measure: Measure, note: StepNote) -> Int {
+  if spacing.is_blank(note) {
+    fail calls.invalid("Write a note of up to 500 characters.", field: "note")
+  }
+
   var history = @histories.get(member_id) else History {}
   number = history.steps.size
   history.steps.push(Step { moderator_id: tx.user_id, measure, note, taken_at: tx.now })

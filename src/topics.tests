@@ -36,6 +36,7 @@ test "topics are found by their board, and by words in their first post" {
     expect titles(ann, "FREE") == ["Free seeds?", "Café tables"]
     expect titles(ann, "collect cafe") == ["Café tables"]
     expect titles(ann, "collect\u{3000}cafe\u{a0}") == ["Café tables"]
+    expect titles(ann, "col\u{200b}lect\u{2800}cafe") == ["Café tables"]
     expect titles(ann, "seeds", :general).is_empty()
   })
 }
@@ -268,6 +269,14 @@ test "a title or a reply of invisible characters is refused" with test_tabs {
     tab.click("Save")
     expect tab.is_visible("Enter a title of up to 120 characters.")
     expect titles(ann) == ["Slugs"] and ann.send(Server.topics.thread(1, 1)).posts.size == 1
+  })
+}
+
+test "invisible characters don't hide a word from a search" {
+  play(() => {
+    ann = joined("ann")
+    _ = started(ann, body: "You fo\u{200b}ol, \u{1f469}\u{200d}\u{1f33e}")
+    expect titles(ann, each("fool", "\u{1f469}\u{200d}\u{1f33e}")) == ["Slugs"]
   })
 }
 

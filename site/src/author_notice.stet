@@ -1,4 +1,5 @@
 // What an author is told about the flags on their post.
+import ../../share/spacing
 import ../../share/terms { Reason, Verdict }
 import ../../src/shown_post { Notice, Outcome, ShownPost }
 
@@ -46,7 +47,7 @@ view RulingNotice(outcome: Outcome, reasons: List<Reason>) {
     } else {
       <Reasons reasons={reasons}/>
     }
-    if not outcome.note.is_blank() { <p>"They wrote: " <q>{outcome.note}</q></p> }
+    if not spacing.is_blank(outcome.note) { <p>"They wrote: " <q>{outcome.note}</q></p> }
   </div>
 }
 

@@ -1,6 +1,7 @@
 // What a moderator reads before ruling.
 import extra/diff_view
 import extra/prose_diff { Paragraph }
+import ../../share/spacing
 import ../../src/case_file { CaseFile }
 import ../../src/post { Wording }
 import ../../src/topics { PlacedQuote }
@@ -36,7 +37,7 @@ pub view FlaggedTexts(file: CaseFile, quote: PlacedQuote?) {
 
 fn paragraphs(wording: Wording) -> List<Paragraph> {
   text = "{wording.title else ""}\n{wording.body}"
-  prose_diff.from_text(text.lines().filter(line => not line.is_blank()).join("\n"))
+  prose_diff.from_text(text.lines().filter(line => not spacing.is_blank(line)).join("\n"))
 }
 
 pub view FlagList(file: CaseFile) {
@@ -50,7 +51,7 @@ pub view FlagList(file: CaseFile) {
             <span class="version">"on version {flag.text_index + 1}"</span>
           }
         </p>
-        if not flag.note.is_blank() { <q>{flag.note}</q> }
+        if not spacing.is_blank(flag.note) { <q>{flag.note}</q> }
       </li>
     }
   </ul>

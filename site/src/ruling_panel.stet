@@ -1,5 +1,6 @@
 // A case's rulings, and the forms that make and reverse one.
 import calls { Seen }
+import ../../share/spacing
 import ../../share/terms { Verdict }
 import ../../src/case_file { CaseFile, CaseVersion, ShownRuling }
 import ../../src/moderation
@@ -114,7 +115,7 @@ view PastRuling(ruling: ShownRuling, is_reversed: Bool) {
       <Ago moment={ruling.made_at}/>
       if is_reversed { <b>"Reversed"</b> }
     </p>
-    if not ruling.note.is_blank() { <q>{ruling.note}</q> }
+    if not spacing.is_blank(ruling.note) { <q>{ruling.note}</q> }
   </div>
 }
 

@@ -4,6 +4,7 @@ import icons { Icon }
 import router
 import widgets/tabs
 import ../../share/boards { Board }
+import ../../share/spacing
 import ../../src/suspensions
 import ../../src/topics { ListedTopic, Search }
 import ./parts { Ago, BoardBadge }
@@ -40,7 +41,7 @@ view TopicsScreen(board: Board? = none, search: Search = "", before: Text? = non
     <tabs.Panel id="boards">
       if @page.topics.is_empty() {
         <p class="empty">
-          if search.is_blank() {
+          if spacing.is_blank(search) {
             "There are no topics here yet."
             if @suspension is none { " Why not start one?" }
           } else {
@@ -84,7 +85,12 @@ view TopicRow(topic: ListedTopic) {
     <Avatar name={topic.author}/>
     <div>
       <h2><a href="/topics/{topic.id}">{topic.title}</a></h2>
-      <p class="excerpt">{topic.excerpt}</p>
+      <p class="excerpt">
+        // A title that was saved by an earlier build may be invisible, and leave nothing to click.
+        if not topic.excerpt.is_empty() {
+          <a href="/topics/{topic.id}" tabindex="-1">{topic.excerpt}</a>
+        }
+      </p>
       <p class="byline">
         <BoardBadge board={topic.board}/>
         <span class="author">{topic.author}</span>
