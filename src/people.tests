@@ -1,13 +1,15 @@
-import test_tabs { open_tab }
-import server/scenarios { TestClient, anonymous, checkpoint, start }
-import ./account { mailed_code, signed_in }
+import test_tabs { css, open_tab }
+import server/scenarios { TestClient, anonymous, checkpoint, kill, start, wait }
+import ./account { joined, mailed_code, signed_in }
+import ./flags { flag }
 import ./history { StepNote }
 import ./main { play }
 import ./people
 import ./reset
 import ./roles { Role }
+import ./shown_quote { answer }
 import ./suspensions
-import ./topics { invisibles }
+import ./topics { invisibles, started }
 
 // Returns someone whom the admin has invited, and their account's id.
 pub fn invited(name: Str, role: Role = :member) -> (TestClient, Text) {
@@ -105,5 +107,54 @@ test "an invisible name or note is refused, and a blank Braille cell is a space"
       and e.message == "Another member has that name."
     expect admin.send(Server.suspensions.suspend(ann_id, :day, StepNote(blank))) fails e
       and e.message == "Write a note of up to 500 characters."
+  })
+}
+
+// ## Former members
+
+// Sam joins under this name, with the address sam@example.com.
+fn join_as(name: UserName) -> TestClient {
+  since = checkpoint()
+  anonymous().send(Server.account.join(name, "sam@example.com", "a-password", none))
+  code = mailed_code("sam", since)
+  anonymous().send(Server.account.join(name, "sam@example.com", "a-password", code))
+  signed_in("sam")
+}
+
+test "members get \"Former member\" for a disabled account's name, and moderators get the name"
+    with scenarios, test_tabs {
+  play(() => {
+    (name, ann, (mo, _)) = (UserName("Bo is a thief"), joined("ann"), invited("mo", :moderator))
+    _ = answer(ann, started(join_as(name)))
+    flag(ann, 1)
+    (tab, sam_id) = (ann.open_tab("/topics/1"), id_of(mo, "sam"))
+    mo.send(Server.people.set_disabled(sam_id, true))
+    if each(false, true) {
+      kill()
+      start([])
+    }
+
+    wait(10s)
+    names = css(".post .author, .quote a")
+    expect tab.texts(names) == ["Former member", "ann", "Former member wrote"]
+    expect ann.open_tab("/").texts(css(".topics .author")) == ["Former member"]
+    expect ann.open_tab("/my-flags").is_visible("Former member, in “Slugs”")
+    expect mo.open_tab("/topics/1").texts(names) == [name, "ann", "{name} wrote"]
+    expect mo.open_tab("/cases/1/1").texts(css(".case h2")) == ["{name}'s post"]
+    expect mo.open_tab("/people").is_visible(name)
+
+    mo.send(Server.people.set_disabled(sam_id, false))
+    wait(5s)
+    expect tab.texts(names) == [name, "ann", "{name} wrote"]
+  })
+}
+
+test "nobody joins or is invited as \"Former member\"" with scenarios {
+  play(() => {
+    name: UserName = each("Former member", "former member", " FORMER\u{2800}mem\u{200b}ber")
+    refusal = "That name is kept for disabled accounts."
+    expect join_as(name) fails e and e.message == refusal
+    expect signed_in("admin").send(Server.people.invite(name, "bo@example.com", :member)) fails e
+      and e.message == refusal
   })
 }
