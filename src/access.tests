@@ -1,7 +1,7 @@
 import server/access_test { Customer }
-import server/scenarios { TestClient, anonymous }
+import server/scenarios { TestClient, anonymous, checkpoint }
 import server/two_worlds
-import ./account { joined, signed_in }
+import ./account { joined, mailed_code, signed_in }
 import ./case_file { CaseVersion }
 import ./flags { all_flag, flag, three_newcomers }
 import ./main { play }
@@ -14,6 +14,7 @@ import ./shown_quote { answer, as_read }
 import ./suspensions { lift_by, suspend_by }
 import ./sweeps { restore_by, sweep_by }
 import ./topics { started }
+import ./reset
 
 // This fails if a user can see or change what's another's, or use what's only for staff. It finds
 // each export by itself. What the forum is meant to share is listed here.
@@ -240,6 +241,27 @@ test "no other member or moderator can tell what a deleted post said" with scena
     _ = admin.post_call(Server.moderation.case_page(reply_id, 1))
     rule_on(admin, 1, :clear)
     moderate_others(admin)
+  })
+}
+
+test "a member can't tell what a disabled account's name is" with scenarios {
+  set_time_limit(5m)
+  two_worlds.run(play, worlds => {
+    (ann, bo, admin, since) = (joined("ann"), joined("bo"), signed_in("admin"), checkpoint())
+    _ = worlds.secretly_either(
+      owner: admin,
+      outsiders: [ann, anonymous()],
+      () => admin.post_call(Server.people.invite("Bo is a thief", "sam@example.com", :member)),
+      () => admin.post_call(Server.people.invite("Bo is a fraud", "sam@example.com", :member)),
+    )
+
+    anonymous().send(Server.reset.set_password(mailed_code("sam", since), "a-password"))
+    sam = signed_in("sam")
+    seen = version(sam, started(sam))
+    _ = ann.send(Server.topics.reply(1, "Hm.", seen.value))
+    _ = answer(sam, answer(bo, 1))
+    ann.send(Server.flags.raise(seen, :spam, ""))
+    admin.send(Server.people.set_disabled(id_of(admin, "sam"), true))
   })
 }
 
