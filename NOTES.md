@@ -81,6 +81,7 @@ For quotes:
 - Nobody can join or be invited with a name that another member has, whatever its case or spacing, and leaving out invisible characters. An admin whom a start adds is called Admin, or else the first of Admin 2, Admin 3 and so on that's free.
 - Wherever blank text is refused or spacing is ignored, Unicode's default-ignorable characters are left out, and any Unicode whitespace or the blank Braille cell (U+2800) is a space. That covers titles, posts, notes, names and search. Text is still saved as typed, and clearing is exact.
 - A blank text that's already saved stays, but an edit of such a post has to fill it in. A topic opens from its excerpt as well as its title.
+- While an account is disabled, ordinary members get "Former member" wherever they'd get its name, and moderators get the name. Nobody can join or be invited as "Former member", whatever its case or spacing.
 - A member can write 200 posts in a day, counting topics, replies and any that they've deleted. The day ends at midnight UTC.
 - A title has up to 120 characters, a post 5,000 and a note 500. Search looks at each topic's title and first post.
 

@@ -4,6 +4,19 @@ part of state
 
 // ## What members see
 
+// A disabled account's name may be abuse, so only moderators get it.
+pub fn State.name_for(self, user: User, member_id: Str) -> Text {
+  claim if user.role < 1 and @disabled.has(member_id) {
+    result == "Former member"
+  } else {
+    result == @name_of(member_id)
+  }
+
+  if @disabled.has(member_id) and not moderates(user) { former_member } else { @name_of(member_id) }
+}
+
+fn State.name_of(self, member_id: Str) -> Text { @names.get(member_id) else "" }
+
 pub fn State.topic(self, _user: User, id: Int) -> Topic {
   @topics.get(id) else fail calls.not_found("There's no such topic.")
 }
@@ -17,7 +30,7 @@ pub fn State.shown_post(self, user: User, id: Int) -> ShownPost {
   claim succeeds == (@posts.row(id) is not none)
   claim if succeeds and @docket(id) is some(saved) {
     ShownPost { ..result, case_numbers: [], author_id: none, sweep_note: none }
-      == ShownPost(saved, @name_of(saved.post.author_id), user.id)
+      == ShownPost(saved, @name_for(user, saved.post.author_id), user.id)
   }
 
   claim if succeeds
@@ -28,7 +41,7 @@ pub fn State.shown_post(self, user: User, id: Int) -> ShownPost {
   claim if succeeds and @posts.row(id)?.author_id != user.id { result.sweep_note is none }
 
   found = @existing_docket(id)
-  var shown = ShownPost(found, @name_of(found.post.author_id), user.id)
+  var shown = ShownPost(found, @name_for(user, found.post.author_id), user.id)
   if moderates(user) and @may_review(user.id, id) {
     shown.case_numbers = found.cases.map(it => it.number)
     shown.author_id = found.post.author_id
@@ -57,6 +70,7 @@ pub fn State.shown_quote(self, user: User, reply_id: Int) -> ShownQuote? {
     @is_faithful(shown, reply_id)
       and @posts.row(reply_id)?.quote is some(saved)
       and @docket(saved.post_id) is some(source)
+      and shown.author == @name_for(user, source.post.author_id)
       and @docket(reply_id) is some(reply)
       and (shown.words is not none)
         == permissions.may_read_quote(source, reply, saved.body, user.id)
@@ -85,16 +99,15 @@ pub fn State.shown_quote(self, user: User, reply_id: Int) -> ShownQuote? {
   if permissions.readable_wording(reply, user.id) is none { return none }
   quoted = @existing_docket(quote.post_id)
   is_readable = permissions.may_read_quote(quoted, reply, quote.body, user.id)
-  ShownQuote(quoted, quote.body, @name_of(quoted.post.author_id), is_readable)
+  ShownQuote(quoted, quote.body, @name_for(user, quoted.post.author_id), is_readable)
 }
 
-// It names the quoted post's author, and any words are the start of those that were saved with the
+// It's of the post that was quoted, and any words are the start of those that were saved with the
 // reply. A rule in rules.stet says that those are what that post said.
 spec fn State.is_faithful(self, shown: ShownQuote, reply_id: Int) -> Bool {
   saved = @posts.row(reply_id)?.quote else return false
   source = @posts.row(saved.post_id) else return false
   shown.post_id == saved.post_id
-    and shown.author == @name_of(source.author_id)
     and (shown.words is none or shown.words == quoting.opening(saved.body))
     and shown.is_edited_since == (shown.words is not none and source.wording.body != saved.body)
 }
@@ -274,7 +287,11 @@ pub fn State.case_file(self, staff: Staff, key: CaseKey, with_verdicts: Bool = f
 // The quote of the reply that a case is about, even if that reply has been deleted.
 pub fn State.case_quote(self, staff: Staff, key: CaseKey) -> ShownQuote? {
   claim if succeeds { (result is none) == (@posts.row(key.0)?.quote is none) }
-  claim if succeeds and result is some(shown) { @is_faithful(shown, key.0) }
+  claim if succeeds and result is some(shown) {
+    @is_faithful(shown, key.0)
+      and @posts.row(shown.post_id) is some(source)
+      and shown.author == @name_of(source.author_id)
+  }
 
   // It only lacks the words of a deleted post, and has those if it's older or they were flagged.
   claim if succeeds and result is some(shown) and @docket(shown.post_id) is some(source) {

@@ -251,17 +251,19 @@ test "a member can't tell what a disabled account's name is" with scenarios {
     _ = worlds.secretly_either(
       owner: admin,
       outsiders: [ann, anonymous()],
-      () => admin.post_call(Server.people.invite("Bo is a thief", "sam@example.com", :member)),
-      () => admin.post_call(Server.people.invite("Bo is a fraud", "sam@example.com", :member)),
+      () => admin.post_call(Server.people.invite("Bo is a thief", "vic@example.com", :member)),
+      () => admin.post_call(Server.people.invite("Bo is a fraud", "vic@example.com", :member)),
     )
 
-    anonymous().send(Server.reset.set_password(mailed_code("sam", since), "a-password"))
-    sam = signed_in("sam")
-    seen = version(sam, started(sam))
+    anonymous().send(Server.reset.set_password(mailed_code("vic", since), "a-password"))
+    vic = signed_in("vic")
+    seen = version(vic, started(vic))
     _ = ann.send(Server.topics.reply(1, "Hm.", seen.value))
-    _ = answer(sam, answer(bo, 1))
+    _ = answer(vic, answer(bo, 1))
     ann.send(Server.flags.raise(seen, :spam, ""))
-    admin.send(Server.people.set_disabled(id_of(admin, "sam"), true))
+    admin.send(Server.people.set_disabled(id_of(admin, "vic"), true))
+    reverse_another_case(bo, admin)
+    moderate_others(admin)
   })
 }
 

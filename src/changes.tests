@@ -1,5 +1,8 @@
+import system
+import server/rules
 import ./case { flag_by, polite, rude, ruling }
 import ./docket { post_by }
+import ./people
 
 // No ruling can leave a post like this now, but an earlier build's data may have one.
 test "a saved ruling that kept a respaced text still upholds its flag, and bars that text" {
@@ -38,6 +41,21 @@ test "a saved post with an invisible title can be flagged, and an edit has to re
     and "{e}".contains("Enter a title")
   retitled = Wording { ..reworded, title: "Slugs" }
   expect forum.revise_post(tx_of("ann"), 1, Edit.of(untitled, retitled)) == retitled
+}
+
+test "a start catches up with the accounts that an earlier build disabled"
+    with Fs, Disk, FileInfo, FileControl = system.FakeDisk.new() {
+  with saved_state.Store = database.open(store_options) {
+    id = database.change(rules.no_caller(), (_, tx) => {
+      added = members.add_account(edit tx, "sam@example.com", members.no_password(), database).id
+      members.disable(edit tx, added, members.allowed_by_app(), database)
+      added
+    })
+
+    expect not database.state().disabled.has(id)
+    people.copy_disabled_accounts()
+    expect database.state().disabled.has(id)
+  }
 }
 
 // ## Reversals

@@ -27,11 +27,9 @@ pub ListedStep is fields.Fields
 pub data MemberPage { name: Text, steps: List<ListedStep>, posts: List<PlacedPost>, next: Text? }
 
 export query read(staff: Staff, db: State, id: Text, before: Text?) -> MemberPage {
+  user = User.of_staff(staff)
   page = db.member_posts(staff, id, before else "", page_size)
-  posts = page.items.map(post => PlacedPost {
-    post,
-    place: topics.place_of(db, User.of_staff(staff), post.id),
-  })
+  posts = page.items.map(post => PlacedPost { post, place: topics.place_of(db, user, post.id) })
 
   held_counts = db.held_counts(staff, id)
   var steps = List<ListedStep>()
@@ -39,14 +37,14 @@ export query read(staff: Staff, db: State, id: Text, before: Text?) -> MemberPag
     steps.push(ListedStep {
       number,
       measure: step.measure,
-      moderator: db.name_of(step.moderator_id),
+      moderator: db.name_for(user, step.moderator_id),
       note: step.note,
       taken_at: step.taken_at,
       held_count: held_counts.get(number) else 0,
     })
   }
 
-  MemberPage { name: db.name_of(id), steps, posts, next: page.next }
+  MemberPage { name: db.name_for(user, id), steps, posts, next: page.next }
 }
 
 pub data MemberStatus { role: Role, is_disabled: Bool, suspension: Suspension? }

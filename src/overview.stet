@@ -12,7 +12,7 @@ pub data Overview {
 
 export query mine(user: User, db: State) -> Overview {
   Overview {
-    name: db.name_of(user.id),
+    name: db.name_for(user, user.id),
     record: db.own_record(user),
     unread_count: db.unread_news(user).size,
     queue_size: db.queue_size(user),

@@ -5,9 +5,10 @@
 // Nothing here sets a password or an address, since whoever can do that can sign in as anyone, and
 // read what's private to them. People choose their own passwords, by a link that's mailed to them.
 import fields
-import server/backend { After, Now, Staff, Tx }
+import server/backend { After, Now, Staff, Tx, User }
 import server/members
 import server/password_reset
+import server/rules
 import ./account { UserName }
 import ./account_mail
 import ./roles
@@ -22,10 +23,15 @@ pub fn add_first_admin() {
     "ADMIN_PASSWORD",
     database,
     Role.admin.rank(),
-    (draft, admin) => {
-      draft.state.names.insert(admin.id, draft.state.free_admin_name())
-    },
+    (draft, admin) => draft.state.name_admin(admin.id),
   )
+}
+
+// An earlier build may have disabled or enabled accounts, and kept no copy of that.
+pub fn copy_disabled_accounts() {
+  database.change(rules.no_caller(), (db, tx) => {
+    for member in tx.members.list().items { db.copy_disabled(tx, member.id) }
+  })
 }
 
 pub data Person {
@@ -45,7 +51,7 @@ pub Person is fields.Fields
 export query list(staff: Staff, now: Now) -> List<Person> {
   database.members().list().items.map(member => Person {
     id: member.id,
-    name: database.state().name_of(member.id),
+    name: database.state().name_for(User.of_staff(staff), member.id),
     email: member.name,
     role: roles.with_rank(member.role),
     is_invited: member.invited,
@@ -79,7 +85,7 @@ Invitation is backend.Change {
 // Removes someone who hasn't accepted, which ends their link and frees their address.
 export mutation withdraw(staff: Staff, edit db: State, edit tx: Tx, id: Text) {
   members.withdraw_invitation(edit tx, id, members.as_staff(staff), database)
-  db.names.remove(id)
+  db.forget_member(id)
 }
 
 export mutation set_role(staff: Staff, edit _db: State, edit tx: Tx, id: Text, role: Role) {
@@ -87,10 +93,11 @@ export mutation set_role(staff: Staff, edit _db: State, edit tx: Tx, id: Text, r
   members.set_role(edit tx, id, role.rank(), members.as_staff(staff), database)
 }
 
-// For someone who has left. They're signed out and can't sign in, and their rows stay.
+// For someone who has left. They're signed out and can't sign in, and their rows stay, but
+// members no longer get their name.
 export mutation set_disabled(
   staff: Staff,
-  edit _db: State,
+  edit db: State,
   edit tx: Tx,
   id: Text,
   is_disabled: Bool,
@@ -100,4 +107,6 @@ export mutation set_disabled(
   } else {
     members.enable(edit tx, id, members.as_staff(staff), database)
   }
+
+  db.copy_disabled(tx, id)
 }

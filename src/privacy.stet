@@ -10,6 +10,7 @@ fn reply<T>(read: fn() -> T fails calls.CallError) -> Reply<T> {
 
 spec fn State.looks_like(self, other: State, reader_id: Str) -> Bool {
   identical(@names, other.names)
+    and identical(@disabled, other.disabled)
     and identical(@topics, other.topics)
     and identical(@posts, other.posts)
     and identical(@news_read, other.news_read)
@@ -29,7 +30,7 @@ pub fn post_names_no_flagger(one: State, other: State, user: User, id: Int) -> P
     proof anonymity.flaggers_stay_anonymous(
       found,
       other_found,
-      one.name_of(found.post.author_id),
+      one.name_for(user, found.post.author_id),
       user.id,
     )
     prove found.cases.map(it => it.number) == other_found.cases.map(it => it.number)

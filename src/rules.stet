@@ -8,7 +8,7 @@ pub State is saved_state.Stored {
   staff_role = Role.moderator.rank()  // The lowest rank for an export that takes `Staff`.
 
   fn rules(before: State, after: State, edit tx: saved_state.Tx) {
-    State { names, topics: _, posts, cases, news_read, histories, swept } = after
+    State { names, topics: _, posts, cases, news_read, histories, swept, disabled } = after
     is_moderator = tx.role >= Role.moderator.rank()
 
     only_own_name = names.all_changes(before.names, (member_id, _, _) => member_id == tx.user_id)
@@ -24,6 +24,19 @@ pub State is saved_state.Stored {
     names_show =
       names.all_new_values(before.names, name => name, name => not spacing.is_blank(name))
     tx.guard_rule("nobody is given a blank name", names_show)
+
+    none_former = names.all_new_values(
+      before.names,
+      name => name_key(name),
+      key => key != name_key(former_member),
+    )
+    tx.guard_rule("nobody is named as a former member", none_former)
+
+    true_copies = disabled.all_changes(before.disabled, (member_id, _, row) => {
+      (row is not none) == (tx.members.get(member_id)?.disabled == true)
+    })
+
+    tx.guard_rule("an account is only marked or unmarked as disabled to match it", true_copies)
 
     only_own_posts = posts.all_old_rows(before.posts, post => post.author_id == tx.user_id)
       and posts.all_new_values(before.posts, post => post.author_id, id => id == tx.user_id)

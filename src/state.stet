@@ -38,12 +38,14 @@ import ./shown_quote { ShownQuote }
 pub type UserName = Text
   where not it.is_blank() and it.char_count() <= 100, "Enter a name of up to 100 characters."
 
+const former_member = "Former member"
+
 // Posts and cases are private. They're only read through access.stet and changed through
 // changes.stet, so a query can't stumble on a hidden text, a flag or the index of flaggers. So are
-// histories and sweeps, which steps.stet changes.
+// histories and sweeps, which steps.stet changes, and names, which not everyone may see.
 pub type State {
   // By user id. Show these to others, and not email addresses.
-  pub names: store.Table<Text, UserName, store.InMemory, NameIndexes> = store.Table(),
+  names: store.Table<Text, UserName, store.InMemory, NameIndexes> = store.Table(),
   pub topics: store.Table<Int, Topic, store.InMemory, TopicIndexes> = store.Table(),
   posts: store.Table<Int, Post, store.InMemory, PostIndexes> = store.Table(),  // numbered from 1
   cases: store.Table<CaseKey, Case, store.InMemory, CaseIndexes> = store.Table(),
@@ -55,6 +57,9 @@ pub type State {
   // The posts that sweeps hold, each with its sweep's number in the author's history. A sweep
   // changes no post or case, so taking a row out of here is all that it takes to restore one.
   swept: store.Table<Int, Int> = store.Table(),
+
+  // The accounts that are disabled. This is a copy, since a query that takes `db` can't read them.
+  disabled: store.Table<Text, ()> = store.Table(),
 }
 
 pub State is store.Tables
@@ -136,5 +141,3 @@ pub const store_options: saved_state.Options = saved_state.Options {
     top_role: Role.admin.rank(),
   },
 }
-
-pub fn State.name_of(self, user_id: Str) -> Text { @names.get(user_id) else "" }

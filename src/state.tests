@@ -135,6 +135,21 @@ test "nobody is given a name that another member has, whatever is hidden in it" 
   }
 }
 
+test "nobody is named as a former member" {
+  expect try_names("Ann", "former  MEMBER") == "nobody is named as a former member"
+}
+
+test "an account is only marked or unmarked as disabled to match it" {
+  rule = "an account is only marked or unmarked as disabled to match it"
+  expect try_change("mo", moderator, current => current.disabled.put("ann", ())) == rule
+
+  var before = State {}, tx = saved_state.fake_tx("mo", Moment.epoch(), moderator)
+  id = members.add_account(edit tx, "sam", members.no_password(), database).id
+  members.disable(edit tx, id, members.allowed_by_app(), database)
+  before.copy_disabled(tx, id)
+  expect broken_by(before, tx, current => current.disabled.remove(id)) == rule
+}
+
 test "only its author writes or changes a post" {
   rule = "only its author writes or changes a post"
   expect try_new_post("bo", post_by("bo")) is none
