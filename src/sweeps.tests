@@ -13,7 +13,7 @@ import ./post { Wording }
 import ./posts { repair_to, revise_to, seen_by, version }
 import ./shown_post { PostVersion, ShownPost }
 import ./suspensions { lift_by, suspend_by }
-import ./topics { started, titles }
+import ./topics { Search, started, titles }
 import ./overview
 import ./rulings
 
@@ -255,6 +255,40 @@ test "a hidden reply keeps a swept topic listed, and a removed one doesn't" {
     expect titles(mo).is_empty() and titles(ann).is_empty()
     reverse_to(mo, id, :clear)
     expect titles(mo) == ["Removed topic"]
+  })
+}
+
+fn front_page(reader: TestClient, search: Search = "") -> List<(Text, Int)> {
+  reader.send(Server.topics.list(none, search, none)).topics.map(it => (it.title, it.reply_count))
+}
+
+test "a swept or deleted reply doesn't shape the front page, and a restored one does again"
+    with test_tabs {
+  play(() => {
+    ((sam, sam_id), ann, mo) = (invited("sam"), joined("ann"), signed_in("admin"))
+    old_topic = started(ann, "Old")
+    wait(1h)
+    _ = started(ann, "New")
+    wait(1h)
+    t = started(sam, "T")
+    _ = sam.send(Server.topics.reply(t, "Buy my seeds."))
+    u = started(sam, "U")
+    _ = sam.send(Server.topics.reply(u, "Buy my seeds."))
+    last_reply = sam.send(Server.topics.reply(old_topic, "Buy my seeds.")).post_id
+    sam.send(Server.posts.delete(version(sam, t)))
+    flag(ann, u)
+    rule_on(mo, u, :remove)
+    suspend_by(mo, sam_id)
+    _ = sweep_by(mo, sam_id)
+    expect front_page(ann, each("", "fool")) == [("New", 0), ("Old", 0)]
+    expect ann.open_tab("/").texts(css(".topics :is(h2, .replies, time)"))
+      == ["New", "0 replies", "1 hour ago", "Old", "0 replies", "2 hours ago"]
+    expect in_topic(ann).map(it => it.standing) == [:visible, :removed]
+
+    restore_by(mo, sam_id)
+    expect front_page(ann) == [("Old", 1), ("Removed topic", 1), ("Deleted topic", 1), ("New", 0)]
+    sam.send(Server.posts.delete(reply_version(last_reply)))
+    expect front_page(ann) == [("Removed topic", 1), ("Deleted topic", 1), ("New", 0), ("Old", 0)]
   })
 }
 
