@@ -15,7 +15,7 @@ import ./posts { new_body, seen_by, version }
 import ./shown_post { PostVersion }
 import ./suspensions { lift_by, suspend_by }
 import ./sweeps { restore_by, sweep_by }
-import ./topics { started }
+import ./topics { Search, started }
 
 const flagger_count = 5
 
@@ -519,6 +519,131 @@ test "quotes agree with the model, through any history of the quoted post and it
       }
 
       compare_cases(cast.moderator, model, quotes)
+    }
+  })
+}
+
+// ## The list of topics
+// Two members fill more than a page with topics and replies, and any post may then go out of view.
+
+type ModelEntry {
+  topic_id: Int,
+  author: Int,
+  written_at: Moment,
+  is_deleted: Bool = false,
+  is_swept: Bool = false,
+  is_flagged: Bool = false,  // by enough members to hide it
+  verdict: Verdict? = none,
+}
+
+fn ModelEntry.counts(self) -> Bool { not @is_deleted and not @is_swept and @verdict != :remove }
+
+fn ModelEntry.is_visible(self) -> Bool { @counts() and (not @is_flagged or @verdict == :clear) }
+
+// Each topic's id, its number of replies and its time. A post's id is one more than its position.
+fn model_list(entries: [ModelEntry], reader: Int, is_search: Bool) -> List<(Int, Int, Moment)> {
+  var rows = List<(Int, Int, Moment)>()
+  for i, entry in reverse entries {
+    id = entry.topic_id
+    if rows.any(row => row.0 == id) or (i + 1 != id and not entry.counts()) { continue }
+    first = entries[id - 1]
+    reply_count = entries[id..].count(it => it.topic_id == id and it.counts())
+    is_readable = first.is_visible() or (first.author == reader and not first.is_deleted)
+    if is_search and not is_readable { continue }
+    if reply_count > 0 or (is_readable and not first.is_swept) {
+      rows.push((id, reply_count, entry.written_at))
+    }
+  }
+
+  rows
+}
+
+fn compare_list(reader: TestClient, search: Search, expected: [(Int, Int, Moment)]) {
+  var rows = List<(Int, Int, Moment)>(), before: Text? = none
+  loop {
+    page = reader.send(Server.topics.list(none, search, before))
+    rows += page.topics.map(it => (it.id, it.reply_count, it.active_at))
+    expect page.topics.size == 25 or page.next is none
+    expect (page.next is none) == (rows.size >= expected.size)
+    before = page.next else break
+  }
+
+  expect rows == expected
+}
+
+test "the list of topics agrees with the model, whatever becomes of their posts" with scenarios {
+  set_time_limit(5m)
+  var rng = random.new(each(1..=4))
+  play(() => {
+    (authors, mo) = ([invited("ann"), invited("sam")], signed_in("admin"))
+    var entries = List<ModelEntry>(), step_count = 0, sweep: Int? = none
+    for turn in 0..240 {
+      (author, index) = (rng.below(2), rng.below(max(entries.size, 1)))
+      match if turn < 30 { 0 } else { rng.below(20) } {
+        0..=9 => {
+          writer = authors[author].0
+          topic_id = if turn < 30 or rng.below(5) == 0 {
+            started(writer, body: bodies[0])
+          } else {
+            id = entries[index].topic_id
+            if entries[id - 1].is_swept or entries[id - 1].verdict == :remove { continue }
+            writer.send(Server.topics.reply(id, bodies[0])).topic_id
+          }
+
+          shown = writer.send(Server.posts.mine(none)).posts
+            .first_where(it => it.post.id == entries.size + 1)
+          written_at = shown?.post.written_at else panic("it's their newest")
+          entries.push(ModelEntry { topic_id, author, written_at })
+        }
+        10 => if sweep is some(number) {
+          restore_by(mo, authors[1].1, sweep_number: number)
+          (sweep, step_count) = (none, step_count + 1)
+          for edit entry in entries { entry.is_swept = false }
+        } else {
+          suspend_by(mo, authors[1].1)
+          _ = sweep_by(mo, authors[1].1)
+          lift_by(mo, authors[1].1)
+          (sweep, step_count) = (step_count + 1, step_count + 3)
+          for edit entry in entries {
+            entry.is_swept = entry.author == 1 and entry.counts() and entry.verdict is none
+          }
+        }
+        else => {
+          edit entry = entries[index]
+          id = index + 1
+          wording = ModelPost { is_reply: entry.topic_id != id }.wording(0)
+          seen = Seen.of(PostVersion { id, wording })
+          if entry.is_deleted or entry.is_swept { continue }
+          if rng.below(4) == 0 {
+            authors[entry.author].0.send(Server.posts.delete(seen))
+            entry.is_deleted = true
+          } else if not entry.is_flagged {
+            for i in 0..3 {
+              joined("member-{turn}-{i}").send(Server.flags.raise(seen, :spam, ""))
+            }
+
+            entry.is_flagged = true
+          }
+
+          if entry.is_flagged and rng.below(3) > 0 {
+            verdict: Verdict = if entry.verdict == :remove { :clear } else { :remove }
+            if entry.verdict is none {
+              rule_on(mo, id, verdict)
+            } else {
+              reverse_to(mo, id, verdict)
+            }
+
+            entry.verdict = verdict
+          }
+        }
+      }
+
+      is_search = rng.below(4) == 0
+      compare_list(
+        authors[author].0,
+        if is_search { "red" } else { "" },
+        model_list(entries, author, is_search),
+      )
     }
   })
 }
