@@ -75,7 +75,8 @@ For quotes:
 - The chance to repair a hidden post lasts until a moderator rules. A post that's been removed can't be repaired.
 - A reversal needs another verdict, and a note that says why.
 - A reversal doesn't reach flags that were raised in the meantime. It corrects each flagger's record, and so the weight of their next flag. A flag keeps the weight that it had when it was raised, so reversing one ruling never hides or shows some other post.
-- A topic's title is part of its first post, and is hidden with it. Such a topic is only listed if it has replies. A swept topic is only listed while it has a reply that isn't deleted, removed or swept, even for its author. A hidden reply is enough.
+- In the list of topics and in search, a reply that's deleted, removed or swept counts for nothing: not toward a topic's number of replies, its time or its place. A hidden reply counts, and a topic with none that count goes by its first post. Pages within a topic still have every post.
+- A topic's title is part of its first post, and is hidden with it. A topic is only listed for someone who can't read that post while it has a reply that counts. The same goes for a swept topic, even for its author.
 - A topic takes no replies, and offers no reply form, while its first post is swept or a ruling to remove it stands, whether or not that post is deleted. It opens again once neither is so. A topic that's only deleted takes replies, and a deleted post shows as deleted whatever has been ruled.
 - Deleting a post can't be undone. Nobody is shown its text again, except that moderators still see any version that was flagged, and its quote in a case that was already open.
 - Nobody can join or be invited with a name that another member has, whatever its case or spacing, and leaving out invisible characters. An admin whom a start adds is called Admin, or else the first of Admin 2, Admin 3 and so on that's free.

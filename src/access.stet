@@ -124,18 +124,29 @@ pub fn State.takes_replies(self, topic_id: Int) -> Bool {
   @docket(topic_id)?.removal_stands() != true
 }
 
-// Whether the topic is swept, and each of its replies is deleted, removed or swept.
-pub fn State.is_swept_away(self, user: User, topic_id: Int) -> Bool {
-  @swept.has(topic_id) and @posts_in(user, topic_id).all(id => @is_gone(id))
+pub fn State.is_swept(self, _user: User, post_id: Int) -> Bool { @swept.has(post_id) }
+
+// This and `last_post_in` leave out the replies that are deleted, removed or swept.
+pub fn State.reply_count(self, user: User, topic_id: Int) -> Int {
+  @posts_in(user, topic_id).count(id => id != topic_id and not @is_gone(id))
 }
 
-// The first two tests save copying each post of a flood.
+// The id of the topic's newest reply, or else of its first post.
+pub fn State.last_post_in(self, _user: User, topic_id: Int) -> Int {
+  for row in @posts.all_with_key(it => it.topic, topic_id).reversed() {
+    if not @is_gone(row.key()) { return row.key() }
+  }
+
+  topic_id
+}
+
+// This is asked of every reply in a listed topic, so it only copies a post that has a case.
 fn State.is_gone(self, id: Int) -> Bool {
   claim if @docket(id) is some(found) { result == (found.standing() is :deleted | :removed) }
 
   @swept.has(id)
     or @posts.read(id, post => post.is_deleted) == true
-    or @docket(id)?.removal_stands() == true
+    or (@cases.count_under(id) > 0 and @docket(id)?.removal_stands() == true)
 }
 
 // ## What only they see

@@ -50,6 +50,7 @@ pub spec fn Wording.has_blank_part(self) -> Bool {
   spacing.is_blank(@body) or (@title is some(title) and spacing.is_blank(title))
 }
 
+// `last_post_id` is the last post that was added, even if that's no longer shown.
 pub data Topic { board: Board, last_post_id: Int }
 
 // How often a post's text has changed, apart from its repair, and when it last did.

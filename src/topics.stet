@@ -1,7 +1,7 @@
 // Listing topics, reading them, starting them and replying.
 import server/backend { Tx, User }
 import ../share/boards { Board }
-import ./post { Body, Title, Topic, Wording }
+import ./post { Body, Title, Wording }
 import ./searching { Words }
 import ./shown_post { PostVersion, ShownPost }
 import ./shown_quote { ShownQuote }
@@ -41,6 +41,9 @@ pub data Place { topic_id: Int, topic_title: Text, page: Int, post_id: Int }
 // A quote, and where to find the post that it's from.
 pub data PlacedQuote { quote: ShownQuote, place: Place }
 
+// A topic, and the post that gives it its time and its place in the list.
+data Activity { topic_id: Int, last_post_id: Int }
+
 // Gives the most recently active topics first.
 export query list(
   user: User,
@@ -49,33 +52,51 @@ export query list(
   search: Search,
   before: Text?,
 ) -> TopicPage {
-  words = Words(search)
-  by_activity = db.topics.all_by(it => it.last_post).reversed()
-  page = by_activity.page<ListedTopic>(before else "", topics_per_page, (id, topic) => {
-    if (board is not none and board != topic.board) or db.is_swept_away(user, id) { return none }
+  (words, end) = (Words(search), before?.to_int() else Int.max_value())
 
-    // Only what this user may read is searched, or a search could spell out a hidden post.
-    first = db.shown_post(user, id)
-    is_worth_listing = first.wording is not none or topic.last_post_id != id
-    if is_worth_listing and words.are_all_in(first.wording?.whole_text() else "") {
-      listed(db, user, first, topic)
-    } else {
-      none
+  // The newest so far, in order. One more than a page shows that there's another.
+  var found = List<Activity>()
+  for row in db.topics.all_by(it => it.last_post).reversed() {
+    (topic_id, topic) = (row.key(), row.value())
+
+    // A topic's place is never above the last post that was added to it, but may be far below.
+    lowest_place = found.get(topics_per_page)?.last_post_id else 0
+    if topic.last_post_id < lowest_place { break }
+    if board is not none and board != topic.board { continue }
+    activity = Activity { topic_id, last_post_id: db.last_post_in(user, topic_id) }
+    if lowest_place < activity.last_post_id < end and is_listed(db, user, activity, words) {
+      found.insert(found.partition_point(it => it.last_post_id > activity.last_post_id), activity)
+      found.truncate(topics_per_page + 1)
     }
-  })
+  }
 
-  TopicPage { topics: page.items, next: page.next }
+  has_more = found.size > topics_per_page
+  found.truncate(topics_per_page)
+  TopicPage {
+    topics: found.map(activity => listed(db, user, activity)),
+    next: if has_more { "{found[topics_per_page - 1].last_post_id}" } else { none },
+  }
 }
 
-fn listed(db: State, user: User, first: ShownPost, topic: Topic) -> ListedTopic {
+fn is_listed(db: State, user: User, activity: Activity, words: Words) -> Bool {
+  has_replies = activity.last_post_id != activity.topic_id
+  if db.is_swept(user, activity.topic_id) and not has_replies { return false }
+
+  // Only what this user may read is searched, or a search could spell out a hidden post.
+  wording = db.shown_post(user, activity.topic_id).wording
+  (wording is not none or has_replies) and words.are_all_in(wording?.whole_text() else "")
+}
+
+fn listed(db: State, user: User, activity: Activity) -> ListedTopic {
+  first = db.shown_post(user, activity.topic_id)
   ListedTopic {
     id: first.id,
-    board: topic.board,
+    board: db.topic(user, first.id).board,
     title: first.title(),
     excerpt: first.wording?.excerpt() else "",
     author: first.author,
-    reply_count: db.posts_in(user, first.id).size - 1,
-    active_at: db.shown_post(user, topic.last_post_id).written_at,
+    reply_count: db.reply_count(user, first.id),
+    active_at: db.shown_post(user, activity.last_post_id).written_at,
   }
 }
 
