@@ -90,8 +90,8 @@ pub fn Docket.bars(self, wording: Wording) -> Bool {
 // This is for a quote, which has no title.
 pub fn Docket.clears_body(self, body: Str) -> Bool { @cases.any(case => case.clears_body(body)) }
 
-// Other waiting flags don't count, even if a sweep upholds them, since the author isn't told of
-// them.
+// Whether its repair is waiting, or a ruling upholds a flag on it. A flag that has had no effect,
+// or that only a sweep upholds, doesn't count, since that would tell the author of it.
 pub fn Docket.is_under_suspicion(self) -> Bool {
   @repair() is :unreviewed or @cases.any(case => case.has_upheld_flag())
 }

@@ -1,8 +1,9 @@
 #!/bin/sh
 # Sends the built server the largest post and flag that it allows, in four-byte characters, and reads
 # the post back after the server has been killed. Then keeps a flagged edit of such a post, kills the
-# server again, checks both flaggers' records, and tries to put the earlier text back. Last, fills a
-# page with the largest replies, each of which quotes that post.
+# server again, checks both flaggers' records, and tries to put the earlier text back. Then fills a
+# page with the largest replies, each of which quotes that post. Last, edits the post again, and
+# reverses the ruling and reverses it back.
 set -eu
 
 start() {
@@ -83,3 +84,19 @@ start
 sign_in bo
 quote="\"words\":\"$(snails 200)…\",\"is_edited_since\":false"
 test "$(call topics/thread '{"id":2,"page":1}' | grep -oF "$quote" | wc -l)" -eq 29
+
+mended="\"title\":\"$(snails 120)\",\"body\":\"$(snails 4999)🌻\""
+sign_in ann
+test "$(call posts/revise "{\"id\":2,\"change\":{\"was\":{$edited},\"now\":{$mended}}}")" = "{$mended}"
+
+reverse() {
+  seen="\"post_id\":2,\"number\":1,\"flag_count\":2,\"ruling_count\":$1,\"wording_now\":{$mended}"
+  call moderation/reverse "{\"seen\":{$seen},\"verdict\":\"$2\",\"note\":\"$(snails 500)\"}" | grep -qx null
+}
+
+sign_in admin
+reverse 1 clear
+call moderation/case_page '{"post_id":2,"number":1}' | grep -qF "\"texts_to_keep\":[{$edited}]"
+reverse 2 keep_edit
+sign_in bo
+call overview/mine '{}' | grep -qF '"upheld":0,"rejected":1'
