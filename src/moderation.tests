@@ -237,6 +237,26 @@ test "a reversal corrects each flagger's record, whatever has been ruled since" 
   })
 }
 
+test "a post that two cases removed comes back once both are reversed" {
+  play(() => {
+    (ann, crowd, mo) = (joined("ann"), three_newcomers(), signed_in("admin"))
+    all_flag(crowd, started(ann))
+    repair_to(ann, 1, "You clown.")
+    all_flag(crowd, 1)
+    for number in 1..=2 { rule_on(mo, 1, :remove, number: number) }
+    expect next_weights(crowd) == [75, 75, 75]
+
+    reverse_to(mo, 1, :clear, number: 2)
+    expect seen_by(crowd[0], 1).standing is :removed and next_weights(crowd) == [50, 50, 50]
+    expect ann.send(Server.topics.reply(1, "Hello?")) fails e and e.message.contains("removed")
+
+    reverse_to(mo, 1, :clear, number: 1)
+    expect seen_by(crowd[0], 1).standing is :visible and seen_by(crowd[0], 1).is_cleared
+    expect ann.send(Server.topics.reply(1, "Hello?")).post_id == 2
+    expect next_weights(crowd) == [25, 25, 25]
+  })
+}
+
 test "a reversal needs a ruling to reverse, another verdict and a reason" {
   play(() => {
     (bo, mo) = (joined("bo"), signed_in("admin"))
@@ -338,6 +358,21 @@ test "one moderator reverses another's ruling, and the author is told of each" w
       == ["A moderator rejected the flags on this post", "It was a joke between friends."]
     expect anns_tab.is_visible("This reverses an earlier ruling.")
     expect anns_tab.is_visible("Cleared by a moderator")
+  })
+}
+
+test "a flag or a first ruling may have an invisible note, which isn't shown" with test_tabs {
+  play(() => {
+    (ann, mo) = (joined("ann"), signed_in("admin"))
+    flag(joined("bo"), started(ann), note: "\u{200b}")
+    rule_on(mo, 1, :clear, "\u{200b}")
+    tab = mo.open_tab("/cases/1/1")
+    expect tab.texts(css(".flags strong, .past-ruling .badge"))
+      == ["Harassment", "Rejected, text cleared"]
+    expect tab.count(css("q")) == 0
+    anns_tab = ann.open_tab("/topics/1")
+    expect anns_tab.is_visible("A moderator rejected the flags on this post")
+    expect not anns_tab.screen().contains("They wrote")
   })
 }
 

@@ -76,6 +76,21 @@ test "a name is taken whichever kind of space is typed in it" with scenarios {
   })
 }
 
+test "withdrawing an invitation frees its name, and disabling an account doesn't" with scenarios {
+  play(() => {
+    ((_, ann_id), mo) = (invited("ann"), signed_in("admin"))
+    mo.send(Server.people.invite("Eve", "eve@example.com", :member))
+    second = Server.people.invite("eve", "other@example.com", :member)
+    expect mo.send(second) fails e and e.message == "Another member has that name."
+    mo.send(Server.people.withdraw(id_of(mo, "eve")))
+    mo.send(second)
+
+    mo.send(Server.people.set_disabled(ann_id, true))
+    expect mo.send(Server.people.invite("Ann", "amy@example.com", :member)) fails e
+      and e.message == "Another member has that name."
+  })
+}
+
 test "an admin who is added at a start gets a name that nobody has" with scenarios {
   play(() => {
     signed_in("admin").send(Server.people.invite("admin  2", "ann@example.com", :member))

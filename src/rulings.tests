@@ -5,6 +5,7 @@ import ./flags { flag }
 import ./main { play }
 import ./moderation { reverse_to, rule_on }
 import ./people { invited }
+import ./posts { revise_to }
 import ./topics { started }
 
 test "a moderator finds the rulings on other people's posts, with the latest first"
@@ -32,5 +33,18 @@ test "a moderator finds the rulings on other people's posts, with the latest fir
     expect mo.send(Server.rulings.list(Query { search: "ANN\u{3000}seeds" })).total == 1
     cleared = mo.send(Server.rulings.list(Query {}.with_filter_value("verdict", "clear")))
     expect cleared.total == 1 and cleared.rows[0].post_id == 2
+  })
+}
+
+test "a ruling is found by its flagged text, its author or its moderator, and by nothing else"
+    with scenarios {
+  play(() => {
+    (ann, mo) = (joined("ann"), signed_in("admin"))
+    flag(joined("bo"), started(ann, body: "You fo\u{200b}ol."))
+    revise_to(ann, 1, "Sorry.")
+    rule_on(mo, 1, :keep_edit)
+    for (search, total) in [("fool", 1), ("ann", 1), ("admin", 1), ("sorry", 0), ("bo", 0)] {
+      expect mo.send(Server.rulings.list(Query { search })).total == total
+    }
   })
 }

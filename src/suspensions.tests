@@ -4,6 +4,7 @@ import ./account { joined, signed_in }
 import ./flags { all_flag, flag, three_newcomers }
 import ./main { Lags, play, race }
 import ./member_page { page_of }
+import ./moderation { record_of, rule_on }
 import ./people { invited }
 import ./posts { repair_to, revise_to, seen_by, version }
 import ./topics { started }
@@ -124,6 +125,23 @@ test "a member who is made a moderator stays suspended, and can't lift that" {
     expect started(sam) fails e and e.message == refusal
     lift_by(admin, sam_id)
     expect started(sam) == 1
+  })
+}
+
+test "a disabled member's flag still counts, and a suspended moderator can rule but not flag" {
+  play(() => {
+    (ann, (bo, bo_id), (cy, cy_id)) = (joined("ann"), invited("bo"), invited("cy"))
+    mo = signed_in("admin")
+    flag(bo, started(ann))
+    mo.send(Server.people.set_disabled(bo_id, true))
+    all_flag([cy, joined("di")], 1)
+    expect seen_by(ann, 1).standing is :hidden
+
+    suspend_by(mo, cy_id)
+    mo.send(Server.people.set_role(cy_id, :moderator))
+    rule_on(cy, 1, :clear)
+    expect record_of(cy).weight() == 33
+    expect flag(cy, started(ann)) fails e and e.message == refusal
   })
 }
 

@@ -292,6 +292,23 @@ test "a swept or deleted reply doesn't shape the front page, and a restored one 
   })
 }
 
+test "a sweep goes by when a post was written, and leaves an older one as a former member's"
+    with test_tabs {
+  play(() => {
+    (ann, (sam, sam_id), mo) = (joined("ann"), invited("sam"), signed_in("admin"))
+    (slugs, early) = (started(ann, "Slugs"), started(sam, "Early"))
+    wait(25h)
+    revise_to(sam, early, "Buy my seeds.")
+    _ = started(sam, "Late")
+    _ = sam.send(Server.topics.reply(slugs, "Buy my seeds."))
+    suspend_by(mo, sam_id)
+    expect sweep_by(mo, sam_id, :day) == (2, 0)
+    mo.send(Server.people.set_disabled(sam_id, true))
+    expect ann.open_tab("/").texts(css(".topics :is(h2, .author, .replies)"))
+      == ["Early", "Former member", "0 replies", "Slugs", "ann", "0 replies"]
+  })
+}
+
 test "one sweep removes a disabled member's 200 posts, and a second is refused" {
   play(() => {
     ((sam, sam_id), admin) = (invited("sam"), signed_in("admin"))

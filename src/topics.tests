@@ -1,3 +1,4 @@
+import calls { Edit, Seen }
 import test_tabs { css, open_tab }
 import server/scenarios { TestClient, anonymous, kill }
 import ./account { join_by_form, joined, signed_in }
@@ -177,6 +178,26 @@ test "older topics stay on their board, and a reply leads to its own page" with 
   })
 }
 
+test "a deleted reply isn't counted, but keeps its place among the pages" with test_tabs {
+  play(() => {
+    (ann, bo) = (joined("ann"), joined("bo"))
+    _ = started(ann)
+    for _ in 2..=31 { _ = ann.send(Server.topics.reply(1, "Anyone?")) }
+    wording = Wording { title: none, body: "Anyone?" }
+    ann.send(Server.posts.delete(Seen.of(PostVersion { id: 2, wording })))
+    expect bo.open_tab("/").texts(css(".topics .replies")) == ["29 replies"]
+
+    retitled = Edit.of(wording, Wording { ..wording, title: "Snails" })
+    expect ann.send(Server.posts.revise(31, retitled)) fails e
+      and e.message == "A topic needs a title, and a reply can't have one."
+
+    bo.send(Server.flags.raise(Seen.of(PostVersion { id: 31, wording }), :spam, ""))
+    link = "/topics/1?page=2#post-31"
+    expect bo.open_tab("/my-flags").attribute("ann, in “Slugs”", "href") == link
+    expect signed_in("admin").open_tab("/cases/31/1").attribute("Slugs", "href") == link
+  })
+}
+
 // ## Removed topics
 
 const no_more_replies = "A moderator has removed this topic, so it takes no more replies."
@@ -269,6 +290,26 @@ test "a title or a reply of invisible characters is refused" with test_tabs {
     tab.click("Save")
     expect tab.is_visible("Enter a title of up to 120 characters.")
     expect titles(ann) == ["Slugs"] and ann.send(Server.topics.thread(1, 1)).posts.size == 1
+  })
+}
+
+// This sends what the page's own types wouldn't, and returns the reply's body.
+fn post_topic(author: TestClient, title: Str, body: Str) -> Text {
+  fields = `{"board":"general","title":"TITLE","body":"BODY"}`
+  author.post("/_calls/topics/start", fields.replace("TITLE", title).replace("BODY", body)).body
+}
+
+test "a blank or overlong title or body is refused at its own field, and the title comes first" {
+  play(() => {
+    ann = joined("ann")
+    no_title =
+      `{"kind":"invalid","message":"Enter a title of up to 120 characters.","field":"title"}`
+    no_body =
+      `{"kind":"invalid","message":"Write something, in up to 5,000 characters.","field":"body"}`
+    expect post_topic(ann, "\u{200b}", "\u{200b}") == no_title
+    expect post_topic(ann, "a".repeat(121), "Hello.") == no_title
+    expect post_topic(ann, "Slugs", "\u{2800}") == no_body
+    expect post_topic(ann, "a".repeat(120), "Hello.") == "1"
   })
 }
 
