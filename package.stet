@@ -7,7 +7,7 @@ limits src/main.stet
   may read $BACKUP_SENT
   // `including` lets an operator link a subfolder to another disk, which they name in MORE_DATA.
   may edit ($DATA or data) including $MORE_DATA
-  nobody may use saved_state.Tx.skip_proof  // The proofs in src/rules.stet leave out such a change.
+  nobody may use saved_state.Tx.skip_proof  // The proofs in src/rules/ leave out such a change.
   nobody may use text_search.contains  // It folds the text again for each word of a search.
 
 // The sites that the page may load from or send to. It checks each address against this as it runs (stet doc NEEDS, Pages).

@@ -103,7 +103,7 @@ pub fn State.shown_quote(self, user: User, reply_id: Int) -> ShownQuote? {
 }
 
 // It's of the post that was quoted, and any words are the start of those that were saved with the
-// reply. A rule in rules.stet says that those are what that post said.
+// reply. A rule in rules/posts.stet says that those are what that post said.
 spec fn State.is_faithful(self, shown: ShownQuote, reply_id: Int) -> Bool {
   saved = @posts.row(reply_id)?.quote else return false
   source = @posts.row(saved.post_id) else return false

@@ -196,7 +196,7 @@ pub fn CaseStatus.has_outcome_for(self, member_id: Str, outcome: FlagOutcome) ->
 
 // Take two histories of a member's cases. In one, any number of rulings were made and reversed, and
 // in the other, each case went its final way from the start. The member's record is the same. A
-// rule in rules.stet says that a kept edit has the same `kept_texts` either way.
+// rule in rules/cases.stet says that a kept edit has the same `kept_texts` either way.
 pub proof fn reversals_leave_no_trace(
   reversed: [CaseStatus],
   direct: [CaseStatus],

@@ -75,7 +75,7 @@ pub fn Docket.is_cleared(self) -> Bool {
 
 // Upheld flags bar a text however it's spaced, but a rejection only clears the exact text.
 pub fn Docket.bars(self, wording: Wording) -> Bool {
-  // rules.stet says what has to be barred, and this says that nothing else is.
+  // rules/posts.stet says what has to be barred, and this says that nothing else is.
   claim if result {
     (any case in @cases {
       any flag in case.flags {

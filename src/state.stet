@@ -5,7 +5,7 @@ part changes
 part finding
 part layout
 part privacy
-part rules
+part rules, rules/accounts, rules/cases, rules/posts, rules/steps
 part steps
 
 import calls { Edit, Seen }

@@ -1,4 +1,4 @@
-// These tests break each rule in rules.stet on purpose. The mutations never do, so nothing else
+// These tests break each rule in rules/ on purpose. The mutations never do, so nothing else
 // would notice if a rule were weakened or removed. Each names the rule that has to refuse its
 // changes, so that one rule can't cover for another.
 import ./case { flag_by, polite, rude, ruling }
@@ -516,9 +516,10 @@ test "no name, title, body or required note is blank" {
     == "no post is given a blank title or body"
   expect try_edit(1, blank) == "no post is given a blank title or body"
 
-  rule = "no step or reversal has a blank note"
   lifting = Step { ..step(:lifting), note: blank }
-  expect try_later("mo", moderator, current => push_step(edit current, "ed", lifting)) == rule
+  expect try_later("mo", moderator, current => push_step(edit current, "ed", lifting))
+    == "no step has a blank note"
   reversal = Ruling { ..ruling(:remove), note: blank }
-  expect try_case("mo", 6, moderator, case => case.rulings.push(reversal)) == rule
+  expect try_case("mo", 6, moderator, case => case.rulings.push(reversal))
+    == "no reversal has a blank note"
 }
