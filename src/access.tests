@@ -8,9 +8,9 @@ import ./main { play }
 import ./moderation { file_on, reverse_to, rule_on }
 import ./people { id_of, invited }
 import ./post { Wording }
-import ./posts { new_body, repair_to, revise_to, version }
+import ./posts { delete_by, new_body, repair_to, revise_to, version }
 import ./shown_post { PostVersion }
-import ./shown_quote { answer, as_read }
+import ./shown_quote { answer }
 import ./suspensions { lift_by, suspend_by }
 import ./sweeps { restore_by, sweep_by }
 import ./topics { started }
@@ -236,8 +236,8 @@ test "no other member or moderator can tell what a deleted post said" with scena
     )
 
     reply_id = answer(ann, 1)
-    ann.send(Server.posts.delete(version(ann, 1)))
-    bo.send(Server.flags.raise(Seen.of(as_read(bo, reply_id)), :spam, ""))
+    delete_by(ann, 1)
+    flag(bo, reply_id)
     _ = admin.post_call(Server.moderation.case_page(reply_id, 1))
     rule_on(admin, 1, :clear)
     moderate_others(admin)
@@ -257,6 +257,8 @@ test "a member can't tell what a disabled account's name is" with scenarios {
 
     anonymous().send(Server.reset.set_password(mailed_code("vic", since), "a-password"))
     vic = signed_in("vic")
+
+    // Ann goes by what Vic read, since reading the topic now would rightly give her his name.
     seen = version(vic, started(vic))
     _ = ann.send(Server.topics.reply(1, "Hm.", seen.value))
     _ = answer(vic, answer(bo, 1))
@@ -282,7 +284,7 @@ fn set_up_users(name: Str) -> Customer {
     (invited("clerk-{name}", :moderator), invited("left-{name}", :moderator))
   unruly = invited("unruly-{name}")
   revise_to(user, started(user), "Second thoughts.")
-  user.send(Server.posts.delete(version(user, started(user))))
+  delete_by(user, started(user))
   flag(user, started(admin))
   hidden = started(user)
   all_flag([admin, clerk, leaver], hidden)

@@ -6,7 +6,7 @@ import ./flags { all_flag, flag, three_newcomers }
 import ./main { play }
 import ./moderation { reverse_to, rule_on }
 import ./people { id_of, invited }
-import ./posts { revise_to, seen_by, version }
+import ./posts { delete_by, revise_to, seen_by }
 import ./topics { started }
 
 with scenarios
@@ -52,7 +52,7 @@ test "the count takes in deleted posts, counts each once, and follows a reversal
     rule_on(mo, 1, :keep_edit)
     flag(bo, 1)
     rule_on(mo, 1, :remove, number: 2)
-    ann.send(Server.posts.delete(version(ann, 1)))
+    delete_by(ann, 1)
     expect offense_count(mo, 2) == 1 and offense_count(mo, 1) == 0
     for number in 1..=2 { reverse_to(mo, 1, :clear, number) }
     expect offense_count(mo, 2) == 0
@@ -84,7 +84,7 @@ test "a member's page has a hidden text but no deleted one, and comes in pages" 
   play(() => {
     ((ann, ann_id), mo) = (invited("ann"), signed_in("admin"))
     all_flag(three_newcomers(), started(ann))
-    ann.send(Server.posts.delete(version(ann, started(ann, "Regrets"))))
+    delete_by(ann, started(ann, "Regrets"))
     for number in 3..=22 { _ = ann.send(Server.topics.reply(1, "Post {number}")) }
     tab = mo.open_tab("/people/{ann_id}")
     expect tab.texts(css(".words")) == List.filled_by(20, i => Text("Post {22 - i}"))

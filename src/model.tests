@@ -11,7 +11,7 @@ import ./main { Lags, play, race }
 import ./moderation { file_on, reverse_to, rule_on }
 import ./people { invited }
 import ./post { Body, Wording }
-import ./posts { new_body, seen_by, version }
+import ./posts { delete_by, new_body, seen_by, version }
 import ./shown_post { PostVersion }
 import ./suspensions { lift_by, suspend_by }
 import ./sweeps { restore_by, sweep_by }
@@ -265,7 +265,7 @@ test "the forum agrees with a plain model, through any history and a restart" wi
 
       // Deleting comes last, since only rulings can follow it.
       if rng.below(2) == 0 {
-        cast.author.send(Server.posts.delete(version(cast.author, id)))
+        delete_by(cast.author, id)
         model.is_deleted = true
         compare(reader, id, model)
         for _ in 0..4 {
@@ -395,7 +395,7 @@ test "suspensions, sweeps and restorings agree with the model, among all the oth
         // Nothing but a ruling or a restoring can follow a deletion, so it comes late.
         _ if flood.posts[index].is_deleted => continue
         7 if turn > 120 => {
-          cast.author.send(Server.posts.delete(version(cast.author, id)))
+          delete_by(cast.author, id)
           flood.posts[index].is_deleted = true
         }
         else => take_step(
@@ -499,7 +499,7 @@ test "quotes agree with the model, through any history of the quoted post and it
           take_step(cast, mix, id, edit model, edit tallies, count => rng.below(count))
         } else if turn == 29 {
           compare_cases(cast.moderator, model, quotes)
-          cast.author.send(Server.posts.delete(version(cast.author, id)))
+          delete_by(cast.author, id)
           model.is_deleted = true
           for edit quote in quotes { quote.early_case_count = quote.reply.cases.size }
         }

@@ -6,7 +6,7 @@ import ./flags { all_flag, flag, three_newcomers }
 import ./main { Lags, play, race }
 import ./overview
 import ./people { id_of, invited }
-import ./posts { new_body, repair_to, revise_to, seen_by, version }
+import ./posts { delete_by, new_body, repair_to, revise_to, seen_by, version }
 import ./topics { started }
 
 with scenarios
@@ -126,7 +126,7 @@ test "flaggers get credit for a post that has since been repaired or deleted" {
     rule_on(mo, 1, :keep_edit)
     expect seen_by(ann, 1).standing is :visible and seen_by(ann, 1).actions == [:revise, :delete]
 
-    ann.send(Server.posts.delete(version(ann, 2)))
+    delete_by(ann, 2)
     expect file_on(mo, 2).excerpt() == "You fool." and file_on(mo, 2).verdicts == [:remove, :clear]
     rule_on(mo, 2, :remove)
     expect record_of(crowd[0]) == Record { upheld: 2 }

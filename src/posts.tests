@@ -4,29 +4,61 @@ import ./account { joined, signed_in }
 import ./flags { all_flag, flag, three_newcomers }
 import ./main { Lags, play, race }
 import ./moderation { file_on, reverse_to, rule_on }
-import ./post { Body }
+import ./post { Body, Title }
 import ./shown_post { ShownPost }
-import ./topics { started, titles }
+import ./topics { Thread, started, titles }
 
 with scenarios
 
-// A topic's first post, as this reader sees it.
-pub fn seen_by(reader: TestClient, topic_id: Int) -> ShownPost {
-  reader.send(Server.topics.thread(topic_id, 1)).posts[0]
+// ## Getting at a post
+// These take any post's id, whether it's a topic's first post or a reply on any page.
+
+// The page that has the post. No call says which topic a reply is in, so this tries each in turn.
+pub fn thread_with(reader: TestClient, id: Int) -> Thread {
+  for topic_id in reverse 1..=id {
+    var page = 1
+    loop {
+      thread = reader.send(Server.topics.thread(topic_id, page)) catch refusal {
+        if refusal.kind is :not_found { break }
+        fail refusal
+      }
+
+      if thread.posts.any(it => it.id == id) { return thread }
+      if page == thread.page_count { break }
+      page += 1
+    }
+  }
+
+  panic("there's no such post")
+}
+
+pub fn seen_by(reader: TestClient, id: Int) -> ShownPost {
+  thread_with(reader, id).posts.first_where(it => it.id == id) else panic("it's on that page")
 }
 
 pub fn version(reader: TestClient, id: Int) -> Seen<PostVersion> {
   Seen.of(PostVersion { id, wording: seen_by(reader, id).wording else panic("they can't read it") })
 }
 
-pub fn new_body(author: TestClient, id: Int, body: Body) -> Edit<Wording> {
+// An edit that keeps the post's title, unless it's given another.
+pub fn new_body(author: TestClient, id: Int, body: Body, title: Title? = none) -> Edit<Wording> {
   was = version(author, id).value.wording
-  Edit.of(was, Wording { ..was, body })
+  Edit.of(was, Wording { title: title else was.title, body })
 }
 
-pub fn revise_to(author: TestClient, id: Int, body: Body) {
-  _ = author.send(Server.posts.revise(id, new_body(author, id, body)))
+pub fn revise_to(author: TestClient, id: Int, body: Body, title: Title? = none) {
+  _ = author.send(Server.posts.revise(id, new_body(author, id, body, title)))
 }
+
+pub fn repair_to(author: TestClient, id: Int, body: Body, title: Title? = none) {
+  _ = author.send(Server.posts.repair(id, new_body(author, id, body, title)))
+}
+
+pub fn delete_by(author: TestClient, id: Int) {
+  author.send(Server.posts.delete(version(author, id)))
+}
+
+// ## Edits and deletions
 
 test "only its author can edit or delete a post, and not even an admin" {
   play(() => {
@@ -35,8 +67,7 @@ test "only its author can edit or delete a post, and not even an admin" {
     id = started(ann)
     expect not seen_by(other, id).actions.any(action => action is :revise | :delete)
     expect revise_to(other, id, "Mine now.") fails e and e.kind is :forbidden
-    expect other.send(Server.posts.delete(version(other, id))) fails e
-      and e.message == "Only its author can change a post."
+    expect delete_by(other, id) fails e and e.message == "Only its author can change a post."
   })
 }
 
@@ -65,7 +96,7 @@ test "a deleted topic is only listed if it has replies" {
     (ann, bo) = (joined("ann"), joined("bo"))
     ids = [started(ann, "Slugs"), started(ann, "Snails")]
     _ = bo.send(Server.topics.reply(ids[0], "Try copper tape."))
-    for id in ids { ann.send(Server.posts.delete(version(ann, id))) }
+    for id in ids { delete_by(ann, id) }
     expect titles(bo) == ["Deleted topic"] and titles(ann, "slugs").is_empty()
   })
 }
@@ -75,7 +106,7 @@ test "a deleted text is shown to nobody, and a moderator sees only the version t
     (ann, bo, mo) = (joined("ann"), joined("bo"), signed_in("admin"))
     flag(bo, started(ann))
     revise_to(ann, 1, "Call me on 555 0100.")
-    ann.send(Server.posts.delete(version(ann, 1)))
+    delete_by(ann, 1)
     for reader in [ann, bo, copy mo] { expect seen_by(reader, 1).wording is none }
     file = file_on(mo, 1)
     expect file.version.wording_now is none
@@ -118,15 +149,11 @@ test "an eleventh edit waits a minute, and its author keeps what they typed" wit
     // A repair and a deletion don't have to wait.
     all_flag(three_newcomers(), id)
     repair_to(ann, id, "Sorry.")
-    ann.send(Server.posts.delete(version(ann, id)))
+    delete_by(ann, id)
   })
 }
 
 // ## Repairs
-
-pub fn repair_to(author: TestClient, id: Int, body: Body) {
-  _ = author.send(Server.posts.repair(id, new_body(author, id, body)))
-}
 
 test "only a hidden post can be repaired, only by its author, and only by changing its words" {
   play(() => {
@@ -259,10 +286,8 @@ test "each text that an upheld case flagged is refused, by its title and body to
 
     body: Body = each("You idiot.", "You fool.")
     expect revise_to(ann, 1, body) fails e and e.message == cant_put_back
-    retitled = Wording { title: "Snails", body }
-    _ = ann.send(Server.posts.revise(1, Edit.of(version(ann, 1).value.wording, retitled)))
-    old_title = Edit.of(retitled, Wording { title: " Slugs ", body })
-    expect ann.send(Server.posts.revise(1, old_title)) fails e and e.message == cant_put_back
+    revise_to(ann, 1, body, title: "Snails")
+    expect revise_to(ann, 1, body, title: " Slugs ") fails e and e.message == cant_put_back
   })
 }
 

@@ -1,4 +1,3 @@
-import calls { Edit, Seen }
 import test_tabs { css }
 import server/scenarios { TestClient, kill, start, wait }
 import ./account { joined, signed_in }
@@ -6,28 +5,22 @@ import ./flags { all_flag, flag, three_newcomers }
 import ./main { Lags, play, race }
 import ./moderation { reverse_to, rule_on }
 import ./people { invited }
-import ./post { Body, Wording }
-import ./posts { new_body, repair_to, revise_to, version }
-import ./shown_post { PostVersion }
+import ./post { Body }
+import ./posts { delete_by, new_body, repair_to, revise_to, seen_by, thread_with, version }
 import ./suspensions { suspend_by }
 import ./sweeps { restore_by, sweep_by }
 import ./topics { started }
 
 with scenarios
 
-// This and the next two are about the first page of topic 1.
-pub fn as_read(reader: TestClient, id: Int) -> PostVersion {
-  post = reader.send(Server.topics.thread(1, 1)).posts.first_where(it => it.id == id)
-  PostVersion { id, wording: post?.wording else panic("they can't read it") }
-}
-
-// Returns the reply's id.
+// Replies to a post with a quote of it, and returns the reply's id.
 pub fn answer(writer: TestClient, quoted_id: Int, body: Body = "Hm.") -> Int {
-  writer.send(Server.topics.reply(1, body, as_read(writer, quoted_id))).post_id
+  topic_id = seen_by(writer, quoted_id).topic_id
+  writer.send(Server.topics.reply(topic_id, body, version(writer, quoted_id).value)).post_id
 }
 
 pub fn quote_on(reader: TestClient, reply_id: Int) -> ShownQuote? {
-  reader.send(Server.topics.thread(1, 1)).quotes.get(reply_id)?.quote
+  thread_with(reader, reply_id).quotes.get(reply_id)?.quote
 }
 
 fn as_body(text: Str) -> Body { Body.of(text) else panic("it fits") }
@@ -60,7 +53,7 @@ test "a quote has 200 characters, and isn't counted among its reply's" {
     expect quote_on(bo, answer(bo, 2))?.words == "{snails}…"
 
     longest = as_body("🐌".repeat(5_000))
-    expect as_read(ann, answer(bo, 2, longest)).wording.body == longest
+    expect seen_by(ann, answer(bo, 2, longest)).wording?.body == longest
   })
 }
 
@@ -75,8 +68,7 @@ test "a quote keeps its words, and is marked just while the post's body differs"
     expect tab.texts(quotes) == ["Edited since", "Sow in March.", "Sow in May."]
 
     revise_to(ann, 1, "Sow in March.")
-    was = as_read(bo, 2).wording
-    _ = bo.send(Server.posts.revise(2, Edit.of(was, Wording { ..was, body: "Too early." })))
+    revise_to(bo, 2, "Too early.")
     tab.reload()
     expect tab.texts(quotes) == ["Sow in March.", "Edited since", "Sow in May."]
   })
@@ -86,8 +78,7 @@ test "an edit past the quoted words marks the quote, and a new title doesn't" {
   play(() => {
     (ann, bo, opening_words) = (joined("ann"), joined("bo"), "a".repeat(200))
     _ = answer(bo, started(ann, body: as_body("{opening_words} Yes.")))
-    was = as_read(ann, 1).wording
-    _ = ann.send(Server.posts.revise(1, Edit.of(was, Wording { ..was, title: "Snails" })))
+    revise_to(ann, 1, as_body("{opening_words} Yes."), title: "Snails")
     expect quote_on(bo, 2)?.is_edited_since == false
     revise_to(ann, 1, as_body("{opening_words} No."))
     expect quote_on(bo, 2)?.is_edited_since == true
@@ -97,7 +88,7 @@ test "an edit past the quoted words marks the quote, and a new title doesn't" {
 test "a reply that races an edit quotes what its writer read, or is refused" (lags: Lags) {
   play(() => {
     (ann, writers) = (joined("ann"), [joined("bo"), joined("cy")])
-    read = as_read(ann, started(ann, body: "Sow in March."))
+    read = version(ann, started(ann, body: "Sow in March.")).value
     revision = Server.posts.revise(1, new_body(ann, 1, "Sow in May."))
     statuses = race(3, lags, i => match i {
       0 => ann.post_call(revision)
@@ -136,7 +127,7 @@ test "a quote's words go and come back with its post, and its author keeps them 
     expect_quote([crowd[0], mo], ["The quoted post was removed by a moderator."])
     restore_by(mo, ann_id)
     expect_quote([crowd[0], mo], ["You idiot."])
-    ann.send(Server.posts.delete(version(ann, 1)))
+    delete_by(ann, 1)
     expect_quote([ann, crowd[0], mo], ["The quoted post was deleted by its author."])
   })
 }
@@ -161,7 +152,7 @@ test "a repair doesn't bring back a quote of the hidden words, unless they're cl
     all_flag(crowd, 1)
     repair_to(ann, 1, "I disagree.")
     expect quote_on(mo, answer(crowd[1], 1))?.words == "I disagree."
-    crowd[1].send(Server.posts.delete(Seen.of(as_read(crowd[1], 3))))
+    delete_by(crowd[1], 3)
     expect_quote([crowd[0]], [withheld])
     rule_on(mo, 1, :keep_edit)
     expect_quote([crowd[0]], [withheld])
@@ -181,8 +172,7 @@ test "a kept edit withholds quotes of each earlier body, apart from one that sta
       _ = answer(bo, 1)
     }
 
-    was = as_read(ann, 1).wording
-    _ = ann.send(Server.posts.revise(1, Edit.of(was, Wording { title: "Bo", body: "You idiot." })))
+    revise_to(ann, 1, "You idiot.", title: "Bo")
     flag(bo, 1)
     revise_to(ann, 1, "I disagree.")
     expect quote_on(bo, 3)?.words == "You  idiot."
@@ -197,8 +187,7 @@ test "a repair of the title alone brings back a quote of the body" {
     (ann, crowd) = (joined("ann"), three_newcomers())
     _ = answer(crowd[0], started(ann, "Idiots", "Try beer traps."))
     all_flag(crowd, 1)
-    was = as_read(ann, 1).wording
-    _ = ann.send(Server.posts.repair(1, Edit.of(was, Wording { ..was, title: "Slugs" })))
+    repair_to(ann, 1, "Try beer traps.", title: "Slugs")
     expect quote_on(crowd[0], 2)?.words == "Try beer traps."
     rule_on(signed_in("admin"), 1, :keep_edit)
     expect quote_on(crowd[0], 2)?.words == "Try beer traps."
@@ -208,10 +197,9 @@ test "a repair of the title alone brings back a quote of the body" {
 test "a quote is only sent with its reply's text" {
   play(() => {
     (ann, crowd, ed) = (joined("ann"), three_newcomers(), joined("ed"))
-    seen = Seen.of(as_read(ed, answer(ed, started(ann))))
-    for member in crowd { member.send(Server.flags.raise(seen, :spam, "")) }
+    all_flag(crowd, answer(ed, started(ann)))
     expect quote_on(ann, 2) is none and quote_on(ed, 2)?.words == "You fool."
-    ed.send(Server.posts.delete(seen))
+    delete_by(ed, 2)
     expect quote_on(ed, 2) is none
   })
 }
@@ -332,15 +320,11 @@ fn in_case(moderator: TestClient, reply_id: Int) -> ShownQuote? {
   moderator.send(Server.moderation.case_page(reply_id, 1)).quote?.quote
 }
 
-fn flag_reply(member: TestClient, id: Int) {
-  member.send(Server.flags.raise(Seen.of(as_read(member, id)), :harassment, ""))
-}
-
 test "a case about a reply shows its quote, and the quoted post has no case" with test_tabs {
   play(() => {
     (ann, bo, mo) = (joined("ann"), joined("bo"), invited("mo", :moderator).0)
-    flag_reply(joined("cy"), answer(bo, started(ann, body: "I grow leeks."), "Only a fool would."))
-    if each(false, true) { bo.send(Server.posts.delete(Seen.of(as_read(bo, 2)))) }
+    flag(joined("cy"), answer(bo, started(ann, body: "I grow leeks."), "Only a fool would."))
+    if each(false, true) { delete_by(bo, 2) }
     tab = mo.open_tab("/cases/2/1")
     exhibit = css(".exhibit :is(a, .badge, blockquote, p)")
     expect tab.texts(exhibit) == ["ann wrote", "I grow leeks.", "Only a fool would."]
@@ -352,7 +336,7 @@ test "a case about a reply shows its quote, and the quoted post has no case" wit
     tab.reload()
     expect tab.texts(exhibit)
       == ["ann wrote", "Edited since", "I grow leeks.", "Only a fool would."]
-    ann.send(Server.posts.delete(version(ann, 1)))
+    delete_by(ann, 1)
     tab.reload()
     expect tab.texts(exhibit)
       == ["ann wrote", "Edited since", "I grow leeks.", "Only a fool would."]
@@ -363,9 +347,9 @@ test "a case has a hidden post's words, and a later one only another member's fl
     with test_tabs {
   play(() => {
     (ann, crowd, mo) = (invited("ann", :moderator).0, three_newcomers(), signed_in("admin"))
-    flag_reply(crowd[1], answer(crowd[0], started(ann, body: "I live at Elm Farm.")))
+    flag(crowd[1], answer(crowd[0], started(ann, body: "I live at Elm Farm.")))
     revise_to(ann, 1, "You idiot.")
-    flag_reply(crowd[1], answer(crowd[0], 1))
+    flag(crowd[1], answer(crowd[0], 1))
     late = answer(crowd[0], 1)
     revise_to(ann, 1, "I live at Oak Farm.")
     unflagged = answer(crowd[0], 1)
@@ -376,8 +360,8 @@ test "a case has a hidden post's words, and a later one only another member's fl
       expect in_case(moderator, 3)?.words == "You idiot."
     }
 
-    ann.send(Server.posts.delete(version(ann, 1)))
-    for id in [late, unflagged] { flag_reply(crowd[1], id) }
+    delete_by(ann, 1)
+    for id in [late, unflagged] { flag(crowd[1], id) }
     expect in_case(mo, unflagged)?.words is none and in_case(mo, late)?.words == "You idiot."
     expect in_case(ann, unflagged)?.words is none and in_case(ann, late)?.words is none
     expect mo.open_tab("/cases/{unflagged}/1").texts(css(".exhibit .quote p"))
@@ -395,13 +379,12 @@ test "a reply's repair doesn't bring back a quote that its post has dropped, unl
     (ann, crowd, mo) = (joined("ann"), three_newcomers(), signed_in("admin"))
     _ = answer(ann, started(ann, body: address), "So true.")
     revise_to(ann, 1, "Hello")
-    for member in crowd { flag_reply(member, 2) }
-    was = as_read(ann, 2).wording
-    _ = ann.send(Server.posts.repair(2, Edit.of(was, Wording { ..was, body: "Very true." })))
+    all_flag(crowd, 2)
+    repair_to(ann, 2, "Very true.")
     for stage in ["repaired", "kept", "cleared"] {
       if stage == "kept" { rule_on(mo, 2, :keep_edit) }
       if stage == "cleared" { reverse_to(mo, 2, :clear) }
-      expect as_read(crowd[0], 2).wording.body == "Very true."
+      expect seen_by(crowd[0], 2).wording?.body == "Very true."
       expect_quote(
         [crowd[0]],
         if stage == "cleared" { ["Edited since", address] } else { [withheld] },
@@ -430,9 +413,9 @@ test "a case keeps its quote's words if it was opened before their post was dele
     _ = started(ann, body: "Bo is a thief.")
     (first, second, by_di) = (answer(ann, 1), answer(ann, 1), answer(crowd[2], 1))
     revise_to(ann, 1, "Hello")
-    for id in [first, by_di] { flag_reply(crowd[0], id) }
-    ann.send(Server.posts.delete(version(ann, 1)))
-    for id in [second, first] { flag_reply(crowd[1], id) }
+    for id in [first, by_di] { flag(crowd[0], id) }
+    delete_by(ann, 1)
+    for id in [second, first] { flag(crowd[1], id) }
     if each(false, true) {
       kill()
       start([])
@@ -454,7 +437,7 @@ test "a quote doesn't tell a reply's author of a waiting flag, even once a sweep
     (ann, (sam, sam_id), mo) = (joined("ann"), invited("sam"), signed_in("admin"))
     _ = answer(sam, started(ann, body: address))
     revise_to(ann, 1, "Hello")
-    flag_reply(joined("bo"), 2)
+    flag(joined("bo"), 2)
     expect quote_on(sam, 2)?.words == address
     suspend_by(mo, sam_id)
     _ = sweep_by(mo, sam_id)

@@ -6,7 +6,7 @@ import ./main { Lags, play, race }
 import ./member_page { page_of }
 import ./moderation { record_of, rule_on }
 import ./people { invited }
-import ./posts { repair_to, revise_to, seen_by, version }
+import ./posts { delete_by, repair_to, revise_to, seen_by }
 import ./topics { started }
 
 with scenarios
@@ -50,7 +50,7 @@ test "a suspended member can only read, delete and repair, until the day is over
     expect revise_to(sam, 2, "Sorry.") fails e and e.message == refusal
     expect flag(sam, unflagged) fails e and e.message == refusal
 
-    sam.send(Server.posts.delete(version(sam, 3)))
+    delete_by(sam, 3)
     repair_to(sam, 4, "I disagree.")
     all_flag(crowd[..2], 1)
     expect [1, 3, 4].map(id => seen_by(sam, id).standing) == [:hidden, :deleted, :visible]

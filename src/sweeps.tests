@@ -1,4 +1,3 @@
-import calls { Edit }
 import test_tabs { css }
 import extra/data_table { Query }
 import server/scenarios { TestClient, kill, start, wait }
@@ -9,9 +8,8 @@ import ./main { Lags, play, race }
 import ./member_page { offense_count, page_of }
 import ./moderation { file_on, record_of, reverse_to, rule_on }
 import ./people { invited }
-import ./post { Wording }
-import ./posts { repair_to, revise_to, seen_by, version }
-import ./shown_post { PostVersion, ShownPost }
+import ./posts { delete_by, repair_to, revise_to, seen_by, version }
+import ./shown_post { ShownPost }
 import ./suspensions { lift_by, suspend_by }
 import ./topics { Search, started, titles }
 import ./overview
@@ -49,10 +47,6 @@ fn in_topic(reader: TestClient) -> List<ShownPost> { reader.send(Server.topics.t
 
 fn standings(reader: TestClient) -> List<Standing> { in_topic(reader).map(it => it.standing) }
 
-fn reply_version(id: Int) -> Seen<PostVersion> {
-  Seen.of(PostVersion { id, wording: Wording { title: none, body: "Buy my seeds." } })
-}
-
 // `crowd` is Bo, Cy and Di.
 type Flood {
   sam: TestClient,
@@ -69,12 +63,11 @@ fn flood() -> Flood {
   _ = started(sam)
   wait(72h)
   for _ in b..=f { _ = sam.send(Server.topics.reply(a, "Buy my seeds.")) }
-  for (member, id) in [(copy crowd[0], c), (copy ed, e)] + crowd.map(it => (copy it, d)) {
-    member.send(Server.flags.raise(reply_version(id), :spam, ""))
-  }
-
+  flag(crowd[0], c)
+  flag(ed, e)
+  all_flag(crowd, d)
   rule_on(mo, e, :clear)
-  sam.send(Server.posts.delete(reply_version(f)))
+  delete_by(sam, f)
   suspend_by(mo, sam_id)
   Flood { sam, sam_id, crowd, ed, mo }
 }
@@ -103,11 +96,7 @@ test "a sweep removes the day's posts, apart from the cleared and deleted, and u
     }
 
     expect sam.send(Server.overview.mine()).unread_count == unread_count
-    spam = reply_version(d).value.wording
-    expect sam.send(Server.posts.repair(d, Edit.of(spam, Wording {
-      ..spam,
-      body: "Sorry.",
-    }))) fails refusal and refusal.message.contains("removed")
+    expect repair_to(sam, d, "Sorry.") fails refusal and refusal.message.contains("removed")
   })
 }
 
@@ -117,7 +106,7 @@ test "a swept case can't be ruled on and isn't listed, and deleting its post cha
     _ = sweep_by(mo, sam_id, :day)
     expect rule_on(mo, d, each(:remove, :clear)) fails refusal and refusal.message.contains("swept")
     expect mo.send(Server.rulings.list(Query {})).rows.map(it => it.post_id) == [e]
-    sam.send(Server.posts.delete(reply_version(d)))
+    delete_by(sam, d)
     expect next_weights(crowd) == [75, 66, 66] and queued(mo).is_empty()
 
     restore_by(mo, sam_id)
@@ -214,7 +203,7 @@ test "a swept topic takes no replies, and isn't listed if its replies are swept 
           and refusal.message.contains("removed")
       }
 
-      if seen_by(sam, u).standing is :removed { sam.send(Server.posts.delete(version(sam, u))) }
+      if seen_by(sam, u).standing is :removed { delete_by(sam, u) }
     }
 
     restore_by(mo, sam_id)
@@ -227,13 +216,13 @@ test "deleted replies don't keep a swept topic listed, even for its author" {
   play(() => {
     ((sam, sam_id), ann, mo) = (invited("sam"), joined("ann"), signed_in("admin"))
     sams_reply = sam.send(Server.topics.reply(started(sam, "T"), "Buy my seeds.")).post_id
-    sam.send(Server.posts.delete(reply_version(sams_reply)))
+    delete_by(sam, sams_reply)
     anns_reply = ann.send(Server.topics.reply(started(sam, "U"), "Buy my seeds.")).post_id
     suspend_by(mo, sam_id)
     _ = sweep_by(mo, sam_id)
     expect titles(ann) == ["Removed topic"] and titles(sam) == ["U"]
 
-    ann.send(Server.posts.delete(reply_version(anns_reply)))
+    delete_by(ann, anns_reply)
     expect titles(ann).is_empty() and titles(sam).is_empty()
     restore_by(mo, sam_id)
     expect titles(ann) == ["U", "T"]
@@ -244,10 +233,7 @@ test "a hidden reply keeps a swept topic listed, and a removed one doesn't" {
   play(() => {
     ((sam, sam_id), ann, mo) = (invited("sam"), joined("ann"), signed_in("admin"))
     id = ann.send(Server.topics.reply(started(sam), "Buy my seeds.")).post_id
-    for member in three_newcomers() {
-      member.send(Server.flags.raise(reply_version(id), :spam, ""))
-    }
-
+    all_flag(three_newcomers(), id)
     suspend_by(mo, sam_id)
     _ = sweep_by(mo, sam_id)
     expect titles(mo) == ["Removed topic"]
@@ -275,7 +261,7 @@ test "a swept or deleted reply doesn't shape the front page, and a restored one 
     u = started(sam, "U")
     _ = sam.send(Server.topics.reply(u, "Buy my seeds."))
     last_reply = sam.send(Server.topics.reply(old_topic, "Buy my seeds.")).post_id
-    sam.send(Server.posts.delete(version(sam, t)))
+    delete_by(sam, t)
     flag(ann, u)
     rule_on(mo, u, :remove)
     suspend_by(mo, sam_id)
@@ -287,7 +273,7 @@ test "a swept or deleted reply doesn't shape the front page, and a restored one 
 
     restore_by(mo, sam_id)
     expect front_page(ann) == [("Old", 1), ("Removed topic", 1), ("Deleted topic", 1), ("New", 0)]
-    sam.send(Server.posts.delete(reply_version(last_reply)))
+    delete_by(sam, last_reply)
     expect front_page(ann) == [("Removed topic", 1), ("Deleted topic", 1), ("New", 0), ("Old", 0)]
   })
 }

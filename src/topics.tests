@@ -1,11 +1,10 @@
-import calls { Edit, Seen }
 import test_tabs { css, open_tab }
 import server/scenarios { TestClient, anonymous, kill }
 import ./account { join_by_form, joined, signed_in }
-import ./flags { all_flag, three_newcomers }
+import ./flags { all_flag, flag, three_newcomers }
 import ./main { play }
 import ./moderation { reverse_to, rule_on }
-import ./posts { revise_to, version }
+import ./posts { delete_by, revise_to, version }
 
 with scenarios
 
@@ -88,7 +87,7 @@ test "one member can't fill the server with posts, even by deleting them" {
   play(() => {
     (ann, bo) = (joined("ann"), joined("bo"))
     for _ in 0..100 { _ = ann.send(Server.topics.reply(started(ann), "Anyone?")) }
-    ann.send(Server.posts.delete(version(ann, 1)))
+    delete_by(ann, 1)
     kill()
     scenarios.start([])
 
@@ -183,15 +182,13 @@ test "a deleted reply isn't counted, but keeps its place among the pages" with t
     (ann, bo) = (joined("ann"), joined("bo"))
     _ = started(ann)
     for _ in 2..=31 { _ = ann.send(Server.topics.reply(1, "Anyone?")) }
-    wording = Wording { title: none, body: "Anyone?" }
-    ann.send(Server.posts.delete(Seen.of(PostVersion { id: 2, wording })))
+    delete_by(ann, 2)
     expect bo.open_tab("/").texts(css(".topics .replies")) == ["29 replies"]
 
-    retitled = Edit.of(wording, Wording { ..wording, title: "Snails" })
-    expect ann.send(Server.posts.revise(31, retitled)) fails e
+    expect revise_to(ann, 31, "Anyone?", title: "Snails") fails e
       and e.message == "A topic needs a title, and a reply can't have one."
 
-    bo.send(Server.flags.raise(Seen.of(PostVersion { id: 31, wording }), :spam, ""))
+    flag(bo, 31)
     link = "/topics/1?page=2#post-31"
     expect bo.open_tab("/my-flags").attribute("ann, in “Slugs”", "href") == link
     expect signed_in("admin").open_tab("/cases/31/1").attribute("Slugs", "href") == link
@@ -207,7 +204,7 @@ test "deleting a removed topic doesn't open it again, but a reversal does" with 
     (ann, crowd, mo) = (joined("ann"), three_newcomers(), signed_in("admin"))
     all_flag(crowd, started(ann, body: "You idiot."))
     rule_on(mo, 1, :remove)
-    ann.send(Server.posts.delete(version(ann, 1)))
+    delete_by(ann, 1)
     member = if each(true, false) { ann } else { crowd[0] }
     expect member.send(Server.topics.reply(1, "Hello?")) fails e and e.message == no_more_replies
     tab = member.open_tab("/topics/1")
@@ -226,7 +223,7 @@ test "a deleted topic takes replies until a moderator removes it" with test_tabs
   play(() => {
     (ann, crowd, mo) = (joined("ann"), three_newcomers(), signed_in("admin"))
     all_flag(crowd, started(ann, body: "You idiot."))
-    ann.send(Server.posts.delete(version(ann, 1)))
+    delete_by(ann, 1)
     _ = crowd[0].send(Server.topics.reply(1, "What did I miss?"))
     rule_on(mo, 1, :remove)
     expect crowd[0].send(Server.topics.reply(1, "Hello?")) fails e and e.message == no_more_replies
@@ -259,7 +256,7 @@ test "nobody quotes a post that's out of view, even if they wrote it" {
   play(() => {
     (ann, crowd) = (joined("ann"), three_newcomers())
     seen = version(ann, started(ann))
-    if each(true, false) { all_flag(crowd, 1) } else { ann.send(Server.posts.delete(seen)) }
+    if each(true, false) { all_flag(crowd, 1) } else { delete_by(ann, 1) }
     for member in [copy ann, copy crowd[0]] {
       expect member.send(Server.topics.reply(1, "Hm.", seen.value)) fails e
         and e.message == "The post that you quoted is no longer shown. Drop the quote to reply."
