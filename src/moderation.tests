@@ -6,6 +6,7 @@ import ./flags { all_flag, flag, three_newcomers }
 import ./main { Lags, play, race }
 import ./overview
 import ./people { id_of, invited }
+import ./post { Body }
 import ./posts { delete_by, new_body, repair_to, revise_to, seen_by, version }
 import ./topics { started }
 
@@ -33,7 +34,12 @@ pub fn reverse_to(moderator: TestClient, post_id: Int, verdict: Verdict, number:
 
 pub fn record_of(member: TestClient) -> Record { member.send(Server.overview.mine()).record }
 
-fn queued_weights(moderator: TestClient) -> List<(Int, Int)> {
+pub fn next_weights(members: [TestClient]) -> List<Int> {
+  members.map(it => record_of(it).weight())
+}
+
+// Each case's post, and its rough weight.
+pub fn queued_weights(moderator: TestClient) -> List<(Int, Int)> {
   moderator.send(Server.moderation.queue()).heaviest.map(it => (it.post_id, it.weight))
 }
 
@@ -393,17 +399,18 @@ test "a moderator who comes across abuse flags it, and goes straight to its case
 
 // ## A case with two texts
 
-// Cy flags Ann's "You idiot.", she edits it to "I disagree.", and Ed flags that. This returns Ann,
-// the two flaggers and the moderator.
-fn two_texts() -> (TestClient, List<TestClient>, TestClient) {
+// Cy flags Ann's first text, she edits it to the second, and Ed flags that. This returns Ann, the
+// two flaggers and the moderator.
+fn two_texts(
+  first: Body = "You idiot.",
+  second: Body = "I disagree.",
+) -> (TestClient, List<TestClient>, TestClient) {
   (ann, cy, ed) = (joined("ann"), joined("cy"), joined("ed"))
-  flag(cy, started(ann, body: "You idiot."))
-  revise_to(ann, 1, "I disagree.")
+  flag(cy, started(ann, body: first))
+  revise_to(ann, 1, second)
   flag(ed, 1)
   (ann, [cy, ed], signed_in("admin"))
 }
-
-fn next_weights(members: [TestClient]) -> List<Int> { members.map(it => record_of(it).weight()) }
 
 fn rejection_warning(flags: Str) -> Text {
   "Keeping the edit rejects {flags} on the text that it keeps, and upholds the rest."
@@ -537,19 +544,9 @@ test "a change of spacing isn't an edit to keep, in a ruling or a reversal" with
 
 // ## An edit between two rulings
 
-// Bo flags Ann's "You fool.", she edits it to "I disagre.", and Cy flags that. This returns Ann,
-// the two flaggers and the moderator.
-fn flagged_typo() -> (TestClient, List<TestClient>, TestClient) {
-  (ann, bo, cy) = (joined("ann"), joined("bo"), joined("cy"))
-  flag(bo, started(ann))
-  revise_to(ann, 1, "I disagre.")
-  flag(cy, 1)
-  (ann, [bo, cy], signed_in("admin"))
-}
-
 test "a typo that's mended between two rulings changes nobody's record" with test_tabs {
   play(() => {
-    (ann, flaggers, mo) = flagged_typo()
+    (ann, flaggers, mo) = two_texts("You fool.", "I disagre.")
     first = each(Verdict.clear, Verdict.keep_edit)
     rule_on(mo, 1, first)
     revise_to(ann, 1, "I disagree.")
@@ -571,7 +568,7 @@ test "a typo that's mended between two rulings changes nobody's record" with tes
 
 test "an edit can't be kept while the post has words whose flag that would uphold" with test_tabs {
   play(() => {
-    (ann, flaggers, mo) = flagged_typo()
+    (ann, flaggers, mo) = two_texts("You fool.", "I disagre.")
     rule_on(mo, 1, :clear)
     revise_to(ann, 1, each("You fool.", "You\nfool."))
     tab = mo.open_tab("/cases/1/1")

@@ -6,7 +6,7 @@ import ./account { joined, signed_in }
 import ./flags { all_flag, flag, three_newcomers }
 import ./main { Lags, play, race }
 import ./member_page { offense_count, page_of }
-import ./moderation { file_on, record_of, reverse_to, rule_on }
+import ./moderation { file_on, next_weights, queued_weights, reverse_to, rule_on }
 import ./people { invited }
 import ./posts { delete_by, repair_to, revise_to, seen_by, version }
 import ./shown_post { ShownPost }
@@ -27,12 +27,6 @@ pub fn sweep_by(moderator: TestClient, id: Str, span: Span = :ever) -> (Int, Int
 // A member's first sweep is usually step 1, after their suspension.
 pub fn restore_by(moderator: TestClient, id: Str, post_id: Int? = none, sweep_number: Int = 1) {
   moderator.send(Server.sweeps.restore(id, sweep_number, post_id, "My mistake."))
-}
-
-fn next_weights(members: [TestClient]) -> List<Int> { members.map(it => record_of(it).weight()) }
-
-fn queued(moderator: TestClient) -> List<(Int, Int)> {
-  moderator.send(Server.moderation.queue()).heaviest.map(it => (it.post_id, it.weight))
 }
 
 // Sam's topic A, and his replies B to F.
@@ -83,7 +77,7 @@ test "a sweep removes the day's posts, apart from the cleared and deleted, and u
 
     expect standings(ed) == [:visible, :removed, :removed, :removed, :visible, :deleted]
     expect in_topic(ed).filter(it => it.wording is not none).map(it => it.id) == [a, e]
-    expect queued(mo).is_empty() and mo.send(Server.overview.mine()).queue_size == 0
+    expect queued_weights(mo).is_empty() and mo.send(Server.overview.mine()).queue_size == 0
     expect next_weights(crowd + [copy ed, copy mo]) == [75, 66, 66, 33, 50]
     expect crowd[0].send(Server.flags.mine()).flags.map(it => it.outcome) == [:upheld, :upheld]
     expect in_topic(crowd[0]).all(it => not it.has_my_flag and it.sweep_note is none)
@@ -107,11 +101,11 @@ test "a swept case can't be ruled on and isn't listed, and deleting its post cha
     expect rule_on(mo, d, each(:remove, :clear)) fails refusal and refusal.message.contains("swept")
     expect mo.send(Server.rulings.list(Query {})).rows.map(it => it.post_id) == [e]
     delete_by(sam, d)
-    expect next_weights(crowd) == [75, 66, 66] and queued(mo).is_empty()
+    expect next_weights(crowd) == [75, 66, 66] and queued_weights(mo).is_empty()
 
     restore_by(mo, sam_id)
     expect standings(mo) == [:visible, :visible, :visible, :deleted, :visible, :deleted]
-    expect queued(mo) == [(d, 150), (c, 50)] and next_weights(crowd) == [50, 50, 50]
+    expect queued_weights(mo) == [(d, 150), (c, 50)] and next_weights(crowd) == [50, 50, 50]
     rule_on(mo, d, :remove)
   })
 }
@@ -331,14 +325,14 @@ test "restoring one post and then the rest puts back their standings, cases and 
 
     restore_by(signed_in("admin"), sam_id, c)
     expect standings(ed)[1..4] == [:removed, :visible, :removed]
-    expect queued(mo) == [(anns_post, 50), (c, 50)] and next_weights(crowd) == [66, 66, 66]
+    expect queued_weights(mo) == [(anns_post, 50), (c, 50)] and next_weights(crowd) == [66, 66, 66]
     expect restore_by(mo, sam_id, c) fails refusal and refusal.kind is :invalid
 
     restore_by(mo, sam_id)
     expect in_topic(sam) == before and before[d - 1].actions.has(:repair)
     expect standings(ed)[1..4] == [:visible, :visible, :hidden]
     expect next_weights(crowd) == [50, 50, 50]
-    expect queued(mo) == [(d, 150), (anns_post, 50), (c, 50)]
+    expect queued_weights(mo) == [(d, 150), (anns_post, 50), (c, 50)]
     expect crowd[0].send(Server.flags.mine()).flags.map(it => it.weight) == [50, 50, 75]
     expect restore_by(mo, sam_id) fails refusal and refusal.kind is :invalid
   })
@@ -373,7 +367,7 @@ test "a sweep frees a flagger's 20, and restoring may leave them with more" {
     expect sweep_by(mo, sam_id) == (20, 20)
     for _ in 0..2 { flag(bo, started(ann)) }
     restore_by(mo, sam_id)
-    expect queued(mo).size == 22
+    expect queued_weights(mo).size == 22
     expect flag(bo, started(ann)) fails refusal
       and refusal.message
         == "You have 22 flags waiting. You can flag again once a moderator has ruled on 3 of them."
