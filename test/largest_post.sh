@@ -5,26 +5,8 @@
 # page with the largest replies, each of which quotes that post. Last, edits the post again, and
 # reverses the ruling and reverses it back.
 set -eu
+. "$(dirname "$0")/support/server.sh"
 
-start() {
-  SMTP=log ADMIN_EMAIL=admin@example.com ADMIN_PASSWORD=a-long-password \
-    "$PROGRAM" >>server.log 2>&1 &
-  server=$!
-  curl --silent --fail --retry 30 --retry-delay 1 --retry-connrefused "$URL/healthz" >/dev/null
-}
-
-call() {
-  curl --silent --max-time 30 --cookie cookies --cookie-jar cookies --header "Origin: $URL" \
-    --header 'Content-Type: application/json' --data "$2" "$URL/_calls/$1"
-}
-
-sign_in() {
-  call account/sign_in "{\"email\":\"$1@example.com\",\"password\":\"a-long-password\"}" >/dev/null
-}
-
-snails() { yes 🐌 | head -n "$1" | tr -d '\n'; }
-
-trap 'kill "$server"' EXIT
 start
 sign_in admin
 
@@ -36,19 +18,11 @@ call topics/reply "{\"topic_id\":1,\"body\":\"$(snails 5001)\"}" | grep -q '"kin
 call flags/raise "{\"seen\":{\"id\":1,\"wording\":{$wording}},\"reason\":\"spam\",\"note\":\"$(snails 500)\"}" |
   grep -q "flag your own post"
 
-kill -9 "$server"
-wait "$server" || true
-start
+restart
 call topics/thread '{"id":1,"page":1}' | grep -qF "$wording"
 
-for name in ann bo; do
-  call people/invite "{\"name\":\"$name\",\"email\":\"$name@example.com\",\"role\":\"member\"}" >/dev/null
-done
-
-for _ in $(seq 30); do test "$(grep -c 'reset#' server.log)" = 2 && break || sleep 1; done
-for code in $(sed -n 's/.*reset#\([^"]*\)".*/\1/p' server.log); do
-  call reset/set_password "{\"code\":\"$code\",\"password\":\"a-long-password\"}" >/dev/null
-done
+invite ann
+invite bo
 
 edited="\"title\":\"$(snails 120)\",\"body\":\"$(snails 4999)🌱\""
 sign_in ann
@@ -63,9 +37,7 @@ sign_in admin
 seen="\"post_id\":2,\"number\":1,\"flag_count\":2,\"ruling_count\":0,\"wording_now\":{$edited}"
 call moderation/rule "{\"seen\":{$seen},\"verdict\":\"keep_edit\",\"note\":\"\"}" | grep -qx null
 
-kill -9 "$server"
-wait "$server" || true
-start
+restart
 call overview/mine '{}' | grep -qF '"upheld":1,"rejected":0'
 sign_in bo
 call overview/mine '{}' | grep -qF '"upheld":0,"rejected":1'
@@ -78,9 +50,7 @@ for number in $(seq 3 31); do
   call topics/reply "{$reply,\"quoted\":{\"id\":2,\"wording\":{$edited}}}" | grep -qF "\"post_id\":$number"
 done
 
-kill -9 "$server"
-wait "$server" || true
-start
+restart
 sign_in bo
 quote="\"words\":\"$(snails 200)…\",\"is_edited_since\":false"
 test "$(call topics/thread '{"id":2,"page":1}' | grep -oF "$quote" | wc -l)" -eq 29

@@ -2,39 +2,13 @@
 # A member writes a day's 200 posts at the largest size, and is suspended and swept with the longest
 # notes. The server is killed after the sweep and after the restoring, and has to remember each.
 set -eu
+. "$(dirname "$0")/support/server.sh"
 
-start() {
-  SMTP=log ADMIN_EMAIL=admin@example.com ADMIN_PASSWORD=a-long-password \
-    "$PROGRAM" >>server.log 2>&1 &
-  server=$!
-  curl --silent --fail --retry 30 --retry-delay 1 --retry-connrefused "$URL/healthz" >/dev/null
-}
-
-restart() {
-  kill -9 "$server"
-  wait "$server" || true
-  start
-}
-
-call() {
-  curl --silent --max-time 30 --cookie cookies --cookie-jar cookies --header "Origin: $URL" \
-    --header 'Content-Type: application/json' --data "$2" "$URL/_calls/$1"
-}
-
-sign_in() {
-  call account/sign_in "{\"email\":\"$1@example.com\",\"password\":\"a-long-password\"}" >/dev/null
-}
-
-snails() { yes 🐌 | head -n "$1" | tr -d '\n'; }
 count() { grep -oF "$1" | wc -l; }
 
-trap 'kill "$server"' EXIT
 start
 sign_in admin
-call people/invite '{"name":"sam","email":"sam@example.com","role":"member"}' >/dev/null
-for _ in $(seq 30); do grep -q 'reset#' server.log && break || sleep 1; done
-code=$(sed -n 's/.*reset#\([^"]*\)".*/\1/p' server.log)
-call reset/set_password "{\"code\":\"$code\",\"password\":\"a-long-password\"}" >/dev/null
+invite sam
 
 sign_in sam
 topic="{\"board\":\"general\",\"title\":\"$(snails 120)\",\"body\":\"$(snails 5000)\"}"
