@@ -1,4 +1,5 @@
-// What a member may see of a post and do to it. These are the decisions that access.stet enforces.
+// What a member may see of a post and do to it. These are the decisions that access.stet and
+// access/ enforce.
 import ../share/quoting { quoted_chars }
 import ../share/terms { Standing, Verdict }
 import ./case { Case }

@@ -1,6 +1,7 @@
 // What the server saves. Rows are held in memory, and each change is synced to a log on disk
 // before the reply is sent.
 part access
+part access/cases, access/front_page, access/members, access/own, access/posts, access/quotes
 part changes
 part finding
 part layout
@@ -40,7 +41,7 @@ pub type UserName = Text
 
 const former_member = "Former member"
 
-// Posts and cases are private. They're only read through access.stet and changed through
+// Posts and cases are private. They're only read through access/ and changed through
 // changes.stet, so a query can't stumble on a hidden text, a flag or the index of flaggers. So are
 // histories and sweeps, which steps.stet changes, and names, which not everyone may see.
 pub type State {

@@ -34,6 +34,7 @@ pub fn State.lift(edit self, tx: Tx, seen: Seen<SuspensionVersion>, note: StepNo
 // What a moderator is told that a sweep would take. It's refused if that has changed since.
 pub data SweepPlan { member_id: Text, span: Span, post_count: Int, case_count: Int }
 
+// It takes a `Staff` so that no member's export can call it.
 pub fn State.plan_sweep(
   self,
   _staff: Staff,

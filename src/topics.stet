@@ -63,7 +63,7 @@ export query list(
     lowest_place = found.get(topics_per_page)?.last_post_id else 0
     if topic.last_post_id < lowest_place { break }
     if board is not none and board != topic.board { continue }
-    activity = Activity { topic_id, last_post_id: db.last_post_in(user, topic_id) }
+    activity = Activity { topic_id, last_post_id: db.last_post_in(topic_id) }
     if lowest_place < activity.last_post_id < end and is_listed(db, user, activity, words) {
       found.insert(found.partition_point(it => it.last_post_id > activity.last_post_id), activity)
       found.truncate(topics_per_page + 1)
@@ -80,7 +80,7 @@ export query list(
 
 fn is_listed(db: State, user: User, activity: Activity, words: Words) -> Bool {
   has_replies = activity.last_post_id != activity.topic_id
-  if db.is_swept(user, activity.topic_id) and not has_replies { return false }
+  if db.is_swept(activity.topic_id) and not has_replies { return false }
 
   // Only what this user may read is searched, or a search could spell out a hidden post.
   wording = db.shown_post(user, activity.topic_id).wording
@@ -91,19 +91,19 @@ fn listed(db: State, user: User, activity: Activity) -> ListedTopic {
   first = db.shown_post(user, activity.topic_id)
   ListedTopic {
     id: first.id,
-    board: db.topic(user, first.id).board,
+    board: db.topic(first.id).board,
     title: first.title(),
     excerpt: first.wording?.excerpt() else "",
     author: first.author,
-    reply_count: db.reply_count(user, first.id),
+    reply_count: db.reply_count(first.id),
     active_at: db.shown_post(user, activity.last_post_id).written_at,
   }
 }
 
 // If there's no such page, this gives the nearest one.
 export query thread(user: User, db: State, id: Int, page: Int) -> Thread {
-  board = db.topic(user, id).board
-  post_ids = db.posts_in(user, id)
+  board = db.topic(id).board
+  post_ids = db.posts_in(id)
   page_count = post_ids.size.ceil_div(posts_per_page)
   shown_page = page.clamp(1, page_count)
   start = (shown_page - 1) * posts_per_page
@@ -128,7 +128,7 @@ export query thread(user: User, db: State, id: Int, page: Int) -> Thread {
 
 pub fn place_of(db: State, user: User, post_id: Int) -> Place {
   topic_id = db.shown_post(user, post_id).topic_id
-  place_in(topic_id, db.shown_post(user, topic_id).title(), db.posts_in(user, topic_id), post_id)
+  place_in(topic_id, db.shown_post(user, topic_id).title(), db.posts_in(topic_id), post_id)
 }
 
 fn place_in(topic_id: Int, topic_title: Str, post_ids: [Int], post_id: Int) -> Place {
