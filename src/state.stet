@@ -2,12 +2,11 @@
 // before the reply is sent.
 part access
 part access/cases, access/front_page, access/members, access/own, access/posts, access/quotes
-part changes
+part changes/accounts, changes/edits, changes/flags, changes/posts, changes/rulings, changes/steps
 part finding
 part layout
 part privacy
 part rules, rules/accounts, rules/cases, rules/posts, rules/steps
-part steps
 
 import calls { Edit, Seen }
 import error
@@ -41,9 +40,9 @@ pub type UserName = Text
 
 const former_member = "Former member"
 
-// Posts and cases are private. They're only read through access/ and changed through
-// changes.stet, so a query can't stumble on a hidden text, a flag or the index of flaggers. So are
-// histories and sweeps, which steps.stet changes, and names, which not everyone may see.
+// Posts and cases are private. They're only read through access/ and changed through changes/, so a
+// query can't stumble on a hidden text, a flag or the index of flaggers. So are histories and
+// sweeps, and names, which not everyone may see. Each change acts for the user that its `tx` names.
 pub type State {
   // By user id. Show these to others, and not email addresses.
   names: store.Table<Text, UserName, store.InMemory, NameIndexes> = store.Table(),

@@ -39,6 +39,10 @@ fn sample_state() -> State {
   sample
 }
 
+fn tx_of(user_id: Str) -> Tx {
+  saved_state.fake_tx(user_id, Moment.epoch(), Role.moderator.rank())
+}
+
 // This and the helpers below return the first rule that the change breaks.
 fn try_change(user_id: Str, role: Int = 0, make_edit: fn(edit State)) -> Text? {
   broken_by(sample_state(), saved_state.fake_tx(user_id, Moment.epoch(), role), make_edit)
