@@ -9,8 +9,9 @@ pub table Reason | label: Str         | rule: Str {
   other          | "Other abuse"      | "It harms the forum or its members in some other way."
 }
 
-// `keep_edit` upholds flags on a text that its author has since put right, and rejects any on the
-// text that it keeps. So a verdict alone doesn't give a flag's outcome.
+// `keep_edit` leaves an edited post as it is, and upholds the flags on its other texts. It rejects
+// those on the text that the post had at the case's first ruling, unless all were on that. In a
+// reversal, the post may no longer have that text. A verdict alone doesn't give a flag's outcome.
 pub table Verdict | label: Str {
   remove          | "Upheld, post removed"
   keep_edit       | "Upheld, edit kept"

@@ -17,7 +17,7 @@ pub spec fn look_alike(one: Case, other: Case, reader_id: Str) -> Bool {
     and one.has_flag_by(reader_id) == other.has_flag_by(reader_id)
 }
 
-// A ruling lists its kept texts in the order of their flags, which may differ.
+// A kept edit lists the texts whose flags it rejected in the order of those flags, which may differ.
 spec fn are_ruled_alike(one: Case, other: Case) -> Bool {
   one.rulings.size == other.rulings.size
     and (every i in 0..one.rulings.size {
@@ -165,7 +165,7 @@ pub proof fn evidence_agrees(one: Case, other: Case, reader_id: Str) {
   claim one.reasons() == other.reasons()
   claim one.flags.map(flag => flag.wording) == other.flags.map(flag => flag.wording)
   claim every wording: Wording {
-    one.texts_to_keep(wording) == other.texts_to_keep(wording)
+    one.texts_rejected_by_keeping(wording) == other.texts_rejected_by_keeping(wording)
       and one.can_keep(wording) == other.can_keep(wording)
   }
 

@@ -20,7 +20,8 @@ pub data Ruling {
   note: Note,
   made_at: Moment,
 
-  // If it kept an edit, the flagged texts whose flags it rejected.
+  // If it kept an edit, the texts whose flags it rejected, which the post may have none of. The
+  // name misleads, but it's saved.
   kept_texts: List<Wording> = [],
   wording: Wording? = none,  // what the post said at the time, unless an earlier build saved this
 }
@@ -87,7 +88,7 @@ pub fn Case.count_flags_on(self, texts: [Wording]) -> Int {
 
 // The flagged texts whose flags would be rejected by keeping an edit. These go by what the post
 // said at the first ruling, so that no later edit changes what a reversal does to a record.
-pub fn Case.texts_to_keep(self, present: Wording) -> List<Wording> {
+pub fn Case.texts_rejected_by_keeping(self, present: Wording) -> List<Wording> {
   first_ruled = @rulings.first()?.wording else present
   if @flags.all(flag => flag.wording.has_same_words(first_ruled)) { return [] }
   @flagged_texts().filter(text => text.has_same_words(first_ruled))
@@ -97,8 +98,8 @@ pub fn Case.texts_to_keep(self, present: Wording) -> List<Wording> {
 pub fn Case.can_keep(self, present: Wording) -> Bool {
   claim result == is_keepable(self, present)
 
-  kept = @texts_to_keep(present)
-  @flags.all(flag => kept.has(flag.wording) or not flag.wording.has_same_words(present))
+  rejected = @texts_rejected_by_keeping(present)
+  @flags.all(flag => rejected.has(flag.wording) or not flag.wording.has_same_words(present))
 }
 
 // Each flag on the present words would be rejected.
@@ -196,7 +197,7 @@ pub fn CaseStatus.has_outcome_for(self, member_id: Str, outcome: FlagOutcome) ->
 
 // Take two histories of a member's cases. In one, any number of rulings were made and reversed, and
 // in the other, each case went its final way from the start. The member's record is the same. A
-// rule in rules/cases.stet says that a kept edit has the same `kept_texts` either way.
+// rule in rules/cases.stet says that a kept edit rejects flags on the same texts either way.
 pub proof fn reversals_leave_no_trace(
   reversed: [CaseStatus],
   direct: [CaseStatus],

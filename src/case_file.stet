@@ -37,9 +37,12 @@ pub data CaseFile {
   flagged_texts: List<Wording>,
   flags: List<ShownFlag>,
   rulings: List<ShownRuling>,
-  verdicts: List<Verdict>,       // those that could be given now
-  rejected_by_keeping: Int,      // how many flags `keep_edit` would reject, if it's one of those
-  texts_to_keep: List<Wording>,  // the texts that those flags are on
+  verdicts: List<Verdict>,   // those that could be given now
+  rejected_by_keeping: Int,  // how many flags `keep_edit` would reject, if it's one of those
+
+  // The texts that those flags are on, which the post may have none of. The name misleads, but it's
+  // sent.
+  texts_to_keep: List<Wording>,
 }
 
 pub fn CaseVersion.new(docket: Docket, case: Case) -> CaseVersion {
@@ -74,8 +77,8 @@ pub fn CaseFile.new(
   verdicts = Verdict.all.filter(
     it => with_verdicts and permissions.verdict_refusal(docket, case, it) is none
   )
-  texts_to_keep: List<Wording> = if verdicts.has(:keep_edit) {
-    case.texts_to_keep(docket.post.wording)
+  rejected_texts: List<Wording> = if verdicts.has(:keep_edit) {
+    case.texts_rejected_by_keeping(docket.post.wording)
   } else {
     []
   }
@@ -105,8 +108,8 @@ pub fn CaseFile.new(
       made_at: it.made_at,
     }),
     verdicts,
-    rejected_by_keeping: case.count_flags_on(texts_to_keep),
-    texts_to_keep,
+    rejected_by_keeping: case.count_flags_on(rejected_texts),
+    texts_to_keep: rejected_texts,
   }
 }
 

@@ -99,19 +99,19 @@ fn try_ruling(user_id: Str, role: Int, made: Ruling) -> Text? {
   try_case(user_id, 1, role, case => case.rulings.push(made))
 }
 
-fn try_keeping(post_id: Int, kept_texts: List<Wording>) -> Text? {
+fn try_keeping(post_id: Int, rejected: List<Wording>) -> Text? {
   wording = sample_state().posts.get(post_id)?.wording
-  made = Ruling { ..ruling(:keep_edit), kept_texts, wording }
+  made = Ruling { ..ruling(:keep_edit), kept_texts: rejected, wording }
   try_case("mo", post_id, moderator, case => case.rulings.push(made))
 }
 
 // The second post's flags, on both its texts, were rejected while it said `first_ruled`.
-fn try_keeping_later(first_ruled: Wording, present: Wording, kept_texts: List<Wording>) -> Text? {
+fn try_keeping_later(first_ruled: Wording, present: Wording, rejected: List<Wording>) -> Text? {
   var before = sample_state()
   _ = before.posts.update(2, post => { post.wording = present })
   first = Ruling { ..ruling(:clear), wording: first_ruled }
   _ = before.cases.update((2, 1), case => case.rulings.push(first))
-  made = Ruling { ..ruling(:keep_edit), kept_texts, wording: present, note: "Oops." }
+  made = Ruling { ..ruling(:keep_edit), kept_texts: rejected, wording: present, note: "Oops." }
   broken_by(before, saved_state.fake_tx("mo", Moment.epoch(), moderator), current => {
     _ = current.cases.update((2, 1), case => case.rulings.push(made))
   })

@@ -51,13 +51,14 @@ pub fn State.add_ruling(edit self, tx: Tx, seen: Seen<CaseVersion>, verdict: Ver
   }
 
   wording = flagged.post.wording
-  kept_texts: List<Wording> = if verdict is :keep_edit { ruled.texts_to_keep(wording) } else { [] }
+  rejected_texts: List<Wording> =
+    if verdict is :keep_edit { ruled.texts_rejected_by_keeping(wording) } else { [] }
   ruled.rulings.push(Ruling {
     moderator_id: tx.user_id,
     verdict,
     note,
     made_at: tx.now,
-    kept_texts,
+    kept_texts: rejected_texts,
     wording,
   })
 
