@@ -17,7 +17,8 @@ pub spec fn look_alike(one: Case, other: Case, reader_id: Str) -> Bool {
     and one.has_flag_by(reader_id) == other.has_flag_by(reader_id)
 }
 
-// A kept edit lists the texts whose flags it rejected in the order of those flags, which may differ.
+// A kept edit lists the texts whose flags it rejected in the order of those flags, which may
+// differ.
 spec fn are_ruled_alike(one: Case, other: Case) -> Bool {
   one.rulings.size == other.rulings.size
     and (every i in 0..one.rulings.size {

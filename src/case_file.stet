@@ -26,6 +26,21 @@ pub data ShownFlag {
 
 pub data ShownRuling { moderator: Text, verdict: Verdict, note: Text, made_at: Moment }
 
+// What the queue and the list of rulings go by. A whole file would cost too much, since finding its
+// verdicts compares long texts word by word.
+pub data CaseSummary {
+  post_id: Int,
+  number: Int,
+  author: Text,
+  standing: Standing,
+  is_repaired: Bool,
+  weight: RoughWeight,
+  reasons: List<Reason>,
+  flagged_texts: List<Wording>,
+  rulings: List<ShownRuling>,
+}
+
+// All that a case's own screen is sent of it.
 pub data CaseFile {
   version: CaseVersion,
   author: Text,
@@ -55,12 +70,35 @@ pub fn CaseVersion.new(docket: Docket, case: Case) -> CaseVersion {
   }
 }
 
-// Finding the verdicts compares long texts word by word, so a list of cases goes without them.
+pub fn CaseSummary.new(docket: Docket, case: Case, name_of: fn(Str) -> Text) -> CaseSummary {
+  claim every text in result.flagged_texts {
+    any flag in case.flags { flag.wording == text }
+  }
+
+  CaseSummary {
+    post_id: docket.id,
+    number: case.number,
+    author: name_of(docket.post.author_id),
+    standing: docket.standing(),
+    is_repaired: docket.post.repaired_case == case.number,
+    weight: rounded_down(case.weight()),
+    reasons: case.reasons(),
+    flagged_texts: case.flagged_texts(),
+    rulings: case.rulings.map(it => ShownRuling {
+      moderator: name_of(it.moderator_id),
+      verdict: it.verdict,
+      note: it.note,
+      made_at: it.made_at,
+    }),
+  }
+}
+
+pub fn CaseSummary.excerpt(self) -> Text { @flagged_texts.last()?.excerpt() else "" }
+
 pub fn CaseFile.new(
   docket: Docket,
   case: Case,
   reader_id: Str,
-  with_verdicts: Bool,
   name_of: fn(Str) -> Text,
 ) -> CaseFile {
   // Of a deleted post, a moderator sees only what was flagged.
@@ -74,16 +112,15 @@ pub fn CaseFile.new(
 
   claim every text in result.texts_to_keep { result.flagged_texts.has(text) }
 
-  verdicts = Verdict.all.filter(
-    it => with_verdicts and permissions.verdict_refusal(docket, case, it) is none
-  )
+  verdicts = Verdict.all.filter(it => permissions.verdict_refusal(docket, case, it) is none)
   rejected_texts: List<Wording> = if verdicts.has(:keep_edit) {
     case.texts_rejected_by_keeping(docket.post.wording)
   } else {
     []
   }
 
-  flagged_texts = case.flagged_texts()
+  CaseSummary { author, standing, is_repaired, weight, reasons, flagged_texts, rulings, .. } =
+    CaseSummary(docket, case, name_of)
   flags = case.flags.map(flag => ShownFlag {
     reason: flag.reason,
     note: flag.note,
@@ -93,24 +130,17 @@ pub fn CaseFile.new(
 
   CaseFile {
     version: CaseVersion(docket, case),
-    author: name_of(docket.post.author_id),
-    standing: docket.standing(),
-    is_repaired: docket.post.repaired_case == case.number,
+    author,
+    standing,
+    is_repaired,
     is_swept: docket.is_swept,
-    weight: rounded_down(case.weight()),
-    reasons: case.reasons(),
+    weight,
+    reasons,
     flagged_texts,
     flags,
-    rulings: case.rulings.map(it => ShownRuling {
-      moderator: name_of(it.moderator_id),
-      verdict: it.verdict,
-      note: it.note,
-      made_at: it.made_at,
-    }),
+    rulings,
     verdicts,
     rejected_by_keeping: case.count_flags_on(rejected_texts),
     texts_to_keep: rejected_texts,
   }
 }
-
-pub fn CaseFile.excerpt(self) -> Text { @flagged_texts.last()?.excerpt() else "" }

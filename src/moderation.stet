@@ -5,7 +5,7 @@ import ../share/spacing
 import ../share/terms { Reason, Standing, Verdict }
 import ../share/weights { RoughWeight }
 import ./case { Note }
-import ./case_file { CaseFile, CaseVersion }
+import ./case_file { CaseFile, CaseSummary, CaseVersion }
 import ./state { CaseAuthor, CaseKey, State }
 import ./topics { Place, PlacedQuote }
 
@@ -55,7 +55,7 @@ export query queue(staff: Staff, db: State) -> Queue {
   }
 
   keys = db.waiting_cases(staff)
-  heaviest = keys[..min(keys.size, listed_cases)].map(key => queued(db.case_file(staff, key)))
+  heaviest = keys[..min(keys.size, listed_cases)].map(key => queued(db.case_summary(staff, key)))
   prove if db.is_valid() {
     every i in 0..heaviest.size { heaviest[i].case_key() == keys[i] }
   }
@@ -63,14 +63,13 @@ export query queue(staff: Staff, db: State) -> Queue {
   Queue { heaviest, total: keys.size }
 }
 
-fn queued(file: CaseFile) -> QueuedCase {
-  CaseFile { version, author, weight, reasons, standing, is_repaired, .. } = file
-  CaseVersion { post_id, number, .. } = version
+fn queued(summary: CaseSummary) -> QueuedCase {
+  CaseSummary { post_id, number, author, weight, reasons, standing, is_repaired, .. } = summary
   QueuedCase {
     post_id,
     number,
     author,
-    excerpt: file.excerpt(),
+    excerpt: summary.excerpt(),
     weight,
     reasons,
     standing,
@@ -79,7 +78,7 @@ fn queued(file: CaseFile) -> QueuedCase {
 }
 
 export query case_page(staff: Staff, db: State, post_id: Int, number: Int) -> CasePage {
-  file = db.case_file(staff, (post_id, number), with_verdicts: true)
+  file = db.case_file(staff, (post_id, number))
   user = User.of_staff(staff)
   place = topics.place_of(db, user, post_id)
   quote = db.case_quote(staff, (post_id, number))

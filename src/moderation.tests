@@ -133,7 +133,8 @@ test "flaggers get credit for a post that has since been repaired or deleted" {
     expect seen_by(ann, 1).standing is :visible and seen_by(ann, 1).actions == [:revise, :delete]
 
     delete_by(ann, 2)
-    expect file_on(mo, 2).excerpt() == "You fool." and file_on(mo, 2).verdicts == [:remove, :clear]
+    expect mo.send(Server.moderation.queue()).heaviest.map(it => it.excerpt) == ["You fool."]
+    expect file_on(mo, 2).verdicts == [:remove, :clear]
     rule_on(mo, 2, :remove)
     expect record_of(crowd[0]) == Record { upheld: 2 }
   })

@@ -77,13 +77,12 @@ pub fn news_names_no_flagger(one: State, other: State, user: User) -> Bool {
 }
 
 // A moderator sees each flag's note, so here only the flaggers, their records and the times may
-// differ. The queue's rows and the list of rulings are made from these files alone.
+// differ.
 pub fn file_names_no_flagger(
   one: State,
   other: State,
   staff: Staff,
   key: CaseKey,
-  with_verdicts: Bool,
 ) -> ProofOnly<Bool> fails nothing {
   proved require one.looks_like(other, staff.id)
   proved require one.cases.row(key) is some(case)
@@ -95,13 +94,11 @@ pub fn file_names_no_flagger(
     proof anonymity.evidence_agrees(case, other_case, staff.id)
   }
 
-  file = one.case_file(staff, key, with_verdicts) catch refusal {
-    return proof_only(
-      identical(reply(() => other.case_file(staff, key, with_verdicts)), :refused(refusal))
-    )
+  file = one.case_file(staff, key) catch refusal {
+    return proof_only(identical(reply(() => other.case_file(staff, key)), :refused(refusal)))
   }
 
-  other_file = other.case_file(staff, key, with_verdicts) catch _ { return proof_only(false) }
+  other_file = other.case_file(staff, key) catch _ { return proof_only(false) }
   found = one.docket(key.0) else return proof_only(false)
   other_found = other.docket(key.0) else return proof_only(false)
   proof anonymity.flaggers_stay_anonymous(found, other_found, "", staff.id)
@@ -114,4 +111,36 @@ pub fn file_names_no_flagger(
   prove file.flagged_texts == other_file.flagged_texts
   prove file.flags == other_file.flags
   proof_only(file == other_file)
+}
+
+// The queue's rows and the list of rulings are made from these summaries alone.
+pub fn summary_names_no_flagger(
+  one: State,
+  other: State,
+  staff: Staff,
+  key: CaseKey,
+) -> ProofOnly<Bool> fails nothing {
+  proved require one.looks_like(other, staff.id)
+  proved require one.cases.row(key) is some(case)
+    and other.cases.row(key) is some(other_case)
+    and anonymity.differ_only_in_flaggers(case, other_case, staff.id)
+  claim result
+
+  if one.cases.get(key) is some(case) and other.cases.get(key) is some(other_case) {
+    proof anonymity.evidence_agrees(case, other_case, staff.id)
+  }
+
+  summary = one.case_summary(staff, key) catch refusal {
+    return proof_only(identical(reply(() => other.case_summary(staff, key)), :refused(refusal)))
+  }
+
+  other_summary = other.case_summary(staff, key) catch _ { return proof_only(false) }
+  found = one.docket(key.0) else return proof_only(false)
+  other_found = other.docket(key.0) else return proof_only(false)
+  proof anonymity.flaggers_stay_anonymous(found, other_found, "", staff.id)
+  prove summary.standing == other_summary.standing
+  prove summary.weight == other_summary.weight
+  prove summary.rulings == other_summary.rulings
+  prove summary.flagged_texts == other_summary.flagged_texts
+  proof_only(summary == other_summary)
 }

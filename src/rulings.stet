@@ -4,7 +4,7 @@ import extra/data_table { Query, ServerPage }
 import server/backend { Staff }
 import ../share/terms { Verdict }
 import ../share/weights { RoughWeight }
-import ./case_file { CaseFile }
+import ./case_file { CaseSummary }
 import ./searching { Words }
 import ./state { State }
 
@@ -26,35 +26,35 @@ export query list(staff: Staff, db: State, query: Query) -> ServerPage<RuledCase
   var keys = db.ruled_cases(staff)
   (words, verdicts) = (Words(query.search), query.filter_values("verdict"))
   if query.is_filtered() {
-    keys.retain(key => matches(db.case_file(staff, key), words, verdicts))
+    keys.retain(key => matches(db.case_summary(staff, key), words, verdicts))
   }
 
   if query.order("-ruled_at").is_descending { keys.reverse() }
 
   page = query.page_of(keys)
   ServerPage {
-    rows: page.rows.map(key => ruled(db.case_file(staff, key))),
+    rows: page.rows.map(key => ruled(db.case_summary(staff, key))),
     total: page.total,
     query,
   }
 }
 
-fn matches(file: CaseFile, words: Words, verdicts: [Text]) -> Bool {
-  RuledCase { author, moderator, verdict, .. } = ruled(file)
-  texts = file.flagged_texts.map(it => it.whole_text()) + [author, moderator]
+fn matches(summary: CaseSummary, words: Words, verdicts: [Text]) -> Bool {
+  RuledCase { author, moderator, verdict, .. } = ruled(summary)
+  texts = summary.flagged_texts.map(it => it.whole_text()) + [author, moderator]
   (verdicts.is_empty() or verdicts.has(verdict.name)) and words.are_all_in(texts.join(" "))
 }
 
-fn ruled(file: CaseFile) -> RuledCase {
-  last = file.rulings.last() else panic("only cases with a ruling are listed")
+fn ruled(summary: CaseSummary) -> RuledCase {
+  last = summary.rulings.last() else panic("only cases with a ruling are listed")
   RuledCase {
-    post_id: file.version.post_id,
-    number: file.version.number,
-    excerpt: file.excerpt(),
-    author: file.author,
-    weight: file.weight,
+    post_id: summary.post_id,
+    number: summary.number,
+    excerpt: summary.excerpt(),
+    author: summary.author,
+    weight: summary.weight,
     verdict: last.verdict,
-    is_reversal: file.rulings.size > 1,
+    is_reversal: summary.rulings.size > 1,
     moderator: last.moderator,
     ruled_at: last.made_at,
   }

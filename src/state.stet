@@ -24,7 +24,7 @@ import ../share/terms { FlagOutcome, Reason, Verdict }
 import ../share/weights { Record, max_waiting_flags }
 import ./anonymity
 import ./case { Case, CaseStatus, Flag, Note, Ruling, is_keepable, record_from }
-import ./case_file { CaseFile, CaseVersion }
+import ./case_file { CaseFile, CaseSummary, CaseVersion }
 import ./docket { Docket, news_in }
 import ./history { History, Measure, Step, StepNote, Suspension }
 import ./member_post { MemberPost }

@@ -13,7 +13,7 @@ fn State.case_for(self, moderator_id: Str, key: CaseKey) -> Case {
   fail calls.not_found("There's no such case for you to review.")
 }
 
-pub fn State.case_file(self, staff: Staff, key: CaseKey, with_verdicts: Bool = false) -> CaseFile {
+pub fn State.case_file(self, staff: Staff, key: CaseKey) -> CaseFile {
   claim succeeds
     == (@cases.row(key) is not none
       and @posts.row(key.0) is some(post)
@@ -30,7 +30,23 @@ pub fn State.case_file(self, staff: Staff, key: CaseKey, with_verdicts: Bool = f
   }
 
   found = @case_for(staff.id, key)
-  CaseFile(@existing_docket(key.0), found, staff.id, with_verdicts, id => @name_of(id))
+  CaseFile(@existing_docket(key.0), found, staff.id, id => @name_of(id))
+}
+
+pub fn State.case_summary(self, staff: Staff, key: CaseKey) -> CaseSummary {
+  claim succeeds
+    == (@cases.row(key) is not none
+      and @posts.row(key.0) is some(post)
+      and post.author_id != staff.id)
+  claim if succeeds {
+    result.weight == @weight_of(key) / 50 * 50
+      and result.post_id == key.0
+      and result.number == @cases.row(key)?.number
+      and every text in result.flagged_texts { @cases.row(key)?.has_flag_on(text) == true }
+  }
+
+  found = @case_for(staff.id, key)
+  CaseSummary(@existing_docket(key.0), found, id => @name_of(id))
 }
 
 // `offense_count` is how many of their other posts are swept or have a flag that stands upheld.

@@ -51,8 +51,12 @@ pub fn State.add_ruling(edit self, tx: Tx, seen: Seen<CaseVersion>, verdict: Ver
   }
 
   wording = flagged.post.wording
-  rejected_texts: List<Wording> =
-    if verdict is :keep_edit { ruled.texts_rejected_by_keeping(wording) } else { [] }
+  rejected_texts: List<Wording> = if verdict is :keep_edit {
+    ruled.texts_rejected_by_keeping(wording)
+  } else {
+    []
+  }
+
   ruled.rulings.push(Ruling {
     moderator_id: tx.user_id,
     verdict,
