@@ -1,11 +1,12 @@
 // Listing topics, reading them, starting them and replying.
+import calls
 import server/backend { Tx, User }
 import ../share/boards { Board }
 import ./post { Body, Title, Wording }
 import ./searching { Words }
 import ./shown_post { PostVersion, ShownPost }
 import ./shown_quote { ShownQuote }
-import ./state { State }
+import ./state { Activity, State }
 
 const topics_per_page = 25
 const posts_per_page = 30
@@ -41,10 +42,7 @@ pub data Place { topic_id: Int, topic_title: Text, page: Int, post_id: Int }
 // A quote, and where to find the post that it's from.
 pub data PlacedQuote { quote: ShownQuote, place: Place }
 
-// A topic, and the post that gives it its time and its place in the list.
-data Activity { topic_id: Int, last_post_id: Int }
-
-// Gives the most recently active topics first.
+// Gives the most recently active topics first. access/front_page.stet says which are listed.
 export query list(
   user: User,
   db: State,
@@ -52,39 +50,55 @@ export query list(
   search: Search,
   before: Text?,
 ) -> TopicPage {
-  (words, end) = (Words(search), before?.to_int() else Int.max_value())
+  (words, end_id) = (Words(search), before?.to_int() else Int.max_value())
 
-  // The newest so far, in order. One more than a page shows that there's another.
-  var found = List<Activity>()
-  for row in db.topics.all_by(it => it.last_post).reversed() {
-    (topic_id, topic) = (row.key(), row.value())
+  // One more than a page shows that there's another.
+  found = most_recent(db, board, topics_per_page + 1, activity => {
+    activity.active_post_id < end_id and is_match(db, user, activity, words)
+  })
 
-    // A topic's place is never above the last post that was added to it, but may be far below.
-    lowest_place = found.get(topics_per_page)?.last_post_id else 0
-    if topic.last_post_id < lowest_place { break }
-    if board is not none and board != topic.board { continue }
-    activity = Activity { topic_id, last_post_id: db.last_post_in(topic_id) }
-    if lowest_place < activity.last_post_id < end and is_listed(db, user, activity, words) {
-      found.insert(found.partition_point(it => it.last_post_id > activity.last_post_id), activity)
-      found.truncate(topics_per_page + 1)
-    }
-  }
-
-  has_more = found.size > topics_per_page
-  found.truncate(topics_per_page)
+  on_page = found[..min(found.size, topics_per_page)]
   TopicPage {
-    topics: found.map(activity => listed(db, user, activity)),
-    next: if has_more { "{found[topics_per_page - 1].last_post_id}" } else { none },
+    topics: on_page.map(activity => listed(db, user, activity)),
+    next: if found.size > topics_per_page {
+      "{on_page[topics_per_page - 1].active_post_id}"
+    } else {
+      none
+    },
   }
 }
 
-fn is_listed(db: State, user: User, activity: Activity, words: Words) -> Bool {
-  has_replies = activity.last_post_id != activity.topic_id
-  if db.is_swept(activity.topic_id) and not has_replies { return false }
+// The `count` most recently active of a board's wanted topics, in order. `is_wanted` may be costly,
+// so it's only asked of a topic that's recent enough.
+fn most_recent(
+  db: State,
+  board: Board?,
+  count: Int,
+  is_wanted: fn(Activity) -> Bool fails calls.CallError,
+) -> List<Activity> {
+  var best = List<Activity>()
+  for row in db.topics.all_by(it => it.last_post).reversed() {
+    (topic_id, topic) = (row.key(), row.value())
+    id_to_beat = best.get(count - 1)?.active_post_id else 0
 
-  // Only what this user may read is searched, or a search could spell out a hidden post.
-  wording = db.shown_post(user, activity.topic_id).wording
-  (wording is not none or has_replies) and words.are_all_in(wording?.whole_text() else "")
+    // The walk goes by the last post that was added. A topic's active post may be far older than
+    // that, but is never newer, so from here on no topic could get in.
+    if topic.last_post_id < id_to_beat { break }
+    if board is not none and board != topic.board { continue }
+    activity = db.activity_of(topic_id)
+    if activity.active_post_id > id_to_beat and is_wanted(activity) {
+      best.insert(best.partition_point(it => it.active_post_id > activity.active_post_id), activity)
+      best.truncate(count)
+    }
+  }
+
+  best
+}
+
+// Only what this user may read is searched, or a search could spell out a hidden post.
+fn is_match(db: State, user: User, activity: Activity, words: Words) -> Bool {
+  first = db.first_post_if_listed(user, activity) else return false
+  words.are_all_in(first.wording?.whole_text() else "")
 }
 
 fn listed(db: State, user: User, activity: Activity) -> ListedTopic {
@@ -96,7 +110,7 @@ fn listed(db: State, user: User, activity: Activity) -> ListedTopic {
     excerpt: first.wording?.excerpt() else "",
     author: first.author,
     reply_count: db.reply_count(first.id),
-    active_at: db.shown_post(user, activity.last_post_id).written_at,
+    active_at: db.shown_post(user, activity.active_post_id).written_at,
   }
 }
 
