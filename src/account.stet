@@ -3,10 +3,11 @@ import calls
 import server/backend { Password, Session, User }
 import ../share/joining { anyone_may_join }
 import ./account_mail
+import ./required_text
 import ./roles { Role }
 import ./state { database }
 
-pub type UserName = state.UserName
+pub type UserName = required_text.UserName
 
 export query is_admin(user: User) -> Bool { user.role >= Role.admin.rank() }
 

@@ -1,11 +1,6 @@
 // The steps that moderators have taken about one member, as they're saved.
-import unicode
 import ../share/measures { Span }
-
-// Saved notes may have only invisible characters, so `add_step` refuses a new one that does.
-pub type StepNote = Text
-  where not unicode.trim(it).is_empty() and it.char_count() <= 500,
-    "Write a note of up to 500 characters."
+import ./required_text { StepNote }
 
 pub data Measure =
   | suspension(ends_at: Moment)

@@ -10,8 +10,9 @@ import ./flags
 import ./main { Lags, play, race }
 import ./moderation { file_on, reverse_to, rule_on }
 import ./people { invited }
-import ./post { Body, Wording }
+import ./post { Wording }
 import ./posts { delete_by, new_body, seen_by, version }
+import ./required_text { Body }
 import ./shown_post { PostVersion }
 import ./suspensions { lift_by, suspend_by }
 import ./sweeps { restore_by, sweep_by }

@@ -1,7 +1,6 @@
 // The moderators' queue, and their rulings.
 import calls { Seen }
 import server/backend { Staff, Tx, User }
-import ../share/spacing
 import ../share/terms { Reason, Standing, Verdict }
 import ../share/weights { RoughWeight }
 import ./case { Note }
@@ -94,11 +93,9 @@ export mutation rule(
   verdict: Verdict,
   note: Note,
 ) {
-  if seen.value.ruling_count != 0 { fail calls.invalid("This case has already been ruled on.") }
-  db.add_ruling(tx, seen, verdict, note)
+  db.rule(tx, seen, verdict, note)
 }
 
-// Records and standings follow from each case's last ruling, so adding one is all that it takes.
 export mutation reverse(
   _: Staff,
   edit db: State,
@@ -107,10 +104,5 @@ export mutation reverse(
   verdict: Verdict,
   note: Note,
 ) {
-  if seen.value.ruling_count == 0 { fail calls.invalid("This case has no ruling to reverse.") }
-  if spacing.is_blank(note) {
-    fail calls.invalid("Say why you're reversing the ruling.", field: "note")
-  }
-
-  db.add_ruling(tx, seen, verdict, note)
+  db.reverse(tx, seen, verdict, note)
 }

@@ -6,8 +6,8 @@ import ./flags { all_flag, flag, three_newcomers }
 import ./main { Lags, play, race }
 import ./overview
 import ./people { id_of, invited }
-import ./post { Body }
 import ./posts { delete_by, new_body, repair_to, revise_to, seen_by, version }
+import ./required_text { Body }
 import ./topics { started }
 
 with scenarios

@@ -2,9 +2,9 @@ import test_tabs { css, open_tab }
 import server/scenarios { TestClient, anonymous, checkpoint, kill, start, wait }
 import ./account { joined, mailed_code, signed_in }
 import ./flags { flag }
-import ./history { StepNote }
 import ./main { play }
 import ./people
+import ./required_text { StepNote }
 import ./reset
 import ./roles { Role }
 import ./shown_quote { answer }

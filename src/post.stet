@@ -1,21 +1,11 @@
 // Posts and topics, as they're saved.
-import calls
 import unicode
 import ../share/boards { Board }
 import ../share/spacing
+import ./required_text { Body, Title }
 
 const excerpt_bytes = 160
 const quick_edits = 10
-
-// A form shows the message that follows each `where`. These let invisible characters pass for text,
-// since saved posts may have only those, so a new text also has to pass `check_not_blank`.
-pub type Title = Text
-  where not unicode.trim(it).is_empty() and it.char_count() <= 120,
-    "Enter a title of up to 120 characters."
-
-pub type Body = Text
-  where not unicode.trim(it).is_empty() and it.char_count() <= 5_000,
-    "Write something, in up to 5,000 characters."
 
 // All that an author wrote in a post. Only a topic's first post has a title, which is kept here so
 // that it's flagged, hidden and cleared along with the body.
@@ -37,13 +27,8 @@ pub fn Wording.has_same_words(self, other: Wording) -> Bool {
 pub fn Wording.check_not_blank(self) {
   claim fails == @has_blank_part()
 
-  if @title is some(title) and spacing.is_blank(title) {
-    fail calls.invalid("Enter a title of up to 120 characters.", field: "title")
-  }
-
-  if spacing.is_blank(@body) {
-    fail calls.invalid("Write something, in up to 5,000 characters.", field: "body")
-  }
+  if @title is some(title) { required_text.check_title(title) }
+  required_text.check_body(@body)
 }
 
 pub spec fn Wording.has_blank_part(self) -> Bool {

@@ -4,7 +4,7 @@ import ./account { joined, signed_in }
 import ./flags { all_flag, flag, three_newcomers }
 import ./main { Lags, play, race }
 import ./moderation { file_on, reverse_to, rule_on }
-import ./post { Body, Title }
+import ./required_text { Body, Title }
 import ./shown_post { ShownPost }
 import ./topics { Thread, started, titles }
 

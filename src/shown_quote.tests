@@ -5,8 +5,8 @@ import ./flags { all_flag, flag, three_newcomers }
 import ./main { Lags, play, race }
 import ./moderation { reverse_to, rule_on }
 import ./people { invited }
-import ./post { Body }
 import ./posts { delete_by, new_body, repair_to, revise_to, seen_by, thread_with, version }
+import ./required_text { Body }
 import ./suspensions { suspend_by }
 import ./sweeps { restore_by, sweep_by }
 import ./topics { started }

@@ -26,17 +26,14 @@ import ./anonymity
 import ./case { Case, CaseStatus, Flag, Note, Ruling, is_keepable, record_from }
 import ./case_file { CaseFile, CaseSummary, CaseVersion }
 import ./docket { Docket, news_in }
-import ./history { History, Measure, Step, StepNote, Suspension }
+import ./history { History, Measure, Step, Suspension }
 import ./member_post { MemberPost }
 import ./permissions { PostAction }
-import ./post { Body, Post, Quote, Revisions, Topic, Wording }
+import ./post { Post, Quote, Revisions, Topic, Wording }
+import ./required_text { Body, StepNote, UserName }
 import ./roles { Role }
 import ./shown_post { PostVersion, ShownPost }
 import ./shown_quote { ShownQuote }
-
-// A form shows the message that follows each `where`.
-pub type UserName = Text
-  where not it.is_blank() and it.char_count() <= 100, "Enter a name of up to 100 characters."
 
 const former_member = "Former member"
 
@@ -70,7 +67,8 @@ pub NameIndexes is store.Indexes<Text, UserName> {
   fn add_keys(edit self, _id: Text, name: UserName) { @name.add(name_key(name)) }
 }
 
-// A page draws control characters as nothing too.
+// Two names count as the same if this gives the same for both. It ignores case and spacing, and
+// leaves out control characters, which a page draws as nothing.
 fn name_key(name: Str) -> Text {
   var kept = ""
   for char in name.chars {

@@ -2,7 +2,8 @@
 import calls { Seen }
 import server/backend { Now, Staff, Tx, User }
 import ../share/measures { Term }
-import ./history { StepNote, Suspension }
+import ./history { Suspension }
+import ./required_text { StepNote }
 import ./state { State, SuspensionVersion }
 
 // An open page runs a query that takes `now` every two seconds, so this isn't part of a larger one.

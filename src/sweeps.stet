@@ -2,7 +2,7 @@
 import calls { Seen }
 import server/backend { Now, Staff, Tx }
 import ../share/measures { Span }
-import ./history { StepNote }
+import ./required_text { StepNote }
 import ./state { database, State, SweepPlan }
 
 export query plan(staff: Staff, now: Now, id: Text, span: Span) -> SweepPlan {

@@ -2,7 +2,8 @@
 import calls
 import server/backend { Tx, User }
 import ../share/boards { Board }
-import ./post { Body, Title, Wording }
+import ./post { Wording }
+import ./required_text { Body, Title }
 import ./searching { Words }
 import ./shown_post { PostVersion, ShownPost }
 import ./shown_quote { ShownQuote }

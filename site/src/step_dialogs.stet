@@ -2,7 +2,7 @@
 import calls { Seen }
 import widgets/dialog
 import ../../share/measures { Span, Term }
-import ../../src/history { StepNote }
+import ../../src/required_text { StepNote }
 import ../../src/state { SuspensionVersion, SweepPlan }
 import ../../src/suspensions
 import ../../src/sweeps

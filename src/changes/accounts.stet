@@ -2,6 +2,7 @@
 part of state
 
 pub fn State.give_name(edit self, member_id: Str, name: UserName) {
+  required_text.check_name(name)
   if @name_refusal(member_id, name) is some(reason) {
     fail error.with_field(error.bad_request(reason), "name")
   }
@@ -11,7 +12,6 @@ pub fn State.give_name(edit self, member_id: Str, name: UserName) {
 
 // Posts show only a name, so a second member with the same one could get the first into trouble.
 fn State.name_refusal(self, member_id: Str, name: UserName) -> error.Sentence? {
-  if spacing.is_blank(name) { return "Enter a name of up to 100 characters." }
   key = name_key(name)
   if key == name_key(former_member) { return "That name is kept for disabled accounts." }
   is_taken = @names.all_with_key(it => it.name, key).keys().any(id => id != member_id)

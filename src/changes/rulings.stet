@@ -1,7 +1,19 @@
 // Ruling on a case, and reversing a ruling.
 part of state
 
-pub fn State.add_ruling(edit self, tx: Tx, seen: Seen<CaseVersion>, verdict: Verdict, note: Note) {
+pub fn State.rule(edit self, tx: Tx, seen: Seen<CaseVersion>, verdict: Verdict, note: Note) {
+  if seen.value.ruling_count != 0 { fail calls.invalid("This case has already been ruled on.") }
+  @add_ruling(tx, seen, verdict, note)
+}
+
+// Records and standings follow from each case's last ruling, so adding one is all that it takes.
+pub fn State.reverse(edit self, tx: Tx, seen: Seen<CaseVersion>, verdict: Verdict, note: Note) {
+  if seen.value.ruling_count == 0 { fail calls.invalid("This case has no ruling to reverse.") }
+  required_text.check_reversal_note(note)
+  @add_ruling(tx, seen, verdict, note)
+}
+
+fn State.add_ruling(edit self, tx: Tx, seen: Seen<CaseVersion>, verdict: Verdict, note: Note) {
   spec seen_key = (seen.value.post_id, seen.value.number)
 
   // A moderator with an up-to-date screen can always remove or clear someone else's post, and can

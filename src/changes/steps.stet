@@ -144,10 +144,7 @@ spec fn State.is_chosen(self, id: Int, member_id: Str, sweep_number: Int, post_i
 
 // Returns the step's number.
 fn State.add_step(edit self, tx: Tx, member_id: Str, measure: Measure, note: StepNote) -> Int {
-  if spacing.is_blank(note) {
-    fail calls.invalid("Write a note of up to 500 characters.", field: "note")
-  }
-
+  required_text.check_step_note(note)
   var history = @histories.get(member_id) else History {}
   number = history.steps.size
   history.steps.push(Step { moderator_id: tx.user_id, measure, note, taken_at: tx.now })
