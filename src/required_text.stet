@@ -45,9 +45,7 @@ pub fn check_reversal_note(note: Note) {
 
 // A name is saved inside a sign-up, which can only fail with an `error.Error`.
 pub fn check_name(name: UserName) {
-  if spacing.is_blank(name) {
-    fail error.with_field(error.bad_request(blank_name), "name")
-  }
+  if spacing.is_blank(name) { fail error.with_field(error.bad_request(blank_name), "name") }
 }
 
 fn check(text: Str, message: error.Sentence, field: Str) {
